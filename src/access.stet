@@ -1,0 +1,80 @@
+// Who is calling, and which rows they may reach. A statement takes each table from one of these
+// functions, so a handler can't forget the rule.
+
+import json { Json }
+import keys
+import sql { Row }
+import server/auth
+import server/http { SignedIn }
+import server/row_ids { Id }
+import server/tables
+import server/verbs
+
+// ## Callers
+
+// In order of rank, since the library knows a role by its number.
+pub type Role = guardian | teacher | secretary
+pub Role is Json
+pub Role is Row
+
+// The first migration adds this account, which is a secretary's.
+const admin_id: Str = "1"
+
+data TokenOwner is Row { id: Int, role: Role }
+
+// The admin's token is a setting. Every other is stored, as its hash.
+pub fn sign_in(request: http.SignInRequest, admin_token: keys.Key) -> auth.SignIn<Text> {
+  proof = auth.verify_key("ADMIN_TOKEN", request.bearer(), admin_token) catch e {
+    return auth.key_unavailable(e)
+  }
+
+  if proof is not none {
+    return auth.by_proof_lookup(proof, _ => :found(copy admin_id, Int(Role.secretary)))
+  }
+
+  auth.by_hash(request.bearer(), hash => {
+    owner = Accounts.whole().find_by_token<TokenOwner>("token_hash", hash) else return :unknown
+    :found("{owner.id}", Int(owner.role))
+  })
+}
+
+// Anyone who has signed in.
+pub check User { pub id: AccountId, role: Role }
+
+fn user_of(caller: SignedIn<Text>) -> User {
+  id = caller.id.to_int() else panic("sign_in names each caller by their account's number")
+  User { id: AccountId(id), role: Role.all[caller.role] }
+}
+
+pub User is verbs.Caller<Text> {
+  checks = []
+  fn admit(take by: SignedIn<Text>, _given: (), edit _tx: verbs.NoDatabase) -> User { user_of(by) }
+}
+
+pub check Secretary { pub user: User }
+
+pub Secretary is verbs.Caller<Text> {
+  checks = ["secretary"]
+  role = Int(Role.secretary)
+
+  fn admit(take by: SignedIn<Text>, _given: (), edit _tx: verbs.NoDatabase) -> Secretary {
+    Secretary { user: user_of(by) }
+  }
+}
+
+// ## Accounts
+
+pub type Accounts {}
+pub type AccountId = Id<Accounts>
+
+Accounts is tables.Shared {
+  name = "account"
+  fixed = ["role"]
+}
+
+pub Accounts is row_ids.Table {
+  Key = Int
+  fn column() -> row_ids.Column { Accounts.whole().ids_in("id") }
+}
+
+pub fn Secretary.accounts(self) -> sql.Writable<Accounts, sql.Everyone> { Accounts.rows() }
