@@ -1,0 +1,71 @@
+// The parts of a trip that need consent. A trip's plan, what a slip accepts, what was withdrawn and
+// what's still missing are all Parts, so the rules about consent are arithmetic on sets.
+import json { Json }
+import time { Date }
+import ./names { Name }
+
+pub data Parts {
+  dates: List<Date> = [],
+  destinations: List<Name> = [],
+  transportation: List<Name> = [],
+  activities: List<Name> = [],
+}
+
+pub Parts is Json
+
+// One part, for claims to speak of. A name is given by its key.
+pub type Part = date(Date) | destination(Text) | transportation(Text) | activity(Text)
+
+pub spec fn Parts.has(self, part: Part) -> Bool {
+  match part {
+    :date(date) => @dates.has(date)
+    :destination(key) => any name in @destinations { name.key == key }
+    :transportation(key) => any name in @transportation { name.key == key }
+    :activity(key) => any name in @activities { name.key == key }
+  }
+}
+
+pub fn Parts.is_empty(self) -> Bool {
+  claim result == every part: Part { not @has(part) }
+
+  prove every date in @dates { @has(:date(date)) }
+  prove every name in @destinations { @has(:destination(name.key)) }
+  prove every name in @transportation { @has(:transportation(name.key)) }
+  prove every name in @activities { @has(:activity(name.key)) }
+  @dates.is_empty()
+    and @destinations.is_empty()
+    and @transportation.is_empty()
+    and @activities.is_empty()
+}
+
+fn is_among(name: Name, others: [Name]) -> Bool { others.any(other => other.key == name.key) }
+
+pub fn Parts.without(self, other: Parts) -> Parts {
+  claim every part: Part { result.has(part) == (@has(part) and not other.has(part)) }
+
+  Parts {
+    dates: @dates.filter(date => not other.dates.has(date)),
+    destinations: @destinations.filter(name => not is_among(name, other.destinations)),
+    transportation: @transportation.filter(name => not is_among(name, other.transportation)),
+    activities: @activities.filter(name => not is_among(name, other.activities)),
+  }
+}
+
+pub fn Parts.shared_with(self, other: Parts) -> Parts {
+  claim every part: Part { result.has(part) == (@has(part) and other.has(part)) }
+
+  @without(@without(other))
+}
+
+const max_of_a_kind = 50
+
+// What a request may name.
+pub type SentParts = Parts
+  where not it.is_empty(), "must name at least one part",
+    max(max(it.dates.size, it.destinations.size), max(it.transportation.size, it.activities.size))
+      <= max_of_a_kind, "may have at most 50 parts of each kind"
+
+// A trip goes somewhere on some day, so there's always something to consent to.
+pub type Plan = SentParts
+  where not it.dates.is_empty() and not it.destinations.is_empty(),
+    "must have a date and a destination"
