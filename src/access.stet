@@ -38,7 +38,8 @@ pub fn sign_in(request: http.SignInRequest, admin_token: keys.Key) -> auth.SignI
   })
 }
 
-// Anyone who has signed in.
+// Anyone who has signed in. An account of any role can be a child's guardian, since staff have
+// children too.
 pub check User { pub id: AccountId, role: Role }
 
 fn user_of(caller: SignedIn<Text>) -> User {
@@ -50,6 +51,8 @@ pub User is verbs.Caller<Text> {
   checks = []
   fn admit(take by: SignedIn<Text>, _given: (), edit _tx: verbs.NoDatabase) -> User { user_of(by) }
 }
+
+fn User.is_staff(self) -> Bool { @role is :teacher | :secretary }
 
 pub check Secretary { pub user: User }
 
@@ -78,3 +81,37 @@ pub Accounts is row_ids.Table {
 }
 
 pub fn Secretary.accounts(self) -> sql.Writable<Accounts, sql.Everyone> { Accounts.rows() }
+
+// ## Children
+
+pub type Children {}
+pub type ChildId = Id<Children>
+Children is tables.Shared { name = "child" }
+
+pub Children is row_ids.Table {
+  Key = Int
+  fn column() -> row_ids.Column { Children.whole().ids_in("id") }
+}
+
+pub type Guardianships {}
+Guardianships is tables.Shared { name = "guardianship" }
+
+fn User.own_guardianships(self) -> sql.Rows<Guardianships> {
+  Guardianships.rows().where("guardian_id = {@id}").read_only()
+}
+
+pub fn User.children(self) -> sql.Rows<Children> {
+  rows = Children.rows().read_only()
+  if @is_staff() { return rows }
+  rows.where("id in (select child_id from {@own_guardianships()})")
+}
+
+pub fn User.guardianships(self) -> sql.Rows<Guardianships> {
+  Guardianships.rows().where("child_id in (select id from {@children()})").read_only()
+}
+
+pub fn Secretary.children(self) -> sql.Writable<Children, sql.Everyone> { Children.rows() }
+
+pub fn Secretary.guardianships(self) -> sql.Writable<Guardianships, sql.Everyone> {
+  Guardianships.rows()
+}

@@ -21,5 +21,16 @@ pub Migrations is db.Schema {
         insert into account (name, role) values ('admin', 'secretary')
         """,
     ),
+    db.step(
+      "create_child",
+      """
+        create table child (id bigserial primary key, name text not null, class text not null);
+        create table guardianship (
+          child_id bigint not null references child,
+          guardian_id bigint not null references account,
+          primary key (child_id, guardian_id));
+        create index guardianship_by_guardian on guardianship (guardian_id, child_id)
+        """,
+    ),
   ]
 }

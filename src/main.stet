@@ -13,10 +13,12 @@ import server/db { Db, Tx }
 import server/http
 import ./access { Role }
 import ./accounts
+import ./children
 import ./database
 
 fn add_routes(edit router: http.Router<Text>) {
   accounts.add_routes(edit router)
+  children.add_routes(edit router)
   router.health("/healthz", () => true)
 }
 

@@ -31,3 +31,16 @@ pub fn add_person(name: Str, role: Str) -> Person {
   token = secretary().post("/accounts/{id}/token", "").text_at("token")
   Person { id, client: with_token(name, token) }
 }
+
+pub fn add_child(name: Str, guardians: [Int], class: Str = "4A") -> Int {
+  body = json.object().put("name", name).put("class", class).put("guardians", guardians).finish()
+  secretary().post("/children", body).int_at("id")
+}
+
+// A child and their one guardian.
+pub data Family { child: Int, guardian: Int, client: TestClient }
+
+pub fn add_family(name: Str) -> Family {
+  guardian = add_person("{name}'s guardian", "guardian")
+  Family { child: add_child(name, [guardian.id]), guardian: guardian.id, client: guardian.client }
+}

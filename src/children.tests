@@ -1,0 +1,32 @@
+import keys
+import server/scenarios
+import ./school { add_family, add_person, secretary, with_server }
+
+with scenarios
+with Keys, keys.KeyChecks = school.fake_keys()
+
+test "staff see every child, and a guardian only their own" {
+  with_server(() => {
+    (ann, teacher) = (add_family("Ann"), add_person("Tess", "teacher").client)
+    _ = school.add_child("Bo", [], "4B")
+    expect teacher.get("/children").int_at("items.size") == 2
+    expect teacher.get("/children?class=4B").json_at("items")
+      == `[{"id":2,"name":"Bo","class":"4B","guardians":[]}]`
+    expect ann.client.get("/children").json_at("items")
+      == `[{"id":1,"name":"Ann","class":"4A","guardians":[2]}]`
+  })
+}
+
+test "only a secretary says who a child's guardians are" {
+  with_server(() => {
+    (ann, teacher) = (add_family("Ann"), add_person("Tess", "teacher").client)
+    path = "/children/{ann.child}"
+    expect ann.client.patch(path, `{"guardians":[]}`).status() == 403
+    expect teacher.patch(path, `{"guardians":[]}`).status() == 403
+    expect secretary().patch(path, `{"guardians":[99]}`).text_at("code") == "unknown_guardian"
+    expect secretary().patch(path, `{"class":"5A"}`).json_at("guardians") == "[2]"
+    expect secretary().patch(path, `{"guardians":[3,3]}`).body
+      == `{"id":1,"name":"Ann","class":"5A","guardians":[3]}`
+    expect ann.client.get("/children").int_at("items.size") == 0
+  })
+}
