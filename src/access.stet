@@ -115,3 +115,31 @@ pub fn Secretary.children(self) -> sql.Writable<Children, sql.Everyone> { Childr
 pub fn Secretary.guardianships(self) -> sql.Writable<Guardianships, sql.Everyone> {
   Guardianships.rows()
 }
+
+// ## Trips
+
+pub type Trips {}
+pub type TripId = Id<Trips>
+Trips is tables.Shared { name = "trip" }
+
+pub Trips is row_ids.Table {
+  Key = Int
+  fn column() -> row_ids.Column { Trips.whole().ids_in("id") }
+}
+
+// A seat puts a child on a trip's roster.
+pub type Seats {}
+Seats is tables.Shared { name = "seat" }
+
+pub fn User.seats(self) -> sql.Rows<Seats> {
+  Seats.rows().where("child_id in (select id from {@children()})").read_only()
+}
+
+pub fn User.trips(self) -> sql.Rows<Trips> {
+  rows = Trips.rows().read_only()
+  if @is_staff() { return rows }
+  rows.where("id in (select trip_id from {@seats()})")
+}
+
+pub fn Secretary.trips(self) -> sql.Writable<Trips, sql.Everyone> { Trips.rows() }
+pub fn Secretary.seats(self) -> sql.Writable<Seats, sql.Everyone> { Seats.rows() }

@@ -32,5 +32,16 @@ pub Migrations is db.Schema {
         create index guardianship_by_guardian on guardianship (guardian_id, child_id)
         """,
     ),
+    db.step(
+      "create_trip",
+      """
+        create table trip (id bigserial primary key, title text not null, plan jsonb not null);
+        create table seat (
+          trip_id bigint not null references trip,
+          child_id bigint not null references child,
+          constraint listed_once primary key (trip_id, child_id));
+        create index seat_by_child on seat (child_id, trip_id)
+        """,
+    ),
   ]
 }

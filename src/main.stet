@@ -15,10 +15,12 @@ import ./access { Role }
 import ./accounts
 import ./children
 import ./database
+import ./trips
 
 fn add_routes(edit router: http.Router<Text>) {
   accounts.add_routes(edit router)
   children.add_routes(edit router)
+  trips.add_routes(edit router)
   router.health("/healthz", () => true)
 }
 

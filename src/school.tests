@@ -44,3 +44,26 @@ pub fn add_family(name: Str) -> Family {
   guardian = add_person("{name}'s guardian", "guardian")
   Family { child: add_child(name, [guardian.id]), guardian: guardian.id, client: guardian.client }
 }
+
+// Two plans that share only the bus.
+pub const lake: Str = `{"dates":["2027-05-03"],"destinations":["Lake"],"transportation":["Bus"],`
+  + `"activities":["Hike","Swim"]}`
+
+pub const zoo: Str = `{"dates":["2027-05-10"],"destinations":["Zoo"],"transportation":["Bus"],`
+  + `"activities":["Tour"]}`
+
+pub fn draft(plan: Str, children: [Int], title: Str = "Outing") -> Text {
+  json.object()
+    .put("title", title)
+    .put("plan", json.decode<json.RawJson>(plan))
+    .put("children", children)
+    .finish()
+}
+
+pub fn add_trip(plan: Str, children: [Int], title: Str = "Outing") -> Int {
+  secretary().post("/trips", draft(plan, children, title)).int_at("id")
+}
+
+pub fn edit_trip(trip: Int, changes: Str) {
+  expect secretary().patch("/trips/{trip}", changes).status() == 200
+}
