@@ -1,10 +1,12 @@
 // Who is calling, and which rows they may reach. A statement takes each table from one of these
 // functions, so a handler can't forget the rule.
 
+import error
 import json { Json }
 import keys
 import sql { Row }
 import server/auth
+import server/db { Tx }
 import server/http { SignedIn }
 import server/row_ids { Id }
 import server/tables
@@ -143,3 +145,42 @@ pub fn User.trips(self) -> sql.Rows<Trips> {
 
 pub fn Secretary.trips(self) -> sql.Writable<Trips, sql.Everyone> { Trips.rows() }
 pub fn Secretary.seats(self) -> sql.Writable<Seats, sql.Everyone> { Seats.rows() }
+
+// ## Slips
+
+pub type Slips {}
+pub type SlipId = Id<Slips>
+Slips is tables.Shared { name = "slip" }
+
+pub Slips is row_ids.Table {
+  Key = Int
+  fn column() -> row_ids.Column { Slips.whole().ids_in("id") }
+}
+
+pub fn User.slips(self) -> sql.Rows<Slips> {
+  Slips.rows().where("child_id in (select id from {@children()})").read_only()
+}
+
+// The right to sign and withdraw for one child, in the name of one of their guardians.
+pub check Signer { pub child_id: ChildId, pub guardian_id: AccountId, pub recorded_by: AccountId }
+
+// A guardian speaks for themselves. A secretary records what a guardian has sent on paper.
+pub fn User.as_signer(self, edit tx: Tx, child_id: ChildId, guardian_id: AccountId) -> Signer {
+  if guardian_id != @id and @role != :secretary {
+    fail error.forbidden("Only a secretary may act for someone else.", code: "not_secretary")
+  }
+
+  link = tx.one<Int>("""
+    select 1 from {@guardianships()} where child_id = {child_id} and guardian_id = {guardian_id}
+    """)
+
+  if link is none {
+    fail error.forbidden("That isn't this child's guardian.", code: "not_guardian")
+  }
+
+  Signer { child_id, guardian_id, recorded_by: @id }
+}
+
+pub fn Signer.slips(self) -> sql.Writable<Slips, sql.Everyone> {
+  Slips.rows().restrict_to("child_id = {@child_id} and guardian_id = {@guardian_id}")
+}

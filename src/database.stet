@@ -1,5 +1,6 @@
 // The tables.
 import server/db
+import server/db_rules
 import server/idempotency_sql
 
 pub type Migrations {}
@@ -43,5 +44,22 @@ pub Migrations is db.Schema {
         create index seat_by_child on seat (child_id, trip_id)
         """,
     ),
+    db.step(
+      "create_slip",
+      """
+        create table slip (
+          id bigserial primary key,
+          trip_id bigint not null references trip,
+          child_id bigint not null references child,
+          guardian_id bigint not null references account,
+          accepted jsonb not null,
+          recorded_by bigint not null references account,
+          recorded_at timestamptz not null default now());
+        create index slip_by_trip on slip (trip_id, child_id);
+        create index slip_by_child on slip (child_id, trip_id)
+        """,
+    ),
+    db_rules.on_update("slip_is_final", "slip", "false"),
+    db_rules.on_delete("slip_is_kept", "slip", "false"),
   ]
 }

@@ -15,12 +15,14 @@ import ./access { Role }
 import ./accounts
 import ./children
 import ./database
+import ./slips
 import ./trips
 
 fn add_routes(edit router: http.Router<Text>) {
   accounts.add_routes(edit router)
   children.add_routes(edit router)
   trips.add_routes(edit router)
+  slips.add_routes(edit router)
   router.health("/healthz", () => true)
 }
 

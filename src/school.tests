@@ -3,7 +3,7 @@
 import json
 import keys { FakeKeys }
 import server/db { Schema }
-import server/scenarios { TestClient, as_user }
+import server/scenarios { Reply, TestClient, as_user }
 import server/test_db
 import ./database
 import ./main
@@ -66,4 +66,27 @@ pub fn add_trip(plan: Str, children: [Int], title: Str = "Outing") -> Int {
 
 pub fn edit_trip(trip: Int, changes: Str) {
   expect secretary().patch("/trips/{trip}", changes).status() == 200
+}
+
+pub fn set_plan(trip: Int, changes: Str) { edit_trip(trip, "\{\"plan\":{changes}}") }
+
+pub fn Family.path(self, trip: Int) -> Text { "/trips/{trip}/children/{@child}" }
+
+pub fn Family.sign(self, trip: Int, accepts: Str) -> Reply {
+  @client.post("{@path(trip)}/slips", "\{\"accepts\":{accepts}}")
+}
+
+// The parts at `path` in a reply, as in "2027-05-03 Lake Bus".
+pub fn parts_at(reply: Reply, path: Str) -> Text {
+  ["dates", "destinations", "transportation", "activities"]
+    .flat_map(kind => json.decode<List<Text>>(reply.json_at("{path}.{kind}")))
+    .join(" ")
+}
+
+// What the child lacks for a trip, which is "" just if they're cleared.
+pub fn Family.lacks(self, trip: Int) -> Text {
+  status = secretary().get(@path(trip))
+  missing = parts_at(status, "missing")
+  expect status.json_at("cleared") == "{missing.is_empty()}"
+  missing
 }

@@ -1,0 +1,121 @@
+import keys
+import tasks
+import server/scenarios
+import ./school {
+  add_family, add_person, add_trip, lake, parts_at, secretary, set_plan, with_server, zoo,
+}
+
+with scenarios
+with Keys, keys.KeyChecks = school.fake_keys()
+
+const all_of_lake: Str = "2027-05-03 Lake Bus Hike Swim"
+
+test "after an edit, a guardian signs for the differences alone" {
+  with_server(() => {
+    ann = add_family("Ann")
+    trip = add_trip(lake, [ann.child])
+    expect ann.lacks(trip) == all_of_lake
+    expect ann.sign(trip, lake).json_at("cleared") == "true"
+
+    set_plan(trip, `{"transportation":["Train"],"activities":["hike","Swim","Row"]}`)
+    expect ann.lacks(trip) == "Train Row"
+    status = ann.sign(trip, ann.client.get(ann.path(trip)).json_at("missing"))
+    expect status.json_at("cleared") == "true"
+    expect parts_at(status, "slips.0.covers") == "2027-05-03 Lake hike Swim"
+    expect parts_at(status, "slips.1.covers") == "Train Row"
+  })
+}
+
+test "dropping an activity voids nothing, and undoing a change revives the slip" {
+  with_server(() => {
+    ann = add_family("Ann")
+    trip = add_trip(lake, [ann.child])
+    _ = ann.sign(trip, lake)
+    set_plan(trip, `{"activities":[]}`)
+    expect ann.lacks(trip) == ""
+
+    set_plan(trip, zoo.replace("Bus", "Train"))
+    expect ann.client.get(ann.path(trip)).json_at("slips.0.counts") == "false"
+    set_plan(trip, lake)
+    expect ann.client.get(ann.path(trip)).json_at("slips.0.counts") == "true"
+    expect ann.lacks(trip) == ""
+  })
+}
+
+test "a slip doesn't count for a sibling, or for an unrelated trip" {
+  with_server(() => {
+    ann = add_family("Ann")
+    twin = school.Family { ..ann, child: school.add_child("Twin", [ann.guardian]) }
+    (trip, other) = (add_trip(lake, [ann.child, twin.child]), add_trip(lake, [ann.child]))
+    _ = ann.sign(trip, lake)
+    expect twin.lacks(trip) == all_of_lake and ann.lacks(other) == all_of_lake
+    expect twin.sign(other, lake).status() == 404
+  })
+}
+
+test "only the guardian signs, or a secretary in their name" {
+  with_server(() => {
+    (ann, bo, teacher) = (add_family("Ann"), add_family("Bo"), add_person("Tess", "teacher").client)
+    trip = add_trip(lake, [ann.child, bo.child])
+    path = "{ann.path(trip)}/slips"
+    in_own_name = "\{\"accepts\":{lake}}"
+    on_paper = "\{\"accepts\":{lake},\"guardian_id\":{ann.guardian}}"
+    expect bo.client.post(path, in_own_name).status() == 404
+    expect bo.client.post(path, on_paper).status() == 404
+    expect teacher.post(path, in_own_name).text_at("code") == "not_guardian"
+    expect teacher.post(path, on_paper).text_at("code") == "not_secretary"
+    expect secretary().post(path, in_own_name).text_at("code") == "not_guardian"
+    expect ann.lacks(trip) == all_of_lake
+
+    status = secretary().post(path, on_paper)
+    expect status.int_at("slips.0.guardian_id") == ann.guardian
+    expect status.int_at("slips.0.recorded_by") == 1 and ann.lacks(trip) == ""
+  })
+}
+
+test "a slip counts only while its signer is the child's guardian" {
+  with_server(() => {
+    ann = add_family("Ann")
+    trip = add_trip(lake, [ann.child])
+    _ = ann.sign(trip, lake)
+    _ = secretary().patch("/children/{ann.child}", `{"guardians":[1]}`)
+    expect ann.lacks(trip) == all_of_lake and ann.sign(trip, lake).status() == 404
+    _ = secretary().patch("/children/{ann.child}", "\{\"guardians\":[{ann.guardian}]}")
+    expect ann.lacks(trip) == ""
+  })
+}
+
+test "an edit that races with a signature isn't accepted by it" {
+  with_server(() => {
+    ann = add_family("Ann")
+    trip = add_trip(lake, [ann.child])
+    _ = tasks.map_index(2, turn => {
+      if turn == 0 { set_plan(trip, `{"activities":["Dive"]}`) } else { _ = ann.sign(trip, lake) }
+    })
+
+    expect ann.lacks(trip) == "Dive"
+  })
+}
+
+test "a retry doesn't sign twice, even if a reply is lost" {
+  with_server(() => {
+    var ann = add_family("Ann")
+    ann.client = ann.client.with_header("idempotency-key", "k")
+    trip = add_trip(lake, [ann.child])
+    _ = simulate(only: [:lost_reply], () => ann.sign(trip, lake))
+    expect ann.sign(trip, lake).status() == 201
+    expect secretary().get(ann.path(trip)).int_at("slips.size") == 1
+  })
+}
+
+test "a guardian signs at most 100 slips for a child and a trip" {
+  with_server(() => {
+    ann = add_family("Ann")
+    trip = add_trip(lake, [ann.child])
+    for _ in 0..100 {
+      expect ann.sign(trip, `{"activities":["Hike"]}`).status() == 201
+    }
+
+    expect ann.sign(trip, lake).text_at("code") == "too_many_slips"
+  })
+}
