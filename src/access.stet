@@ -56,10 +56,22 @@ pub User is verbs.Caller<Text> {
 
 fn User.is_staff(self) -> Bool { @role is :teacher | :secretary }
 
+// A teacher or a secretary.
+pub check Staff { pub user: User }
+
+pub Staff is verbs.Caller<Text> {
+  checks = ["staff"]
+  role = Int(Role.teacher)
+
+  fn admit(take by: SignedIn<Text>, _given: (), edit _tx: verbs.NoDatabase) -> Staff {
+    Staff { user: user_of(by) }
+  }
+}
+
 pub check Secretary { pub user: User }
 
 pub Secretary is verbs.Caller<Text> {
-  checks = ["secretary"]
+  checks = ["staff", "secretary"]
   role = Int(Role.secretary)
 
   fn admit(take by: SignedIn<Text>, _given: (), edit _tx: verbs.NoDatabase) -> Secretary {

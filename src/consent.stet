@@ -1,10 +1,12 @@
 // Which slips still count. A slip keeps what its guardian accepted, and is compared afresh with the
 // plan each time. No change to a trip touches a slip, which is why undoing one revives consent.
+import ./access { ChildId }
 import ./parts { Part, Parts }
 
 pub data Withdrawal { parts: Parts }
 
 pub data Slip {
+  child_id: ChildId,
   signer_is_guardian: Bool,  // as things now stand
   accepted: Parts,
   withdrawals: List<Withdrawal>,

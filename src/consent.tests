@@ -7,6 +7,7 @@ const swim: Str = `{"activities":["Swim"]}`
 
 fn slip_for(accepted: Str, withdrawn: [Str] = []) -> Slip {
   Slip {
+    child_id: ChildId(1),
     signer_is_guardian: true,
     accepted: read_parts(accepted),
     withdrawals: withdrawn.map(text => Withdrawal { parts: read_parts(text) }),

@@ -15,6 +15,7 @@ import ./access { Role }
 import ./accounts
 import ./children
 import ./database
+import ./departures
 import ./slips
 import ./trips
 
@@ -23,6 +24,7 @@ fn add_routes(edit router: http.Router<Text>) {
   children.add_routes(edit router)
   trips.add_routes(edit router)
   slips.add_routes(edit router)
+  departures.add_routes(edit router)
   router.health("/healthz", () => true)
 }
 

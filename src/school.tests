@@ -90,3 +90,15 @@ pub fn Family.lacks(self, trip: Int) -> Text {
   expect status.json_at("cleared") == "{missing.is_empty()}"
   missing
 }
+
+// A trip's departure list, as in "Ann; Bo lacks Swim".
+pub fn departure(trip: Int) -> Text {
+  list = secretary().get("/trips/{trip}/departure")
+  cleared = List.filled_by(list.int_at("cleared.size"), i => list.text_at("cleared.{i}.name"))
+  others = List.filled_by(list.int_at("not_cleared.size"), i => {
+    name = list.text_at("not_cleared.{i}.child.name")
+    "{name} lacks {parts_at(list, "not_cleared.{i}.missing")}"
+  })
+
+  (cleared + others).join("; ")
+}

@@ -29,7 +29,12 @@ data SlipRow is Row {
 }
 
 fn SlipRow.slip(self) -> Slip {
-  Slip { signer_is_guardian: @signer_is_guardian, accepted: @accepted.value, withdrawals: [] }
+  Slip {
+    child_id: @child_id,
+    signer_is_guardian: @signer_is_guardian,
+    accepted: @accepted.value,
+    withdrawals: [],
+  }
 }
 
 fn load(edit tx: Tx, user: User, trip_ids: [TripId], child_ids: [ChildId]) -> List<SlipRow> {
@@ -43,6 +48,11 @@ fn load(edit tx: Tx, user: User, trip_ids: [TripId], child_ids: [ChildId]) -> Li
     where trip_id = any({trip_ids}) and child_id = any({child_ids})
     order by id
     """)
+}
+
+// The slips of all the children on a trip whom the caller may see.
+pub fn of_trip(edit tx: Tx, user: User, trip: Trip) -> List<Slip> {
+  load(edit tx, user, [trip.id], trip.children).map(found => found.slip())
 }
 
 // ## Where one child stands

@@ -1,0 +1,80 @@
+// The teachers' departure list: who may go, and what the others lack.
+import json { Json }
+import server/db { Tx }
+import server/http
+import server/verbs { Verbs }
+import ./access { Staff, TripId }
+import ./children { Child }
+import ./consent { Slip }
+import ./names { Name }
+import ./parts { Part, Parts }
+import ./slips
+import ./trips
+
+pub fn add_routes(edit router: http.Router<Text>) {
+  router.query("GET /trips/:id/departure", show_departure)
+}
+
+data Lacking is Json { child: Child, missing: Parts }
+
+data Departure is Json {
+  title: Name,
+  plan: Parts,
+  cleared: List<Child>,
+  not_cleared: List<Lacking>,
+}
+
+spec fn has_consent(child: Child, part: Part, signed: [Slip]) -> Bool {
+  any slip in signed { slip.child_id == child.id and slip.covers(part) }
+}
+
+spec fn may_go(child: Child, plan: Parts, signed: [Slip]) -> Bool {
+  every part: Part {
+    if plan.has(part) { has_consent(child, part, signed) }
+  }
+}
+
+spec fn Lacking.is_exact(self, plan: Parts, signed: [Slip]) -> Bool {
+  every part: Part {
+    @missing.has(part) == (plan.has(part) and not has_consent(@child, part, signed))
+  }
+}
+
+spec fn times_listed(child: Child, cleared: [Child], not_cleared: [Lacking]) -> Int {
+  cleared.count(other => other == child) + not_cleared.count(other => other.child == child)
+}
+
+fn departure_list(title: Name, plan: Parts, roster: [Child], signed: [Slip]) -> Departure {
+  claim result.plan == plan
+  claim every child in result.cleared { may_go(child, plan, signed) }
+  claim every lacking in result.not_cleared {
+    not may_go(lacking.child, plan, signed) and lacking.is_exact(plan, signed)
+  }
+
+  // Nobody is left off, added or listed twice.
+  claim every child: Child {
+    times_listed(child, result.cleared, result.not_cleared) == roster.count(other => other == child)
+  }
+
+  var cleared = List<Child>(), not_cleared = List<Lacking>()
+  for child in roster {
+    missing = consent.missing(plan, signed.filter(slip => slip.child_id == child.id))
+    if missing.is_empty() {
+      cleared.push(child)
+    } else {
+      not_cleared.push(Lacking { child, missing })
+    }
+  }
+
+  Departure { title, plan, cleared, not_cleared }
+}
+
+fn show_departure(staff: Staff, edit tx: Tx, id: TripId) -> Departure {
+  trip = trips.find(edit tx, staff.user, id)
+  roster = tx.all<Child>("""
+    select * from {children.seen_by(staff.user)} where id = any({trip.children})
+    order by class, name, id
+    """)
+
+  departure_list(trip.title, trip.plan.value, roster, slips.of_trip(edit tx, staff.user, trip))
+}

@@ -1,0 +1,30 @@
+import keys
+import server/scenarios
+import ./school { add_family, add_trip, departure, lake, with_server }
+
+with scenarios
+with Keys, keys.KeyChecks = school.fake_keys()
+
+test "the list shows who may go, and what the others lack" {
+  with_server(() => {
+    (cy, bo, ann) = (add_family("Cy"), add_family("Bo"), add_family("Ann"))
+    trip = add_trip(lake, [cy.child, bo.child, ann.child])
+    _ = cy.sign(trip, lake)
+    _ = bo.sign(trip, lake.replace(`,"Swim"`, ""))
+    expect departure(trip) == "Cy; Ann lacks 2027-05-03 Lake Bus Hike Swim; Bo lacks Swim"
+
+    school.set_plan(trip, `{"activities":["Hike"]}`)
+    expect departure(trip) == "Bo; Cy; Ann lacks 2027-05-03 Lake Bus Hike"
+    school.edit_trip(trip, `{"children":[]}`)
+    expect departure(trip) == ""
+  })
+}
+
+test "the list is for staff" {
+  with_server(() => {
+    ann = add_family("Ann")
+    path = "/trips/{add_trip(lake, [ann.child])}/departure"
+    expect school.add_person("Tess", "teacher").client.get(path).status() == 200
+    expect ann.client.get(path).status() == 403
+  })
+}
