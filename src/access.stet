@@ -149,10 +149,11 @@ pub fn User.seats(self) -> sql.Rows<Seats> {
   Seats.rows().where("child_id in (select id from {@children()})").read_only()
 }
 
+// A guardian still sees a trip that their child has been taken off, if there's a slip to withdraw.
 pub fn User.trips(self) -> sql.Rows<Trips> {
   rows = Trips.rows().read_only()
   if @is_staff() { return rows }
-  rows.where("id in (select trip_id from {@seats()})")
+  rows.where("id in (select trip_id from {@seats()} union select trip_id from {@slips()})")
 }
 
 pub fn Secretary.trips(self) -> sql.Writable<Trips, sql.Everyone> { Trips.rows() }
@@ -195,4 +196,17 @@ pub fn User.as_signer(self, edit tx: Tx, child_id: ChildId, guardian_id: Account
 
 pub fn Signer.slips(self) -> sql.Writable<Slips, sql.Everyone> {
   Slips.rows().restrict_to("child_id = {@child_id} and guardian_id = {@guardian_id}")
+}
+
+// ## Withdrawals
+
+pub type Withdrawals {}
+Withdrawals is tables.Shared { name = "withdrawal" }
+
+pub fn User.withdrawals(self) -> sql.Rows<Withdrawals> {
+  Withdrawals.rows().where("slip_id in (select id from {@slips()})").read_only()
+}
+
+pub fn Signer.withdrawals(self) -> sql.Writable<Withdrawals, sql.Everyone> {
+  Withdrawals.rows().restrict_to("slip_id in (select id from {@slips()})")
 }

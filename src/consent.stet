@@ -1,9 +1,11 @@
 // Which slips still count. A slip keeps what its guardian accepted, and is compared afresh with the
 // plan each time. No change to a trip touches a slip, which is why undoing one revives consent.
-import ./access { ChildId }
+import json { Json }
+import ./access { AccountId, ChildId }
 import ./parts { Part, Parts }
 
-pub data Withdrawal { parts: Parts }
+pub data Withdrawal { parts: Parts, recorded_by: AccountId, recorded_at: Moment }
+pub Withdrawal is Json
 
 pub data Slip {
   child_id: ChildId,
@@ -62,6 +64,21 @@ pub fn missing(plan: Parts, slips: [Slip]) -> Parts {
   }
 
   left
+}
+
+// What a withdrawal of `wanted`, or else of everything, takes from this slip. That includes parts
+// that the plan has dropped, since an undo could bring them back.
+pub fn Slip.to_withdraw(self, wanted: read Parts?) -> Parts {
+  claim every part: Part {
+    result.has(part)
+      == (is_wanted(part, wanted) and @accepted.has(part) and not @has_withdrawn(part))
+  }
+
+  if wanted is some(named) { @standing().shared_with(named) } else { @standing() }
+}
+
+pub spec fn is_wanted(part: Part, wanted: Parts?) -> Bool {
+  if wanted is some(named) { named.has(part) } else { true }
 }
 
 // ## Harm that never happens

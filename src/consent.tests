@@ -10,7 +10,11 @@ fn slip_for(accepted: Str, withdrawn: [Str] = []) -> Slip {
     child_id: ChildId(1),
     signer_is_guardian: true,
     accepted: read_parts(accepted),
-    withdrawals: withdrawn.map(text => Withdrawal { parts: read_parts(text) }),
+    withdrawals: withdrawn.map(text => Withdrawal {
+      parts: read_parts(text),
+      recorded_by: AccountId(2),
+      recorded_at: Moment.epoch(),
+    }),
   }
 }
 

@@ -61,5 +61,19 @@ pub Migrations is db.Schema {
     ),
     db_rules.on_update("slip_is_final", "slip", "false"),
     db_rules.on_delete("slip_is_kept", "slip", "false"),
+    db.step(
+      "create_withdrawal",
+      """
+        create table withdrawal (
+          id bigserial primary key,
+          slip_id bigint not null references slip,
+          parts jsonb not null,
+          recorded_by bigint not null references account,
+          recorded_at timestamptz not null default now());
+        create index withdrawal_by_slip on withdrawal (slip_id)
+        """,
+    ),
+    db_rules.on_update("withdrawal_is_final", "withdrawal", "false"),
+    db_rules.on_delete("withdrawal_is_kept", "withdrawal", "false"),
   ]
 }

@@ -18,6 +18,7 @@ import ./database
 import ./departures
 import ./slips
 import ./trips
+import ./withdrawals
 
 fn add_routes(edit router: http.Router<Text>) {
   accounts.add_routes(edit router)
@@ -25,6 +26,7 @@ fn add_routes(edit router: http.Router<Text>) {
   trips.add_routes(edit router)
   slips.add_routes(edit router)
   departures.add_routes(edit router)
+  withdrawals.add_routes(edit router)
   router.health("/healthz", () => true)
 }
 

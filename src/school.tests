@@ -102,3 +102,8 @@ pub fn departure(trip: Int) -> Text {
 
   (cleared + others).join("; ")
 }
+
+pub fn Family.withdraw(self, trip: Int, parts: Str? = none) -> Reply {
+  body: Text = if parts is some(named) { "\{\"parts\":{named}}" } else { "\{}" }
+  @client.post("{@path(trip)}/withdrawals", body)
+}

@@ -8,7 +8,7 @@ import server/row
 import server/row_ids
 import server/verbs { Verbs }
 import ./access { AccountId, ChildId, SlipId, TripId, User }
-import ./consent { Slip }
+import ./consent { Slip, Withdrawal }
 import ./parts { Parts, SentParts }
 import ./trips { Trip }
 
@@ -17,7 +17,7 @@ pub fn add_routes(edit router: http.Router<Text>) {
   router.change("POST /trips/:trip_id/children/:child_id/slips", sign)
 }
 
-data SlipRow is Row {
+pub data SlipRow is Row {
   id: SlipId,
   trip_id: TripId,
   child_id: ChildId,
@@ -26,24 +26,29 @@ data SlipRow is Row {
   recorded_at: Moment,
   signer_is_guardian: Bool,
   accepted: json.AsText<Parts>,
+  withdrawals: json.AsText<List<Withdrawal>>,
 }
 
-fn SlipRow.slip(self) -> Slip {
+pub fn SlipRow.slip(self) -> Slip {
   Slip {
     child_id: @child_id,
     signer_is_guardian: @signer_is_guardian,
     accepted: @accepted.value,
-    withdrawals: [],
+    withdrawals: @withdrawals.value,
   }
 }
 
-fn load(edit tx: Tx, user: User, trip_ids: [TripId], child_ids: [ChildId]) -> List<SlipRow> {
+pub fn load(edit tx: Tx, user: User, trip_ids: [TripId], child_ids: [ChildId]) -> List<SlipRow> {
   tx.all<SlipRow>("""
     select id, trip_id, child_id, guardian_id, recorded_by, recorded_at, accepted,
       exists (
         select 1 from {user.guardianships()}
         where guardianship.child_id = slip.child_id and guardianship.guardian_id = slip.guardian_id
-      ) as signer_is_guardian
+      ) as signer_is_guardian,
+      to_jsonb(array(
+        select to_jsonb(withdrawal) from {user.withdrawals()}
+        where withdrawal.slip_id = slip.id order by withdrawal.id
+      )) as withdrawals
     from {user.slips()}
     where trip_id = any({trip_ids}) and child_id = any({child_ids})
     order by id
@@ -65,6 +70,7 @@ data SlipView is Json {
   recorded_by: AccountId,
   recorded_at: Moment,
   accepted: Parts,
+  withdrawals: List<Withdrawal>,
   counts: Bool,
   covers: Parts,
 }
@@ -78,6 +84,7 @@ fn SlipRow.view(self, plan: Parts) -> SlipView {
     recorded_by: @recorded_by,
     recorded_at: @recorded_at,
     accepted: @accepted.value,
+    withdrawals: @withdrawals.value,
     counts: not covers.is_empty(),
     covers,
   }

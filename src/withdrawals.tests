@@ -1,0 +1,112 @@
+import keys
+import server/scenarios
+import server/test_db
+import ./school {
+  Family, add_family, add_person, add_trip, lake, secretary, set_plan, with_server, zoo,
+}
+
+with scenarios
+with Keys, keys.KeyChecks = school.fake_keys()
+
+const swim: Str = `{"activities":["swim"]}`
+
+fn signed_for_lake() -> (Family, Int) {
+  ann = add_family("Ann")
+  trip = add_trip(lake, [ann.child])
+  expect ann.sign(trip, lake).status() == 201
+  (ann, trip)
+}
+
+test "a part is withdrawn from every slip that has it, until it's signed for again" {
+  with_server(() => {
+    (ann, trip) = signed_for_lake()
+    _ = ann.sign(trip, swim)
+    for _ in 0..2 { expect ann.withdraw(trip, swim).status() == 204 }
+    expect ann.lacks(trip) == "Swim"
+
+    status = ann.sign(trip, swim)
+    expect status.json_at("cleared") == "true" and status.int_at("slips.0.withdrawals.size") == 1
+    expect school.parts_at(status, "slips.0.withdrawals.0.parts") == "Swim"
+    expect status.is_time_near("slips.0.withdrawals.0.recorded_at", 0s)
+  })
+}
+
+test "an undo doesn't revive what was withdrawn while it was out of the plan" {
+  with_server(() => {
+    (ann, trip) = signed_for_lake()
+    set_plan(trip, zoo)
+    expect ann.withdraw(trip).status() == 204
+    set_plan(trip, lake)
+    expect ann.lacks(trip) == "2027-05-03 Lake Bus Hike Swim"
+  })
+}
+
+test "a guardian can withdraw while their child is off the roster" {
+  with_server(() => {
+    (ann, trip) = signed_for_lake()
+    school.edit_trip(trip, `{"children":[]}`)
+    expect ann.withdraw(trip, swim).status() == 204
+    school.edit_trip(trip, "\{\"children\":[{ann.child}]}")
+    expect ann.lacks(trip) == "Swim"
+  })
+}
+
+test "a misspelled part or the wrong trip is refused, and not taken for a withdrawal" {
+  with_server(() => {
+    (ann, trip) = signed_for_lake()
+    expect ann.withdraw(trip, `{"activities":["Hike","Swin"]}`).text_at("code") == "never_accepted"
+    expect ann.withdraw(add_trip(lake, [ann.child])).text_at("code") == "never_accepted"
+    expect ann.withdraw(trip, `{}`).status() == 400
+    expect ann.lacks(trip) == ""
+  })
+}
+
+test "each guardian withdraws only their own consent, or a secretary does for them" {
+  with_server(() => {
+    (ann, trip) = signed_for_lake()
+    dad = add_person("Dad", "guardian")
+    _ = secretary().patch("/children/{ann.child}", "\{\"guardians\":[{ann.guardian},{dad.id}]}")
+    with_dad = Family { child: ann.child, guardian: dad.id, client: dad.client }
+    _ = with_dad.sign(trip, lake)
+    (path, for_first) = ("{ann.path(trip)}/withdrawals", "\{\"guardian_id\":{ann.guardian}}")
+    expect with_dad.withdraw(trip).status() == 204
+    expect dad.client.post(path, for_first).status() == 403
+    expect ann.lacks(trip) == ""
+
+    expect secretary().post(path, for_first).status() == 204
+    expect ann.lacks(trip) == "2027-05-03 Lake Bus Hike Swim"
+  })
+}
+
+test "the database refuses to alter or delete a slip or a withdrawal" {
+  with_server(() => {
+    (ann, trip) = signed_for_lake()
+    _ = ann.withdraw(trip, swim)
+    _ = ann.sign(trip, zoo)
+    before = secretary().get(ann.path(trip)).body
+    with db.Pool = db.new_pool(), db.Db = test_db.of_scene() {
+      expect db.transaction(tx => tx.execute("update slip set recorded_by = 1")) fails error.Error {
+        status: 500,
+        ..,
+      }
+
+      expect db.transaction(tx => tx.execute("delete from slip where id = 2")) fails error.Error {
+        status: 500,
+        ..,
+      }
+
+      expect db.transaction(
+        tx => tx.execute("update withdrawal set slip_id = 2")
+      ) fails error.Error { status: 500, .. }
+      expect db.transaction(tx => tx.execute("delete from withdrawal")) fails error.Error {
+        status: 500,
+        ..,
+      }
+
+      // Other tables can be written this way, so it's the rules that refused those.
+      db.transaction(tx => tx.execute("update trip set title = 'Renamed'"))
+    }
+
+    expect secretary().get(ann.path(trip)).body == before
+  })
+}
