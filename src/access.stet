@@ -159,6 +159,13 @@ pub fn User.trips(self) -> sql.Rows<Trips> {
 pub fn Secretary.trips(self) -> sql.Writable<Trips, sql.Everyone> { Trips.rows() }
 pub fn Secretary.seats(self) -> sql.Writable<Seats, sql.Everyone> { Seats.rows() }
 
+// Which trips each was made from. These are only numbers, so anyone may read them.
+pub type Sources {}
+Sources is tables.Shared { name = "trip_source" }
+
+pub fn sources() -> sql.Rows<Sources> { Sources.rows().read_only() }
+pub fn Secretary.sources(self) -> sql.Writable<Sources, sql.Everyone> { Sources.rows() }
+
 // ## Slips
 
 pub type Slips {}

@@ -75,5 +75,16 @@ pub Migrations is db.Schema {
     ),
     db_rules.on_update("withdrawal_is_final", "withdrawal", "false"),
     db_rules.on_delete("withdrawal_is_kept", "withdrawal", "false"),
+    db.step(
+      "create_trip_source",
+      """
+        create table trip_source (
+          trip_id bigint not null references trip,
+          source_id bigint not null references trip,
+          primary key (trip_id, source_id),
+          constraint source_is_older check (source_id < trip_id));
+        create index trip_source_by_source on trip_source (source_id, trip_id)
+        """,
+    ),
   ]
 }

@@ -70,7 +70,7 @@ fn departure_list(title: Name, plan: Parts, roster: [Child], signed: [Slip]) -> 
 }
 
 fn show_departure(staff: Staff, edit tx: Tx, id: TripId) -> Departure {
-  trip = trips.find(edit tx, staff.user, id)
+  trip = trips.find_current(edit tx, staff.user, id)
   roster = tx.all<Child>("""
     select * from {children.seen_by(staff.user)} where id = any({trip.children})
     order by class, name, id

@@ -16,6 +16,7 @@ import ./accounts
 import ./children
 import ./database
 import ./departures
+import ./regrouping
 import ./slips
 import ./trips
 import ./withdrawals
@@ -27,6 +28,7 @@ fn add_routes(edit router: http.Router<Text>) {
   slips.add_routes(edit router)
   departures.add_routes(edit router)
   withdrawals.add_routes(edit router)
+  regrouping.add_routes(edit router)
   router.health("/healthz", () => true)
 }
 

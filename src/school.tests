@@ -107,3 +107,8 @@ pub fn Family.withdraw(self, trip: Int, parts: Str? = none) -> Reply {
   body: Text = if parts is some(named) { "\{\"parts\":{named}}" } else { "\{}" }
   @client.post("{@path(trip)}/withdrawals", body)
 }
+
+pub fn combine(trips: [Int], plan: Str) -> Reply {
+  body = "\{\"trips\":{json.encode(trips)},\"title\":\"Together\",\"plan\":{plan}}"
+  secretary().post("/trips/combine", body)
+}

@@ -38,7 +38,8 @@ pub fn SlipRow.slip(self) -> Slip {
   }
 }
 
-pub fn load(edit tx: Tx, user: User, trip_ids: [TripId], child_ids: [ChildId]) -> List<SlipRow> {
+pub fn load(edit tx: Tx, user: User, trip_id: TripId, child_ids: [ChildId]) -> List<SlipRow> {
+  lineage = trips.lineage(edit tx, trip_id)
   tx.all<SlipRow>("""
     select id, trip_id, child_id, guardian_id, recorded_by, recorded_at, accepted,
       exists (
@@ -50,14 +51,14 @@ pub fn load(edit tx: Tx, user: User, trip_ids: [TripId], child_ids: [ChildId]) -
         where withdrawal.slip_id = slip.id order by withdrawal.id
       )) as withdrawals
     from {user.slips()}
-    where trip_id = any({trip_ids}) and child_id = any({child_ids})
+    where trip_id = any({lineage}) and child_id = any({child_ids})
     order by id
     """)
 }
 
 // The slips of all the children on a trip whom the caller may see.
 pub fn of_trip(edit tx: Tx, user: User, trip: Trip) -> List<Slip> {
-  load(edit tx, user, [trip.id], trip.children).map(found => found.slip())
+  load(edit tx, user, trip.id, trip.children).map(found => found.slip())
 }
 
 // ## Where one child stands
@@ -104,14 +105,14 @@ Status is row_ids.Searchable {
 }
 
 fn status_of(edit tx: Tx, user: User, trip: Trip, child_id: ChildId) -> Status {
-  rows = load(edit tx, user, [trip.id], [child_id])
+  rows = load(edit tx, user, trip.id, [child_id])
   missing = consent.missing(trip.plan.value, rows.map(found => found.slip()))
   slips = rows.map(found => found.view(trip.plan.value))
   Status { trip_id: trip.id, child_id, cleared: missing.is_empty(), missing, slips }
 }
 
 fn find_trip_of(edit tx: Tx, user: User, trip_id: TripId, child_id: ChildId) -> Trip {
-  trip = trips.find(edit tx, user, trip_id)
+  trip = trips.find_current(edit tx, user, trip_id)
   if not trip.children.has(child_id) { fail error.not_found() }
   trip
 }

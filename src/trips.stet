@@ -19,22 +19,60 @@ pub fn add_routes(edit router: http.Router<Text>) {
   router.change("PATCH /trips/:id", update_trip)
 }
 
-// `children` has only those whom the caller may see.
-pub data Trip { id: TripId, title: Name, plan: json.AsText<Plan>, children: List<ChildId> }
+// `children` has only those whom the caller may see. A trip that has been combined or divided
+// stays as it then was, and is `replaced_by` new ones.
+pub data Trip {
+  id: TripId,
+  title: Name,
+  plan: json.AsText<Plan>,
+  children: List<ChildId>,
+  made_from: List<TripId>,
+  replaced_by: List<TripId>,
+}
+
 pub Trip is Json
 pub Trip is Row
 pub Trip is row_ids.Searchable { skip plan }
 
 fn seen_by(user: User) -> sql.Rows<Trip> {
+  sources = access.sources()
   """
     select id, title, plan,
-      array(select child_id from {user.seats()} where trip_id = trip.id order by 1) as children
+      array(select child_id from {user.seats()} where trip_id = trip.id order by 1) as children,
+      array(select source_id from {sources} where trip_id = trip.id order by 1) as made_from,
+      array(select trip_id from {sources} where source_id = trip.id order by 1) as replaced_by
     from {user.trips()}
     """
 }
 
 pub fn find(edit tx: Tx, user: User, id: TripId) -> Trip {
   error.found(tx.find<Trip>(seen_by(user), id))
+}
+
+// A replaced trip isn't going anywhere, so nobody is cleared for it, and it can't be changed.
+pub fn find_current(edit tx: Tx, user: User, id: TripId) -> Trip {
+  trip = find(edit tx, user, id)
+  if not trip.replaced_by.is_empty() {
+    fail error.conflict("Trip {id.value} has been combined or divided.", code: "trip_replaced")
+  }
+
+  trip
+}
+
+// The trips whose slips count for this one: itself, and all that it was made from, however long
+// ago. For a replaced trip, it's those whose slips count for anything that it has become.
+pub fn lineage(edit tx: Tx, id: TripId) -> List<TripId> {
+  sources = access.sources()
+  tx.all<TripId>("""
+    with recursive later (id) as (
+      select {id}::bigint
+      union select trip_id from {sources} join later on source_id = later.id
+    ), earlier (id) as (
+      select id from later
+      union select source_id from {sources} join earlier on trip_id = earlier.id
+    )
+    select id from earlier
+    """)
 }
 
 fn list_trips(user: User, paging: owned.Wanted<100>) -> Page<Trip> {
@@ -50,17 +88,25 @@ pub data Draft { title: Name, plan: Plan, children: Roster }
 pub Draft is Json
 
 fn create_trip(secretary: Secretary, edit tx: Tx, draft: Draft) -> Created<Trip> {
+  Created(insert(edit tx, secretary, draft))
+}
+
+pub fn insert(edit tx: Tx, secretary: Secretary, draft: Draft, made_from: [TripId] = []) -> Trip {
   id = row.required(tx.execute_one<TripId>("""
     insert into {secretary.trips()} (title, plan) values ({draft.title}, {json.AsText(draft.plan)})
     returning id
     """))
 
+  for source in made_from {
+    tx.execute("insert into {secretary.sources()} (trip_id, source_id) values ({id}, {source})")
+  }
+
   set_roster(edit tx, secretary, id, draft.children)
-  Created(find(edit tx, secretary.user, id))
+  find(edit tx, secretary.user, id)
 }
 
 fn update_trip(secretary: Secretary, edit tx: Tx, id: TripId, patch: http.Patch<Draft>) -> Trip {
-  trip = find(edit tx, secretary.user, id)
+  trip = find_current(edit tx, secretary.user, id)
   current = Draft { title: trip.title, plan: trip.plan.value, children: trip.children }
   draft = patch.applied_to(current)
   tx.must_change("""

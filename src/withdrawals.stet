@@ -29,7 +29,7 @@ fn was_accepted(wanted: Parts?, signed: [Slip]) -> Bool {
 fn withdraw(user: User, edit tx: Tx, trip_id: TripId, child_id: ChildId, new: NewWithdrawal) {
   trip = trips.find(edit tx, user, trip_id)
   signer = user.as_signer(edit tx, child_id, new.guardian_id else user.id)
-  own = slips.load(edit tx, user, [trip.id], [child_id])
+  own = slips.load(edit tx, user, trip.id, [child_id])
     .filter(row => row.guardian_id == signer.guardian_id)
   if not was_accepted(new.parts, own.map(row => row.slip())) {
     fail error.conflict(

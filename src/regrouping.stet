@@ -1,0 +1,54 @@
+// Combining and dividing trips. Each makes new trips that remember where they came from, so no slip
+// has to be copied or moved.
+import error
+import json { Json }
+import server/db { Tx }
+import server/http { Created }
+import server/verbs { Verbs }
+import ./access { ChildId, Secretary, TripId }
+import ./names { Name }
+import ./parts { Plan }
+import ./trips { Draft, Roster, Trip }
+
+pub fn add_routes(edit router: http.Router<Text>) {
+  router.change("POST /trips/combine", combine_trips)
+}
+
+const max_trips = 20
+
+// ## Combining
+
+fn combined_roster(sources: [Trip]) -> List<ChildId> {
+  claim every child: ChildId {
+    result.count(other => other == child)
+      == if sources.any(trip => trip.children.has(child)) { 1 } else { 0 }
+  }
+
+  seated = sources.flat_map(trip => trip.children)
+  var roster = List<ChildId>()
+  for at, next in seated {
+    invariant every child: ChildId {
+      roster.count(other => other == child) == if seated[..at].has(child) { 1 } else { 0 }
+    }
+
+    roster.push_unique(next)
+  }
+
+  roster
+}
+
+type TripsToCombine = List<TripId>
+  where 2 <= it.size <= max_trips and Set.of(it).size == it.size, "must be 2 to 20 different trips"
+
+data Combination is Json { trips: TripsToCombine, title: Name, plan: Plan }
+
+fn combine_trips(secretary: Secretary, edit tx: Tx, new: Combination) -> Created<Trip> {
+  sources = new.trips.map(id => trips.find_current(edit tx, secretary.user, id))
+  children = Roster.of(combined_roster(sources)) else fail error.conflict(
+    "A trip has at most {trips.max_children} children.",
+    code: "too_many_children",
+  )
+
+  draft = Draft { title: new.title, plan: new.plan, children }
+  Created(trips.insert(edit tx, secretary, draft, made_from: new.trips))
+}

@@ -1,0 +1,76 @@
+import keys
+import tasks
+import server/scenarios
+import ./school {
+  Family, add_family, add_trip, combine, departure, lake, secretary, with_server, zoo,
+}
+
+with scenarios
+with Keys, keys.KeyChecks = school.fake_keys()
+
+fn signed_trip(plan: Str, families: [Family]) -> Int {
+  trip = add_trip(plan, families.map(family => family.child))
+  for family in families { expect family.sign(trip, plan).status() == 201 }
+  trip
+}
+
+test "a combined trip lists each child once, and keeps the slips that cover it" {
+  with_server(() => {
+    (ann, bo, cy) = (add_family("Ann"), add_family("Bo"), add_family("Cy"))
+    sources = [signed_trip(lake, [ann, bo]), signed_trip(zoo, [bo, cy])]
+    combined = combine(sources, lake.replace("Swim", "Tour"))
+    expect combined.json_at("children") == "[1,2,3]" and combined.json_at("made_from") == "[1,2]"
+    expect departure(combined.int_at("id")) == "Bo; Ann lacks Tour; Cy lacks 2027-05-03 Lake Hike"
+  })
+}
+
+test "a replaced trip points to the new one, and clears nobody" {
+  with_server(() => {
+    ann = add_family("Ann")
+    (first, second) = (signed_trip(lake, [ann]), add_trip(zoo, []))
+    combined = combine([first, second], lake).int_at("id")
+    expect ann.client.get("/trips/{first}").json_at("replaced_by") == "[{combined}]"
+    for refused in [
+      secretary().get("/trips/{first}/departure"),
+      secretary().get(ann.path(first)),
+      secretary().patch("/trips/{first}", `{"title":"Again"}`),
+      ann.sign(first, lake),
+      combine([combined, first], lake),
+    ] {
+      expect refused.text_at("code") == "trip_replaced"
+    }
+  })
+}
+
+test "it takes two different trips to combine" {
+  with_server(() => {
+    trip = add_trip(lake, [])
+    expect combine([trip], lake).status() == 400 and combine([trip, trip], lake).status() == 400
+    expect combine([trip, 99], lake).status() == 404
+  })
+}
+
+test "a withdrawal that's sent to a replaced trip holds for what it became" {
+  with_server(() => {
+    ann = add_family("Ann")
+    first = signed_trip(lake, [ann])
+    combined = combine([first, signed_trip(zoo, [ann])], zoo).int_at("id")
+    _ = ann.sign(combined, zoo)
+    expect ann.withdraw(first).status() == 204
+    expect ann.lacks(combined) == "2027-05-10 Zoo Bus Tour"
+  })
+}
+
+test "of two combinations at once only one gets a trip, and a withdrawal meanwhile isn't lost" {
+  with_server(() => {
+    ann = add_family("Ann")
+    (wanted, others) = (signed_trip(lake, [ann]), [add_trip(zoo, []), add_trip(zoo, [])])
+    replies = tasks.map_index(3, i => {
+      if i < 2 { combine([wanted, others[i]], lake) } else { ann.withdraw(wanted) }
+    })
+
+    expect replies.map(reply => reply.status()).sorted() == [201, 204, 409]
+    combined = secretary().get("/trips/{wanted}").int_at("replaced_by.0")
+    expect ann.lacks(combined) == "2027-05-03 Lake Bus Hike Swim"
+  })
+}
