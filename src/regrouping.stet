@@ -12,6 +12,7 @@ import ./trips { Draft, Roster, Trip }
 
 pub fn add_routes(edit router: http.Router<Text>) {
   router.change("POST /trips/combine", combine_trips)
+  router.change("POST /trips/:id/divide", divide_trip)
 }
 
 const max_trips = 20
@@ -51,4 +52,42 @@ fn combine_trips(secretary: Secretary, edit tx: Tx, new: Combination) -> Created
 
   draft = Draft { title: new.title, plan: new.plan, children }
   Created(trips.insert(edit tx, secretary, draft, made_from: new.trips))
+}
+
+// ## Dividing
+
+table Mismatch      | message: Literal {
+  child_left_out    | "Each child on the trip has to be in one of the new trips."
+  child_not_on_trip | "The new trips can only have children from this one."
+}
+
+// A child may be in several of the new trips, as when two days become two outings.
+fn mismatch(roster: [ChildId], drafts: [Draft]) -> Mismatch? {
+  claim (result is none) == every child: ChildId {
+    roster.has(child) == any draft in drafts { draft.children.has(child) }
+  }
+
+  if roster.any(child => not drafts.any(draft => draft.children.has(child))) {
+    return :child_left_out
+  }
+
+  if drafts.any(draft => draft.children.any(child => not roster.has(child))) {
+    return :child_not_on_trip
+  }
+
+  none
+}
+
+type Drafts = List<Draft> where 2 <= it.size <= max_trips
+data Division is Json { into: Drafts }
+data Divided is Json { trips: List<Trip> }
+
+fn divide_trip(secretary: Secretary, edit tx: Tx, id: TripId, new: Division) -> Created<Divided> {
+  source = trips.find_current(edit tx, secretary.user, id)
+  if mismatch(source.children, new.into) is some(found) {
+    fail error.conflict("{found.message}", code: "{found}")
+  }
+
+  made = new.into.map(draft => trips.insert(edit tx, secretary, draft, made_from: [id]))
+  Created(Divided { trips: made })
 }

@@ -2,7 +2,8 @@ import keys
 import tasks
 import server/scenarios
 import ./school {
-  Family, add_family, add_trip, combine, departure, lake, secretary, with_server, zoo,
+  Family, add_family, add_trip, combine, departure, divide, draft, lake, secretary, with_server,
+  zoo,
 }
 
 with scenarios
@@ -72,5 +73,61 @@ test "of two combinations at once only one gets a trip, and a withdrawal meanwhi
     expect replies.map(reply => reply.status()).sorted() == [201, 204, 409]
     combined = secretary().get("/trips/{wanted}").int_at("replaced_by.0")
     expect ann.lacks(combined) == "2027-05-03 Lake Bus Hike Swim"
+  })
+}
+
+fn halves(divided: scenarios.Reply) -> (Int, Int) {
+  (divided.int_at("trips.0.id"), divided.int_at("trips.1.id"))
+}
+
+test "each half of a divided trip asks only for what's new to it" {
+  with_server(() => {
+    (ann, bo) = (add_family("Ann"), add_family("Bo"))
+    trip = signed_trip(lake, [ann, bo])
+    next_day = lake.replace("05-03", "05-04")
+    (first, second) =
+      halves(divide(trip, [draft(lake, [ann.child]), draft(next_day, [ann.child, bo.child])]))
+    expect departure(first) == "Ann"
+    expect departure(second) == "Ann lacks 2027-05-04; Bo lacks 2027-05-04"
+
+    // Combining them undoes it.
+    expect departure(combine([first, second], lake).int_at("id")) == "Ann; Bo"
+  })
+}
+
+test "undoing a combination revives the earlier slips, unless they were withdrawn" {
+  with_server(() => {
+    (ann, bo, cy) = (add_family("Ann"), add_family("Bo"), add_family("Cy"))
+    combined = combine([signed_trip(lake, [ann]), signed_trip(zoo, [bo, cy])], lake).int_at("id")
+    expect bo.lacks(combined) == "2027-05-03 Lake Hike Swim"
+    expect cy.withdraw(combined).status() == 204
+
+    (first, second) =
+      halves(divide(combined, [draft(lake, [ann.child]), draft(zoo, [bo.child, cy.child])]))
+    expect departure(first) == "Ann"
+    expect departure(second) == "Bo; Cy lacks 2027-05-10 Zoo Bus Tour"
+  })
+}
+
+test "moving a child to the other half doesn't escape a withdrawal" {
+  with_server(() => {
+    ann = add_family("Ann")
+    (first, second) =
+      halves(divide(signed_trip(lake, [ann]), [draft(lake, [ann.child]), draft(lake, [])]))
+    expect ann.withdraw(first, `{"activities":["Swim"]}`).status() == 204
+    school.edit_trip(second, "\{\"children\":[{ann.child}]}")
+    expect departure(second) == "Ann lacks Swim"
+  })
+}
+
+test "a division can't lose a child or add one" {
+  with_server(() => {
+    (ann, bo) = (add_family("Ann"), add_family("Bo"))
+    trip = signed_trip(lake, [ann])
+    (nobody, both) = (draft(lake, []), draft(lake, [ann.child, bo.child]))
+    expect divide(trip, [nobody, nobody]).text_at("code") == "child_left_out"
+    expect divide(trip, [nobody, both]).text_at("code") == "child_not_on_trip"
+    expect divide(trip, [draft(lake, [ann.child])]).status() == 400
+    expect departure(trip) == "Ann"
   })
 }

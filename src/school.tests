@@ -112,3 +112,7 @@ pub fn combine(trips: [Int], plan: Str) -> Reply {
   body = "\{\"trips\":{json.encode(trips)},\"title\":\"Together\",\"plan\":{plan}}"
   secretary().post("/trips/combine", body)
 }
+
+pub fn divide(trip: Int, drafts: [Text]) -> Reply {
+  secretary().post("/trips/{trip}/divide", "\{\"into\":[{drafts.join(",")}]}")
+}
