@@ -169,13 +169,7 @@ pub fn Secretary.sources(self) -> sql.Writable<Sources, sql.Everyone> { Sources.
 // ## Slips
 
 pub type Slips {}
-pub type SlipId = Id<Slips>
 Slips is tables.Shared { name = "slip" }
-
-pub Slips is row_ids.Table {
-  Key = Int
-  fn column() -> row_ids.Column { Slips.whole().ids_in("id") }
-}
 
 pub fn User.slips(self) -> sql.Rows<Slips> {
   Slips.rows().where("child_id in (select id from {@children()})").read_only()
@@ -211,9 +205,9 @@ pub type Withdrawals {}
 Withdrawals is tables.Shared { name = "withdrawal" }
 
 pub fn User.withdrawals(self) -> sql.Rows<Withdrawals> {
-  Withdrawals.rows().where("slip_id in (select id from {@slips()})").read_only()
+  Withdrawals.rows().where("child_id in (select id from {@children()})").read_only()
 }
 
 pub fn Signer.withdrawals(self) -> sql.Writable<Withdrawals, sql.Everyone> {
-  Withdrawals.rows().restrict_to("slip_id in (select id from {@slips()})")
+  Withdrawals.rows().restrict_to("child_id = {@child_id} and guardian_id = {@guardian_id}")
 }

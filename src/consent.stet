@@ -1,114 +1,160 @@
-// Which slips still count. A slip keeps what its guardian accepted, and is compared afresh with the
-// plan each time. No change to a trip touches a slip, which is why undoing one revives consent.
+// Which slips still count. What guardians have said is kept as they said it, and compared afresh
+// with the plan each time. No change to a trip touches it, which is why an undo revives consent.
 import json { Json }
-import ./access { AccountId, ChildId }
+import sql { Row }
+import ./access { AccountId, ChildId, TripId }
 import ./parts { Part, Parts }
 
-pub data Withdrawal { parts: Parts, recorded_by: AccountId, recorded_at: Moment }
-pub Withdrawal is Json
-
+// Slips and withdrawals are numbered from one sequence, so the higher `id` is the later word.
 pub data Slip {
+  id: Int,
+  trip_id: TripId,  // the one that it was signed for
   child_id: ChildId,
+  guardian_id: AccountId,
   signer_is_guardian: Bool,  // as things now stand
-  accepted: Parts,
-  withdrawals: List<Withdrawal>,
+  accepted: json.AsText<Parts>,
+  recorded_by: AccountId,
+  recorded_at: Moment,
 }
 
-pub spec fn Slip.has_withdrawn(self, part: Part) -> Bool {
-  any withdrawal in @withdrawals { withdrawal.parts.has(part) }
+pub Slip is Json, Row
+
+// It takes `parts` from all of the guardian's earlier slips, even those that a combination brings
+// in afterward. With no `parts`, it takes the whole of each earlier slip for one of `trip_ids`.
+pub data Withdrawal {
+  id: Int,
+  trip_ids: List<TripId>,
+  child_id: ChildId,
+  guardian_id: AccountId,
+  parts: json.AsText<Parts>?,
+  recorded_by: AccountId,
+  recorded_at: Moment,
 }
 
-pub spec fn Slip.covers(self, part: Part) -> Bool {
-  @signer_is_guardian and @accepted.has(part) and not @has_withdrawn(part)
+pub Withdrawal is Json, Row
+
+// All that bears on one trip.
+pub data History { slips: List<Slip>, withdrawals: List<Withdrawal> }
+
+// ## The rules
+
+pub spec fn Withdrawal.takes(self, slip: Slip, part: Part) -> Bool {
+  @child_id == slip.child_id
+    and @guardian_id == slip.guardian_id
+    and @id > slip.id
+    and if @parts is some(named) { named.value.has(part) } else { @trip_ids.has(slip.trip_id) }
 }
 
-// What the signer accepted and hasn't withdrawn, whether or not it's in the plan.
-fn Slip.standing(self) -> Parts {
-  claim every part: Part {
-    result.has(part) == (@accepted.has(part) and not @has_withdrawn(part))
+pub spec fn History.covers(self, slip: Slip, part: Part) -> Bool {
+  slip.signer_is_guardian
+    and slip.accepted.value.has(part)
+    and every withdrawal in @withdrawals { not withdrawal.takes(slip, part) }
+}
+
+pub spec fn History.has_consent(self, child: ChildId, part: Part) -> Bool {
+  any slip in @slips { slip.child_id == child and @covers(slip, part) }
+}
+
+// ## Applying them
+
+fn Withdrawal.follows(self, slip: Slip) -> Bool {
+  @child_id == slip.child_id and @guardian_id == slip.guardian_id and @id > slip.id
+}
+
+pub fn Withdrawal.takes_all_of(self, slip: Slip) -> Bool {
+  claim if result {
+    every part: Part { @takes(slip, part) }
   }
 
-  var left = @accepted
+  @follows(slip) and @parts is none and @trip_ids.has(slip.trip_id)
+}
+
+// The parts of `plan` that a slip still counts for.
+pub fn History.covered(self, slip: Slip, plan: Parts) -> Parts {
+  claim every part: Part { result.has(part) == (plan.has(part) and @covers(slip, part)) }
+
+  if not slip.signer_is_guardian { return Parts {} }
+  var left = plan.shared_with(slip.accepted.value)
   for at, withdrawal in @withdrawals {
     invariant every part: Part {
       left.has(part)
-        == (@accepted.has(part) and every done in @withdrawals[..at] { not done.parts.has(part) })
+        == (plan.has(part)
+          and slip.accepted.value.has(part)
+          and every done in @withdrawals[..at] { not done.takes(slip, part) })
     }
 
-    left = left.without(withdrawal.parts)
+    if withdrawal.takes_all_of(slip) { return Parts {} }
+    if withdrawal.follows(slip) and withdrawal.parts is some(named) {
+      left = left.without(named.value)
+    }
   }
 
   left
 }
 
-// The parts of `plan` that this slip still counts for.
-pub fn Slip.covered(self, plan: Parts) -> Parts {
-  claim every part: Part { result.has(part) == (plan.has(part) and @covers(part)) }
-
-  if @signer_is_guardian { plan.shared_with(@standing()) } else { Parts {} }
-}
-
-// What a child with these slips still needs consent for. They're cleared if it's empty.
-pub fn missing(plan: Parts, slips: [Slip]) -> Parts {
+// What a child still needs consent for. They're cleared if it's empty.
+pub fn History.missing(self, child: ChildId, plan: Parts) -> Parts {
   claim every part: Part {
-    result.has(part) == (plan.has(part) and every slip in slips { not slip.covers(part) })
+    result.has(part) == (plan.has(part) and not @has_consent(child, part))
   }
 
   var left = plan
-  for at, slip in slips {
+  for at, slip in @slips {
     invariant every part: Part {
-      left.has(part) == (plan.has(part) and every done in slips[..at] { not done.covers(part) })
+      left.has(part)
+        == (plan.has(part)
+          and every done in @slips[..at] { not (done.child_id == child and @covers(done, part)) })
     }
 
-    left = left.without(slip.covered(left))
+    if slip.child_id == child { left = left.without(@covered(slip, left)) }
   }
 
   left
-}
-
-// What a withdrawal of `wanted`, or else of everything, takes from this slip. That includes parts
-// that the plan has dropped, since an undo could bring them back.
-pub fn Slip.to_withdraw(self, wanted: read Parts?) -> Parts {
-  claim every part: Part {
-    result.has(part)
-      == (is_wanted(part, wanted) and @accepted.has(part) and not @has_withdrawn(part))
-  }
-
-  if wanted is some(named) { @standing().shared_with(named) } else { @standing() }
-}
-
-pub spec fn is_wanted(part: Part, wanted: Parts?) -> Bool {
-  if wanted is some(named) { named.has(part) } else { true }
 }
 
 // ## Harm that never happens
 
-pub proof fn nobody_goes_without_a_slip(plan: parts.Plan) {
-  claim not missing(plan, []).is_empty()
+pub proof fn nobody_goes_without_a_slip(history: History, child: ChildId, plan: parts.Plan) {
+  require every slip in history.slips { slip.child_id != child }
+
+  claim not history.missing(child, plan).is_empty()
 
   prove plan.has(:date(plan.dates[0]))
 }
 
-pub proof fn dropping_parts_voids_nothing(before: Parts, after: Parts, slips: [Slip]) {
+pub proof fn dropping_voids_nothing(history: History, child: ChildId, before: Parts, after: Parts) {
   require every part: Part {
     if after.has(part) { before.has(part) }
   }
 
-  claim if missing(before, slips).is_empty() { missing(after, slips).is_empty() }
-  claim missing(after, slips).without(missing(before, slips)).is_empty()
+  claim if history.missing(child, before).is_empty() { history.missing(child, after).is_empty() }
+  claim history.missing(child, after).without(history.missing(child, before)).is_empty()
 }
 
-// Whatever was signed for other plans in the meantime, going back to this one asks for nothing new.
-pub proof fn undoing_revives_consent(plan: Parts, slips_then: [Slip], slips_now: [Slip]) {
-  require every slip in slips_then { slips_now.has(slip) }
-
-  claim missing(plan, slips_now).without(missing(plan, slips_then)).is_empty()
-}
-
-pub proof fn no_plan_revives_a_withdrawal(plan: Parts, slips: [Slip], part: Part) {
-  require every slip in slips {
-    if slip.accepted.has(part) { slip.has_withdrawn(part) }
+// Whatever was signed in the meantime, going back to a plan asks again only for what was withdrawn.
+pub proof fn undoing_revives(then: History, now: History, child: ChildId, plan: Parts, part: Part) {
+  require every slip in then.slips { now.slips.has(slip) }
+  require every withdrawal in now.withdrawals {
+    then.withdrawals.has(withdrawal)
+      or every slip in then.slips { not withdrawal.takes(slip, part) }
   }
 
-  claim if plan.has(part) { not missing(plan, slips).is_empty() }
+  claim if now.missing(child, plan).has(part) { then.missing(child, plan).has(part) }
+}
+
+// If each guardian's last word on a part was no, the child goes on no trip that has it.
+pub proof fn no_means_no(history: History, child: ChildId, plan: Parts, part: Part) {
+  require every slip in history.slips {
+    if slip.child_id == child and slip.accepted.value.has(part) {
+      any later in history.withdrawals {
+        later.id > slip.id
+          and later.child_id == child
+          and later.guardian_id == slip.guardian_id
+          and later.parts is some(named)
+          and named.value.has(part)
+      }
+    }
+  }
+
+  claim if plan.has(part) { not history.missing(child, plan).is_empty() }
 }

@@ -1,37 +1,52 @@
-import json
-
 fn read_parts(text: Str) -> Parts { json.decode<Parts>(text) }
 
 const lake: Str = `{"dates":["2027-05-03"],"destinations":["Lake"],"activities":["Hike","Swim"]}`
 const swim: Str = `{"activities":["Swim"]}`
+const ann = ChildId(1)
+const mother = AccountId(2)
 
-fn slip_for(accepted: Str, withdrawn: [Str] = []) -> Slip {
+fn slip_for(id: Int, accepted: Str) -> Slip {
   Slip {
-    child_id: ChildId(1),
+    id,
+    trip_id: TripId(1),
+    child_id: ann,
+    guardian_id: mother,
     signer_is_guardian: true,
-    accepted: read_parts(accepted),
-    withdrawals: withdrawn.map(text => Withdrawal {
-      parts: read_parts(text),
-      recorded_by: AccountId(2),
-      recorded_at: Moment.epoch(),
-    }),
+    accepted: json.AsText(read_parts(accepted)),
+    recorded_by: mother,
+    recorded_at: Moment.epoch(),
   }
+}
+
+fn withdrawal_of(id: Int, withdrawn: Str) -> Withdrawal {
+  Withdrawal {
+    id,
+    trip_ids: [TripId(1)],
+    child_id: ann,
+    guardian_id: mother,
+    parts: json.AsText(read_parts(withdrawn)),
+    recorded_by: mother,
+    recorded_at: Moment.epoch(),
+  }
+}
+
+fn lacks(plan: Str, slips: [Slip], withdrawals: [Withdrawal] = []) -> Parts {
+  History { slips, withdrawals }.missing(ann, read_parts(plan))
 }
 
 test "only the differences are missing, in whatever order the plan lists its parts" {
   plan = `{"dates":["9999-12-31","2027-05-03"],"destinations":["lake"],"activities":["Swim","Row"]}`
   differences = `{"dates":["9999-12-31"],"activities":["Row"]}`
-  expect missing(read_parts(plan), [slip_for(lake)]) == read_parts(differences)
-  expect missing(read_parts(plan), [slip_for(differences), slip_for(lake)]).is_empty()
+  expect lacks(plan, [slip_for(1, lake)]) == read_parts(differences)
+  expect lacks(plan, [slip_for(2, differences), slip_for(1, lake)]).is_empty()
 }
 
 test "a withdrawn part is missing until it's signed for again" {
-  withdrawn = slip_for(lake, [swim])
-  expect missing(read_parts(lake), [withdrawn]) == read_parts(swim)
-  expect missing(read_parts(lake), [withdrawn, slip_for(swim)]).is_empty()
+  withdrawn = [withdrawal_of(2, swim)]
+  expect lacks(lake, [slip_for(1, lake)], withdrawn) == read_parts(swim)
+  expect lacks(lake, [slip_for(1, lake), slip_for(3, swim)], withdrawn).is_empty()
 }
 
 test "a former guardian's slip covers nothing" {
-  slip = Slip { ..slip_for(lake), signer_is_guardian: false }
-  expect missing(read_parts(lake), [slip]) == read_parts(lake)
+  expect lacks(lake, [Slip { ..slip_for(1, lake), signer_is_guardian: false }]) == read_parts(lake)
 }

@@ -65,12 +65,14 @@ pub Migrations is db.Schema {
       "create_withdrawal",
       """
         create table withdrawal (
-          id bigserial primary key,
-          slip_id bigint not null references slip,
-          parts jsonb not null,
+          id bigint primary key default nextval('slip_id_seq'),
+          trip_ids bigint[] not null,
+          child_id bigint not null references child,
+          guardian_id bigint not null references account,
+          parts jsonb,
           recorded_by bigint not null references account,
           recorded_at timestamptz not null default now());
-        create index withdrawal_by_slip on withdrawal (slip_id)
+        create index withdrawal_by_child on withdrawal (child_id)
         """,
     ),
     db_rules.on_update("withdrawal_is_final", "withdrawal", "false"),

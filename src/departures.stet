@@ -5,7 +5,7 @@ import server/http
 import server/verbs { Verbs }
 import ./access { Staff, TripId }
 import ./children { Child }
-import ./consent { Slip }
+import ./consent { History }
 import ./names { Name }
 import ./parts { Part, Parts }
 import ./slips
@@ -24,19 +24,15 @@ data Departure is Json {
   not_cleared: List<Lacking>,
 }
 
-spec fn has_consent(child: Child, part: Part, signed: [Slip]) -> Bool {
-  any slip in signed { slip.child_id == child.id and slip.covers(part) }
-}
-
-spec fn may_go(child: Child, plan: Parts, signed: [Slip]) -> Bool {
+spec fn may_go(child: Child, plan: Parts, history: History) -> Bool {
   every part: Part {
-    if plan.has(part) { has_consent(child, part, signed) }
+    if plan.has(part) { history.has_consent(child.id, part) }
   }
 }
 
-spec fn Lacking.is_exact(self, plan: Parts, signed: [Slip]) -> Bool {
+spec fn Lacking.is_exact(self, plan: Parts, history: History) -> Bool {
   every part: Part {
-    @missing.has(part) == (plan.has(part) and not has_consent(@child, part, signed))
+    @missing.has(part) == (plan.has(part) and not history.has_consent(@child.id, part))
   }
 }
 
@@ -44,11 +40,11 @@ spec fn times_listed(child: Child, cleared: [Child], not_cleared: [Lacking]) -> 
   cleared.count(other => other == child) + not_cleared.count(other => other.child == child)
 }
 
-fn departure_list(title: Name, plan: Parts, roster: [Child], signed: [Slip]) -> Departure {
+fn departure_list(title: Name, plan: Parts, roster: [Child], history: History) -> Departure {
   claim result.plan == plan
-  claim every child in result.cleared { may_go(child, plan, signed) }
+  claim every child in result.cleared { may_go(child, plan, history) }
   claim every lacking in result.not_cleared {
-    not may_go(lacking.child, plan, signed) and lacking.is_exact(plan, signed)
+    not may_go(lacking.child, plan, history) and lacking.is_exact(plan, history)
   }
 
   // Nobody is left off, added or listed twice.
@@ -58,7 +54,7 @@ fn departure_list(title: Name, plan: Parts, roster: [Child], signed: [Slip]) -> 
 
   var cleared = List<Child>(), not_cleared = List<Lacking>()
   for child in roster {
-    missing = consent.missing(plan, signed.filter(slip => slip.child_id == child.id))
+    missing = history.missing(child.id, plan)
     if missing.is_empty() {
       cleared.push(child)
     } else {
@@ -76,5 +72,6 @@ fn show_departure(staff: Staff, edit tx: Tx, id: TripId) -> Departure {
     order by class, name, id
     """)
 
-  departure_list(trip.title, trip.plan.value, roster, slips.of_trip(edit tx, staff.user, trip))
+  history = slips.load_history(edit tx, staff.user, id, trip.children)
+  departure_list(trip.title, trip.plan.value, roster, history)
 }

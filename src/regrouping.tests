@@ -131,3 +131,21 @@ test "a division can't lose a child or add one" {
     expect departure(trip) == "Ann"
   })
 }
+
+test "a combination doesn't revive a withdrawn part through the other trip's older slip" {
+  with_server(() => {
+    ann = add_family("Ann")
+    sources = [signed_trip(lake, [ann]), signed_trip(zoo.replace("Tour", "Swim"), [ann])]
+    expect ann.withdraw(sources[0], `{"activities":["Swim"]}`).status() == 204
+    expect ann.lacks(combine(sources, lake).int_at("id")) == "Swim"
+  })
+}
+
+test "leaving one trip altogether doesn't void the slip for another that it joins later" {
+  with_server(() => {
+    ann = add_family("Ann")
+    sources = [signed_trip(lake, [ann]), signed_trip(zoo, [ann])]
+    expect ann.withdraw(sources[0]).status() == 204
+    expect ann.lacks(combine(sources, zoo.replace("Tour", "Hike")).int_at("id")) == "Hike"
+  })
+}

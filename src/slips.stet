@@ -1,14 +1,14 @@
 // Signing slips, and finding those that bear on a trip.
 import error
+import format
 import json { Json }
-import sql { Row }
 import server/db { Tx }
 import server/http { Created }
 import server/row
 import server/row_ids
 import server/verbs { Verbs }
-import ./access { AccountId, ChildId, SlipId, TripId, User }
-import ./consent { Slip, Withdrawal }
+import ./access { AccountId, ChildId, TripId, User }
+import ./consent { History, Slip, Withdrawal }
 import ./parts { Parts, SentParts }
 import ./trips { Trip }
 
@@ -17,98 +17,62 @@ pub fn add_routes(edit router: http.Router<Text>) {
   router.change("POST /trips/:trip_id/children/:child_id/slips", sign)
 }
 
-pub data SlipRow is Row {
-  id: SlipId,
-  trip_id: TripId,
-  child_id: ChildId,
-  guardian_id: AccountId,
-  recorded_by: AccountId,
-  recorded_at: Moment,
-  signer_is_guardian: Bool,
-  accepted: json.AsText<Parts>,
-  withdrawals: json.AsText<List<Withdrawal>>,
-}
-
-pub fn SlipRow.slip(self) -> Slip {
-  Slip {
-    child_id: @child_id,
-    signer_is_guardian: @signer_is_guardian,
-    accepted: @accepted.value,
-    withdrawals: @withdrawals.value,
-  }
-}
-
-pub fn load(edit tx: Tx, user: User, trip_id: TripId, child_ids: [ChildId]) -> List<SlipRow> {
+pub fn load_history(edit tx: Tx, user: User, trip_id: TripId, children: [ChildId]) -> History {
   lineage = trips.lineage(edit tx, trip_id)
-  tx.all<SlipRow>("""
-    select id, trip_id, child_id, guardian_id, recorded_by, recorded_at, accepted,
-      exists (
-        select 1 from {user.guardianships()}
-        where guardianship.child_id = slip.child_id and guardianship.guardian_id = slip.guardian_id
-      ) as signer_is_guardian,
-      to_jsonb(array(
-        select to_jsonb(withdrawal) from {user.withdrawals()}
-        where withdrawal.slip_id = slip.id order by withdrawal.id
-      )) as withdrawals
+  slips = tx.all<Slip>("""
+    select *, exists (
+      select 1 from {user.guardianships()}
+      where guardianship.child_id = slip.child_id and guardianship.guardian_id = slip.guardian_id
+    ) as signer_is_guardian
     from {user.slips()}
-    where trip_id = any({lineage}) and child_id = any({child_ids})
-    order by id
+    where trip_id = any({lineage}) and child_id = any({children}) order by id
     """)
-}
 
-// The slips of all the children on a trip whom the caller may see.
-pub fn of_trip(edit tx: Tx, user: User, trip: Trip) -> List<Slip> {
-  load(edit tx, user, trip.id, trip.children).map(found => found.slip())
+  withdrawals = tx.all<Withdrawal>("""
+    select * from {user.withdrawals()}
+    where trip_ids && {lineage}::bigint[] and child_id = any({children}) order by id
+    """)
+
+  History { slips, withdrawals }
 }
 
 // ## Where one child stands
 
-// `trip_id` is the trip that it was signed for. It still counts if `covers` has anything in it.
-data SlipView is Json {
-  id: SlipId,
-  trip_id: TripId,
-  guardian_id: AccountId,
-  recorded_by: AccountId,
-  recorded_at: Moment,
-  accepted: Parts,
-  withdrawals: List<Withdrawal>,
-  counts: Bool,
-  covers: Parts,
-}
-
-fn SlipRow.view(self, plan: Parts) -> SlipView {
-  covers = @slip().covered(plan)
-  SlipView {
-    id: @id,
-    trip_id: @trip_id,
-    guardian_id: @guardian_id,
-    recorded_by: @recorded_by,
-    recorded_at: @recorded_at,
-    accepted: @accepted.value,
-    withdrawals: @withdrawals.value,
-    counts: not covers.is_empty(),
-    covers,
-  }
-}
+// A slip still counts if it covers any part of the plan.
+data Verdict is Json { slip: format.Flat<Slip>, counts: Bool, covers: Parts }
 
 data Status is Json {
   trip_id: TripId,
   child_id: ChildId,
   cleared: Bool,
   missing: Parts,
-  slips: List<SlipView>,
+  slips: List<Verdict>,
+  withdrawals: List<Withdrawal>,
 }
 
+// These are never deleted, so a repeated reply may show them.
 Status is row_ids.Searchable {
   skip missing
   skip slips
+  skip withdrawals
 }
 
 fn status_of(edit tx: Tx, user: User, trip: Trip, child_id: ChildId) -> Status {
-  rows = load(edit tx, user, trip.id, [child_id])
-  missing = consent.missing(trip.plan.value, rows.map(found => found.slip()))
-  slips = rows.map(found => found.view(trip.plan.value))
-  Status { trip_id: trip.id, child_id, cleared: missing.is_empty(), missing, slips }
+  history = load_history(edit tx, user, trip.id, [child_id])
+  missing = history.missing(child_id, trip.plan.value)
+  slips = history.slips.map(slip => {
+    covers = history.covered(slip, trip.plan.value)
+    Verdict { slip: format.Flat(slip), counts: not covers.is_empty(), covers }
+  })
+
+  Status {
+    trip_id: trip.id,
+    child_id,
+    cleared: missing.is_empty(),
+    missing,
+    slips,
+    withdrawals: history.withdrawals,
+  }
 }
 
 fn find_trip_of(edit tx: Tx, user: User, trip_id: TripId, child_id: ChildId) -> Trip {

@@ -1,5 +1,5 @@
-// Withdrawing consent. A withdrawal is kept with the slips that it takes from, and not with the
-// trip, so it follows them wherever they count.
+// Withdrawing consent. A withdrawal holds wherever the slips that it takes from count, so moving a
+// child from one half of a divided trip to the other doesn't escape it.
 import error
 import json { Json }
 import server/db { Tx }
@@ -15,35 +15,47 @@ pub fn add_routes(edit router: http.Router<Text>) {
   router.change("POST /trips/:trip_id/children/:child_id/withdrawals", withdraw)
 }
 
+// From one guardian, for one child and trip. Past it, they can still withdraw everything.
+const max_withdrawals = 100
+
 // With no `parts`, it withdraws everything.
 data NewWithdrawal is Json { parts: SentParts? = none, guardian_id: AccountId? = none }
 
 // Otherwise a guardian who misspelled a part, or named the wrong trip, would think it withdrawn.
 fn was_accepted(wanted: Parts?, signed: [Slip]) -> Bool {
   var unmatched = wanted else return not signed.is_empty()
-  for slip in signed { unmatched = unmatched.without(slip.accepted) }
+  for slip in signed { unmatched = unmatched.without(slip.accepted.value) }
   unmatched.is_empty()
 }
 
-// The child needn't be on the roster, since putting them back on it would revive their slips.
+// The child may be off the roster and the trip replaced, since their slips could count again.
 fn withdraw(user: User, edit tx: Tx, trip_id: TripId, child_id: ChildId, new: NewWithdrawal) {
   trip = trips.find(edit tx, user, trip_id)
   signer = user.as_signer(edit tx, child_id, new.guardian_id else user.id)
-  own = slips.load(edit tx, user, trip.id, [child_id])
-    .filter(row => row.guardian_id == signer.guardian_id)
-  if not was_accepted(new.parts, own.map(row => row.slip())) {
+  history = slips.load_history(edit tx, user, trip.id, [child_id])
+  signed = history.slips.filter(slip => slip.guardian_id == signer.guardian_id)
+  earlier = history.withdrawals.filter(withdrawal => withdrawal.guardian_id == signer.guardian_id)
+  if not was_accepted(new.parts, signed) {
     fail error.conflict(
       "Nothing was withdrawn, since this guardian never accepted some of that.",
       code: "never_accepted",
     )
   }
 
-  for row in own {
-    taken = row.slip().to_withdraw(new.parts)
-    if taken.is_empty() { continue }
-    tx.execute("""
-      insert into {signer.withdrawals()} (slip_id, parts, recorded_by)
-      values ({row.id}, {json.AsText(taken)}, {signer.recorded_by})
-      """)
+  if signed.all(slip => earlier.any(withdrawal => withdrawal.takes_all_of(slip)))
+      and new.parts is none {
+    return
   }
+
+  if new.parts is not none and earlier.size >= max_withdrawals {
+    fail error.conflict("Withdraw everything, and sign again.", code: "too_many_withdrawals")
+  }
+
+  lineage = trips.lineage(edit tx, trip.id)
+  named = new.parts.map(sent => json.AsText(sent))
+  tx.execute("""
+    insert into {signer.withdrawals()} (trip_ids, child_id, guardian_id, parts, recorded_by)
+    values ({lineage}::bigint[], {signer.child_id}, {signer.guardian_id}, {named},
+      {signer.recorded_by})
+    """)
 }

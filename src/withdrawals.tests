@@ -25,9 +25,9 @@ test "a part is withdrawn from every slip that has it, until it's signed for aga
     expect ann.lacks(trip) == "Swim"
 
     status = ann.sign(trip, swim)
-    expect status.json_at("cleared") == "true" and status.int_at("slips.0.withdrawals.size") == 1
-    expect school.parts_at(status, "slips.0.withdrawals.0.parts") == "Swim"
-    expect status.is_time_near("slips.0.withdrawals.0.recorded_at", 0s)
+    expect status.json_at("cleared") == "true" and status.int_at("withdrawals.size") == 2
+    expect school.parts_at(status, "withdrawals.0.parts") == "swim"
+    expect status.is_time_near("withdrawals.0.recorded_at", 0s)
   })
 }
 
@@ -90,13 +90,13 @@ test "the database refuses to alter or delete a slip or a withdrawal" {
         ..,
       }
 
-      expect db.transaction(tx => tx.execute("delete from slip where id = 2")) fails error.Error {
+      expect db.transaction(tx => tx.execute("delete from slip")) fails error.Error {
         status: 500,
         ..,
       }
 
       expect db.transaction(
-        tx => tx.execute("update withdrawal set slip_id = 2")
+        tx => tx.execute("update withdrawal set recorded_by = 1")
       ) fails error.Error { status: 500, .. }
       expect db.transaction(tx => tx.execute("delete from withdrawal")) fails error.Error {
         status: 500,
@@ -108,5 +108,16 @@ test "the database refuses to alter or delete a slip or a withdrawal" {
     }
 
     expect secretary().get(ann.path(trip)).body == before
+  })
+}
+
+test "past the limit on withdrawals, a guardian can still withdraw everything" {
+  with_server(() => {
+    (ann, trip) = signed_for_lake()
+    for _ in 0..100 { expect ann.withdraw(trip, swim).status() == 204 }
+    expect ann.withdraw(trip, swim).text_at("code") == "too_many_withdrawals"
+    for _ in 0..2 { expect ann.withdraw(trip).status() == 204 }
+    expect secretary().get(ann.path(trip)).int_at("withdrawals.size") == 101
+    expect ann.lacks(trip) == "2027-05-03 Lake Bus Hike Swim"
   })
 }
