@@ -17,6 +17,7 @@ import ./children
 import ./database
 import ./departures
 import ./regrouping
+import ./requests
 import ./slips
 import ./trips
 import ./withdrawals
@@ -29,6 +30,7 @@ fn add_routes(edit router: http.Router<Text>) {
   departures.add_routes(edit router)
   withdrawals.add_routes(edit router)
   regrouping.add_routes(edit router)
+  requests.add_routes(edit router)
   router.health("/healthz", () => true)
 }
 

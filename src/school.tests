@@ -116,3 +116,14 @@ pub fn combine(trips: [Int], plan: Str) -> Reply {
 pub fn divide(trip: Int, drafts: [Text]) -> Reply {
   secretary().post("/trips/{trip}/divide", "\{\"into\":[{drafts.join(",")}]}")
 }
+
+// What a guardian is asked for, as in "Ann on 1: Swim; Bo on 2: Bus".
+pub fn asked_of(client: TestClient) -> Text {
+  list = client.get("/requests")
+  List
+    .filled_by(list.int_at("items.size"), i => {
+      (name, trip) = (list.text_at("items.{i}.child.name"), list.int_at("items.{i}.trip_id"))
+      "{name} on {trip}: {parts_at(list, "items.{i}.missing")}"
+    })
+    .join("; ")
+}

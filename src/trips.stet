@@ -34,7 +34,7 @@ pub Trip is Json
 pub Trip is Row
 pub Trip is row_ids.Searchable { skip plan }
 
-fn seen_by(user: User) -> sql.Rows<Trip> {
+pub fn seen_by(user: User) -> sql.Rows<Trip> {
   sources = access.sources()
   """
     select id, title, plan,
