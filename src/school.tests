@@ -52,16 +52,12 @@ pub const lake: Str = `{"dates":["2027-05-03"],"destinations":["Lake"],"transpor
 pub const zoo: Str = `{"dates":["2027-05-10"],"destinations":["Zoo"],"transportation":["Bus"],`
   + `"activities":["Tour"]}`
 
-pub fn draft(plan: Str, children: [Int], title: Str = "Outing") -> Text {
-  json.object()
-    .put("title", title)
-    .put("plan", json.decode<json.RawJson>(plan))
-    .put("children", children)
-    .finish()
+pub fn draft(plan: Str, children: [Int]) -> Text {
+  "\{\"title\":\"Outing\",\"plan\":{plan},\"children\":{json.encode(children)}}"
 }
 
-pub fn add_trip(plan: Str, children: [Int], title: Str = "Outing") -> Int {
-  secretary().post("/trips", draft(plan, children, title)).int_at("id")
+pub fn add_trip(plan: Str, children: [Int]) -> Int {
+  secretary().post("/trips", draft(plan, children)).int_at("id")
 }
 
 pub fn edit_trip(trip: Int, changes: Str) {
