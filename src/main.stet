@@ -25,12 +25,17 @@ import ./withdrawals
 fn add_routes(edit router: http.Router<Text>) {
   accounts.add_routes(edit router)
   children.add_routes(edit router)
-  trips.add_routes(edit router)
-  slips.add_routes(edit router)
-  departures.add_routes(edit router)
-  withdrawals.add_routes(edit router)
-  regrouping.add_routes(edit router)
-  requests.add_routes(edit router)
+
+  // The largest trip, or a guardian who has used up their quotas, takes longer than the default.
+  router.with(http.Options { cpu: 10s }, group => {
+    trips.add_routes(edit group)
+    regrouping.add_routes(edit group)
+    slips.add_routes(edit group)
+    withdrawals.add_routes(edit group)
+    requests.add_routes(edit group)
+    departures.add_routes(edit group)
+  })
+
   router.health("/healthz", () => true)
 }
 
@@ -44,7 +49,7 @@ pub fn main() {
     fail config.invalid("ADMIN_TOKEN", "it's under 16 bytes, so it could be guessed")
   }
 
-  http_config = http.Config { max_body: 65_536, staff_role: Int(Role.teacher) }
+  http_config = http.Config { staff_role: Int(Role.teacher) }
 
   // Check the settings first, since a migration can't be undone.
   http_config.validate(host)
