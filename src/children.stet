@@ -45,11 +45,9 @@ type Guardians = List<AccountId> where it.size <= 10
 data Details is Json { name: Name, class: Name, guardians: Guardians }
 
 fn add_child(secretary: Secretary, edit tx: Tx, new: Details) -> Created<Child> {
-  id = row.required(
-    tx.execute_one<ChildId>(
-      "insert into {secretary.children()} (name, class) values ({new.name}, {new.class}) returning id"
-    )
-  )
+  id = row.required(tx.execute_one<ChildId>("""
+    insert into {secretary.children()} (name, class) values ({new.name}, {new.class}) returning id
+    """))
 
   set_guardians(edit tx, secretary, id, new.guardians)
   Created(find(edit tx, secretary.user, id))

@@ -42,13 +42,17 @@ fn withdraw(user: User, edit tx: Tx, trip_id: TripId, child_id: ChildId, new: Ne
     )
   }
 
+  // Withdrawing everything has no quota, so a repeat of it isn't stored.
   if signed.all(slip => earlier.any(withdrawal => withdrawal.takes_all_of(slip)))
       and new.parts is none {
     return
   }
 
   if new.parts is not none and earlier.size >= max_withdrawals {
-    fail error.conflict("Withdraw everything, and sign again.", code: "too_many_withdrawals")
+    fail error.conflict(
+      "Too many withdrawals. Withdraw everything, and sign for the rest.",
+      code: "too_many_withdrawals",
+    )
   }
 
   lineage = trips.lineage(edit tx, trip.id)

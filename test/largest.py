@@ -1,5 +1,5 @@
 #!/usr/bin/env python3
-"""Runs the largest trip that the limits allow through the built server, with many callers at once."""
+"""Runs the largest trip that the limits allow through the built server."""
 import datetime
 import json
 import os
