@@ -5,6 +5,7 @@
 2. **Is each part accepted on its own?** We assume so. If the swimming moves from the pool to the lake, the guardian is asked about the lake, and not about swimming again. To have it asked again, give the activity another name, such as "lake swimming".
 3. **Does a slip count once its signer is no longer the child's guardian?** We assume not, since the link may have been a mistake, or custody may have changed. It counts again if the link is restored.
 4. **How should requests reach guardians?** The spec names no channel, so the service lists them and sends nothing.
+5. **Does the date on a paper slip matter?** A slip counts from when it's recorded. So one that was signed before a withdrawal, but entered after it, gives consent again.
 
 ## Rules that must always hold
 1. A child is cleared only when a guardian has accepted every date, destination, means of transportation and activity of the trip as it now stands.
@@ -14,3 +15,22 @@
 5. Consent that was withdrawn never comes back, unless a guardian signs again.
 6. A combined trip lists each child once, and no child is lost when trips are combined or divided.
 7. Only a child's own guardian, or the secretary on their behalf, signs or withdraws. No guardian sees another family's children.
+
+## Other rules
+- Two names are the same part if they're of the same kind, and differ only in case, outer spaces or how an accent was typed. The `class` filter is exact.
+- A plan needs a date and a destination. A trip of several days lists each one.
+- A slip may accept only some of the plan, or parts that aren't in it, which count if they're added.
+- A slip counts for the trip that it was signed for, and for every trip that's made from that one.
+- A child who's taken off a roster keeps their slips. To call a trip off, empty its roster.
+- Combining or dividing replaces the old trips. They can still be read, but editing one, signing for it or asking who's cleared for it gets 409 `trip_replaced`.
+- A division puts each child in at least one of the new trips, and may put them in several.
+- A withdrawal of named parts takes them from all of that guardian's earlier slips for the child, including those that a later combination brings in.
+- A withdrawal of everything voids that guardian's slips that count for the trip, including parts that are out of the plan. It leaves their slip for a trip that's only combined with this one later.
+- A withdrawal also holds for trips that share a past with its own. So a child who's in both halves of a divided trip may need a new slip for the other half.
+- A guardian can withdraw after their child is taken off the roster, or on a trip that has been replaced. That holds for whatever the trip became.
+- A withdrawal that names a part the guardian never accepted, or finds no slip of theirs, gets 409 `never_accepted`, and withdraws nothing.
+- A child's guardians see each other's slips and withdrawals.
+- Requests stop at 12:00 UTC on the day after a trip's last date.
+- A departure list is sorted by class, and then by name.
+- A name is one line of up to 200 bytes. A plan, a slip or a withdrawal has up to 50 parts of each kind, a trip up to 1,000 children, and a child up to 10 guardians. Up to 20 trips are combined, or made by a division, at once.
+- For one child and trip, a guardian may record 100 slips, and 100 withdrawals, counting those that the trip inherits. After that they can still withdraw everything.

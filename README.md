@@ -1,3 +1,73 @@
 # Slips After Trip Changes
 
 An HTTP service on Postgres that decides which signed permission slips still count when school trips are edited, combined or divided.
+
+A trip's plan is made of *parts*: dates, destinations, transportation and activities. A slip records the parts that a guardian accepted. The service compares a child's slips with the plan as it now stands, asks their guardians for the differences alone, and gives teachers a departure list.
+
+## Running it
+Build it with `stet build`. It needs Postgres 14 or later, and creates its own tables. It listens on 127.0.0.1:8080, unless you set `HOST` or `PORT`.
+
+    export ADMIN_TOKEN=$(openssl rand -hex 16)   # the first secretary's token
+    DATABASE_URL=postgres://localhost/slips tmp/main &
+
+Then try it:
+
+```sh
+as() { token=$1 route=$2; shift 2; curl -s "127.0.0.1:8080$route" -H "Authorization: Bearer $token" "$@"; echo; }
+
+# The secretary adds a guardian, a child and a trip.
+as $ADMIN_TOKEN /accounts --json '{"name": "Maria", "role": "guardian"}'
+MARIA=$(as $ADMIN_TOKEN /accounts/2/token -X POST | cut -d'"' -f4)
+as $ADMIN_TOKEN /children --json '{"name": "Ann", "class": "4A", "guardians": [2]}'
+PLAN='{"dates": ["2030-05-03"], "destinations": ["Lake"], "transportation": ["Bus"], "activities": ["Hike", "Swim"]}'
+as $ADMIN_TOKEN /trips --json '{"title": "Lake day", "children": [1], "plan": '"$PLAN"'}'
+
+# Maria signs. Then the bus becomes a train, and she's asked about the train alone.
+as $MARIA /trips/1/children/1/slips --json '{"accepts": '"$PLAN"'}'
+as $ADMIN_TOKEN /trips/1 -X PATCH --json '{"plan": {"transportation": ["Train"]}}'
+as $MARIA /requests
+
+# It's the bus after all, so Ann may go on her first slip.
+as $ADMIN_TOKEN /trips/1 -X PATCH --json '{"plan": {"transportation": ["Bus"]}}'
+as $ADMIN_TOKEN /trips/1/departure
+```
+
+## Routes
+An account is a `guardian`, a `teacher` or a `secretary`. Teachers and secretaries are staff, who see the whole school. A guardian sees only their own children. Staff can be guardians too.
+
+| Route | Who | Body, or what it returns |
+|-|-|-|
+| `POST /accounts`, `GET /accounts` | Secretary | `name`, `role` |
+| `POST /accounts/:id/token` | Secretary | Returns a new token, and ends the last. To lock someone out, discard the new one |
+| `POST /children`, `PATCH /children/:id` | Secretary | `name`, `class`, `guardians` |
+| `GET /children` | All | Takes `?class=4A` |
+| `POST /trips`, `PATCH /trips/:id` | Secretary | `title`, `plan`, `children` |
+| `POST /trips/combine` | Secretary | `trips`, and the new trip's `title` and `plan` |
+| `POST /trips/:id/divide` | Secretary | `into`, a list of new trips, each with `title`, `plan` and `children` |
+| `GET /trips`, `GET /trips/:id` | All | Each has `made_from` and `replaced_by` too |
+| `GET /trips/:id/departure` | Staff | Who's `cleared`, and who's `not_cleared`, with what's `missing` |
+| `GET /requests` | All | What's `missing` for the caller's own children, on each trip that hasn't ended |
+| `GET /trips/:id/children/:child` | All | `cleared`, `missing`, the `withdrawals`, and for each of the `slips`, whether it `counts` and what it `covers` |
+| `POST /trips/:id/children/:child/slips` | The child's guardian | `accepts` |
+| `POST /trips/:id/children/:child/withdrawals` | The child's guardian | `parts`, or just `{}` to withdraw everything |
+
+- `plan`, `accepts`, `parts`, `covers` and `missing` have one shape, so a guardian can send `missing` back as `accepts`.
+- A secretary records a slip or a withdrawal that came on paper by adding `guardian_id`.
+- A PATCH changes only the fields that it names, and replaces a list whole.
+- To undo an edit, edit it back. To undo a combination, divide it, and to undo a division, combine it.
+- The lists of accounts, children and trips come in pages of 100. Pass a page's `next` as `?after=`.
+- A write that's retried with the same `Idempotency-Key` header is done once, apart from issuing a token.
+- A refusal is `{"error": …}`, often with a `code`. NOTES.md has the finer rules and the limits.
+
+## What's proved, and what isn't
+**Proved,** for any plan and whatever slips and withdrawals were found for the trip:
+- The departure list clears a child exactly when each part of the plan is on one of that child's slips, from a current guardian who hasn't since withdrawn it. For every other child it shows exactly the parts that lack this. It leaves nobody off the roster that it's given, and adds or repeats nobody.
+- A child with no slip isn't cleared.
+- Dropping parts from a plan never makes a child lack anything new.
+- Going back to an earlier plan asks again only for what has been withdrawn since, as long as the child's guardians are the same.
+- If every guardian who accepted a part has since withdrawn it by name, no plan with that part clears the child.
+- The roster that's worked out for a combined trip has each child of the old trips once, and nobody else. The check on a division passes exactly when it loses no child and adds none.
+
+**Checked by the database on every write:** no child is on one roster twice, and no slip or withdrawal is altered or deleted.
+
+**Only tested:** finding the slips, withdrawals and guardians that bear on a trip, including through combinations and divisions; saving rosters, slips and withdrawals; which spellings are the same name; a guardian's requests and a child's own page, which call the proved comparison; and who may see or do what. The tests compare the server with a plain model, race its callers, and run the largest trip through the built program.

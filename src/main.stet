@@ -1,8 +1,17 @@
 // A school's trips, and the permission slips that still count for them. Any number of copies can
-// share the database.
+// share the database. consent.stet decides what slips cover, database.stet has the tables, and
+// access.stet says who may do what.
 //
 // What must never happen (NOTES.md has the rules), and what stops it:
-// - Someone reaches rows that aren't theirs. A statement can only name a table through access.stet.
+// - A child is cleared without consent, or a guardian is asked for more than is missing. The claims
+//   in consent.stet and departures.stet rule that out for the history that they're given, and
+//   main.tests checks that the right history is found.
+// - A change to a trip destroys consent, or revives what was withdrawn. Clearance is never stored,
+//   and the database refuses to alter or delete a slip or a withdrawal.
+// - Combining or dividing loses a child, or lists one twice. See the claims in regrouping.stet, and
+//   the seat table's key.
+// - Someone sees or signs for another family's child. A statement can only name a table through
+//   access.stet, and writing consent takes its `Signer`. access.tests tries each route.
 
 import cores
 import keys
