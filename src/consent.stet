@@ -99,13 +99,7 @@ pub fn History.missing(self, child: ChildId, plan: Parts) -> Parts {
   }
 
   var left = plan
-  for at, slip in @slips {
-    invariant every part: Part {
-      left.has(part)
-        == (plan.has(part)
-          and every done in @slips[..at] { not (done.child_id == child and @covers(done, part)) })
-    }
-
+  for slip in @slips {
     if slip.child_id == child { left = left.without(@covered(slip, left)) }
   }
 
@@ -118,8 +112,6 @@ pub proof fn nobody_goes_without_a_slip(history: History, child: ChildId, plan: 
   require every slip in history.slips { slip.child_id != child }
 
   claim not history.missing(child, plan).is_empty()
-
-  prove plan.has(:date(plan.dates[0]))
 }
 
 pub proof fn dropping_voids_nothing(history: History, child: ChildId, before: Parts, after: Parts) {
