@@ -28,6 +28,7 @@
 - A withdrawal of everything voids that guardian's slips that count for the trip, including parts that are out of the plan. It leaves their slip for a trip that's only combined with this one later.
 - A withdrawal also holds for trips that share a past with its own. So a child who's in both halves of a divided trip may need a new slip for the other half.
 - A guardian can withdraw after their child is taken off the roster, or on a trip that has been replaced. That holds for whatever the trip became.
+- A guardian sees a trip if their child is on its roster, or has a slip that was signed for that very trip. They can withdraw on any trip that their slip counts for, even one that they don't see.
 - A withdrawal that names a part the guardian never accepted, or finds no slip of theirs, gets 409 `never_accepted`, and withdraws nothing.
 - A child's guardians see each other's slips and withdrawals.
 - Requests stop at 12:00 UTC on the day after a trip's last date.

@@ -149,7 +149,7 @@ pub fn User.seats(self) -> sql.Rows<Seats> {
   Seats.rows().where("child_id in (select id from {@children()})").read_only()
 }
 
-// A guardian still sees a trip that their child has been taken off, if there's a slip to withdraw.
+// A guardian still sees a trip that their child has been taken off, if a slip was signed for it.
 pub fn User.trips(self) -> sql.Rows<Trips> {
   rows = Trips.rows().read_only()
   if @is_staff() { return rows }

@@ -9,6 +9,8 @@ import ./school {
 with scenarios
 with Keys, keys.KeyChecks = school.fake_keys()
 
+const swim: Str = `{"activities":["Swim"]}`
+
 fn signed_trip(plan: Str, families: [Family]) -> Int {
   trip = add_trip(plan, families.map(family => family.child))
   for family in families { expect family.sign(trip, plan).status() == 201 }
@@ -114,7 +116,7 @@ test "moving a child to the other half doesn't escape a withdrawal" {
     ann = add_family("Ann")
     (first, second) =
       halves(divide(signed_trip(lake, [ann]), [draft(lake, [ann.child]), draft(lake, [])]))
-    expect ann.withdraw(first, `{"activities":["Swim"]}`).status() == 204
+    expect ann.withdraw(first, swim).status() == 204
     school.edit_trip(second, "\{\"children\":[{ann.child}]}")
     expect departure(second) == "Ann lacks Swim"
   })
@@ -136,7 +138,7 @@ test "a combination doesn't revive a withdrawn part through the other trip's old
   with_server(() => {
     ann = add_family("Ann")
     sources = [signed_trip(lake, [ann]), signed_trip(zoo.replace("Tour", "Swim"), [ann])]
-    expect ann.withdraw(sources[0], `{"activities":["Swim"]}`).status() == 204
+    expect ann.withdraw(sources[0], swim).status() == 204
     expect ann.lacks(combine(sources, lake).int_at("id")) == "Swim"
   })
 }
@@ -147,5 +149,38 @@ test "leaving one trip altogether doesn't void the slip for another that it join
     sources = [signed_trip(lake, [ann]), signed_trip(zoo, [ann])]
     expect ann.withdraw(sources[0]).status() == 204
     expect ann.lacks(combine(sources, zoo.replace("Tour", "Hike")).int_at("id")) == "Hike"
+  })
+}
+
+test "a guardian can withdraw after their child is taken off a combined or divided trip" {
+  is_combined = each(true, false)
+  (parts, lost) = each((none, "2027-05-03 Lake Bus Hike Swim"), (some(swim), "Swim"))
+  with_server(() => {
+    ann = add_family("Ann")
+    first = signed_trip(lake, [ann])
+    trip = if is_combined {
+      combine([first, add_trip(zoo, [])], lake).int_at("id")
+    } else {
+      halves(divide(first, [draft(lake, [ann.child]), draft(zoo, [])])).0
+    }
+
+    school.edit_trip(trip, `{"children":[]}`)
+    expect ann.withdraw(trip, parts).status() == 204
+    school.edit_trip(trip, "\{\"children\":[{ann.child}]}")
+    expect ann.lacks(trip) == lost
+  })
+}
+
+test "a withdrawal can be sent to any trip that the slip counts for, and other trips stay hidden" {
+  with_server(() => {
+    (ann, bo) = (add_family("Ann"), add_family("Bo"))
+    (joined, unrelated) = (signed_trip(zoo, [bo]), signed_trip(zoo, [bo]))
+    combined = combine([signed_trip(lake, [ann]), joined], lake).int_at("id")
+    expect ann.withdraw(unrelated).status() == 404 and ann.withdraw(99).status() == 404
+    expect ann.lacks(combined) == ""
+
+    expect ann.withdraw(joined, swim).status() == 204
+    expect ann.lacks(combined) == "Swim"
+    expect ann.client.get("/trips/{joined}").status() == 404
   })
 }

@@ -30,9 +30,12 @@ fn was_accepted(wanted: Parts?, signed: [Slip]) -> Bool {
 
 // The child may be off the roster and the trip replaced, since their slips could count again.
 fn withdraw(user: User, edit tx: Tx, trip_id: TripId, child_id: ChildId, new: NewWithdrawal) {
-  trip = trips.find(edit tx, user, trip_id)
+  history = slips.load_history(edit tx, user, trip_id, [child_id])
+
+  // A slip can count for a trip that its guardian doesn't see, if that was made from the one that
+  // they signed for. So a trip is only hidden from those who have nothing on it to withdraw.
+  if history.slips.is_empty() { _ = trips.find(edit tx, user, trip_id) }
   signer = user.as_signer(edit tx, child_id, new.guardian_id else user.id)
-  history = slips.load_history(edit tx, user, trip.id, [child_id])
   signed = history.slips.filter(slip => slip.guardian_id == signer.guardian_id)
   earlier = history.withdrawals.filter(withdrawal => withdrawal.guardian_id == signer.guardian_id)
   if not was_accepted(new.parts, signed) {
@@ -55,7 +58,7 @@ fn withdraw(user: User, edit tx: Tx, trip_id: TripId, child_id: ChildId, new: Ne
     )
   }
 
-  lineage = trips.lineage(edit tx, trip.id)
+  lineage = trips.lineage(edit tx, trip_id)
   named = new.parts.map(sent => json.AsText(sent))
   tx.execute("""
     insert into {signer.withdrawals()} (trip_ids, child_id, guardian_id, parts, recorded_by)
