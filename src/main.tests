@@ -3,12 +3,18 @@
 import json
 import keys
 import server/scenarios { kill, start }
-import ./school { Family, add_family, add_trip, draft, with_server }
+import ./school { Person, add_trip, draft, secretary, with_server }
 
 with scenarios
 with Keys, keys.KeyChecks = school.fake_keys()
 
 type Kid = ann | bo
+
+table Adult | role: Str {
+  mom       | "guardian"
+  dad       | "guardian"
+  tess      | "teacher"
+}
 
 // Bits choose some of these words, of which each kind of part has two.
 type Choice = u8
@@ -42,44 +48,79 @@ fn as_plan(choice: Choice) -> Choice {
     | (if (choice & 0b1100) == 0 { 0b100 } else { 0 })
 }
 
+// Whose word a paper is, and about whom. If it's on paper, the secretary records it.
+data Sender { kid: Kid, adult: Adult, is_on_paper: Bool = false }
+
 // A slip, or a note that says no to some things.
-data Paper { kid: Kid, is_yes: Bool, choice: Choice, is_torn_up: Bool = false }
+data Paper { from: Sender, is_yes: Bool, choice: Choice, is_torn_up: Bool = false }
+
+fn Paper.is_from(self, kid: Kid, adult: Adult) -> Bool { @from.kid == kid and @from.adult == adult }
 
 // `past` is the original trips that it comes from, and `folder` has positions in `Office.papers`.
 data Outing { id: Int, plan: Choice, kids: Set<Kid>, past: Set<Int>, folder: Set<Int> = Set() }
-data Office { families: List<Family>, outings: List<Outing>, papers: List<Paper> = [] }
+
+// `people` is in the order of Adult, and `kid_ids` in that of Kid.
+data Office {
+  people: List<Person>,
+  kid_ids: List<Int>,
+  links: Set<(Kid, Adult)> = Set(),
+  outings: List<Outing> = [],
+  papers: List<Paper> = [],
+}
 
 type Action =
   | replan(Choice)
   | add_or_remove(Kid)
-  | sign(Kid, Choice)
-  | sign_the_rest(Kid)
-  | withdraw(Kid, Choice)
-  | withdraw_all(Kid)
+  | link_or_unlink(Kid, Adult)
+  | sign(Sender, Choice)
+  | sign_the_rest(Sender)
+  | withdraw(Sender, Choice)
+  | withdraw_all(Sender)
   | combine(Choice?)
   | divide(Kid, Choice)
   | turn_to_the_next
   | crash
 
-// Reads the folder from the oldest paper to the newest.
-fn Office.lacks(self, outing: Outing, kid: Kid) -> Choice {
+// ## What the office knows
+
+// Reads one adult's papers in the folder, from the oldest to the newest.
+fn Office.allowed_by(self, outing: Outing, kid: Kid, adult: Adult) -> Choice {
   var allowed: Choice = 0
   for at, paper in @papers {
-    if paper.kid != kid or paper.is_torn_up or not outing.folder.has(at) { continue }
+    if not paper.is_from(kid, adult) or paper.is_torn_up or not outing.folder.has(at) { continue }
     allowed = if paper.is_yes { allowed | paper.choice } else { allowed & ~paper.choice }
   }
 
-  outing.plan & ~allowed
+  allowed
 }
 
-fn Office.ever_accepted(self, kid: Kid) -> Choice {
+fn Office.guardians(self, kid: Kid) -> List<Adult> {
+  Adult.all.filter(adult => @links.has((kid, adult)))
+}
+
+fn Office.lacks(self, outing: Outing, kid: Kid) -> Choice {
+  var lacking = outing.plan
+  for adult in @guardians(kid) { lacking &= ~@allowed_by(outing, kid, adult) }
+  lacking
+}
+
+fn Office.ever_accepted(self, from: Sender) -> Choice {
   var accepted: Choice = 0
   for at in @outings[0].folder {
-    if @papers[at].kid == kid and @papers[at].is_yes { accepted |= @papers[at].choice }
+    paper = @papers[at]
+    if paper.is_yes and paper.is_from(from.kid, from.adult) { accepted |= paper.choice }
   }
 
   accepted
 }
+
+// How a paper is refused if it's in the name of someone who isn't the child's guardian. Only staff
+// may learn that the child is on the trip.
+fn Office.stranger_status(self, from: Sender) -> Int {
+  if from.is_on_paper or from.adult == :tess { 403 } else { 404 }
+}
+
+// ## Doing things, both here and on the server
 
 // A slip goes in the first outing's folder. A no also goes to each that has a past in common.
 fn Office.file(edit self, paper: Paper) {
@@ -93,9 +134,59 @@ fn Office.file(edit self, paper: Paper) {
   @papers.push(paper)
 }
 
-fn Office.ids(self, kids: Set<Kid>) -> List<Int> { kids.map(kid => @families[Int(kid)].child) }
+fn Office.ids(self, kids: Set<Kid>) -> List<Int> { kids.map(kid => @kid_ids[Int(kid)]) }
 
-// Does it to the first outing, both here and on the server.
+fn Office.path(self, outing: Outing, kid: Kid) -> Text {
+  "/trips/{outing.id}/children/{@kid_ids[Int(kid)]}"
+}
+
+// Returns the reply's status. Another adult first tries to send the same, in this one's name.
+fn Office.send(self, from: Sender, outing: Outing, kind: Str, fields: [Text]) -> Int {
+  (path, person) = ("{@path(outing, from.kid)}/{kind}", @people[Int(from.adult)])
+  in_their_name = "\{{(["\"guardian_id\":{person.id}"] + fields).join(",")}}"
+  forger = @people[(Int(from.adult) + 1) % @people.size]
+  expect 400 <= forger.client.post(path, in_their_name).status() < 500
+
+  if from.is_on_paper { return secretary().post(path, in_their_name).status() }
+  person.client.post(path, "\{{fields.join(",")}}").status()
+}
+
+fn Office.sign(edit self, from: Sender, choice: Choice) {
+  outing = @outings[0]
+  status = @send(from, outing, "slips", ["\"accepts\":{as_json(choice)}"])
+  expect status
+    == if choice == 0 {
+      400
+    } else if not outing.kids.has(from.kid) {
+      404
+    } else if not @links.has((from.kid, from.adult)) {
+      @stranger_status(from)
+    } else {
+      201
+    }
+
+  if status == 201 { @file(Paper { from, is_yes: true, choice }) }
+}
+
+// With no `named` parts, it withdraws everything.
+fn Office.withdraw(edit self, from: Sender, named: Choice?) {
+  outing = @outings[0]
+  if named == 0 or not outing.kids.has(from.kid) or not @links.has((from.kid, from.adult)) {
+    return
+  }
+
+  fields: List<Text> = if named is some(choice) { ["\"parts\":{as_json(choice)}"] } else { [] }
+  status = @send(from, outing, "withdrawals", fields)
+  expect status == if @ever_accepted(from) == 0 { 409 } else { 204 }
+  if named is some(choice) { return @file(Paper { from, is_yes: false, choice }) }
+  for at in outing.folder {
+    if @papers[at].is_yes and @papers[at].is_from(from.kid, from.adult) {
+      @papers[at].is_torn_up = true
+    }
+  }
+}
+
+// What's done to a trip is done to the first outing.
 fn Office.apply(edit self, action: Action) {
   first = @outings[0]
   match action {
@@ -107,25 +198,15 @@ fn Office.apply(edit self, action: Action) {
       if not @outings[0].kids.add(kid) { @outings[0].kids.retain(other => other != kid) }
       school.edit_trip(first.id, json.object().put("children", @ids(@outings[0].kids)).finish())
     }
-    :sign(kid, choice) => {
-      status = @families[Int(kid)].sign(first.id, as_json(choice)).status()
-      expect status == if choice == 0 { 400 } else if first.kids.has(kid) { 201 } else { 404 }
-      if status == 201 { @file(Paper { kid, is_yes: true, choice }) }
+    :link_or_unlink(kid, adult) => {
+      if not @links.add((kid, adult)) { @links.retain(other => other != (kid, adult)) }
+      guardians = @guardians(kid).map(guardian => @people[Int(guardian)].id)
+      school.set_guardians(@kid_ids[Int(kid)], guardians)
     }
-    :sign_the_rest(kid) => @apply(:sign(kid, @lacks(first, kid)))
-    :withdraw(kid, wanted) => {
-      choice = wanted & @ever_accepted(kid)
-      if choice == 0 or not first.kids.has(kid) { return }
-      expect @families[Int(kid)].withdraw(first.id, as_json(choice)).status() == 204
-      @file(Paper { kid, is_yes: false, choice })
-    }
-    :withdraw_all(kid) => if first.kids.has(kid) {
-      status = @families[Int(kid)].withdraw(first.id).status()
-      expect status == if @ever_accepted(kid) == 0 { 409 } else { 204 }
-      for at in first.folder {
-        if @papers[at].kid == kid and @papers[at].is_yes { @papers[at].is_torn_up = true }
-      }
-    }
+    :sign(from, choice) => @sign(from, choice)
+    :sign_the_rest(from) => @sign(from, @lacks(first, from.kid))
+    :withdraw(from, wanted) => @withdraw(from, wanted & @ever_accepted(from))
+    :withdraw_all(from) => @withdraw(from, none)
     :combine(choice) => if @outings.size > 1 {
       second = @outings.remove(1)
       plan = as_plan(choice else first.plan)
@@ -156,6 +237,8 @@ fn Office.apply(edit self, action: Action) {
   }
 }
 
+// ## Comparing the two
+
 fn Office.departure(self, outing: Outing) -> Text {
   var cleared = List<Text>(), others = List<Text>()
   for kid in Kid.all {
@@ -167,16 +250,35 @@ fn Office.departure(self, outing: Outing) -> Text {
   (cleared + others).join("; ")
 }
 
+// Each child has two guardians, and Dad is one of both. There are two trips, each with some slips.
+fn open_office() -> Office {
+  var office = Office {
+    people: Adult.all.map(adult => school.add_person(adult.name, adult.role)),
+    kid_ids: Kid.all.map(kid => school.add_child(kid.name, [])),
+  }
+
+  for plan in [Choice(0b1101_0101), 0b1001_1010] {
+    kids = Set.of(Kid.all)
+    id = add_trip(as_json(plan), office.ids(kids))
+    office.outings.insert(0, Outing { id, plan, kids, past: Set.of([id]) })
+  }
+
+  for (kid, adult) in [(Kid.ann, Adult.mom), (:ann, :dad), (:bo, :dad), (:bo, :tess)] {
+    office.apply(:link_or_unlink(kid, adult))
+  }
+
+  for adult in [Adult.dad, :tess] {
+    office.apply(:sign_the_rest(Sender { kid: :ann, adult: :mom }))
+    office.sign(Sender { kid: :bo, adult }, 0b1111_0011)
+    office.apply(:turn_to_the_next)
+  }
+
+  office
+}
+
 fn agrees_after(actions: [Action]) {
   with_server(() => {
-    var office = Office { families: Kid.all.map(kid => add_family(kid.name)), outings: [] }
-    for plan in [Choice(0b1101_0101), 0b1001_1010] {
-      kids = Set.of(Kid.all)
-      id = add_trip(as_json(plan), office.ids(kids))
-      office.outings.insert(0, Outing { id, plan, kids, past: Set.of([id]) })
-      office.apply(:sign_the_rest(:ann))
-    }
-
+    var office = open_office()
     for action in actions {
       office.apply(action)
       for outing in office.outings {

@@ -37,6 +37,11 @@ pub fn add_child(name: Str, guardians: [Int], class: Str = "4A") -> Int {
   secretary().post("/children", body).int_at("id")
 }
 
+pub fn set_guardians(child: Int, guardians: [Int]) {
+  body = json.object().put("guardians", guardians).finish()
+  expect secretary().patch("/children/{child}", body).status() == 200
+}
+
 // A child and their one guardian.
 pub data Family { child: Int, guardian: Int, client: TestClient }
 
