@@ -2,6 +2,7 @@
 // of papers, which goes with it when it's combined or divided.
 import json
 import keys
+import random
 import server/scenarios { kill, start }
 import ./school { Person, add_trip, draft, secretary, with_server }
 
@@ -51,13 +52,18 @@ fn as_plan(choice: Choice) -> Choice {
 // Whose word a paper is, and about whom. If it's on paper, the secretary records it.
 data Sender { kid: Kid, adult: Adult, is_on_paper: Bool = false }
 
-// A slip, or a note that says no to some things.
-data Paper { from: Sender, is_yes: Bool, choice: Choice, is_torn_up: Bool = false }
+// A slip, or a note that says no to some things. `trip` is the one that it was sent to.
+data Paper { from: Sender, trip: Int, is_yes: Bool, choice: Choice, is_torn_up: Bool = false }
 
 fn Paper.is_from(self, kid: Kid, adult: Adult) -> Bool { @from.kid == kid and @from.adult == adult }
 
-// `past` is the original trips that it comes from, and `folder` has positions in `Office.papers`.
+// `past` has its own id and those of all that it comes from. `folder` has positions in
+// `Office.papers`.
 data Outing { id: Int, plan: Choice, kids: Set<Kid>, past: Set<Int>, folder: Set<Int> = Set() }
+
+fn Outing.half(self, id: Int, plan: Choice, kids: Set<Kid>) -> Outing {
+  Outing { id, plan, kids, past: @past.union(Set.of([id])), folder: @folder }
+}
 
 // `people` is in the order of Adult, and `kid_ids` in that of Kid.
 data Office {
@@ -65,8 +71,12 @@ data Office {
   kid_ids: List<Int>,
   links: Set<(Kid, Adult)> = Set(),
   outings: List<Outing> = [],
+  replaced: List<Outing> = [],
   papers: List<Paper> = [],
 }
+
+// Where a withdrawal is sent. Replaced trips are counted back from the latest.
+type Address = first | replaced(u8)
 
 type Action =
   | replan(Choice)
@@ -74,8 +84,10 @@ type Action =
   | link_or_unlink(Kid, Adult)
   | sign(Sender, Choice)
   | sign_the_rest(Sender)
-  | withdraw(Sender, Choice)
-  | withdraw_all(Sender)
+  | withdraw(Sender, Address, Choice)
+  | withdraw_unchecked(Sender, Address, Choice)  // It may name parts that were never accepted.
+  | withdraw_all(Sender, Address)
+  | meddle_with_replaced(u8)
   | combine(Choice?)
   | divide(Kid, Choice)
   | turn_to_the_next
@@ -104,30 +116,76 @@ fn Office.lacks(self, outing: Outing, kid: Kid) -> Choice {
   lacking
 }
 
-fn Office.ever_accepted(self, from: Sender) -> Choice {
+fn Office.outing_at(self, address: Address) -> Outing {
+  if address is :replaced(back) and not @replaced.is_empty() {
+    return @replaced[@replaced.size - 1 - Int(back) % @replaced.size]
+  }
+
+  @outings[0]
+}
+
+// The outings that a trip has become, which is just itself if it hasn't been replaced.
+fn Office.heirs(self, outing: Outing) -> List<Outing> {
+  @outings.filter(heir => heir.past.has(outing.id))
+}
+
+// The positions of a child's slips, in the folders of all that a trip has become.
+fn Office.slips_for(self, outing: Outing, kid: Kid) -> List<Int> {
+  @heirs(outing)
+    .flat_map(heir => heir.folder.keys())
+    .filter(at => @papers[at].is_yes and @papers[at].from.kid == kid)
+}
+
+fn Office.ever_accepted(self, from: Sender, address: Address) -> Choice {
   var accepted: Choice = 0
-  for at in @outings[0].folder {
-    paper = @papers[at]
-    if paper.is_yes and paper.is_from(from.kid, from.adult) { accepted |= paper.choice }
+  for at in @slips_for(@outing_at(address), from.kid) {
+    if @papers[at].from.adult == from.adult { accepted |= @papers[at].choice }
   }
 
   accepted
 }
 
-// How a paper is refused if it's in the name of someone who isn't the child's guardian. Only staff
-// may learn that the child is on the trip.
-fn Office.stranger_status(self, from: Sender) -> Int {
-  if from.is_on_paper or from.adult == :tess { 403 } else { 404 }
+fn Office.sees_kid(self, adult: Adult, kid: Kid) -> Bool {
+  adult == :tess or @links.has((kid, adult))
+}
+
+fn Office.sees_trip(self, adult: Adult, outing: Outing) -> Bool {
+  adult == :tess or outing.kids.any(kid => @sees_kid(adult, kid)) or @papers.any(paper => {
+    paper.is_yes and paper.trip == outing.id and @sees_kid(adult, paper.from.kid)
+  })
+}
+
+fn Office.answer_to_slip(self, from: Sender, choice: Choice) -> Int {
+  if choice == 0 { return 400 }
+  if not @outings[0].kids.has(from.kid) { return 404 }
+  if @links.has((from.kid, from.adult)) { return 201 }
+  if from.is_on_paper or @sees_kid(from.adult, from.kid) { 403 } else { 404 }
+}
+
+// A guardian is never refused what they've accepted, wherever the child is and whatever the trip
+// has become.
+fn Office.answer_to_withdrawal(self, from: Sender, address: Address, named: Choice?) -> Int {
+  if named == 0 { return 400 }
+  outing = @outing_at(address)
+  is_known = from.is_on_paper
+    or @sees_trip(from.adult, outing)
+    or (@sees_kid(from.adult, from.kid) and not @slips_for(outing, from.kid).is_empty())
+  if not is_known { return 404 }
+  if not @links.has((from.kid, from.adult)) { return 403 }
+
+  accepted = @ever_accepted(from, address)
+  if accepted == 0 or ((named else 0) & ~accepted) != 0 { 409 } else { 204 }
 }
 
 // ## Doing things, both here and on the server
 
-// A slip goes in the first outing's folder. A no also goes to each that has a past in common.
-fn Office.file(edit self, paper: Paper) {
-  past = copy @outings[0].past
-  for at in 0..@outings.size {
-    if at == 0 or (not paper.is_yes and @outings[at].past.has_any(past)) {
-      @outings[at].folder.add(@papers.size)
+// A slip goes in its outing's folder. A no goes to each that has a past in common with any heir.
+fn Office.file(edit self, outing: Outing, paper: Paper) {
+  heirs = @heirs(outing)
+  for edit other in @outings {
+    shares_past = heirs.any(heir => heir.past.has_any(other.past))
+    if other.id == outing.id or (not paper.is_yes and shares_past) {
+      other.folder.add(@papers.size)
     }
   }
 
@@ -154,35 +212,37 @@ fn Office.send(self, from: Sender, outing: Outing, kind: Str, fields: [Text]) ->
 fn Office.sign(edit self, from: Sender, choice: Choice) {
   outing = @outings[0]
   status = @send(from, outing, "slips", ["\"accepts\":{as_json(choice)}"])
-  expect status
-    == if choice == 0 {
-      400
-    } else if not outing.kids.has(from.kid) {
-      404
-    } else if not @links.has((from.kid, from.adult)) {
-      @stranger_status(from)
-    } else {
-      201
-    }
-
-  if status == 201 { @file(Paper { from, is_yes: true, choice }) }
+  expect status == @answer_to_slip(from, choice)
+  if status == 201 {
+    @file(outing, Paper { from, trip: outing.id, is_yes: true, choice })
+  }
 }
 
 // With no `named` parts, it withdraws everything.
-fn Office.withdraw(edit self, from: Sender, named: Choice?) {
-  outing = @outings[0]
-  if named == 0 or not outing.kids.has(from.kid) or not @links.has((from.kid, from.adult)) {
-    return
-  }
-
+fn Office.withdraw(edit self, from: Sender, address: Address, named: Choice?) {
+  outing = @outing_at(address)
   fields: List<Text> = if named is some(choice) { ["\"parts\":{as_json(choice)}"] } else { [] }
   status = @send(from, outing, "withdrawals", fields)
-  expect status == if @ever_accepted(from) == 0 { 409 } else { 204 }
-  if named is some(choice) { return @file(Paper { from, is_yes: false, choice }) }
-  for at in outing.folder {
-    if @papers[at].is_yes and @papers[at].is_from(from.kid, from.adult) {
-      @papers[at].is_torn_up = true
-    }
+  expect status == @answer_to_withdrawal(from, address, named)
+  if status != 204 { return }
+  if named is some(choice) {
+    return @file(outing, Paper { from, trip: outing.id, is_yes: false, choice })
+  }
+
+  for at in @slips_for(outing, from.kid) {
+    if @papers[at].from.adult == from.adult { @papers[at].is_torn_up = true }
+  }
+}
+
+fn Office.meddle_with(self, replaced: Outing) {
+  (plan, everyone) = (as_json(0xff), @ids(replaced.kids))
+  for refused in [
+    secretary().patch("/trips/{replaced.id}", draft(plan, [])),
+    secretary().post("{@path(replaced, :ann)}/slips", "\{\"accepts\":{plan}}"),
+    school.combine([@outings[0].id, replaced.id], plan),
+    school.divide(replaced.id, [draft(plan, everyone), draft(plan, everyone)]),
+  ] {
+    expect refused.text_at("code") == "trip_replaced"
   }
 }
 
@@ -205,16 +265,24 @@ fn Office.apply(edit self, action: Action) {
     }
     :sign(from, choice) => @sign(from, choice)
     :sign_the_rest(from) => @sign(from, @lacks(first, from.kid))
-    :withdraw(from, wanted) => @withdraw(from, wanted & @ever_accepted(from))
-    :withdraw_all(from) => @withdraw(from, none)
+    :withdraw(from, address, wanted) => {
+      @withdraw(from, address, wanted & @ever_accepted(from, address))
+    }
+    :withdraw_unchecked(from, address, wanted) => @withdraw(from, address, wanted)
+    :withdraw_all(from, address) => @withdraw(from, address, none)
+    :meddle_with_replaced(back) => if not @replaced.is_empty() {
+      @meddle_with(@outing_at(:replaced(back)))
+    }
     :combine(choice) => if @outings.size > 1 {
       second = @outings.remove(1)
       plan = as_plan(choice else first.plan)
+      id = school.combine([first.id, second.id], as_json(plan)).int_at("id")
+      @replaced += [first, second]
       @outings[0] = Outing {
-        id: school.combine([first.id, second.id], as_json(plan)).int_at("id"),
+        id,
         plan,
         kids: first.kids.union(second.kids),
-        past: first.past.union(second.past),
+        past: first.past.union(second.past).union(Set.of([id])),
         folder: first.folder.union(second.folder),
       }
     }
@@ -223,8 +291,9 @@ fn Office.apply(edit self, action: Action) {
       (leaving, plan) = (first.kids.difference(staying), as_plan(choice))
       drafts = [draft(as_json(first.plan), @ids(staying)), draft(as_json(plan), @ids(leaving))]
       made = school.divide(first.id, drafts)
-      @outings[0] = Outing { ..first, id: made.int_at("trips.0.id"), kids: staying }
-      @outings.push(Outing { ..first, id: made.int_at("trips.1.id"), plan, kids: leaving })
+      @replaced.push(first)
+      @outings[0] = first.half(made.int_at("trips.0.id"), first.plan, staying)
+      @outings.push(first.half(made.int_at("trips.1.id"), plan, leaving))
     }
     :turn_to_the_next => {
       _ = @outings.remove(0)
@@ -276,15 +345,44 @@ fn open_office() -> Office {
   office
 }
 
+fn Office.expect_agreement(self) {
+  for outing in @outings { expect school.departure(outing.id) == @departure(outing) }
+}
+
+// A replaced trip is still as it was at the time.
+fn Office.expect_same_trips(self) {
+  for outing in @replaced + @outings {
+    trip = secretary().get("/trips/{outing.id}")
+    expect trip.json_at("plan") == as_json(outing.plan)
+    expect trip.json_at("children") == json.encode(@ids(outing.kids).sorted())
+  }
+}
+
+// Puts every child and part on each outing, and links every adult, so that no paper is out of
+// sight.
+fn Office.bring_back_everything(edit self) {
+  for edit outing in @outings {
+    outing = Outing { ..outing, plan: 0xff, kids: Set.of(Kid.all) }
+    school.edit_trip(outing.id, draft(as_json(0xff), @kid_ids))
+  }
+
+  for kid in Kid.all {
+    for adult in Adult.all { @links.add((kid, adult)) }
+    school.set_guardians(@kid_ids[Int(kid)], @people.map(person => person.id))
+  }
+}
+
 fn agrees_after(actions: [Action]) {
   with_server(() => {
     var office = open_office()
     for action in actions {
       office.apply(action)
-      for outing in office.outings {
-        expect school.departure(outing.id) == office.departure(outing)
-      }
+      office.expect_agreement()
     }
+
+    office.expect_same_trips()
+    office.bring_back_everything()
+    office.expect_agreement()
   })
 }
 
@@ -293,4 +391,30 @@ type Actions = List<Action> where it.size <= 30
 test "every departure list agrees with the office's folders" (actions: Actions) {
   set_time_limit(5m)
   agrees_after(actions)
+}
+
+// Generated lists are mostly short, and seldom regroup a trip, empty it and then withdraw from it.
+fn busy_term(seed: Int) -> List<Action> {
+  var rng = random.new(seed)
+  List.filled_by(40, _ => {
+    (kid, choice) = (Kid.all[rng.below(2)], Choice(rng.below(256)))
+    adult = if rng.chance(0.5) { Adult.dad } else { Adult.all[rng.below(3)] }
+    from = Sender { kid, adult, is_on_paper: rng.chance(0.3) }
+    address = if rng.chance(0.5) { Address.first } else { :replaced(u8(rng.below(4))) }
+    match rng.below(20) {
+      0..=4 => :sign(from, choice)
+      5..=7 => :withdraw(from, address, choice)
+      8..=9 => :withdraw_all(from, address)
+      10..=11 => :add_or_remove(kid)
+      12..=13 => :combine(choice)
+      14..=15 => :divide(kid, choice)
+      16 => :link_or_unlink(kid, Adult.all[rng.below(3)])
+      else => :turn_to_the_next
+    }
+  })
+}
+
+test "they agree through a busy term" {
+  set_time_limit(5m)
+  agrees_after(busy_term(each(0..24)))
 }
