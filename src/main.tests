@@ -3,7 +3,7 @@
 import json
 import keys
 import random
-import server/scenarios { kill, start }
+import server/scenarios { Reply, kill, start }
 import ./school { Person, add_trip, draft, secretary, with_server }
 
 with scenarios
@@ -52,7 +52,8 @@ fn as_plan(choice: Choice) -> Choice {
 // Whose word a paper is, and about whom. If it's on paper, the secretary records it.
 data Sender { kid: Kid, adult: Adult, is_on_paper: Bool = false }
 
-// A slip, or a note that says no to some things. `trip` is the one that it was sent to.
+// A slip, or a note that says no. `trip` is the one that it was sent to. A no to everything has no
+// `choice`, since it tears slips up instead.
 data Paper { from: Sender, trip: Int, is_yes: Bool, choice: Choice, is_torn_up: Bool = false }
 
 fn Paper.is_from(self, kid: Kid, adult: Adult) -> Bool { @from.kid == kid and @from.adult == adult }
@@ -229,9 +230,13 @@ fn Office.withdraw(edit self, from: Sender, address: Address, named: Choice?) {
     return @file(outing, Paper { from, trip: outing.id, is_yes: false, choice })
   }
 
-  for at in @slips_for(outing, from.kid) {
-    if @papers[at].from.adult == from.adult { @papers[at].is_torn_up = true }
-  }
+  whole = @slips_for(outing, from.kid).filter(at => {
+    @papers[at].from.adult == from.adult and not @papers[at].is_torn_up
+  })
+
+  if whole.is_empty() { return }
+  for at in whole { @papers[at].is_torn_up = true }
+  @file(outing, Paper { from, trip: outing.id, is_yes: false, choice: 0 })
 }
 
 fn Office.meddle_with(self, replaced: Outing) {
@@ -345,8 +350,87 @@ fn open_office() -> Office {
   office
 }
 
+fn Office.requests(self, adult: Adult) -> Text {
+  var asked = List<Text>()
+  for outing in @outings.sorted_by(outing => outing.id) {
+    for kid in Kid.all {
+      missing = @lacks(outing, kid)
+      if missing != 0 and outing.kids.has(kid) and @links.has((kid, adult)) {
+        asked.push("{kid} on {outing.id}: {chosen(missing).join(" ")}")
+      }
+    }
+  }
+
+  asked.join("; ")
+}
+
+// What's left of the slip at `at`, for the outing as it now stands.
+fn Office.covers(self, outing: Outing, at: Int) -> Choice {
+  slip = @papers[at]
+  if slip.is_torn_up or not @links.has((slip.from.kid, slip.from.adult)) { return 0 }
+  var left = slip.choice & outing.plan
+  for later in outing.folder {
+    paper = @papers[later]
+    if later > at and not paper.is_yes and paper.is_from(slip.from.kid, slip.from.adult) {
+      left &= ~paper.choice
+    }
+  }
+
+  left
+}
+
+fn Office.expect_sender(self, page: Reply, entry: Str, from: Sender) {
+  guardian = @people[Int(from.adult)].id
+  expect page.int_at("{entry}.guardian_id") == guardian
+  expect page.int_at("{entry}.recorded_by") == if from.is_on_paper { 1 } else { guardian }
+}
+
+// One of the child's guardians reads it, if they have any.
+fn Office.expect_page(self, outing: Outing, kid: Kid) {
+  reader = if @guardians(kid).first() is some(adult) {
+    @people[Int(adult)].client
+  } else {
+    secretary()
+  }
+
+  page = reader.get(@path(outing, kid))
+  if not outing.kids.has(kid) {
+    expect page.status() == 404
+    return
+  }
+
+  expect page.json_at("missing") == as_json(@lacks(outing, kid))
+  expect page.json_at("cleared") == "{@lacks(outing, kid) == 0}"
+
+  own = outing.folder.keys().filter(at => @papers[at].from.kid == kid).sorted()
+  slips = own.filter(at => @papers[at].is_yes)
+  expect page.int_at("slips.size") == slips.size
+  for i, at in slips {
+    @expect_sender(page, "slips.{i}", @papers[at].from)
+    expect page.json_at("slips.{i}.accepted") == as_json(@papers[at].choice)
+    expect page.json_at("slips.{i}.covers") == as_json(@covers(outing, at))
+    expect page.json_at("slips.{i}.counts") == "{@covers(outing, at) != 0}"
+  }
+
+  notes = own.map(at => @papers[at]).filter(paper => not paper.is_yes)
+  expect page.int_at("withdrawals.size") == notes.size
+  for i, note in notes {
+    @expect_sender(page, "withdrawals.{i}", note.from)
+    if note.choice != 0 {
+      expect page.json_at("withdrawals.{i}.parts") == as_json(note.choice)
+    }
+  }
+}
+
 fn Office.expect_agreement(self) {
-  for outing in @outings { expect school.departure(outing.id) == @departure(outing) }
+  for outing in @outings {
+    expect school.departure(outing.id) == @departure(outing)
+    for kid in Kid.all { @expect_page(outing, kid) }
+  }
+
+  for adult in Adult.all {
+    expect school.asked_of(@people[Int(adult)].client) == @requests(adult)
+  }
 }
 
 // A replaced trip is still as it was at the time.
@@ -388,7 +472,9 @@ fn agrees_after(actions: [Action]) {
 
 type Actions = List<Action> where it.size <= 30
 
-test "every departure list agrees with the office's folders" (actions: Actions) {
+test "every departure list, request and child's page agrees with the office's folders" (
+  actions: Actions,
+) {
   set_time_limit(5m)
   agrees_after(actions)
 }
