@@ -55,6 +55,19 @@ pub spec fn History.has_consent(self, child: ChildId, part: Part) -> Bool {
   any slip in @slips { slip.child_id == child and @covers(slip, part) }
 }
 
+pub spec fn History.clears(self, child: ChildId, plan: Parts) -> Bool {
+  every part: Part {
+    if plan.has(part) { @has_consent(child, part) }
+  }
+}
+
+// `missing` is all that the child lacks for the plan, and nothing else.
+pub spec fn History.lacks_exactly(self, child: ChildId, plan: Parts, missing: Parts) -> Bool {
+  every part: Part {
+    missing.has(part) == (plan.has(part) and not @has_consent(child, part))
+  }
+}
+
 // ## Applying them
 
 fn Withdrawal.follows(self, slip: Slip) -> Bool {

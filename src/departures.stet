@@ -7,7 +7,7 @@ import ./access { Staff, TripId }
 import ./children { Child }
 import ./consent { History }
 import ./names { Name }
-import ./parts { Part, Parts }
+import ./parts { Parts }
 import ./slips
 import ./trips
 
@@ -24,27 +24,16 @@ data Departure is Json {
   not_cleared: List<Lacking>,
 }
 
-spec fn may_go(child: Child, plan: Parts, history: History) -> Bool {
-  every part: Part {
-    if plan.has(part) { history.has_consent(child.id, part) }
-  }
-}
-
-spec fn Lacking.is_exact(self, plan: Parts, history: History) -> Bool {
-  every part: Part {
-    @missing.has(part) == (plan.has(part) and not history.has_consent(@child.id, part))
-  }
-}
-
 spec fn times_listed(child: Child, cleared: [Child], not_cleared: [Lacking]) -> Int {
   cleared.count(other => other == child) + not_cleared.count(other => other.child == child)
 }
 
 fn departure_list(title: Name, plan: Parts, roster: [Child], history: History) -> Departure {
   claim result.plan == plan
-  claim every child in result.cleared { may_go(child, plan, history) }
+  claim every child in result.cleared { history.clears(child.id, plan) }
   claim every lacking in result.not_cleared {
-    not may_go(lacking.child, plan, history) and lacking.is_exact(plan, history)
+    not history.clears(lacking.child.id, plan)
+      and history.lacks_exactly(lacking.child.id, plan, lacking.missing)
   }
 
   // Nobody is left off, added or listed twice.
@@ -66,6 +55,16 @@ fn departure_list(title: Name, plan: Parts, roster: [Child], history: History) -
 }
 
 fn show_departure(staff: Staff, edit tx: Tx, id: TripId) -> Departure {
+  // The list is for the trip that was asked for, as it now stands, and on its own history.
+  claim before departure_list(_, plan, _, history) {
+    last trips.find_current(_, _, asked) returned trip
+      and asked == id
+      and plan == trip.plan.value
+      and slips.is_latest_history(history, id, trip.children)
+  }
+
+  claim if succeeds { last departure_list returned list and result == list }
+
   trip = trips.find_current(edit tx, staff.user, id)
   roster = tx.all<Child>("""
     select * from {children.seen_by(staff.user)} where id = any({trip.children})

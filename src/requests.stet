@@ -4,8 +4,9 @@ import time { Date }
 import server/db { Tx }
 import server/http
 import server/verbs { Verbs }
-import ./access { TripId, User }
+import ./access { ChildId, TripId, User }
 import ./children { Child }
+import ./consent { History }
 import ./names { Name }
 import ./parts { Parts }
 import ./slips
@@ -19,30 +20,98 @@ data Requests is Json { items: List<Request> }
 // The school's time zone isn't known, so a day lasts until it has ended everywhere, at UTC-12.
 fn has_ended(date: Date, now: Moment) -> Bool { now - date.start_of_day() >= 36h }
 
-fn list_requests(user: User, edit tx: Tx) -> Requests {
-  own = tx.all<Child>(
+fn is_over(trip: Trip, now: Moment) -> Bool {
+  claim result == every date in trip.plan.value.dates {
+    now.seconds() >= (date.day_number() + 1) * 86_400 + 43_200  // noon on the next day
+  }
+
+  trip.plan.value.dates.all(date => has_ended(date, now))
+}
+
+spec fn is_due(child: Child, trip: Trip, history: History) -> Bool {
+  trip.children.has(child.id) and not history.clears(child.id, trip.plan.value)
+}
+
+spec fn Request.is_exact(self, trip: Trip, history: History) -> Bool {
+  @trip_id == trip.id
+    and @plan == trip.plan.value
+    and history.lacks_exactly(@child.id, trip.plan.value, @missing)
+}
+
+fn requests_for(trip: Trip, own: [Child], history: History) -> List<Request> {
+  claim every request in result { request.is_exact(trip, history) }
+
+  // Each child who lacks something is asked about once, and nobody else is.
+  claim every child: Child {
+    result.count(request => request.child == child)
+      == if is_due(child, trip, history) { own.count(other => other == child) } else { 0 }
+  }
+
+  plan = trip.plan.value
+  var items = List<Request>()
+  for child in own {
+    if not trip.children.has(child.id) { continue }
+    missing = history.missing(child.id, plan)
+    if missing.is_empty() { continue }
+    items.push(Request { trip_id: trip.id, title: trip.title, plan, child, missing })
+  }
+
+  items
+}
+
+fn own_children(edit tx: Tx, user: User) -> List<Child> {
+  tx.all<Child>(
     "select * from {children.seen_by(user)} where {user.id} = any(guardians) order by id"
   )
-  own_ids = own.map(child => child.id)
-  current = tx.all<Trip>("""
+}
+
+fn current_trips(edit tx: Tx, user: User, children: [ChildId]) -> List<Trip> {
+  tx.all<Trip>("""
     select * from {trips.seen_by(user)}
-    where id in (select trip_id from {user.seats()} where child_id = any({own_ids}))
+    where id in (select trip_id from {user.seats()} where child_id = any({children}))
       and cardinality(replaced_by) = 0
     order by id
     """)
+}
 
+fn list_requests(user: User, edit tx: Tx) -> Requests {
+  // No trip is passed over until it has ended.
+  claim if succeeds {
+    after current_trips returned found {
+      every trip in found { is_over(trip) returned true or requests_for(trip) called }
+    }
+  }
+
+  // Each is judged for the caller's children, on its own history.
+  claim before requests_for(trip, own, history) {
+    last own_children returned found
+      and own == found
+      and is_over(trip) returned false
+      and slips.is_latest_history(history, trip.id, own.map(child => child.id))
+  }
+
+  // The reply has those requests, and no others.
+  claim if succeeds {
+    every requests_for returned asked {
+      every request in asked { result.items.has(request) }
+    }
+  }
+
+  claim if succeeds {
+    every request in result.items {
+      any requests_for returned asked { asked.has(request) }
+    }
+  }
+
+  own = own_children(edit tx, user)
+  own_ids = own.map(child => child.id)
+  current = current_trips(edit tx, user, own_ids)
   now = Clock.now()
   var items = List<Request>()
   for trip in current {
-    plan = trip.plan.value
-    if plan.dates.all(date => has_ended(date, now)) { continue }
+    if is_over(trip, now) { continue }
     history = slips.load_history(edit tx, user, trip.id, own_ids)
-    for child in own {
-      if not trip.children.has(child.id) { continue }
-      missing = history.missing(child.id, plan)
-      if missing.is_empty() { continue }
-      items.push(Request { trip_id: trip.id, title: trip.title, plan, child, missing })
-    }
+    items.append(requests_for(trip, own, history))
   }
 
   Requests { items }

@@ -9,7 +9,7 @@ import server/row_ids
 import server/verbs { Verbs }
 import ./access { AccountId, ChildId, TripId, User }
 import ./consent { History, Slip, Withdrawal }
-import ./parts { Parts, SentParts }
+import ./parts { Part, Parts, SentParts }
 import ./trips { Trip }
 
 pub fn add_routes(edit router: http.Router<Text>) {
@@ -36,6 +36,13 @@ pub fn load_history(edit tx: Tx, user: User, trip_id: TripId, children: [ChildId
   History { slips, withdrawals }
 }
 
+pub spec fn is_latest_history(history: History, trip_id: TripId, children: [ChildId]) -> Bool {
+  last load_history(_, _, of_trip, of_children) returned found
+    and of_trip == trip_id
+    and of_children == children
+    and found == history
+}
+
 // ## Where one child stands
 
 // A slip still counts if it covers any part of the plan.
@@ -57,7 +64,33 @@ Status is row_ids.Searchable {
   skip withdrawals
 }
 
+spec fn Verdict.is_exact(self, slip: Slip, plan: Parts, history: History) -> Bool {
+  @slip.value == slip
+    and @counts == (any part: Part { plan.has(part) and history.covers(slip, part) })
+    and every part: Part {
+      @covers.has(part) == (plan.has(part) and history.covers(slip, part))
+    }
+}
+
+spec fn Status.is_exact(self, trip: Trip, child_id: ChildId, history: History) -> Bool {
+  plan = trip.plan.value
+  @trip_id == trip.id
+    and @child_id == child_id
+    and @cleared == history.clears(child_id, plan)
+    and history.lacks_exactly(child_id, plan, @missing)
+    and @withdrawals == history.withdrawals
+    and @slips.size == history.slips.size
+    and every at, slip in history.slips { @slips[at].is_exact(slip, plan, history) }
+}
+
 fn status_of(edit tx: Tx, user: User, trip: Trip, child_id: ChildId) -> Status {
+  claim if succeeds {
+    last load_history(_, _, of_trip, of_children) returned history
+      and of_trip == trip.id
+      and of_children == [child_id]
+      and result.is_exact(trip, child_id, history)
+  }
+
   history = load_history(edit tx, user, trip.id, [child_id])
   missing = history.missing(child_id, trip.plan.value)
   slips = history.slips.map(slip => {
