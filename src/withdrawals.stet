@@ -5,9 +5,9 @@ import json { Json }
 import server/db { Tx }
 import server/http
 import server/verbs { Verbs }
-import ./access { AccountId, ChildId, TripId, User }
-import ./consent { Slip }
-import ./parts { Parts, SentParts }
+import ./access { AccountId, ChildId, Signer, TripId, User }
+import ./consent { History, Slip }
+import ./parts { Part, Parts, SentParts }
 import ./slips
 import ./trips
 
@@ -21,48 +21,127 @@ const max_withdrawals = 100
 // With no `parts`, it withdraws everything.
 data NewWithdrawal is Json { parts: SentParts? = none, guardian_id: AccountId? = none }
 
+spec fn has_signed(history: History, guardian: AccountId, wanted: Parts?) -> Bool {
+  if wanted is some(named) {
+    every part: Part {
+      if named.has(part) {
+        any slip in history.slips {
+          slip.guardian_id == guardian and slip.accepted.value.has(part)
+        }
+      }
+    }
+  } else {
+    any slip in history.slips { slip.guardian_id == guardian }
+  }
+}
+
 // Otherwise a guardian who misspelled a part, or named the wrong trip, would think it withdrawn.
 fn was_accepted(wanted: Parts?, signed: [Slip]) -> Bool {
-  var unmatched = wanted else return not signed.is_empty()
-  for slip in signed { unmatched = unmatched.without(slip.accepted.value) }
+  claim if wanted is none { result == not signed.is_empty() }
+  claim if wanted is some(named) {
+    result == every part: Part {
+      if named.has(part) {
+        any slip in signed { slip.accepted.value.has(part) }
+      }
+    }
+  }
+
+  named = wanted else return not signed.is_empty()
+  var unmatched = named
+  for at, slip in signed {
+    invariant every part: Part {
+      unmatched.has(part)
+        == (named.has(part) and every done in signed[..at] { not done.accepted.value.has(part) })
+    }
+
+    unmatched = unmatched.without(slip.accepted.value)
+  }
+
   unmatched.is_empty()
+}
+
+type Decision = record | nothing_left | never_accepted | too_many
+
+fn decide(history: History, guardian: AccountId, wanted: Parts?) -> Decision {
+  claim (result == :never_accepted) == not has_signed(history, guardian, wanted)
+
+  // No quota stands in the way of withdrawing everything.
+  claim if result == :too_many {
+    wanted is not none and history.withdrawals.count(past => past.guardian_id == guardian) >= 100
+  }
+
+  // It only goes unrecorded if all of the guardian's slips are void already, and so would stay void
+  // if their link to the child changed.
+  claim if result == :nothing_left {
+    wanted is none and every slip in history.slips {
+      if slip.guardian_id == guardian {
+        any past in history.withdrawals {
+          every part: Part { past.takes(slip, part) }
+        }
+      }
+    }
+  }
+
+  signed = history.slips.filter(slip => slip.guardian_id == guardian)
+  earlier = history.withdrawals.filter(withdrawal => withdrawal.guardian_id == guardian)
+  if not was_accepted(wanted, signed) { return :never_accepted }
+  if wanted is not none {
+    return if earlier.size >= max_withdrawals { :too_many } else { :record }
+  }
+
+  // Withdrawing everything has no quota, so a repeat of it isn't stored.
+  is_repeat = signed.all(slip => earlier.any(withdrawal => withdrawal.takes_all_of(slip)))
+  if is_repeat { :nothing_left } else { :record }
+}
+
+fn save(edit tx: Tx, signer: Signer, trip_ids: [TripId], parts: Parts?) {
+  named = parts.map(sent => json.AsText(sent))
+  tx.execute("""
+    insert into {signer.withdrawals()} (trip_ids, child_id, guardian_id, parts, recorded_by)
+    values ({trip_ids}::bigint[], {signer.child_id}, {signer.guardian_id}, {named},
+      {signer.recorded_by})
+    """)
 }
 
 // The child may be off the roster and the trip replaced, since their slips could count again.
 fn withdraw(user: User, edit tx: Tx, trip_id: TripId, child_id: ChildId, new: NewWithdrawal) {
+  // A guardian who's told that it's withdrawn has had it saved, or had nothing left to withdraw.
+  claim if succeeds { save returned _ or decide returned :nothing_left }
+  claim before decide(history, guardian, wanted) {
+    slips.is_latest_history(history, trip_id, [child_id])
+      and guardian == (new.guardian_id else user.id)
+      and wanted == new.parts
+  }
+
+  // It's saved as it was sent, for every trip whose slips count for this one.
+  claim before save(_, signer, trip_ids, parts) {
+    last trips.lineage(_, of_trip) returned lineage
+      and of_trip == trip_id
+      and trip_ids == lineage
+      and signer.child_id == child_id
+      and signer.guardian_id == (new.guardian_id else user.id)
+      and parts == new.parts
+  }
+
   history = slips.load_history(edit tx, user, trip_id, [child_id])
 
   // A slip can count for a trip that its guardian doesn't see, if that was made from the one that
   // they signed for. So a trip is only hidden from those who have nothing on it to withdraw.
   if history.slips.is_empty() { _ = trips.find(edit tx, user, trip_id) }
   signer = user.as_signer(edit tx, child_id, new.guardian_id else user.id)
-  signed = history.slips.filter(slip => slip.guardian_id == signer.guardian_id)
-  earlier = history.withdrawals.filter(withdrawal => withdrawal.guardian_id == signer.guardian_id)
-  if not was_accepted(new.parts, signed) {
-    fail error.conflict(
+  match decide(history, signer.guardian_id, new.parts) {
+    :record => {
+      lineage = trips.lineage(edit tx, trip_id)
+      save(edit tx, signer, lineage, new.parts)
+    }
+    :nothing_left => {}
+    :never_accepted => fail error.conflict(
       "Nothing was withdrawn, since this guardian never accepted some of that.",
       code: "never_accepted",
     )
-  }
-
-  // Withdrawing everything has no quota, so a repeat of it isn't stored.
-  if signed.all(slip => earlier.any(withdrawal => withdrawal.takes_all_of(slip)))
-      and new.parts is none {
-    return
-  }
-
-  if new.parts is not none and earlier.size >= max_withdrawals {
-    fail error.conflict(
+    :too_many => fail error.conflict(
       "Too many withdrawals. Withdraw everything, and sign for the rest.",
       code: "too_many_withdrawals",
     )
   }
-
-  lineage = trips.lineage(edit tx, trip_id)
-  named = new.parts.map(sent => json.AsText(sent))
-  tx.execute("""
-    insert into {signer.withdrawals()} (trip_ids, child_id, guardian_id, parts, recorded_by)
-    values ({lineage}::bigint[], {signer.child_id}, {signer.guardian_id}, {named},
-      {signer.recorded_by})
-    """)
 }
