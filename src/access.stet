@@ -178,17 +178,30 @@ pub fn User.slips(self) -> sql.Rows<Slips> {
 // The right to sign and withdraw for one child, in the name of one of their guardians.
 pub check Signer { pub child_id: ChildId, pub guardian_id: AccountId, pub recorded_by: AccountId }
 
-// A guardian speaks for themselves. A secretary records what a guardian has sent on paper.
-pub fn User.as_signer(self, edit tx: Tx, child_id: ChildId, guardian_id: AccountId) -> Signer {
-  if guardian_id != @id and @role != :secretary {
-    fail error.forbidden("Only a secretary may act for someone else.", code: "not_secretary")
-  }
-
+fn User.finds_link(self, edit tx: Tx, child_id: ChildId, guardian_id: AccountId) -> Bool {
   link = tx.one<Int>("""
     select 1 from {@guardianships()} where child_id = {child_id} and guardian_id = {guardian_id}
     """)
 
-  if link is none {
+  link is not none
+}
+
+// A guardian speaks for themselves. A secretary records what a guardian has sent on paper.
+pub fn User.as_signer(self, edit tx: Tx, child_id: ChildId, guardian_id: AccountId) -> Signer {
+  claim if succeeds {
+    result.child_id == child_id and result.guardian_id == guardian_id and result.recorded_by == @id
+  }
+
+  claim if succeeds {
+    (guardian_id == @id or @role == :secretary)
+      and User.finds_link(_, _, child_id, guardian_id) returned true
+  }
+
+  if guardian_id != @id and @role != :secretary {
+    fail error.forbidden("Only a secretary may act for someone else.", code: "not_secretary")
+  }
+
+  if not @finds_link(edit tx, child_id, guardian_id) {
     fail error.forbidden("That isn't this child's guardian.", code: "not_guardian")
   }
 

@@ -5,6 +5,13 @@ import server/idempotency_sql
 
 pub type Migrations {}
 
+// Part of two steps below, so it can't be edited either.
+const is_from_guardian: Literal = """
+  exists (select 1 from guardianship where child_id = new.child_id and guardian_id = new.guardian_id)
+  and (new.recorded_by = new.guardian_id
+    or exists (select 1 from account where id = new.recorded_by and role = 'secretary'))
+  """
+
 // At startup the server runs any of these that it hasn't run before. To change a table, add a step
 // at the end, and never edit one that has run.
 pub Migrations is db.Schema {
@@ -88,5 +95,7 @@ pub Migrations is db.Schema {
         create index trip_source_by_source on trip_source (source_id, trip_id)
         """,
     ),
+    db_rules.on_insert("slip_is_from_guardian", "slip", is_from_guardian).ignorable(),
+    db_rules.on_insert("withdrawal_is_from_guardian", "withdrawal", is_from_guardian).ignorable(),
   ]
 }

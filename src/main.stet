@@ -31,6 +31,20 @@ import ./slips
 import ./trips
 import ./withdrawals
 
+// Whichever route saves a slip or a withdrawal, its signer was admitted in the same transaction.
+claim never uses access.Signer.slips except [slips.save]
+claim never uses access.Signer.withdrawals except [withdrawals.save]
+claim before slips.save(_, signer, _, _) inside db.change { was_admitted(signer) }
+claim before withdrawals.save(_, signer, _, _) inside db.change { was_admitted(signer) }
+
+spec fn was_admitted(signer: access.Signer) -> Bool {
+  any access.User.as_signer(user, _, child_id, guardian_id) returned _ {
+    signer.child_id == child_id
+      and signer.guardian_id == guardian_id
+      and signer.recorded_by == user.id
+  }
+}
+
 fn add_routes(edit router: http.Router<Text>) {
   accounts.add_routes(edit router)
   children.add_routes(edit router)

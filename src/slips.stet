@@ -7,7 +7,7 @@ import server/http { Created }
 import server/row
 import server/row_ids
 import server/verbs { Verbs }
-import ./access { AccountId, ChildId, TripId, User }
+import ./access { AccountId, ChildId, Signer, TripId, User }
 import ./consent { History, Slip, Withdrawal }
 import ./parts { Part, Parts, SentParts }
 import ./trips { Trip }
@@ -128,15 +128,7 @@ const max_slips = 100
 // them. It may be for an earlier plan, as a paper one often is.
 data NewSlip is Json { accepts: SentParts, guardian_id: AccountId? = none }
 
-fn sign(
-  user: User,
-  edit tx: Tx,
-  trip_id: TripId,
-  child_id: ChildId,
-  new: NewSlip,
-) -> Created<Status> {
-  trip = find_trip_of(edit tx, user, trip_id, child_id)
-  signer = user.as_signer(edit tx, child_id, new.guardian_id else user.id)
+fn save(edit tx: Tx, signer: Signer, trip_id: TripId, accepted: Parts) {
   signed = tx.one<Int>("select count(*) from {signer.slips()} where trip_id = {trip_id}")
   if row.required(signed) >= max_slips {
     fail error.conflict("That guardian has signed {max_slips} already.", code: "too_many_slips")
@@ -145,8 +137,27 @@ fn sign(
   tx.execute("""
     insert into {signer.slips()} (trip_id, child_id, guardian_id, recorded_by, accepted)
     values ({trip_id}, {signer.child_id}, {signer.guardian_id}, {signer.recorded_by},
-      {json.AsText(new.accepts)})
+      {json.AsText(accepted)})
     """)
+}
 
+fn sign(
+  user: User,
+  edit tx: Tx,
+  trip_id: TripId,
+  child_id: ChildId,
+  new: NewSlip,
+) -> Created<Status> {
+  claim if succeeds { save returned _ }
+  claim before save(_, signer, signed_for, accepted) {
+    signer.child_id == child_id
+      and signer.guardian_id == (new.guardian_id else user.id)
+      and signed_for == trip_id
+      and accepted == new.accepts
+  }
+
+  trip = find_trip_of(edit tx, user, trip_id, child_id)
+  signer = user.as_signer(edit tx, child_id, new.guardian_id else user.id)
+  save(edit tx, signer, trip_id, new.accepts)
   Created(status_of(edit tx, user, trip, child_id))
 }

@@ -119,3 +119,18 @@ test "a guardian signs at most 100 slips for a child and a trip" {
     expect ann.sign(trip, lake).text_at("code") == "too_many_slips"
   })
 }
+
+test "a slip that races with its signer's removal is saved or refused, and clears nobody" {
+  with_server(() => {
+    ann = add_family("Ann")
+    trip = add_trip(lake, [ann.child])
+    statuses = simulate(only: [], () => tasks.map_index(2, turn => {
+      if turn == 0 { return ann.sign(trip, lake).status() }
+      secretary().patch("/children/{ann.child}", `{"guardians":[]}`).status()
+    }))
+
+    saved = secretary().get(ann.path(trip)).int_at("slips.size")
+    expect statuses == [if saved == 1 { 201 } else { 404 }, 200]
+    expect ann.lacks(trip) == all_of_lake
+  })
+}
