@@ -5,12 +5,15 @@ import server/idempotency_sql
 
 pub type Migrations {}
 
-// Part of two steps below, so it can't be edited either.
+// These conditions are part of steps below, so they can't be edited either.
 const is_from_guardian: Literal = """
   exists (select 1 from guardianship where child_id = new.child_id and guardian_id = new.guardian_id)
   and (new.recorded_by = new.guardian_id
     or exists (select 1 from account where id = new.recorded_by and role = 'secretary'))
   """
+
+const is_for_current_trip: Literal =
+  "not exists (select 1 from trip_source where source_id = new.trip_id)"
 
 // At startup the server runs any of these that it hasn't run before. To change a table, add a step
 // at the end, and never edit one that has run.
@@ -97,5 +100,32 @@ pub Migrations is db.Schema {
     ),
     db_rules.on_insert("slip_is_from_guardian", "slip", is_from_guardian).ignorable(),
     db_rules.on_insert("withdrawal_is_from_guardian", "withdrawal", is_from_guardian).ignorable(),
+    db_rules.on_update(
+      "replaced_trip_is_final",
+      "trip",
+      "not exists (select 1 from trip_source where source_id = old.id)",
+    ).ignorable(),
+    db_rules.on_insert("replaced_trip_gains_no_child", "seat", is_for_current_trip).ignorable(),
+    db_rules.on_delete(
+      "replaced_trip_loses_no_child",
+      "seat",
+      "not exists (select 1 from trip_source where source_id = old.trip_id)",
+    ).ignorable(),
+    db_rules.on_update("seat_is_not_moved", "seat", "false").ignorable(),
+    db_rules.on_insert("replaced_trip_gains_no_slip", "slip", is_for_current_trip).ignorable(),
+    db_rules.on_insert("replaced_trip_gains_no_source", "trip_source", is_for_current_trip)
+      .ignorable(),
+    db_rules.on_update("source_is_final", "trip_source", "false").ignorable(),
+    db_rules.on_delete("source_is_kept", "trip_source", "false").ignorable(),
+    db_rules.on_insert(
+      "regrouping_loses_no_child",
+      "trip_source",
+      """
+        not exists (
+          select child_id from seat where trip_id = new.source_id
+          except select seat.child_id from seat join trip_source heir on heir.trip_id = seat.trip_id
+            where heir.source_id = new.source_id)
+        """,
+    ).ignorable(),
   ]
 }

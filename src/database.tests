@@ -5,7 +5,7 @@ import keys
 import sql
 import server/scenarios
 import server/test_db
-import ./school { add_family, add_person, add_trip, lake, with_server }
+import ./school { add_family, add_person, add_trip, draft, lake, with_server }
 
 with scenarios
 with Keys, keys.KeyChecks = school.fake_keys()
@@ -47,5 +47,42 @@ test "the database only takes the word of a child's own guardian, from them or a
         expect takes_withdrawal(trip, ann.child, guardian, recorded_by) == is_fair
       }
     }
+  })
+}
+
+test "the database refuses to change a trip once it has been replaced" {
+  is_replaced = each(false, true)
+  with_server(() => {
+    (ann, bo) = (add_family("Ann"), add_family("Bo"))
+    (older, trip) = (add_trip(lake, []), add_trip(lake, [ann.child]))
+    if is_replaced {
+      _ = school.divide(trip, [draft(lake, [ann.child]), draft(lake, [])])
+    }
+
+    for was_accepted in [
+      is_accepted("update trip set title = 'Renamed' where id = {trip}"),
+      is_accepted("insert into seat (trip_id, child_id) values ({trip}, {bo.child})"),
+      is_accepted("delete from seat where trip_id = {trip}"),
+      is_accepted("insert into trip_source (trip_id, source_id) values ({trip}, {older})"),
+      takes_slip(trip, ann.child, ann.guardian, ann.guardian),
+    ] {
+      expect was_accepted == not is_replaced
+    }
+
+    expect takes_withdrawal(trip, ann.child, ann.guardian, ann.guardian)
+  })
+}
+
+test "the database refuses a regrouping that loses a child, and never forgets one that it took" {
+  with_server(() => {
+    (ann, bo) = (add_family("Ann").child, add_family("Bo").child)
+    (source, only_ann) = (add_trip(lake, [ann, bo]), add_trip(lake, [ann]))
+    (both, empty) = (add_trip(lake, [ann, bo]), add_trip(lake, []))
+    expect not is_accepted("insert into trip_source values ({only_ann}, {source})")
+    expect is_accepted("insert into trip_source values ({both}, {source})")
+
+    expect not is_accepted("update seat set trip_id = {empty} where trip_id = {source}")
+    expect not is_accepted("update trip_source set trip_id = {empty}")
+    expect not is_accepted("delete from trip_source")
   })
 }

@@ -45,6 +45,27 @@ spec fn was_admitted(signer: access.Signer) -> Bool {
   }
 }
 
+// Whichever route edits a trip, signs for it or replaces it, the same transaction has found that it
+// wasn't replaced, or has just made it.
+claim never uses access.Secretary.trips except [trips.add_row, trips.update_row]
+claim never uses access.Secretary.seats except [trips.set_roster]
+claim never uses access.Secretary.sources except [trips.mark_replaced]
+claim never uses trips.mark_replaced except [trips.insert]
+claim before trips.update_row(_, _, id, _) inside db.change { is_current(id) }
+claim before trips.set_roster(_, _, id, _) inside db.change { is_current(id) or is_new(id) }
+
+claim before trips.insert(_, _, _, made_from) inside db.change {
+  every source in made_from { is_current(source) }
+}
+
+claim before slips.save(_, _, trip_id, _) inside db.change { is_current(trip_id) }
+
+spec fn is_current(id: access.TripId) -> Bool { trips.find_current(_, _, id) returned _ }
+
+spec fn is_new(id: access.TripId) -> Bool {
+  any trips.add_row returned made { made == id }
+}
+
 fn add_routes(edit router: http.Router<Text>) {
   accounts.add_routes(edit router)
   children.add_routes(edit router)

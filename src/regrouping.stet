@@ -44,6 +44,17 @@ type TripsToCombine = List<TripId>
 data Combination is Json { trips: TripsToCombine, title: Name, plan: Plan }
 
 fn combine_trips(secretary: Secretary, edit tx: Tx, new: Combination) -> Created<Trip> {
+  // The new trip has the roster that was worked out from all of the trips that it replaces.
+  claim before trips.insert(_, _, draft, made_from) {
+    last combined_roster(sources) returned roster
+      and draft.children == roster
+      and made_from == new.trips
+      and sources.size == made_from.size
+      and every at, id in made_from {
+        any trips.find_current(_, _, asked) returned found { asked == id and found == sources[at] }
+      }
+  }
+
   sources = new.trips.map(id => trips.find_current(edit tx, secretary.user, id))
   children = Roster.of(combined_roster(sources)) else fail error.conflict(
     "A trip has at most {trips.max_children} children.",
@@ -83,6 +94,15 @@ data Division is Json { into: Drafts }
 data Divided is Json { trips: List<Trip> }
 
 fn divide_trip(secretary: Secretary, edit tx: Tx, id: TripId, new: Division) -> Created<Divided> {
+  // Nothing is saved until the division has passed its check.
+  claim before trips.insert(_, _, draft, made_from) {
+    last trips.find_current(_, _, asked) returned source
+      and asked == id
+      and mismatch(source.children, new.into) returned none
+      and new.into.has(draft)
+      and made_from == [id]
+  }
+
   source = trips.find_current(edit tx, secretary.user, id)
   if mismatch(source.children, new.into) is some(found) {
     fail error.conflict("{found.message}", code: "{found}")

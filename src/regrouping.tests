@@ -184,3 +184,35 @@ test "a withdrawal can be sent to any trip that the slip counts for, and other t
     expect ann.client.get("/trips/{joined}").status() == 404
   })
 }
+
+test "an edit and a slip that race with a division are each saved first, or refused" {
+  with_server(() => {
+    ann = add_family("Ann")
+    trip = add_trip(lake, [ann.child])
+    statuses = simulate(only: [], () => tasks.map_index(3, turn => match turn {
+      0 => divide(trip, [draft(lake, [ann.child]), draft(lake, [ann.child])]).status()
+      1 => ann.sign(trip, lake).status()
+      else => secretary().patch("/trips/{trip}", `{"title":"Renamed"}`).status()
+    }))
+
+    replaced = secretary().get("/trips/{trip}")
+    is_signed = ann.lacks(replaced.int_at("replaced_by.0")) == ""
+    is_renamed = replaced.text_at("title") == "Renamed"
+    expect statuses == [201, if is_signed { 201 } else { 409 }, if is_renamed { 200 } else { 409 }]
+    expect (ann.lacks(replaced.int_at("replaced_by.1")) == "") == is_signed
+  })
+}
+
+test "a child who's added while their trip is combined is on the new one, or is refused" {
+  with_server(() => {
+    (ann, bo) = (add_family("Ann").child, add_family("Bo").child)
+    sources = [add_trip(lake, [ann]), add_trip(lake, [])]
+    replies = simulate(only: [], () => tasks.map_index(2, turn => {
+      if turn == 0 { return combine(sources, lake) }
+      secretary().patch("/trips/{sources[1]}", "\{\"children\":[{bo}]}")
+    }))
+
+    roster = replies[0].json_at("children")
+    expect [("[{ann},{bo}]", 200), ("[{ann}]", 409)].has((roster, replies[1].status()))
+  })
+}

@@ -51,6 +51,13 @@ pub fn find(edit tx: Tx, user: User, id: TripId) -> Trip {
 
 // A replaced trip isn't going anywhere, so nobody is cleared for it, and it can't be changed.
 pub fn find_current(edit tx: Tx, user: User, id: TripId) -> Trip {
+  claim if succeeds {
+    result.replaced_by.is_empty()
+      and last find(_, _, asked) returned found
+      and asked == id
+      and result == found
+  }
+
   trip = find(edit tx, user, id)
   if not trip.replaced_by.is_empty() {
     fail error.conflict("Trip {id.value} has been combined or divided.", code: "trip_replaced")
@@ -92,15 +99,12 @@ fn create_trip(secretary: Secretary, edit tx: Tx, draft: Draft) -> Created<Trip>
 }
 
 pub fn insert(edit tx: Tx, secretary: Secretary, draft: Draft, made_from: [TripId] = []) -> Trip {
-  id = row.required(tx.execute_one<TripId>("""
-    insert into {secretary.trips()} (title, plan) values ({draft.title}, {json.AsText(draft.plan)})
-    returning id
-    """))
-
-  for source in made_from {
-    tx.execute("insert into {secretary.sources()} (trip_id, source_id) values ({id}, {source})")
+  claim before mark_replaced(_, _, source, heir) {
+    made_from.has(source) and last add_row returned made and heir == made
   }
 
+  id = add_row(edit tx, secretary, draft)
+  for source in made_from { mark_replaced(edit tx, secretary, source, id) }
   set_roster(edit tx, secretary, id, draft.children)
   find(edit tx, secretary.user, id)
 }
@@ -109,13 +113,30 @@ fn update_trip(secretary: Secretary, edit tx: Tx, id: TripId, patch: http.Patch<
   trip = find_current(edit tx, secretary.user, id)
   current = Draft { title: trip.title, plan: trip.plan.value, children: trip.children }
   draft = patch.applied_to(current)
+  update_row(edit tx, secretary, id, draft)
+  set_roster(edit tx, secretary, id, draft.children)
+  find(edit tx, secretary.user, id)
+}
+
+// ## Writing
+// The claims in main.stet say that only these write a trip, and which trips they may be given.
+
+fn add_row(edit tx: Tx, secretary: Secretary, draft: Draft) -> TripId {
+  row.required(tx.execute_one<TripId>("""
+    insert into {secretary.trips()} (title, plan) values ({draft.title}, {json.AsText(draft.plan)})
+    returning id
+    """))
+}
+
+fn update_row(edit tx: Tx, secretary: Secretary, id: TripId, draft: Draft) {
   tx.must_change("""
     update {secretary.trips()} set title = {draft.title}, plan = {json.AsText(draft.plan)}
     where id = {id}
     """)
+}
 
-  set_roster(edit tx, secretary, id, draft.children)
-  find(edit tx, secretary.user, id)
+fn mark_replaced(edit tx: Tx, secretary: Secretary, source: TripId, heir: TripId) {
+  tx.execute("insert into {secretary.sources()} (trip_id, source_id) values ({heir}, {source})")
 }
 
 // A child who's named twice gets one seat.
