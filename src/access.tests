@@ -3,7 +3,8 @@ import keys
 import server/access_test { Customer }
 import server/request_search
 import server/scenarios
-import ./school { add_family, add_trip, draft, lake, secretary, with_server }
+import server/two_worlds
+import ./school { add_family, add_trip, draft, lake, secretary, with_server, zoo }
 
 with scenarios
 with Keys, keys.KeyChecks = school.fake_keys()
@@ -49,5 +50,59 @@ test "no request makes the server fail" (seed: request_search.Seed) {
   request_search.run(with_server, seed, requests: 200, name => {
     family = set_up_family(name)
     Customer { people: family.staff + family.people }
+  })
+}
+
+// Slips and withdrawals are numbered from one sequence, so both worlds record one for Bo.
+type Secret = where_bo_goes | who_bo_is | what_is_accepted | whether_it_is_withdrawn
+
+test "nothing that a guardian is sent depends on another family's child" {
+  set_time_limit(5m)
+  secret = each(Secret.all)
+  two_worlds.run(with_server, worlds => {
+    (ann, bo) = (add_family("Ann"), add_family("Bo"))
+    (first, second) = (add_trip(lake, [ann.child]), add_trip(zoo, [bo.child]))
+    _ = ann.sign(first, lake)
+    _ = bo.sign(second, zoo)
+    trip = school.combine([first, second], lake).int_at("id")
+    outsiders = [ann.client]
+    _ = match secret {
+      :where_bo_goes => worlds.secretly(bo.client, outsiders, () => {
+        secretary().patch("/trips/{trip}", "\{\"children\":[{ann.child}]}")
+      })
+      :who_bo_is => worlds.secretly(bo.client, outsiders, () => {
+        secretary().patch("/children/{bo.child}", `{"name":"Bob","class":"5B","guardians":[1,3]}`)
+      })
+      :what_is_accepted => worlds.secretly_either(
+        bo.client,
+        outsiders,
+        () => bo.sign(trip, lake),
+        () => bo.sign(trip, zoo),
+      )
+      :whether_it_is_withdrawn => worlds.secretly_either(
+        bo.client,
+        outsiders,
+        () => bo.withdraw(trip),
+        () => bo.sign(trip, lake),
+      )
+    }
+
+    // Ann's guardian pries, in their own name and in that of Bo's.
+    for id in [first, second, trip] {
+      _ = ann.client.get(bo.path(id))
+      for guardian in [ann.guardian, bo.guardian] {
+        signer = "\"guardian_id\":{guardian}"
+        _ = ann.client.post("{bo.path(id)}/slips", "\{\"accepts\":{lake},{signer}}")
+        _ = ann.client.post("{bo.path(id)}/withdrawals", "\{\"parts\":{lake},{signer}}")
+      }
+    }
+
+    worlds.also_get([
+      ann.path(trip),
+      bo.path(trip),
+      "/children?class=5B",
+      "/children?limit=1",
+      "/trips?limit=1",
+    ])
   })
 }
