@@ -34,4 +34,4 @@
 - Requests stop at 12:00 UTC on the day after a trip's last date.
 - A departure list is sorted by class, and then by name.
 - A name is one line of up to 200 bytes. A plan, a slip or a withdrawal has up to 50 parts of each kind, a trip up to 1,000 children, and a child up to 10 guardians. Up to 20 trips are combined, or made by a division, at once.
-- For one child and trip, a guardian may record 100 slips, and 100 withdrawals, counting those that the trip inherits. After that they can still withdraw everything.
+- For one child and trip, a guardian may record 100 slips and 100 withdrawals. The withdrawals that a trip inherits count toward that, and the slips don't. After that they can still withdraw everything.

@@ -1,3 +1,4 @@
+import json
 import keys
 import server/scenarios
 import ./school { add_family, add_person, secretary, with_server }
@@ -28,5 +29,14 @@ test "only a secretary says who a child's guardians are" {
     expect secretary().patch(path, `{"guardians":[3,3]}`).body
       == `{"id":1,"name":"Ann","class":"5A","guardians":[3]}`
     expect ann.client.get("/children").int_at("items.size") == 0
+  })
+}
+
+test "a child has up to 10 guardians" {
+  with_server(() => {
+    adults = List.filled_by(11, i => add_person("Adult {i}", "guardian").id)
+    path = "/children/{school.add_child("Ann", adults[..10])}"
+    expect secretary().patch(path, json.object().put("guardians", adults).finish()).status() == 400
+    expect secretary().get("/children").int_at("items.0.guardians.size") == 10
   })
 }

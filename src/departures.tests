@@ -28,3 +28,13 @@ test "the list is for staff" {
     expect ann.client.get(path).status() == 403
   })
 }
+
+test "the list is sorted by class, and then by name" {
+  with_server(() => {
+    children = [("Ann", "4B"), ("Cy", "4A"), ("Bo", "4A")].map(
+      ((name, class)) => school.add_child(name, [], class)
+    )
+    trip = add_trip(`{"dates":["2027-05-03"],"destinations":["Zoo"]}`, children)
+    expect departure(trip).replace(" lacks 2027-05-03 Zoo", "") == "Bo; Cy; Ann"
+  })
+}

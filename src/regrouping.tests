@@ -216,3 +216,29 @@ test "a child who's added while their trip is combined is on the new one, or is 
     expect [("[{ann},{bo}]", 200), ("[{ann}]", 409)].has((roster, replies[1].status()))
   })
 }
+
+test "up to 20 trips are combined, or made by a division, at once" {
+  with_server(() => {
+    sources = List.filled_by(21, _ => add_trip(lake, []))
+    expect combine(sources, lake).status() == 400
+    trip = combine(sources[..20], lake).int_at("id")
+    expect divide(trip, List.filled(21, draft(lake, []))).status() == 400
+    expect divide(trip, List.filled(20, draft(lake, []))).int_at("trips.size") == 20
+  })
+}
+
+test "a new trip inherits a guardian's count of withdrawals, but can always be signed for" {
+  with_server(() => {
+    ann = add_family("Ann")
+    first = add_trip(lake, [ann.child])
+    for _ in 0..100 {
+      expect ann.sign(first, swim).status() == 201 and ann.withdraw(first, swim).status() == 204
+    }
+
+    trip = combine([first, add_trip(zoo, [])], lake).int_at("id")
+    expect ann.sign(trip, lake).json_at("cleared") == "true"
+    expect ann.withdraw(trip, swim).text_at("code") == "too_many_withdrawals"
+    expect ann.withdraw(trip).status() == 204
+    expect ann.lacks(trip) == "2027-05-03 Lake Bus Hike Swim"
+  })
+}

@@ -1,4 +1,5 @@
 import keys
+import tasks
 import server/scenarios
 import server/test_db
 import ./school {
@@ -119,5 +120,19 @@ test "past the limit on withdrawals, a guardian can still withdraw everything" {
     for _ in 0..2 { expect ann.withdraw(trip).status() == 204 }
     expect secretary().get(ann.path(trip)).int_at("withdrawals.size") == 101
     expect ann.lacks(trip) == "2027-05-03 Lake Bus Hike Swim"
+  })
+}
+
+test "if a slip races with a withdrawal, its reply shows which of them was the last word" {
+  parts = each(none, some(swim))
+  with_server(() => {
+    (ann, trip) = signed_for_lake()
+    replies = simulate(only: [], () => tasks.map_index(2, turn => {
+      if turn == 0 { ann.sign(trip, lake) } else { ann.withdraw(trip, parts) }
+    }))
+
+    expect replies[0].json_at("cleared") == "true" and replies[1].status() == 204
+    is_slip_last = replies[0].int_at("withdrawals.size") == 1
+    expect (ann.lacks(trip) == "") == is_slip_last
   })
 }
