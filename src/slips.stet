@@ -115,6 +115,15 @@ fn find_trip_of(edit tx: Tx, user: User, trip_id: TripId, child_id: ChildId) -> 
 }
 
 fn show_status(user: User, edit tx: Tx, trip_id: TripId, child_id: ChildId) -> Status {
+  claim before status_of(_, _, trip, of_child) {
+    last trips.find_current(_, _, asked) returned found
+      and asked == trip_id
+      and trip == found
+      and of_child == child_id
+  }
+
+  claim if succeeds { last status_of returned status and result == status }
+
   trip = find_trip_of(edit tx, user, trip_id, child_id)
   status_of(edit tx, user, trip, child_id)
 }
