@@ -6,6 +6,7 @@
 3. **Does a slip count once its signer is no longer the child's guardian?** We assume not, since the link may have been a mistake, or custody may have changed. It counts again if the link is restored.
 4. **How should requests reach guardians?** The spec names no channel, so the service lists them and sends nothing.
 5. **Does the date on a paper slip matter?** A slip counts from when it's recorded. So one that was signed before a withdrawal, but entered after it, gives consent again.
+6. **Should withdrawing everything from one trip hold after it's combined with another?** Today it voids that trip's slips alone. If the guardian had also signed for the other trip, that older slip counts for the combined one, and may clear the child with no new signature. We assume that leaving one outing says nothing about the other.
 
 ## Rules that must always hold
 1. A child is cleared only when a guardian has accepted every date, destination, means of transportation and activity of the trip as it now stands.
@@ -15,6 +16,7 @@
 5. Consent that was withdrawn never comes back, unless a guardian signs again.
 6. A combined trip lists each child once, and no child is lost when trips are combined or divided.
 7. Only a child's own guardian, or the secretary on their behalf, signs or withdraws. No guardian sees another family's children.
+8. A trip that has been replaced never changes.
 
 ## Other rules
 - Two names are the same part if they're of the same kind, and differ only in case, outer spaces or how an accent was typed. The `class` filter is exact.
@@ -31,6 +33,7 @@
 - A guardian sees a trip if their child is on its roster, or has a slip that was signed for that very trip. They can withdraw on any trip that their slip counts for, even one that they don't see.
 - A withdrawal that names a part the guardian never accepted, or finds no slip of theirs, gets 409 `never_accepted`, and withdraws nothing.
 - A child's guardians see each other's slips and withdrawals.
+- Ids are counted across the school, so their gaps show a guardian how many children, trips, slips and withdrawals there are, but not whose.
 - Requests stop at 12:00 UTC on the day after a trip's last date.
 - A departure list is sorted by class, and then by name.
 - A name is one line of up to 200 bytes. A plan, a slip or a withdrawal has up to 50 parts of each kind, a trip up to 1,000 children, and a child up to 10 guardians. Up to 20 trips are combined, or made by a division, at once.

@@ -60,14 +60,35 @@ An account is a `guardian`, a `teacher` or a `secretary`. Teachers and secretari
 - A refusal is `{"error": …}`, often with a `code`. NOTES.md has the finer rules and the limits.
 
 ## What's proved, and what isn't
-**Proved,** for any plan and whatever slips and withdrawals were found for the trip:
+A proof can't see what a SQL statement returns or saves. So each of these starts from the trips, children, slips and withdrawals that were found, and ends at the values that are handed to a statement or put in a reply.
+
+**Proved, about who's cleared:**
 - The departure list clears a child exactly when each part of the plan is on one of that child's slips, from a current guardian who hasn't since withdrawn it. For every other child it shows exactly the parts that lack this. It leaves nobody off the roster that it's given, and adds or repeats nobody.
-- A child with no slip isn't cleared.
+- A child's own page says the same, and shows exactly what each slip still covers.
+- `GET /requests` asks about a child and a trip exactly when the child is on its roster and lacks something, and it hasn't ended. It asks for the missing parts, and no others.
+- A guardian who signs for just what's missing clears the child. A child with no slip isn't cleared.
 - Dropping parts from a plan never makes a child lack anything new.
-- Going back to an earlier plan asks again only for what has been withdrawn since, as long as the child's guardians are the same.
-- If every guardian who accepted a part has since withdrawn it by name, no plan with that part clears the child.
-- The roster that's worked out for a combined trip has each child of the old trips once, and nobody else. The check on a division passes exactly when it loses no child and adds none.
+- Going back to an earlier plan asks again only for what was withdrawn, as long as the child's guardians are the same. After a combination, that can be something withdrawn earlier on the other trip.
 
-**Checked by the database on every write:** no child is on one roster twice, and no slip or withdrawal is altered or deleted.
+**Proved, about withdrawals:**
+- If every guardian who accepted a part has since withdrawn it, by name or by withdrawing everything, no plan with that part clears the child. If they've all withdrawn everything, the child lacks every part of any plan. A withdrawal of everything reaches the slips for the trips that were found when it was made.
+- A withdrawal gives no consent, and takes none from another guardian's slip or another child's.
+- A withdrawal that's answered with success was saved as it was sent, unless it's of everything and all of that guardian's slips were void already.
+- It gets `never_accepted` exactly when it names a part that's on none of that guardian's slips, or they have no slip. No quota stops a withdrawal of everything.
 
-**Only tested:** finding the slips, withdrawals and guardians that bear on a trip, including through combinations and divisions; saving rosters, slips and withdrawals; which spellings are the same name; a guardian's requests and a child's own page, which call the proved comparison; and who may see or do what. The tests compare the server with a plain model, race its callers, and run the largest trip through the built program.
+**Proved, about what's saved.** The first two cover routes that are added later too.
+- A slip or a withdrawal is only saved once the same transaction has found that it's in the name of that child's guardian, and that the caller is that guardian or a secretary. This trusts the sign-in to name the caller.
+- A trip is only edited, signed for, combined or divided once the same transaction has found that it hasn't been replaced.
+- A combined trip is given a roster with each child of the old trips once, and nobody else. The check on a division passes exactly when it loses no child and adds none, and nothing is saved before it passes.
+
+**Checked by the database on every write,** whichever program sends it:
+- A slip or a withdrawal is in the name of a current guardian of the child, and is recorded by them or a secretary. It's never altered or deleted.
+- A replaced trip's title, plan, roster and `made_from` don't change, and it gets no new slip.
+- No child is on one roster twice, and a combination or a division leaves no child out.
+
+**Only tested:**
+- Finding the slips, withdrawals and guardians that bear on a trip, including through combinations and divisions; finding a guardian's children and their trips; and that the statements save what they're given. A plain model of the school office checks every departure list, request and child's page after each step. It has guardians who change, papers that a secretary records, and withdrawals for children off the roster and on replaced trips.
+- That a valid slip, withdrawal or edit is accepted, which that model checks too.
+- Signing in, and who may see what. One test calls each route as each kind of caller. Another changes a child's details, trip, slip or withdrawal, and checks that no reply to another family's guardian differs.
+- Which spellings are the same name, the order of lists, and the limits.
+- Callers who act at the same time, and the largest trip, which a script runs through the built program.

@@ -4,14 +4,18 @@
 //
 // What must never happen (NOTES.md has the rules), and what stops it:
 // - A child is cleared without consent, or a guardian is asked for more than is missing. The claims
-//   in consent.stet and departures.stet rule that out for the history that they're given, and
-//   main.tests checks that the right history is found.
+//   in consent.stet, departures.stet, slips.stet and requests.stet rule that out for the history
+//   that was found, and main.tests checks that the right history is found.
 // - A change to a trip destroys consent, or revives what was withdrawn. Clearance is never stored,
 //   and the database refuses to alter or delete a slip or a withdrawal.
+// - A guardian withdraws, and it's dropped or wrongly refused. See the claims in withdrawals.stet.
+//   main.tests sends withdrawals wherever the child is, and whatever the trip has become.
 // - Combining or dividing loses a child, or lists one twice. See the claims in regrouping.stet, and
-//   the seat table's key.
-// - Someone sees or signs for another family's child. A statement can only name a table through
-//   access.stet, and writing consent takes its `Signer`. access.tests tries each route.
+//   the rules in database.stet.
+// - A replaced trip changes, or someone signs or withdraws for another family's child. See the
+//   claims below, and the rules in database.stet.
+// - Someone sees another family's child. A statement can only name a table through access.stet, and
+//   access.tests tries each route.
 
 import cores
 import keys
