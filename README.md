@@ -74,7 +74,7 @@ A proof can't see what a SQL statement returns or saves. So each of these starts
 - If every guardian who accepted a part has since withdrawn it, by name or by withdrawing everything, no plan with that part clears the child. If they've all withdrawn everything, the child lacks every part of any plan. A withdrawal of everything reaches the slips for the trips that were found when it was made.
 - A withdrawal gives no consent, and takes none from another guardian's slip or another child's.
 - A withdrawal that's answered with success was saved as it was sent, unless it's of everything and all of that guardian's slips were void already.
-- It gets `never_accepted` exactly when it names a part that's on none of that guardian's slips, or they have no slip. No quota stops a withdrawal of everything.
+- Once its sender is admitted, it's judged `never_accepted` exactly when it names a part that's on none of that guardian's slips, or they have no slip. No quota stops a withdrawal of everything.
 
 **Proved, about what's saved.** The first two cover routes that are added later too.
 - A slip or a withdrawal is only saved once the same transaction has found that it's in the name of that child's guardian, and that the caller is that guardian or a secretary. This trusts the sign-in to name the caller.
@@ -90,5 +90,5 @@ A proof can't see what a SQL statement returns or saves. So each of these starts
 - Finding the slips, withdrawals and guardians that bear on a trip, including through combinations and divisions; finding a guardian's children and their trips; and that the statements save what they're given. A plain model of the school office checks every departure list, request and child's page after each step. It has guardians who change, papers that a secretary records, and withdrawals for children off the roster and on replaced trips.
 - That a valid slip, withdrawal or edit is accepted, which that model checks too.
 - Signing in, and who may see what. One test calls each route as each kind of caller. Another changes a child's details, trip, slip or withdrawal, and checks that no reply to another family's guardian differs.
-- Which spellings are the same name, the order of lists, and the limits.
+- Which spellings are the same name, the order of lists, each refusal's status and code, and the limits.
 - Callers who act at the same time, and the largest trip, which a script runs through the built program.
