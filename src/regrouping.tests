@@ -143,6 +143,27 @@ test "a combination doesn't revive a withdrawn part through the other trip's old
   })
 }
 
+test "a child who was moved and then withdrawn isn't cleared by combining the two trips" {
+  were_one = each(false, true)
+  with_server(() => {
+    ann = add_family("Ann")
+    (first, second) = if were_one {
+      halves(divide(add_trip(lake, [ann.child]), [draft(lake, [ann.child]), draft(lake, [])]))
+    } else {
+      (add_trip(lake, [ann.child]), add_trip(lake, []))
+    }
+
+    expect ann.sign(first, lake).status() == 201
+    school.edit_trip(first, `{"children":[]}`)
+    school.edit_trip(second, "\{\"children\":[{ann.child}]}")
+    expect ann.sign(second, lake).status() == 201 and ann.withdraw(second).status() == 204
+
+    combined = combine([first, second], lake).int_at("id")
+    expect departure(combined) == "Ann lacks 2027-05-03 Lake Bus Hike Swim"
+    expect ann.sign(combined, lake).json_at("cleared") == "true"
+  })
+}
+
 test "leaving one trip altogether doesn't void the slip for another that it joins later" {
   with_server(() => {
     ann = add_family("Ann")
