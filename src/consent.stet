@@ -157,14 +157,21 @@ pub proof fn signing_what_is_asked_clears(then: History, now: History, new: Slip
 }
 
 // The slip's signer has since said no to `part`, by name or by withdrawing everything from a trip
-// that the slip counted for. This doesn't call `takes`, so that a mistake there would show.
+// where they had accepted it, on any slip. This doesn't call `takes`, so that a mistake there would
+// show.
 spec fn History.said_no_since(self, slip: Slip, part: Part) -> Bool {
   any later in @withdrawals {
     later.id > slip.id
       and later.child_id == slip.child_id
       and later.guardian_id == slip.guardian_id
       and ((later.parts is some(named) and named.value.has(part))
-        or (later.parts is none and later.trip_ids.has(slip.trip_id)))
+        or (later.parts is none and any given in @slips {
+          given.id < later.id
+            and given.child_id == later.child_id
+            and given.guardian_id == later.guardian_id
+            and later.trip_ids.has(given.trip_id)
+            and given.accepted.value.has(part)
+        }))
   }
 }
 

@@ -53,8 +53,8 @@ fn as_plan(choice: Choice) -> Choice {
 data Sender { kid: Kid, adult: Adult, is_on_paper: Bool = false }
 
 // A slip, or a note that says no. `trip` is the one that it was sent to. A no to everything has no
-// `choice`, since it tears slips up instead.
-data Paper { from: Sender, trip: Int, is_yes: Bool, choice: Choice, is_torn_up: Bool = false }
+// `choice`, and is stapled to the slips that it takes back.
+data Paper { from: Sender, trip: Int, is_yes: Bool, choice: Choice, stapled_to: List<Int> = [] }
 
 fn Paper.is_from(self, kid: Kid, adult: Adult) -> Bool { @from.kid == kid and @from.adult == adult }
 
@@ -96,12 +96,26 @@ type Action =
 
 // ## What the office knows
 
+// A no to everything reads as a no to each part of the folder's slips that it's stapled to.
+fn Office.refused_by(self, outing: Outing, note: Paper) -> Choice {
+  var refused = note.choice
+  for at in note.stapled_to {
+    if outing.folder.has(at) { refused |= @papers[at].choice }
+  }
+
+  refused
+}
+
 // Reads one adult's papers in the folder, from the oldest to the newest.
 fn Office.allowed_by(self, outing: Outing, kid: Kid, adult: Adult) -> Choice {
   var allowed: Choice = 0
   for at, paper in @papers {
-    if not paper.is_from(kid, adult) or paper.is_torn_up or not outing.folder.has(at) { continue }
-    allowed = if paper.is_yes { allowed | paper.choice } else { allowed & ~paper.choice }
+    if not paper.is_from(kid, adult) or not outing.folder.has(at) { continue }
+    allowed = if paper.is_yes {
+      allowed | paper.choice
+    } else {
+      allowed & ~@refused_by(outing, paper)
+    }
   }
 
   allowed
@@ -230,13 +244,9 @@ fn Office.withdraw(edit self, from: Sender, address: Address, named: Choice?) {
     return @file(outing, Paper { from, trip: outing.id, is_yes: false, choice })
   }
 
-  whole = @slips_for(outing, from.kid).filter(at => {
-    @papers[at].from.adult == from.adult and not @papers[at].is_torn_up
-  })
-
-  if whole.is_empty() { return }
-  for at in whole { @papers[at].is_torn_up = true }
-  @file(outing, Paper { from, trip: outing.id, is_yes: false, choice: 0 })
+  own = @slips_for(outing, from.kid).filter(at => @papers[at].from.adult == from.adult)
+  if own.all(at => @papers.any(paper => paper.stapled_to.has(at))) { return }
+  @file(outing, Paper { from, trip: outing.id, is_yes: false, choice: 0, stapled_to: own })
 }
 
 fn Office.meddle_with(self, replaced: Outing) {
@@ -367,12 +377,12 @@ fn Office.requests(self, adult: Adult) -> Text {
 // What's left of the slip at `at`, for the outing as it now stands.
 fn Office.covers(self, outing: Outing, at: Int) -> Choice {
   slip = @papers[at]
-  if slip.is_torn_up or not @links.has((slip.from.kid, slip.from.adult)) { return 0 }
+  if not @links.has((slip.from.kid, slip.from.adult)) { return 0 }
   var left = slip.choice & outing.plan
   for later in outing.folder {
     paper = @papers[later]
     if later > at and not paper.is_yes and paper.is_from(slip.from.kid, slip.from.adult) {
-      left &= ~paper.choice
+      left &= ~@refused_by(outing, paper)
     }
   }
 
