@@ -6,7 +6,7 @@
 3. **Does a slip count once its signer is no longer the child's guardian?** We assume not, since the link may have been a mistake, or custody may have changed. It counts again if the link is restored.
 4. **How should requests reach guardians?** The spec names no channel, so the service lists them and sends nothing.
 5. **Does the date on a paper slip matter?** A slip counts from when it's recorded. So one that was signed before a withdrawal, but entered after it, gives consent again.
-6. **Should withdrawing everything from one trip hold after it's combined with another?** Today it voids that trip's slips alone. If the guardian had also signed for the other trip, that older slip counts for the combined one, and may clear the child with no new signature. We assume that leaving one outing says nothing about the other.
+6. **Should a withdrawal on one trip reach another that it's combined with?** We assume so, since it's safer to ask again. A guardian who withdrew from the lake trip, which had a bus, is asked about the bus again once it's combined with the zoo trip that they had signed for earlier. Undoing the combination doesn't spare them that.
 
 ## Rules that must always hold
 1. A child is cleared only when a guardian has accepted every date, destination, means of transportation and activity of the trip as it now stands.
@@ -27,7 +27,7 @@
 - Combining or dividing replaces the old trips. They can still be read, but editing one, signing for it or asking who's cleared for it gets 409 `trip_replaced`.
 - A division puts each child in at least one of the new trips, and may put them in several.
 - A withdrawal of named parts takes them from all of that guardian's earlier slips for the child, including those that a later combination brings in.
-- A withdrawal of everything voids that guardian's slips that count for the trip, including parts that are out of the plan. It leaves their slip for a trip that's only combined with this one later.
+- A withdrawal of everything voids that guardian's slips that count for the trip, including parts that are out of the plan. It's also as good as naming each part of those slips, so their earlier slip for another trip keeps only its other parts once the two are combined. If those slips are void already, it changes nothing.
 - A withdrawal also holds for trips that share a past with its own. So a child who's in both halves of a divided trip may need a new slip for the other half.
 - A guardian can withdraw after their child is taken off the roster, or on a trip that has been replaced. That holds for whatever the trip became.
 - A guardian sees a trip if their child is on its roster, or has a slip that was signed for that very trip. They can withdraw on any trip that their slip counts for, even one that they don't see.

@@ -71,7 +71,7 @@ A proof can't see what a SQL statement returns or saves. So each of these starts
 - Going back to an earlier plan asks again only for what was withdrawn, as long as the child's guardians are the same. After a combination, that can be something withdrawn earlier on the other trip.
 
 **Proved, about withdrawals:**
-- If every guardian who accepted a part has since withdrawn it, by name or by withdrawing everything, no plan with that part clears the child. If they've all withdrawn everything, the child lacks every part of any plan. A withdrawal of everything reaches the slips for the trips that were found when it was made.
+- If every guardian who accepted a part has since withdrawn it, by name or by withdrawing everything, no plan with that part clears the child. If they've all withdrawn everything from every trip that they signed for, the child lacks every part of any plan. Withdrawing everything from a trip withdraws each part that the guardian had accepted for it, even if an earlier slip for another trip has that part too.
 - A withdrawal gives no consent, and takes none from another guardian's slip or another child's.
 - A withdrawal that's answered with success was saved as it was sent, unless it's of everything and all of that guardian's slips were void already.
 - Once its sender is admitted, it's judged `never_accepted` exactly when it names a part that's on none of that guardian's slips, or they have no slip. No quota stops a withdrawal of everything.

@@ -20,7 +20,8 @@ pub data Slip {
 pub Slip is Json, Row
 
 // It takes `parts` from all of the guardian's earlier slips, even those that a combination brings
-// in afterward. With no `parts`, it takes the whole of each earlier slip for one of `trip_ids`.
+// in afterward. With no `parts`, it voids each earlier slip for one of `trip_ids`, and takes what
+// those accepted from the rest.
 pub data Withdrawal {
   id: Int,
   trip_ids: List<TripId>,
@@ -45,9 +46,24 @@ pub spec fn Withdrawal.takes(self, slip: Slip, part: Part) -> Bool {
     and if @parts is some(named) { named.value.has(part) } else { @trip_ids.has(slip.trip_id) }
 }
 
+// Since signing `slip`, its guardian has withdrawn everything from a trip where they had accepted
+// `part`. That may be another trip than the slip's.
+spec fn History.voided_since(self, slip: Slip, part: Part) -> Bool {
+  any withdrawal in @withdrawals {
+    withdrawal.parts is none
+      and withdrawal.child_id == slip.child_id
+      and withdrawal.guardian_id == slip.guardian_id
+      and withdrawal.id > slip.id
+      and any other in @slips {
+        other.accepted.value.has(part) and withdrawal.takes(other, part)
+      }
+  }
+}
+
 pub spec fn History.covers(self, slip: Slip, part: Part) -> Bool {
   slip.signer_is_guardian
     and slip.accepted.value.has(part)
+    and not @voided_since(slip, part)
     and every withdrawal in @withdrawals { not withdrawal.takes(slip, part) }
 }
 
@@ -82,6 +98,30 @@ pub fn Withdrawal.takes_all_of(self, slip: Slip) -> Bool {
   @follows(slip) and @parts is none and @trip_ids.has(slip.trip_id)
 }
 
+fn History.without_voided_since(self, slip: Slip, parts: Parts) -> Parts {
+  claim every part: Part {
+    result.has(part) == (parts.has(part) and not @voided_since(slip, part))
+  }
+
+  since = @withdrawals.filter(withdrawal => withdrawal.parts is none and withdrawal.follows(slip))
+  var left = parts
+  for at, other in @slips {
+    invariant every part: Part {
+      left.has(part)
+        == (parts.has(part) and every done in @slips[..at] {
+          not done.accepted.value.has(part)
+            or since.all(withdrawal => not withdrawal.takes_all_of(done))
+        })
+    }
+
+    if since.any(withdrawal => withdrawal.takes_all_of(other)) {
+      left = left.without(other.accepted.value)
+    }
+  }
+
+  left
+}
+
 // The parts of `plan` that a slip still counts for.
 pub fn History.covered(self, slip: Slip, plan: Parts) -> Parts {
   claim every part: Part { result.has(part) == (plan.has(part) and @covers(slip, part)) }
@@ -102,7 +142,7 @@ pub fn History.covered(self, slip: Slip, plan: Parts) -> Parts {
     }
   }
 
-  left
+  @without_voided_since(slip, left)
 }
 
 // What a child still needs consent for. They're cleared if it's empty.
@@ -142,6 +182,10 @@ pub proof fn undoing_revives(then: History, now: History, child: ChildId, plan: 
   require every withdrawal in now.withdrawals {
     then.withdrawals.has(withdrawal)
       or every slip in then.slips { not withdrawal.takes(slip, part) }
+  }
+
+  require every slip in then.slips {
+    if now.voided_since(slip, part) { then.voided_since(slip, part) }
   }
 
   claim if now.missing(child, plan).has(part) { then.missing(child, plan).has(part) }
@@ -214,7 +258,7 @@ pub proof fn withdrawing_only_takes_ones_own(
   slip: Slip,
   plan: Parts,
 ) {
-  require now.withdrawals == then.withdrawals + [new]
+  require now.slips == then.slips and now.withdrawals == then.withdrawals + [new]
 
   claim now.covered(slip, plan).without(then.covered(slip, plan)).is_empty()
   claim if slip.guardian_id != new.guardian_id or slip.child_id != new.child_id {

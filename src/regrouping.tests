@@ -164,12 +164,12 @@ test "a child who was moved and then withdrawn isn't cleared by combining the tw
   })
 }
 
-test "leaving one trip altogether doesn't void the slip for another that it joins later" {
+test "leaving one trip altogether takes only what they share from another that it joins later" {
   with_server(() => {
     ann = add_family("Ann")
     sources = [signed_trip(lake, [ann]), signed_trip(zoo, [ann])]
     expect ann.withdraw(sources[0]).status() == 204
-    expect ann.lacks(combine(sources, zoo.replace("Tour", "Hike")).int_at("id")) == "Hike"
+    expect ann.lacks(combine(sources, zoo.replace("Tour", "Hike")).int_at("id")) == "Bus Hike"
   })
 }
 
