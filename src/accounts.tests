@@ -27,3 +27,10 @@ test "a new token ends the last one" {
     expect sam.client.get("/accounts").status() == 401
   })
 }
+
+test "the admin's token isn't said to be replaced, since only its setting can end it" {
+  with_server(() => {
+    expect secretary().post("/accounts/1/token", "").status() == 409
+    expect secretary().get("/accounts").status() == 200
+  })
+}
