@@ -17,6 +17,7 @@
 6. A combined trip lists each child once, and no child is lost when trips are combined or divided.
 7. Only a child's own guardian, or the secretary on their behalf, signs or withdraws. No guardian sees another family's children.
 8. A trip that has been replaced never changes.
+9. A token that has been replaced never works again.
 
 ## Other rules
 - Two names are the same part if they're of the same kind, and differ only in case, outer spaces or how an accent was typed. The `class` filter is exact.
@@ -35,6 +36,7 @@
 - A child's guardians see each other's slips and withdrawals.
 - Ids are counted across the school, so their gaps show a guardian how many children, trips, slips and withdrawals there are, but not whose.
 - Requests stop at 12:00 UTC on the day after a trip's last date.
+- Account 1 has no token but `ADMIN_TOKEN`. Asking for a new one gets 409 `token_is_a_setting`.
 - A departure list is sorted by class, and then by name.
 - A name is one line of up to 200 bytes. A plan, a slip or a withdrawal has up to 50 parts of each kind, a trip up to 1,000 children, and a child up to 10 guardians. Up to 20 trips are combined, or made by a division, at once.
 - For one child and trip, a guardian may record 100 slips and 100 withdrawals. The withdrawals that a trip inherits count toward that, and the slips don't. After that they can still withdraw everything.

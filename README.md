@@ -38,7 +38,7 @@ An account is a `guardian`, a `teacher` or a `secretary`. Teachers and secretari
 | Route | Who | Body, or what it returns |
 |-|-|-|
 | `POST /accounts`, `GET /accounts` | Secretary | `name`, `role` |
-| `POST /accounts/:id/token` | Secretary | Returns a new token, and ends the last. To lock someone out, discard the new one |
+| `POST /accounts/:id/token` | Secretary | Returns a new token, and ends the last. To lock someone out, discard the new one. The first secretary's is only replaced by changing `ADMIN_TOKEN` and restarting |
 | `POST /children`, `PATCH /children/:id` | Secretary | `name`, `class`, `guardians` |
 | `GET /children` | All | Takes `?class=4A` |
 | `POST /trips`, `PATCH /trips/:id` | Secretary | `title`, `plan`, `children` |

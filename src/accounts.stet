@@ -1,4 +1,5 @@
 // The secretary adds accounts, and hands out their tokens.
+import error
 import json { Json }
 import sql { Row }
 import server/auth
@@ -34,6 +35,13 @@ fn add_account(secretary: Secretary, edit tx: Tx, new: NewAccount) -> Created<Ac
 
 // The account's last token stops working.
 fn replace_token(secretary: Secretary, edit tx: Tx, id: AccountId) -> http.Response {
+  if id == access.admin_id {
+    fail error.conflict(
+      "To replace the admin's token, change ADMIN_TOKEN and restart.",
+      code: "token_is_a_setting",
+    )
+  }
+
   token = auth.new_token()
   tx.must_change("update {secretary.accounts()} set token_hash = {token.hash} where id = {id}")
   http.json_with_token(201, "token", token)

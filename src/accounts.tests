@@ -30,7 +30,7 @@ test "a new token ends the last one" {
 
 test "the admin's token isn't said to be replaced, since only its setting can end it" {
   with_server(() => {
-    expect secretary().post("/accounts/1/token", "").status() == 409
+    expect secretary().post("/accounts/1/token", "").text_at("code") == "token_is_a_setting"
     expect secretary().get("/accounts").status() == 200
   })
 }

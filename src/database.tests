@@ -5,6 +5,8 @@ import keys
 import sql
 import server/scenarios
 import server/test_db
+import ./database
+import ./main
 import ./school { add_family, add_person, add_trip, draft, lake, with_server }
 
 with scenarios
@@ -84,5 +86,17 @@ test "the database refuses a regrouping that loses a child, and never forgets on
     expect not is_accepted("update seat set trip_id = {empty} where trip_id = {source}")
     expect not is_accepted("update trip_source set trip_id = {empty}")
     expect not is_accepted("delete from trip_source")
+  })
+}
+
+test "the database stores no token for the admin, and drops one that an older build stored" {
+  older = database.Migrations.steps[..23]  // those before admin_has_no_stored_token
+  test_db.run(main.main, older, inserts: ["update account set token_hash = 'old'"], () => {
+    teacher = add_person("Tess", "teacher").id
+    expect test_db.rows("select id from account where token_hash is not null") == [["{teacher}"]]
+    expect is_accepted("update account set token_hash = 'new' where id = {teacher}")
+    expect is_accepted(
+      "update account set token_hash = 'other' where id = {admin}"
+    ) fails error.Error { cause: :constraint("admin_has_no_stored_token"), .. }
   })
 }

@@ -16,6 +16,8 @@
 //   claims below, and the rules in database.stet.
 // - Someone sees another family's child. A statement can only name a table through access.stet, and
 //   access.tests tries each route.
+// - A token still works after it's replaced. An account has one, and the database stores none for
+//   the admin, whose token is a setting.
 
 import cores
 import keys
