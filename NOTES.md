@@ -1,12 +1,14 @@
 # Notes
 
 ## Open questions for the owner
-1. **What if two guardians disagree?** The spec asks for "a guardian's consent", so either one's is enough, and each can withdraw only their own. If both accepted swimming and one withdraws, the child is still cleared.
+1. **What if two guardians disagree?** The spec asks for "a guardian's consent", so either one's is enough, and each can withdraw only their own. If both accepted swimming and one withdraws, the child is still cleared. A guardian with no slip for a trip can't record a no at all: it gets 409 `never_accepted`, and teachers don't see it.
 2. **Is each part accepted on its own?** We assume so. If the swimming moves from the pool to the lake, the guardian is asked about the lake, and not about swimming again. To have it asked again, give the activity another name, such as "lake swimming".
 3. **Does a slip count once its signer is no longer the child's guardian?** We assume not, since the link may have been a mistake, or custody may have changed. It counts again if the link is restored.
 4. **How should requests reach guardians?** The spec names no channel, so the service lists them and sends nothing.
 5. **Does the date on a paper slip matter?** A slip counts from when it's recorded. So one that was signed before a withdrawal, but entered after it, gives consent again.
 6. **Should a withdrawal on one trip reach another that it's combined with?** We assume so, since it's safer to ask again. A guardian who withdrew from the lake trip, which had a bus, is asked about the bus again once it's combined with the zoo trip that they had signed for earlier. Undoing the combination doesn't spare them that.
+7. **Should undoing a combination separate its slips again?** Today it doesn't, since a division doesn't say which new trip was which old one. So it can clear a child who wasn't cleared before. Say that a guardian withdraws "Swim" from the lake trip, and later accepts "Swim" for a pool trip. Once the two are combined, the pool's slip counts as signing again, even after they're divided back, and the child may swim at the lake. Different names, such as "lake swimming", avoid it. The alternative is an undo that restores the old trips.
+8. **Should a guardian's quota be smaller?** One who fills it ten times over on one trip, across children or regroupings and with the longest accented names, makes its departure list fail with 507. It works again once those children are off the roster. Smaller quotas would stop that, but might refuse an honest guardian.
 
 ## Rules that must always hold
 1. A child is cleared only when a guardian has accepted every date, destination, means of transportation and activity of the trip as it now stands.
@@ -33,10 +35,12 @@
 - A guardian can withdraw after their child is taken off the roster, or on a trip that has been replaced. That holds for whatever the trip became.
 - A guardian sees a trip if their child is on its roster, or has a slip that was signed for that very trip. They can withdraw on any trip that their slip counts for, even one that they don't see.
 - A withdrawal that names a part the guardian never accepted, or finds no slip of theirs, gets 409 `never_accepted`, and withdraws nothing.
+- A retry with the same `Idempotency-Key` gets the first reply, even if its sender is no longer the child's guardian.
 - A child's guardians see each other's slips and withdrawals.
 - Ids are counted across the school, so their gaps show a guardian how many children, trips, slips and withdrawals there are, but not whose.
 - Requests stop at 12:00 UTC on the day after a trip's last date.
 - Account 1 has no token but `ADMIN_TOKEN`. Asking for a new one gets 409 `token_is_a_setting`.
-- A departure list is sorted by class, and then by name.
-- A name is one line of up to 200 bytes. A plan, a slip or a withdrawal has up to 50 parts of each kind, a trip up to 1,000 children, and a child up to 10 guardians. Up to 20 trips are combined, or made by a division, at once.
+- A departure list is sorted by class, and then by name, in the database's order for text. That may put 10A before 4A, and Zoe before Émile.
+- A part that a plan names twice is listed twice in `missing`, and accepting it once covers both.
+- A name has up to 200 bytes, and no newline, tab or other character below the space. Unicode's own line separators and invisible characters are accepted. A plan, a slip or a withdrawal has up to 50 parts of each kind, a trip up to 1,000 children, and a child up to 10 guardians. Up to 20 trips are combined, or made by a division, at once.
 - For one child and trip, a guardian may record 100 slips and 100 withdrawals. The withdrawals that a trip inherits count toward that, and the slips don't. After that they can still withdraw everything.

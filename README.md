@@ -54,9 +54,9 @@ An account is a `guardian`, a `teacher` or a `secretary`. Teachers and secretari
 - `plan`, `accepts`, `parts`, `covers` and `missing` have one shape, so a guardian can send `missing` back as `accepts`.
 - A secretary records a slip or a withdrawal that came on paper by adding `guardian_id`.
 - A PATCH changes only the fields that it names, and replaces a list whole.
-- To undo an edit, edit it back. To undo a combination, divide it, and to undo a division, combine it.
+- To undo an edit, edit it back. To undo a division, combine it, and to undo a combination, divide it. Both new trips then keep the slips and withdrawals of both old ones (questions 6 and 7 in NOTES.md).
 - The lists of accounts, children and trips come in pages of 100. Pass a page's `next` as `?after=`.
-- A write that's retried with the same `Idempotency-Key` header is done once, apart from issuing a token.
+- A write that's retried within a day with the same `Idempotency-Key` header is done once, apart from issuing a token.
 - A refusal is `{"error": …}`, often with a `code`. NOTES.md has the finer rules and the limits.
 
 ## What's proved, and what isn't
@@ -89,6 +89,6 @@ A proof can't see what a SQL statement returns or saves. So each of these starts
 **Only tested:**
 - Finding the slips, withdrawals and guardians that bear on a trip, including through combinations and divisions; finding a guardian's children and their trips; and that the statements save what they're given. A plain model of the school office checks every departure list, request and child's page after each step. It has guardians who change, papers that a secretary records, and withdrawals for children off the roster and on replaced trips.
 - That a valid slip, withdrawal or edit is accepted, which that model checks too.
-- Signing in, and who may see what. One test calls each route as each kind of caller. Another changes a child's details, trip, slip or withdrawal, and checks that no reply to another family's guardian differs.
+- Signing in, replacing a token, and who may see what. One test calls each route as each kind of caller. Another changes a child's details, trip, slip or withdrawal, and checks that no reply to another family's guardian differs.
 - Which spellings are the same name, the order of lists, each refusal's status and code, and the limits.
 - Callers who act at the same time, and the largest trip, which a script runs through the built program.
