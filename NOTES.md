@@ -1,10 +1,6 @@
 # Notes
 
 ## Open questions for the owner
-1. **What if two guardians disagree?** The spec asks for "a guardian's consent", so either one's is enough, and each can withdraw only their own. If both accepted swimming and one withdraws, the child is still cleared. A guardian with no slip for a trip can't record a no at all: it gets 409 `never_accepted`, and teachers don't see it.
-2. **Is each part accepted on its own?** We assume so. If the swimming moves from the pool to the lake, the guardian is asked about the lake, and not about swimming again. To have it asked again, give the activity another name, such as "lake swimming".
-3. **Does a slip count once its signer is no longer the child's guardian?** We assume not, since the link may have been a mistake, or custody may have changed. It counts again if the link is restored.
-4. **How should requests reach guardians?** The spec names no channel, so the service lists them and sends nothing.
 5. **Does the date on a paper slip matter?** A slip counts from when it's recorded. So one that was signed before a withdrawal, but entered after it, gives consent again.
 6. **Should a withdrawal on one trip reach another that it's combined with?** We assume so, since it's safer to ask again. A guardian who withdrew from the lake trip, which had a bus, is asked about the bus again once it's combined with the zoo trip that they had signed for earlier. Undoing the combination doesn't spare them that.
 7. **Should undoing a combination separate its slips again?** Today it doesn't, since a division doesn't say which new trip was which old one. So it can clear a child who wasn't cleared before. Say that a guardian withdraws "Swim" from the lake trip, and later accepts "Swim" for a pool trip. Once the two are combined, the pool's slip counts as signing again, even after they're divided back, and the child may swim at the lake. Different names, such as "lake swimming", avoid it. The alternative is an undo that restores the old trips.
@@ -22,6 +18,10 @@
 9. A token that has been replaced never works again.
 
 ## Other rules
+- Either guardian's consent is enough, and each can withdraw only their own. If both accepted swimming and one withdraws, the child is still cleared. A guardian with no slip for a trip can't record a no.
+- Each part is accepted on its own. If the swimming moves from the pool to the lake, the guardian is asked about the lake, and not about swimming again. To have it asked again, give the activity another name, such as "lake swimming".
+- A slip doesn't count while its signer isn't the child's guardian. It counts again if the link is restored.
+- The service lists requests, and sends nothing to guardians.
 - Two names are the same part if they're of the same kind, and differ only in case, outer spaces or how an accent was typed. The `class` filter is exact.
 - A plan needs a date and a destination. A trip of several days lists each one.
 - A slip may accept only some of the plan, or parts that aren't in it, which count if they're added.
