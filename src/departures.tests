@@ -38,3 +38,19 @@ test "the list is sorted by class, and then by name" {
     expect departure(trip).replace(" lacks 2027-05-03 Zoo", "") == "Bo; Cy; Ann"
   })
 }
+
+test "a part that a plan names twice is listed once, and the plan stays as it was typed" {
+  with_server(() => {
+    ann = add_family("Ann")
+    trip = add_trip(lake, [ann.child])
+    (typed, once) = (`["Swim","swim","Hike","Swim"]`, `["Swim","Hike"]`)
+    school.set_plan(trip, "\{\"activities\":{typed}}")
+    list = school.secretary().get("/trips/{trip}/departure")
+    expect list.json_at("plan.activities") == typed
+    expect list.json_at("not_cleared.0.missing.activities") == once
+    expect ann.client.get("/requests").json_at("items.0.missing.activities") == once
+    expect ann.client.get(ann.path(trip)).json_at("missing.activities") == once
+    expect ann.sign(trip, `{"activities":["hike","SWIM"]}`).json_at("slips.0.covers.activities")
+      == once
+  })
+}
