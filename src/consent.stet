@@ -77,9 +77,9 @@ pub spec fn History.clears(self, child: ChildId, plan: Parts) -> Bool {
   }
 }
 
-// `missing` is all that the child lacks for the plan, and nothing else.
+// `missing` has each part of the plan that the child lacks, once, and nothing else.
 pub spec fn History.lacks_exactly(self, child: ChildId, plan: Parts, missing: Parts) -> Bool {
-  every part: Part {
+  missing.has_no_repeats() and every part: Part {
     missing.has(part) == (plan.has(part) and not @has_consent(child, part))
   }
 }

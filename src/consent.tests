@@ -50,3 +50,25 @@ test "a withdrawn part is missing until it's signed for again" {
 test "a former guardian's slip covers nothing" {
   expect lacks(lake, [Slip { ..slip_for(1, lake), signer_is_guardian: false }]) == read_parts(lake)
 }
+
+// Spellings that are in the same row name the same part.
+const spellings: List<List<Text>> = [["Swim", "swim", "SWIM"], ["Café", "cafe\u{301}"], ["Hike"]]
+const dates: List<List<Text>> = [["2027-05-03"], ["2027-05-02"]]
+
+test "a part is missing or covered once, in its first spelling and place" (picks: List<(u8, u8)>) {
+  kind = each("dates", "destinations", "transportation", "activities")
+  rows = if kind == "dates" { dates } else { spellings }
+  var typed = List<Text>(), firsts = List<Text>(), seen = Set<Int>()
+  for (row, column) in picks {
+    at = Int(row) % rows.size
+    spelling = rows[at][Int(column) % rows[at].size]
+    typed.push(spelling)
+    if seen.add(at) { firsts.push(spelling) }
+  }
+
+  plan = json.object().put(kind, typed).finish()
+  once = read_parts(json.object().put(kind, firsts).finish())
+  slip = slip_for(1, plan)
+  expect lacks(plan, []) == once
+  expect History { slips: [slip], withdrawals: [] }.covered(slip, read_parts(plan)) == once
+}

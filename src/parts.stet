@@ -25,6 +25,17 @@ pub spec fn Parts.has(self, part: Part) -> Bool {
   }
 }
 
+pub spec fn Parts.has_no_repeats(self) -> Bool {
+  every date: Date { @dates.count(other => other == date) <= 1 }
+    and names_differ(@destinations)
+    and names_differ(@transportation)
+    and names_differ(@activities)
+}
+
+spec fn names_differ(names: [Name]) -> Bool {
+  every key: Text { names.count(name => name.key == key) <= 1 }
+}
+
 pub fn Parts.is_empty(self) -> Bool {
   claim result == every part: Part { not @has(part) }
 

@@ -66,6 +66,7 @@ Status is row_ids.Searchable {
 
 spec fn Verdict.is_exact(self, slip: Slip, plan: Parts, history: History) -> Bool {
   @slip.value == slip
+    and @covers.has_no_repeats()
     and @counts == (any part: Part { plan.has(part) and history.covers(slip, part) })
     and every part: Part {
       @covers.has(part) == (plan.has(part) and history.covers(slip, part))
