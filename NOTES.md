@@ -41,6 +41,6 @@
 - Requests stop at 12:00 UTC on the day after a trip's last date.
 - Account 1 has no token but `ADMIN_TOKEN`. Asking for a new one gets 409 `token_is_a_setting`.
 - A departure list is sorted by class, and then by name, in the database's order for text. That may put 10A before 4A, and Zoe before Émile.
-- A part that a plan names twice is listed twice in `missing`, and accepting it once covers both.
+- A part that a plan names twice is listed once in `missing` and `covers`, in its first spelling and place. The plan stays as it was typed.
 - A name has up to 200 bytes, and no newline, tab or other character below the space. Unicode's own line separators and invisible characters are accepted. A plan, a slip or a withdrawal has up to 50 parts of each kind, a trip up to 1,000 children, and a child up to 10 guardians. Up to 20 trips are combined, or made by a division, at once.
 - For one child and trip, a guardian may record 100 slips and 100 withdrawals. The withdrawals that a trip inherits count toward that, and the slips don't. After that they can still withdraw everything.

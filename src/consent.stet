@@ -125,6 +125,7 @@ fn History.without_voided_since(self, slip: Slip, parts: Parts) -> Parts {
 // The parts of `plan` that a slip still counts for.
 pub fn History.covered(self, slip: Slip, plan: Parts) -> Parts {
   claim every part: Part { result.has(part) == (plan.has(part) and @covers(slip, part)) }
+  claim result.has_no_repeats()
 
   if not slip.signer_is_guardian { return Parts {} }
   var left = plan.shared_with(slip.accepted.value)
@@ -142,21 +143,25 @@ pub fn History.covered(self, slip: Slip, plan: Parts) -> Parts {
     }
   }
 
-  @without_voided_since(slip, left)
+  @without_voided_since(slip, left).distinct()
 }
 
 // What a child still needs consent for. They're cleared if it's empty.
 pub fn History.missing(self, child: ChildId, plan: Parts) -> Parts {
-  claim every part: Part {
-    result.has(part) == (plan.has(part) and not @has_consent(child, part))
-  }
+  claim @lacks_exactly(child, plan, result)
 
   var left = plan
-  for slip in @slips {
+  for at, slip in @slips {
+    invariant every part: Part {
+      left.has(part)
+        == (plan.has(part)
+          and every done in @slips[..at] { not (done.child_id == child and @covers(done, part)) })
+    }
+
     if slip.child_id == child { left = left.without(@covered(slip, left)) }
   }
 
-  left
+  left.distinct()
 }
 
 // ## Harm that never happens

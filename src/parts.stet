@@ -68,6 +68,41 @@ pub fn Parts.shared_with(self, other: Parts) -> Parts {
   @without(@without(other))
 }
 
+fn first_dates(dates: [Date]) -> List<Date> {
+  claim every date: Date { result.count(other => other == date) <= 1 }
+  claim every date: Date { result.has(date) == dates.has(date) }
+
+  var firsts = List<Date>()
+  for date in dates { firsts.push_unique(date) }
+  firsts
+}
+
+fn first_spellings(names: [Name]) -> List<Name> {
+  claim names_differ(result)
+  claim every name in result { names.has(name) }
+  claim every name in names { result.any(first => first.key == name.key) }
+
+  var firsts = List<Name>()
+  for name in names {
+    if not is_among(name, firsts) { firsts.push(name) }
+  }
+
+  firsts
+}
+
+// Keeps each part once, in its first spelling and place.
+pub fn Parts.distinct(self) -> Parts {
+  claim result.has_no_repeats()
+  claim every part: Part { result.has(part) == @has(part) }
+
+  Parts {
+    dates: first_dates(@dates),
+    destinations: first_spellings(@destinations),
+    transportation: first_spellings(@transportation),
+    activities: first_spellings(@activities),
+  }
+}
+
 const max_of_a_kind = 50
 
 // What a request may name.
