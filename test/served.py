@@ -1,0 +1,50 @@
+"""Helpers for the scripts that run the built server."""
+import json
+import os
+import subprocess
+import time
+import urllib.error
+import urllib.request
+
+ADMIN = "the-admin-token-for-this-script"
+slowest = {}
+
+
+def call(method, path, body=None, token=ADMIN, status=None):
+    request = urllib.request.Request(
+        os.environ["URL"] + path,
+        data=None if body is None else json.dumps(body).encode(),
+        method=method,
+        headers={"Authorization": f"Bearer {token}", "Content-Type": "application/json"},
+    )
+    began = time.monotonic()
+    try:
+        reply = urllib.request.urlopen(request, timeout=60)
+    except urllib.error.HTTPError as refusal:
+        reply = refusal
+    text = reply.read()
+    route = method + " " + "/".join(":id" if p.isdigit() else p for p in path.split("/"))
+    slowest[route] = max(slowest.get(route, 0), time.monotonic() - began)
+    expected = status or (201 if method == "POST" else 200)
+    assert reply.status == expected, (method, path, reply.status, text[:300])
+    return json.loads(text) if text else None
+
+
+def start():
+    with open("server.log", "a") as log:
+        server = subprocess.Popen(
+            [os.environ["PROGRAM"]], env={**os.environ, "ADMIN_TOKEN": ADMIN}, stderr=log
+        )
+    for _ in range(300):
+        try:
+            call("GET", "/accounts")
+            return server
+        except urllib.error.URLError:
+            time.sleep(0.1)
+    server.kill()
+    raise SystemExit("the server didn't start: " + open("server.log").read())
+
+
+def print_times():
+    for route, seconds in slowest.items():
+        print(f"{seconds:6.2f} s at most for {route}")
