@@ -7,6 +7,7 @@ import subprocess
 
 from served import call, print_times, start
 
+MAX_PAPERS, MAX_BYTES = 10_000, 8_000_000
 DAYS = [str(datetime.date(2100, 1, 1) + datetime.timedelta(n)) for n in range(50)]
 
 
@@ -60,9 +61,48 @@ def stored_by_an_older_build():
     expect_list(trip, [other], children, plan)
 
 
+def combined(trips, plan):
+    while len(trips) > 1:
+        together = {"trips": trips[:20], "title": "Together", "plan": plan}
+        trips = trips[20:] + [call("POST", "/trips/combine", together)["id"]]
+    return trips[0]
+
+
+def all_on_one_child(plan, kind):
+    """Spends a guardian's whole allowance on trips that are then combined.
+
+    Half goes on slips. The rest are pairs of a slip and a withdrawal, which bear on all of those.
+    """
+    guardian, token, [child] = add_family(1)
+    size = len(json.dumps(plan, ensure_ascii=False).encode())
+    kinds, spent = [], 0
+    slips_first = min(MAX_PAPERS, MAX_BYTES // size) // 200 * 100
+    while len(kinds) < MAX_PAPERS and spent < MAX_BYTES:
+        for next_kind in ["slip", "slip" if len(kinds) < slips_first else kind]:
+            kinds.append(next_kind)
+            spent += 0 if next_kind == "everything" else size
+    trips = [add_trip(plan, [child]) for _ in range(0, len(kinds), 100)]
+    store(guardian, plan, [(each, trips[at // 100], child) for at, each in enumerate(kinds)])
+
+    trip = combined(trips, plan)
+    path = f"/trips/{trip}/children/{child}"
+    expect_list(trip, [], [child], plan)
+    assert call("GET", path)["missing"] == plan
+    refusal = call("POST", path + "/slips", {"accepts": plan}, token, status=409)
+    assert refusal["code"] == "too_much_recorded"
+    call("POST", path + "/withdrawals", {}, token, status=204)
+    expect_list(trip, [], [child], plan)
+
+
 server = start()
 try:
     stored_by_an_older_build()
+    for kind in ["named", "everything"]:
+        all_on_one_child({**plan_of([]), "dates": DAYS[:1], "destinations": ["Zoo"]}, kind)
+        all_on_one_child(plan_of([f"{n:02}" for n in range(50)]), kind)
+
+        # This letter's key is three times as long as it is.
+        all_on_one_child(plan_of(["ΐ" * 99 + f"{n:02}" for n in range(50)]), kind)
 finally:
     server.kill()
     server.wait()
