@@ -60,6 +60,12 @@ spec fn History.voided_since(self, slip: Slip, part: Part) -> Bool {
   }
 }
 
+spec fn History.has_withdrawn(self, slip: Slip, part: Part) -> Bool {
+  @voided_since(slip, part) or any withdrawal in @withdrawals {
+    withdrawal.parts is not none and withdrawal.takes(slip, part)
+  }
+}
+
 pub spec fn History.covers(self, slip: Slip, part: Part) -> Bool {
   slip.signer_is_guardian
     and slip.accepted.value.has(part)
@@ -98,58 +104,91 @@ pub fn Withdrawal.takes_all_of(self, slip: Slip) -> Bool {
   @follows(slip) and @parts is none and @trip_ids.has(slip.trip_id)
 }
 
-fn History.without_voided_since(self, slip: Slip, parts: Parts) -> Parts {
-  claim every part: Part {
-    result.has(part) == (parts.has(part) and not @voided_since(slip, part))
-  }
+// The id of each guardian's latest no to each part, for each child. Comparing every slip with every
+// withdrawal instead would let one guardian's papers hold up a departure list.
+data Noes { latest: Map<(ChildId, AccountId, Part), Int> = Map() }
 
-  since = @withdrawals.filter(withdrawal => withdrawal.parts is none and withdrawal.follows(slip))
-  var left = parts
-  for at, other in @slips {
-    invariant every part: Part {
-      left.has(part)
-        == (parts.has(part) and every done in @slips[..at] {
-          not done.accepted.value.has(part)
-            or since.all(withdrawal => not withdrawal.takes_all_of(done))
-        })
-    }
-
-    if since.any(withdrawal => withdrawal.takes_all_of(other)) {
-      left = left.without(other.accepted.value)
-    }
-  }
-
-  left
+fn Noes.bars(self, slip: Slip, part: Part) -> Bool {
+  @latest.get((slip.child_id, slip.guardian_id, part)) is some(id) and id > slip.id
 }
 
-// The parts of `plan` that a slip still counts for.
-pub fn History.covered(self, slip: Slip, plan: Parts) -> Parts {
-  claim every part: Part { result.has(part) == (plan.has(part) and @covers(slip, part)) }
-  claim result.has_no_repeats()
-
-  if not slip.signer_is_guardian { return Parts {} }
-  var left = plan.shared_with(slip.accepted.value)
-  for at, withdrawal in @withdrawals {
-    invariant every part: Part {
-      left.has(part)
-        == (plan.has(part)
-          and slip.accepted.value.has(part)
-          and every done in @withdrawals[..at] { not done.takes(slip, part) })
-    }
-
-    if withdrawal.takes_all_of(slip) { return Parts {} }
-    if withdrawal.follows(slip) and withdrawal.parts is some(named) {
-      left = left.without(named.value)
+fn Noes.add(edit self, withdrawal: Withdrawal, taken: Parts) {
+  claim every slip: Slip {
+    every part: Part {
+      @bars(slip, part)
+        == ((old self).bars(slip, part) or (withdrawal.follows(slip) and taken.has(part)))
     }
   }
 
-  @without_voided_since(slip, left).distinct()
+  for part in taken.list() {
+    key = (withdrawal.child_id, withdrawal.guardian_id, part)
+    @latest[key] = max(@latest.get(key) else withdrawal.id, withdrawal.id)
+  }
+}
+
+fn History.last_to_void(self, slip: Slip) -> read Withdrawal? {
+  @withdrawals.max_by(withdrawal => (withdrawal.takes_all_of(slip), withdrawal.id))
+}
+
+// It's only for these children, and the parts of this plan.
+fn History.noes(self, children: [ChildId], plan: Parts) -> Noes {
+  claim every slip: Slip {
+    every part: Part {
+      if children.has(slip.child_id) and plan.has(part) {
+        result.bars(slip, part) == @has_withdrawn(slip, part)
+      }
+    }
+  }
+
+  var noes = Noes {}
+  for withdrawal in @withdrawals {
+    if children.has(withdrawal.child_id) and withdrawal.parts is some(named) {
+      noes.add(withdrawal, plan.shared_with(named.value))
+    }
+  }
+
+  for slip in @slips {
+    if children.has(slip.child_id)
+        and @last_to_void(slip) is some(withdrawal)
+        and withdrawal.takes_all_of(slip) {
+      noes.add(withdrawal, plan.shared_with(slip.accepted.value))
+    }
+  }
+
+  noes
+}
+
+fn Noes.left_of(self, slip: Slip, plan: Parts) -> Parts {
+  claim every part: Part {
+    result.has(part)
+      == (plan.has(part)
+        and slip.signer_is_guardian
+        and slip.accepted.value.has(part)
+        and not @bars(slip, part))
+  }
+
+  if not slip.signer_is_guardian { return Parts {} }
+  plan.shared_with(slip.accepted.value).filter(part => not @bars(slip, part))
+}
+
+// For each slip in turn, the parts of `plan` that it still counts for.
+pub fn History.covered(self, plan: Parts) -> List<Parts> {
+  claim result.size == @slips.size
+  claim every at, slip in @slips {
+    result[at].has_no_repeats() and every part: Part {
+      result[at].has(part) == (plan.has(part) and @covers(slip, part))
+    }
+  }
+
+  noes = @noes(@slips.map(slip => slip.child_id), plan)
+  @slips.map(slip => noes.left_of(slip, plan).distinct())
 }
 
 // What a child still needs consent for. They're cleared if it's empty.
 pub fn History.missing(self, child: ChildId, plan: Parts) -> Parts {
   claim @lacks_exactly(child, plan, result)
 
+  noes = @noes([child], plan)
   var left = plan
   for at, slip in @slips {
     invariant every part: Part {
@@ -158,7 +197,7 @@ pub fn History.missing(self, child: ChildId, plan: Parts) -> Parts {
           and every done in @slips[..at] { not (done.child_id == child and @covers(done, part)) })
     }
 
-    if slip.child_id == child { left = left.without(@covered(slip, left)) }
+    if slip.child_id == child { left = left.without(noes.left_of(slip, left)) }
   }
 
   left.distinct()
@@ -260,13 +299,15 @@ pub proof fn withdrawing_only_takes_ones_own(
   then: History,
   now: History,
   new: Withdrawal,
-  slip: Slip,
+  at: Size,
   plan: Parts,
 ) {
   require now.slips == then.slips and now.withdrawals == then.withdrawals + [new]
+  require at < now.slips.size
 
-  claim now.covered(slip, plan).without(then.covered(slip, plan)).is_empty()
+  spec slip = now.slips[at]
+  claim now.covered(plan)[at].without(then.covered(plan)[at]).is_empty()
   claim if slip.guardian_id != new.guardian_id or slip.child_id != new.child_id {
-    then.covered(slip, plan).without(now.covered(slip, plan)).is_empty()
+    then.covered(plan)[at].without(now.covered(plan)[at]).is_empty()
   }
 }

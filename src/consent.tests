@@ -70,5 +70,5 @@ test "a part is missing or covered once, in its first spelling and place" (picks
   once = read_parts(json.object().put(kind, firsts).finish())
   slip = slip_for(1, plan)
   expect lacks(plan, []) == once
-  expect History { slips: [slip], withdrawals: [] }.covered(slip, read_parts(plan)) == once
+  expect History { slips: [slip], withdrawals: [] }.covered(read_parts(plan)) == [once]
 }

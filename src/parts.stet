@@ -13,7 +13,7 @@ pub data Parts {
 
 pub Parts is Json
 
-// One part, for claims to speak of. A name is given by its key.
+// One part. A name is given by its key.
 pub type Part = date(Date) | destination(Text) | transportation(Text) | activity(Text)
 
 pub spec fn Parts.has(self, part: Part) -> Bool {
@@ -66,6 +66,26 @@ pub fn Parts.shared_with(self, other: Parts) -> Parts {
   claim every part: Part { result.has(part) == (@has(part) and other.has(part)) }
 
   @without(@without(other))
+}
+
+pub fn Parts.list(self) -> List<Part> {
+  claim every part: Part { result.has(part) == @has(part) }
+
+  @dates.map(date => Part.date(date))
+    + @destinations.map(name => Part.destination(name.key))
+    + @transportation.map(name => Part.transportation(name.key))
+    + @activities.map(name => Part.activity(name.key))
+}
+
+pub fn Parts.filter(self, keeps: pure fn(Part) -> Bool) -> Parts {
+  claim every part: Part { result.has(part) == (@has(part) and keeps(part)) }
+
+  Parts {
+    dates: @dates.filter(date => keeps(:date(date))),
+    destinations: @destinations.filter(name => keeps(:destination(name.key))),
+    transportation: @transportation.filter(name => keeps(:transportation(name.key))),
+    activities: @activities.filter(name => keeps(:activity(name.key))),
+  }
 }
 
 fn first_dates(dates: [Date]) -> List<Date> {

@@ -94,9 +94,10 @@ fn status_of(edit tx: Tx, user: User, trip: Trip, child_id: ChildId) -> Status {
 
   history = load_history(edit tx, user, trip.id, [child_id])
   missing = history.missing(child_id, trip.plan.value)
-  slips = history.slips.map(slip => {
-    covers = history.covered(slip, trip.plan.value)
-    Verdict { slip: format.Flat(slip), counts: not covers.is_empty(), covers }
+  covered = history.covered(trip.plan.value)
+  slips = List.filled_by(covered.size, at => {
+    covers = covered[at]
+    Verdict { slip: format.Flat(history.slips[at]), counts: not covers.is_empty(), covers }
   })
 
   Status {
