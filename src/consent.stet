@@ -120,14 +120,29 @@ fn Noes.add(edit self, withdrawal: Withdrawal, taken: Parts) {
     }
   }
 
-  for part in taken.list() {
-    key = (withdrawal.child_id, withdrawal.guardian_id, part)
+  named = taken.list()
+  for at, next in named {
+    invariant every slip: Slip {
+      every part: Part {
+        @bars(slip, part)
+          == ((old self).bars(slip, part) or (withdrawal.follows(slip) and named[..at].has(part)))
+      }
+    }
+
+    key = (withdrawal.child_id, withdrawal.guardian_id, next)
     @latest[key] = max(@latest.get(key) else withdrawal.id, withdrawal.id)
   }
 }
 
+// The latest withdrawal of everything that reaches the slip.
 fn History.last_to_void(self, slip: Slip) -> read Withdrawal? {
-  @withdrawals.max_by(withdrawal => (withdrawal.takes_all_of(slip), withdrawal.id))
+  claim if result is some(last) { @withdrawals.has(last) and last.takes_all_of(slip) }
+  claim every withdrawal in @withdrawals {
+    if withdrawal.takes_all_of(slip) { result is some(last) and last.id >= withdrawal.id }
+  }
+
+  last = try @withdrawals.max_by(withdrawal => (withdrawal.takes_all_of(slip), withdrawal.id))
+  if last.takes_all_of(slip) { last } else { none }
 }
 
 // It's only for these children, and the parts of this plan.
@@ -141,17 +156,38 @@ fn History.noes(self, children: [ChildId], plan: Parts) -> Noes {
   }
 
   var noes = Noes {}
-  for withdrawal in @withdrawals {
+  for at, withdrawal in @withdrawals {
+    invariant every slip: Slip {
+      every part: Part {
+        if children.has(slip.child_id) and plan.has(part) {
+          noes.bars(slip, part) == any done in @withdrawals[..at] {
+            done.parts is not none and done.takes(slip, part)
+          }
+        }
+      }
+    }
+
     if children.has(withdrawal.child_id) and withdrawal.parts is some(named) {
       noes.add(withdrawal, plan.shared_with(named.value))
     }
   }
 
-  for slip in @slips {
-    if children.has(slip.child_id)
-        and @last_to_void(slip) is some(withdrawal)
-        and withdrawal.takes_all_of(slip) {
-      noes.add(withdrawal, plan.shared_with(slip.accepted.value))
+  spec by_name = noes
+  for at, voided in @slips {
+    invariant every slip: Slip {
+      every part: Part {
+        if children.has(slip.child_id) and plan.has(part) {
+          noes.bars(slip, part) == (by_name.bars(slip, part) or any done in @slips[..at] {
+            done.accepted.value.has(part) and any withdrawal in @withdrawals {
+              withdrawal.follows(slip) and withdrawal.takes_all_of(done)
+            }
+          })
+        }
+      }
+    }
+
+    if children.has(voided.child_id) and @last_to_void(voided) is some(withdrawal) {
+      noes.add(withdrawal, plan.shared_with(voided.accepted.value))
     }
   }
 

@@ -3,7 +3,7 @@ import json { Json }
 import server/db { Tx }
 import server/http
 import server/verbs { Verbs }
-import ./access { Staff, TripId }
+import ./access { ChildId, Staff, TripId }
 import ./children { Child }
 import ./consent { History }
 import ./names { Name }
@@ -28,8 +28,10 @@ spec fn times_listed(child: Child, cleared: [Child], not_cleared: [Lacking]) -> 
   cleared.count(other => other == child) + not_cleared.count(other => other.child == child)
 }
 
-fn departure_list(title: Name, plan: Parts, roster: [Child], history: History) -> Departure {
-  claim result.plan == plan
+// Some of the roster's children, sorted by whether they may go.
+data Verdicts { cleared: List<Child>, not_cleared: List<Lacking> }
+
+fn judge(plan: Parts, roster: [Child], history: History) -> Verdicts {
   claim every child in result.cleared { history.clears(child.id, plan) }
   claim every lacking in result.not_cleared {
     not history.clears(lacking.child.id, plan)
@@ -51,26 +53,86 @@ fn departure_list(title: Name, plan: Parts, roster: [Child], history: History) -
     }
   }
 
-  Departure { title, plan, cleared, not_cleared }
+  Verdicts { cleared, not_cleared }
+}
+
+// The papers of a whole roster may not fit in a request's memory, or be read before the database
+// gives up on the transaction. So they're read this many at a time, or else one child's.
+const papers_at_once = 200
+
+fn in_batches(roster: [Child], papers: Map<ChildId, Int>) -> List<List<Child>> {
+  claim result.flat_map(batch => batch) == roster
+
+  var batches = List<List<Child>>(), batch = List<Child>(), load = 0
+  for child in roster {
+    own = papers.get(child.id) else 0
+    if load + own > papers_at_once and not batch.is_empty() {
+      batches.push(replace(edit batch, []))
+      load = 0
+    }
+
+    batch.push(child)
+    load += own
+  }
+
+  batches + [batch]
+}
+
+fn find_roster(edit tx: Tx, staff: Staff, ids: [ChildId]) -> List<Child> {
+  tx.all<Child>(
+    "select * from {children.seen_by(staff.user)} where id = any({ids}) order by class, name, id"
+  )
 }
 
 fn show_departure(staff: Staff, edit tx: Tx, id: TripId) -> Departure {
-  // The list is for the trip that was asked for, as it now stands, and on its own history.
-  claim before departure_list(_, plan, _, history) {
+  // Each batch is judged for the trip that was asked for, as it now stands, and on its own history.
+  claim before judge(plan, batch, history) {
     last trips.find_current(_, _, asked) returned trip
       and asked == id
       and plan == trip.plan.value
-      and slips.is_latest_history(history, id, trip.children)
+      and slips.is_latest_history(history, id, batch.map(child => child.id))
   }
 
-  claim if succeeds { last departure_list returned list and result == list }
+  // The reply has that plan and those verdicts, and no others.
+  claim if succeeds {
+    last trips.find_current returned trip and result.plan == trip.plan.value
+  }
+
+  claim if succeeds {
+    every child in result.cleared {
+      any judge returned some_of { some_of.cleared.has(child) }
+    }
+  }
+
+  claim if succeeds {
+    every lacking in result.not_cleared {
+      any judge returned some_of { some_of.not_cleared.has(lacking) }
+    }
+  }
+
+  claim if succeeds {
+    last find_roster returned roster and every child: Child {
+      times_listed(child, result.cleared, result.not_cleared)
+        == roster.count(other => other == child)
+    }
+  }
 
   trip = trips.find_current(edit tx, staff.user, id)
-  roster = tx.all<Child>("""
-    select * from {children.seen_by(staff.user)} where id = any({trip.children})
-    order by class, name, id
-    """)
+  roster = find_roster(edit tx, staff, trip.children)
+  papers = slips.count_papers(edit tx, staff.user, id, trip.children)
+  var cleared = List<Child>(), not_cleared = List<Lacking>()
+  batches = in_batches(roster, papers)
+  for at, batch in batches {
+    invariant every child: Child {
+      times_listed(child, cleared, not_cleared)
+        == batches[..at].flat_map(done => done).count(other => other == child)
+    }
 
-  history = slips.load_history(edit tx, staff.user, id, trip.children)
-  departure_list(trip.title, trip.plan.value, roster, history)
+    history = slips.load_history(edit tx, staff.user, id, batch.map(child => child.id))
+    verdicts = judge(trip.plan.value, batch, history)
+    cleared.append(take verdicts.cleared)
+    not_cleared.append(take verdicts.not_cleared)
+  }
+
+  Departure { title: trip.title, plan: trip.plan.value, cleared, not_cleared }
 }

@@ -54,3 +54,16 @@ test "a part that a plan names twice is listed once, and the plan stays as it wa
       == once
   })
 }
+
+test "the list keeps its order when it's read in several batches" {
+  with_server(() => {
+    families = ["Di", "Cy", "Bo", "Ann"].map(name => add_family(name))
+    trip = add_trip(lake, families.map(family => family.child))
+    for at, family in families {
+      accepts = if at % 2 == 0 { lake } else { lake.replace(`,"Swim"`, "") }
+      for _ in 0..70 { expect family.sign(trip, accepts).status() == 201 }
+    }
+
+    expect departure(trip) == "Bo; Di; Ann lacks Swim; Cy lacks Swim"
+  })
+}

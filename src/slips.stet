@@ -2,6 +2,7 @@
 import error
 import format
 import json { Json }
+import sql
 import server/db { Tx }
 import server/http { Created }
 import server/row
@@ -34,6 +35,27 @@ pub fn load_history(edit tx: Tx, user: User, trip_id: TripId, children: [ChildId
     """)
 
   History { slips, withdrawals }
+}
+
+data PaperCount is sql.Row { child_id: ChildId, papers: Int }
+
+// How many slips and withdrawals `load_history` would read for each child who has any.
+pub fn count_papers(
+  edit tx: Tx,
+  user: User,
+  trip_id: TripId,
+  children: [ChildId],
+) -> Map<ChildId, Int> {
+  lineage = trips.lineage(edit tx, trip_id)
+  counts = tx.all<PaperCount>("""
+    select child_id, count(*) as papers from (
+      select child_id from {user.slips()} where trip_id = any({lineage})
+      union all select child_id from {user.withdrawals()} where trip_ids && {lineage}::bigint[]
+    ) paper
+    where child_id = any({children}) group by child_id
+    """)
+
+  Map.of(counts, count => (count.child_id, count.papers))
 }
 
 pub spec fn is_latest_history(history: History, trip_id: TripId, children: [ChildId]) -> Bool {
