@@ -4,7 +4,6 @@
 5. **Does the date on a paper slip matter?** A slip counts from when it's recorded. So one that was signed before a withdrawal, but entered after it, gives consent again.
 6. **Should a withdrawal on one trip reach another that it's combined with?** We assume so, since it's safer to ask again. A guardian who withdrew from the lake trip, which had a bus, is asked about the bus again once it's combined with the zoo trip that they had signed for earlier. Undoing the combination doesn't spare them that.
 7. **Should undoing a combination separate its slips again?** Today it doesn't, since a division doesn't say which new trip was which old one. So it can clear a child who wasn't cleared before. Say that a guardian withdraws "Swim" from the lake trip, and later accepts "Swim" for a pool trip. Once the two are combined, the pool's slip counts as signing again, even after they're divided back, and the child may swim at the lake. Different names, such as "lake swimming", avoid it. The alternative is an undo that restores the old trips.
-8. **Should a guardian's quota be smaller?** One who fills it ten times over on one trip, across children or regroupings and with the longest accented names, makes its departure list fail with 507. It works again once those children are off the roster. Smaller quotas would stop that, but might refuse an honest guardian.
 
 ## Rules that must always hold
 1. A child is cleared only when a guardian has accepted every date, destination, means of transportation and activity of the trip as it now stands.
@@ -16,6 +15,7 @@
 7. Only a child's own guardian, or the secretary on their behalf, signs or withdraws. No guardian sees another family's children.
 8. A trip that has been replaced never changes.
 9. A token that has been replaced never works again.
+10. Nothing that one guardian records keeps a teacher from the departure list.
 
 ## Other rules
 - Either guardian's consent is enough, and each can withdraw only their own. If both accepted swimming and one withdraws, the child is still cleared. A guardian with no slip for a trip can't record a no.

@@ -57,6 +57,7 @@ An account is a `guardian`, a `teacher` or a `secretary`. Teachers and secretari
 - To undo an edit, edit it back. To undo a division, combine it, and to undo a combination, divide it. Both new trips then keep the slips and withdrawals of both old ones (questions 6 and 7 in NOTES.md).
 - The lists of accounts, children and trips come in pages of 100. Pass a page's `next` as `?after=`.
 - A write that's retried within a day with the same `Idempotency-Key` header is done once, apart from issuing a token.
+- A guardian may record 10,000 slips and withdrawals in all, whose parts come to 8 MB as JSON. An ordinary slip has about 150 bytes. Once they reach either limit, a slip or a withdrawal of named parts gets 409 `too_much_recorded`, even from a secretary in their name. Withdrawing everything is never refused.
 - A refusal is `{"error": …}`, often with a `code`. NOTES.md has the finer rules and the limits.
 
 ## What's proved, and what isn't

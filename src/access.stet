@@ -212,6 +212,11 @@ pub fn Signer.slips(self) -> sql.Writable<Slips, sql.Everyone> {
   Slips.rows().restrict_to("child_id = {@child_id} and guardian_id = {@guardian_id}")
 }
 
+// These are for any child.
+pub fn Signer.all_slips(self) -> sql.Rows<Slips> {
+  Slips.rows().where("guardian_id = {@guardian_id}").read_only()
+}
+
 // ## Withdrawals
 
 pub type Withdrawals {}
@@ -223,4 +228,8 @@ pub fn User.withdrawals(self) -> sql.Rows<Withdrawals> {
 
 pub fn Signer.withdrawals(self) -> sql.Writable<Withdrawals, sql.Everyone> {
   Withdrawals.rows().restrict_to("child_id = {@child_id} and guardian_id = {@guardian_id}")
+}
+
+pub fn Signer.all_withdrawals(self) -> sql.Rows<Withdrawals> {
+  Withdrawals.rows().where("guardian_id = {@guardian_id}").read_only()
 }

@@ -135,5 +135,12 @@ pub Migrations is db.Schema {
           check (id <> 1 or token_hash is null)
         """,
     ).ignorable(),
+    db.step(
+      "index_papers_by_guardian",
+      """
+        create index slip_by_guardian on slip (guardian_id);
+        create index withdrawal_by_guardian on withdrawal (guardian_id)
+        """,
+    ),
   ]
 }

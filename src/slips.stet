@@ -11,6 +11,7 @@ import server/verbs { Verbs }
 import ./access { AccountId, ChildId, Signer, TripId, User }
 import ./consent { History, Slip, Withdrawal }
 import ./parts { Part, Parts, SentParts }
+import ./quota
 import ./trips { Trip }
 
 pub fn add_routes(edit router: http.Router<Text>) {
@@ -162,6 +163,9 @@ const max_slips = 100
 data NewSlip is Json { accepts: SentParts, guardian_id: AccountId? = none }
 
 fn save(edit tx: Tx, signer: Signer, trip_id: TripId, accepted: Parts) {
+  claim if succeeds { quota.check_room(_, signer) returned _ }
+
+  quota.check_room(edit tx, signer)
   signed = tx.one<Int>("select count(*) from {signer.slips()} where trip_id = {trip_id}")
   if row.required(signed) >= max_slips {
     fail error.conflict("That guardian has signed {max_slips} already.", code: "too_many_slips")

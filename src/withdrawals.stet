@@ -8,6 +8,7 @@ import server/verbs { Verbs }
 import ./access { AccountId, ChildId, Signer, TripId, User }
 import ./consent { History, Slip }
 import ./parts { Part, Parts, SentParts }
+import ./quota
 import ./slips
 import ./trips
 
@@ -95,6 +96,10 @@ fn decide(history: History, guardian: AccountId, wanted: Parts?) -> Decision {
 }
 
 fn save(edit tx: Tx, signer: Signer, trip_ids: [TripId], parts: Parts?) {
+  claim if succeeds and parts is not none { quota.check_room(_, signer) returned _ }
+  claim if parts is none { quota.check_room never called }
+
+  if parts is not none { quota.check_room(edit tx, signer) }
   named = parts.map(sent => json.AsText(sent))
   tx.execute("""
     insert into {signer.withdrawals()} (trip_ids, child_id, guardian_id, parts, recorded_by)
