@@ -100,3 +100,26 @@ test "the database stores no token for the admin, and drops one that an older bu
     ) fails error.Error { cause: :constraint("admin_has_no_stored_token"), .. }
   })
 }
+
+test "a withdrawal that an older build stored stands in the combination that it stored" {
+  older = database.Migrations.steps[..24]  // those before index_papers_by_guardian
+  records: Sql = `
+    insert into account (name, role) values ('Maria', 'guardian');
+    insert into child (name, class) values ('Ann', '4A');
+    insert into guardianship values (1, 2);
+    insert into trip (title, plan)
+      select 'Outing', '{"dates":["2027-05-03"],"destinations":["Lake"],"activities":["Swim"]}'
+      from generate_series(1, 3);
+    insert into seat select id, 1 from trip;
+    insert into slip (trip_id, child_id, guardian_id, recorded_by, accepted)
+      select id, 1, 2, 2, plan from trip where id = 1;
+    insert into withdrawal (trip_ids, child_id, guardian_id, recorded_by, parts)
+      values (array[1], 1, 2, 2, '{"activities":["Swim"]}');
+    insert into slip (trip_id, child_id, guardian_id, recorded_by, accepted)
+      select id, 1, 2, 2, plan from trip where id = 2
+    `
+  combination: Sql = "insert into trip_source values (3, 1), (3, 2)"
+  test_db.run(main.main, older, inserts: [records, combination], () => {
+    expect school.departure(3) == "Ann lacks Swim"
+  })
+}

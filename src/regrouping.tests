@@ -2,8 +2,8 @@ import keys
 import tasks
 import server/scenarios
 import ./school {
-  Family, add_family, add_trip, combine, departure, divide, draft, lake, secretary, with_server,
-  zoo,
+  Family, add_family, add_trip, combine, departure, divide, draft, lake, pool, secretary,
+  with_server, zoo,
 }
 
 with scenarios
@@ -261,5 +261,82 @@ test "a new trip inherits a guardian's count of withdrawals, but can always be s
     expect ann.withdraw(trip, swim).text_at("code") == "too_many_withdrawals"
     expect ann.withdraw(trip).status() == 204
     expect ann.lacks(trip) == "2027-05-03 Lake Bus Hike Swim"
+  })
+}
+
+// ## Withdrawals that stand
+
+fn combined(trips: [Int], plan: Str) -> Int { combine(trips, plan).int_at("id") }
+
+// Divides a trip into two that each have the lake's plan and the child.
+fn in_both_halves(trip: Int, family: Family) -> (Int, Int) {
+  halves(divide(trip, List.filled(2, draft(lake, [family.child]))))
+}
+
+test "a yes to the pool doesn't override a no to the lake" {
+  with_server(() => {
+    ann = add_family("Ann")
+    first = signed_trip(lake, [ann])
+    expect ann.withdraw(first, swim).status() == 204
+    second = signed_trip(pool, [ann])
+    expect ann.lacks(second) == ""
+
+    trip = combined([first, second], lake)
+    expect departure(trip) == "Ann lacks Swim"
+    expect school.asked_of(ann.client) == "Ann on {trip}: Swim"
+    expect school.parts_at(ann.client.get(ann.path(trip)), "slips.1.covers") == "Bus"
+    expect ann.sign(trip, swim).json_at("cleared") == "true"
+  })
+}
+
+test "a yes on one half doesn't override a no on the other, or one from before the division" {
+  is_before = each(false, true)
+  with_server(() => {
+    ann = add_family("Ann")
+    whole = signed_trip(lake, [ann])
+    if is_before { expect ann.withdraw(whole, swim).status() == 204 }
+    (first, second) = in_both_halves(whole, ann)
+    if not is_before { expect ann.withdraw(first, swim).status() == 204 }
+    expect ann.sign(second, swim).status() == 201
+    expect ann.lacks(first) == "Swim" and ann.lacks(second) == ""
+    expect ann.lacks(combined([first, second], lake)) == "Swim"
+  })
+}
+
+test "a no that reaches the other half stands when that's combined with a third trip" {
+  with_server(() => {
+    ann = add_family("Ann")
+    (first, second) = in_both_halves(signed_trip(lake, [ann]), ann)
+    expect ann.withdraw(first, swim).status() == 204
+    expect ann.lacks(combined([second, signed_trip(pool, [ann])], lake)) == "Swim"
+  })
+}
+
+test "a part that was accepted again where it was withdrawn counts when trips are combined" {
+  were_one = each(false, true)
+  with_server(() => {
+    ann = add_family("Ann")
+    whole = signed_trip(lake, [ann])
+    (first, second) = if were_one {
+      in_both_halves(whole, ann)
+    } else {
+      (whole, signed_trip(pool, [ann]))
+    }
+
+    expect ann.withdraw(first, swim).status() == 204 and ann.sign(first, swim).status() == 201
+    if not were_one {
+      expect ann.withdraw(second, swim).status() == 204 and ann.sign(second, swim).status() == 201
+    }
+
+    expect ann.lacks(combined([first, second], lake)) == ""
+  })
+}
+
+test "a later slip for another trip still counts after a withdrawal of everything" {
+  with_server(() => {
+    ann = add_family("Ann")
+    first = signed_trip(lake, [ann])
+    expect ann.withdraw(first).status() == 204
+    expect ann.lacks(combined([first, signed_trip(pool, [ann])], pool)) == ""
   })
 }

@@ -57,6 +57,10 @@ pub const lake: Str = `{"dates":["2027-05-03"],"destinations":["Lake"],"transpor
 pub const zoo: Str = `{"dates":["2027-05-10"],"destinations":["Zoo"],"transportation":["Bus"],`
   + `"activities":["Tour"]}`
 
+// This one shares the swimming with the lake too.
+pub const pool: Str = `{"dates":["2027-05-10"],"destinations":["Pool"],"transportation":["Bus"],`
+  + `"activities":["Swim"]}`
+
 pub fn draft(plan: Str, children: [Int]) -> Text {
   "\{\"title\":\"Outing\",\"plan\":{plan},\"children\":{json.encode(children)}}"
 }
