@@ -16,8 +16,8 @@
 //   claims below, and the rules in database.stet.
 // - Someone sees another family's child. A statement can only name a table through access.stet, and
 //   access.tests tries each route.
-// - One guardian's papers keep teachers from a departure list. quota.stet limits them, the list reads
-//   them in batches, and test/flood.py tries the worst that the quota allows.
+// - One guardian's papers keep teachers from a departure list. quota.stet limits them, the list
+//   reads them in batches, and test/flood.py tries the worst that the quota allows.
 // - A token still works after it's replaced. An account has one, and the database stores none for
 //   the admin, whose token is a setting.
 

@@ -52,18 +52,36 @@ fn as_plan(choice: Choice) -> Choice {
 // Whose word a paper is, and about whom. If it's on paper, the secretary records it.
 data Sender { kid: Kid, adult: Adult, is_on_paper: Bool = false }
 
-// A slip, or a note that says no. `trip` is the one that it was sent to. A no to everything has no
-// `choice`, and is stapled to the slips that it takes back.
-data Paper { from: Sender, trip: Int, is_yes: Bool, choice: Choice, stapled_to: List<Int> = [] }
+// A slip, or a note that says no. `trip` is the one that it was sent to, and `meant_for` is what
+// that had become by then. A no to everything has no `choice`, and is stapled to the slips that it
+// takes back.
+data Paper {
+  from: Sender,
+  trip: Int,
+  is_yes: Bool,
+  choice: Choice,
+  meant_for: Set<Int> = Set(),
+  stapled_to: List<Int> = [],
+}
 
 fn Paper.is_from(self, kid: Kid, adult: Adult) -> Bool { @from.kid == kid and @from.adult == adult }
 
-// `past` has its own id and those of all that it comes from. `folder` has positions in
-// `Office.papers`.
-data Outing { id: Int, plan: Choice, kids: Set<Kid>, past: Set<Int>, folder: Set<Int> = Set() }
+// A bundle is started for each new trip, copied when that's divided, and kept apart from the others
+// when it's combined. `trips` are those that it has been through, and `papers` has positions in
+// `Office.papers`, oldest first.
+data Bundle { trips: Set<Int> = Set(), papers: List<Int> = [] }
+
+fn handed_to(id: Int, bundles: [Bundle]) -> List<Bundle> {
+  bundles.map(bundle => Bundle { ..bundle, trips: bundle.trips.union(Set.of([id])) })
+}
+
+// `past` has its own id and those of all that it comes from.
+data Outing { id: Int, plan: Choice, kids: Set<Kid>, past: Set<Int>, bundles: List<Bundle> }
+
+fn Outing.folder(self) -> Set<Int> { Set.of(@bundles.flat_map(bundle => bundle.papers)) }
 
 fn Outing.half(self, id: Int, plan: Choice, kids: Set<Kid>) -> Outing {
-  Outing { id, plan, kids, past: @past.union(Set.of([id])), folder: @folder }
+  Outing { id, plan, kids, past: @past.union(Set.of([id])), bundles: handed_to(id, @bundles) }
 }
 
 // `people` is in the order of Adult, and `kid_ids` in that of Kid.
@@ -90,7 +108,7 @@ type Action =
   | withdraw_all(Sender, Address)
   | meddle_with_replaced(u8)
   | combine(Choice?)
-  | divide(Kid, Choice)
+  | divide(Kid?, Choice)  // One child leaves, or else all are in both halves.
   | turn_to_the_next
   | crash
 
@@ -100,7 +118,30 @@ type Action =
 fn Office.refused_by(self, outing: Outing, note: Paper) -> Choice {
   var refused = note.choice
   for at in note.stapled_to {
-    if outing.folder.has(at) { refused |= @papers[at].choice }
+    if outing.folder().has(at) { refused |= @papers[at].choice }
+  }
+
+  refused
+}
+
+// The parts that an adult has said no to by name, with no later yes in the same bundle. If the
+// outing has bundles that the no was meant for, its copies in the others aren't read.
+fn Office.still_refused(self, outing: Outing, kid: Kid, adult: Adult) -> Choice {
+  var refused: Choice = 0
+  for bundle in outing.bundles {
+    var open: Choice = 0
+    for at in bundle.papers {
+      paper = @papers[at]
+      if not paper.is_from(kid, adult) { continue }
+      if paper.is_yes {
+        open &= ~paper.choice
+      } else if bundle.trips.has_any(paper.meant_for)
+          or not outing.bundles.any(other => other.trips.has_any(paper.meant_for)) {
+        open |= paper.choice
+      }
+    }
+
+    refused |= open
   }
 
   refused
@@ -110,7 +151,7 @@ fn Office.refused_by(self, outing: Outing, note: Paper) -> Choice {
 fn Office.allowed_by(self, outing: Outing, kid: Kid, adult: Adult) -> Choice {
   var allowed: Choice = 0
   for at, paper in @papers {
-    if not paper.is_from(kid, adult) or not outing.folder.has(at) { continue }
+    if not paper.is_from(kid, adult) or not outing.folder().has(at) { continue }
     allowed = if paper.is_yes {
       allowed | paper.choice
     } else {
@@ -118,7 +159,7 @@ fn Office.allowed_by(self, outing: Outing, kid: Kid, adult: Adult) -> Choice {
     }
   }
 
-  allowed
+  allowed & ~@still_refused(outing, kid, adult)
 }
 
 fn Office.guardians(self, kid: Kid) -> List<Adult> {
@@ -147,7 +188,7 @@ fn Office.heirs(self, outing: Outing) -> List<Outing> {
 // The positions of a child's slips, in the folders of all that a trip has become.
 fn Office.slips_for(self, outing: Outing, kid: Kid) -> List<Int> {
   @heirs(outing)
-    .flat_map(heir => heir.folder.keys())
+    .flat_map(heir => heir.folder().keys())
     .filter(at => @papers[at].is_yes and @papers[at].from.kid == kid)
 }
 
@@ -200,11 +241,11 @@ fn Office.file(edit self, outing: Outing, paper: Paper) {
   for edit other in @outings {
     shares_past = heirs.any(heir => heir.past.has_any(other.past))
     if other.id == outing.id or (not paper.is_yes and shares_past) {
-      other.folder.add(@papers.size)
+      for edit bundle in other.bundles { bundle.papers.push(@papers.size) }
     }
   }
 
-  @papers.push(paper)
+  @papers.push(Paper { ..paper, meant_for: Set.of(heirs.map(heir => heir.id)) })
 }
 
 fn Office.ids(self, kids: Set<Kid>) -> List<Int> { kids.map(kid => @kid_ids[Int(kid)]) }
@@ -298,12 +339,13 @@ fn Office.apply(edit self, action: Action) {
         plan,
         kids: first.kids.union(second.kids),
         past: first.past.union(second.past).union(Set.of([id])),
-        folder: first.folder.union(second.folder),
+        bundles: handed_to(id, first.bundles + second.bundles),
       }
     }
     :divide(leaver, choice) => {
-      staying = Set.of(first.kids.keys().filter(kid => kid != leaver))
-      (leaving, plan) = (first.kids.difference(staying), as_plan(choice))
+      staying = Set.of(first.kids.keys().filter(kid => some(kid) != leaver))
+      leaving = if leaver is none { first.kids } else { first.kids.difference(staying) }
+      plan = as_plan(choice)
       drafts = [draft(as_json(first.plan), @ids(staying)), draft(as_json(plan), @ids(leaving))]
       made = school.divide(first.id, drafts)
       @replaced.push(first)
@@ -344,7 +386,13 @@ fn open_office() -> Office {
   for plan in [Choice(0b1101_0101), 0b1001_1010] {
     kids = Set.of(Kid.all)
     id = add_trip(as_json(plan), office.ids(kids))
-    office.outings.insert(0, Outing { id, plan, kids, past: Set.of([id]) })
+    office.outings.insert(0, Outing {
+      id,
+      plan,
+      kids,
+      past: Set.of([id]),
+      bundles: handed_to(id, [Bundle {}]),
+    })
   }
 
   for (kid, adult) in [(Kid.ann, Adult.mom), (:ann, :dad), (:bo, :dad), (:bo, :tess)] {
@@ -378,8 +426,8 @@ fn Office.requests(self, adult: Adult) -> Text {
 fn Office.covers(self, outing: Outing, at: Int) -> Choice {
   slip = @papers[at]
   if not @links.has((slip.from.kid, slip.from.adult)) { return 0 }
-  var left = slip.choice & outing.plan
-  for later in outing.folder {
+  var left = slip.choice & outing.plan & ~@still_refused(outing, slip.from.kid, slip.from.adult)
+  for later in outing.folder() {
     paper = @papers[later]
     if later > at and not paper.is_yes and paper.is_from(slip.from.kid, slip.from.adult) {
       left &= ~@refused_by(outing, paper)
@@ -412,7 +460,7 @@ fn Office.expect_page(self, outing: Outing, kid: Kid) {
   expect page.json_at("missing") == as_json(@lacks(outing, kid))
   expect page.json_at("cleared") == "{@lacks(outing, kid) == 0}"
 
-  own = outing.folder.keys().filter(at => @papers[at].from.kid == kid).sorted()
+  own = outing.folder().keys().filter(at => @papers[at].from.kid == kid).sorted()
   slips = own.filter(at => @papers[at].is_yes)
   expect page.int_at("slips.size") == slips.size
   for i, at in slips {
@@ -513,4 +561,27 @@ fn busy_term(seed: Int) -> List<Action> {
 test "they agree through a busy term" {
   set_time_limit(5m)
   agrees_after(busy_term(each(0..24)))
+}
+
+// One guardian keeps changing their mind, while trips with every part are regrouped.
+fn fickle_term(seed: Int) -> List<Action> {
+  var rng = random.new(seed)
+  from = Sender { kid: :ann, adult: :mom }
+  [Action.replan(0xff), :turn_to_the_next, :replan(0xff)] + List.filled_by(30, _ => {
+    choice = Choice(rng.below(256))
+    address = if rng.chance(0.8) { Address.first } else { :replaced(u8(rng.below(4))) }
+    match rng.below(20) {
+      0..=4 => Action.sign(from, choice)
+      5..=7 => :withdraw(from, address, choice)
+      8 => :withdraw_all(from, address)
+      9..=12 => :combine(none)
+      13..=15 => :divide(none, 0xff)
+      else => :turn_to_the_next
+    }
+  })
+}
+
+test "they agree while a guardian changes their mind between regroupings" {
+  set_time_limit(5m)
+  agrees_after(fickle_term(each(0..24)))
 }
