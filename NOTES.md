@@ -2,7 +2,7 @@
 
 ## Open questions for the owner
 5. **Does the date on a paper slip matter?** A slip counts from when it's recorded. So one that was signed before a withdrawal, but entered after it, gives consent again.
-6. **Should a withdrawal on one trip reach another that it's combined with?** We assume so, since it's safer to ask again. A guardian who withdrew from the lake trip, which had a bus, is asked about the bus again once it's combined with the zoo trip that they had signed for earlier. Undoing the combination doesn't spare them that.
+6. **Does a yes on one half answer a no for both, once they're combined again?** We assume so if the no was made on that same half, even though it had reached the other. If it was made on the other half, or before the division, the guardian is asked again, even if their child was only ever on the half that they signed for.
 7. **Should undoing a combination separate its slips again?** Today it doesn't, since a division doesn't say which new trip was which old one. So it can clear a child who wasn't cleared before. Say that a guardian withdraws "Swim" from the lake trip, and later accepts "Swim" for a pool trip. Once the two are combined, the pool's slip counts as signing again, even after they're divided back, and the child may swim at the lake. Different names, such as "lake swimming", avoid it. The alternative is an undo that restores the old trips.
 
 ## Rules that must always hold
@@ -16,6 +16,7 @@
 8. A trip that has been replaced never changes.
 9. A token that has been replaced never works again.
 10. Nothing that one guardian records keeps a teacher from the departure list.
+11. Combining trips never cancels a withdrawal of a named part.
 
 ## Other rules
 - Either guardian's consent is enough, and each can withdraw only their own. If both accepted swimming and one withdraws, the child is still cleared. A guardian with no slip for a trip can't record a no.
@@ -30,7 +31,9 @@
 - Combining or dividing replaces the old trips. They can still be read, but editing one, signing for it or asking who's cleared for it gets 409 `trip_replaced`.
 - A division puts each child in at least one of the new trips, and may put them in several.
 - A withdrawal of named parts takes them from all of that guardian's earlier slips for the child, including those that a later combination brings in.
-- A withdrawal of everything voids that guardian's slips that count for the trip, including parts that are out of the plan. It's also as good as naming each part of those slips, so their earlier slip for another trip keeps only its other parts once the two are combined. If those slips are void already, it changes nothing.
+- It also stands against their later slips for other trips, once those are combined with its own, even if they're halves of one division. It ends when they accept the part on the trip where they withdrew it, or on one made from that. While it stands, none of their slips `covers` the part.
+- A withdrawal that's made before a division stands on each half, until it's answered on that half.
+- A withdrawal of everything voids that guardian's slips that count for the trip, including parts that are out of the plan. It's also as good as naming each part of those slips, so their earlier slip for another trip keeps only its other parts once the two are combined. A later slip for another trip keeps all of its parts. If those slips are void already, it changes nothing.
 - A withdrawal also holds for trips that share a past with its own. So a child who's in both halves of a divided trip may need a new slip for the other half.
 - A guardian can withdraw after their child is taken off the roster, or on a trip that has been replaced. That holds for whatever the trip became.
 - A guardian sees a trip if their child is on its roster, or has a slip that was signed for that very trip. They can withdraw on any trip that their slip counts for, even one that they don't see.

@@ -4,6 +4,7 @@ import json { Json }
 import sql { Row }
 import ./access { AccountId, ChildId, TripId }
 import ./parts { Part, Parts }
+import ./past { Past }
 
 // Slips and withdrawals are numbered from one sequence, so the higher `id` is the later word.
 pub data Slip {
@@ -30,12 +31,14 @@ pub data Withdrawal {
   parts: json.AsText<Parts>?,
   recorded_by: AccountId,
   recorded_at: Moment,
+  made_on: List<TripId> = [],  // the trip that it was sent to, or what that had become by then
 }
 
-pub Withdrawal is Json, Row
+pub Withdrawal is Json { skip made_on }
+pub Withdrawal is Row
 
 // All that bears on one trip.
-pub data History { slips: List<Slip>, withdrawals: List<Withdrawal> }
+pub data History { slips: List<Slip>, withdrawals: List<Withdrawal>, past: Past }
 
 // ## The rules
 
@@ -60,9 +63,37 @@ spec fn History.voided_since(self, slip: Slip, part: Part) -> Bool {
   }
 }
 
-spec fn History.has_withdrawn(self, slip: Slip, part: Part) -> Bool {
-  @voided_since(slip, part) or any withdrawal in @withdrawals {
-    withdrawal.parts is not none and withdrawal.takes(slip, part)
+// A withdrawal is followed from the trips that it was made on, so a yes there answers it. If it
+// only reached this trip from another, it's followed from those that they share.
+fn Withdrawal.first_trips(self, past: Past) -> [TripId] {
+  if @made_on.any(id => past.trip_ids.has(id)) { @made_on } else { @trip_ids }
+}
+
+// Some line of trips leads from the withdrawal to the step `at`, and its guardian has since
+// accepted `part` on none of them.
+spec fn Withdrawal.stands_at(self, part: Part, slips: [Slip], past: Past, at: Int) -> Bool {
+  if not 0 <= at < past.steps.size { return false }
+  step = past.steps[at]
+  not (any slip in slips { slip.trip_id == step.trip_id and @is_answered_by(slip, part) })
+    and (@first_trips(past).has(step.trip_id)
+      or any source in step.sources { source < at and @stands_at(part, slips, past, source) })
+}
+
+spec fn Withdrawal.is_answered_by(self, slip: Slip, part: Part) -> Bool {
+  slip.child_id == @child_id
+    and slip.guardian_id == @guardian_id
+    and slip.id > @id
+    and slip.accepted.value.has(part)
+}
+
+// A withdrawal that still stands holds even against later slips, since those are for other trips.
+spec fn History.still_refuses(self, child: ChildId, guardian: AccountId, part: Part) -> Bool {
+  any withdrawal in @withdrawals {
+    withdrawal.child_id == child
+      and withdrawal.guardian_id == guardian
+      and withdrawal.parts is some(named)
+      and named.value.has(part)
+      and any end in @past.ends { withdrawal.stands_at(part, @slips, @past, end) }
   }
 }
 
@@ -70,6 +101,7 @@ pub spec fn History.covers(self, slip: Slip, part: Part) -> Bool {
   slip.signer_is_guardian
     and slip.accepted.value.has(part)
     and not @voided_since(slip, part)
+    and not @still_refuses(slip.child_id, slip.guardian_id, part)
     and every withdrawal in @withdrawals { not withdrawal.takes(slip, part) }
 }
 
@@ -104,12 +136,56 @@ pub fn Withdrawal.takes_all_of(self, slip: Slip) -> Bool {
   @follows(slip) and @parts is none and @trip_ids.has(slip.trip_id)
 }
 
+// What a guardian can say yes or no to.
+type Topic = (ChildId, AccountId, Part)
+
+// The id of the guardian's latest slip with the part, for each trip that has one.
+fn History.last_yeses(self, topic: Topic) -> Map<TripId, Int> {
+  (child, guardian, part) = topic
+  var latest = Map<TripId, Int>()
+  for slip in @slips {
+    if slip.child_id == child
+        and slip.guardian_id == guardian
+        and slip.accepted.value.includes(part) {
+      latest[slip.trip_id] = max(latest.get(slip.trip_id) else slip.id, slip.id)
+    }
+  }
+
+  latest
+}
+
+fn Withdrawal.stands(self, past: Past, yeses: Map<TripId, Int>) -> Bool {
+  first_trips = @first_trips(past)
+  var is_standing = List<Bool>()
+  for step in past.steps {
+    arrives = step.sources.any(source => is_standing[source]) or first_trips.has(step.trip_id)
+    is_standing.push(arrives and not (yeses.get(step.trip_id) is some(id) and id > @id))
+  }
+
+  past.ends.any(end => is_standing[end])
+}
+
+fn History.has_standing_no(self, topic: Topic) -> Bool {
+  claim result == @still_refuses(topic.0, topic.1, topic.2)
+
+  (child, guardian, part) = topic
+  yeses = @last_yeses(topic)
+  @withdrawals.any(withdrawal => {
+    withdrawal.child_id == child
+      and withdrawal.guardian_id == guardian
+      and withdrawal.parts is some(named)
+      and named.value.includes(part)
+      and withdrawal.stands(@past, yeses)
+  })
+}
+
 // The id of each guardian's latest no to each part, for each child. Comparing every slip with every
 // withdrawal instead would let one guardian's papers hold up a departure list.
-data Noes { latest: Map<(ChildId, AccountId, Part), Int> = Map() }
+data Noes { latest: Map<Topic, Int> = Map(), standing: Set<Topic> = Set() }
 
 fn Noes.bars(self, slip: Slip, part: Part) -> Bool {
-  @latest.get((slip.child_id, slip.guardian_id, part)) is some(id) and id > slip.id
+  topic = (slip.child_id, slip.guardian_id, part)
+  @latest.get(topic) is some(id) and (id > slip.id or @standing.has(topic))
 }
 
 fn Noes.add(edit self, withdrawal: Withdrawal, taken: Parts) {
@@ -145,6 +221,14 @@ fn History.last_to_void(self, slip: Slip) -> read Withdrawal? {
   if last.takes_all_of(slip) { last } else { none }
 }
 
+spec fn History.has_withdrawn(self, slip: Slip, part: Part) -> Bool {
+  @voided_since(slip, part)
+    or @still_refuses(slip.child_id, slip.guardian_id, part)
+    or any withdrawal in @withdrawals {
+      withdrawal.parts is not none and withdrawal.takes(slip, part)
+    }
+}
+
 // It's only for these children, and the parts of this plan.
 fn History.noes(self, children: [ChildId], plan: Parts) -> Noes {
   claim every slip: Slip {
@@ -160,9 +244,8 @@ fn History.noes(self, children: [ChildId], plan: Parts) -> Noes {
     invariant every slip: Slip {
       every part: Part {
         if children.has(slip.child_id) and plan.has(part) {
-          noes.bars(slip, part) == any done in @withdrawals[..at] {
-            done.parts is not none and done.takes(slip, part)
-          }
+          noes.bars(slip, part)
+            == any done in @withdrawals[..at] { done.parts is not none and done.takes(slip, part) }
         }
       }
     }
@@ -172,16 +255,19 @@ fn History.noes(self, children: [ChildId], plan: Parts) -> Noes {
     }
   }
 
+  noes.standing = Set.of(noes.latest.keys().filter(topic => @has_standing_no(topic)))
+
   spec by_name = noes
   for at, voided in @slips {
     invariant every slip: Slip {
       every part: Part {
         if children.has(slip.child_id) and plan.has(part) {
-          noes.bars(slip, part) == (by_name.bars(slip, part) or any done in @slips[..at] {
-            done.accepted.value.has(part) and any withdrawal in @withdrawals {
-              withdrawal.follows(slip) and withdrawal.takes_all_of(done)
-            }
-          })
+          noes.bars(slip, part)
+            == (by_name.bars(slip, part) or any done in @slips[..at] {
+              done.accepted.value.has(part) and any withdrawal in @withdrawals {
+                withdrawal.follows(slip) and withdrawal.takes_all_of(done)
+              }
+            })
         }
       }
     }

@@ -30,8 +30,14 @@ fn withdrawal_of(id: Int, withdrawn: Str) -> Withdrawal {
   }
 }
 
+const one_trip = Past {
+  steps: [past.Step { trip_id: TripId(1), sources: [] }],
+  ends: [0],
+  trip_ids: [TripId(1)],
+}
+
 fn lacks(plan: Str, slips: [Slip], withdrawals: [Withdrawal] = []) -> Parts {
-  History { slips, withdrawals }.missing(ann, read_parts(plan))
+  History { slips, withdrawals, past: one_trip }.missing(ann, read_parts(plan))
 }
 
 test "only the differences are missing, in whatever order the plan lists its parts" {
@@ -70,5 +76,6 @@ test "a part is missing or covered once, in its first spelling and place" (picks
   once = read_parts(json.object().put(kind, firsts).finish())
   slip = slip_for(1, plan)
   expect lacks(plan, []) == once
-  expect History { slips: [slip], withdrawals: [] }.covered(read_parts(plan)) == [once]
+  expect History { slips: [slip], withdrawals: [], past: one_trip }.covered(read_parts(plan))
+    == [once]
 }

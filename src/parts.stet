@@ -36,6 +36,17 @@ spec fn names_differ(names: [Name]) -> Bool {
   every key: Text { names.count(name => name.key == key) <= 1 }
 }
 
+pub fn Parts.includes(self, part: Part) -> Bool {
+  claim result == @has(part)
+
+  match part {
+    :date(date) => @dates.has(date)
+    :destination(key) => @destinations.any(name => name.key == key)
+    :transportation(key) => @transportation.any(name => name.key == key)
+    :activity(key) => @activities.any(name => name.key == key)
+  }
+}
+
 pub fn Parts.is_empty(self) -> Bool {
   claim result == every part: Part { not @has(part) }
 

@@ -11,6 +11,7 @@ import server/verbs { Verbs }
 import ./access { AccountId, ChildId, Signer, TripId, User }
 import ./consent { History, Slip, Withdrawal }
 import ./parts { Part, Parts, SentParts }
+import ./past
 import ./quota
 import ./trips { Trip }
 
@@ -30,12 +31,18 @@ pub fn load_history(edit tx: Tx, user: User, trip_id: TripId, children: [ChildId
     where trip_id = any({lineage}) and child_id = any({children}) order by id
     """)
 
+  // A withdrawal has the whole lineage of the trips that it was made on, so they're those with no
+  // heir in it.
   withdrawals = tx.all<Withdrawal>("""
-    select * from {user.withdrawals()}
+    select *, array(
+      select unnest(withdrawal.trip_ids)
+      except select source_id from {access.sources()} where trip_id = any(withdrawal.trip_ids)
+    ) as made_on
+    from {user.withdrawals()}
     where trip_ids && {lineage}::bigint[] and child_id = any({children}) order by id
     """)
 
-  History { slips, withdrawals }
+  History { slips, withdrawals, past: past.load(edit tx, lineage) }
 }
 
 data PaperCount is sql.Row { child_id: ChildId, papers: Int }
