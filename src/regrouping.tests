@@ -2,7 +2,7 @@ import keys
 import tasks
 import server/scenarios
 import ./school {
-  Family, add_family, add_trip, combine, departure, divide, draft, lake, pool, secretary,
+  Family, add_family, add_trip, combine, departure, divide, draft, lake, pool, resuming, secretary,
   with_server, zoo,
 }
 
@@ -338,5 +338,117 @@ test "a later slip for another trip still counts after a withdrawal of everythin
     first = signed_trip(lake, [ann])
     expect ann.withdraw(first).status() == 204
     expect ann.lacks(combined([first, signed_trip(pool, [ann])], pool)) == ""
+  })
+}
+
+// ## Undoing a combination
+
+const all_of_lake: Str = "2027-05-03 Lake Bus Hike Swim"
+
+// The first of `old_trips` went to the lake, and the second to the pool.
+fn divide_back(trip: Int, old_trips: [Int], family: Family) -> (Int, Int) {
+  children = [family.child]
+  halves(divide(trip, [
+    resuming(old_trips[0], lake, children),
+    resuming(old_trips[1], pool, children),
+  ]))
+}
+
+fn Family.lacks_on_each(self, trips: (Int, Int)) -> List<Text> {
+  [@lacks(trips.0), @lacks(trips.1)]
+}
+
+test "dividing back keeps a no with its own trip, unless it was answered on the combined one" {
+  signs_again = each(false, true)
+  with_server(() => {
+    ann = add_family("Ann")
+    first = signed_trip(lake, [ann])
+    expect ann.withdraw(first, swim).status() == 204
+    old_trips = [first, signed_trip(pool, [ann])]
+    trip = combined(old_trips, lake)
+    if signs_again { expect ann.sign(trip, swim).status() == 201 }
+    (lake_again, pool_again) = divide_back(trip, old_trips, ann)
+    expect ann.lacks(lake_again) == if signs_again { "" } else { "Swim" }
+    expect ann.lacks(pool_again) == ""
+
+    // The pool's half no longer has the no, so a yes on the lake's is enough.
+    expect ann.sign(lake_again, swim).status() == 201
+    expect ann.lacks(combined([lake_again, pool_again], lake)) == ""
+  })
+}
+
+test "dividing back revives the pool's slip after everything was withdrawn from the lake" {
+  resumes = each(true, false)
+  with_server(() => {
+    ann = add_family("Ann")
+    old_trips = [signed_trip(lake, [ann]), signed_trip(pool, [ann])]
+    expect ann.withdraw(old_trips[0]).status() == 204
+    trip = combined(old_trips, pool)
+    expect ann.lacks(trip) == "Bus Swim"
+    if resumes {
+      expect ann.lacks_on_each(divide_back(trip, old_trips, ann)) == [all_of_lake, ""]
+    } else {
+      made = halves(divide(trip, [draft(lake, [ann.child]), draft(pool, [ann.child])]))
+      expect ann.lacks_on_each(made) == [all_of_lake, "Bus Swim"]
+    }
+  })
+}
+
+test "a trip is resumed however many regroupings ago it was, as long as its slips still count" {
+  with_server(() => {
+    ann = add_family("Ann")
+    old_trips = [add_trip(lake, [ann.child]), signed_trip(pool, [ann])]
+    expect ann.sign(old_trips[0], lake.replace(`,"Swim"`, "")).status() == 201
+    (inner, third) = (combined(old_trips, lake), add_trip(zoo, []))
+    outer = combined([inner, third], lake)
+    (trip, empty) =
+      halves(divide(outer, [resuming(inner, lake, [ann.child]), resuming(third, zoo, [])]))
+
+    before = secretary().get("/trips").body
+    for other in [third, empty, trip, 99, 0, -1] {
+      refused = divide(trip, [resuming(old_trips[0], lake, [ann.child]), resuming(other, zoo, [])])
+      expect refused.status() == 409 and refused.text_at("code") == "cannot_resume"
+    }
+
+    expect secretary().get("/trips").body == before
+    made = divide_back(trip, old_trips, ann)
+    expect ann.lacks_on_each(made) == ["Swim", ""]
+    expect secretary().get("/trips/{made.0}").json_at("made_from") == "[{trip}]"
+  })
+}
+
+test "a withdrawal after the joining, or after the division, holds for both resumed trips" {
+  is_before_division = each(true, false)
+  with_server(() => {
+    ann = add_family("Ann")
+    old_trips = [signed_trip(lake, [ann]), signed_trip(pool, [ann])]
+    trip = combined(old_trips, lake)
+    if is_before_division { expect ann.withdraw(trip, swim).status() == 204 }
+    made = divide_back(trip, old_trips, ann)
+    if not is_before_division { expect ann.withdraw(made.1, swim).status() == 204 }
+    expect ann.lacks_on_each(made) == ["Swim", "Swim"]
+  })
+}
+
+test "a withdrawal on the other trip's other half is kept if it came after the joining" {
+  is_after = each(true, false)
+  (parts, lost) = each((none, "Bus Swim"), (some(swim), "Swim"))
+  with_server(() => {
+    ann = add_family("Ann")
+    (joining, staying) = in_both_halves(signed_trip(pool, [ann]), ann)
+    old_trips = [signed_trip(lake, [ann]), joining]
+    if not is_after { expect ann.withdraw(staying, parts).status() == 204 }
+    trip = combined(old_trips, lake)
+    if is_after { expect ann.withdraw(staying, parts).status() == 204 }
+    expect ann.lacks(trip) == lost
+    expect ann.lacks(divide_back(trip, old_trips, ann).0) == if is_after { lost } else { "" }
+  })
+}
+
+test "only a division's new trips can resume another" {
+  with_server(() => {
+    trip = add_trip(lake, [])
+    expect secretary().post("/trips", resuming(trip, lake, [])).status() == 400
+    expect secretary().patch("/trips/{trip}", resuming(trip, lake, [])).status() == 400
   })
 }

@@ -65,6 +65,10 @@ pub fn draft(plan: Str, children: [Int]) -> Text {
   "\{\"title\":\"Outing\",\"plan\":{plan},\"children\":{json.encode(children)}}"
 }
 
+pub fn resuming(earlier: Int, plan: Str, children: [Int]) -> Text {
+  "\{\"resumes\":{earlier},{draft(plan, children)[1..]}"
+}
+
 pub fn add_trip(plan: Str, children: [Int]) -> Int {
   secretary().post("/trips", draft(plan, children)).int_at("id")
 }
