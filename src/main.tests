@@ -68,8 +68,9 @@ fn Paper.is_from(self, kid: Kid, adult: Adult) -> Bool { @from.kid == kid and @f
 
 // A bundle is started for each new trip, copied when that's divided, and kept apart from the others
 // when it's combined. `trips` are those that it has been through, and `papers` has positions in
-// `Office.papers`, oldest first.
-data Bundle { trips: Set<Int> = Set(), papers: List<Int> = [] }
+// `Office.papers`, oldest first. For each no to everything, `voided` has the parts of the slips
+// that it took back from this bundle's outing, or from any that had been joined with it.
+data Bundle { trips: Set<Int> = Set(), papers: List<Int> = [], voided: Map<Int, Choice> = Map() }
 
 fn handed_to(id: Int, bundles: [Bundle]) -> List<Bundle> {
   bundles.map(bundle => Bundle { ..bundle, trips: bundle.trips.union(Set.of([id])) })
@@ -80,9 +81,18 @@ data Outing { id: Int, plan: Choice, kids: Set<Kid>, past: Set<Int>, bundles: Li
 
 fn Outing.folder(self) -> Set<Int> { Set.of(@bundles.flat_map(bundle => bundle.papers)) }
 
-fn Outing.half(self, id: Int, plan: Choice, kids: Set<Kid>) -> Outing {
-  Outing { id, plan, kids, past: @past.union(Set.of([id])), bundles: handed_to(id, @bundles) }
+// A half that resumes a trip only gets the bundles that have been through it.
+fn Outing.half(self, id: Int, half: Half) -> Outing {
+  kept = @bundles.filter(bundle => bundle.trips.has(half.resumes else @id))
+  past = @past.union(Set.of([id]))
+  Outing { id, plan: half.plan, kids: half.kids, past, bundles: handed_to(id, kept) }
 }
+
+fn Outing.can_resume(self, id: Int) -> Bool {
+  id != @id and @bundles.any(bundle => bundle.trips.has(id))
+}
+
+data Half { plan: Choice, kids: Set<Kid>, resumes: Int? = none }
 
 // `people` is in the order of Adult, and `kid_ids` in that of Kid.
 data Office {
@@ -108,19 +118,22 @@ type Action =
   | withdraw_all(Sender, Address)
   | meddle_with_replaced(u8)
   | combine(Choice?)
-  | divide(Kid?, Choice)  // One child leaves, or else all are in both halves.
+  | divide(Kid?, Choice)       // One child leaves, or else all are in both halves.
+  | divide_resuming(u8?, u8?)  // Each counts back through the trips that this one comes from.
+  | combine_and_undo(Choice)
   | turn_to_the_next
   | crash
 
 // ## What the office knows
 
 // A no to everything reads as a no to each part of the folder's slips that it's stapled to.
-fn Office.refused_by(self, outing: Outing, note: Paper) -> Choice {
-  var refused = note.choice
-  for at in note.stapled_to {
+fn Office.refused_by(self, outing: Outing, note: Int) -> Choice {
+  var refused = @papers[note].choice
+  for at in @papers[note].stapled_to {
     if outing.folder().has(at) { refused |= @papers[at].choice }
   }
 
+  for bundle in outing.bundles { refused |= bundle.voided.get(note) else 0 }
   refused
 }
 
@@ -152,11 +165,7 @@ fn Office.allowed_by(self, outing: Outing, kid: Kid, adult: Adult) -> Choice {
   var allowed: Choice = 0
   for at, paper in @papers {
     if not paper.is_from(kid, adult) or not outing.folder().has(at) { continue }
-    allowed = if paper.is_yes {
-      allowed | paper.choice
-    } else {
-      allowed & ~@refused_by(outing, paper)
-    }
+    allowed = if paper.is_yes { allowed | paper.choice } else { allowed & ~@refused_by(outing, at) }
   }
 
   allowed & ~@still_refused(outing, kid, adult)
@@ -241,7 +250,15 @@ fn Office.file(edit self, outing: Outing, paper: Paper) {
   for edit other in @outings {
     shares_past = heirs.any(heir => heir.past.has_any(other.past))
     if other.id == outing.id or (not paper.is_yes and shares_past) {
-      for edit bundle in other.bundles { bundle.papers.push(@papers.size) }
+      var voided: Choice = 0
+      for at in paper.stapled_to {
+        if other.past.has(@papers[at].trip) { voided |= @papers[at].choice }
+      }
+
+      for edit bundle in other.bundles {
+        bundle.papers.push(@papers.size)
+        bundle.voided[@papers.size] = voided
+      }
     }
   }
 
@@ -287,7 +304,17 @@ fn Office.withdraw(edit self, from: Sender, address: Address, named: Choice?) {
 
   own = @slips_for(outing, from.kid).filter(at => @papers[at].from.adult == from.adult)
   if own.all(at => @papers.any(paper => paper.stapled_to.has(at))) { return }
-  @file(outing, Paper { from, trip: outing.id, is_yes: false, choice: 0, stapled_to: own })
+
+  // It also reaches the slips that only count for another half.
+  heirs = @heirs(outing)
+  stapled_to = List.filled_by(@papers.size, at => at).filter(at => {
+    slip = @papers[at]
+    slip.is_yes
+      and slip.is_from(from.kid, from.adult)
+      and heirs.any(heir => heir.past.has(slip.trip))
+  })
+
+  @file(outing, Paper { from, trip: outing.id, is_yes: false, choice: 0, stapled_to })
 }
 
 fn Office.meddle_with(self, replaced: Outing) {
@@ -300,6 +327,49 @@ fn Office.meddle_with(self, replaced: Outing) {
   ] {
     expect refused.text_at("code") == "trip_replaced"
   }
+}
+
+// Combines the first two outings.
+fn Office.combine(edit self, plan: Choice) {
+  second = @outings.remove(1)
+  first = @outings[0]
+  id = school.combine([first.id, second.id], as_json(plan)).int_at("id")
+  @replaced += [first, second]
+  @outings[0] = Outing {
+    id,
+    plan,
+    kids: first.kids.union(second.kids),
+    past: first.past.union(second.past).union(Set.of([id])),
+    bundles: handed_to(id, first.bundles + second.bundles),
+  }
+}
+
+// Divides the first outing in two. One half takes its place, and the other goes last.
+fn Office.divide(edit self, halves: [Half]) {
+  whole = @outings[0]
+  made = school.divide(whole.id, halves.map(half => {
+    (plan, kids) = (as_json(half.plan), @ids(half.kids))
+    if half.resumes is some(id) { school.resuming(id, plan, kids) } else { draft(plan, kids) }
+  }))
+
+  if halves.any(half => half.resumes is some(id) and not whole.can_resume(id)) {
+    expect made.text_at("code") == "cannot_resume"
+    return
+  }
+
+  @replaced.push(whole)
+  @outings[0] = whole.half(made.int_at("trips.0.id"), halves[0])
+  @outings.push(whole.half(made.int_at("trips.1.id"), halves[1]))
+}
+
+// This compares the server with itself, so it doesn't share any mistake of the model's.
+fn Office.combine_and_undo(edit self, plan: Choice) {
+  old_ones = [@outings[0], @outings[1]]
+  before = old_ones.map(outing => school.departure(outing.id))
+  @combine(plan)
+  @divide(old_ones.map(outing => Half { plan: outing.plan, kids: outing.kids, resumes: outing.id }))
+  expect [@outings[0], @outings[@outings.size - 1]].map(outing => school.departure(outing.id))
+    == before
 }
 
 // What's done to a trip is done to the first outing.
@@ -329,29 +399,23 @@ fn Office.apply(edit self, action: Action) {
     :meddle_with_replaced(back) => if not @replaced.is_empty() {
       @meddle_with(@outing_at(:replaced(back)))
     }
-    :combine(choice) => if @outings.size > 1 {
-      second = @outings.remove(1)
-      plan = as_plan(choice else first.plan)
-      id = school.combine([first.id, second.id], as_json(plan)).int_at("id")
-      @replaced += [first, second]
-      @outings[0] = Outing {
-        id,
-        plan,
-        kids: first.kids.union(second.kids),
-        past: first.past.union(second.past).union(Set.of([id])),
-        bundles: handed_to(id, first.bundles + second.bundles),
-      }
-    }
+    :combine(choice) => if @outings.size > 1 { @combine(as_plan(choice else first.plan)) }
     :divide(leaver, choice) => {
       staying = Set.of(first.kids.keys().filter(kid => some(kid) != leaver))
       leaving = if leaver is none { first.kids } else { first.kids.difference(staying) }
-      plan = as_plan(choice)
-      drafts = [draft(as_json(first.plan), @ids(staying)), draft(as_json(plan), @ids(leaving))]
-      made = school.divide(first.id, drafts)
-      @replaced.push(first)
-      @outings[0] = first.half(made.int_at("trips.0.id"), first.plan, staying)
-      @outings.push(first.half(made.int_at("trips.1.id"), plan, leaving))
+      @divide([
+        Half { plan: first.plan, kids: staying },
+        Half { plan: as_plan(choice), kids: leaving },
+      ])
     }
+    :divide_resuming(one, other) => {
+      earlier = first.past.keys().sorted().reversed()
+      @divide([one, other].map(back => {
+        resumes = back.map(count => earlier[Int(count) % earlier.size])
+        Half { plan: first.plan, kids: first.kids, resumes }
+      }))
+    }
+    :combine_and_undo(choice) => if @outings.size > 1 { @combine_and_undo(as_plan(choice)) }
     :turn_to_the_next => {
       _ = @outings.remove(0)
       @outings.push(first)
@@ -430,7 +494,7 @@ fn Office.covers(self, outing: Outing, at: Int) -> Choice {
   for later in outing.folder() {
     paper = @papers[later]
     if later > at and not paper.is_yes and paper.is_from(slip.from.kid, slip.from.adult) {
-      left &= ~@refused_by(outing, paper)
+      left &= ~@refused_by(outing, later)
     }
   }
 
@@ -570,12 +634,14 @@ fn fickle_term(seed: Int) -> List<Action> {
   [Action.replan(0xff), :turn_to_the_next, :replan(0xff)] + List.filled_by(30, _ => {
     choice = Choice(rng.below(256))
     address = if rng.chance(0.8) { Address.first } else { :replaced(u8(rng.below(4))) }
-    match rng.below(20) {
+    match rng.below(25) {
       0..=4 => Action.sign(from, choice)
       5..=7 => :withdraw(from, address, choice)
       8 => :withdraw_all(from, address)
       9..=12 => :combine(none)
-      13..=15 => :divide(none, 0xff)
+      13..=14 => :divide(none, 0xff)
+      15..=17 => :divide_resuming(u8(1 + rng.below(4)), u8(1 + rng.below(4)))
+      18..=20 => :combine_and_undo(choice)
       else => :turn_to_the_next
     }
   })
