@@ -3,13 +3,13 @@
 ## Open questions for the owner
 5. **Does the date on a paper slip matter?** A slip counts from when it's recorded. So one that was signed before a withdrawal, but entered after it, gives consent again.
 6. **Does a yes on one half answer a no for both, once they're combined again?** We assume so if the no was made on that same half, even though it had reached the other. If it was made on the other half, or before the division, the guardian is asked again, even if their child was only ever on the half that they signed for.
-7. **Should undoing a combination separate its slips again?** Today it doesn't, since a division doesn't say which new trip was which old one. So it can clear a child who wasn't cleared before. Say that a guardian withdraws "Swim" from the lake trip, and later accepts "Swim" for a pool trip. Once the two are combined, the pool's slip counts as signing again, even after they're divided back, and the child may swim at the lake. Different names, such as "lake swimming", avoid it. The alternative is an undo that restores the old trips.
+7. **Can a trip resume the very one that's divided?** We take "earlier" to rule that out, so it gets 409 `cannot_resume`. Leaving `resumes` out has the same effect.
 
 ## Rules that must always hold
 1. A child is cleared only when a guardian has accepted every date, destination, means of transportation and activity of the trip as it now stands.
 2. A guardian is asked for what's missing, and for nothing else.
 3. Dropping an activity never voids a slip.
-4. Undoing a change, even a combination or a division, revives the earlier consent.
+4. Undoing a change, even a combination or a division, revives the earlier consent. Combining trips, and then dividing them back with `resumes` and their old plans and rosters, leaves every child lacking exactly what they lacked before, if nothing else changed meanwhile.
 5. Consent that was withdrawn never comes back, unless a guardian signs again.
 6. A combined trip lists each child once, and no child is lost when trips are combined or divided.
 7. Only a child's own guardian, or the secretary on their behalf, signs or withdraws. No guardian sees another family's children.
@@ -26,7 +26,9 @@
 - Two names are the same part if they're of the same kind, and differ only in case, outer spaces or how an accent was typed. The `class` filter is exact.
 - A plan needs a date and a destination. A trip of several days lists each one.
 - A slip may accept only some of the plan, or parts that aren't in it, which count if they're added.
-- A slip counts for the trip that it was signed for, and for every trip that's made from that one.
+- A slip counts for the trip that it was signed for, and for every trip that's made from that one, until one drops it by resuming another.
+- Resuming only drops papers. It never brings back any that the divided trip had dropped already.
+- A withdrawal that's made after trips were joined holds for each trip that resumes one of them, even if it was made on a half that stayed apart. One of those that was stored before `resumes` existed is taken to be from before the joining.
 - A child who's taken off a roster keeps their slips. To call a trip off, empty its roster.
 - Combining or dividing replaces the old trips. They can still be read, but editing one, signing for it or asking who's cleared for it gets 409 `trip_replaced`.
 - A division puts each child in at least one of the new trips, and may put them in several.
@@ -34,10 +36,10 @@
 - It also stands against their later slips for other trips, once those are combined with its own, even if they're halves of one division. It ends when they accept the part on the trip where they withdrew it, or on one made from that. While it stands, none of their slips `covers` the part.
 - A withdrawal that's made before a division stands on each half, until it's answered on that half.
 - A withdrawal of everything voids that guardian's slips that count for the trip, including parts that are out of the plan. It's also as good as naming each part of those slips, so their earlier slip for another trip keeps only its other parts once the two are combined. A later slip for another trip keeps all of its parts. If those slips are void already, it changes nothing.
-- A withdrawal also holds for trips that share a past with its own. So a child who's in both halves of a divided trip may need a new slip for the other half.
+- A withdrawal also holds for trips that share a past with its own. So a child who's in both halves of a divided trip may need a new slip for the other half. That includes trips that were combined and divided back: withdrawing everything from one then voids the older slips for both.
 - A guardian can withdraw after their child is taken off the roster, or on a trip that has been replaced. That holds for whatever the trip became.
 - A guardian sees a trip if their child is on its roster, or has a slip that was signed for that very trip. They can withdraw on any trip that their slip counts for, even one that they don't see.
-- A withdrawal that names a part the guardian never accepted, or finds no slip of theirs, gets 409 `never_accepted`, and withdraws nothing.
+- A withdrawal that names a part the guardian never accepted on a slip that counts for the trip, or finds no such slip of theirs, gets 409 `never_accepted`, and withdraws nothing.
 - A retry with the same `Idempotency-Key` gets the first reply, even if its sender is no longer the child's guardian.
 - A child's guardians see each other's slips and withdrawals.
 - Ids are counted across the school, so their gaps show a guardian how many children, trips, slips and withdrawals there are, but not whose.

@@ -43,7 +43,7 @@ An account is a `guardian`, a `teacher` or a `secretary`. Teachers and secretari
 | `GET /children` | All | Takes `?class=4A` |
 | `POST /trips`, `PATCH /trips/:id` | Secretary | `title`, `plan`, `children` |
 | `POST /trips/combine` | Secretary | `trips`, and the new trip's `title` and `plan` |
-| `POST /trips/:id/divide` | Secretary | `into`, a list of new trips, each with `title`, `plan` and `children` |
+| `POST /trips/:id/divide` | Secretary | `into`, a list of new trips, each with `title`, `plan`, `children` and optionally `resumes` |
 | `GET /trips`, `GET /trips/:id` | All | Each has `made_from` and `replaced_by` too |
 | `GET /trips/:id/departure` | Staff | Who's `cleared`, and who's `not_cleared`, with what's `missing` |
 | `GET /requests` | All | What's `missing` for the caller's own children, on each trip that hasn't ended |
@@ -54,7 +54,8 @@ An account is a `guardian`, a `teacher` or a `secretary`. Teachers and secretari
 - `plan`, `accepts`, `parts`, `covers` and `missing` have one shape, so a guardian can send `missing` back as `accepts`.
 - A secretary records a slip or a withdrawal that came on paper by adding `guardian_id`.
 - A PATCH changes only the fields that it names, and replaces a list whole.
-- To undo an edit, edit it back. To undo a division, combine it, and to undo a combination, divide it. Both new trips then keep the slips and withdrawals of both old ones (questions 6 and 7 in NOTES.md).
+- To undo an edit, edit it back. To undo a division, combine it. To undo a combination, divide it, and give each new trip `resumes`, the id of the old trip that it takes up again.
+- `resumes` may name any earlier trip whose slips count for the divided one. Any other id gets 409 `cannot_resume`. The new trip keeps that trip's slips and withdrawals, and those recorded for the trips that it became on the way here. It drops what the other trips had before they were joined with it. Without `resumes`, it inherits everything.
 - The lists of accounts, children and trips come in pages of 100. Pass a page's `next` as `?after=`.
 - A write that's retried within a day with the same `Idempotency-Key` header is done once, apart from issuing a token.
 - A guardian may record 10,000 slips and withdrawals in all, whose parts come to 8 MB as JSON. An ordinary slip has about 150 bytes. Once they reach either limit, a slip or a withdrawal of named parts gets 409 `too_much_recorded`, even from a secretary in their name. Withdrawing everything is never refused.

@@ -32,13 +32,24 @@ pub data Withdrawal {
   recorded_by: AccountId,
   recorded_at: Moment,
   made_on: List<TripId> = [],  // the trip that it was sent to, or what that had become by then
+  reached: List<TripId> = [],  // the trips that then shared a past with those, unless it's old
 }
 
-pub Withdrawal is Json { skip made_on }
+pub Withdrawal is Json {
+  skip made_on
+  skip reached
+}
+
 pub Withdrawal is Row
 
-// All that bears on one trip.
-pub data History { slips: List<Slip>, withdrawals: List<Withdrawal>, past: Past }
+// All that bears on one trip. A withdrawal of everything may also have voided slips that this trip
+// has dropped, and `indirect` has it again for each of those, naming that slip's parts.
+pub data History {
+  slips: List<Slip>,
+  withdrawals: List<Withdrawal>,
+  past: Past,
+  indirect: List<Withdrawal> = [],
+}
 
 // ## The rules
 
@@ -47,6 +58,10 @@ pub spec fn Withdrawal.takes(self, slip: Slip, part: Part) -> Bool {
     and @guardian_id == slip.guardian_id
     and @id > slip.id
     and if @parts is some(named) { named.value.has(part) } else { @trip_ids.has(slip.trip_id) }
+}
+
+spec fn Withdrawal.names(self, slip: Slip, part: Part) -> Bool {
+  @parts is not none and @takes(slip, part)
 }
 
 // Since signing `slip`, its guardian has withdrawn everything from a trip where they had accepted
@@ -65,8 +80,8 @@ spec fn History.voided_since(self, slip: Slip, part: Part) -> Bool {
 
 // A withdrawal is followed from the trips that it was made on, so a yes there answers it. If it
 // only reached this trip from another, it's followed from those that they share.
-fn Withdrawal.first_trips(self, past: Past) -> [TripId] {
-  if @made_on.any(id => past.trip_ids.has(id)) { @made_on } else { @trip_ids }
+fn Withdrawal.first_trips(self, past: Past) -> List<TripId> {
+  if @made_on.any(id => past.counts(id)) { @made_on } else { @trip_ids + @reached }
 }
 
 // Some line of trips leads from the withdrawal to the step `at`, and its guardian has since
@@ -103,6 +118,7 @@ pub spec fn History.covers(self, slip: Slip, part: Part) -> Bool {
     and not @voided_since(slip, part)
     and not @still_refuses(slip.child_id, slip.guardian_id, part)
     and every withdrawal in @withdrawals { not withdrawal.takes(slip, part) }
+    and every withdrawal in @indirect { not withdrawal.names(slip, part) }
 }
 
 pub spec fn History.has_consent(self, child: ChildId, part: Part) -> Bool {
@@ -210,23 +226,30 @@ fn Noes.add(edit self, withdrawal: Withdrawal, taken: Parts) {
   }
 }
 
-// The latest withdrawal of everything that reaches the slip.
-fn History.last_to_void(self, slip: Slip) -> read Withdrawal? {
-  claim if result is some(last) { @withdrawals.has(last) and last.takes_all_of(slip) }
-  claim every withdrawal in @withdrawals {
+// The latest of these withdrawals that voids the whole slip.
+pub fn last_to_void(slip: Slip, withdrawals: [Withdrawal]) -> read Withdrawal? {
+  claim if result is some(last) { withdrawals.has(last) and last.takes_all_of(slip) }
+  claim every withdrawal in withdrawals {
     if withdrawal.takes_all_of(slip) { result is some(last) and last.id >= withdrawal.id }
   }
 
-  last = try @withdrawals.max_by(withdrawal => (withdrawal.takes_all_of(slip), withdrawal.id))
+  last = try withdrawals.max_by(withdrawal => (withdrawal.takes_all_of(slip), withdrawal.id))
   if last.takes_all_of(slip) { last } else { none }
 }
 
 spec fn History.has_withdrawn(self, slip: Slip, part: Part) -> Bool {
   @voided_since(slip, part)
     or @still_refuses(slip.child_id, slip.guardian_id, part)
-    or any withdrawal in @withdrawals {
-      withdrawal.parts is not none and withdrawal.takes(slip, part)
+    or (any withdrawal in @withdrawals { withdrawal.names(slip, part) })
+    or (any withdrawal in @indirect { withdrawal.names(slip, part) })
+}
+
+fn Noes.add_named(edit self, withdrawals: [Withdrawal], children: [ChildId], plan: Parts) {
+  for withdrawal in withdrawals {
+    if children.has(withdrawal.child_id) and withdrawal.parts is some(named) {
+      @add(withdrawal, plan.shared_with(named.value))
     }
+  }
 }
 
 // It's only for these children, and the parts of this plan.
@@ -240,22 +263,9 @@ fn History.noes(self, children: [ChildId], plan: Parts) -> Noes {
   }
 
   var noes = Noes {}
-  for at, withdrawal in @withdrawals {
-    invariant every slip: Slip {
-      every part: Part {
-        if children.has(slip.child_id) and plan.has(part) {
-          noes.bars(slip, part)
-            == any done in @withdrawals[..at] { done.parts is not none and done.takes(slip, part) }
-        }
-      }
-    }
-
-    if children.has(withdrawal.child_id) and withdrawal.parts is some(named) {
-      noes.add(withdrawal, plan.shared_with(named.value))
-    }
-  }
-
+  noes.add_named(@withdrawals, children, plan)
   noes.standing = Set.of(noes.latest.keys().filter(topic => @has_standing_no(topic)))
+  noes.add_named(@indirect, children, plan)
 
   spec by_name = noes
   for at, voided in @slips {
@@ -272,7 +282,7 @@ fn History.noes(self, children: [ChildId], plan: Parts) -> Noes {
       }
     }
 
-    if children.has(voided.child_id) and @last_to_void(voided) is some(withdrawal) {
+    if children.has(voided.child_id) and last_to_void(voided, @withdrawals) is some(withdrawal) {
       noes.add(withdrawal, plan.shared_with(voided.accepted.value))
     }
   }

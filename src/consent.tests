@@ -30,11 +30,7 @@ fn withdrawal_of(id: Int, withdrawn: Str) -> Withdrawal {
   }
 }
 
-const one_trip = Past {
-  steps: [past.Step { trip_id: TripId(1), sources: [] }],
-  ends: [0],
-  trip_ids: [TripId(1)],
-}
+const one_trip = Past { steps: [past.Step { trip_id: TripId(1), sources: [] }], ends: [0] }
 
 fn lacks(plan: Str, slips: [Slip], withdrawals: [Withdrawal] = []) -> Parts {
   History { slips, withdrawals, past: one_trip }.missing(ann, read_parts(plan))

@@ -142,5 +142,13 @@ pub Migrations is db.Schema {
         create index withdrawal_by_guardian on withdrawal (guardian_id)
         """,
     ),
+    db.step(
+      "resume_trips",
+      """
+        alter table trip_source add column resumes bigint references trip,
+          add constraint resumed_is_older check (resumes < source_id);
+        alter table withdrawal add column reached bigint[] not null default array[]::bigint[]
+        """,
+    ),
   ]
 }

@@ -62,7 +62,7 @@ claim never uses trips.mark_replaced except [trips.insert]
 claim before trips.update_row(_, _, id, _) inside db.change { is_current(id) }
 claim before trips.set_roster(_, _, id, _) inside db.change { is_current(id) or is_new(id) }
 
-claim before trips.insert(_, _, _, made_from) inside db.change {
+claim before trips.insert(_, _, _, made_from, _) inside db.change {
   every source in made_from { is_current(source) }
 }
 

@@ -1,33 +1,101 @@
-// How a trip came about, through combinations and divisions.
+// How a trip came about. Its past is made of lines, each of which runs from a trip that was created
+// afresh, through combinations and divisions, to this one. A combination has all the lines of its
+// sources. So does each half of a division, unless it resumes a trip, and then it has just the
+// lines that pass through that one. A slip counts if its trip is on any line.
 import sql
 import server/db { Tx }
 import ./access { TripId }
+import ./trips
 
-// `sources` are the positions of the earlier steps that this one was made from.
+// The lines are too many to list, so they share steps. `sources` are the positions of the earlier
+// steps that lead here. A trip has several steps if it was resumed along different lines.
 pub data Step { trip_id: TripId, sources: List<Size> }
 
-// `ends` is the position of the trip itself, or those of all that it has become. The slips of
-// `trip_ids` count there.
-pub data Past { steps: List<Step>, ends: List<Size>, trip_ids: List<TripId> }
+// A trip that this one was made from, but that's on none of its lines. `joined_in` are those on its
+// lines that were made from it.
+pub data Dropped { trip_id: TripId, joined_in: List<TripId> }
 
-data Link is sql.Row { trip_id: TripId, source_id: TripId }
+// `ends` is the position of the trip itself, or those of all that it has become.
+pub data Past { steps: List<Step>, ends: List<Size>, dropped: List<Dropped> = [] }
 
-fn past_of(lineage: [TripId], links: [Link]) -> Past {
-  var steps = List<Step>(), ends = List<Size>(), positions = Map<TripId, Size>()
-  for trip_id in lineage.sorted_by(id => id.value) {
-    sources = links.filter(link => link.trip_id == trip_id).map(link => {
-      positions.get(link.source_id) else panic("a trip's sources are older, and in its lineage")
-    })
+pub fn Past.counts(self, trip_id: TripId) -> Bool { @steps.any(step => step.trip_id == trip_id) }
 
-    positions[trip_id] = steps.size
-    if not links.any(link => link.source_id == trip_id) { ends.push(steps.size) }
-    steps.push(Step { trip_id, sources })
-  }
+// The steps of many trips' pasts, each kept once.
+data Steps { all: List<Step> = [], positions: Map<Step, Size> = Map() }
 
-  Past { steps, ends, trip_ids: lineage }
+fn Steps.add(edit self, step: Step) -> Size {
+  if @positions.get(step) is some(at) { return at }
+  @positions[step] = @all.size
+  @all.push(step)
+  @all.size - 1
 }
 
-pub fn load(edit tx: Tx, lineage: [TripId]) -> Past {
+// The step that has just those lines of the one at `at` which pass through `resumed`, if any do.
+fn Steps.through(edit self, at: Size, resumed: TripId, edit known: Map<Size, Size?>) -> Size? {
+  step = @all[at]
+  if step.trip_id == resumed { return at }
+  if known.get(at) is some(found) { return found }
+
+  sources = step.sources.filter_map(source => @through(source, resumed, edit known))
+  found = if sources.is_empty() { none } else { some(@add(Step { ..step, sources })) }
+  known[at] = found
+  found
+}
+
+fn places_in(sorted: [Size], items: [Size]) -> List<Size> {
+  items.map(item => sorted.partition_point(other => other < item))
+}
+
+// Leaves out the steps that don't lead to any of `ends`.
+fn Steps.leading_to(self, ends: [Size]) -> Past {
+  var needed = Set.of(ends)
+  for at, step in reverse @all {
+    if needed.has(at) { needed.extend(step.sources) }
+  }
+
+  kept = needed.keys().sorted()
+  steps = kept.map(at => Step { ..@all[at], sources: places_in(kept, @all[at].sources) })
+  Past { steps, ends: places_in(kept, ends) }
+}
+
+data Link is sql.Row { trip_id: TripId, source_id: TripId, resumes: TripId? }
+
+// The trip, and all that were made from it. `links` are oldest first.
+fn with_heirs(trip_id: TripId, links: [Link]) -> Set<TripId> {
+  var heirs = Set.of([trip_id])
+  for link in links {
+    if heirs.has(link.source_id) { heirs.add(link.trip_id) }
+  }
+
+  heirs
+}
+
+fn past_of(lineage: [TripId], links: [Link]) -> Past {
+  var steps = Steps {}, ends = List<Size>(), positions = Map<TripId, Size>()
+  for trip_id in lineage.sorted_by(id => id.value) {
+    sources = links.filter(link => link.trip_id == trip_id).map(link => {
+      source = positions.get(link.source_id) else panic("a trip's sources are older")
+      resumed = link.resumes else return source
+      var known = Map<Size, Size?>()
+      steps.through(source, resumed, edit known) else panic("a division checks what it resumes")
+    })
+
+    at = steps.add(Step { trip_id, sources })
+    positions[trip_id] = at
+    if not links.any(link => link.source_id == trip_id) { ends.push(at) }
+  }
+
+  past = steps.leading_to(ends)
+  dropped = lineage.filter(id => not past.counts(id)).map(trip_id => Dropped {
+    trip_id,
+    joined_in: with_heirs(trip_id, links).keys().filter(id => past.counts(id)),
+  })
+
+  Past { ..past, dropped }
+}
+
+pub fn load(edit tx: Tx, trip_id: TripId) -> Past {
+  lineage = trips.lineage(edit tx, trip_id)
   links = tx.all<Link>(
     "select * from {access.sources()} where trip_id = any({lineage}) order by trip_id, source_id"
   )

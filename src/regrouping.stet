@@ -8,6 +8,7 @@ import server/verbs { Verbs }
 import ./access { ChildId, Secretary, TripId }
 import ./names { Name }
 import ./parts { Plan }
+import ./past { Past }
 import ./trips { Draft, Roster, Trip }
 
 pub fn add_routes(edit router: http.Router<Text>) {
@@ -45,8 +46,9 @@ data Combination is Json { trips: TripsToCombine, title: Name, plan: Plan }
 
 fn combine_trips(secretary: Secretary, edit tx: Tx, new: Combination) -> Created<Trip> {
   // The new trip has the roster that was worked out from all of the trips that it replaces.
-  claim before trips.insert(_, _, draft, made_from) {
+  claim before trips.insert(_, _, draft, made_from, resumes) {
     last combined_roster(sources) returned roster
+      and resumes is none
       and draft.children == roster
       and made_from == new.trips
       and sources.size == made_from.size
@@ -72,35 +74,54 @@ table Mismatch      | message: Literal {
   child_not_on_trip | "The new trips can only have children from this one."
 }
 
+// One of the new trips. If it `resumes` an earlier trip, it drops what the others had before they
+// were joined with that one.
+data Piece { title: Name, plan: Plan, children: Roster, resumes: TripId? = none }
+
 // A child may be in several of the new trips, as when two days become two outings.
-fn mismatch(roster: [ChildId], drafts: [Draft]) -> Mismatch? {
+fn mismatch(roster: [ChildId], pieces: [Piece]) -> Mismatch? {
   claim (result is none) == every child: ChildId {
-    roster.has(child) == any draft in drafts { draft.children.has(child) }
+    roster.has(child) == any piece in pieces { piece.children.has(child) }
   }
 
-  if roster.any(child => not drafts.any(draft => draft.children.has(child))) {
+  if roster.any(child => not pieces.any(piece => piece.children.has(child))) {
     return :child_left_out
   }
 
-  if drafts.any(draft => draft.children.any(child => not roster.has(child))) {
+  if pieces.any(piece => piece.children.any(child => not roster.has(child))) {
     return :child_not_on_trip
   }
 
   none
 }
 
-type Drafts = List<Draft> where 2 <= it.size <= max_trips
-data Division is Json { into: Drafts }
+fn can_resume(earlier: TripId, divided: TripId, its_past: Past) -> Bool {
+  earlier != divided and its_past.counts(earlier)
+}
+
+type Pieces = List<Piece> where 2 <= it.size <= max_trips
+data Division is Json { into: Pieces }
 data Divided is Json { trips: List<Trip> }
 
 fn divide_trip(secretary: Secretary, edit tx: Tx, id: TripId, new: Division) -> Created<Divided> {
-  // Nothing is saved until the division has passed its check.
-  claim before trips.insert(_, _, draft, made_from) {
+  // Nothing is saved until the division has passed its checks.
+  claim before trips.insert(_, _, draft, made_from, resumes) {
     last trips.find_current(_, _, asked) returned source
       and asked == id
       and mismatch(source.children, new.into) returned none
-      and new.into.has(draft)
+      and new.into.has(Piece {
+        title: draft.title,
+        plan: draft.plan,
+        children: draft.children,
+        resumes,
+      })
       and made_from == [id]
+  }
+
+  claim before trips.insert(_, _, _, _, resumes) {
+    last past.load(_, of_trip) returned its_past
+      and of_trip == id
+      and if resumes is some(earlier) { can_resume(earlier, id, its_past) }
   }
 
   source = trips.find_current(edit tx, secretary.user, id)
@@ -108,6 +129,20 @@ fn divide_trip(secretary: Secretary, edit tx: Tx, id: TripId, new: Division) -> 
     fail error.conflict("{found.message}", code: "{found}")
   }
 
-  made = new.into.map(draft => trips.insert(edit tx, secretary, draft, made_from: [id]))
+  its_past = past.load(edit tx, id)
+  for piece in new.into {
+    if piece.resumes is some(earlier) and not can_resume(earlier, id, its_past) {
+      fail error.conflict(
+        "Trip {earlier.value} isn't an earlier one whose slips count for this one.",
+        code: "cannot_resume",
+      )
+    }
+  }
+
+  made = new.into.map(piece => {
+    draft = Draft { title: piece.title, plan: piece.plan, children: piece.children }
+    trips.insert(edit tx, secretary, draft, made_from: [id], resumes: piece.resumes)
+  })
+
   Created(Divided { trips: made })
 }

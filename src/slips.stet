@@ -11,7 +11,7 @@ import server/verbs { Verbs }
 import ./access { AccountId, ChildId, Signer, TripId, User }
 import ./consent { History, Slip, Withdrawal }
 import ./parts { Part, Parts, SentParts }
-import ./past
+import ./past { Dropped }
 import ./quota
 import ./trips { Trip }
 
@@ -20,16 +20,39 @@ pub fn add_routes(edit router: http.Router<Text>) {
   router.change("POST /trips/:trip_id/children/:child_id/slips", sign)
 }
 
-pub fn load_history(edit tx: Tx, user: User, trip_id: TripId, children: [ChildId]) -> History {
-  lineage = trips.lineage(edit tx, trip_id)
-  slips = tx.all<Slip>("""
+fn find_slips(edit tx: Tx, user: User, trip_ids: [TripId], children: [ChildId]) -> List<Slip> {
+  tx.all<Slip>("""
     select *, exists (
       select 1 from {user.guardianships()}
       where guardianship.child_id = slip.child_id and guardianship.guardian_id = slip.guardian_id
     ) as signer_is_guardian
     from {user.slips()}
-    where trip_id = any({lineage}) and child_id = any({children}) order by id
+    where trip_id = any({trip_ids}) and child_id = any({children}) order by id
     """)
+}
+
+// Withdrawing everything is as good as naming each part of the slips that it voids. That still
+// holds for a trip that has dropped those slips, if they had been joined with it by then.
+fn voided_since_joining(
+  dropped: Dropped,
+  slips: [Slip],
+  withdrawals: [Withdrawal],
+) -> List<Withdrawal> {
+  since = withdrawals.filter(
+    withdrawal => withdrawal.parts is none
+      and dropped.joined_in.any(id => { withdrawal.reached.has(id) or withdrawal.trip_ids.has(id) })
+  )
+
+  slips.filter_map(slip => {
+    last = try consent.last_to_void(slip, since)
+    Withdrawal { ..last, parts: slip.accepted }
+  })
+}
+
+pub fn load_history(edit tx: Tx, user: User, trip_id: TripId, children: [ChildId]) -> History {
+  its_past = past.load(edit tx, trip_id)
+  counted = its_past.steps.map(step => step.trip_id)
+  slips = find_slips(edit tx, user, counted, children)
 
   // A withdrawal has the whole lineage of the trips that it was made on, so they're those with no
   // heir in it.
@@ -39,15 +62,23 @@ pub fn load_history(edit tx: Tx, user: User, trip_id: TripId, children: [ChildId
       except select source_id from {access.sources()} where trip_id = any(withdrawal.trip_ids)
     ) as made_on
     from {user.withdrawals()}
-    where trip_ids && {lineage}::bigint[] and child_id = any({children}) order by id
+    where (trip_ids || reached) && {counted}::bigint[] and child_id = any({children}) order by id
     """)
 
-  History { slips, withdrawals, past: past.load(edit tx, lineage) }
+  var indirect = List<Withdrawal>()
+  if withdrawals.any(withdrawal => withdrawal.parts is none) {
+    for dropped in its_past.dropped {
+      its_slips = find_slips(edit tx, user, [dropped.trip_id], children)
+      indirect.append(voided_since_joining(dropped, its_slips, withdrawals))
+    }
+  }
+
+  History { slips, withdrawals, past: its_past, indirect }
 }
 
 data PaperCount is sql.Row { child_id: ChildId, papers: Int }
 
-// How many slips and withdrawals `load_history` would read for each child who has any.
+// The most slips and withdrawals that `load_history` would read, for each child who has any.
 pub fn count_papers(
   edit tx: Tx,
   user: User,

@@ -66,8 +66,8 @@ pub fn find_current(edit tx: Tx, user: User, id: TripId) -> Trip {
   trip
 }
 
-// The trips whose slips count for this one: itself, and all that it was made from, however long
-// ago. For a replaced trip, it's those whose slips count for anything that it has become.
+// The trip, and all that it was made from, however long ago. For a replaced trip, it's the lineage
+// of all that it has become.
 pub fn lineage(edit tx: Tx, id: TripId) -> List<TripId> {
   sources = access.sources()
   tx.all<TripId>("""
@@ -79,6 +79,18 @@ pub fn lineage(edit tx: Tx, id: TripId) -> List<TripId> {
       union select source_id from {sources} join earlier on trip_id = earlier.id
     )
     select id from earlier
+    """)
+}
+
+// The trips that haven't been replaced, among these and all that were made from them.
+pub fn current_heirs(edit tx: Tx, ids: [TripId]) -> List<TripId> {
+  sources = access.sources()
+  tx.all<TripId>("""
+    with recursive later (id) as (
+      select unnest({ids}::bigint[])
+      union select trip_id from {sources} join later on source_id = later.id
+    )
+    select id from later where not exists (select 1 from {sources} where source_id = later.id)
     """)
 }
 
@@ -98,13 +110,19 @@ fn create_trip(secretary: Secretary, edit tx: Tx, draft: Draft) -> Created<Trip>
   Created(insert(edit tx, secretary, draft))
 }
 
-pub fn insert(edit tx: Tx, secretary: Secretary, draft: Draft, made_from: [TripId] = []) -> Trip {
-  claim before mark_replaced(_, _, source, heir) {
-    made_from.has(source) and last add_row returned made and heir == made
+pub fn insert(
+  edit tx: Tx,
+  secretary: Secretary,
+  draft: Draft,
+  made_from: [TripId] = [],
+  resumes: TripId? = none,
+) -> Trip {
+  claim before mark_replaced(_, _, source, heir, resumed) {
+    made_from.has(source) and resumed == resumes and last add_row returned made and heir == made
   }
 
   id = add_row(edit tx, secretary, draft)
-  for source in made_from { mark_replaced(edit tx, secretary, source, id) }
+  for source in made_from { mark_replaced(edit tx, secretary, source, id, resumes) }
   set_roster(edit tx, secretary, id, draft.children)
   find(edit tx, secretary.user, id)
 }
@@ -135,8 +153,17 @@ fn update_row(edit tx: Tx, secretary: Secretary, id: TripId, draft: Draft) {
     """)
 }
 
-fn mark_replaced(edit tx: Tx, secretary: Secretary, source: TripId, heir: TripId) {
-  tx.execute("insert into {secretary.sources()} (trip_id, source_id) values ({heir}, {source})")
+fn mark_replaced(
+  edit tx: Tx,
+  secretary: Secretary,
+  source: TripId,
+  heir: TripId,
+  resumes: TripId?,
+) {
+  tx.execute("""
+    insert into {secretary.sources()} (trip_id, source_id, resumes)
+    values ({heir}, {source}, {resumes})
+    """)
 }
 
 // A child who's named twice gets one seat.

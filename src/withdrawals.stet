@@ -101,10 +101,12 @@ fn save(edit tx: Tx, signer: Signer, trip_ids: [TripId], parts: Parts?) {
 
   if parts is not none { quota.check_room(edit tx, signer) }
   named = parts.map(sent => json.AsText(sent))
+  reached = trips.current_heirs(edit tx, trip_ids)
   tx.execute("""
-    insert into {signer.withdrawals()} (trip_ids, child_id, guardian_id, parts, recorded_by)
-    values ({trip_ids}::bigint[], {signer.child_id}, {signer.guardian_id}, {named},
-      {signer.recorded_by})
+    insert into {signer.withdrawals()}
+      (trip_ids, reached, child_id, guardian_id, parts, recorded_by)
+    values ({trip_ids}::bigint[], {reached}::bigint[], {signer.child_id}, {signer.guardian_id},
+      {named}, {signer.recorded_by})
     """)
 }
 
@@ -118,7 +120,7 @@ fn withdraw(user: User, edit tx: Tx, trip_id: TripId, child_id: ChildId, new: Ne
       and wanted == new.parts
   }
 
-  // It's saved as it was sent, for every trip whose slips count for this one.
+  // It's saved as it was sent, for this trip's whole lineage.
   claim before save(_, signer, trip_ids, parts) {
     last trips.lineage(_, of_trip) returned lineage
       and of_trip == trip_id
