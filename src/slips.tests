@@ -2,7 +2,7 @@ import keys
 import tasks
 import server/scenarios
 import ./school {
-  add_family, add_person, add_trip, lake, parts_at, secretary, set_plan, with_server, zoo,
+  Family, add_family, add_person, add_trip, lake, parts_at, secretary, set_plan, with_server, zoo,
 }
 
 with scenarios
@@ -132,5 +132,75 @@ test "a slip that races with its signer's removal is saved or refused, and clear
     saved = secretary().get(ann.path(trip)).int_at("slips.size")
     expect statuses == [if saved == 1 { 201 } else { 404 }, 200]
     expect ann.lacks(trip) == all_of_lake
+  })
+}
+
+// ## Paper slips that come after a withdrawal
+
+const swim: Str = `{"activities":["Swim"]}`
+
+fn enter_paper(family: Family, trip: Int, accepts: Str, more: Str = "") -> scenarios.Reply {
+  body = "\{\"accepts\":{accepts},\"guardian_id\":{family.guardian}{more}}"
+  secretary().post("{family.path(trip)}/slips", body)
+}
+
+test "a paper slip for a withdrawn part is refused, until the secretary says it was signed again" {
+  with_server(() => {
+    ann = add_family("Ann")
+    trip = add_trip(lake, [ann.child])
+    expect ann.sign(trip, lake).status() == 201 and ann.withdraw(trip, swim).status() == 204
+
+    refused = enter_paper(ann, trip, lake)
+    expect refused.status() == 409 and refused.text_at("code") == "was_withdrawn"
+    expect refused.text_at("error").contains("Swim") and not refused.contains("Hike")
+    expect secretary().get(ann.path(trip)).int_at("slips.size") == 1 and ann.lacks(trip) == "Swim"
+
+    expect enter_paper(ann, trip, `{"activities":["Hike"]}`).status() == 201
+    expect enter_paper(ann, trip, lake, `,"signed_again":false`).status() == 409
+    for _ in 0..2 {
+      expect enter_paper(ann, trip, lake, `,"signed_again":true`).json_at("cleared") == "true"
+    }
+
+    expect enter_paper(ann, trip, lake).status() == 201
+  })
+}
+
+test "the refusal names every withdrawn part, however many there are and however long" {
+  with_server(() => {
+    ann = add_family("Ann")
+    trip = add_trip(lake, [ann.child])
+    names = List.filled_by(50, n => "\"\\\{parts}{n.zero_pad(3)}{"é".repeat(94)}")
+    accepts = json.object().put("dates", ["2031-01-02"]).put("activities", names).finish()
+    expect ann.sign(trip, accepts).status() == 201 and ann.withdraw(trip).status() == 204
+    message = enter_paper(ann, trip, accepts).text_at("error")
+    expect message.contains("2031-01-02") and names.all(name => message.contains(name))
+  })
+}
+
+test "a secretary's slip for their own child needs no signed_again" {
+  with_server(() => {
+    own = Family { child: school.add_child("Sam", [1]), guardian: 1, client: secretary() }
+    trip = add_trip(lake, [own.child])
+    expect own.sign(trip, lake).status() == 201 and own.withdraw(trip, swim).status() == 204
+    expect enter_paper(own, trip, lake).json_at("cleared") == "true"
+  })
+}
+
+test "a paper slip that races with a withdrawal never overrides it" {
+  with_server(() => {
+    ann = add_family("Ann")
+    trip = add_trip(lake, [ann.child])
+    expect ann.sign(trip, lake).status() == 201
+    statuses = simulate(only: [], () => tasks.map_index(2, turn => {
+      if turn == 0 {
+        enter_paper(ann, trip, lake).status()
+      } else {
+        ann.withdraw(trip, swim).status()
+      }
+    }))
+
+    saved = secretary().get(ann.path(trip)).int_at("slips.size")
+    expect statuses == [if saved == 2 { 201 } else { 409 }, 204]
+    expect ann.lacks(trip) == "Swim"
   })
 }
