@@ -271,22 +271,32 @@ fn Office.path(self, outing: Outing, kid: Kid) -> Text {
   "/trips/{outing.id}/children/{@kid_ids[Int(kid)]}"
 }
 
-// Returns the reply's status. Another adult first tries to send the same, in this one's name.
-fn Office.send(self, from: Sender, outing: Outing, kind: Str, fields: [Text]) -> Int {
+// Another adult first tries to send the same, in this one's name.
+fn Office.send(self, from: Sender, outing: Outing, kind: Str, fields: [Text]) -> Reply {
   (path, person) = ("{@path(outing, from.kid)}/{kind}", @people[Int(from.adult)])
   in_their_name = "\{{(["\"guardian_id\":{person.id}"] + fields).join(",")}}"
   forger = @people[(Int(from.adult) + 1) % @people.size]
   expect 400 <= forger.client.post(path, in_their_name).status() < 500
 
-  if from.is_on_paper { return secretary().post(path, in_their_name).status() }
-  person.client.post(path, "\{{fields.join(",")}}").status()
+  if from.is_on_paper { return secretary().post(path, in_their_name) }
+  person.client.post(path, "\{{fields.join(",")}}")
 }
 
+// The secretary is asked about any part that the adult once allowed and no longer does, and answers
+// that they've signed again.
 fn Office.sign(edit self, from: Sender, choice: Choice) {
-  outing = @outings[0]
-  status = @send(from, outing, "slips", ["\"accepts\":{as_json(choice)}"])
-  expect status == @answer_to_slip(from, choice)
-  if status == 201 {
+  (outing, expected) = (@outings[0], @answer_to_slip(from, choice))
+  var fields: List<Text> = ["\"accepts\":{as_json(choice)}"]
+  taken_back = choice & @ever_accepted(from, :first) & ~@allowed_by(outing, from.kid, from.adult)
+  if expected == 201 and from.is_on_paper and taken_back != 0 {
+    refusal = @send(from, outing, "slips", fields)
+    expect refusal.status() == 409 and refusal.text_at("code") == "was_withdrawn"
+    expect words.filter(word => refusal.text_at("error").contains(word)) == chosen(taken_back)
+    fields.push(`"signed_again":true`)
+  }
+
+  expect @send(from, outing, "slips", fields).status() == expected
+  if expected == 201 {
     @file(outing, Paper { from, trip: outing.id, is_yes: true, choice })
   }
 }
@@ -295,7 +305,7 @@ fn Office.sign(edit self, from: Sender, choice: Choice) {
 fn Office.withdraw(edit self, from: Sender, address: Address, named: Choice?) {
   outing = @outing_at(address)
   fields: List<Text> = if named is some(choice) { ["\"parts\":{as_json(choice)}"] } else { [] }
-  status = @send(from, outing, "withdrawals", fields)
+  status = @send(from, outing, "withdrawals", fields).status()
   expect status == @answer_to_withdrawal(from, address, named)
   if status != 204 { return }
   if named is some(choice) {
@@ -630,8 +640,8 @@ test "they agree through a busy term" {
 // One guardian keeps changing their mind, while trips with every part are regrouped.
 fn fickle_term(seed: Int) -> List<Action> {
   var rng = random.new(seed)
-  from = Sender { kid: :ann, adult: :mom }
   [Action.replan(0xff), :turn_to_the_next, :replan(0xff)] + List.filled_by(30, _ => {
+    from = Sender { kid: :ann, adult: :mom, is_on_paper: rng.chance(0.5) }
     choice = Choice(rng.below(256))
     address = if rng.chance(0.8) { Address.first } else { :replaced(u8(rng.below(4))) }
     match rng.below(25) {
