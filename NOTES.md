@@ -1,9 +1,8 @@
 # Notes
 
 ## Open questions for the owner
-5. **Does the date on a paper slip matter?** A slip counts from when it's recorded. So one that was signed before a withdrawal, but entered after it, gives consent again.
-6. **Does a yes on one half answer a no for both, once they're combined again?** We assume so if the no was made on that same half, even though it had reached the other. If it was made on the other half, or before the division, the guardian is asked again, even if their child was only ever on the half that they signed for.
-7. **Can a trip resume the very one that's divided?** We take "earlier" to rule that out, so it gets 409 `cannot_resume`. Leaving `resumes` out has the same effect.
+1. **Does a yes on one half answer a no for both, once they're combined again?** We assume so if the no was made on that same half, even though it had reached the other. If it was made on the other half, or before the division, the guardian is asked again, even if their child was only ever on the half that they signed for.
+2. **Can a trip resume the very one that's divided?** We take "earlier" to rule that out, so it gets 409 `cannot_resume`. Leaving `resumes` out has the same effect.
 
 ## Rules that must always hold
 1. A child is cleared only when a guardian has accepted every date, destination, means of transportation and activity of the trip as it now stands.

@@ -48,11 +48,12 @@ An account is a `guardian`, a `teacher` or a `secretary`. Teachers and secretari
 | `GET /trips/:id/departure` | Staff | Who's `cleared`, and who's `not_cleared`, with what's `missing` |
 | `GET /requests` | All | What's `missing` for the caller's own children, on each trip that hasn't ended |
 | `GET /trips/:id/children/:child` | All | `cleared`, `missing`, the `withdrawals`, and for each of the `slips`, whether it `counts` and what it `covers` |
-| `POST /trips/:id/children/:child/slips` | The child's guardian | `accepts` |
+| `POST /trips/:id/children/:child/slips` | The child's guardian | `accepts`, and optionally `signed_again` |
 | `POST /trips/:id/children/:child/withdrawals` | The child's guardian | `parts`, or just `{}` to withdraw everything |
 
 - `plan`, `accepts`, `parts`, `covers` and `missing` have one shape, so a guardian can send `missing` back as `accepts`.
 - A secretary records a slip or a withdrawal that came on paper by adding `guardian_id`.
+- The service can't know when a paper was signed, so it asks. A slip that a secretary records for someone else gets 409 `was_withdrawn`, and isn't saved, if it accepts a part that the guardian had accepted for the trip, but has withdrawn and not given again. The message names those parts. If the paper was signed after the withdrawal, send it again with `"signed_again": true`. Otherwise leave those parts out. A guardian's own slip never needs that field.
 - A PATCH changes only the fields that it names, and replaces a list whole.
 - To undo an edit, edit it back. To undo a division, combine it. To undo a combination, divide it, and give each new trip `resumes`, the id of the old trip that it takes up again.
 - `resumes` may name any earlier trip whose slips count for the divided one. Any other id gets 409 `cannot_resume`. The new trip keeps that trip's slips and withdrawals, and those recorded for the trips that it became on the way here. It drops what the other trips had before they were joined with it. Without `resumes`, it inherits everything.

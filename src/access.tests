@@ -15,11 +15,14 @@ fn set_up_family(name: Str) -> Customer {
   children = [family.child, school.add_child("{name}'s twin", [family.guardian])]
   sources = [add_trip(plan, children), add_trip(plan, children)]
   combined = school.combine(sources, plan).int_at("id")
-  halves = school.divide(combined, [draft(plan, children), draft(plan, children)])
+  halves = school.divide(combined, sources.map(source => school.resuming(source, plan, children)))
   trip = halves.int_at("trips.0.id")
   school.set_plan(trip, plan)
   signer = "\"guardian_id\":{family.guardian}"
-  _ = family.client.post("{family.path(trip)}/slips", "\{\"accepts\":{plan},{signer}}")
+  _ = family.client.post(
+    "{family.path(trip)}/slips",
+    "\{\"accepts\":{plan},{signer},\"signed_again\":true}",
+  )
   _ = family.client.post("{family.path(trip)}/withdrawals", "\{\"parts\":{plan},{signer}}")
   _ = family.client.get(family.path(trip))
   _ = family.client.get("/trips?after={family.client.get("/trips?limit=1").text_at("next")}")

@@ -20,6 +20,10 @@ pub data Slip {
 
 pub Slip is Json, Row
 
+fn Slip.is_from(self, child: ChildId, guardian: AccountId) -> Bool {
+  @child_id == child and @guardian_id == guardian
+}
+
 // It takes `parts` from all of the guardian's earlier slips, even those that a combination brings
 // in afterward. With no `parts`, it voids each earlier slip for one of `trip_ids`, and takes what
 // those accepted from the rest.
@@ -136,6 +140,12 @@ pub spec fn History.lacks_exactly(self, child: ChildId, plan: Parts, missing: Pa
   missing.has_no_repeats() and every part: Part {
     missing.has(part) == (plan.has(part) and not @has_consent(child, part))
   }
+}
+
+pub spec fn History.has_taken_back(self, child: ChildId, guardian: AccountId, part: Part) -> Bool {
+  (any slip in @slips {
+    slip.is_from(child, guardian) and slip.accepted.value.has(part)
+  }) and not any slip in @slips { slip.is_from(child, guardian) and @covers(slip, part) }
 }
 
 // ## Applying them
@@ -333,6 +343,38 @@ pub fn History.missing(self, child: ChildId, plan: Parts) -> Parts {
   }
 
   left.distinct()
+}
+
+// Those of `parts` that the guardian once accepted for the child, but has withdrawn and not given
+// again.
+pub fn History.taken_back(self, child: ChildId, guardian: AccountId, parts: Parts) -> Parts {
+  claim every part: Part {
+    result.has(part) == (parts.has(part) and @has_taken_back(child, guardian, part))
+  }
+
+  noes = @noes([child], parts)
+  var never_given = parts, not_given_now = parts
+  for at, slip in @slips {
+    invariant every part: Part {
+      never_given.has(part)
+        == (parts.has(part) and every done in @slips[..at] {
+          not (done.is_from(child, guardian) and done.accepted.value.has(part))
+        })
+    }
+
+    invariant every part: Part {
+      not_given_now.has(part)
+        == (parts.has(part) and every done in @slips[..at] {
+          not (done.is_from(child, guardian) and @covers(done, part))
+        })
+    }
+
+    if not slip.is_from(child, guardian) { continue }
+    never_given = never_given.without(slip.accepted.value)
+    not_given_now = not_given_now.without(noes.left_of(slip, not_given_now))
+  }
+
+  not_given_now.without(never_given).distinct()
 }
 
 // ## Harm that never happens

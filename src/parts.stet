@@ -99,6 +99,12 @@ pub fn Parts.filter(self, keeps: pure fn(Part) -> Bool) -> Parts {
   }
 }
 
+// As in "2030-05-03, Lake, Swim".
+pub fn Parts.in_words(self) -> Text {
+  names = @destinations + @transportation + @activities
+  (@dates.map(date => "{date}") + names.map(name => "{name}")).join(", ")
+}
+
 fn first_dates(dates: [Date]) -> List<Date> {
   claim every date: Date { result.count(other => other == date) <= 1 }
   claim every date: Date { result.has(date) == dates.has(date) }

@@ -17,7 +17,9 @@ import ./trips { Trip }
 
 pub fn add_routes(edit router: http.Router<Text>) {
   router.query("GET /trips/:trip_id/children/:child_id", show_status)
-  router.change("POST /trips/:trip_id/children/:child_id/slips", sign)
+  router.with_errors(name_withdrawn_parts, group => {
+    group.change("POST /trips/:trip_id/children/:child_id/slips", sign)
+  })
 }
 
 fn find_slips(edit tx: Tx, user: User, trip_ids: [TripId], children: [ChildId]) -> List<Slip> {
@@ -198,7 +200,38 @@ const max_slips = 100
 
 // A slip spells out what it accepts, so an edit that the guardian hasn't seen is never accepted for
 // them. It may be for an earlier plan, as a paper one often is.
-data NewSlip is Json { accepts: SentParts, guardian_id: AccountId? = none }
+data NewSlip is Json {
+  accepts: SentParts,
+  guardian_id: AccountId? = none,
+  signed_again: Bool = false,
+}
+
+// The service can't know when a paper was signed, so it has to ask whether that was after a
+// withdrawal.
+fn refuse_if_withdrawn(history: History, signer: Signer, accepts: Parts) {
+  claim fails == any part: Part {
+    accepts.has(part) and history.has_taken_back(signer.child_id, signer.guardian_id, part)
+  }
+
+  withdrawn = history.taken_back(signer.child_id, signer.guardian_id, accepts)
+  if withdrawn.is_empty() { return }
+  fail error.with_sentence(
+    error.conflict("That guardian has withdrawn some of that.", code: "was_withdrawn"),
+    `That guardian has withdrawn {parts}. If they have signed again since, send signed_again.`,
+    [("parts", withdrawn.in_words())],
+  )
+}
+
+// An error's own message is logged, and so can't have the names. This sends its sentence instead.
+fn name_withdrawn_parts(_request: http.Request, failure: error.Error) -> http.Response {
+  if failure.code == "was_withdrawn" and failure.sentence() is some((sentence, [(_, named)])) {
+    message = sentence.replace(`{parts}`, named)
+    body = json.object().put("error", message).put("code", failure.code).finish()
+    return http.json(failure.status, body)
+  }
+
+  fail failure
+}
 
 fn save(edit tx: Tx, signer: Signer, trip_id: TripId, accepted: Parts) {
   claim if succeeds { quota.check_room(_, signer) returned _ }
@@ -231,8 +264,23 @@ fn sign(
       and accepted == new.accepts
   }
 
+  // A slip in someone else's name undoes no withdrawal, unless it's said to be signed again.
+  claim before save(_, signer, _, _) {
+    signer.guardian_id == user.id
+      or new.signed_again
+      or (any refuse_if_withdrawn(history, checked, accepts) returned _ {
+        is_latest_history(history, trip_id, [child_id])
+          and checked == signer
+          and accepts == new.accepts
+      })
+  }
+
   trip = find_trip_of(edit tx, user, trip_id, child_id)
   signer = user.as_signer(edit tx, child_id, new.guardian_id else user.id)
+  if signer.guardian_id != user.id and not new.signed_again {
+    refuse_if_withdrawn(load_history(edit tx, user, trip_id, [child_id]), signer, new.accepts)
+  }
+
   save(edit tx, signer, trip_id, new.accepts)
   Created(status_of(edit tx, user, trip, child_id))
 }
