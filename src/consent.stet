@@ -1,5 +1,7 @@
 // Which slips still count. What guardians have said is kept as they said it, and compared afresh
 // with the plan each time. No change to a trip touches it, which is why an undo revives consent.
+part standing, promises
+
 import json { Json }
 import sql { Row }
 import ./access { AccountId, ChildId, TripId }
@@ -82,40 +84,6 @@ spec fn History.voided_since(self, slip: Slip, part: Part) -> Bool {
   }
 }
 
-// A withdrawal is followed from the trips that it was made on, so a yes there answers it. If it
-// only reached this trip from another, it's followed from those that they share.
-fn Withdrawal.first_trips(self, past: Past) -> List<TripId> {
-  if @made_on.any(id => past.counts(id)) { @made_on } else { @trip_ids + @reached }
-}
-
-// Some line of trips leads from the withdrawal to the step `at`, and its guardian has since
-// accepted `part` on none of them.
-spec fn Withdrawal.stands_at(self, part: Part, slips: [Slip], past: Past, at: Int) -> Bool {
-  if not 0 <= at < past.steps.size { return false }
-  step = past.steps[at]
-  not (any slip in slips { slip.trip_id == step.trip_id and @is_answered_by(slip, part) })
-    and (@first_trips(past).has(step.trip_id)
-      or any source in step.sources { source < at and @stands_at(part, slips, past, source) })
-}
-
-spec fn Withdrawal.is_answered_by(self, slip: Slip, part: Part) -> Bool {
-  slip.child_id == @child_id
-    and slip.guardian_id == @guardian_id
-    and slip.id > @id
-    and slip.accepted.value.has(part)
-}
-
-// A withdrawal that still stands holds even against later slips, since those are for other trips.
-spec fn History.still_refuses(self, child: ChildId, guardian: AccountId, part: Part) -> Bool {
-  any withdrawal in @withdrawals {
-    withdrawal.child_id == child
-      and withdrawal.guardian_id == guardian
-      and withdrawal.parts is some(named)
-      and named.value.has(part)
-      and any end in @past.ends { withdrawal.stands_at(part, @slips, @past, end) }
-  }
-}
-
 pub spec fn History.covers(self, slip: Slip, part: Part) -> Bool {
   slip.signer_is_guardian
     and slip.accepted.value.has(part)
@@ -164,46 +132,6 @@ pub fn Withdrawal.takes_all_of(self, slip: Slip) -> Bool {
 
 // What a guardian can say yes or no to.
 type Topic = (ChildId, AccountId, Part)
-
-// The id of the guardian's latest slip with the part, for each trip that has one.
-fn History.last_yeses(self, topic: Topic) -> Map<TripId, Int> {
-  (child, guardian, part) = topic
-  var latest = Map<TripId, Int>()
-  for slip in @slips {
-    if slip.child_id == child
-        and slip.guardian_id == guardian
-        and slip.accepted.value.includes(part) {
-      latest[slip.trip_id] = max(latest.get(slip.trip_id) else slip.id, slip.id)
-    }
-  }
-
-  latest
-}
-
-fn Withdrawal.stands(self, past: Past, yeses: Map<TripId, Int>) -> Bool {
-  first_trips = @first_trips(past)
-  var is_standing = List<Bool>()
-  for step in past.steps {
-    arrives = step.sources.any(source => is_standing[source]) or first_trips.has(step.trip_id)
-    is_standing.push(arrives and not (yeses.get(step.trip_id) is some(id) and id > @id))
-  }
-
-  past.ends.any(end => is_standing[end])
-}
-
-fn History.has_standing_no(self, topic: Topic) -> Bool {
-  claim result == @still_refuses(topic.0, topic.1, topic.2)
-
-  (child, guardian, part) = topic
-  yeses = @last_yeses(topic)
-  @withdrawals.any(withdrawal => {
-    withdrawal.child_id == child
-      and withdrawal.guardian_id == guardian
-      and withdrawal.parts is some(named)
-      and named.value.includes(part)
-      and withdrawal.stands(@past, yeses)
-  })
-}
 
 // The id of each guardian's latest no to each part, for each child. Comparing every slip with every
 // withdrawal instead would let one guardian's papers hold up a departure list.
@@ -375,113 +303,4 @@ pub fn History.taken_back(self, child: ChildId, guardian: AccountId, parts: Part
   }
 
   not_given_now.without(never_given).distinct()
-}
-
-// ## Harm that never happens
-
-pub proof fn nobody_goes_without_a_slip(history: History, child: ChildId, plan: parts.Plan) {
-  require every slip in history.slips { slip.child_id != child }
-
-  claim not history.missing(child, plan).is_empty()
-}
-
-pub proof fn dropping_voids_nothing(history: History, child: ChildId, before: Parts, after: Parts) {
-  require every part: Part {
-    if after.has(part) { before.has(part) }
-  }
-
-  claim if history.missing(child, before).is_empty() { history.missing(child, after).is_empty() }
-  claim history.missing(child, after).without(history.missing(child, before)).is_empty()
-}
-
-// Whatever was signed in the meantime, going back to a plan asks again only for what was withdrawn.
-pub proof fn undoing_revives(then: History, now: History, child: ChildId, plan: Parts, part: Part) {
-  require every slip in then.slips { now.slips.has(slip) }
-  require every withdrawal in now.withdrawals {
-    then.withdrawals.has(withdrawal)
-      or every slip in then.slips { not withdrawal.takes(slip, part) }
-  }
-
-  require every slip in then.slips {
-    if now.voided_since(slip, part) { then.voided_since(slip, part) }
-  }
-
-  claim if now.missing(child, plan).has(part) { then.missing(child, plan).has(part) }
-}
-
-// A guardian who signs for just what they're asked is never asked for more.
-pub proof fn signing_what_is_asked_clears(then: History, now: History, new: Slip, plan: Parts) {
-  require now.slips == then.slips + [new] and now.withdrawals == then.withdrawals
-  require new.signer_is_guardian and new.accepted.value == then.missing(new.child_id, plan)
-  require every withdrawal in then.withdrawals { withdrawal.id < new.id }
-
-  claim now.missing(new.child_id, plan).is_empty()
-}
-
-// The slip's signer has since said no to `part`, by name or by withdrawing everything from a trip
-// where they had accepted it, on any slip. This doesn't call `takes`, so that a mistake there would
-// show.
-spec fn History.said_no_since(self, slip: Slip, part: Part) -> Bool {
-  any later in @withdrawals {
-    later.id > slip.id
-      and later.child_id == slip.child_id
-      and later.guardian_id == slip.guardian_id
-      and ((later.parts is some(named) and named.value.has(part))
-        or (later.parts is none and any given in @slips {
-          given.id < later.id
-            and given.child_id == later.child_id
-            and given.guardian_id == later.guardian_id
-            and later.trip_ids.has(given.trip_id)
-            and given.accepted.value.has(part)
-        }))
-  }
-}
-
-// If each guardian's last word on a part was no, the child goes on no trip that has it.
-pub proof fn no_means_no(history: History, child: ChildId, plan: Parts, part: Part) {
-  require every slip in history.slips {
-    if slip.child_id == child and slip.signer_is_guardian and slip.accepted.value.has(part) {
-      history.said_no_since(slip, part)
-    }
-  }
-
-  claim if plan.has(part) { not history.missing(child, plan).is_empty() }
-  claim if plan.has(part) { history.missing(child, plan).has(part) }
-}
-
-// If each guardian who signed has since withdrawn everything, the child goes nowhere. That holds
-// for any plan, so no edit or undo brings any of it back.
-pub proof fn no_to_everything_means_no(history: History, child: ChildId, plan: parts.Plan) {
-  require every slip in history.slips {
-    if slip.child_id == child and slip.signer_is_guardian {
-      any later in history.withdrawals {
-        later.id > slip.id
-          and later.child_id == child
-          and later.guardian_id == slip.guardian_id
-          and later.parts is none
-          and later.trip_ids.has(slip.trip_id)
-      }
-    }
-  }
-
-  claim not history.missing(child, plan).is_empty()
-  claim every part: Part { history.missing(child, plan).has(part) == plan.has(part) }
-}
-
-// A withdrawal gives no consent, and takes none from another guardian's slip or another child's.
-pub proof fn withdrawing_only_takes_ones_own(
-  then: History,
-  now: History,
-  new: Withdrawal,
-  at: Size,
-  plan: Parts,
-) {
-  require now.slips == then.slips and now.withdrawals == then.withdrawals + [new]
-  require at < now.slips.size
-
-  spec slip = now.slips[at]
-  claim now.covered(plan)[at].without(then.covered(plan)[at]).is_empty()
-  claim if slip.guardian_id != new.guardian_id or slip.child_id != new.child_id {
-    then.covered(plan)[at].without(now.covered(plan)[at]).is_empty()
-  }
 }

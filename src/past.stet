@@ -36,26 +36,23 @@ fn Steps.through(edit self, at: Size, resumed: TripId, edit known: Map<Size, Siz
   if step.trip_id == resumed { return at }
   if known.get(at) is some(found) { return found }
 
+  // allow(may-not-terminate): each level goes back one regrouping, to an older trip.
   sources = step.sources.filter_map(source => @through(source, resumed, edit known))
   found = if sources.is_empty() { none } else { some(@add(Step { ..step, sources })) }
   known[at] = found
   found
 }
 
-fn places_in(sorted: [Size], items: [Size]) -> List<Size> {
-  items.map(item => sorted.partition_point(other => other < item))
-}
+// Adds the step at `at` to `into`, after all that lead to it. So a past begins with that of its
+// first source, or of the trip that it resumes.
+fn Steps.copy_into(self, edit into: Steps, at: Size, edit known: Map<Size, Size>) -> Size {
+  if known.get(at) is some(found) { return found }
 
-// Leaves out the steps that don't lead to any of `ends`.
-fn Steps.leading_to(self, ends: [Size]) -> Past {
-  var needed = Set.of(ends)
-  for at, step in reverse @all {
-    if needed.has(at) { needed.extend(step.sources) }
-  }
-
-  kept = needed.keys().sorted()
-  steps = kept.map(at => Step { ..@all[at], sources: places_in(kept, @all[at].sources) })
-  Past { steps, ends: places_in(kept, ends) }
+  // allow(may-not-terminate): each level goes back one regrouping, to an older trip.
+  sources = @all[at].sources.map(source => @copy_into(edit into, source, edit known))
+  found = into.add(Step { ..@all[at], sources })
+  known[at] = found
+  found
 }
 
 data Link is sql.Row { trip_id: TripId, source_id: TripId, resumes: TripId? }
@@ -85,7 +82,9 @@ fn past_of(lineage: [TripId], links: [Link]) -> Past {
     if not links.any(link => link.source_id == trip_id) { ends.push(at) }
   }
 
-  past = steps.leading_to(ends)
+  var needed = Steps {}, moved = Map<Size, Size>()
+  new_ends = ends.map(end => steps.copy_into(edit needed, end, edit moved))
+  past = Past { steps: needed.all, ends: new_ends }
   dropped = lineage.filter(id => not past.counts(id)).map(trip_id => Dropped {
     trip_id,
     joined_in: with_heirs(trip_id, links).keys().filter(id => past.counts(id)),

@@ -69,3 +69,21 @@ test "a past stays small when many trips are combined and divided back many time
 
   expect school.past(school.current[0]).steps.size == 21
 }
+
+// This is what the claims about undoing take for granted.
+test "combining and dividing back adds two steps to a trip's past, and changes nothing else" (
+  seed: Int,
+) {
+  var school = regrouped(seed)
+  old_trips = copy school.current
+  if old_trips.size == 1 { return }
+  together = school.add(old_trips)
+  for old_trip in old_trips {
+    (before, again) = (school.past(old_trip).steps, school.add([together], old_trip))
+    added = [
+      Step { trip_id: together, sources: [before.size - 1] },
+      Step { trip_id: again, sources: [before.size] },
+    ]
+    expect school.past(again).steps == before + added
+  }
+}
