@@ -23,7 +23,10 @@ fn set_up_family(name: Str) -> Customer {
     "{family.path(trip)}/slips",
     "\{\"accepts\":{plan},{signer},\"signed_again\":true}",
   )
-  _ = family.client.post("{family.path(trip)}/slips", "\{\"accepts\":{plan},{signer},\"signed_again\":false}")
+  _ = family.client.post(
+    "{family.path(trip)}/slips",
+    "\{\"accepts\":{plan},{signer},\"signed_again\":false}",
+  )
   _ = family.client.post("{family.path(trip)}/withdrawals", "\{\"parts\":{plan},{signer}}")
   _ = family.client.get(family.path(trip))
   _ = family.client.get("/trips?after={family.client.get("/trips?limit=1").text_at("next")}")

@@ -137,25 +137,39 @@ type Topic = (ChildId, AccountId, Part)
 // withdrawal instead would let one guardian's papers hold up a departure list.
 data Noes { latest: Map<Topic, Int> = Map(), standing: Set<Topic> = Set() }
 
+fn Noes.has_since(self, slip: Slip, part: Part) -> Bool {
+  @latest.get((slip.child_id, slip.guardian_id, part)) is some(id) and id > slip.id
+}
+
 fn Noes.bars(self, slip: Slip, part: Part) -> Bool {
-  topic = (slip.child_id, slip.guardian_id, part)
-  @latest.get(topic) is some(id) and (id > slip.id or @standing.has(topic))
+  @has_since(slip, part) or @standing.has((slip.child_id, slip.guardian_id, part))
 }
 
 fn Noes.add(edit self, withdrawal: Withdrawal, taken: Parts) {
   claim every slip: Slip {
     every part: Part {
-      @bars(slip, part)
-        == ((old self).bars(slip, part) or (withdrawal.follows(slip) and taken.has(part)))
+      @has_since(slip, part)
+        == ((old self).has_since(slip, part) or (withdrawal.follows(slip) and taken.has(part)))
     }
+  }
+
+  claim every part: Part {
+    if taken.has(part) {
+      @latest.has((withdrawal.child_id, withdrawal.guardian_id, part))
+    }
+  }
+
+  claim every topic: Topic {
+    if (old @latest).has(topic) { @latest.has(topic) }
   }
 
   named = taken.list()
   for at, next in named {
     invariant every slip: Slip {
       every part: Part {
-        @bars(slip, part)
-          == ((old self).bars(slip, part) or (withdrawal.follows(slip) and named[..at].has(part)))
+        @has_since(slip, part)
+          == ((old self).has_since(slip, part)
+            or (withdrawal.follows(slip) and named[..at].has(part)))
       }
     }
 
@@ -183,7 +197,38 @@ spec fn History.has_withdrawn(self, slip: Slip, part: Part) -> Bool {
 }
 
 fn Noes.add_named(edit self, withdrawals: [Withdrawal], children: [ChildId], plan: Parts) {
-  for withdrawal in withdrawals {
+  claim every slip: Slip {
+    every part: Part {
+      if children.has(slip.child_id) and plan.has(part) {
+        @has_since(slip, part)
+          == ((old self).has_since(slip, part)
+            or any withdrawal in withdrawals { withdrawal.names(slip, part) })
+      }
+    }
+  }
+
+  claim every withdrawal in withdrawals {
+    every part: Part {
+      if children.has(withdrawal.child_id)
+          and plan.has(part)
+          and withdrawal.parts is some(named)
+          and named.value.has(part) {
+        @latest.has((withdrawal.child_id, withdrawal.guardian_id, part))
+      }
+    }
+  }
+
+  for at, withdrawal in withdrawals {
+    invariant every slip: Slip {
+      every part: Part {
+        if children.has(slip.child_id) and plan.has(part) {
+          @has_since(slip, part)
+            == ((old self).has_since(slip, part)
+              or any done in withdrawals[..at] { done.names(slip, part) })
+        }
+      }
+    }
+
     if children.has(withdrawal.child_id) and withdrawal.parts is some(named) {
       @add(withdrawal, plan.shared_with(named.value))
     }
@@ -210,8 +255,8 @@ fn History.noes(self, children: [ChildId], plan: Parts) -> Noes {
     invariant every slip: Slip {
       every part: Part {
         if children.has(slip.child_id) and plan.has(part) {
-          noes.bars(slip, part)
-            == (by_name.bars(slip, part) or any done in @slips[..at] {
+          noes.has_since(slip, part)
+            == (by_name.has_since(slip, part) or any done in @slips[..at] {
               done.accepted.value.has(part) and any withdrawal in @withdrawals {
                 withdrawal.follows(slip) and withdrawal.takes_all_of(done)
               }

@@ -17,8 +17,37 @@ pub data Dropped { trip_id: TripId, joined_in: List<TripId> }
 
 // `ends` is the position of the trip itself, or those of all that it has become.
 pub data Past { steps: List<Step>, ends: List<Size>, dropped: List<Dropped> = [] }
+  where every at, step in steps { step.sources.all(source => source < at) },
+    every end in ends { end < steps.size }
 
 pub fn Past.counts(self, trip_id: TripId) -> Bool { @steps.any(step => step.trip_id == trip_id) }
+
+// Each step of `line` was made from the one before, and the last is the trip in question.
+pub spec fn Past.has_line(self, line: [Size]) -> Bool {
+  line.last() is some(end)
+    and @ends.has(end)
+    and (every at in line { at < @steps.size })
+    and every i in 1..line.size {
+      line[i - 1] < line[i] and @steps[line[i]].sources.has(line[i - 1])
+    }
+}
+
+// The trip is the earlier one, or was made from that one alone. That's so after an edit, after a
+// division's halves are combined again, and for a trip that resumes the earlier one.
+pub spec fn Past.goes_on_from(self, earlier: Past) -> Bool {
+  known = earlier.steps.size
+  known > 0
+    and earlier.ends.size == 1
+    and earlier.ends[0] == known - 1
+    and @ends.size == 1
+    and @ends[0] == @steps.size - 1
+    and known <= @steps.size
+    and (every at in 0..known { @steps[at] == earlier.steps[at] })
+    and every at in known..@steps.size {
+      @steps[at].sources.size > 0
+        and every source in @steps[at].sources { known - 1 <= source < at }
+    }
+}
 
 // The steps of many trips' pasts, each kept once.
 data Steps { all: List<Step> = [], positions: Map<Step, Size> = Map() }

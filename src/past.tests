@@ -70,20 +70,17 @@ test "a past stays small when many trips are combined and divided back many time
   expect school.past(school.current[0]).steps.size == 21
 }
 
-// This is what the claims about undoing take for granted.
-test "combining and dividing back adds two steps to a trip's past, and changes nothing else" (
-  seed: Int,
-) {
+// The claims about undoing take this for granted.
+test "undoing a combination or a division gives a past that goes on from the old one" (seed: Int) {
   var school = regrouped(seed)
   old_trips = copy school.current
-  if old_trips.size == 1 { return }
   together = school.add(old_trips)
   for old_trip in old_trips {
-    (before, again) = (school.past(old_trip).steps, school.add([together], old_trip))
-    added = [
-      Step { trip_id: together, sources: [before.size - 1] },
-      Step { trip_id: again, sources: [before.size] },
-    ]
-    expect school.past(again).steps == before + added
+    again = school.add([together], old_trip)
+    claim school.past(again).goes_on_from(school.past(old_trip))
+
+    halves = List.filled_by(2, _ => school.add([again]))
+    rejoined = school.add(halves)
+    claim school.past(rejoined).goes_on_from(school.past(old_trip))
   }
 }

@@ -16,28 +16,58 @@ pub proof fn dropping_voids_nothing(history: History, child: ChildId, before: Pa
   claim history.missing(child, after).without(history.missing(child, before)).is_empty()
 }
 
-// Whatever was signed in the meantime, going back to a plan asks again only for what was withdrawn.
-pub proof fn undoing_revives(then: History, now: History, child: ChildId, plan: Parts, part: Part) {
-  require every slip in then.slips { now.slips.has(slip) }
-  require every withdrawal in now.withdrawals {
-    then.withdrawals.has(withdrawal)
-      or every slip in then.slips { not withdrawal.takes(slip, part) }
-  }
-
-  require every slip in then.slips {
-    if now.voided_since(slip, part) { then.voided_since(slip, part) }
-  }
-
-  claim if now.missing(child, plan).has(part) { then.missing(child, plan).has(part) }
-}
-
 // A guardian who signs for just what they're asked is never asked for more.
 pub proof fn signing_what_is_asked_clears(then: History, now: History, new: Slip, plan: Parts) {
   require now.slips == then.slips + [new] and now.withdrawals == then.withdrawals
+  require now.past == then.past and now.indirect == then.indirect
+  require every end in now.past.ends {
+    now.past.steps.get(end) is some(step) and step.trip_id == new.trip_id
+  }
+
   require new.signer_is_guardian and new.accepted.value == then.missing(new.child_id, plan)
-  require every withdrawal in then.withdrawals { withdrawal.id < new.id }
+  require every withdrawal in then.withdrawals + then.indirect { withdrawal.id < new.id }
 
   claim now.missing(new.child_id, plan).is_empty()
+
+  prove every withdrawal in now.withdrawals {
+    every part: Part {
+      every end in now.past.ends {
+        if withdrawal.stands_at(part, now.slips, now.past, end) {
+          withdrawal.stands_at(part, then.slips, now.past, end)
+        }
+      }
+    }
+  } by {
+    more_slips_only_answer(withdrawal, part, then.slips, now.slips, now.past, end)
+  }
+}
+
+proof fn more_slips_only_answer(
+  withdrawal: Withdrawal,
+  part: Part,
+  fewer: [Slip],
+  more: [Slip],
+  past: Past,
+  at: Int,
+) {
+  require every slip in fewer { more.has(slip) }
+  decreases max(at, 0)
+
+  claim if withdrawal.stands_at(part, more, past, at) {
+    withdrawal.stands_at(part, fewer, past, at)
+  }
+
+  if 0 <= at < past.steps.size {
+    prove every source in past.steps[at].sources {
+      if source < at and withdrawal.stands_at(part, more, past, source) {
+        withdrawal.stands_at(part, fewer, past, source)
+      }
+    } by {
+      if source < at {
+        more_slips_only_answer(withdrawal, part, fewer, more, past, source)
+      }
+    }
+  }
 }
 
 // The slip's signer has since said no to `part`, by name or by withdrawing everything from a trip
@@ -99,11 +129,190 @@ pub proof fn withdrawing_only_takes_ones_own(
   plan: Parts,
 ) {
   require now.slips == then.slips and now.withdrawals == then.withdrawals + [new]
-  require at < now.slips.size
+  require now.past == then.past and at < now.slips.size
+  require every withdrawal in then.indirect { now.indirect.has(withdrawal) }
+  require every withdrawal in now.indirect {
+    then.indirect.has(withdrawal)
+      or (withdrawal.child_id == new.child_id and withdrawal.guardian_id == new.guardian_id)
+  }
 
   spec slip = now.slips[at]
   claim now.covered(plan)[at].without(then.covered(plan)[at]).is_empty()
   claim if slip.guardian_id != new.guardian_id or slip.child_id != new.child_id {
     then.covered(plan)[at].without(now.covered(plan)[at]).is_empty()
+  }
+}
+
+// ## Combining
+
+// The withdrawal was made on the first trip of `line`, and its guardian hasn't since accepted
+// `part` on any trip along it.
+spec fn History.is_unanswered_along(self, no: Withdrawal, part: Part, line: [Size]) -> Bool {
+  @past.has_line(line) and no.made_on.has(@past.steps[line[0]].trip_id) and every slip in @slips {
+    if slip.is_from(no.child_id, no.guardian_id)
+        and slip.id > no.id
+        and slip.accepted.value.has(part) {
+      every at in line { @past.steps[at].trip_id != slip.trip_id }
+    }
+  }
+}
+
+// Then none of their slips covers a part that it names, whatever those trips were combined with.
+pub proof fn combining_cancels_no_withdrawal(
+  history: History,
+  no: Withdrawal,
+  part: Part,
+  line: [Size],
+  plan: Parts,
+) {
+  require history.withdrawals.has(no) and no.parts is some(named) and named.value.has(part)
+  require history.is_unanswered_along(no, part, line)
+
+  claim every at, slip in history.slips {
+    if slip.is_from(no.child_id, no.guardian_id) { not history.covered(plan)[at].has(part) }
+  }
+
+  // So the child lacks it, unless another guardian has accepted it.
+  claim history.missing(no.child_id, plan).has(part)
+    or not plan.has(part)
+    or any slip in history.slips {
+      slip.child_id == no.child_id
+        and slip.guardian_id != no.guardian_id
+        and slip.accepted.value.has(part)
+    }
+
+  stands_along(history, no, part, line, line.size - 1)
+}
+
+proof fn stands_along(history: History, no: Withdrawal, part: Part, line: [Size], i: Int) {
+  require 0 <= i < line.size and history.is_unanswered_along(no, part, line)
+
+  claim no.stands_at(part, history.slips, history.past, line[i])
+
+  if i > 0 { stands_along(history, no, part, line, i - 1) }
+}
+
+// ## Undoing
+
+// The withdrawal is from before any of the trips that were made since `earlier`.
+spec fn Withdrawal.predates(self, past: Past, earlier: Past) -> Bool {
+  every at in earlier.steps.size..past.steps.size {
+    not @made_on.has(past.steps[at].trip_id)
+      and not @trip_ids.has(past.steps[at].trip_id)
+      and not @reached.has(past.steps[at].trip_id)
+  }
+}
+
+// The withdrawal says no to a part of this slip, by name or by voiding one that had it.
+spec fn History.is_no_to(self, withdrawal: Withdrawal, slip: Slip, part: Part) -> Bool {
+  slip.is_from(withdrawal.child_id, withdrawal.guardian_id)
+    and slip.accepted.value.has(part)
+    and if withdrawal.parts is some(named) {
+      named.value.has(part)
+    } else {
+      any other in @slips {
+        other.accepted.value.has(part) and withdrawal.takes(other, part)
+      }
+    }
+}
+
+// Whatever was signed in the meantime, going back to a plan asks again only for what was withdrawn
+// in the meantime.
+pub proof fn undoing_revives(then: History, now: History, child: ChildId, plan: Parts, part: Part) {
+  require now.past.goes_on_from(then.past)
+  require every slip in then.slips { now.slips.has(slip) }
+
+  // The earlier withdrawals are from before the new slips and trips.
+  require every withdrawal in then.withdrawals {
+    withdrawal.predates(now.past, then.past)
+      and every slip in now.slips { then.slips.has(slip) or slip.id > withdrawal.id }
+  }
+
+  require every withdrawal in now.withdrawals {
+    then.withdrawals.has(withdrawal)
+      or every slip in then.slips { not now.is_no_to(withdrawal, slip, part) }
+  }
+
+  require every withdrawal in now.indirect {
+    then.indirect.has(withdrawal)
+      or every slip in then.slips { not now.is_no_to(withdrawal, slip, part) }
+  }
+
+  claim if now.missing(child, plan).has(part) { then.missing(child, plan).has(part) }
+
+  spec end = now.past.steps.size - 1
+  prove every withdrawal in then.withdrawals {
+    if withdrawal.stands_at(part, now.slips, now.past, end) {
+      withdrawal.stands_at(part, then.slips, then.past, then.past.steps.size - 1)
+    }
+  } by {
+    more_slips_only_answer(withdrawal, part, then.slips, now.slips, now.past, end)
+    stands_as_it_did(withdrawal, part, then.slips, then.past, now.past, end)
+  }
+}
+
+// If nothing was recorded in the meantime, each child lacks exactly what they lacked before.
+pub proof fn undoing_restores(
+  then: History,
+  now: History,
+  child: ChildId,
+  plan: Parts,
+  part: Part,
+) {
+  require now.past.goes_on_from(then.past)
+  require now.slips == then.slips
+    and now.withdrawals == then.withdrawals
+    and now.indirect == then.indirect
+  require every withdrawal in then.withdrawals { withdrawal.predates(now.past, then.past) }
+  require every at in then.past.steps.size..now.past.steps.size {
+    every slip in now.slips { slip.trip_id != now.past.steps[at].trip_id }
+  }
+
+  claim now.missing(child, plan).has(part) == then.missing(child, plan).has(part)
+
+  spec end = now.past.steps.size - 1
+  prove every withdrawal in then.withdrawals {
+    withdrawal.stands_at(part, then.slips, now.past, end)
+      == withdrawal.stands_at(part, then.slips, then.past, then.past.steps.size - 1)
+  } by {
+    stands_as_it_did(withdrawal, part, then.slips, then.past, now.past, end)
+  }
+}
+
+proof fn stands_as_it_did(
+  no: Withdrawal,
+  part: Part,
+  slips: [Slip],
+  then: Past,
+  now: Past,
+  at: Int,
+) {
+  require now.goes_on_from(then) and no.predates(now, then) and 0 <= at < now.steps.size
+  decreases at
+
+  spec before = min(at, then.steps.size - 1)
+  spec is_unsigned = every new in then.steps.size..now.steps.size {
+    every slip in slips { slip.trip_id != now.steps[new].trip_id }
+  }
+
+  claim if no.stands_at(part, slips, now, at) { no.stands_at(part, slips, then, before) }
+  claim if (at == before or is_unsigned) and no.stands_at(part, slips, then, before) {
+    no.stands_at(part, slips, now, at)
+  }
+
+  prove no.starts_on(now.steps[at].trip_id, now)
+    == (at == before and no.starts_on(now.steps[at].trip_id, then))
+  prove every source in now.steps[at].sources {
+    if source < at {
+      (if no.stands_at(part, slips, now, source) {
+        no.stands_at(part, slips, then, min(source, then.steps.size - 1))
+      })
+        and if (source < then.steps.size or is_unsigned)
+            and no.stands_at(part, slips, then, min(source, then.steps.size - 1)) {
+              no.stands_at(part, slips, now, source)
+            }
+    }
+  } by {
+    if source < at { stands_as_it_did(no, part, slips, then, now, source) }
   }
 }

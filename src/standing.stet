@@ -5,17 +5,23 @@ part of consent
 
 // A withdrawal is followed from the trips that it was made on, so a yes there answers it. If it
 // only reached this trip from another, it's followed from those that they share.
-fn Withdrawal.first_trips(self, past: Past) -> List<TripId> {
-  if @made_on.any(id => past.counts(id)) { @made_on } else { @trip_ids + @reached }
+spec fn Withdrawal.starts_on(self, trip_id: TripId, past: Past) -> Bool {
+  if any step in past.steps { @made_on.has(step.trip_id) } {
+    @made_on.has(trip_id)
+  } else {
+    @trip_ids.has(trip_id) or @reached.has(trip_id)
+  }
 }
 
 // Some line of trips leads from the withdrawal to the step `at`, and its guardian has since
 // accepted `part` on none of them.
 spec fn Withdrawal.stands_at(self, part: Part, slips: [Slip], past: Past, at: Int) -> Bool {
+  decreases max(at, 0)
+
   if not 0 <= at < past.steps.size { return false }
   step = past.steps[at]
   not (any slip in slips { slip.trip_id == step.trip_id and @is_answered_by(slip, part) })
-    and (@first_trips(past).has(step.trip_id)
+    and (@starts_on(step.trip_id, past)
       or any source in step.sources { source < at and @stands_at(part, slips, past, source) })
 }
 
@@ -39,42 +45,77 @@ spec fn History.still_refuses(self, child: ChildId, guardian: AccountId, part: P
 
 // ## Applying it
 
-// The id of the guardian's latest slip with the part, for each trip that has one.
-fn History.last_yeses(self, topic: Topic) -> Map<TripId, Int> {
+fn Withdrawal.first_trips(self, past: Past) -> List<TripId> {
+  claim every trip_id: TripId { result.has(trip_id) == @starts_on(trip_id, past) }
+
+  if @made_on.any(id => past.counts(id)) { @made_on } else { @trip_ids + @reached }
+}
+
+// For each trip, the id of the latest slip that says yes to one topic.
+data Yeses { latest: Map<TripId, Int> = Map() }
+
+fn Yeses.has_after(self, trip_id: TripId, id: Int) -> Bool {
+  @latest.get(trip_id) is some(last) and last > id
+}
+
+spec fn Yeses.are_all_in(self, slips: [Slip], topic: Topic) -> Bool {
+  every trip_id: TripId {
+    every id: Int {
+      (@latest.get(trip_id) is some(last) and last > id) == any slip in slips {
+        slip.trip_id == trip_id
+          and slip.id > id
+          and slip.is_from(topic.0, topic.1)
+          and slip.accepted.value.has(topic.2)
+      }
+    }
+  }
+}
+
+fn History.yeses(self, topic: Topic) -> Yeses {
+  claim result.are_all_in(@slips, topic)
+
   (child, guardian, part) = topic
   var latest = Map<TripId, Int>()
-  for slip in @slips {
-    if slip.child_id == child
-        and slip.guardian_id == guardian
-        and slip.accepted.value.includes(part) {
+  for at, slip in @slips {
+    invariant Yeses { latest }.are_all_in(@slips[..at], topic)
+
+    if slip.is_from(child, guardian) and slip.accepted.value.includes(part) {
       latest[slip.trip_id] = max(latest.get(slip.trip_id) else slip.id, slip.id)
     }
   }
 
-  latest
+  Yeses { latest }
 }
 
-fn Withdrawal.stands(self, past: Past, yeses: Map<TripId, Int>) -> Bool {
-  first_trips = @first_trips(past)
+fn History.stands(self, withdrawal: Withdrawal, part: Part, yeses: Yeses) -> Bool {
+  proved require yeses.are_all_in(@slips, (withdrawal.child_id, withdrawal.guardian_id, part))
+  claim result == any end in @past.ends { withdrawal.stands_at(part, @slips, @past, end) }
+
+  first_trips = withdrawal.first_trips(@past)
   var is_standing = List<Bool>()
-  for step in past.steps {
+  for at, step in @past.steps {
+    invariant is_standing.size == at
+    invariant every done in 0..at {
+      is_standing[done] == withdrawal.stands_at(part, @slips, @past, done)
+    }
+
     arrives = step.sources.any(source => is_standing[source]) or first_trips.has(step.trip_id)
-    is_standing.push(arrives and not (yeses.get(step.trip_id) is some(id) and id > @id))
+    is_standing.push(arrives and not yeses.has_after(step.trip_id, withdrawal.id))
   }
 
-  past.ends.any(end => is_standing[end])
+  @past.ends.any(end => is_standing[end])
 }
 
 fn History.has_standing_no(self, topic: Topic) -> Bool {
   claim result == @still_refuses(topic.0, topic.1, topic.2)
 
   (child, guardian, part) = topic
-  yeses = @last_yeses(topic)
+  yeses = @yeses(topic)
   @withdrawals.any(withdrawal => {
     withdrawal.child_id == child
       and withdrawal.guardian_id == guardian
       and withdrawal.parts is some(named)
       and named.value.includes(part)
-      and withdrawal.stands(@past, yeses)
+      and @stands(withdrawal, part, yeses)
   })
 }
