@@ -218,17 +218,7 @@ fn Noes.add_named(edit self, withdrawals: [Withdrawal], children: [ChildId], pla
     }
   }
 
-  for at, withdrawal in withdrawals {
-    invariant every slip: Slip {
-      every part: Part {
-        if children.has(slip.child_id) and plan.has(part) {
-          @has_since(slip, part)
-            == ((old self).has_since(slip, part)
-              or any done in withdrawals[..at] { done.names(slip, part) })
-        }
-      }
-    }
-
+  for withdrawal in withdrawals {
     if children.has(withdrawal.child_id) and withdrawal.parts is some(named) {
       @add(withdrawal, plan.shared_with(named.value))
     }

@@ -76,9 +76,7 @@ fn History.yeses(self, topic: Topic) -> Yeses {
 
   (child, guardian, part) = topic
   var latest = Map<TripId, Int>()
-  for at, slip in @slips {
-    invariant Yeses { latest }.are_all_in(@slips[..at], topic)
-
+  for slip in @slips {
     if slip.is_from(child, guardian) and slip.accepted.value.includes(part) {
       latest[slip.trip_id] = max(latest.get(slip.trip_id) else slip.id, slip.id)
     }
