@@ -68,7 +68,7 @@ def combined(trips, plan):
     return trips[0]
 
 
-def all_on_one_child(plan, kind):
+def all_on_one_child(plan, pair):
     """Spends a guardian's whole allowance on trips that are then combined.
 
     Half goes on slips. The rest are pairs of a slip and a withdrawal, which bear on all of those.
@@ -78,31 +78,39 @@ def all_on_one_child(plan, kind):
     kinds, spent = [], 0
     slips_first = min(MAX_PAPERS, MAX_BYTES // size) // 200 * 100
     while len(kinds) < MAX_PAPERS and spent < MAX_BYTES:
-        for next_kind in ["slip", "slip" if len(kinds) < slips_first else kind]:
-            kinds.append(next_kind)
-            spent += 0 if next_kind == "everything" else size
+        for kind in ["slip", "slip"] if len(kinds) < slips_first else pair:
+            kinds.append(kind)
+            spent += 0 if kind == "everything" else size
     trips = [add_trip(plan, [child]) for _ in range(0, len(kinds), 100)]
     store(guardian, plan, [(each, trips[at // 100], child) for at, each in enumerate(kinds)])
 
     trip = combined(trips, plan)
     path = f"/trips/{trip}/children/{child}"
-    expect_list(trip, [], [child], plan)
-    assert call("GET", path)["missing"] == plan
+    is_cleared = pair[-1] == "slip"
+    expect_list(trip, [child] * is_cleared, [child] * (not is_cleared), plan)
+    assert call("GET", path)["cleared"] == is_cleared
     refusal = call("POST", path + "/slips", {"accepts": plan}, token, status=409)
     assert refusal["code"] == "too_much_recorded"
     call("POST", path + "/withdrawals", {}, token, status=204)
     expect_list(trip, [], [child], plan)
 
+    # A trip that resumes just one of them still reads the others' voided slips.
+    piece = {"title": "Again", "plan": plan, "children": [child], "resumes": trips[0]}
+    again = call("POST", f"/trips/{trip}/divide", {"into": [piece] * 2})["trips"][0]["id"]
+    expect_list(again, [], [child], plan)
+
 
 server = start()
 try:
     stored_by_an_older_build()
-    for kind in ["named", "everything"]:
-        all_on_one_child({**plan_of([]), "dates": DAYS[:1], "destinations": ["Zoo"]}, kind)
-        all_on_one_child(plan_of([f"{n:02}" for n in range(50)]), kind)
+
+    # A withdrawal that has been answered is the costliest, since the search goes on to the next.
+    for pair in [["named", "slip"], ["slip", "everything"]]:
+        all_on_one_child({**plan_of([]), "dates": DAYS[:1], "destinations": ["Zoo"]}, pair)
+        all_on_one_child(plan_of([f"{n:02}" for n in range(50)]), pair)
 
         # This letter's key is three times as long as it is.
-        all_on_one_child(plan_of(["ΐ" * 99 + f"{n:02}" for n in range(50)]), kind)
+        all_on_one_child(plan_of(["ΐ" * 99 + f"{n:02}" for n in range(50)]), pair)
 finally:
     server.kill()
     server.wait()
