@@ -34,7 +34,7 @@
 - A withdrawal of named parts takes them from all of that guardian's earlier slips for the child, including those that a later combination brings in.
 - It also stands against their later slips for other trips, once those are combined with its own, even if they're halves of one division. It ends when they accept the part on the trip where they withdrew it, or on one made from that. While it stands, none of their slips `covers` the part.
 - A withdrawal that's made before a division stands on each half, until it's answered on that half.
-- A withdrawal of everything voids that guardian's slips that count for the trip, including parts that are out of the plan. It's also as good as naming each part of those slips, so their earlier slip for another trip keeps only its other parts once the two are combined. A later slip for another trip keeps all of its parts. If those slips are void already, it changes nothing.
+- A withdrawal of everything voids that guardian's slips that count for the trip, including parts that are out of the plan. It's also as good as naming each part of those slips, so their earlier slip for another trip keeps only its other parts once the two are combined. A later slip for another trip keeps all of its parts. If the slips that count are void already, it changes nothing.
 - A withdrawal also holds for trips that share a past with its own. So a child who's in both halves of a divided trip may need a new slip for the other half. That includes trips that were combined and divided back: withdrawing everything from one then voids the older slips for both.
 - A guardian can withdraw after their child is taken off the roster, or on a trip that has been replaced. That holds for whatever the trip became.
 - A guardian sees a trip if their child is on its roster, or has a slip that was signed for that very trip. They can withdraw on any trip that their slip counts for, even one that they don't see.
@@ -47,4 +47,4 @@
 - A departure list is sorted by class, and then by name, in the database's order for text. That may put 10A before 4A, and Zoe before Émile.
 - A part that a plan names twice is listed once in `missing` and `covers`, in its first spelling and place. The plan stays as it was typed.
 - A name has up to 200 bytes, and no newline, tab or other character below the space. Unicode's own line separators and invisible characters are accepted. A plan, a slip or a withdrawal has up to 50 parts of each kind, a trip up to 1,000 children, and a child up to 10 guardians. Up to 20 trips are combined, or made by a division, at once.
-- For one child and trip, a guardian may record 100 slips and 100 withdrawals. The withdrawals that a trip inherits count toward that, and the slips don't. After that they can still withdraw everything.
+- For one child and trip, a guardian may record 100 slips and 100 withdrawals. The withdrawals that a trip inherits count toward that, and the slips don't. After that they can still withdraw everything. README.md has the quota on all that they record, which never resets.

@@ -66,23 +66,25 @@ An account is a `guardian`, a `teacher` or a `secretary`. Teachers and secretari
 A proof can't see what a SQL statement returns or saves. So each of these starts from the trips, children, slips and withdrawals that were found, and ends at the values that are handed to a statement or put in a reply.
 
 **Proved, about who's cleared:**
-- The departure list clears a child exactly when each part of the plan is on one of that child's slips, from a current guardian who hasn't since withdrawn it. For every other child it shows exactly the parts that lack this. It leaves nobody off the roster that it's given, and adds or repeats nobody.
+- The departure list clears a child exactly when each part of the plan is on one of that child's slips, from a current guardian who hasn't since withdrawn it and has no withdrawal of it that still stands. For every other child it shows exactly the parts that lack this, once each. It leaves nobody off the roster that it's given, and adds or repeats nobody.
 - A child's own page says the same, and shows exactly what each slip still covers.
 - `GET /requests` asks about a child and a trip exactly when the child is on its roster and lacks something, and it hasn't ended. It asks for the missing parts, and no others.
 - A guardian who signs for just what's missing clears the child. A child with no slip isn't cleared.
 - Dropping parts from a plan never makes a child lack anything new.
-- Going back to an earlier plan asks again only for what was withdrawn, as long as the child's guardians are the same. After a combination, that can be something withdrawn earlier on the other trip.
+- Going back to an earlier plan asks again only for what was withdrawn in the meantime. If nothing was recorded in the meantime, each child lacks exactly what they lacked before. Both hold for a trip that has the old one's papers and guardians, and whose past goes on from the old one's alone. That an edit, combining a division's halves and dividing back with `resumes` give such a trip is only tested.
 
 **Proved, about withdrawals:**
 - If every guardian who accepted a part has since withdrawn it, by name or by withdrawing everything, no plan with that part clears the child. If they've all withdrawn everything from every trip that they signed for, the child lacks every part of any plan. Withdrawing everything from a trip withdraws each part that the guardian had accepted for it, even if an earlier slip for another trip has that part too.
+- Combining trips cancels no withdrawal of a named part. If some line of trips leads here from the one where a guardian withdrew it, and they haven't since accepted it on any of those, none of their slips covers it. The child then lacks it, unless another guardian has accepted it.
+- A slip that's recorded in someone else's name is only saved if it has `signed_again`, or accepts nothing that they had accepted and no longer consent to.
 - A withdrawal gives no consent, and takes none from another guardian's slip or another child's.
 - A withdrawal that's answered with success was saved as it was sent, unless it's of everything and all of that guardian's slips were void already.
-- Once its sender is admitted, it's judged `never_accepted` exactly when it names a part that's on none of that guardian's slips, or they have no slip. No quota stops a withdrawal of everything.
+- Once its sender is admitted, it's judged `never_accepted` exactly when it names a part that's on none of that guardian's slips, or they have no slip. No quota stops a withdrawal of everything, and every other paper is checked against the guardian's quota before it's saved.
 
 **Proved, about what's saved.** The first two cover routes that are added later too.
 - A slip or a withdrawal is only saved once the same transaction has found that it's in the name of that child's guardian, and that the caller is that guardian or a secretary. This trusts the sign-in to name the caller.
 - A trip is only edited, signed for, combined or divided once the same transaction has found that it hasn't been replaced.
-- A combined trip is given a roster with each child of the old trips once, and nobody else. The check on a division passes exactly when it loses no child and adds none, and nothing is saved before it passes.
+- A combined trip is given a roster with each child of the old trips once, and nobody else. The check on a division passes exactly when it loses no child and adds none, and nothing is saved before it passes. A trip is only resumed if it was found in the divided one's past.
 
 **Checked by the database on every write,** whichever program sends it:
 - A slip or a withdrawal is in the name of a current guardian of the child, and is recorded by them or a secretary. It's never altered or deleted.
@@ -90,8 +92,9 @@ A proof can't see what a SQL statement returns or saves. So each of these starts
 - No child is on one roster twice, and a combination or a division leaves no child out.
 
 **Only tested:**
-- Finding the slips, withdrawals and guardians that bear on a trip, including through combinations and divisions; finding a guardian's children and their trips; and that the statements save what they're given. A plain model of the school office checks every departure list, request and child's page after each step. It has guardians who change, papers that a secretary records, and withdrawals for children off the roster and on replaced trips.
-- That a valid slip, withdrawal or edit is accepted, which that model checks too.
+- Finding the slips, withdrawals and guardians that bear on a trip, including through combinations, divisions and `resumes`; finding its past, and the trips that a withdrawal was made on or reached; finding a guardian's children and their trips; and that the statements save what they're given. A plain model of the school office checks every departure list, request and child's page after each step. It has guardians who change, papers that a secretary records, and withdrawals for children off the roster and on replaced trips. It also combines trips and divides them back, and checks that their departure lists are as they were.
+- That a valid slip, withdrawal or edit is accepted, and which parts `was_withdrawn` names, which that model checks too.
 - Signing in, replacing a token, and who may see what. One test calls each route as each kind of caller. Another changes a child's details, trip, slip or withdrawal, and checks that no reply to another family's guardian differs.
-- Which spellings are the same name, the order of lists, each refusal's status and code, and the limits.
+- Which spellings are the same name, which of them is shown, the order of lists, each refusal's status and code, and the limits.
+- That the departure list answers whatever one guardian has recorded. A script fills the quota in the costliest ways that we know, and adds 20 children's worth of records from before there was one.
 - Callers who act at the same time, and the largest trip, which a script runs through the built program.

@@ -38,7 +38,8 @@ pub data Withdrawal {
   recorded_by: AccountId,
   recorded_at: Moment,
   made_on: List<TripId> = [],  // the trip that it was sent to, or what that had become by then
-  reached: List<TripId> = [],  // the trips that then shared a past with those, unless it's old
+  // the current trips that shared a past with those, if that was stored
+  reached: List<TripId> = [],
 }
 
 pub Withdrawal is Json {

@@ -1,6 +1,6 @@
 // A school's trips, and the permission slips that still count for them. Any number of copies can
-// share the database. consent.stet decides what slips cover, database.stet has the tables, and
-// access.stet says who may do what.
+// share the database. consent.stet decides what slips cover, past.stet says which trips' slips
+// count, database.stet has the tables, and access.stet says who may do what.
 //
 // What must never happen (NOTES.md has the rules), and what stops it:
 // - A child is cleared without consent, or a guardian is asked for more than is missing. The claims
@@ -8,6 +8,9 @@
 //   that was found, and main.tests checks that the right history is found.
 // - A change to a trip destroys consent, or revives what was withdrawn. Clearance is never stored,
 //   and the database refuses to alter or delete a slip or a withdrawal.
+// - Combining trips cancels a withdrawal, or undoing that doesn't restore who may go. See the
+//   claims in promises.stet. past.tests and main.tests check that the right past is found.
+// - An old paper slip overrides a withdrawal unasked. See the claims in slips.stet.
 // - A guardian withdraws, and it's dropped or wrongly refused. See the claims in withdrawals.stet.
 //   main.tests sends withdrawals wherever the child is, and whatever the trip has become.
 // - Combining or dividing loses a child, or lists one twice. See the claims in regrouping.stet, and

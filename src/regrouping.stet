@@ -121,7 +121,9 @@ fn divide_trip(secretary: Secretary, edit tx: Tx, id: TripId, new: Division) -> 
   claim before trips.insert(_, _, _, _, resumes) {
     last past.load(_, of_trip) returned its_past
       and of_trip == id
-      and if resumes is some(earlier) { can_resume(earlier, id, its_past) }
+      and if resumes is some(earlier) {
+        earlier != id and any step in its_past.steps { step.trip_id == earlier }
+      }
   }
 
   source = trips.find_current(edit tx, secretary.user, id)
