@@ -1,50 +1,58 @@
 # Notes
 
 ## Open questions for the owner
-1. **Does a yes on one half answer a no for both, once they're combined again?** We assume so if the no was made on that same half, even though it had reached the other. If it was made on the other half, or before the division, the guardian is asked again, even if their child was only ever on the half that they signed for.
-2. **Can a trip resume the very one that's divided?** We take "earlier" to rule that out, so it gets 409 `cannot_resume`. Leaving `resumes` out has the same effect.
+1. **Should a guardian who has used up their quota still be able to refuse?** The ticket treats refusals as it does slips, so we assume not, even with `{}`. They can only withdraw everything, which leaves the other guardian's consent standing.
 
 ## Rules that must always hold
 1. A child is cleared only when a guardian has accepted every date, destination, means of transportation and activity of the trip as it now stands.
-2. A guardian is asked for what's missing, and for nothing else.
+2. A guardian is asked for what's missing, and for nothing else, and signing for just that clears the child. While any part of the plan is refused, none of the child's guardians is asked.
 3. Dropping an activity never voids a slip.
 4. Undoing a change, even a combination or a division, revives the earlier consent. Combining trips, and then dividing them back with `resumes` and their old plans and rosters, leaves every child lacking exactly what they lacked before, if nothing else changed meanwhile.
 5. Consent that was withdrawn never comes back, unless a guardian signs again.
 6. A combined trip lists each child once, and no child is lost when trips are combined or divided.
-7. Only a child's own guardian, or the secretary on their behalf, signs or withdraws. No guardian sees another family's children.
+7. Only a child's own guardian, or the secretary on their behalf, signs, withdraws or refuses. No guardian sees another family's children.
 8. A trip that has been replaced never changes.
 9. A token that has been replaced never works again.
 10. Nothing that one guardian records keeps a teacher from the departure list.
 11. Combining trips never cancels a withdrawal of a named part.
+12. A child is never cleared while a current guardian's refusal of any part of the plan stands, whatever anyone else signs.
+13. A refusal is never altered or deleted. Only its maker's later yes ends it, and no withdrawal brings it back.
+14. The chase list shows exactly what each guardian's own requests show for that trip.
 
 ## Other rules
-- Either guardian's consent is enough, and each can withdraw only their own. If both accepted swimming and one withdraws, the child is still cleared. A guardian with no slip for a trip can't record a no.
+- Without a refusal, either guardian's consent is enough, and each can withdraw only their own. If both accepted swimming and one withdraws, the child is still cleared.
 - Each part is accepted on its own. If the swimming moves from the pool to the lake, the guardian is asked about the lake, and not about swimming again. To have it asked again, give the activity another name, such as "lake swimming".
-- A slip doesn't count while its signer isn't the child's guardian. It counts again if the link is restored.
+- A slip or a refusal doesn't count while its maker isn't the child's guardian. It counts again if the link is restored.
 - The service lists requests, and sends nothing to guardians.
 - Two names are the same part if they're of the same kind, and differ only in case, outer spaces or how an accent was typed. The `class` filter is exact.
 - A plan needs a date and a destination. A trip of several days lists each one.
 - A slip may accept only some of the plan, or parts that aren't in it, which count if they're added.
 - A slip counts for the trip that it was signed for, and for every trip that's made from that one, until one drops it by resuming another.
 - Resuming only drops papers. It never brings back any that the divided trip had dropped already.
+- A trip can't resume the very one that's divided, and gets 409 `cannot_resume`. Leaving `resumes` out has the same effect.
 - A withdrawal that's made after trips were joined holds for each trip that resumes one of them, even if it was made on a half that stayed apart. One of those that was stored before `resumes` existed is taken to be from before the joining.
 - A child who's taken off a roster keeps their slips. To call a trip off, empty its roster.
-- Combining or dividing replaces the old trips. They can still be read, but editing one, signing for it or asking who's cleared for it gets 409 `trip_replaced`.
+- Combining or dividing replaces the old trips. They can still be read, but editing one, signing or refusing for it, or asking who's cleared or whom to chase gets 409 `trip_replaced`.
 - A division puts each child in at least one of the new trips, and may put them in several.
 - A withdrawal of named parts takes them from all of that guardian's earlier slips for the child, including those that a later combination brings in.
 - It also stands against their later slips for other trips, once those are combined with its own, even if they're halves of one division. It ends when they accept the part on the trip where they withdrew it, or on one made from that. While it stands, none of their slips `covers` the part.
 - A withdrawal that's made before a division stands on each half, until it's answered on that half.
+- Once two halves are combined again, a yes on one answers a withdrawal or a refusal that was made on that same half, even though it had reached the other. One that was made on the other half, or before the division, still stands, even if the child was only ever on the half that was signed for.
 - A withdrawal of everything voids that guardian's slips that count for the trip, including parts that are out of the plan. It's also as good as naming each part of those slips, so their earlier slip for another trip keeps only its other parts once the two are combined. A later slip for another trip keeps all of its parts. If the slips that count are void already, it changes nothing.
 - A withdrawal also holds for trips that share a past with its own. So a child who's in both halves of a divided trip may need a new slip for the other half. That includes trips that were combined and divided back: withdrawing everything from one then voids the older slips for both.
 - A guardian can withdraw after their child is taken off the roster, or on a trip that has been replaced. That holds for whatever the trip became.
 - A guardian sees a trip if their child is on its roster, or has a slip that was signed for that very trip. They can withdraw on any trip that their slip counts for, even one that they don't see.
 - A withdrawal that names a part the guardian never accepted on a slip that counts for the trip, or finds no such slip of theirs, gets 409 `never_accepted`, and withdraws nothing.
+- A refusal with `{}` names the parts that the plan has then, once each, and none that's added later. A refused part that's out of the plan holds nobody back, and is refused again if it returns.
+- A refusal holds for its own trip, and for each current one that shares a past with it and didn't then have the child on its roster. As with a withdrawal, that includes trips that were combined and divided back. It goes on to the trips that are made from any of those, until one drops it by resuming another.
+- So a half that the child was already on is left alone, until it's combined with one that the refusal holds for.
+- A refusal ends part by part, as a standing withdrawal does. A slip ends it even while the part is out of the plan, so a secretary needs `signed_again` then too.
 - A retry with the same `Idempotency-Key` gets the first reply, even if its sender is no longer the child's guardian.
-- A child's guardians see each other's slips and withdrawals.
-- Ids are counted across the school, so their gaps show a guardian how many children, trips, slips and withdrawals there are, but not whose.
+- A child's guardians see each other's slips, withdrawals and refusals.
+- Ids are counted across the school, so their gaps show a guardian how many children, trips and papers there are, but not whose.
 - Requests stop at 12:00 UTC on the day after a trip's last date.
 - Account 1 has no token but `ADMIN_TOKEN`. Asking for a new one gets 409 `token_is_a_setting`.
 - A departure list is sorted by class, and then by name, in the database's order for text. That may put 10A before 4A, and Zoe before Émile.
 - A part that a plan names twice is listed once in `missing` and `covers`, in its first spelling and place. The plan stays as it was typed.
-- A name has up to 200 bytes, and no newline, tab or other character below the space. Unicode's own line separators and invisible characters are accepted. A plan, a slip or a withdrawal has up to 50 parts of each kind, a trip up to 1,000 children, and a child up to 10 guardians. Up to 20 trips are combined, or made by a division, at once.
-- For one child and trip, a guardian may record 100 slips and 100 withdrawals. The withdrawals that a trip inherits count toward that, and the slips don't. After that they can still withdraw everything. README.md has the quota on all that they record, which never resets.
+- A name has up to 200 bytes, and no newline, tab or other character below the space. Unicode's own line separators and invisible characters are accepted. A plan, a slip, a withdrawal or a refusal has up to 50 parts of each kind, a trip up to 1,000 children, and a child up to 10 guardians. Up to 20 trips are combined, or made by a division, at once.
+- For one child and trip, a guardian may record 100 slips, 100 withdrawals and 100 refusals. The withdrawals that a trip inherits count toward that, and the slips and refusals don't. After that they can still withdraw everything. README.md has the quota on all that they record, which never resets.
