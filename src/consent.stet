@@ -89,7 +89,7 @@ pub spec fn History.covers(self, slip: Slip, part: Part) -> Bool {
   slip.signer_is_guardian
     and slip.accepted.value.has(part)
     and not @voided_since(slip, part)
-    and not @still_refuses(slip.child_id, slip.guardian_id, part)
+    and not @still_withholds(slip.child_id, slip.guardian_id, part)
     and every withdrawal in @withdrawals { not withdrawal.takes(slip, part) }
     and every withdrawal in @indirect { not withdrawal.names(slip, part) }
 }
@@ -192,7 +192,7 @@ pub fn last_to_void(slip: Slip, withdrawals: [Withdrawal]) -> read Withdrawal? {
 
 spec fn History.has_withdrawn(self, slip: Slip, part: Part) -> Bool {
   @voided_since(slip, part)
-    or @still_refuses(slip.child_id, slip.guardian_id, part)
+    or @still_withholds(slip.child_id, slip.guardian_id, part)
     or (any withdrawal in @withdrawals { withdrawal.names(slip, part) })
     or (any withdrawal in @indirect { withdrawal.names(slip, part) })
 }
@@ -238,7 +238,7 @@ fn History.noes(self, children: [ChildId], plan: Parts) -> Noes {
 
   var noes = Noes {}
   noes.add_named(@withdrawals, children, plan)
-  noes.standing = Set.of(noes.latest.keys().filter(topic => @has_standing_no(topic)))
+  noes.standing = Set.of(noes.latest.keys().filter(topic => @has_standing_withdrawal(topic)))
   noes.add_named(@indirect, children, plan)
 
   spec by_name = noes

@@ -127,20 +127,20 @@ type Action =
 // ## What the office knows
 
 // A no to everything reads as a no to each part of the folder's slips that it's stapled to.
-fn Office.refused_by(self, outing: Outing, note: Int) -> Choice {
-  var refused = @papers[note].choice
+fn Office.withdrawn_by(self, outing: Outing, note: Int) -> Choice {
+  var withdrawn = @papers[note].choice
   for at in @papers[note].stapled_to {
-    if outing.folder().has(at) { refused |= @papers[at].choice }
+    if outing.folder().has(at) { withdrawn |= @papers[at].choice }
   }
 
-  for bundle in outing.bundles { refused |= bundle.voided.get(note) else 0 }
-  refused
+  for bundle in outing.bundles { withdrawn |= bundle.voided.get(note) else 0 }
+  withdrawn
 }
 
 // The parts that an adult has said no to by name, with no later yes in the same bundle. If the
 // outing has bundles that the no was meant for, its copies in the others aren't read.
-fn Office.still_refused(self, outing: Outing, kid: Kid, adult: Adult) -> Choice {
-  var refused: Choice = 0
+fn Office.still_withheld(self, outing: Outing, kid: Kid, adult: Adult) -> Choice {
+  var withdrawn: Choice = 0
   for bundle in outing.bundles {
     var open: Choice = 0
     for at in bundle.papers {
@@ -154,10 +154,10 @@ fn Office.still_refused(self, outing: Outing, kid: Kid, adult: Adult) -> Choice 
       }
     }
 
-    refused |= open
+    withdrawn |= open
   }
 
-  refused
+  withdrawn
 }
 
 // Reads one adult's papers in the folder, from the oldest to the newest.
@@ -165,10 +165,14 @@ fn Office.allowed_by(self, outing: Outing, kid: Kid, adult: Adult) -> Choice {
   var allowed: Choice = 0
   for at, paper in @papers {
     if not paper.is_from(kid, adult) or not outing.folder().has(at) { continue }
-    allowed = if paper.is_yes { allowed | paper.choice } else { allowed & ~@refused_by(outing, at) }
+    allowed = if paper.is_yes {
+      allowed | paper.choice
+    } else {
+      allowed & ~@withdrawn_by(outing, at)
+    }
   }
 
-  allowed & ~@still_refused(outing, kid, adult)
+  allowed & ~@still_withheld(outing, kid, adult)
 }
 
 fn Office.guardians(self, kid: Kid) -> List<Adult> {
@@ -500,11 +504,11 @@ fn Office.requests(self, adult: Adult) -> Text {
 fn Office.covers(self, outing: Outing, at: Int) -> Choice {
   slip = @papers[at]
   if not @links.has((slip.from.kid, slip.from.adult)) { return 0 }
-  var left = slip.choice & outing.plan & ~@still_refused(outing, slip.from.kid, slip.from.adult)
+  var left = slip.choice & outing.plan & ~@still_withheld(outing, slip.from.kid, slip.from.adult)
   for later in outing.folder() {
     paper = @papers[later]
     if later > at and not paper.is_yes and paper.is_from(slip.from.kid, slip.from.adult) {
-      left &= ~@refused_by(outing, later)
+      left &= ~@withdrawn_by(outing, later)
     }
   }
 

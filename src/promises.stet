@@ -32,18 +32,18 @@ pub proof fn signing_what_is_asked_clears(then: History, now: History, new: Slip
   prove every withdrawal in now.withdrawals {
     every part: Part {
       every end in now.past.ends {
-        if withdrawal.stands_at(part, now.slips, now.past, end) {
-          withdrawal.stands_at(part, then.slips, now.past, end)
+        if withdrawal.as_no().stands_at(part, now.slips, now.past, end) {
+          withdrawal.as_no().stands_at(part, then.slips, now.past, end)
         }
       }
     }
   } by {
-    more_slips_only_answer(withdrawal, part, then.slips, now.slips, now.past, end)
+    more_slips_only_answer(withdrawal.as_no(), part, then.slips, now.slips, now.past, end)
   }
 }
 
 proof fn more_slips_only_answer(
-  withdrawal: Withdrawal,
+  no: No,
   part: Part,
   fewer: [Slip],
   more: [Slip],
@@ -53,19 +53,15 @@ proof fn more_slips_only_answer(
   require every slip in fewer { more.has(slip) }
   decreases max(at, 0)
 
-  claim if withdrawal.stands_at(part, more, past, at) {
-    withdrawal.stands_at(part, fewer, past, at)
-  }
+  claim if no.stands_at(part, more, past, at) { no.stands_at(part, fewer, past, at) }
 
   if 0 <= at < past.steps.size {
     prove every source in past.steps[at].sources {
-      if source < at and withdrawal.stands_at(part, more, past, source) {
-        withdrawal.stands_at(part, fewer, past, source)
+      if source < at and no.stands_at(part, more, past, source) {
+        no.stands_at(part, fewer, past, source)
       }
     } by {
-      if source < at {
-        more_slips_only_answer(withdrawal, part, fewer, more, past, source)
-      }
+      if source < at { more_slips_only_answer(no, part, fewer, more, past, source) }
     }
   }
 }
@@ -187,18 +183,18 @@ pub proof fn combining_cancels_no_withdrawal(
 proof fn stands_along(history: History, no: Withdrawal, part: Part, line: [Size], i: Int) {
   require 0 <= i < line.size and history.is_unanswered_along(no, part, line)
 
-  claim no.stands_at(part, history.slips, history.past, line[i])
+  claim no.as_no().stands_at(part, history.slips, history.past, line[i])
 
   if i > 0 { stands_along(history, no, part, line, i - 1) }
 }
 
 // ## Undoing
 
-// The withdrawal is from before any of the trips that were made since `earlier`.
-spec fn Withdrawal.predates(self, past: Past, earlier: Past) -> Bool {
+// The no is from before any of the trips that were made since `earlier`.
+spec fn No.predates(self, past: Past, earlier: Past) -> Bool {
   every at in earlier.steps.size..past.steps.size {
     not @made_on.has(past.steps[at].trip_id)
-      and not @trip_ids.has(past.steps[at].trip_id)
+      and not @lineage.has(past.steps[at].trip_id)
       and not @reached.has(past.steps[at].trip_id)
   }
 }
@@ -224,7 +220,7 @@ pub proof fn undoing_revives(then: History, now: History, child: ChildId, plan: 
 
   // The earlier withdrawals are from before the new slips and trips.
   require every withdrawal in then.withdrawals {
-    withdrawal.predates(now.past, then.past)
+    withdrawal.as_no().predates(now.past, then.past)
       and every slip in now.slips { then.slips.has(slip) or slip.id > withdrawal.id }
   }
 
@@ -242,12 +238,12 @@ pub proof fn undoing_revives(then: History, now: History, child: ChildId, plan: 
 
   spec end = now.past.steps.size - 1
   prove every withdrawal in then.withdrawals {
-    if withdrawal.stands_at(part, now.slips, now.past, end) {
-      withdrawal.stands_at(part, then.slips, then.past, then.past.steps.size - 1)
+    if withdrawal.as_no().stands_at(part, now.slips, now.past, end) {
+      withdrawal.as_no().stands_at(part, then.slips, then.past, then.past.steps.size - 1)
     }
   } by {
-    more_slips_only_answer(withdrawal, part, then.slips, now.slips, now.past, end)
-    stands_as_it_did(withdrawal, part, then.slips, then.past, now.past, end)
+    more_slips_only_answer(withdrawal.as_no(), part, then.slips, now.slips, now.past, end)
+    stands_as_it_did(withdrawal.as_no(), part, then.slips, then.past, now.past, end)
   }
 }
 
@@ -263,7 +259,7 @@ pub proof fn undoing_restores(
   require now.slips == then.slips
     and now.withdrawals == then.withdrawals
     and now.indirect == then.indirect
-  require every withdrawal in then.withdrawals { withdrawal.predates(now.past, then.past) }
+  require every withdrawal in then.withdrawals { withdrawal.as_no().predates(now.past, then.past) }
   require every at in then.past.steps.size..now.past.steps.size {
     every slip in now.slips { slip.trip_id != now.past.steps[at].trip_id }
   }
@@ -272,21 +268,14 @@ pub proof fn undoing_restores(
 
   spec end = now.past.steps.size - 1
   prove every withdrawal in then.withdrawals {
-    withdrawal.stands_at(part, then.slips, now.past, end)
-      == withdrawal.stands_at(part, then.slips, then.past, then.past.steps.size - 1)
+    withdrawal.as_no().stands_at(part, then.slips, now.past, end)
+      == withdrawal.as_no().stands_at(part, then.slips, then.past, then.past.steps.size - 1)
   } by {
-    stands_as_it_did(withdrawal, part, then.slips, then.past, now.past, end)
+    stands_as_it_did(withdrawal.as_no(), part, then.slips, then.past, now.past, end)
   }
 }
 
-proof fn stands_as_it_did(
-  no: Withdrawal,
-  part: Part,
-  slips: [Slip],
-  then: Past,
-  now: Past,
-  at: Int,
-) {
+proof fn stands_as_it_did(no: No, part: Part, slips: [Slip], then: Past, now: Past, at: Int) {
   require now.goes_on_from(then) and no.predates(now, then) and 0 <= at < now.steps.size
   decreases at
 

@@ -1,21 +1,42 @@
-// When a withdrawal of named parts still stands, so that no slip for another trip brings them back.
+// When a guardian's no to named parts still stands, so that no slip for another trip answers it.
 part of consent
 
-// ## The rule
+// Who said no, when and where. It also holds for the trips in `lineage` and `reached`.
+data No {
+  id: Int,
+  child_id: ChildId,
+  guardian_id: AccountId,
+  made_on: List<TripId>,
+  lineage: List<TripId>,
+  reached: List<TripId>,
+}
 
-// A withdrawal is followed from the trips that it was made on, so a yes there answers it. If it
-// only reached this trip from another, it's followed from those that they share.
-spec fn Withdrawal.starts_on(self, trip_id: TripId, past: Past) -> Bool {
-  if any step in past.steps { @made_on.has(step.trip_id) } {
-    @made_on.has(trip_id)
-  } else {
-    @trip_ids.has(trip_id) or @reached.has(trip_id)
+fn Withdrawal.as_no(self) -> No {
+  No {
+    id: @id,
+    child_id: @child_id,
+    guardian_id: @guardian_id,
+    made_on: @made_on,
+    lineage: @trip_ids,
+    reached: @reached,
   }
 }
 
-// Some line of trips leads from the withdrawal to the step `at`, and its guardian has since
-// accepted `part` on none of them.
-spec fn Withdrawal.stands_at(self, part: Part, slips: [Slip], past: Past, at: Int) -> Bool {
+// ## The rule
+
+// A no is followed from the trips that it was made on, so a yes there answers it. If it only
+// reached this trip from another, it's followed from the others that it holds for.
+spec fn No.starts_on(self, trip_id: TripId, past: Past) -> Bool {
+  if any step in past.steps { @made_on.has(step.trip_id) } {
+    @made_on.has(trip_id)
+  } else {
+    @lineage.has(trip_id) or @reached.has(trip_id)
+  }
+}
+
+// Some line of trips leads from the no to the step `at`, and its guardian has since accepted `part`
+// on none of them.
+spec fn No.stands_at(self, part: Part, slips: [Slip], past: Past, at: Int) -> Bool {
   decreases max(at, 0)
 
   if not 0 <= at < past.steps.size { return false }
@@ -25,7 +46,7 @@ spec fn Withdrawal.stands_at(self, part: Part, slips: [Slip], past: Past, at: In
       or any source in step.sources { source < at and @stands_at(part, slips, past, source) })
 }
 
-spec fn Withdrawal.is_answered_by(self, slip: Slip, part: Part) -> Bool {
+spec fn No.is_answered_by(self, slip: Slip, part: Part) -> Bool {
   slip.child_id == @child_id
     and slip.guardian_id == @guardian_id
     and slip.id > @id
@@ -33,22 +54,22 @@ spec fn Withdrawal.is_answered_by(self, slip: Slip, part: Part) -> Bool {
 }
 
 // A withdrawal that still stands holds even against later slips, since those are for other trips.
-spec fn History.still_refuses(self, child: ChildId, guardian: AccountId, part: Part) -> Bool {
+spec fn History.still_withholds(self, child: ChildId, guardian: AccountId, part: Part) -> Bool {
   any withdrawal in @withdrawals {
     withdrawal.child_id == child
       and withdrawal.guardian_id == guardian
       and withdrawal.parts is some(named)
       and named.value.has(part)
-      and any end in @past.ends { withdrawal.stands_at(part, @slips, @past, end) }
+      and any end in @past.ends { withdrawal.as_no().stands_at(part, @slips, @past, end) }
   }
 }
 
 // ## Applying it
 
-fn Withdrawal.first_trips(self, past: Past) -> List<TripId> {
+fn No.first_trips(self, past: Past) -> List<TripId> {
   claim every trip_id: TripId { result.has(trip_id) == @starts_on(trip_id, past) }
 
-  if @made_on.any(id => past.counts(id)) { @made_on } else { @trip_ids + @reached }
+  if @made_on.any(id => past.counts(id)) { @made_on } else { @lineage + @reached }
 }
 
 // For each trip, the id of the latest slip that says yes to one topic.
@@ -85,27 +106,25 @@ fn History.yeses(self, topic: Topic) -> Yeses {
   Yeses { latest }
 }
 
-fn History.stands(self, withdrawal: Withdrawal, part: Part, yeses: Yeses) -> Bool {
-  proved require yeses.are_all_in(@slips, (withdrawal.child_id, withdrawal.guardian_id, part))
-  claim result == any end in @past.ends { withdrawal.stands_at(part, @slips, @past, end) }
+fn History.stands(self, no: No, part: Part, yeses: Yeses) -> Bool {
+  proved require yeses.are_all_in(@slips, (no.child_id, no.guardian_id, part))
+  claim result == any end in @past.ends { no.stands_at(part, @slips, @past, end) }
 
-  first_trips = withdrawal.first_trips(@past)
+  first_trips = no.first_trips(@past)
   var is_standing = List<Bool>()
   for at, step in @past.steps {
     invariant is_standing.size == at
-    invariant every done in 0..at {
-      is_standing[done] == withdrawal.stands_at(part, @slips, @past, done)
-    }
+    invariant every done in 0..at { is_standing[done] == no.stands_at(part, @slips, @past, done) }
 
     arrives = step.sources.any(source => is_standing[source]) or first_trips.has(step.trip_id)
-    is_standing.push(arrives and not yeses.has_after(step.trip_id, withdrawal.id))
+    is_standing.push(arrives and not yeses.has_after(step.trip_id, no.id))
   }
 
   @past.ends.any(end => is_standing[end])
 }
 
-fn History.has_standing_no(self, topic: Topic) -> Bool {
-  claim result == @still_refuses(topic.0, topic.1, topic.2)
+fn History.has_standing_withdrawal(self, topic: Topic) -> Bool {
+  claim result == @still_withholds(topic.0, topic.1, topic.2)
 
   (child, guardian, part) = topic
   yeses = @yeses(topic)
@@ -114,6 +133,6 @@ fn History.has_standing_no(self, topic: Topic) -> Bool {
       and withdrawal.guardian_id == guardian
       and withdrawal.parts is some(named)
       and named.value.includes(part)
-      and @stands(withdrawal, part, yeses)
+      and @stands(withdrawal.as_no(), part, yeses)
   })
 }
