@@ -175,7 +175,7 @@ pub fn User.slips(self) -> sql.Rows<Slips> {
   Slips.rows().where("child_id in (select id from {@children()})").read_only()
 }
 
-// The right to sign and withdraw for one child, in the name of one of their guardians.
+// The right to sign, withdraw and refuse for one child, in the name of one of their guardians.
 pub check Signer { pub child_id: ChildId, pub guardian_id: AccountId, pub recorded_by: AccountId }
 
 fn User.finds_link(self, edit tx: Tx, child_id: ChildId, guardian_id: AccountId) -> Bool {
@@ -232,4 +232,21 @@ pub fn Signer.withdrawals(self) -> sql.Writable<Withdrawals, sql.Everyone> {
 
 pub fn Signer.all_withdrawals(self) -> sql.Rows<Withdrawals> {
   Withdrawals.rows().where("guardian_id = {@guardian_id}").read_only()
+}
+
+// ## Refusals
+
+pub type Refusals {}
+Refusals is tables.Shared { name = "refusal" }
+
+pub fn User.refusals(self) -> sql.Rows<Refusals> {
+  Refusals.rows().where("child_id in (select id from {@children()})").read_only()
+}
+
+pub fn Signer.refusals(self) -> sql.Writable<Refusals, sql.Everyone> {
+  Refusals.rows().restrict_to("child_id = {@child_id} and guardian_id = {@guardian_id}")
+}
+
+pub fn Signer.all_refusals(self) -> sql.Rows<Refusals> {
+  Refusals.rows().where("guardian_id = {@guardian_id}").read_only()
 }

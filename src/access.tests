@@ -28,6 +28,7 @@ fn set_up_family(name: Str) -> Customer {
     "\{\"accepts\":{plan},{signer},\"signed_again\":false}",
   )
   _ = family.client.post("{family.path(trip)}/withdrawals", "\{\"parts\":{plan},{signer}}")
+  _ = family.client.post("{family.path(trip)}/refusals", "\{\"parts\":{plan},{signer}}")
   _ = family.client.get(family.path(trip))
   _ = family.client.get("/trips?after={family.client.get("/trips?limit=1").text_at("next")}")
   Customer {
@@ -60,8 +61,13 @@ test "no request makes the server fail" (seed: request_search.Seed) {
   })
 }
 
-// Slips and withdrawals are numbered from one sequence, so both worlds record one for Bo.
-type Secret = where_bo_goes | who_bo_is | what_is_accepted | whether_it_is_withdrawn
+// Papers of all kinds are numbered from one sequence, so both worlds record one for Bo.
+type Secret =
+  | where_bo_goes
+  | who_bo_is
+  | what_is_accepted
+  | whether_it_is_withdrawn
+  | whether_it_is_refused
 
 test "nothing that a guardian is sent depends on another family's child" {
   set_time_limit(5m)
@@ -92,6 +98,12 @@ test "nothing that a guardian is sent depends on another family's child" {
         () => bo.withdraw(trip),
         () => bo.sign(trip, lake),
       )
+      :whether_it_is_refused => worlds.secretly_either(
+        bo.client,
+        outsiders,
+        () => bo.refuse(trip),
+        () => bo.sign(trip, lake),
+      )
     }
 
     // Ann's guardian pries, in their own name and in that of Bo's.
@@ -101,6 +113,7 @@ test "nothing that a guardian is sent depends on another family's child" {
         signer = "\"guardian_id\":{guardian}"
         _ = ann.client.post("{bo.path(id)}/slips", "\{\"accepts\":{lake},{signer}}")
         _ = ann.client.post("{bo.path(id)}/withdrawals", "\{\"parts\":{lake},{signer}}")
+        _ = ann.client.post("{bo.path(id)}/refusals", "\{\"parts\":{lake},{signer}}")
       }
     }
 

@@ -8,7 +8,7 @@ import ./access { AccountId, ChildId, TripId }
 import ./parts { Part, Parts }
 import ./past { Past }
 
-// Slips and withdrawals are numbered from one sequence, so the higher `id` is the later word.
+// Papers of all kinds are numbered from one sequence, so the higher `id` is the later word.
 pub data Slip {
   id: Int,
   trip_id: TripId,  // the one that it was signed for
@@ -49,6 +49,21 @@ pub Withdrawal is Json {
 
 pub Withdrawal is Row
 
+// It holds for `trip_id` and `reached`, and for the trips that are made from them.
+pub data Refusal {
+  id: Int,
+  trip_id: TripId,
+  reached: List<TripId>,  // the current trips that shared a past with that, and not the child
+  child_id: ChildId,
+  guardian_id: AccountId,
+  maker_is_guardian: Bool,  // as things now stand
+  parts: json.AsText<Parts>,
+  recorded_by: AccountId,
+  recorded_at: Moment,
+}
+
+pub Refusal is Row
+
 // All that bears on one trip. A withdrawal of everything may also have voided slips that this trip
 // has dropped, and `indirect` has it again for each of those, naming that slip's parts.
 pub data History {
@@ -56,6 +71,7 @@ pub data History {
   withdrawals: List<Withdrawal>,
   past: Past,
   indirect: List<Withdrawal> = [],
+  refusals: List<Refusal> = [],
 }
 
 // ## The rules

@@ -150,5 +150,26 @@ pub Migrations is db.Schema {
         alter table withdrawal add column reached bigint[] not null default array[]::bigint[]
         """,
     ),
+    // An older build would clear a child whose guardian has refused, so it must not start.
+    db.step(
+      "create_refusal",
+      """
+        create table refusal (
+          id bigint primary key default nextval('slip_id_seq'),
+          trip_id bigint not null references trip,
+          reached bigint[] not null default array[]::bigint[],
+          child_id bigint not null references child,
+          guardian_id bigint not null references account,
+          parts jsonb not null,
+          recorded_by bigint not null references account,
+          recorded_at timestamptz not null default now());
+        create index refusal_by_child on refusal (child_id, trip_id);
+        create index refusal_by_guardian on refusal (guardian_id)
+        """,
+    ).block_rollback(),
+    db_rules.on_update("refusal_is_final", "refusal", "false"),
+    db_rules.on_delete("refusal_is_kept", "refusal", "false"),
+    db_rules.on_insert("refusal_is_from_guardian", "refusal", is_from_guardian),
+    db_rules.on_insert("replaced_trip_gains_no_refusal", "refusal", is_for_current_trip),
   ]
 }

@@ -36,6 +36,13 @@ fn takes_withdrawal(trip: Int, child: Int, guardian: Int, recorded_by: Int) -> B
     """)
 }
 
+fn takes_refusal(trip: Int, child: Int, guardian: Int, recorded_by: Int) -> Bool {
+  is_accepted("""
+    insert into refusal (trip_id, child_id, guardian_id, recorded_by, parts)
+    values ({trip}, {child}, {guardian}, {recorded_by}, jsonb_build_object())
+    """)
+}
+
 const admin = 1
 
 test "the database only takes the word of a child's own guardian, from them or a secretary" {
@@ -47,8 +54,18 @@ test "the database only takes the word of a child's own guardian, from them or a
         is_fair = guardian == ann.guardian and (recorded_by == guardian or recorded_by == admin)
         expect takes_slip(trip, ann.child, guardian, recorded_by) == is_fair
         expect takes_withdrawal(trip, ann.child, guardian, recorded_by) == is_fair
+        expect takes_refusal(trip, ann.child, guardian, recorded_by) == is_fair
       }
     }
+  })
+}
+
+test "the database never alters or deletes a refusal" {
+  with_server(() => {
+    ann = add_family("Ann")
+    expect takes_refusal(add_trip(lake, [ann.child]), ann.child, ann.guardian, admin)
+    expect not is_accepted("update refusal set recorded_by = guardian_id")
+    expect not is_accepted("delete from refusal")
   })
 }
 
@@ -67,6 +84,7 @@ test "the database refuses to change a trip once it has been replaced" {
       is_accepted("delete from seat where trip_id = {trip}"),
       is_accepted("insert into trip_source (trip_id, source_id) values ({trip}, {older})"),
       takes_slip(trip, ann.child, ann.guardian, ann.guardian),
+      takes_refusal(trip, ann.child, ann.guardian, ann.guardian),
     ] {
       expect was_accepted == not is_replaced
     }

@@ -36,17 +36,20 @@ import ./accounts
 import ./children
 import ./database
 import ./departures
+import ./refusals
 import ./regrouping
 import ./requests
 import ./slips
 import ./trips
 import ./withdrawals
 
-// Whichever route saves a slip or a withdrawal, its signer was admitted in the same transaction.
+// Whichever route saves a guardian's paper, its signer was admitted in the same transaction.
 claim never uses access.Signer.slips except [slips.save]
 claim never uses access.Signer.withdrawals except [withdrawals.save]
+claim never uses access.Signer.refusals except [refusals.save]
 claim before slips.save(_, signer, _, _) inside db.change { was_admitted(signer) }
 claim before withdrawals.save(_, signer, _, _) inside db.change { was_admitted(signer) }
+claim before refusals.save(_, signer, _, _, _) inside db.change { was_admitted(signer) }
 
 spec fn was_admitted(signer: access.Signer) -> Bool {
   any access.User.as_signer(user, _, child_id, guardian_id) returned _ {
@@ -56,8 +59,8 @@ spec fn was_admitted(signer: access.Signer) -> Bool {
   }
 }
 
-// Whichever route edits a trip, signs for it or replaces it, the same transaction has found that it
-// wasn't replaced, or has just made it.
+// Whichever route edits a trip, signs or refuses for it or replaces it, the same transaction has
+// found that it wasn't replaced, or has just made it.
 claim never uses access.Secretary.trips except [trips.add_row, trips.update_row]
 claim never uses access.Secretary.seats except [trips.set_roster]
 claim never uses access.Secretary.sources except [trips.mark_replaced]
@@ -70,6 +73,7 @@ claim before trips.insert(_, _, _, made_from, _) inside db.change {
 }
 
 claim before slips.save(_, _, trip_id, _) inside db.change { is_current(trip_id) }
+claim before refusals.save(_, _, trip_id, _, _) inside db.change { is_current(trip_id) }
 
 spec fn is_current(id: access.TripId) -> Bool { trips.find_current(_, _, id) returned _ }
 
@@ -87,6 +91,7 @@ fn add_routes(edit router: http.Router<Text>) {
     regrouping.add_routes(edit group)
     slips.add_routes(edit group)
     withdrawals.add_routes(edit group)
+    refusals.add_routes(edit group)
     requests.add_routes(edit group)
     departures.add_routes(edit group)
   })

@@ -16,6 +16,7 @@ pub fn check_room(edit tx: Tx, signer: Signer) {
     select count(*) as papers, coalesce(sum(octet_length(parts::text)), 0) as bytes from (
       select accepted as parts from {signer.all_slips()}
       union all select parts from {signer.all_withdrawals()}
+      union all select parts from {signer.all_refusals()}
     ) paper
     """))
 

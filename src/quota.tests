@@ -43,14 +43,42 @@ test "a guardian records 10,000 papers for all of their children, and then only 
   })
 }
 
+// They're stored as 10,271 bytes.
+fn long_activities() -> Text {
+  names = List.filled_by(50, n => "{n.zero_pad(2)}{"é".repeat(99)}")
+  json.object().put("activities", names).finish()
+}
+
 test "a guardian's papers name up to 8 MB of parts" {
   with_server(() => {
     ann = add_family("Ann")
-    names = List.filled_by(50, n => "{n.zero_pad(2)}{"é".repeat(99)}")
-    long = json.object().put("activities", names).finish()  // It's stored as 10,271 bytes.
+    long = long_activities()
     has_signed_before(ann, 778, long)
     trip = add_trip(lake, [ann.child])
     expect ann.sign(trip, long).status() == 201
     expect ann.sign(trip, lake).text_at("code") == "too_much_recorded"
+  })
+}
+
+test "a refusal counts toward the 10,000 papers, and is stopped by them" {
+  with_server(() => {
+    ann = add_family("Ann")
+    has_signed_before(ann, 9_999, lake)
+    trip = add_trip(lake, [ann.child])
+    expect ann.refuse(trip, swim).status() == 201
+    for reply in [ann.refuse(trip, swim), ann.refuse(trip), ann.sign(trip, lake)] {
+      expect reply.status() == 409 and reply.text_at("code") == "too_much_recorded"
+    }
+  })
+}
+
+test "a refusal of everything counts the whole plan toward the 8 MB" {
+  with_server(() => {
+    ann = add_family("Ann")
+    has_signed_before(ann, 778, long_activities())
+    trip = add_trip(lake, [ann.child])
+    school.set_plan(trip, long_activities())
+    expect ann.refuse(trip).status() == 201
+    expect ann.refuse(trip).text_at("code") == "too_much_recorded"
   })
 }

@@ -42,12 +42,22 @@ pub fn set_guardians(child: Int, guardians: [Int]) {
   expect secretary().patch("/children/{child}", body).status() == 200
 }
 
-// A child and their one guardian.
+// A child and one of their guardians.
 pub data Family { child: Int, guardian: Int, client: TestClient }
 
 pub fn add_family(name: Str) -> Family {
   guardian = add_person("{name}'s guardian", "guardian")
   Family { child: add_child(name, [guardian.id]), guardian: guardian.id, client: guardian.client }
+}
+
+// Ann, with her mother Maria and with her father Tom.
+pub fn add_anns_parents() -> (Family, Family) {
+  (maria, tom) = (add_person("Maria", "guardian"), add_person("Tom", "guardian"))
+  child = add_child("Ann", [maria.id, tom.id])
+  (
+    Family { child, guardian: maria.id, client: maria.client },
+    Family { child, guardian: tom.id, client: tom.client },
+  )
 }
 
 // Two plans that share only the bus.
@@ -112,9 +122,16 @@ pub fn departure(trip: Int) -> Text {
   (cleared + others).join("; ")
 }
 
+fn naming(parts: Str?) -> Text {
+  if parts is some(named) { "\{\"parts\":{named}}" } else { "\{}" }
+}
+
 pub fn Family.withdraw(self, trip: Int, parts: Str? = none) -> Reply {
-  body: Text = if parts is some(named) { "\{\"parts\":{named}}" } else { "\{}" }
-  @client.post("{@path(trip)}/withdrawals", body)
+  @client.post("{@path(trip)}/withdrawals", naming(parts))
+}
+
+pub fn Family.refuse(self, trip: Int, parts: Str? = none) -> Reply {
+  @client.post("{@path(trip)}/refusals", naming(parts))
 }
 
 pub fn combine(trips: [Int], plan: Str) -> Reply {

@@ -9,7 +9,7 @@ import server/row
 import server/row_ids
 import server/verbs { Verbs }
 import ./access { AccountId, ChildId, Signer, TripId, User }
-import ./consent { History, Slip, Withdrawal }
+import ./consent { History, Refusal, Slip, Withdrawal }
 import ./parts { Part, Parts, SentParts }
 import ./past { Dropped }
 import ./quota
@@ -30,6 +30,23 @@ fn find_slips(edit tx: Tx, user: User, trip_ids: [TripId], children: [ChildId]) 
     ) as signer_is_guardian
     from {user.slips()}
     where trip_id = any({trip_ids}) and child_id = any({children}) order by id
+    """)
+}
+
+fn find_refusals(
+  edit tx: Tx,
+  user: User,
+  trip_ids: [TripId],
+  children: [ChildId],
+) -> List<Refusal> {
+  tx.all<Refusal>("""
+    select *, exists (
+      select 1 from {user.guardianships()}
+      where guardianship.child_id = refusal.child_id
+        and guardianship.guardian_id = refusal.guardian_id
+    ) as maker_is_guardian
+    from {user.refusals()}
+    where (trip_id || reached) && {trip_ids}::bigint[] and child_id = any({children}) order by id
     """)
 }
 
@@ -75,12 +92,13 @@ pub fn load_history(edit tx: Tx, user: User, trip_id: TripId, children: [ChildId
     }
   }
 
-  History { slips, withdrawals, past: its_past, indirect }
+  refusals = find_refusals(edit tx, user, counted, children)
+  History { slips, withdrawals, past: its_past, indirect, refusals }
 }
 
 data PaperCount is sql.Row { child_id: ChildId, papers: Int }
 
-// The most slips and withdrawals that `load_history` would read, for each child who has any.
+// The most papers that `load_history` would read, for each child who has any.
 pub fn count_papers(
   edit tx: Tx,
   user: User,
@@ -92,6 +110,8 @@ pub fn count_papers(
     select child_id, count(*) as papers from (
       select child_id from {user.slips()} where trip_id = any({lineage})
       union all select child_id from {user.withdrawals()} where trip_ids && {lineage}::bigint[]
+      union all select child_id from {user.refusals()}
+        where (trip_id || reached) && {lineage}::bigint[]
     ) paper
     where child_id = any({children}) group by child_id
     """)
@@ -111,20 +131,38 @@ pub spec fn is_latest_history(history: History, trip_id: TripId, children: [Chil
 // A slip still counts if it covers any part of the plan.
 data Verdict is Json { slip: format.Flat<Slip>, counts: Bool, covers: Parts }
 
-data Status is Json {
+data ListedRefusal is Json {
+  id: Int,
+  trip_id: TripId,
+  guardian_id: AccountId,
+  parts: Parts,
+  recorded_by: AccountId,
+  recorded_at: Moment,
+}
+
+fn listed(refusal: Refusal) -> ListedRefusal {
+  Refusal { id, trip_id, guardian_id, recorded_by, recorded_at, .. } = refusal
+  ListedRefusal { id, trip_id, guardian_id, parts: refusal.parts.value, recorded_by, recorded_at }
+}
+
+pub data Status {
   trip_id: TripId,
   child_id: ChildId,
   cleared: Bool,
   missing: Parts,
   slips: List<Verdict>,
   withdrawals: List<Withdrawal>,
+  refusals: List<ListedRefusal>,
 }
 
+pub Status is Json
+
 // These are never deleted, so a repeated reply may show them.
-Status is row_ids.Searchable {
+pub Status is row_ids.Searchable {
   skip missing
   skip slips
   skip withdrawals
+  skip refusals
 }
 
 spec fn Verdict.is_exact(self, slip: Slip, plan: Parts, history: History) -> Bool {
@@ -143,11 +181,12 @@ spec fn Status.is_exact(self, trip: Trip, child_id: ChildId, history: History) -
     and @cleared == history.clears(child_id, plan)
     and history.lacks_exactly(child_id, plan, @missing)
     and @withdrawals == history.withdrawals
+    and @refusals == history.refusals.map(refusal => listed(refusal))
     and @slips.size == history.slips.size
     and every at, slip in history.slips { @slips[at].is_exact(slip, plan, history) }
 }
 
-fn status_of(edit tx: Tx, user: User, trip: Trip, child_id: ChildId) -> Status {
+pub fn status_of(edit tx: Tx, user: User, trip: Trip, child_id: ChildId) -> Status {
   claim if succeeds {
     last load_history(_, _, of_trip, of_children) returned history
       and of_trip == trip.id
@@ -170,10 +209,11 @@ fn status_of(edit tx: Tx, user: User, trip: Trip, child_id: ChildId) -> Status {
     missing,
     slips,
     withdrawals: history.withdrawals,
+    refusals: history.refusals.map(refusal => listed(refusal)),
   }
 }
 
-fn find_trip_of(edit tx: Tx, user: User, trip_id: TripId, child_id: ChildId) -> Trip {
+pub fn find_trip_of(edit tx: Tx, user: User, trip_id: TripId, child_id: ChildId) -> Trip {
   trip = trips.find_current(edit tx, user, trip_id)
   if not trip.children.has(child_id) { fail error.not_found() }
   trip

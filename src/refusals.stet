@@ -1,0 +1,77 @@
+// Recording a guardian's refusal.
+import error
+import json { Json }
+import server/db { Tx }
+import server/http { Created }
+import server/row
+import server/verbs { Verbs }
+import ./access { AccountId, ChildId, Signer, TripId, User }
+import ./parts { Part, Parts, SentParts }
+import ./quota
+import ./slips { Status }
+import ./trips
+
+pub fn add_routes(edit router: http.Router<Text>) {
+  router.change("POST /trips/:trip_id/children/:child_id/refusals", refuse)
+}
+
+// From one guardian, for one child and trip.
+const max_refusals = 100
+
+// With no `parts`, it names the whole plan as it now stands.
+data NewRefusal is Json { parts: SentParts? = none, guardian_id: AccountId? = none }
+
+fn parts_to_refuse(wanted: Parts?, plan: Parts) -> Parts {
+  named = wanted else return plan.distinct()
+  if not named.without(plan).is_empty() {
+    fail error.conflict(
+      "Nothing was refused, since some of that isn't in the plan.",
+      code: "not_in_plan",
+    )
+  }
+
+  named
+}
+
+// The current trips that share a past with this one, and that the child isn't on. A refusal holds
+// for those too, so moving the child doesn't escape it.
+fn other_halves(edit tx: Tx, user: User, trip_id: TripId, child_id: ChildId) -> List<TripId> {
+  lineage = trips.lineage(edit tx, trip_id)
+  related = trips.current_heirs(edit tx, lineage)
+  tx.all<TripId>("""
+    select id from unnest({related}::bigint[]) as related (id)
+    except select trip_id from {user.seats()} where child_id = {child_id}
+    """)
+}
+
+fn save(edit tx: Tx, signer: Signer, trip_id: TripId, reached: [TripId], parts: Parts) {
+  quota.check_room(edit tx, signer)
+  made = tx.one<Int>("select count(*) from {signer.refusals()} where trip_id = {trip_id}")
+  if row.required(made) >= max_refusals {
+    fail error.conflict(
+      "That guardian has refused {max_refusals} times already.",
+      code: "too_many_refusals",
+    )
+  }
+
+  tx.execute("""
+    insert into {signer.refusals()} (trip_id, reached, child_id, guardian_id, parts, recorded_by)
+    values ({trip_id}, {reached}::bigint[], {signer.child_id}, {signer.guardian_id},
+      {json.AsText(parts)}, {signer.recorded_by})
+    """)
+}
+
+fn refuse(
+  user: User,
+  edit tx: Tx,
+  trip_id: TripId,
+  child_id: ChildId,
+  new: NewRefusal,
+) -> Created<Status> {
+  trip = slips.find_trip_of(edit tx, user, trip_id, child_id)
+  signer = user.as_signer(edit tx, child_id, new.guardian_id else user.id)
+  named = parts_to_refuse(new.parts, trip.plan.value)
+  reached = other_halves(edit tx, user, trip_id, child_id)
+  save(edit tx, signer, trip_id, reached, named)
+  Created(slips.status_of(edit tx, user, trip, child_id))
+}
