@@ -1,6 +1,6 @@
 // Which slips still count. What guardians have said is kept as they said it, and compared afresh
 // with the plan each time. No change to a trip touches it, which is why an undo revives consent.
-part standing, promises
+part standing, refusing, promises
 
 import json { Json }
 import sql { Row }
@@ -101,13 +101,18 @@ spec fn History.voided_since(self, slip: Slip, part: Part) -> Bool {
   }
 }
 
-pub spec fn History.covers(self, slip: Slip, part: Part) -> Bool {
+// The slip's signer still gives their consent to `part` by it.
+spec fn History.gives(self, slip: Slip, part: Part) -> Bool {
   slip.signer_is_guardian
     and slip.accepted.value.has(part)
     and not @voided_since(slip, part)
     and not @still_withholds(slip.child_id, slip.guardian_id, part)
     and every withdrawal in @withdrawals { not withdrawal.takes(slip, part) }
     and every withdrawal in @indirect { not withdrawal.names(slip, part) }
+}
+
+pub spec fn History.covers(self, slip: Slip, part: Part) -> Bool {
+  @gives(slip, part) and not @is_refused(slip.child_id, part)
 }
 
 pub spec fn History.has_consent(self, child: ChildId, part: Part) -> Bool {
@@ -130,7 +135,7 @@ pub spec fn History.lacks_exactly(self, child: ChildId, plan: Parts, missing: Pa
 pub spec fn History.has_taken_back(self, child: ChildId, guardian: AccountId, part: Part) -> Bool {
   (any slip in @slips {
     slip.is_from(child, guardian) and slip.accepted.value.has(part)
-  }) and not any slip in @slips { slip.is_from(child, guardian) and @covers(slip, part) }
+  }) and not any slip in @slips { slip.is_from(child, guardian) and @gives(slip, part) }
 }
 
 // ## Applying them
@@ -302,15 +307,18 @@ pub fn History.covered(self, plan: Parts) -> List<Parts> {
     }
   }
 
-  noes = @noes(@slips.map(slip => slip.child_id), plan)
-  @slips.map(slip => noes.left_of(slip, plan).distinct())
+  children = @slips.map(slip => slip.child_id)
+  (noes, vetoes) = (@noes(children, plan), @vetoes(children, plan))
+  @slips.map(slip => {
+    noes.left_of(slip, plan).filter(part => not vetoes.has((slip.child_id, part))).distinct()
+  })
 }
 
 // What a child still needs consent for. They're cleared if it's empty.
 pub fn History.missing(self, child: ChildId, plan: Parts) -> Parts {
   claim @lacks_exactly(child, plan, result)
 
-  noes = @noes([child], plan)
+  (noes, refused) = (@noes([child], plan), @refused(child, plan))
   var left = plan
   for at, slip in @slips {
     invariant every part: Part {
@@ -319,7 +327,9 @@ pub fn History.missing(self, child: ChildId, plan: Parts) -> Parts {
           and every done in @slips[..at] { not (done.child_id == child and @covers(done, part)) })
     }
 
-    if slip.child_id == child { left = left.without(noes.left_of(slip, left)) }
+    if slip.child_id == child {
+      left = left.without(noes.left_of(slip, left.without(refused)))
+    }
   }
 
   left.distinct()
@@ -345,7 +355,7 @@ pub fn History.taken_back(self, child: ChildId, guardian: AccountId, parts: Part
     invariant every part: Part {
       not_given_now.has(part)
         == (parts.has(part) and every done in @slips[..at] {
-          not (done.is_from(child, guardian) and @covers(done, part))
+          not (done.is_from(child, guardian) and @gives(done, part))
         })
     }
 

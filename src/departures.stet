@@ -15,7 +15,7 @@ pub fn add_routes(edit router: http.Router<Text>) {
   router.query("GET /trips/:id/departure", show_departure)
 }
 
-data Lacking is Json { child: Child, missing: Parts }
+data Lacking is Json { child: Child, missing: Parts, refused: Parts }
 
 data Departure is Json {
   title: Name,
@@ -36,6 +36,7 @@ fn judge(plan: Parts, roster: [Child], history: History) -> Verdicts {
   claim every lacking in result.not_cleared {
     not history.clears(lacking.child.id, plan)
       and history.lacks_exactly(lacking.child.id, plan, lacking.missing)
+      and history.refuses_exactly(lacking.child.id, plan, lacking.refused)
   }
 
   // Nobody is left off, added or listed twice.
@@ -49,7 +50,7 @@ fn judge(plan: Parts, roster: [Child], history: History) -> Verdicts {
     if missing.is_empty() {
       cleared.push(child)
     } else {
-      not_cleared.push(Lacking { child, missing })
+      not_cleared.push(Lacking { child, missing, refused: history.refused(child.id, plan) })
     }
   }
 

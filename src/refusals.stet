@@ -1,4 +1,4 @@
-// Recording a guardian's refusal.
+// Recording a guardian's refusal. refusing.stet says what it does, and when it ends.
 import error
 import json { Json }
 import server/db { Tx }

@@ -2,8 +2,8 @@ import keys
 import tasks
 import server/scenarios { Reply }
 import ./school {
-  Family, add_anns_parents, add_family, add_person, add_trip, combine, divide, draft, lake,
-  parts_at, pool, secretary, set_plan, with_server,
+  Family, add_anns_parents, add_family, add_person, add_trip, asked_of, combine, departure, divide,
+  draft, lake, parts_at, pool, resuming, secretary, set_plan, with_server,
 }
 
 with scenarios
@@ -11,6 +11,7 @@ with Keys, keys.KeyChecks = school.fake_keys()
 
 const swim: Str = `{"activities":["Swim"]}`
 const all_of_lake: Str = "2027-05-03 Lake Bus Hike Swim"
+const swim_is_refused: Str = "Ann lacks Swim, refused Swim"
 
 // The secretary records a paper of this kind in the guardian's name.
 fn enter_paper(family: Family, trip: Int, kind: Str, fields: Str) -> Reply {
@@ -110,5 +111,162 @@ test "a refusal is listed for a half that the child wasn't on, and for no unrela
     expect ann.refuse(halves[0], swim).status() == 201
     for trip in [halves[2], unrelated] { seat(ann, trip) }
     expect (halves + [unrelated]).map(trip => count_refusals(ann, trip)) == [1, 0, 1, 0]
+  })
+}
+
+// ## What it does
+
+test "a refusal holds the child back, whatever the other guardian signs, until its maker accepts" {
+  with_server(() => {
+    (maria, tom) = add_anns_parents()
+    trip = add_trip(lake, [tom.child])
+    _ = add_trip(pool, [tom.child])
+    expect maria.sign(trip, lake).status() == 201
+    page = tom.refuse(trip, `{"activities":[" swim "]}`)
+    expect page.status() == 201 and page.json_at("cleared") == "false"
+    expect parts_at(page, "missing") == "Swim"
+      and page.json_at("refused") == page.json_at("missing")
+    expect parts_at(page, "slips.0.covers") == "2027-05-03 Lake Bus Hike"
+    expect departure(trip) == swim_is_refused
+    for parent in [maria, tom] {
+      expect asked_of(parent.client) == "Ann on 2: 2027-05-10 Pool Bus Swim"
+    }
+
+    expect parts_at(maria.sign(trip, lake), "missing") == "Swim"
+    expect maria.sign(trip, swim).json_at("slips.2.counts") == "false"
+    set_plan(trip, `{"activities":["Hike"]}`)
+    expect departure(trip) == "Ann"
+    set_plan(trip, lake)
+    expect departure(trip) == swim_is_refused
+
+    expect tom.sign(trip, swim).json_at("cleared") == "true"
+    expect tom.withdraw(trip).status() == 204
+    expect departure(trip) == "Ann" and count_refusals(tom, trip) == 1
+  })
+}
+
+test "a refusal of everything names the plan as it then stood" {
+  with_server(() => {
+    (maria, tom) = add_anns_parents()
+    trip = add_trip(lake, [tom.child])
+    page = maria.refuse(trip)
+    expect parts_at(page, "missing") == all_of_lake and parts_at(page, "refused") == all_of_lake
+
+    next_day = lake.replace("05-03", "05-04")
+    set_plan(trip, next_day)
+    expect departure(trip) == "Ann lacks 2027-05-04 Lake Bus Hike Swim, refused Lake Bus Hike Swim"
+    expect asked_of(maria.client) == "" and asked_of(tom.client) == ""
+    expect maria.sign(trip, next_day).json_at("cleared") == "true"
+    set_plan(trip, lake)
+    expect departure(trip) == "Ann lacks 2027-05-03, refused 2027-05-03"
+  })
+}
+
+test "a refusal counts only while its maker is the child's guardian" {
+  with_server(() => {
+    (maria, tom) = add_anns_parents()
+    trip = add_trip(lake, [tom.child])
+    expect maria.sign(trip, lake).status() == 201
+    expect tom.refuse(trip, `{"activities":["Swim","Row"]}`).text_at("code") == "not_in_plan"
+    expect departure(trip) == "Ann" and count_refusals(tom, trip) == 0
+
+    expect tom.refuse(trip, swim).status() == 201
+    school.set_guardians(tom.child, [maria.guardian])
+    expect departure(trip) == "Ann"
+    school.set_guardians(tom.child, [maria.guardian, tom.guardian])
+    expect departure(trip) == swim_is_refused
+  })
+}
+
+test "no withdrawal ends a refusal" {
+  with_server(() => {
+    (maria, tom) = add_anns_parents()
+    trip = add_trip(lake, [tom.child])
+    for parent in [maria, tom] { expect parent.sign(trip, lake).status() == 201 }
+    expect tom.refuse(trip, swim).status() == 201
+    expect tom.withdraw(trip, swim).status() == 204 and tom.withdraw(trip).status() == 204
+    expect departure(trip) == swim_is_refused
+  })
+}
+
+// ## Where it holds
+
+test "a yes for another trip doesn't end a refusal, and resuming that trip drops it" {
+  is_made_after_combining = each(false, true)
+  with_server(() => {
+    (maria, tom) = add_anns_parents()
+    ann = [tom.child]
+    (lake_trip, pool_trip) = (add_trip(lake, ann), add_trip(pool, ann))
+    expect maria.sign(lake_trip, lake).status() == 201
+      and maria.sign(pool_trip, pool).status() == 201
+    if not is_made_after_combining { expect tom.refuse(lake_trip, swim).status() == 201 }
+    expect tom.sign(pool_trip, pool).json_at("cleared") == "true"
+
+    together = combine([lake_trip, pool_trip], lake).int_at("id")
+    if is_made_after_combining { expect tom.refuse(together, swim).status() == 201 }
+    expect departure(together) == swim_is_refused
+
+    again = divided_into(together, [resuming(lake_trip, lake, ann), resuming(pool_trip, pool, ann)])
+    expect departure(again[0]) == swim_is_refused
+    expect departure(again[1]) == if is_made_after_combining { swim_is_refused } else { "Ann" }
+  })
+}
+
+// Maria signs, the lake is divided in three with Ann in the first two, and Tom refuses on the
+// first.
+fn refused_on_one_of_three(maria: Family, tom: Family) -> List<Int> {
+  (trip, with_ann) = (add_trip(lake, [tom.child]), draft(lake, [tom.child]))
+  expect maria.sign(trip, lake).status() == 201
+  thirds = divided_into(trip, [with_ann, with_ann, draft(lake, [])])
+  expect tom.refuse(thirds[0], swim).status() == 201
+  thirds
+}
+
+test "a half that the child was on is left alone, and moving them to another doesn't escape it" {
+  with_server(() => {
+    (maria, tom) = add_anns_parents()
+    thirds = refused_on_one_of_three(maria, tom)
+    expect departure(thirds[1]) == "Ann"
+    seat(tom, thirds[2])
+    expect departure(thirds[2]) == swim_is_refused
+
+    expect tom.sign(thirds[2], swim).json_at("cleared") == "true"
+    expect departure(thirds[0]) == swim_is_refused
+    expect departure(combine(thirds[..2], lake).int_at("id")) == swim_is_refused
+  })
+}
+
+test "once halves are combined, it takes a yes on the refusal's own, or else on each that it reached" {
+  (accepted_on, combined, expected) = each(
+    (0, [0, 2], "Ann"),
+    (2, [0, 2], swim_is_refused),
+    (1, [0, 1], swim_is_refused),
+    (2, [1, 2], "Ann"),
+    (1, [1, 2], swim_is_refused),
+    (0, [1, 2], swim_is_refused),
+  )
+
+  with_server(() => {
+    (maria, tom) = add_anns_parents()
+    thirds = refused_on_one_of_three(maria, tom)
+    seat(tom, thirds[2])
+    expect tom.sign(thirds[accepted_on], swim).status() == 201
+    expect departure(combine(combined.map(at => thirds[at]), lake).int_at("id")) == expected
+  })
+}
+
+test "a refusal that races with a combination holds for the new trip, or isn't saved" {
+  with_server(() => {
+    (maria, tom) = add_anns_parents()
+    (trip, other) = (add_trip(lake, [tom.child]), add_trip(pool, []))
+    expect maria.sign(trip, lake).status() == 201
+    replies = simulate(only: [], () => tasks.map_index(2, turn => {
+      if turn == 0 { tom.refuse(trip, swim) } else { combine([trip, other], lake) }
+    }))
+
+    together = replies[1].int_at("id")
+    is_saved = count_refusals(tom, together) == 1
+    expect replies[0].status() == if is_saved { 201 } else { 409 }
+    expect departure(together) == if is_saved { swim_is_refused } else { "Ann" }
   })
 }

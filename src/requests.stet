@@ -8,7 +8,7 @@ import ./access { ChildId, TripId, User }
 import ./children { Child }
 import ./consent { History }
 import ./names { Name }
-import ./parts { Parts }
+import ./parts { Part, Parts }
 import ./slips
 import ./trips { Trip }
 
@@ -29,7 +29,10 @@ fn is_over(trip: Trip, now: Moment) -> Bool {
 }
 
 spec fn is_due(child: Child, trip: Trip, history: History) -> Bool {
-  trip.children.has(child.id) and not history.clears(child.id, trip.plan.value)
+  plan = trip.plan.value
+  trip.children.has(child.id)
+    and not history.clears(child.id, plan)
+    and not any part: Part { plan.has(part) and history.is_refused(child.id, part) }
 }
 
 spec fn Request.is_exact(self, trip: Trip, history: History) -> Bool {
@@ -38,10 +41,17 @@ spec fn Request.is_exact(self, trip: Trip, history: History) -> Bool {
     and history.lacks_exactly(@child.id, trip.plan.value, @missing)
 }
 
+// While any part is refused the child isn't going, so there's nothing to ask.
+fn to_ask_for(child: ChildId, plan: Parts, history: History) -> Parts? {
+  if not history.refused(child, plan).is_empty() { return none }
+  missing = history.missing(child, plan)
+  if missing.is_empty() { none } else { missing }
+}
+
 fn requests_for(trip: Trip, own: [Child], history: History) -> List<Request> {
   claim every request in result { request.is_exact(trip, history) }
 
-  // Each child who lacks something is asked about once, and nobody else is.
+  // Each child who lacks something, and has nothing refused, is asked about once. Nobody else is.
   claim every child: Child {
     result.count(request => request.child == child)
       == if is_due(child, trip, history) { own.count(other => other == child) } else { 0 }
@@ -51,8 +61,7 @@ fn requests_for(trip: Trip, own: [Child], history: History) -> List<Request> {
   var items = List<Request>()
   for child in own {
     if not trip.children.has(child.id) { continue }
-    missing = history.missing(child.id, plan)
-    if missing.is_empty() { continue }
+    missing = to_ask_for(child.id, plan, history) else continue
     items.push(Request { trip_id: trip.id, title: trip.title, plan, child, missing })
   }
 

@@ -110,13 +110,15 @@ pub fn Family.lacks(self, trip: Int) -> Text {
   missing
 }
 
-// A trip's departure list, as in "Ann; Bo lacks Swim".
+// A trip's departure list, as in "Ann; Bo lacks Swim; Cy lacks Bus Swim, refused Swim".
 pub fn departure(trip: Int) -> Text {
   list = secretary().get("/trips/{trip}/departure")
   cleared = List.filled_by(list.int_at("cleared.size"), i => list.text_at("cleared.{i}.name"))
   others = List.filled_by(list.int_at("not_cleared.size"), i => {
     name = list.text_at("not_cleared.{i}.child.name")
-    "{name} lacks {parts_at(list, "not_cleared.{i}.missing")}"
+    line = "{name} lacks {parts_at(list, "not_cleared.{i}.missing")}"
+    refused = parts_at(list, "not_cleared.{i}.refused")
+    if refused.is_empty() { line } else { "{line}, refused {refused}" }
   })
 
   (cleared + others).join("; ")

@@ -150,6 +150,7 @@ pub data Status {
   child_id: ChildId,
   cleared: Bool,
   missing: Parts,
+  refused: Parts,
   slips: List<Verdict>,
   withdrawals: List<Withdrawal>,
   refusals: List<ListedRefusal>,
@@ -160,6 +161,7 @@ pub Status is Json
 // These are never deleted, so a repeated reply may show them.
 pub Status is row_ids.Searchable {
   skip missing
+  skip refused
   skip slips
   skip withdrawals
   skip refusals
@@ -180,6 +182,7 @@ spec fn Status.is_exact(self, trip: Trip, child_id: ChildId, history: History) -
     and @child_id == child_id
     and @cleared == history.clears(child_id, plan)
     and history.lacks_exactly(child_id, plan, @missing)
+    and history.refuses_exactly(child_id, plan, @refused)
     and @withdrawals == history.withdrawals
     and @refusals == history.refusals.map(refusal => listed(refusal))
     and @slips.size == history.slips.size
@@ -207,6 +210,7 @@ pub fn status_of(edit tx: Tx, user: User, trip: Trip, child_id: ChildId) -> Stat
     child_id,
     cleared: missing.is_empty(),
     missing,
+    refused: history.refused(child_id, trip.plan.value),
     slips,
     withdrawals: history.withdrawals,
     refusals: history.refusals.map(refusal => listed(refusal)),
