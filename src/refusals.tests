@@ -270,3 +270,54 @@ test "a refusal that races with a combination holds for the new trip, or isn't s
     expect departure(together) == if is_saved { swim_is_refused } else { "Ann" }
   })
 }
+
+// ## Paper slips that come after a refusal
+
+test "a paper slip needs signed_again for a part that its own guardian refuses" {
+  with_server(() => {
+    (maria, tom) = add_anns_parents()
+    (trip, accepts) = (add_trip(lake, [tom.child]), "\"accepts\":{lake}")
+    expect enter_paper(tom, trip, "refusals", "\"parts\":{swim}").status() == 201
+
+    // That Maria's first slip doesn't cover the swimming doesn't mean that she has withdrawn it.
+    for _ in 0..2 {
+      page = enter_paper(maria, trip, "slips", accepts)
+      expect page.status() == 201 and parts_at(page, "missing") == "Swim"
+    }
+
+    question = enter_paper(tom, trip, "slips", accepts)
+    expect question.status() == 409 and question.text_at("code") == "was_withdrawn"
+    expect question.text_at("error").contains("refused Swim.")
+    expect departure(trip) == swim_is_refused
+
+    expect enter_paper(tom, trip, "slips", "{accepts},\"signed_again\":true").status() == 201
+    expect departure(trip) == "Ann" and enter_paper(tom, trip, "slips", accepts).status() == 201
+  })
+}
+
+test "was_withdrawn names refused parts beside withdrawn ones, even if they're out of the plan" {
+  with_server(() => {
+    ann = add_family("Ann")
+    trip = add_trip(lake, [ann.child])
+    expect ann.sign(trip, lake).status() == 201 and ann.refuse(trip, swim).status() == 201
+    expect ann.withdraw(trip, `{"activities":["Hike"]}`).status() == 204
+    set_plan(trip, `{"activities":[]}`)
+    question = enter_paper(ann, trip, "slips", "\"accepts\":{lake}")
+    expect question.text_at("error").contains("refused Hike, Swim.")
+  })
+}
+
+test "a paper slip that races with a refusal never overrides it" {
+  with_server(() => {
+    ann = add_family("Ann")
+    trip = add_trip(lake, [ann.child])
+    statuses = simulate(only: [], () => tasks.map_index(2, turn => {
+      if turn == 1 { return ann.refuse(trip, swim).status() }
+      enter_paper(ann, trip, "slips", "\"accepts\":{lake}").status()
+    }))
+
+    page = secretary().get(ann.path(trip))
+    expect statuses == [if page.int_at("slips.size") == 1 { 201 } else { 409 }, 201]
+    expect parts_at(page, "refused") == "Swim"
+  })
+}

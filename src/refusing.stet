@@ -69,3 +69,11 @@ pub fn History.refused(self, child: ChildId, plan: Parts) -> Parts {
   if vetoes.is_empty() { return Parts {} }
   plan.filter(part => vetoes.has((child, part))).distinct()
 }
+
+// Those of `parts` that the guardian has withdrawn or refused, and hasn't since accepted.
+pub fn History.declined(self, child: ChildId, guardian: AccountId, parts: Parts) -> Parts {
+  withdrawn = @taken_back(child, guardian, parts)
+  parts.distinct().filter(part => {
+    withdrawn.includes(part) or @has_standing_refusal((child, guardian, part))
+  })
+}

@@ -251,18 +251,20 @@ data NewSlip is Json {
 }
 
 // The service can't know when a paper was signed, so it has to ask whether that was after a
-// withdrawal.
-fn refuse_if_withdrawn(history: History, signer: Signer, accepts: Parts) {
+// withdrawal or a refusal.
+fn reject_if_declined(history: History, signer: Signer, accepts: Parts) {
   claim fails == any part: Part {
-    accepts.has(part) and history.has_taken_back(signer.child_id, signer.guardian_id, part)
+    accepts.has(part)
+      and (history.has_taken_back(signer.child_id, signer.guardian_id, part)
+        or history.still_refuses(signer.child_id, signer.guardian_id, part))
   }
 
-  withdrawn = history.taken_back(signer.child_id, signer.guardian_id, accepts)
-  if withdrawn.is_empty() { return }
+  declined = history.declined(signer.child_id, signer.guardian_id, accepts)
+  if declined.is_empty() { return }
   fail error.with_sentence(
-    error.conflict("That guardian has withdrawn some of that.", code: "was_withdrawn"),
-    `That guardian has withdrawn {parts}. If they have signed again since, send signed_again.`,
-    [("parts", withdrawn.in_words())],
+    error.conflict("That guardian has withdrawn or refused some of that.", code: "was_withdrawn"),
+    `That guardian has withdrawn or refused {parts}. If they have signed again since, send signed_again.`,
+    [("parts", declined.in_words())],
   )
 }
 
@@ -308,11 +310,11 @@ fn sign(
       and accepted == new.accepts
   }
 
-  // A slip in someone else's name undoes no withdrawal, unless it's said to be signed again.
+  // A slip in someone else's name undoes no withdrawal or refusal without `signed_again`.
   claim before save(_, signer, _, _) {
     signer.guardian_id == user.id
       or new.signed_again
-      or (any refuse_if_withdrawn(history, checked, accepts) returned _ {
+      or (any reject_if_declined(history, checked, accepts) returned _ {
         is_latest_history(history, trip_id, [child_id])
           and checked == signer
           and accepts == new.accepts
@@ -322,7 +324,7 @@ fn sign(
   trip = find_trip_of(edit tx, user, trip_id, child_id)
   signer = user.as_signer(edit tx, child_id, new.guardian_id else user.id)
   if signer.guardian_id != user.id and not new.signed_again {
-    refuse_if_withdrawn(load_history(edit tx, user, trip_id, [child_id]), signer, new.accepts)
+    reject_if_declined(load_history(edit tx, user, trip_id, [child_id]), signer, new.accepts)
   }
 
   save(edit tx, signer, trip_id, new.accepts)
