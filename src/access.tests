@@ -43,8 +43,9 @@ fn set_up_family(name: Str) -> Customer {
       "POST /trips/combine",
       "POST /trips/:id/divide",
       "GET /trips/:id/departure",
+      "GET /trips/:id/chase",
     ],
-    refused: [(teacher, "POST PUT PATCH DELETE /*")],
+    refused: [(teacher, "POST PUT PATCH DELETE /*"), (teacher, "GET /trips/:id/chase")],
   }
 }
 

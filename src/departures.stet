@@ -61,7 +61,7 @@ fn judge(plan: Parts, roster: [Child], history: History) -> Verdicts {
 // gives up on the transaction. So they're read this many at a time, or else one child's.
 const papers_at_once = 200
 
-fn in_batches(roster: [Child], papers: Map<ChildId, Int>) -> List<List<Child>> {
+pub fn in_batches(roster: [Child], papers: Map<ChildId, Int>) -> List<List<Child>> {
   claim result.flat_map(batch => batch) == roster
 
   var batches = List<List<Child>>(), batch = List<Child>(), load = 0

@@ -33,6 +33,7 @@ import server/db { Db, Tx }
 import server/http
 import ./access { Role }
 import ./accounts
+import ./chase
 import ./children
 import ./database
 import ./departures
@@ -94,6 +95,7 @@ fn add_routes(edit router: http.Router<Text>) {
     refusals.add_routes(edit group)
     requests.add_routes(edit group)
     departures.add_routes(edit group)
+    chase.add_routes(edit group)
   })
 
   router.health("/healthz", () => true)

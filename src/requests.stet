@@ -14,13 +14,14 @@ import ./trips { Trip }
 
 pub fn add_routes(edit router: http.Router<Text>) { router.query("GET /requests", list_requests) }
 
-data Request is Json { trip_id: TripId, title: Name, plan: Parts, child: Child, missing: Parts }
+pub data Request { trip_id: TripId, title: Name, plan: Parts, child: Child, missing: Parts }
+Request is Json
 data Requests is Json { items: List<Request> }
 
 // The school's time zone isn't known, so a day lasts until it has ended everywhere, at UTC-12.
 fn has_ended(date: Date, now: Moment) -> Bool { now - date.start_of_day() >= 36h }
 
-fn is_over(trip: Trip, now: Moment) -> Bool {
+pub fn is_over(trip: Trip, now: Moment) -> Bool {
   claim result == every date in trip.plan.value.dates {
     now.seconds() >= (date.day_number() + 1) * 86_400 + 43_200  // noon on the next day
   }
@@ -48,7 +49,7 @@ fn to_ask_for(child: ChildId, plan: Parts, history: History) -> Parts? {
   if missing.is_empty() { none } else { missing }
 }
 
-fn requests_for(trip: Trip, own: [Child], history: History) -> List<Request> {
+pub fn requests_for(trip: Trip, own: [Child], history: History) -> List<Request> {
   claim every request in result { request.is_exact(trip, history) }
 
   // Each child who lacks something, and has nothing refused, is asked about once. Nobody else is.

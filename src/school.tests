@@ -155,3 +155,21 @@ pub fn asked_of(client: TestClient) -> Text {
     })
     .join("; ")
 }
+
+// A line for each guardian, as in "Maria: Ann lacks Swim, Bo lacks Bus", and then for each child
+// who has none.
+pub fn chase_list(trip: Int) -> List<Text> {
+  list = secretary().get("/trips/{trip}/chase")
+  guardians = List.filled_by(list.int_at("items.size"), i => {
+    children = List.filled_by(list.int_at("items.{i}.children.size"), j => {
+      entry = "items.{i}.children.{j}"
+      "{list.text_at("{entry}.child.name")} lacks {parts_at(list, "{entry}.missing")}"
+    })
+
+    "{list.text_at("items.{i}.guardian.name")}: {children.join(", ")}"
+  })
+
+  guardians + List.filled_by(list.int_at("no_guardian.size"), i => {
+    "{list.text_at("no_guardian.{i}.name")} has no guardian"
+  })
+}
