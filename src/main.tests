@@ -52,13 +52,14 @@ fn as_plan(choice: Choice) -> Choice {
 // Whose word a paper is, and about whom. If it's on paper, the secretary records it.
 data Sender { kid: Kid, adult: Adult, is_on_paper: Bool = false }
 
-// A slip, or a note that says no. `trip` is the one that it was sent to, and `meant_for` is what
-// that had become by then. A no to everything has no `choice`, and is stapled to the slips that it
-// takes back.
+type Kind = slip | withdrawal | refusal
+
+// `trip` is the one that it was sent to, and `meant_for` is what that had become by then. A
+// withdrawal of everything has no `choice`, and is stapled to the slips that it takes back.
 data Paper {
   from: Sender,
   trip: Int,
-  is_yes: Bool,
+  kind: Kind,
   choice: Choice,
   meant_for: Set<Int> = Set(),
   stapled_to: List<Int> = [],
@@ -116,6 +117,8 @@ type Action =
   | withdraw(Sender, Address, Choice)
   | withdraw_unchecked(Sender, Address, Choice)  // It may name parts that were never accepted.
   | withdraw_all(Sender, Address)
+  | refuse(Sender, Choice?)
+  | refuse_unchecked(Sender, Choice)  // It may name parts that aren't in the plan.
   | meddle_with_replaced(u8)
   | combine(Choice?)
   | divide(Kid?, Choice)       // One child leaves, or else all are in both halves.
@@ -137,27 +140,28 @@ fn Office.withdrawn_by(self, outing: Outing, note: Int) -> Choice {
   withdrawn
 }
 
-// The parts that an adult has said no to by name, with no later yes in the same bundle. If the
-// outing has bundles that the no was meant for, its copies in the others aren't read.
-fn Office.still_withheld(self, outing: Outing, kid: Kid, adult: Adult) -> Choice {
-  var withdrawn: Choice = 0
+// The parts that an adult has named on a no of this kind, with no later yes in the same bundle. If
+// the outing has bundles that the no was meant for, its copies in the others aren't read.
+fn Office.unanswered(self, kind: Kind, outing: Outing, kid: Kid, adult: Adult) -> Choice {
+  var standing: Choice = 0
   for bundle in outing.bundles {
     var open: Choice = 0
     for at in bundle.papers {
       paper = @papers[at]
       if not paper.is_from(kid, adult) { continue }
-      if paper.is_yes {
+      if paper.kind == :slip {
         open &= ~paper.choice
-      } else if bundle.trips.has_any(paper.meant_for)
-          or not outing.bundles.any(other => other.trips.has_any(paper.meant_for)) {
+      } else if paper.kind == kind
+          and (bundle.trips.has_any(paper.meant_for)
+            or not outing.bundles.any(other => other.trips.has_any(paper.meant_for))) {
         open |= paper.choice
       }
     }
 
-    withdrawn |= open
+    standing |= open
   }
 
-  withdrawn
+  standing
 }
 
 // Reads one adult's papers in the folder, from the oldest to the newest.
@@ -165,24 +169,37 @@ fn Office.allowed_by(self, outing: Outing, kid: Kid, adult: Adult) -> Choice {
   var allowed: Choice = 0
   for at, paper in @papers {
     if not paper.is_from(kid, adult) or not outing.folder().has(at) { continue }
-    allowed = if paper.is_yes {
-      allowed | paper.choice
-    } else {
-      allowed & ~@withdrawn_by(outing, at)
+    match paper.kind {
+      :slip => allowed |= paper.choice
+      :withdrawal => allowed &= ~@withdrawn_by(outing, at)
+      :refusal => {}
     }
   }
 
-  allowed & ~@still_withheld(outing, kid, adult)
+  allowed & ~@unanswered(:withdrawal, outing, kid, adult)
 }
 
 fn Office.guardians(self, kid: Kid) -> List<Adult> {
   Adult.all.filter(adult => @links.has((kid, adult)))
 }
 
+fn Office.refused(self, outing: Outing, kid: Kid) -> Choice {
+  var refused: Choice = 0
+  for adult in @guardians(kid) { refused |= @unanswered(:refusal, outing, kid, adult) }
+  refused & outing.plan
+}
+
 fn Office.lacks(self, outing: Outing, kid: Kid) -> Choice {
   var lacking = outing.plan
   for adult in @guardians(kid) { lacking &= ~@allowed_by(outing, kid, adult) }
-  lacking
+  lacking | @refused(outing, kid)
+}
+
+fn Office.asks(self, outing: Outing, kid: Kid, adult: Adult) -> Bool {
+  outing.kids.has(kid)
+    and @links.has((kid, adult))
+    and @lacks(outing, kid) != 0
+    and @refused(outing, kid) == 0
 }
 
 fn Office.outing_at(self, address: Address) -> Outing {
@@ -202,7 +219,7 @@ fn Office.heirs(self, outing: Outing) -> List<Outing> {
 fn Office.slips_for(self, outing: Outing, kid: Kid) -> List<Int> {
   @heirs(outing)
     .flat_map(heir => heir.folder().keys())
-    .filter(at => @papers[at].is_yes and @papers[at].from.kid == kid)
+    .filter(at => @papers[at].kind == :slip and @papers[at].from.kid == kid)
 }
 
 fn Office.ever_accepted(self, from: Sender, address: Address) -> Choice {
@@ -220,7 +237,7 @@ fn Office.sees_kid(self, adult: Adult, kid: Kid) -> Bool {
 
 fn Office.sees_trip(self, adult: Adult, outing: Outing) -> Bool {
   adult == :tess or outing.kids.any(kid => @sees_kid(adult, kid)) or @papers.any(paper => {
-    paper.is_yes and paper.trip == outing.id and @sees_kid(adult, paper.from.kid)
+    paper.kind == :slip and paper.trip == outing.id and @sees_kid(adult, paper.from.kid)
   })
 }
 
@@ -248,12 +265,19 @@ fn Office.answer_to_withdrawal(self, from: Sender, address: Address, named: Choi
 
 // ## Doing things, both here and on the server
 
-// A slip goes in its outing's folder. A no goes to each that has a past in common with any heir.
+// A slip goes in its outing's folder. A no goes to each that has a past in common with any heir,
+// but a refusal skips the others that the child is on.
 fn Office.file(edit self, outing: Outing, paper: Paper) {
   heirs = @heirs(outing)
   for edit other in @outings {
     shares_past = heirs.any(heir => heir.past.has_any(other.past))
-    if other.id == outing.id or (not paper.is_yes and shares_past) {
+    spreads = match paper.kind {
+      :slip => false
+      :withdrawal => true
+      :refusal => not other.kids.has(paper.from.kid)
+    }
+
+    if other.id == outing.id or (spreads and shares_past) {
       var voided: Choice = 0
       for at in paper.stapled_to {
         if other.past.has(@papers[at].trip) { voided |= @papers[at].choice }
@@ -286,22 +310,23 @@ fn Office.send(self, from: Sender, outing: Outing, kind: Str, fields: [Text]) ->
   person.client.post(path, "\{{fields.join(",")}}")
 }
 
-// The secretary is asked about any part that the adult once allowed and no longer does, and answers
-// that they've signed again.
+// The secretary is asked about any part that the adult once allowed and no longer does, or still
+// refuses, and answers that they've signed again.
 fn Office.sign(edit self, from: Sender, choice: Choice) {
   (outing, expected) = (@outings[0], @answer_to_slip(from, choice))
   var fields: List<Text> = ["\"accepts\":{as_json(choice)}"]
-  taken_back = choice & @ever_accepted(from, :first) & ~@allowed_by(outing, from.kid, from.adult)
-  if expected == 201 and from.is_on_paper and taken_back != 0 {
-    refusal = @send(from, outing, "slips", fields)
-    expect refusal.status() == 409 and refusal.text_at("code") == "was_withdrawn"
-    expect words.filter(word => refusal.text_at("error").contains(word)) == chosen(taken_back)
+  taken_back = @ever_accepted(from, :first) & ~@allowed_by(outing, from.kid, from.adult)
+  declined = choice & (taken_back | @unanswered(:refusal, outing, from.kid, from.adult))
+  if expected == 201 and from.is_on_paper and declined != 0 {
+    question = @send(from, outing, "slips", fields)
+    expect question.status() == 409 and question.text_at("code") == "was_withdrawn"
+    expect words.filter(word => question.text_at("error").contains(word)) == chosen(declined)
     fields.push(`"signed_again":true`)
   }
 
   expect @send(from, outing, "slips", fields).status() == expected
   if expected == 201 {
-    @file(outing, Paper { from, trip: outing.id, is_yes: true, choice })
+    @file(outing, Paper { from, trip: outing.id, kind: :slip, choice })
   }
 }
 
@@ -313,7 +338,7 @@ fn Office.withdraw(edit self, from: Sender, address: Address, named: Choice?) {
   expect status == @answer_to_withdrawal(from, address, named)
   if status != 204 { return }
   if named is some(choice) {
-    return @file(outing, Paper { from, trip: outing.id, is_yes: false, choice })
+    return @file(outing, Paper { from, trip: outing.id, kind: :withdrawal, choice })
   }
 
   own = @slips_for(outing, from.kid).filter(at => @papers[at].from.adult == from.adult)
@@ -323,12 +348,26 @@ fn Office.withdraw(edit self, from: Sender, address: Address, named: Choice?) {
   heirs = @heirs(outing)
   stapled_to = List.filled_by(@papers.size, at => at).filter(at => {
     slip = @papers[at]
-    slip.is_yes
+    slip.kind == :slip
       and slip.is_from(from.kid, from.adult)
       and heirs.any(heir => heir.past.has(slip.trip))
   })
 
-  @file(outing, Paper { from, trip: outing.id, is_yes: false, choice: 0, stapled_to })
+  @file(outing, Paper { from, trip: outing.id, kind: :withdrawal, choice: 0, stapled_to })
+}
+
+// With no `named` parts, it refuses the whole plan.
+fn Office.refuse(edit self, from: Sender, named: Choice?) {
+  outing = @outings[0]
+  choice = named else outing.plan
+  var expected = @answer_to_slip(from, choice)
+  if expected == 201 and (choice & ~outing.plan) != 0 { expected = 409 }
+
+  fields: List<Text> = if named is none { [] } else { ["\"parts\":{as_json(choice)}"] }
+  expect @send(from, outing, "refusals", fields).status() == expected
+  if expected == 201 {
+    @file(outing, Paper { from, trip: outing.id, kind: :refusal, choice })
+  }
 }
 
 fn Office.meddle_with(self, replaced: Outing) {
@@ -336,6 +375,7 @@ fn Office.meddle_with(self, replaced: Outing) {
   for refused in [
     secretary().patch("/trips/{replaced.id}", draft(plan, [])),
     secretary().post("{@path(replaced, :ann)}/slips", "\{\"accepts\":{plan}}"),
+    secretary().post("{@path(replaced, :ann)}/refusals", `{}`),
     school.combine([@outings[0].id, replaced.id], plan),
     school.divide(replaced.id, [draft(plan, everyone), draft(plan, everyone)]),
   ] {
@@ -410,6 +450,8 @@ fn Office.apply(edit self, action: Action) {
     }
     :withdraw_unchecked(from, address, wanted) => @withdraw(from, address, wanted)
     :withdraw_all(from, address) => @withdraw(from, address, none)
+    :refuse(from, wanted) => @refuse(from, wanted.map(choice => choice & first.plan))
+    :refuse_unchecked(from, wanted) => @refuse(from, wanted)
     :meddle_with_replaced(back) => if not @replaced.is_empty() {
       @meddle_with(@outing_at(:replaced(back)))
     }
@@ -448,7 +490,14 @@ fn Office.departure(self, outing: Outing) -> Text {
   for kid in Kid.all {
     if not outing.kids.has(kid) { continue }
     missing = chosen(@lacks(outing, kid)).join(" ")
-    if missing.is_empty() { cleared.push(kid.name) } else { others.push("{kid} lacks {missing}") }
+    refused = chosen(@refused(outing, kid)).join(" ")
+    if missing.is_empty() {
+      cleared.push(kid.name)
+    } else if refused.is_empty() {
+      others.push("{kid} lacks {missing}")
+    } else {
+      others.push("{kid} lacks {missing}, refused {refused}")
+    }
   }
 
   (cleared + others).join("; ")
@@ -490,9 +539,8 @@ fn Office.requests(self, adult: Adult) -> Text {
   var asked = List<Text>()
   for outing in @outings.sorted_by(outing => outing.id) {
     for kid in Kid.all {
-      missing = @lacks(outing, kid)
-      if missing != 0 and outing.kids.has(kid) and @links.has((kid, adult)) {
-        asked.push("{kid} on {outing.id}: {chosen(missing).join(" ")}")
+      if @asks(outing, kid, adult) {
+        asked.push("{kid} on {outing.id}: {chosen(@lacks(outing, kid)).join(" ")}")
       }
     }
   }
@@ -500,14 +548,31 @@ fn Office.requests(self, adult: Adult) -> Text {
   asked.join("; ")
 }
 
+fn Office.chase_list(self, outing: Outing) -> List<Text> {
+  var lines = List<Text>()
+  for adult in Adult.all.sorted_by(adult => adult.name) {
+    owed = Kid.all
+      .filter(kid => @asks(outing, kid, adult))
+      .map(kid => "{kid} lacks {chosen(@lacks(outing, kid)).join(" ")}")
+    if not owed.is_empty() { lines.push("{adult}: {owed.join(", ")}") }
+  }
+
+  for kid in Kid.all {
+    if outing.kids.has(kid) and @guardians(kid).is_empty() { lines.push("{kid} has no guardian") }
+  }
+
+  lines
+}
+
 // What's left of the slip at `at`, for the outing as it now stands.
 fn Office.covers(self, outing: Outing, at: Int) -> Choice {
   slip = @papers[at]
   if not @links.has((slip.from.kid, slip.from.adult)) { return 0 }
-  var left = slip.choice & outing.plan & ~@still_withheld(outing, slip.from.kid, slip.from.adult)
+  var left = slip.choice & outing.plan & ~@refused(outing, slip.from.kid)
+  left &= ~@unanswered(:withdrawal, outing, slip.from.kid, slip.from.adult)
   for later in outing.folder() {
     paper = @papers[later]
-    if later > at and not paper.is_yes and paper.is_from(slip.from.kid, slip.from.adult) {
+    if later > at and paper.kind == :withdrawal and paper.is_from(slip.from.kid, slip.from.adult) {
       left &= ~@withdrawn_by(outing, later)
     }
   }
@@ -536,10 +601,11 @@ fn Office.expect_page(self, outing: Outing, kid: Kid) {
   }
 
   expect page.json_at("missing") == as_json(@lacks(outing, kid))
+  expect page.json_at("refused") == as_json(@refused(outing, kid))
   expect page.json_at("cleared") == "{@lacks(outing, kid) == 0}"
 
   own = outing.folder().keys().filter(at => @papers[at].from.kid == kid).sorted()
-  slips = own.filter(at => @papers[at].is_yes)
+  slips = own.filter(at => @papers[at].kind == :slip)
   expect page.int_at("slips.size") == slips.size
   for i, at in slips {
     @expect_sender(page, "slips.{i}", @papers[at].from)
@@ -548,7 +614,7 @@ fn Office.expect_page(self, outing: Outing, kid: Kid) {
     expect page.json_at("slips.{i}.counts") == "{@covers(outing, at) != 0}"
   }
 
-  notes = own.map(at => @papers[at]).filter(paper => not paper.is_yes)
+  notes = own.map(at => @papers[at]).filter(paper => paper.kind == :withdrawal)
   expect page.int_at("withdrawals.size") == notes.size
   for i, note in notes {
     @expect_sender(page, "withdrawals.{i}", note.from)
@@ -556,11 +622,20 @@ fn Office.expect_page(self, outing: Outing, kid: Kid) {
       expect page.json_at("withdrawals.{i}.parts") == as_json(note.choice)
     }
   }
+
+  refusals = own.map(at => @papers[at]).filter(paper => paper.kind == :refusal)
+  expect page.int_at("refusals.size") == refusals.size
+  for i, refusal in refusals {
+    @expect_sender(page, "refusals.{i}", refusal.from)
+    expect page.int_at("refusals.{i}.trip_id") == refusal.trip
+    expect page.json_at("refusals.{i}.parts") == as_json(refusal.choice)
+  }
 }
 
 fn Office.expect_agreement(self) {
   for outing in @outings {
     expect school.departure(outing.id) == @departure(outing)
+    expect school.chase_list(outing.id) == @chase_list(outing)
     for kid in Kid.all { @expect_page(outing, kid) }
   }
 
@@ -608,9 +683,7 @@ fn agrees_after(actions: [Action]) {
 
 type Actions = List<Action> where it.size <= 30
 
-test "every departure list, request and child's page agrees with the office's folders" (
-  actions: Actions,
-) {
+test "every list, request and child's page agrees with the office's folders" (actions: Actions) {
   set_time_limit(5m)
   agrees_after(actions)
 }
@@ -664,4 +737,33 @@ fn fickle_term(seed: Int) -> List<Action> {
 test "they agree while a guardian changes their mind between regroupings" {
   set_time_limit(5m)
   agrees_after(fickle_term(each(0..24)))
+}
+
+// Ann's guardians refuse and relent, while she's moved among trips that are regrouped.
+fn quarrelsome_term(seed: Int) -> List<Action> {
+  var rng = random.new(seed)
+  [Action.replan(0xff), :divide(:ann, 0xff), :turn_to_the_next] + List.filled_by(30, _ => {
+    adult = if rng.chance(0.8) { Adult.dad } else { :mom }
+    from = Sender { kid: :ann, adult, is_on_paper: rng.chance(0.5) }
+    choice = Choice(rng.below(256))
+    match rng.below(30) {
+      0..=5 => Action.sign(from, choice)
+      6..=10 => :refuse(from, choice)
+      11 => :refuse(from, none)
+      12 => :withdraw(from, :first, choice)
+      13 => :withdraw_all(from, :first)
+      14..=16 => :add_or_remove(:ann)
+      17..=20 => :combine(choice | 0b1101_0101)
+      21 => :divide(:ann, 0xff)
+      22 => :divide(none, 0xff)
+      23 => :divide_resuming(u8(1 + rng.below(4)), u8(1 + rng.below(4)))
+      24..=25 => :combine_and_undo(choice)
+      else => :turn_to_the_next
+    }
+  })
+}
+
+test "they agree while guardians refuse and relent between regroupings" {
+  set_time_limit(5m)
+  agrees_after(quarrelsome_term(each(0..24)))
 }
