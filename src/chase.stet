@@ -15,7 +15,10 @@ import ./slips
 import ./trips { Trip }
 
 pub fn add_routes(edit router: http.Router<Text>) {
-  router.query("GET /trips/:id/chase", show_chase)
+  // The longest list has the largest plan 10,000 times, which is over 600 MB of JSON.
+  router.with(http.Options { memory: 2 << 30 }, group => {
+    group.query("GET /trips/:id/chase", show_chase)
+  })
 }
 
 data Guardian is Json, Row { id: AccountId, name: Name }

@@ -12,7 +12,10 @@ import ./slips
 import ./trips
 
 pub fn add_routes(edit router: http.Router<Text>) {
-  router.query("GET /trips/:id/departure", show_departure)
+  // The longest list has the largest plan twice for each child, as `missing` and as `refused`.
+  router.with(http.Options { memory: 512 << 20 }, group => {
+    group.query("GET /trips/:id/departure", show_departure)
+  })
 }
 
 data Lacking is Json { child: Child, missing: Parts, refused: Parts }

@@ -32,6 +32,7 @@ def store(guardian, parts, papers):
     for kind, trip, child in papers:
         table, columns, values = {
             "slip": ("slip", "trip_id, accepted", f"{trip}, parts"),
+            "refusal": ("refusal", "trip_id, parts", f"{trip}, parts"),
             "named": ("withdrawal", "trip_ids, parts", f"array[{trip}], parts"),
             "everything": ("withdrawal", "trip_ids", f"array[{trip}]"),
         }[kind]
@@ -89,8 +90,8 @@ def all_on_one_child(plan, pair):
     is_cleared = pair[-1] == "slip"
     expect_list(trip, [child] * is_cleared, [child] * (not is_cleared), plan)
     assert call("GET", path)["cleared"] == is_cleared
-    refusal = call("POST", path + "/slips", {"accepts": plan}, token, status=409)
-    assert refusal["code"] == "too_much_recorded"
+    failure = call("POST", path + "/slips", {"accepts": plan}, token, status=409)
+    assert failure["code"] == "too_much_recorded"
     call("POST", path + "/withdrawals", {}, token, status=204)
     expect_list(trip, [], [child], plan)
 
@@ -100,17 +101,42 @@ def all_on_one_child(plan, pair):
     expect_list(again, [], [child], plan)
 
 
+def refusals_on_one_child(plan):
+    """Spends a guardian's whole allowance on refusals, and on one slip a trip to answer them."""
+    guardian, token, [child] = add_family(1)
+    size = len(json.dumps(plan, ensure_ascii=False).encode())
+    trips = [add_trip(plan, [child]) for _ in range(0, min(MAX_PAPERS, MAX_BYTES // size), 100)]
+    kinds = ["refusal"] * 100 + ["slip"]
+    store(guardian, plan, [(kind, trip, child) for trip in trips for kind in kinds])
+
+    trip = combined(trips, plan)
+    path = f"/trips/{trip}/children/{child}"
+    expect_list(trip, [child], [], plan)
+    assert call("POST", path + "/refusals", {}, token, status=409)["code"] == "too_much_recorded"
+
+    # A child who lacks something costs more, since the list then says what's refused.
+    new_day = {**plan_of([]), "dates": ["2101-01-01"]}
+    call("PATCH", f"/trips/{trip}", {"plan": {"dates": plan["dates"][1:] + new_day["dates"]}})
+    expect_list(trip, [], [child], new_day)
+    assert call("GET", path)["missing"] == new_day
+    assert call("GET", "/requests", token=token)["items"][0]["missing"] == new_day
+    assert call("GET", f"/trips/{trip}/chase")["items"][0]["children"][0]["missing"] == new_day
+
+
 server = start()
 try:
     stored_by_an_older_build()
 
-    # A withdrawal that has been answered is the costliest, since the search goes on to the next.
-    for pair in [["named", "slip"], ["slip", "everything"]]:
-        all_on_one_child({**plan_of([]), "dates": DAYS[:1], "destinations": ["Zoo"]}, pair)
-        all_on_one_child(plan_of([f"{n:02}" for n in range(50)]), pair)
-
+    # A no that has been answered is the costliest, since the search goes on to the next.
+    for plan in [
+        {**plan_of([]), "dates": DAYS[:1], "destinations": ["Zoo"]},
+        plan_of([f"{n:02}" for n in range(50)]),
         # This letter's key is three times as long as it is.
-        all_on_one_child(plan_of(["ΐ" * 99 + f"{n:02}" for n in range(50)]), pair)
+        plan_of(["ΐ" * 99 + f"{n:02}" for n in range(50)]),
+    ]:
+        all_on_one_child(plan, ["named", "slip"])
+        all_on_one_child(plan, ["slip", "everything"])
+        refusals_on_one_child(plan)
 finally:
     server.kill()
     server.wait()
