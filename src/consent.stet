@@ -308,9 +308,10 @@ pub fn History.covered(self, plan: Parts) -> List<Parts> {
   }
 
   children = @slips.map(slip => slip.child_id)
-  (noes, vetoes) = (@noes(children, plan), @vetoes(children, plan))
+  (noes, refused) = (@noes(children, plan), @refused_for_each(children, plan))
   @slips.map(slip => {
-    noes.left_of(slip, plan).filter(part => not vetoes.has((slip.child_id, part))).distinct()
+    barred = refused.get(slip.child_id) else panic("it has each slip's child")
+    noes.left_of(slip, plan).without(barred).distinct()
   })
 }
 

@@ -16,10 +16,12 @@ pub proof fn dropping_voids_nothing(history: History, child: ChildId, before: Pa
   claim history.missing(child, after).without(history.missing(child, before)).is_empty()
 }
 
-// A guardian who signs for just what they're asked is never asked for more.
+// A guardian who signs for just what they're asked is never asked for more. They're only asked
+// while nothing is refused.
 pub proof fn signing_what_is_asked_clears(then: History, now: History, new: Slip, plan: Parts) {
   require now.slips == then.slips + [new] and now.withdrawals == then.withdrawals
   require now.past == then.past and now.indirect == then.indirect
+  require now.refusals == then.refusals and then.refused(new.child_id, plan).is_empty()
   require every end in now.past.ends {
     now.past.steps.get(end) is some(step) and step.trip_id == new.trip_id
   }
@@ -29,16 +31,16 @@ pub proof fn signing_what_is_asked_clears(then: History, now: History, new: Slip
 
   claim now.missing(new.child_id, plan).is_empty()
 
-  prove every withdrawal in now.withdrawals {
+  prove every no: No {
     every part: Part {
       every end in now.past.ends {
-        if withdrawal.as_no().stands_at(part, now.slips, now.past, end) {
-          withdrawal.as_no().stands_at(part, then.slips, now.past, end)
+        if no.stands_at(part, now.slips, now.past, end) {
+          no.stands_at(part, then.slips, now.past, end)
         }
       }
     }
   } by {
-    more_slips_only_answer(withdrawal.as_no(), part, then.slips, now.slips, now.past, end)
+    more_slips_only_answer(no, part, then.slips, now.slips, now.past, end)
   }
 }
 
@@ -125,7 +127,7 @@ pub proof fn withdrawing_only_takes_ones_own(
   plan: Parts,
 ) {
   require now.slips == then.slips and now.withdrawals == then.withdrawals + [new]
-  require now.past == then.past and at < now.slips.size
+  require now.past == then.past and now.refusals == then.refusals and at < now.slips.size
   require every withdrawal in then.indirect { now.indirect.has(withdrawal) }
   require every withdrawal in now.indirect {
     then.indirect.has(withdrawal)
@@ -137,23 +139,26 @@ pub proof fn withdrawing_only_takes_ones_own(
   claim if slip.guardian_id != new.guardian_id or slip.child_id != new.child_id {
     then.covered(plan)[at].without(now.covered(plan)[at]).is_empty()
   }
+
+  prove every part: Part {
+    now.is_refused(slip.child_id, part) == then.is_refused(slip.child_id, part)
+  }
 }
 
 // ## Combining
 
-// The withdrawal was made on the first trip of `line`, and its guardian hasn't since accepted
-// `part` on any trip along it.
-spec fn History.is_unanswered_along(self, no: Withdrawal, part: Part, line: [Size]) -> Bool {
-  @past.has_line(line) and no.made_on.has(@past.steps[line[0]].trip_id) and every slip in @slips {
-    if slip.is_from(no.child_id, no.guardian_id)
-        and slip.id > no.id
-        and slip.accepted.value.has(part) {
+// Since the paper with this `id`, the guardian hasn't accepted the part on any trip along `line`.
+spec fn History.has_no_yes_along(self, topic: Topic, id: Int, line: [Size]) -> Bool {
+  (child, guardian, part) = topic
+  @past.has_line(line) and every slip in @slips {
+    if slip.is_from(child, guardian) and slip.id > id and slip.accepted.value.has(part) {
       every at in line { @past.steps[at].trip_id != slip.trip_id }
     }
   }
 }
 
-// Then none of their slips covers a part that it names, whatever those trips were combined with.
+// If a withdrawal was made on the first trip of such a line, none of its guardian's slips covers a
+// part that it names, whatever those trips were combined with.
 pub proof fn combining_cancels_no_withdrawal(
   history: History,
   no: Withdrawal,
@@ -162,7 +167,8 @@ pub proof fn combining_cancels_no_withdrawal(
   plan: Parts,
 ) {
   require history.withdrawals.has(no) and no.parts is some(named) and named.value.has(part)
-  require history.is_unanswered_along(no, part, line)
+  require history.has_no_yes_along((no.child_id, no.guardian_id, part), no.id, line)
+  require no.made_on.has(history.past.steps[line[0]].trip_id)
 
   claim every at, slip in history.slips {
     if slip.is_from(no.child_id, no.guardian_id) { not history.covered(plan)[at].has(part) }
@@ -177,15 +183,79 @@ pub proof fn combining_cancels_no_withdrawal(
         and slip.accepted.value.has(part)
     }
 
-  stands_along(history, no, part, line, line.size - 1)
+  stands_along(history, no.as_no(), part, line, line.size - 1)
 }
 
-proof fn stands_along(history: History, no: Withdrawal, part: Part, line: [Size], i: Int) {
-  require 0 <= i < line.size and history.is_unanswered_along(no, part, line)
+proof fn stands_along(history: History, no: No, part: Part, line: [Size], i: Int) {
+  require history.has_no_yes_along((no.child_id, no.guardian_id, part), no.id, line)
+  require 0 <= i < line.size and no.starts_on(history.past.steps[line[0]].trip_id, history.past)
 
-  claim no.as_no().stands_at(part, history.slips, history.past, line[i])
+  claim no.stands_at(part, history.slips, history.past, line[i])
 
   if i > 0 { stands_along(history, no, part, line, i - 1) }
+}
+
+// ## Refusing
+
+// Until a guardian accepts what they refused, the child goes on no trip that has it, whatever
+// anyone else signs and whatever it's combined with.
+pub proof fn a_refusal_holds_the_child_back(
+  history: History,
+  no: Refusal,
+  part: Part,
+  line: [Size],
+  plan: Parts,
+) {
+  require history.refusals.has(no) and no.maker_is_guardian and no.parts.value.has(part)
+  require history.has_no_yes_along((no.child_id, no.guardian_id, part), no.id, line)
+
+  // The line starts at the refusal's own trip or, if none does, at one that it reached.
+  spec first = history.past.steps[line[0]].trip_id
+
+  require first == no.trip_id
+    or (no.reached.has(first) and every step in history.past.steps { step.trip_id != no.trip_id })
+
+  claim if plan.has(part) {
+    history.missing(no.child_id, plan).has(part) and history.refused(no.child_id, plan).has(part)
+  }
+
+  claim every at, slip in history.slips {
+    if slip.child_id == no.child_id { not history.covered(plan)[at].has(part) }
+  }
+
+  stands_along(history, no.as_no(), part, line, line.size - 1)
+}
+
+// A part isn't refused once each current guardian who refused it has since accepted it on this
+// trip.
+pub proof fn accepting_ends_a_refusal(history: History, child: ChildId, plan: Parts, part: Part) {
+  require history.past.ends.size == 1
+  require every no in history.refusals {
+    if no.child_id == child and no.maker_is_guardian and no.parts.value.has(part) {
+      any yes in history.slips {
+        yes.id > no.id
+          and yes.is_from(child, no.guardian_id)
+          and yes.trip_id == history.past.steps[history.past.ends[0]].trip_id
+          and yes.accepted.value.has(part)
+      }
+    }
+  }
+
+  claim not history.refused(child, plan).has(part)
+}
+
+// No withdrawal ends a refusal, or brings one back.
+pub proof fn withdrawing_changes_no_refusal(
+  then: History,
+  now: History,
+  child: ChildId,
+  plan: Parts,
+) {
+  require now.slips == then.slips and now.refusals == then.refusals and now.past == then.past
+
+  claim every part: Part {
+    now.refused(child, plan).has(part) == then.refused(child, plan).has(part)
+  }
 }
 
 // ## Undoing
@@ -213,7 +283,7 @@ spec fn History.is_no_to(self, withdrawal: Withdrawal, slip: Slip, part: Part) -
 }
 
 // Whatever was signed in the meantime, going back to a plan asks again only for what was withdrawn
-// in the meantime.
+// or refused in the meantime.
 pub proof fn undoing_revives(then: History, now: History, child: ChildId, plan: Parts, part: Part) {
   require now.past.goes_on_from(then.past)
   require every slip in then.slips { now.slips.has(slip) }
@@ -234,16 +304,23 @@ pub proof fn undoing_revives(then: History, now: History, child: ChildId, plan: 
       or every slip in then.slips { not now.is_no_to(withdrawal, slip, part) }
   }
 
+  // Any refusal of the part is an earlier one, from before the new trips.
+  require every refusal in now.refusals {
+    if refusal.child_id == child and refusal.parts.value.has(part) {
+      then.refusals.has(refusal) and refusal.as_no().predates(now.past, then.past)
+    }
+  }
+
   claim if now.missing(child, plan).has(part) { then.missing(child, plan).has(part) }
 
   spec end = now.past.steps.size - 1
-  prove every withdrawal in then.withdrawals {
-    if withdrawal.as_no().stands_at(part, now.slips, now.past, end) {
-      withdrawal.as_no().stands_at(part, then.slips, then.past, then.past.steps.size - 1)
+  prove every no: No {
+    if no.predates(now.past, then.past) and no.stands_at(part, now.slips, now.past, end) {
+      no.stands_at(part, then.slips, then.past, then.past.steps.size - 1)
     }
   } by {
-    more_slips_only_answer(withdrawal.as_no(), part, then.slips, now.slips, now.past, end)
-    stands_as_it_did(withdrawal.as_no(), part, then.slips, then.past, now.past, end)
+    more_slips_only_answer(no, part, then.slips, now.slips, now.past, end)
+    stands_as_it_did(no, part, then.slips, then.past, now.past, end)
   }
 }
 
@@ -259,6 +336,8 @@ pub proof fn undoing_restores(
   require now.slips == then.slips
     and now.withdrawals == then.withdrawals
     and now.indirect == then.indirect
+    and now.refusals == then.refusals
+  require every refusal in then.refusals { refusal.as_no().predates(now.past, then.past) }
   require every withdrawal in then.withdrawals { withdrawal.as_no().predates(now.past, then.past) }
   require every at in then.past.steps.size..now.past.steps.size {
     every slip in now.slips { slip.trip_id != now.past.steps[at].trip_id }
@@ -267,11 +346,13 @@ pub proof fn undoing_restores(
   claim now.missing(child, plan).has(part) == then.missing(child, plan).has(part)
 
   spec end = now.past.steps.size - 1
-  prove every withdrawal in then.withdrawals {
-    withdrawal.as_no().stands_at(part, then.slips, now.past, end)
-      == withdrawal.as_no().stands_at(part, then.slips, then.past, then.past.steps.size - 1)
+  prove every no: No {
+    if no.predates(now.past, then.past) {
+      no.stands_at(part, then.slips, now.past, end)
+        == no.stands_at(part, then.slips, then.past, then.past.steps.size - 1)
+    }
   } by {
-    stands_as_it_did(withdrawal.as_no(), part, then.slips, then.past, now.past, end)
+    stands_as_it_did(no, part, then.slips, then.past, now.past, end)
   }
 }
 

@@ -22,6 +22,11 @@ const max_refusals = 100
 data NewRefusal is Json { parts: SentParts? = none, guardian_id: AccountId? = none }
 
 fn parts_to_refuse(wanted: Parts?, plan: Parts) -> Parts {
+  claim fails == (wanted is some(sent) and any part: Part { sent.has(part) and not plan.has(part) })
+  claim if succeeds {
+    every part: Part { result.has(part) == (wanted else plan).has(part) }
+  }
+
   named = wanted else return plan.distinct()
   if not named.without(plan).is_empty() {
     fail error.conflict(
@@ -45,6 +50,8 @@ fn other_halves(edit tx: Tx, user: User, trip_id: TripId, child_id: ChildId) -> 
 }
 
 fn save(edit tx: Tx, signer: Signer, trip_id: TripId, reached: [TripId], parts: Parts) {
+  claim if succeeds { quota.check_room(_, signer) returned _ }
+
   quota.check_room(edit tx, signer)
   made = tx.one<Int>("select count(*) from {signer.refusals()} where trip_id = {trip_id}")
   if row.required(made) >= max_refusals {
@@ -68,6 +75,23 @@ fn refuse(
   child_id: ChildId,
   new: NewRefusal,
 ) -> Created<Status> {
+  claim if succeeds { save returned _ }
+
+  // It's saved as it was sent, or for the whole plan, and with the other halves that were found.
+  claim before save(_, signer, refused_for, reached, parts) {
+    signer.child_id == child_id
+      and signer.guardian_id == (new.guardian_id else user.id)
+      and refused_for == trip_id
+      and (any other_halves(_, _, of_trip, of_child) returned found {
+        of_trip == trip_id and of_child == child_id and reached == found
+      })
+      and last trips.find_current(_, _, asked) returned trip
+      and asked == trip_id
+      and every part: Part {
+        parts.has(part) == (new.parts else trip.plan.value).has(part)
+      }
+  }
+
   trip = slips.find_trip_of(edit tx, user, trip_id, child_id)
   signer = user.as_signer(edit tx, child_id, new.guardian_id else user.id)
   named = parts_to_refuse(new.parts, trip.plan.value)

@@ -14,18 +14,20 @@ fn Refusal.as_no(self) -> No {
 
 // ## The rule
 
+spec fn History.upholds(self, refusal: Refusal, part: Part) -> Bool {
+  refusal.maker_is_guardian
+    and refusal.parts.value.has(part)
+    and any end in @past.ends { refusal.as_no().stands_at(part, @slips, @past, end) }
+}
+
 pub spec fn History.still_refuses(self, child: ChildId, guardian: AccountId, part: Part) -> Bool {
   any refusal in @refusals {
-    refusal.child_id == child
-      and refusal.guardian_id == guardian
-      and refusal.maker_is_guardian
-      and refusal.parts.value.has(part)
-      and any end in @past.ends { refusal.as_no().stands_at(part, @slips, @past, end) }
+    refusal.child_id == child and refusal.guardian_id == guardian and @upholds(refusal, part)
   }
 }
 
 pub spec fn History.is_refused(self, child: ChildId, part: Part) -> Bool {
-  any refusal in @refusals { @still_refuses(child, refusal.guardian_id, part) }
+  any refusal in @refusals { refusal.child_id == child and @upholds(refusal, part) }
 }
 
 // `refused` has each part of the plan that's refused for the child, once, and nothing else.
@@ -38,6 +40,8 @@ pub spec fn History.refuses_exactly(self, child: ChildId, plan: Parts, refused: 
 // ## Applying it
 
 fn History.has_standing_refusal(self, topic: Topic) -> Bool {
+  claim result == @still_refuses(topic.0, topic.1, topic.2)
+
   (child, guardian, part) = topic
   yeses = @yeses(topic)
   @refusals.any(refusal => {
@@ -49,29 +53,55 @@ fn History.has_standing_refusal(self, topic: Topic) -> Bool {
   })
 }
 
-// It's only for these children, and the parts of this plan.
-fn History.vetoes(self, children: [ChildId], plan: Parts) -> Set<(ChildId, Part)> {
-  var vetoes = Set<(ChildId, Part)>()
-  makers = Set.of(@refusals.map(refusal => (refusal.child_id, refusal.guardian_id)))
-  for (child, guardian) in makers.keys() {
-    if not children.has(child) { continue }
-    for part in plan.list() {
-      if @has_standing_refusal((child, guardian, part)) { vetoes.add((child, part)) }
-    }
-  }
-
-  vetoes
-}
-
 // The parts of `plan` that any of the child's guardians refuses.
 pub fn History.refused(self, child: ChildId, plan: Parts) -> Parts {
-  vetoes = @vetoes([child], plan)
-  if vetoes.is_empty() { return Parts {} }
-  plan.filter(part => vetoes.has((child, part))).distinct()
+  claim @refuses_exactly(child, plan, result)
+
+  var makers = List<AccountId>()
+  for refusal in @refusals {
+    if refusal.child_id == child { makers.push_unique(refusal.guardian_id) }
+  }
+
+  if makers.is_empty() { return Parts {} }
+  prove every refusal in @refusals {
+    if refusal.child_id == child { makers.has(refusal.guardian_id) }
+  }
+
+  prove every part: Part {
+    @is_refused(child, part) == any maker in makers { @still_refuses(child, maker, part) }
+  }
+
+  found = plan.filter(part => makers.any(maker => @has_standing_refusal((child, maker, part))))
+  prove every part: Part {
+    found.has(part) == (plan.has(part) and @is_refused(child, part))
+  }
+
+  found.distinct()
+}
+
+fn History.refused_for_each(self, children: [ChildId], plan: Parts) -> Map<ChildId, Parts> {
+  claim every child in children {
+    result.get(child) is some(refused) and @refuses_exactly(child, plan, refused)
+  }
+
+  var found = Map<ChildId, Parts>()
+  for child in children {
+    invariant every known, refused in found { @refuses_exactly(known, plan, refused) }
+
+    if not found.has(child) { found[child] = @refused(child, plan) }
+  }
+
+  found
 }
 
 // Those of `parts` that the guardian has withdrawn or refused, and hasn't since accepted.
 pub fn History.declined(self, child: ChildId, guardian: AccountId, parts: Parts) -> Parts {
+  claim every part: Part {
+    result.has(part)
+      == (parts.has(part)
+        and (@has_taken_back(child, guardian, part) or @still_refuses(child, guardian, part)))
+  }
+
   withdrawn = @taken_back(child, guardian, parts)
   parts.distinct().filter(part => {
     withdrawn.includes(part) or @has_standing_refusal((child, guardian, part))
