@@ -143,6 +143,16 @@ pub proof fn withdrawing_only_takes_ones_own(
   prove every part: Part {
     now.is_refused(slip.child_id, part) == then.is_refused(slip.child_id, part)
   }
+
+  prove every part: Part {
+    if now.gives(slip, part) { then.gives(slip, part) }
+  }
+
+  prove every part: Part {
+    if then.gives(slip, part) and not slip.is_from(new.child_id, new.guardian_id) {
+      now.gives(slip, part)
+    }
+  }
 }
 
 // ## Combining
