@@ -7,16 +7,19 @@
 //   in consent.stet, departures.stet, slips.stet and requests.stet rule that out for the history
 //   that was found, and main.tests checks that the right history is found.
 // - A change to a trip destroys consent, or revives what was withdrawn. Clearance is never stored,
-//   and the database refuses to alter or delete a slip or a withdrawal.
+//   and the database refuses to alter or delete a slip, a withdrawal or a refusal.
+// - A child is cleared against a guardian's refusal. See the claims in refusing.stet, refusals.stet
+//   and promises.stet. main.tests checks that it holds for the right trips.
+// - The chase list differs from what guardians are asked. See the claims in chase.stet.
 // - Combining trips cancels a withdrawal, or undoing that doesn't restore who may go. See the
 //   claims in promises.stet. past.tests and main.tests check that the right past is found.
-// - An old paper slip overrides a withdrawal unasked. See the claims in slips.stet.
+// - An old paper slip overrides a withdrawal or a refusal unasked. See the claims in slips.stet.
 // - A guardian withdraws, and it's dropped or wrongly refused. See the claims in withdrawals.stet.
 //   main.tests sends withdrawals wherever the child is, and whatever the trip has become.
 // - Combining or dividing loses a child, or lists one twice. See the claims in regrouping.stet, and
 //   the rules in database.stet.
-// - A replaced trip changes, or someone signs or withdraws for another family's child. See the
-//   claims below, and the rules in database.stet.
+// - A replaced trip changes, or someone signs, withdraws or refuses for another family's child. See
+//   the claims below, and the rules in database.stet.
 // - Someone sees another family's child. A statement can only name a table through access.stet, and
 //   access.tests tries each route.
 // - One guardian's papers keep teachers from a departure list. quota.stet limits them, the list
