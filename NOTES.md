@@ -1,7 +1,8 @@
 # Notes
 
 ## Open questions for the owner
-1. **Should a guardian who has used up their quota still be able to refuse?** The ticket treats refusals as it does slips, so we assume not, even with `{}`. They can only withdraw everything, which leaves the other guardian's consent standing.
+1. **Should a correction still hold if the old spelling comes back as a part of its own?** Say "Park" is corrected to "Lake Park", and an edit or a combination then puts a different "Park" in the plan. The ticket has every slip for "Park" cover "Lake Park", so we do too, and a no to either is a no to both. Nothing takes a correction back, not even correcting it the other way. Until you decide, give such a part another name.
+2. **Is it right that a no outlasts a correction?** If a guardian has withdrawn or refused the new spelling, and the plan is then corrected to it, the child lacks it, even if they were cleared under the old one. That bends "nobody has to sign again", but rules 5 and 12 are older, so we keep those.
 
 ## Rules that must always hold
 1. A child is cleared only when a guardian has accepted every date, destination, means of transportation and activity of the trip as it now stands.
@@ -18,6 +19,8 @@
 12. A child is never cleared while a current guardian's refusal of any part of the plan stands, whatever anyone else signs.
 13. A refusal is never altered or deleted. Only its maker's later yes ends it, and no withdrawal brings it back.
 14. The chase list shows exactly what each guardian's own requests show for that trip.
+15. Nobody has to sign again just because a spelling was corrected.
+16. A correction changes nothing on an unrelated trip.
 
 ## Other rules
 - Without a refusal, either guardian's consent is enough, and each can withdraw only their own. If both accepted swimming and one withdraws, the child is still cleared.
@@ -47,6 +50,12 @@
 - A refusal holds for its own trip, and for each current one that shares a past with it and didn't then have the child on its roster. As with a withdrawal, that includes trips that were combined and divided back. It goes on to the trips that are made from any of those, until one drops it by resuming another.
 - So a half that the child was already on is left alone, until it's combined with one that the refusal holds for.
 - A refusal ends part by part, as a standing withdrawal does. A slip ends it even while the part is out of the plan, so a secretary needs `signed_again` then too.
+- A guardian who has used up their overall quota can't refuse, even with `{}`. They can only withdraw everything, which leaves the other guardian's consent standing.
+- A correction holds for the trips that a slip for its trip would count for. Wherever these rules say that a slip accepts a part, or that a withdrawal or a refusal names it, an earlier spelling will do, whenever the paper was recorded.
+- A slip in the new spelling doesn't accept the old one. So if an edit or a regrouping brings the old spelling back, that slip doesn't cover it or answer a no to it. Correcting it again does both.
+- Corrections follow on from one another in the order that they were made. If Tour becomes Walk, and then Lunch becomes Tour, a slip for Lunch doesn't cover Walk. Between trips that were apart when they were corrected, the order doesn't matter.
+- A withdrawal or a refusal also holds for the other spellings that its parts had on its trip when it was recorded. So it isn't escaped by going back to the old spelling, by moving the child to a half that still has it, or by dropping the correction.
+- A withdrawal may name any spelling of a part that the guardian accepted. A refusal has to use the plan's, or it gets 409 `not_in_plan`. `was_withdrawn` names each spelling that the slip would give back.
 - A retry with the same `Idempotency-Key` gets the first reply, even if its sender is no longer the child's guardian.
 - A child's guardians see each other's slips, withdrawals and refusals.
 - Ids are counted across the school, so their gaps show a guardian how many children, trips and papers there are, but not whose.
