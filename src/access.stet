@@ -166,6 +166,14 @@ Sources is tables.Shared { name = "trip_source" }
 pub fn sources() -> sql.Rows<Sources> { Sources.rows().read_only() }
 pub fn Secretary.sources(self) -> sql.Writable<Sources, sql.Everyone> { Sources.rows() }
 
+// A trip's corrections hold for trips that are made from it, even for those who don't see it.
+pub type Corrections {}
+Corrections is tables.Shared { name = "correction" }
+
+pub fn corrections() -> sql.Rows<Corrections> { Corrections.rows().read_only() }
+
+pub fn Secretary.corrections(self) -> sql.Writable<Corrections, sql.Everyone> { Corrections.rows() }
+
 // ## Slips
 
 pub type Slips {}

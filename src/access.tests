@@ -17,6 +17,9 @@ fn set_up_family(name: Str) -> Customer {
   combined = school.combine(sources, plan).int_at("id")
   halves = school.divide(combined, sources.map(source => school.resuming(source, plan, children)))
   trip = halves.int_at("trips.0.id")
+  _ = school.correct(trip, "destinations", "{name}'s lake", "{name}'s pond")
+  _ = school.correct(trip, "transportation", "Bus", "Coach")
+  _ = school.correct(trip, "activities", "Hike", "Hike")
   school.set_plan(trip, plan)
   signer = "\"guardian_id\":{family.guardian}"
   _ = family.client.post(
@@ -40,6 +43,7 @@ fn set_up_family(name: Str) -> Customer {
       "PATCH /children/:id",
       "POST /trips",
       "PATCH /trips/:id",
+      "POST /trips/:id/corrections",
       "POST /trips/combine",
       "POST /trips/:id/divide",
       "GET /trips/:id/departure",

@@ -7,6 +7,7 @@ import sql { Row }
 import ./access { AccountId, ChildId, TripId }
 import ./parts { Part, Parts }
 import ./past { Past }
+import ./spelling { Correction }
 
 // Papers of all kinds are numbered from one sequence, so the higher `id` is the later word.
 pub data Slip {
@@ -72,6 +73,7 @@ pub data History {
   past: Past,
   indirect: List<Withdrawal> = [],
   refusals: List<Refusal> = [],
+  corrections: List<Correction> = [],
 }
 
 // ## The rules

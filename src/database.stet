@@ -171,5 +171,23 @@ pub Migrations is db.Schema {
     db_rules.on_delete("refusal_is_kept", "refusal", "false"),
     db_rules.on_insert("refusal_is_from_guardian", "refusal", is_from_guardian),
     db_rules.on_insert("replaced_trip_gains_no_refusal", "refusal", is_for_current_trip),
+    // An older build would miss a no in another spelling, so it must not start.
+    db.step(
+      "create_correction",
+      """
+        create table correction (
+          id bigserial primary key,
+          trip_id bigint not null references trip,
+          kind text not null check (kind in ('destinations', 'transportation', 'activities')),
+          from_name text not null,
+          to_name text not null,
+          recorded_by bigint not null references account,
+          recorded_at timestamptz not null default now());
+        create index correction_by_trip on correction (trip_id)
+        """,
+    ).block_rollback(),
+    db_rules.on_update("correction_is_final", "correction", "false"),
+    db_rules.on_delete("correction_is_kept", "correction", "false"),
+    db_rules.on_insert("replaced_trip_gains_no_correction", "correction", is_for_current_trip),
   ]
 }

@@ -45,6 +45,13 @@ fn takes_refusal(trip: Int, child: Int, guardian: Int, recorded_by: Int) -> Bool
 
 const admin = 1
 
+fn takes_correction(trip: Int) -> Bool {
+  is_accepted("""
+    insert into correction (trip_id, kind, from_name, to_name, recorded_by)
+    values ({trip}, 'activities', 'Swim', 'Swimming', {admin})
+    """)
+}
+
 test "the database only takes the word of a child's own guardian, from them or a secretary" {
   with_server(() => {
     (ann, bo, teacher) = (add_family("Ann"), add_family("Bo"), add_person("Tess", "teacher").id)
@@ -69,6 +76,14 @@ test "the database never alters or deletes a refusal" {
   })
 }
 
+test "the database never alters or deletes a correction" {
+  with_server(() => {
+    expect takes_correction(add_trip(lake, []))
+    expect not is_accepted("update correction set to_name = 'Diving'")
+    expect not is_accepted("delete from correction")
+  })
+}
+
 test "the database refuses to change a trip once it has been replaced" {
   is_replaced = each(false, true)
   with_server(() => {
@@ -85,6 +100,7 @@ test "the database refuses to change a trip once it has been replaced" {
       is_accepted("insert into trip_source (trip_id, source_id) values ({trip}, {older})"),
       takes_slip(trip, ann.child, ann.guardian, ann.guardian),
       takes_refusal(trip, ann.child, ann.guardian, ann.guardian),
+      takes_correction(trip),
     ] {
       expect was_accepted == not is_replaced
     }

@@ -38,6 +38,7 @@ import ./access { Role }
 import ./accounts
 import ./chase
 import ./children
+import ./corrections
 import ./database
 import ./departures
 import ./refusals
@@ -63,11 +64,12 @@ spec fn was_admitted(signer: access.Signer) -> Bool {
   }
 }
 
-// Whichever route edits a trip, signs or refuses for it or replaces it, the same transaction has
-// found that it wasn't replaced, or has just made it.
+// Whichever route edits, corrects or replaces a trip, or signs or refuses for it, the same
+// transaction has found that it wasn't replaced, or has just made it.
 claim never uses access.Secretary.trips except [trips.add_row, trips.update_row]
 claim never uses access.Secretary.seats except [trips.set_roster]
 claim never uses access.Secretary.sources except [trips.mark_replaced]
+claim never uses access.Secretary.corrections except [corrections.save]
 claim never uses trips.mark_replaced except [trips.insert]
 claim before trips.update_row(_, _, id, _) inside db.change { is_current(id) }
 claim before trips.set_roster(_, _, id, _) inside db.change { is_current(id) or is_new(id) }
@@ -76,6 +78,7 @@ claim before trips.insert(_, _, _, made_from, _) inside db.change {
   every source in made_from { is_current(source) }
 }
 
+claim before corrections.save(_, _, trip_id, _) inside db.change { is_current(trip_id) }
 claim before slips.save(_, _, trip_id, _) inside db.change { is_current(trip_id) }
 claim before refusals.save(_, _, trip_id, _, _) inside db.change { is_current(trip_id) }
 
@@ -92,6 +95,7 @@ fn add_routes(edit router: http.Router<Text>) {
   // The largest trip, or a guardian who has used up their quotas, takes longer than the default.
   router.with(http.Options { cpu: 10s }, group => {
     trips.add_routes(edit group)
+    corrections.add_routes(edit group)
     regrouping.add_routes(edit group)
     slips.add_routes(edit group)
     withdrawals.add_routes(edit group)

@@ -1,6 +1,7 @@
 // The parts of a trip that need consent. A trip's plan, what a slip accepts, what was withdrawn and
 // what's still missing are all Parts, so the rules about consent are arithmetic on sets.
 import json { Json }
+import sql { Row }
 import time { Date }
 import ./names { Name }
 
@@ -15,6 +16,27 @@ pub Parts is Json
 
 // One part. A name is given by its key.
 pub type Part = date(Date) | destination(Text) | transportation(Text) | activity(Text)
+
+// The kinds of part that have names.
+pub type Kind = destinations | transportation | activities
+pub Kind is Json
+pub Kind is Row
+
+pub fn Kind.part(self, name: Name) -> Part {
+  match self {
+    :destinations => :destination(name.key)
+    :transportation => :transportation(name.key)
+    :activities => :activity(name.key)
+  }
+}
+
+pub fn Parts.names(self, kind: Kind) -> edit List<Name> {
+  match kind {
+    :destinations => @destinations
+    :transportation => @transportation
+    :activities => @activities
+  }
+}
 
 pub spec fn Parts.has(self, part: Part) -> Bool {
   match part {
@@ -97,6 +119,19 @@ pub fn Parts.filter(self, keeps: pure fn(Part) -> Bool) -> Parts {
     transportation: @transportation.filter(name => keeps(:transportation(name.key))),
     activities: @activities.filter(name => keeps(:activity(name.key))),
   }
+}
+
+// Has `to` wherever this has `from`.
+pub fn Parts.respelled(self, kind: Kind, from: Name, to: Name) -> Parts {
+  claim every part: Part {
+    result.has(part)
+      == ((@has(part) and part != kind.part(from))
+        or (@has(kind.part(from)) and part == kind.part(to)))
+  }
+
+  var respelled = self
+  respelled.names(kind) = @names(kind).map(name => if name.key == from.key { to } else { name })
+  respelled
 }
 
 // As in "2030-05-03, Lake, Swim".

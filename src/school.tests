@@ -173,3 +173,17 @@ pub fn chase_list(trip: Int) -> List<Text> {
     "{list.text_at("no_guardian.{i}.name")} has no guardian"
   })
 }
+
+pub fn correct(trip: Int, kind: Str, from: Str, to: Str) -> Reply {
+  body = json.object().put("kind", kind).put("from", from).put("to", to).finish()
+  secretary().post("/trips/{trip}/corrections", body)
+}
+
+// The corrections on a child's page, as in "Tuor to Tour; Buss to Bus".
+pub fn corrections_on(page: Reply) -> Text {
+  List
+    .filled_by(page.int_at("corrections.size"), i => {
+      "{page.text_at("corrections.{i}.from")} to {page.text_at("corrections.{i}.to")}"
+    })
+    .join("; ")
+}

@@ -10,9 +10,11 @@ import server/row_ids
 import server/verbs { Verbs }
 import ./access { AccountId, ChildId, Signer, TripId, User }
 import ./consent { History, Refusal, Slip, Withdrawal }
+import ./corrections
 import ./parts { Part, Parts, SentParts }
 import ./past { Dropped }
 import ./quota
+import ./spelling { Correction }
 import ./trips { Trip }
 
 pub fn add_routes(edit router: http.Router<Text>) {
@@ -93,7 +95,8 @@ pub fn load_history(edit tx: Tx, user: User, trip_id: TripId, children: [ChildId
   }
 
   refusals = find_refusals(edit tx, user, counted, children)
-  History { slips, withdrawals, past: its_past, indirect, refusals }
+  made = corrections.find(edit tx, counted)
+  History { slips, withdrawals, past: its_past, indirect, refusals, corrections: made }
 }
 
 data PaperCount is sql.Row { child_id: ChildId, papers: Int }
@@ -154,6 +157,7 @@ pub data Status {
   slips: List<Verdict>,
   withdrawals: List<Withdrawal>,
   refusals: List<ListedRefusal>,
+  corrections: List<Correction>,
 }
 
 pub Status is Json
@@ -165,6 +169,7 @@ pub Status is row_ids.Searchable {
   skip slips
   skip withdrawals
   skip refusals
+  skip corrections
 }
 
 spec fn Verdict.is_exact(self, slip: Slip, plan: Parts, history: History) -> Bool {
@@ -185,6 +190,7 @@ spec fn Status.is_exact(self, trip: Trip, child_id: ChildId, history: History) -
     and history.refuses_exactly(child_id, plan, @refused)
     and @withdrawals == history.withdrawals
     and @refusals == history.refusals.map(refusal => listed(refusal))
+    and @corrections == history.corrections
     and @slips.size == history.slips.size
     and every at, slip in history.slips { @slips[at].is_exact(slip, plan, history) }
 }
@@ -214,6 +220,7 @@ pub fn status_of(edit tx: Tx, user: User, trip: Trip, child_id: ChildId) -> Stat
     slips,
     withdrawals: history.withdrawals,
     refusals: history.refusals.map(refusal => listed(refusal)),
+    corrections: history.corrections,
   }
 }
 

@@ -146,7 +146,7 @@ fn add_row(edit tx: Tx, secretary: Secretary, draft: Draft) -> TripId {
     """))
 }
 
-fn update_row(edit tx: Tx, secretary: Secretary, id: TripId, draft: Draft) {
+pub fn update_row(edit tx: Tx, secretary: Secretary, id: TripId, draft: Draft) {
   tx.must_change("""
     update {secretary.trips()} set title = {draft.title}, plan = {json.AsText(draft.plan)}
     where id = {id}
