@@ -7,7 +7,7 @@ import sql { Row }
 import ./access { AccountId, ChildId, TripId }
 import ./parts { Part, Parts }
 import ./past { Past }
-import ./spelling { Correction }
+import ./spelling { Correction, Spellings }
 
 // Papers of all kinds are numbered from one sequence, so the higher `id` is the later word.
 pub data Slip {
@@ -74,19 +74,28 @@ pub data History {
   indirect: List<Withdrawal> = [],
   refusals: List<Refusal> = [],
   corrections: List<Correction> = [],
+  spellings: Spellings = Spellings {},
 }
 
 // ## The rules
 
-pub spec fn Withdrawal.takes(self, slip: Slip, part: Part) -> Bool {
+pub spec fn History.accepts(self, slip: Slip, part: Part) -> Bool {
+  @spellings.reads(slip.accepted.value, part)
+}
+
+spec fn Withdrawal.has_named(self, part: Part, spellings: Spellings) -> Bool {
+  @parts is some(named) and spellings.reads(named.value, part)
+}
+
+pub spec fn Withdrawal.takes(self, slip: Slip, part: Part, spellings: Spellings) -> Bool {
   @child_id == slip.child_id
     and @guardian_id == slip.guardian_id
     and @id > slip.id
-    and if @parts is some(named) { named.value.has(part) } else { @trip_ids.has(slip.trip_id) }
+    and if @parts is none { @trip_ids.has(slip.trip_id) } else { @has_named(part, spellings) }
 }
 
-spec fn Withdrawal.names(self, slip: Slip, part: Part) -> Bool {
-  @parts is not none and @takes(slip, part)
+spec fn Withdrawal.names(self, slip: Slip, part: Part, spellings: Spellings) -> Bool {
+  @parts is not none and @takes(slip, part, spellings)
 }
 
 // Since signing `slip`, its guardian has withdrawn everything from a trip where they had accepted
@@ -98,7 +107,7 @@ spec fn History.voided_since(self, slip: Slip, part: Part) -> Bool {
       and withdrawal.guardian_id == slip.guardian_id
       and withdrawal.id > slip.id
       and any other in @slips {
-        other.accepted.value.has(part) and withdrawal.takes(other, part)
+        @accepts(other, part) and withdrawal.takes(other, part, @spellings)
       }
   }
 }
@@ -106,11 +115,11 @@ spec fn History.voided_since(self, slip: Slip, part: Part) -> Bool {
 // The slip's signer still gives their consent to `part` by it.
 spec fn History.gives(self, slip: Slip, part: Part) -> Bool {
   slip.signer_is_guardian
-    and slip.accepted.value.has(part)
+    and @accepts(slip, part)
     and not @voided_since(slip, part)
     and not @still_withholds(slip.child_id, slip.guardian_id, part)
-    and every withdrawal in @withdrawals { not withdrawal.takes(slip, part) }
-    and every withdrawal in @indirect { not withdrawal.names(slip, part) }
+    and every withdrawal in @withdrawals { not withdrawal.takes(slip, part, @spellings) }
+    and every withdrawal in @indirect { not withdrawal.names(slip, part, @spellings) }
 }
 
 pub spec fn History.covers(self, slip: Slip, part: Part) -> Bool {
@@ -135,9 +144,8 @@ pub spec fn History.lacks_exactly(self, child: ChildId, plan: Parts, missing: Pa
 }
 
 pub spec fn History.has_taken_back(self, child: ChildId, guardian: AccountId, part: Part) -> Bool {
-  (any slip in @slips {
-    slip.is_from(child, guardian) and slip.accepted.value.has(part)
-  }) and not any slip in @slips { slip.is_from(child, guardian) and @gives(slip, part) }
+  (any slip in @slips { slip.is_from(child, guardian) and @accepts(slip, part) })
+    and not any slip in @slips { slip.is_from(child, guardian) and @gives(slip, part) }
 }
 
 // ## Applying them
@@ -148,7 +156,9 @@ fn Withdrawal.follows(self, slip: Slip) -> Bool {
 
 pub fn Withdrawal.takes_all_of(self, slip: Slip) -> Bool {
   claim if result {
-    every part: Part { @takes(slip, part) }
+    every spellings: Spellings {
+      every part: Part { @takes(slip, part, spellings) }
+    }
   }
 
   @follows(slip) and @parts is none and @trip_ids.has(slip.trip_id)
@@ -216,17 +226,23 @@ pub fn last_to_void(slip: Slip, withdrawals: [Withdrawal]) -> read Withdrawal? {
 spec fn History.has_withdrawn(self, slip: Slip, part: Part) -> Bool {
   @voided_since(slip, part)
     or @still_withholds(slip.child_id, slip.guardian_id, part)
-    or (any withdrawal in @withdrawals { withdrawal.names(slip, part) })
-    or (any withdrawal in @indirect { withdrawal.names(slip, part) })
+    or (any withdrawal in @withdrawals { withdrawal.names(slip, part, @spellings) })
+    or (any withdrawal in @indirect { withdrawal.names(slip, part, @spellings) })
 }
 
-fn Noes.add_named(edit self, withdrawals: [Withdrawal], children: [ChildId], plan: Parts) {
+fn Noes.add_named(
+  edit self,
+  withdrawals: [Withdrawal],
+  children: [ChildId],
+  plan: Parts,
+  spellings: Spellings,
+) {
   claim every slip: Slip {
     every part: Part {
       if children.has(slip.child_id) and plan.has(part) {
         @has_since(slip, part)
           == ((old self).has_since(slip, part)
-            or any withdrawal in withdrawals { withdrawal.names(slip, part) })
+            or any withdrawal in withdrawals { withdrawal.names(slip, part, spellings) })
       }
     }
   }
@@ -235,8 +251,7 @@ fn Noes.add_named(edit self, withdrawals: [Withdrawal], children: [ChildId], pla
     every part: Part {
       if children.has(withdrawal.child_id)
           and plan.has(part)
-          and withdrawal.parts is some(named)
-          and named.value.has(part) {
+          and withdrawal.has_named(part, spellings) {
         @latest.has((withdrawal.child_id, withdrawal.guardian_id, part))
       }
     }
@@ -244,7 +259,7 @@ fn Noes.add_named(edit self, withdrawals: [Withdrawal], children: [ChildId], pla
 
   for withdrawal in withdrawals {
     if children.has(withdrawal.child_id) and withdrawal.parts is some(named) {
-      @add(withdrawal, plan.shared_with(named.value))
+      @add(withdrawal, spellings.among(plan, named.value))
     }
   }
 }
@@ -260,9 +275,9 @@ fn History.noes(self, children: [ChildId], plan: Parts) -> Noes {
   }
 
   var noes = Noes {}
-  noes.add_named(@withdrawals, children, plan)
+  noes.add_named(@withdrawals, children, plan, @spellings)
   noes.standing = Set.of(noes.latest.keys().filter(topic => @has_standing_withdrawal(topic)))
-  noes.add_named(@indirect, children, plan)
+  noes.add_named(@indirect, children, plan, @spellings)
 
   spec by_name = noes
   for at, voided in @slips {
@@ -271,7 +286,7 @@ fn History.noes(self, children: [ChildId], plan: Parts) -> Noes {
         if children.has(slip.child_id) and plan.has(part) {
           noes.has_since(slip, part)
             == (by_name.has_since(slip, part) or any done in @slips[..at] {
-              done.accepted.value.has(part) and any withdrawal in @withdrawals {
+              @accepts(done, part) and any withdrawal in @withdrawals {
                 withdrawal.follows(slip) and withdrawal.takes_all_of(done)
               }
             })
@@ -280,24 +295,24 @@ fn History.noes(self, children: [ChildId], plan: Parts) -> Noes {
     }
 
     if children.has(voided.child_id) and last_to_void(voided, @withdrawals) is some(withdrawal) {
-      noes.add(withdrawal, plan.shared_with(voided.accepted.value))
+      noes.add(withdrawal, @spellings.among(plan, voided.accepted.value))
     }
   }
 
   noes
 }
 
-fn Noes.left_of(self, slip: Slip, plan: Parts) -> Parts {
+fn Noes.left_of(self, slip: Slip, plan: Parts, spellings: Spellings) -> Parts {
   claim every part: Part {
     result.has(part)
       == (plan.has(part)
         and slip.signer_is_guardian
-        and slip.accepted.value.has(part)
+        and spellings.reads(slip.accepted.value, part)
         and not @bars(slip, part))
   }
 
   if not slip.signer_is_guardian { return Parts {} }
-  plan.shared_with(slip.accepted.value).filter(part => not @bars(slip, part))
+  spellings.among(plan, slip.accepted.value).filter(part => not @bars(slip, part))
 }
 
 // For each slip in turn, the parts of `plan` that it still counts for.
@@ -313,7 +328,7 @@ pub fn History.covered(self, plan: Parts) -> List<Parts> {
   (noes, refused) = (@noes(children, plan), @refused_for_each(children, plan))
   @slips.map(slip => {
     barred = refused.get(slip.child_id) else panic("it has each slip's child")
-    noes.left_of(slip, plan).without(barred).distinct()
+    noes.left_of(slip, plan, @spellings).without(barred).distinct()
   })
 }
 
@@ -331,7 +346,7 @@ pub fn History.missing(self, child: ChildId, plan: Parts) -> Parts {
     }
 
     if slip.child_id == child {
-      left = left.without(noes.left_of(slip, left.without(refused)))
+      left = left.without(noes.left_of(slip, left.without(refused), @spellings))
     }
   }
 
@@ -351,7 +366,7 @@ pub fn History.taken_back(self, child: ChildId, guardian: AccountId, parts: Part
     invariant every part: Part {
       never_given.has(part)
         == (parts.has(part) and every done in @slips[..at] {
-          not (done.is_from(child, guardian) and done.accepted.value.has(part))
+          not (done.is_from(child, guardian) and @accepts(done, part))
         })
     }
 
@@ -363,8 +378,8 @@ pub fn History.taken_back(self, child: ChildId, guardian: AccountId, parts: Part
     }
 
     if not slip.is_from(child, guardian) { continue }
-    never_given = never_given.without(slip.accepted.value)
-    not_given_now = not_given_now.without(noes.left_of(slip, not_given_now))
+    never_given = never_given.without(@spellings.with_later(slip.accepted.value))
+    not_given_now = not_given_now.without(noes.left_of(slip, not_given_now, @spellings))
   }
 
   not_given_now.without(never_given).distinct()

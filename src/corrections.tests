@@ -1,3 +1,4 @@
+import json
 import keys
 import tasks
 import server/scenarios { Reply }
@@ -130,5 +131,190 @@ test "a correction that races with a combination holds for the new trip, or isn'
     is_saved = ann.page(replies[1].int_at("id")).int_at("corrections.size") == 1
     expect replies[0].status() == if is_saved { 200 } else { 409 }
     expect plan_of(trip) == if is_saved { corrected } else { misspelled }
+  })
+}
+
+// ## Slips in an earlier spelling
+
+const all_five: Str = "2030-05-03 Science Museum Bus Tour Lunch"
+
+fn museum(name: Str) -> Text { json.object().put("destinations", [name]).finish() }
+
+// The secretary records a slip that came on paper.
+fn enter_slip(family: Family, trip: Int, accepts: Str, more: Str = "") -> Reply {
+  body = "\{\"guardian_id\":{family.guardian},\"accepts\":{accepts}{more}}"
+  secretary().post("{family.path(trip)}/slips", body)
+}
+
+fn divided_into(trip: Int, drafts: [Text]) -> List<Int> {
+  made = divide(trip, drafts)
+  List.filled_by(drafts.size, at => made.int_at("trips.{at}.id"))
+}
+
+test "a slip covers the corrected name, and the others are asked in the new spelling" {
+  with_server(() => {
+    (ann, ben, trip) = set_up()
+    expect send_correction(trip).json_at("plan.destinations") == `["Science Museum"]`
+    page = ann.page(trip)
+    expect page.json_at("cleared") == "true" and page.json_at("slips.0.accepted") == misspelled
+    expect page.json_at("slips.0.covers") == corrected
+    expect corrections_on(page) == "Sceince Museum to Science Museum"
+    expect departure(trip) == "Ann; Ben lacks {all_five}"
+    expect school.chase_list(trip) == ["Maria: Ben lacks {all_five}"]
+    expect school.asked_of(ben.client) == "Ben on {trip}: {all_five}"
+
+    asked = ben.client.get("/requests").json_at("items.0.missing")
+    expect ben.sign(trip, asked).status() == 201 and departure(trip) == "Ann; Ben"
+  })
+}
+
+test "a printed form with the mistake still counts" {
+  with_server(() => {
+    (_, ben, trip) = set_up()
+    expect send_correction(trip).status() == 200
+    expect enter_slip(ben, trip, misspelled).status() == 201 and ben.lacks(trip) == ""
+  })
+}
+
+test "a name can be corrected again, but an edit still makes a new part" {
+  with_server(() => {
+    (ann, ben, trip) = set_up()
+    expect send_correction(trip).status() == 200 and ben.sign(trip, corrected).status() == 201
+    expect school.correct(trip, "destinations", "Science Museum", "City Science Museum").status()
+      == 200
+    expect departure(trip) == "Ann; Ben"
+    for child in [ann, ben] {
+      expect corrections_on(child.page(trip))
+        == "Sceince Museum to Science Museum; Science Museum to City Science Museum"
+    }
+
+    set_plan(trip, museum("Zoo"))
+    expect departure(trip) == "Ann lacks Zoo; Ben lacks Zoo"
+  })
+}
+
+test "a slip in the new spelling only covers the old one if that's corrected back" {
+  with_server(() => {
+    (_, ben, trip) = set_up()
+    expect send_correction(trip).status() == 200 and ben.sign(trip, corrected).status() == 201
+    set_plan(trip, misspelled)
+    expect departure(trip) == "Ann; Ben lacks Sceince Museum"
+    set_plan(trip, corrected)
+    expect departure(trip) == "Ann; Ben"
+    expect school.correct(trip, "destinations", "Science Museum", "Sceince Museum").status() == 200
+    expect departure(trip) == "Ann; Ben"
+  })
+}
+
+test "a part that takes a corrected one's old name doesn't become that one" {
+  with_server(() => {
+    (_, ben, trip) = set_up()
+    expect ben.sign(trip, misspelled.replace(`"Tour",`, "")).status() == 201
+    expect school.correct(trip, "activities", "Tour", "Walk").status() == 200
+    expect school.correct(trip, "activities", "Lunch", "Tour").status() == 200
+    expect departure(trip) == "Ann; Ben lacks Walk"
+  })
+}
+
+test "a correction changes nothing on an unrelated trip" {
+  with_server(() => {
+    (ann, _, trip) = set_up()
+    other = add_trip(misspelled, [ann.child])
+    before = ann.sign(other, misspelled).body
+    expect send_correction(trip).status() == 200
+    expect plan_of(other) == misspelled and ann.page(other).body == before
+    expect ann.lacks(other) == "" and corrections_on(ann.page(other)) == ""
+    set_plan(other, museum("Science Museum"))
+    expect ann.lacks(other) == "Science Museum"
+  })
+}
+
+test "a correction holds for the trips that are made from its own" {
+  with_server(() => {
+    (ann, ben, trip) = set_up()
+    expect send_correction(trip).status() == 200
+    halves = divided_into(trip, [draft(corrected, [ann.child]), draft(corrected, [ben.child])])
+    expect departure(halves[0]) == "Ann"
+    expect ben.sign(halves[1], misspelled).status() == 201 and departure(halves[1]) == "Ben"
+    together = combine(halves, corrected).int_at("id")
+    expect departure(together) == "Ann; Ben"
+    for child in [ann, ben] {
+      expect corrections_on(child.page(together)) == "Sceince Museum to Science Museum"
+    }
+
+    late = send_correction(trip)
+    expect late.status() == 409 and late.text_at("code") == "trip_replaced"
+  })
+}
+
+test "a trip that resumes another drops a correction as it would a slip" {
+  with_server(() => {
+    (ann, _, trip) = set_up()
+    other = add_trip(misspelled, [ann.child])
+    expect ann.sign(other, misspelled).status() == 201 and send_correction(trip).status() == 200
+    together = combine([trip, other], corrected).int_at("id")
+    expect school.correct(together, "transportation", "Bus", "Coach").status() == 200
+    plan = corrected.replace("Bus", "Coach")
+    again = divided_into(together, [resuming(trip, plan, [1, 2]), resuming(other, plan, [1])])
+    expect ann.lacks(again[0]) == "" and ann.lacks(again[1]) == "Science Museum"
+    expect corrections_on(ann.page(again[1])) == "Bus to Coach"
+  })
+}
+
+// ## Withdrawals and refusals
+
+// Tom is Ann's other guardian.
+fn add_tom(ann: Family) -> Family {
+  tom = add_person("Tom", "guardian")
+  school.set_guardians(ann.child, [ann.guardian, tom.id])
+  Family { child: ann.child, guardian: tom.id, client: tom.client }
+}
+
+test "a withdrawal holds until it's answered, whichever spellings are used" {
+  (when, named) = each(("before", "Sceince"), ("after", "Sceince"), ("after", "Science"))
+  answer = each("Sceince", "Science")
+  with_server(() => {
+    (ann, _, trip) = set_up()
+    if when == "after" { expect send_correction(trip).status() == 200 }
+    expect ann.withdraw(trip, museum("{named} Museum")).status() == 204
+    if when == "before" { expect send_correction(trip).status() == 200 }
+    expect ann.lacks(trip) == "Science Museum"
+    expect parts_at(ann.page(trip), "withdrawals.0.parts") == "{named} Museum"
+
+    question = enter_slip(ann, trip, museum("{answer} Museum"))
+    expect question.text_at("code") == "was_withdrawn" and question.contains("Science Museum")
+    expect ann.lacks(trip) == "Science Museum"
+    expect enter_slip(ann, trip, museum("{answer} Museum"), `,"signed_again":true`).status() == 201
+    expect ann.lacks(trip) == ""
+  })
+}
+
+test "a refusal holds until it's answered, whichever spellings are used" {
+  (named, answer) = (each("Sceince", "Science"), each("Sceince", "Science"))
+  with_server(() => {
+    (ann, ben, trip) = set_up()
+    tom = add_tom(ann)
+    if named == "Science" { expect send_correction(trip).status() == 200 }
+    expect tom.refuse(trip, museum("{named} Museum")).status() == 201
+    if named == "Sceince" { expect send_correction(trip).status() == 200 }
+    expect ann.sign(trip, corrected).status() == 201 and ben.sign(trip, corrected).status() == 201
+    expect departure(trip) == "Ben; Ann lacks Science Museum, refused Science Museum"
+    expect parts_at(tom.page(trip), "refusals.0.parts") == "{named} Museum"
+    expect tom.refuse(trip, museum("Sceince Museum")).text_at("code") == "not_in_plan"
+
+    expect enter_slip(tom, trip, museum("{answer} Museum")).text_at("code") == "was_withdrawn"
+    expect tom.sign(trip, museum("{answer} Museum")).status() == 201
+    expect departure(trip) == "Ann; Ben"
+  })
+}
+
+test "a no to the new spelling outlasts a correction to it" {
+  with_server(() => {
+    (ann, _, trip) = set_up()
+    set_plan(trip, corrected)
+    expect add_tom(ann).refuse(trip, museum("Science Museum")).status() == 201
+    set_plan(trip, misspelled)
+    expect ann.lacks(trip) == "" and send_correction(trip).status() == 200
+    expect parts_at(ann.page(trip), "refused") == "Science Museum"
   })
 }

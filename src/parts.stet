@@ -69,6 +69,12 @@ pub fn Parts.includes(self, part: Part) -> Bool {
   }
 }
 
+pub fn Parts.includes_any(self, wanted: [Part]) -> Bool {
+  claim result == any part in wanted { @has(part) }
+
+  wanted.any(part => @includes(part))
+}
+
 pub fn Parts.is_empty(self) -> Bool {
   claim result == every part: Part { not @has(part) }
 

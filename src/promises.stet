@@ -20,7 +20,9 @@ pub proof fn dropping_voids_nothing(history: History, child: ChildId, before: Pa
 // while nothing is refused.
 pub proof fn signing_what_is_asked_clears(then: History, now: History, new: Slip, plan: Parts) {
   require now.slips == then.slips + [new] and now.withdrawals == then.withdrawals
-  require now.past == then.past and now.indirect == then.indirect
+  require now.past == then.past
+    and now.indirect == then.indirect
+    and now.spellings == then.spellings
   require now.refusals == then.refusals and then.refused(new.child_id, plan).is_empty()
   require every end in now.past.ends {
     now.past.steps.get(end) is some(step) and step.trip_id == new.trip_id
@@ -34,13 +36,13 @@ pub proof fn signing_what_is_asked_clears(then: History, now: History, new: Slip
   prove every no: No {
     every part: Part {
       every end in now.past.ends {
-        if no.stands_at(part, now.slips, now.past, end) {
-          no.stands_at(part, then.slips, now.past, end)
+        if no.stands_at(part, now.slips, now.spellings, now.past, end) {
+          no.stands_at(part, then.slips, now.spellings, now.past, end)
         }
       }
     }
   } by {
-    more_slips_only_answer(no, part, then.slips, now.slips, now.past, end)
+    more_slips_only_answer(no, part, then.slips, now.slips, now.spellings, now.past, end)
   }
 }
 
@@ -49,21 +51,26 @@ proof fn more_slips_only_answer(
   part: Part,
   fewer: [Slip],
   more: [Slip],
+  spellings: Spellings,
   past: Past,
   at: Int,
 ) {
   require every slip in fewer { more.has(slip) }
   decreases max(at, 0)
 
-  claim if no.stands_at(part, more, past, at) { no.stands_at(part, fewer, past, at) }
+  claim if no.stands_at(part, more, spellings, past, at) {
+    no.stands_at(part, fewer, spellings, past, at)
+  }
 
   if 0 <= at < past.steps.size {
     prove every source in past.steps[at].sources {
-      if source < at and no.stands_at(part, more, past, source) {
-        no.stands_at(part, fewer, past, source)
+      if source < at and no.stands_at(part, more, spellings, past, source) {
+        no.stands_at(part, fewer, spellings, past, source)
       }
     } by {
-      if source < at { more_slips_only_answer(no, part, fewer, more, past, source) }
+      if source < at {
+        more_slips_only_answer(no, part, fewer, more, spellings, past, source)
+      }
     }
   }
 }
@@ -76,13 +83,13 @@ spec fn History.said_no_since(self, slip: Slip, part: Part) -> Bool {
     later.id > slip.id
       and later.child_id == slip.child_id
       and later.guardian_id == slip.guardian_id
-      and ((later.parts is some(named) and named.value.has(part))
+      and ((later.parts is some(named) and @spellings.reads(named.value, part))
         or (later.parts is none and any given in @slips {
           given.id < later.id
             and given.child_id == later.child_id
             and given.guardian_id == later.guardian_id
             and later.trip_ids.has(given.trip_id)
-            and given.accepted.value.has(part)
+            and @accepts(given, part)
         }))
   }
 }
@@ -90,7 +97,7 @@ spec fn History.said_no_since(self, slip: Slip, part: Part) -> Bool {
 // If each guardian's last word on a part was no, the child goes on no trip that has it.
 pub proof fn no_means_no(history: History, child: ChildId, plan: Parts, part: Part) {
   require every slip in history.slips {
-    if slip.child_id == child and slip.signer_is_guardian and slip.accepted.value.has(part) {
+    if slip.child_id == child and slip.signer_is_guardian and history.accepts(slip, part) {
       history.said_no_since(slip, part)
     }
   }
@@ -127,6 +134,7 @@ pub proof fn withdrawing_only_takes_ones_own(
   plan: Parts,
 ) {
   require now.slips == then.slips and now.withdrawals == then.withdrawals + [new]
+  require now.spellings == then.spellings
   require now.past == then.past and now.refusals == then.refusals and at < now.slips.size
   require every withdrawal in then.indirect { now.indirect.has(withdrawal) }
   require every withdrawal in now.indirect {
@@ -161,7 +169,7 @@ pub proof fn withdrawing_only_takes_ones_own(
 spec fn History.has_no_yes_along(self, topic: Topic, id: Int, line: [Size]) -> Bool {
   (child, guardian, part) = topic
   @past.has_line(line) and every slip in @slips {
-    if slip.is_from(child, guardian) and slip.id > id and slip.accepted.value.has(part) {
+    if slip.is_from(child, guardian) and slip.id > id and @accepts(slip, part) {
       every at in line { @past.steps[at].trip_id != slip.trip_id }
     }
   }
@@ -176,7 +184,8 @@ pub proof fn combining_cancels_no_withdrawal(
   line: [Size],
   plan: Parts,
 ) {
-  require history.withdrawals.has(no) and no.parts is some(named) and named.value.has(part)
+  require history.withdrawals.has(no)
+  require no.parts is some(named) and history.spellings.reads(named.value, part)
   require history.has_no_yes_along((no.child_id, no.guardian_id, part), no.id, line)
   require no.made_on.has(history.past.steps[line[0]].trip_id)
 
@@ -190,7 +199,7 @@ pub proof fn combining_cancels_no_withdrawal(
     or any slip in history.slips {
       slip.child_id == no.child_id
         and slip.guardian_id != no.guardian_id
-        and slip.accepted.value.has(part)
+        and history.accepts(slip, part)
     }
 
   stands_along(history, no.as_no(), part, line, line.size - 1)
@@ -200,7 +209,7 @@ proof fn stands_along(history: History, no: No, part: Part, line: [Size], i: Int
   require history.has_no_yes_along((no.child_id, no.guardian_id, part), no.id, line)
   require 0 <= i < line.size and no.starts_on(history.past.steps[line[0]].trip_id, history.past)
 
-  claim no.stands_at(part, history.slips, history.past, line[i])
+  claim no.stands_at(part, history.slips, history.spellings, history.past, line[i])
 
   if i > 0 { stands_along(history, no, part, line, i - 1) }
 }
@@ -216,7 +225,8 @@ pub proof fn a_refusal_holds_the_child_back(
   line: [Size],
   plan: Parts,
 ) {
-  require history.refusals.has(no) and no.maker_is_guardian and no.parts.value.has(part)
+  require history.refusals.has(no) and no.maker_is_guardian
+  require history.spellings.reads(no.parts.value, part)
   require history.has_no_yes_along((no.child_id, no.guardian_id, part), no.id, line)
 
   // The line starts at the refusal's own trip or, if none does, at one that it reached.
@@ -241,12 +251,12 @@ pub proof fn a_refusal_holds_the_child_back(
 pub proof fn accepting_ends_a_refusal(history: History, child: ChildId, plan: Parts, part: Part) {
   require history.past.ends.size == 1
   require every no in history.refusals {
-    if no.child_id == child and no.maker_is_guardian and no.parts.value.has(part) {
+    if no.child_id == child and no.maker_is_guardian and no.has_named(part, history.spellings) {
       any yes in history.slips {
         yes.id > no.id
           and yes.is_from(child, no.guardian_id)
           and yes.trip_id == history.past.steps[history.past.ends[0]].trip_id
-          and yes.accepted.value.has(part)
+          and history.accepts(yes, part)
       }
     }
   }
@@ -262,6 +272,7 @@ pub proof fn withdrawing_changes_no_refusal(
   plan: Parts,
 ) {
   require now.slips == then.slips and now.refusals == then.refusals and now.past == then.past
+  require now.spellings == then.spellings
 
   claim every part: Part {
     now.refused(child, plan).has(part) == then.refused(child, plan).has(part)
@@ -282,12 +293,12 @@ spec fn No.predates(self, past: Past, earlier: Past) -> Bool {
 // The withdrawal says no to a part of this slip, by name or by voiding one that had it.
 spec fn History.is_no_to(self, withdrawal: Withdrawal, slip: Slip, part: Part) -> Bool {
   slip.is_from(withdrawal.child_id, withdrawal.guardian_id)
-    and slip.accepted.value.has(part)
-    and if withdrawal.parts is some(named) {
-      named.value.has(part)
+    and @accepts(slip, part)
+    and if withdrawal.parts is not none {
+      withdrawal.has_named(part, @spellings)
     } else {
       any other in @slips {
-        other.accepted.value.has(part) and withdrawal.takes(other, part)
+        @accepts(other, part) and withdrawal.takes(other, part, @spellings)
       }
     }
 }
@@ -295,7 +306,7 @@ spec fn History.is_no_to(self, withdrawal: Withdrawal, slip: Slip, part: Part) -
 // Whatever was signed in the meantime, going back to a plan asks again only for what was withdrawn
 // or refused in the meantime.
 pub proof fn undoing_revives(then: History, now: History, child: ChildId, plan: Parts, part: Part) {
-  require now.past.goes_on_from(then.past)
+  require now.past.goes_on_from(then.past) and now.spellings == then.spellings
   require every slip in then.slips { now.slips.has(slip) }
 
   // The earlier withdrawals are from before the new slips and trips.
@@ -316,7 +327,7 @@ pub proof fn undoing_revives(then: History, now: History, child: ChildId, plan: 
 
   // Any refusal of the part is an earlier one, from before the new trips.
   require every refusal in now.refusals {
-    if refusal.child_id == child and refusal.parts.value.has(part) {
+    if refusal.child_id == child and refusal.has_named(part, now.spellings) {
       then.refusals.has(refusal) and refusal.as_no().predates(now.past, then.past)
     }
   }
@@ -325,12 +336,13 @@ pub proof fn undoing_revives(then: History, now: History, child: ChildId, plan: 
 
   spec end = now.past.steps.size - 1
   prove every no: No {
-    if no.predates(now.past, then.past) and no.stands_at(part, now.slips, now.past, end) {
-      no.stands_at(part, then.slips, then.past, then.past.steps.size - 1)
+    if no.predates(now.past, then.past)
+        and no.stands_at(part, now.slips, now.spellings, now.past, end) {
+      no.stands_at(part, then.slips, now.spellings, then.past, then.past.steps.size - 1)
     }
   } by {
-    more_slips_only_answer(no, part, then.slips, now.slips, now.past, end)
-    stands_as_it_did(no, part, then.slips, then.past, now.past, end)
+    more_slips_only_answer(no, part, then.slips, now.slips, now.spellings, now.past, end)
+    stands_as_it_did(no, part, then.slips, now.spellings, then.past, now.past, end)
   }
 }
 
@@ -342,7 +354,7 @@ pub proof fn undoing_restores(
   plan: Parts,
   part: Part,
 ) {
-  require now.past.goes_on_from(then.past)
+  require now.past.goes_on_from(then.past) and now.spellings == then.spellings
   require now.slips == then.slips
     and now.withdrawals == then.withdrawals
     and now.indirect == then.indirect
@@ -358,15 +370,23 @@ pub proof fn undoing_restores(
   spec end = now.past.steps.size - 1
   prove every no: No {
     if no.predates(now.past, then.past) {
-      no.stands_at(part, then.slips, now.past, end)
-        == no.stands_at(part, then.slips, then.past, then.past.steps.size - 1)
+      no.stands_at(part, then.slips, now.spellings, now.past, end)
+        == no.stands_at(part, then.slips, now.spellings, then.past, then.past.steps.size - 1)
     }
   } by {
-    stands_as_it_did(no, part, then.slips, then.past, now.past, end)
+    stands_as_it_did(no, part, then.slips, now.spellings, then.past, now.past, end)
   }
 }
 
-proof fn stands_as_it_did(no: No, part: Part, slips: [Slip], then: Past, now: Past, at: Int) {
+proof fn stands_as_it_did(
+  no: No,
+  part: Part,
+  slips: [Slip],
+  spellings: Spellings,
+  then: Past,
+  now: Past,
+  at: Int,
+) {
   require now.goes_on_from(then) and no.predates(now, then) and 0 <= at < now.steps.size
   decreases at
 
@@ -375,24 +395,29 @@ proof fn stands_as_it_did(no: No, part: Part, slips: [Slip], then: Past, now: Pa
     every slip in slips { slip.trip_id != now.steps[new].trip_id }
   }
 
-  claim if no.stands_at(part, slips, now, at) { no.stands_at(part, slips, then, before) }
-  claim if (at == before or is_unsigned) and no.stands_at(part, slips, then, before) {
-    no.stands_at(part, slips, now, at)
+  claim if no.stands_at(part, slips, spellings, now, at) {
+    no.stands_at(part, slips, spellings, then, before)
+  }
+
+  claim if (at == before or is_unsigned) and no.stands_at(part, slips, spellings, then, before) {
+    no.stands_at(part, slips, spellings, now, at)
   }
 
   prove no.starts_on(now.steps[at].trip_id, now)
     == (at == before and no.starts_on(now.steps[at].trip_id, then))
   prove every source in now.steps[at].sources {
     if source < at {
-      (if no.stands_at(part, slips, now, source) {
-        no.stands_at(part, slips, then, min(source, then.steps.size - 1))
+      (if no.stands_at(part, slips, spellings, now, source) {
+        no.stands_at(part, slips, spellings, then, min(source, then.steps.size - 1))
       })
         and if (source < then.steps.size or is_unsigned)
-            and no.stands_at(part, slips, then, min(source, then.steps.size - 1)) {
-              no.stands_at(part, slips, now, source)
+            and no.stands_at(part, slips, spellings, then, min(source, then.steps.size - 1)) {
+              no.stands_at(part, slips, spellings, now, source)
             }
     }
   } by {
-    if source < at { stands_as_it_did(no, part, slips, then, now, source) }
+    if source < at {
+      stands_as_it_did(no, part, slips, spellings, then, now, source)
+    }
   }
 }

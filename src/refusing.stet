@@ -14,10 +14,14 @@ fn Refusal.as_no(self) -> No {
 
 // ## The rule
 
+spec fn Refusal.has_named(self, part: Part, spellings: Spellings) -> Bool {
+  spellings.reads(@parts.value, part)
+}
+
 spec fn History.upholds(self, refusal: Refusal, part: Part) -> Bool {
-  refusal.maker_is_guardian
-    and refusal.parts.value.has(part)
-    and any end in @past.ends { refusal.as_no().stands_at(part, @slips, @past, end) }
+  refusal.maker_is_guardian and refusal.has_named(part, @spellings) and any end in @past.ends {
+    refusal.as_no().stands_at(part, @slips, @spellings, @past, end)
+  }
 }
 
 pub spec fn History.still_refuses(self, child: ChildId, guardian: AccountId, part: Part) -> Bool {
@@ -43,12 +47,12 @@ fn History.has_standing_refusal(self, topic: Topic) -> Bool {
   claim result == @still_refuses(topic.0, topic.1, topic.2)
 
   (child, guardian, part) = topic
-  yeses = @yeses(topic)
+  (yeses, spellings) = (@yeses(topic), @spellings.leading_to(part))
   @refusals.any(refusal => {
     refusal.child_id == child
       and refusal.guardian_id == guardian
       and refusal.maker_is_guardian
-      and refusal.parts.value.includes(part)
+      and refusal.parts.value.includes_any(spellings)
       and @stands(refusal.as_no(), part, yeses)
   })
 }

@@ -14,7 +14,7 @@ import ./corrections
 import ./parts { Part, Parts, SentParts }
 import ./past { Dropped }
 import ./quota
-import ./spelling { Correction }
+import ./spelling { Correction, Spellings }
 import ./trips { Trip }
 
 pub fn add_routes(edit router: http.Router<Text>) {
@@ -96,7 +96,15 @@ pub fn load_history(edit tx: Tx, user: User, trip_id: TripId, children: [ChildId
 
   refusals = find_refusals(edit tx, user, counted, children)
   made = corrections.find(edit tx, counted)
-  History { slips, withdrawals, past: its_past, indirect, refusals, corrections: made }
+  History {
+    slips,
+    withdrawals,
+    past: its_past,
+    indirect,
+    refusals,
+    corrections: made,
+    spellings: Spellings { steps: made },
+  }
 }
 
 data PaperCount is sql.Row { child_id: ChildId, papers: Int }
@@ -261,12 +269,13 @@ data NewSlip is Json {
 // withdrawal or a refusal.
 fn reject_if_declined(history: History, signer: Signer, accepts: Parts) {
   claim fails == any part: Part {
-    accepts.has(part)
+    history.spellings.reads(accepts, part)
       and (history.has_taken_back(signer.child_id, signer.guardian_id, part)
         or history.still_refuses(signer.child_id, signer.guardian_id, part))
   }
 
-  declined = history.declined(signer.child_id, signer.guardian_id, accepts)
+  given = history.spellings.with_later(accepts)
+  declined = history.declined(signer.child_id, signer.guardian_id, given)
   if declined.is_empty() { return }
   fail error.with_sentence(
     error.conflict("That guardian has withdrawn or refused some of that.", code: "was_withdrawn"),

@@ -36,21 +36,31 @@ spec fn No.starts_on(self, trip_id: TripId, past: Past) -> Bool {
 
 // Some line of trips leads from the no to the step `at`, and its guardian has since accepted `part`
 // on none of them.
-spec fn No.stands_at(self, part: Part, slips: [Slip], past: Past, at: Int) -> Bool {
+spec fn No.stands_at(
+  self,
+  part: Part,
+  slips: [Slip],
+  spellings: Spellings,
+  past: Past,
+  at: Int,
+) -> Bool {
   decreases max(at, 0)
 
   if not 0 <= at < past.steps.size { return false }
   step = past.steps[at]
-  not (any slip in slips { slip.trip_id == step.trip_id and @is_answered_by(slip, part) })
-    and (@starts_on(step.trip_id, past)
-      or any source in step.sources { source < at and @stands_at(part, slips, past, source) })
+  not (any slip in slips {
+    slip.trip_id == step.trip_id and @is_answered_by(slip, part, spellings)
+  })
+    and (@starts_on(step.trip_id, past) or any source in step.sources {
+      source < at and @stands_at(part, slips, spellings, past, source)
+    })
 }
 
-spec fn No.is_answered_by(self, slip: Slip, part: Part) -> Bool {
+spec fn No.is_answered_by(self, slip: Slip, part: Part, spellings: Spellings) -> Bool {
   slip.child_id == @child_id
     and slip.guardian_id == @guardian_id
     and slip.id > @id
-    and slip.accepted.value.has(part)
+    and spellings.reads(slip.accepted.value, part)
 }
 
 // A withdrawal that still stands holds even against later slips, since those are for other trips.
@@ -58,9 +68,10 @@ spec fn History.still_withholds(self, child: ChildId, guardian: AccountId, part:
   any withdrawal in @withdrawals {
     withdrawal.child_id == child
       and withdrawal.guardian_id == guardian
-      and withdrawal.parts is some(named)
-      and named.value.has(part)
-      and any end in @past.ends { withdrawal.as_no().stands_at(part, @slips, @past, end) }
+      and withdrawal.has_named(part, @spellings)
+      and any end in @past.ends {
+        withdrawal.as_no().stands_at(part, @slips, @spellings, @past, end)
+      }
   }
 }
 
@@ -79,26 +90,27 @@ fn Yeses.has_after(self, trip_id: TripId, id: Int) -> Bool {
   @latest.get(trip_id) is some(last) and last > id
 }
 
-spec fn Yeses.are_all_in(self, slips: [Slip], topic: Topic) -> Bool {
+spec fn Yeses.are_all_in(self, history: History, topic: Topic) -> Bool {
   every trip_id: TripId {
     every id: Int {
-      (@latest.get(trip_id) is some(last) and last > id) == any slip in slips {
+      (@latest.get(trip_id) is some(last) and last > id) == any slip in history.slips {
         slip.trip_id == trip_id
           and slip.id > id
           and slip.is_from(topic.0, topic.1)
-          and slip.accepted.value.has(topic.2)
+          and history.accepts(slip, topic.2)
       }
     }
   }
 }
 
 fn History.yeses(self, topic: Topic) -> Yeses {
-  claim result.are_all_in(@slips, topic)
+  claim result.are_all_in(self, topic)
 
   (child, guardian, part) = topic
+  spellings = @spellings.leading_to(part)
   var latest = Map<TripId, Int>()
   for slip in @slips {
-    if slip.is_from(child, guardian) and slip.accepted.value.includes(part) {
+    if slip.is_from(child, guardian) and slip.accepted.value.includes_any(spellings) {
       latest[slip.trip_id] = max(latest.get(slip.trip_id) else slip.id, slip.id)
     }
   }
@@ -107,14 +119,16 @@ fn History.yeses(self, topic: Topic) -> Yeses {
 }
 
 fn History.stands(self, no: No, part: Part, yeses: Yeses) -> Bool {
-  proved require yeses.are_all_in(@slips, (no.child_id, no.guardian_id, part))
-  claim result == any end in @past.ends { no.stands_at(part, @slips, @past, end) }
+  proved require yeses.are_all_in(self, (no.child_id, no.guardian_id, part))
+  claim result == any end in @past.ends { no.stands_at(part, @slips, @spellings, @past, end) }
 
   first_trips = no.first_trips(@past)
   var is_standing = List<Bool>()
   for at, step in @past.steps {
     invariant is_standing.size == at
-    invariant every done in 0..at { is_standing[done] == no.stands_at(part, @slips, @past, done) }
+    invariant every done in 0..at {
+      is_standing[done] == no.stands_at(part, @slips, @spellings, @past, done)
+    }
 
     arrives = step.sources.any(source => is_standing[source]) or first_trips.has(step.trip_id)
     is_standing.push(arrives and not yeses.has_after(step.trip_id, no.id))
@@ -127,12 +141,12 @@ fn History.has_standing_withdrawal(self, topic: Topic) -> Bool {
   claim result == @still_withholds(topic.0, topic.1, topic.2)
 
   (child, guardian, part) = topic
-  yeses = @yeses(topic)
+  (yeses, spellings) = (@yeses(topic), @spellings.leading_to(part))
   @withdrawals.any(withdrawal => {
     withdrawal.child_id == child
       and withdrawal.guardian_id == guardian
       and withdrawal.parts is some(named)
-      and named.value.includes(part)
+      and named.value.includes_any(spellings)
       and @stands(withdrawal.as_no(), part, yeses)
   })
 }

@@ -10,6 +10,7 @@ import ./consent { History, Slip }
 import ./parts { Part, Parts, SentParts }
 import ./quota
 import ./slips
+import ./spelling { Spellings }
 import ./trips
 
 pub fn add_routes(edit router: http.Router<Text>) {
@@ -26,9 +27,7 @@ spec fn has_signed(history: History, guardian: AccountId, wanted: Parts?) -> Boo
   if wanted is some(named) {
     every part: Part {
       if named.has(part) {
-        any slip in history.slips {
-          slip.guardian_id == guardian and slip.accepted.value.has(part)
-        }
+        any slip in history.slips { slip.guardian_id == guardian and history.accepts(slip, part) }
       }
     }
   } else {
@@ -37,12 +36,12 @@ spec fn has_signed(history: History, guardian: AccountId, wanted: Parts?) -> Boo
 }
 
 // Otherwise a guardian who misspelled a part, or named the wrong trip, would think it withdrawn.
-fn was_accepted(wanted: Parts?, signed: [Slip]) -> Bool {
+fn was_accepted(wanted: Parts?, signed: [Slip], spellings: Spellings) -> Bool {
   claim if wanted is none { result == not signed.is_empty() }
   claim if wanted is some(named) {
     result == every part: Part {
       if named.has(part) {
-        any slip in signed { slip.accepted.value.has(part) }
+        any slip in signed { spellings.reads(slip.accepted.value, part) }
       }
     }
   }
@@ -52,10 +51,11 @@ fn was_accepted(wanted: Parts?, signed: [Slip]) -> Bool {
   for at, slip in signed {
     invariant every part: Part {
       unmatched.has(part)
-        == (named.has(part) and every done in signed[..at] { not done.accepted.value.has(part) })
+        == (named.has(part)
+          and every done in signed[..at] { not spellings.reads(done.accepted.value, part) })
     }
 
-    unmatched = unmatched.without(slip.accepted.value)
+    unmatched = unmatched.without(spellings.with_later(slip.accepted.value))
   }
 
   unmatched.is_empty()
@@ -77,7 +77,7 @@ fn decide(history: History, guardian: AccountId, wanted: Parts?) -> Decision {
     wanted is none and every slip in history.slips {
       if slip.guardian_id == guardian {
         any past in history.withdrawals {
-          every part: Part { past.takes(slip, part) }
+          every part: Part { past.takes(slip, part, history.spellings) }
         }
       }
     }
@@ -85,7 +85,7 @@ fn decide(history: History, guardian: AccountId, wanted: Parts?) -> Decision {
 
   signed = history.slips.filter(slip => slip.guardian_id == guardian)
   earlier = history.withdrawals.filter(withdrawal => withdrawal.guardian_id == guardian)
-  if not was_accepted(wanted, signed) { return :never_accepted }
+  if not was_accepted(wanted, signed, history.spellings) { return :never_accepted }
   if wanted is not none {
     return if earlier.size >= max_withdrawals { :too_many } else { :record }
   }
