@@ -7,7 +7,7 @@ import sql { Row }
 import ./access { AccountId, ChildId, TripId }
 import ./parts { Part, Parts }
 import ./past { Past }
-import ./spelling { Correction, Spellings }
+import ./spelling { Correction, Others, Spellings }
 
 // Papers of all kinds are numbered from one sequence, so the higher `id` is the later word.
 pub data Slip {
@@ -41,11 +41,13 @@ pub data Withdrawal {
   made_on: List<TripId> = [],  // the trip that it was sent to, or what that had become by then
   // the current trips that shared a past with those, if that was stored
   reached: List<TripId> = [],
+  other_spellings: Others = none,
 }
 
 pub Withdrawal is Json {
   skip made_on
   skip reached
+  skip other_spellings
 }
 
 pub Withdrawal is Row
@@ -59,6 +61,7 @@ pub data Refusal {
   guardian_id: AccountId,
   maker_is_guardian: Bool,  // as things now stand
   parts: json.AsText<Parts>,
+  other_spellings: Others,
   recorded_by: AccountId,
   recorded_at: Moment,
 }
@@ -66,7 +69,8 @@ pub data Refusal {
 pub Refusal is Row
 
 // All that bears on one trip. A withdrawal of everything may also have voided slips that this trip
-// has dropped, and `indirect` has it again for each of those, naming that slip's parts.
+// has dropped, and `indirect` has it again for each of those, naming that slip's parts. It also has
+// it again to name its other spellings.
 pub data History {
   slips: List<Slip>,
   withdrawals: List<Withdrawal>,
@@ -84,7 +88,7 @@ pub spec fn History.accepts(self, slip: Slip, part: Part) -> Bool {
 }
 
 spec fn Withdrawal.has_named(self, part: Part, spellings: Spellings) -> Bool {
-  @parts is some(named) and spellings.reads(named.value, part)
+  @parts is some(named) and spellings.reads_no(named.value, @other_spellings, part)
 }
 
 pub spec fn Withdrawal.takes(self, slip: Slip, part: Part, spellings: Spellings) -> Bool {
@@ -260,6 +264,9 @@ fn Noes.add_named(
   for withdrawal in withdrawals {
     if children.has(withdrawal.child_id) and withdrawal.parts is some(named) {
       @add(withdrawal, spellings.among(plan, named.value))
+      if withdrawal.other_spellings is some(more) {
+        @add(withdrawal, spellings.among(plan, more.value))
+      }
     }
   }
 }

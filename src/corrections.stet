@@ -7,18 +7,22 @@ import server/verbs { Verbs }
 import ./access { Secretary, TripId }
 import ./names { Name }
 import ./parts { Kind, Part, Parts, Plan }
-import ./spelling { Correction }
+import ./past { Past }
+import ./spelling { Correction, Spellings }
 import ./trips { Draft, Trip }
 
 pub fn add_routes(edit router: http.Router<Text>) {
   router.change("POST /trips/:id/corrections", correct)
 }
 
-// Those that were made on these trips, oldest first.
-pub fn find(edit tx: Tx, trip_ids: [TripId]) -> List<Correction> {
-  tx.all<Correction>(
-    "select * from {access.corrections()} where trip_id = any({trip_ids}) order by id"
+// Those that hold for the trip with this past, oldest first, and how they have papers read.
+pub fn find(edit tx: Tx, its_past: Past) -> (List<Correction>, Spellings) {
+  counted = its_past.steps.map(step => step.trip_id)
+  made = tx.all<Correction>(
+    "select * from {access.corrections()} where trip_id = any({counted}) order by id"
   )
+
+  (made, Spellings { steps: made })
 }
 
 data NewCorrection is Json { kind: Kind, from: Name, to: Name }

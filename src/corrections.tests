@@ -318,3 +318,90 @@ test "a no to the new spelling outlasts a correction to it" {
     expect parts_at(ann.page(trip), "refused") == "Science Museum"
   })
 }
+
+// Maria withdraws the museum, or Tom refuses it, in its new spelling.
+fn say_no(kind: Str, ann: Family, trip: Int) {
+  if kind == "refusal" {
+    expect add_tom(ann).refuse(trip, museum("Science Museum")).status() == 201
+  } else {
+    expect ann.withdraw(trip, museum("Science Museum")).status() == 204
+  }
+}
+
+test "going back to the old spelling doesn't escape a no to the new one" {
+  kind = each("withdrawal", "refusal")
+  with_server(() => {
+    (ann, _, trip) = set_up()
+    expect send_correction(trip).status() == 200
+    say_no(kind, ann, trip)
+    set_plan(trip, misspelled)
+    expect ann.lacks(trip) == "Sceince Museum"
+  })
+}
+
+test "nor does moving the child to a half that has the old spelling, or a third one" {
+  kind = each("withdrawal", "refusal")
+  with_server(() => {
+    (ann, ben, trip) = set_up()
+    halves = divided_into(trip, [draft(misspelled, [ann.child]), draft(misspelled, [ben.child])])
+    expect send_correction(halves[0]).status() == 200
+    say_no(kind, ann, halves[0])
+    school.edit_trip(halves[1], draft(misspelled, [ann.child]))
+    expect ann.lacks(halves[1]) == "Sceince Museum" and corrections_on(ann.page(halves[1])) == ""
+    expect school.correct(halves[1], "destinations", "Sceince Museum", "Museum").status() == 200
+    expect ann.lacks(halves[1]) == "Museum"
+  })
+}
+
+test "nor does dropping the correction" {
+  kind = each("withdrawal", "refusal")
+  with_server(() => {
+    (ann, _, trip) = set_up()
+    other = add_trip(misspelled, [])
+    expect send_correction(other).status() == 200
+    together = combine([trip, other], corrected).int_at("id")
+    expect ann.lacks(together) == ""
+    say_no(kind, ann, together)
+    again = divided_into(together, [resuming(trip, misspelled, [1, 2]), draft(corrected, [])])
+    expect ann.lacks(again[0]) == "Sceince Museum" and corrections_on(ann.page(again[0])) == ""
+  })
+}
+
+test "a withdrawal may name the old spelling of what was signed for in the new one" {
+  with_server(() => {
+    (_, ben, trip) = set_up()
+    expect send_correction(trip).status() == 200 and ben.sign(trip, corrected).status() == 201
+    expect ben.withdraw(trip, museum("Sience Museum")).text_at("code") == "never_accepted"
+    expect ben.withdraw(trip, museum("Sceince Museum")).status() == 204
+    expect ben.lacks(trip) == "Science Museum"
+  })
+}
+
+test "withdrawing everything takes each spelling from an earlier slip for another trip" {
+  (signed, spelled) = (each("Sceince", "Science"), each("Sceince", "Science"))
+  with_server(() => {
+    (_, ben, trip) = set_up()
+    plan = misspelled.replace("Sceince", spelled).replace("Bus", "Train")
+    other = add_trip(plan, [ben.child])
+    expect ben.sign(other, plan).status() == 201 and send_correction(trip).status() == 200
+    expect ben.sign(trip, museum("{signed} Museum")).status() == 201
+    expect ben.withdraw(trip).status() == 204 and ben.lacks(other) == ""
+    expect ben.lacks(combine([trip, other], plan).int_at("id")) == "{spelled} Museum"
+  })
+}
+
+test "a no that races with a correction holds for the new spelling, or isn't saved" {
+  is_refusal = each(false, true)
+  with_server(() => {
+    (ann, _, trip) = set_up()
+    statuses = simulate(only: [], () => tasks.map_index(2, turn => {
+      if turn == 0 { return send_correction(trip).status() }
+      named = museum("Sceince Museum")
+      (if is_refusal { ann.refuse(trip, named) } else { ann.withdraw(trip, named) }).status()
+    }))
+
+    is_too_late = is_refusal and ann.page(trip).int_at("refusals.size") == 0
+    expect statuses == [200, if is_too_late { 409 } else if is_refusal { 201 } else { 204 }]
+    expect ann.lacks(trip) == if is_too_late { "" } else { "Science Museum" }
+  })
+}

@@ -189,5 +189,7 @@ pub Migrations is db.Schema {
     db_rules.on_update("correction_is_final", "correction", "false"),
     db_rules.on_delete("correction_is_kept", "correction", "false"),
     db_rules.on_insert("replaced_trip_gains_no_correction", "correction", is_for_current_trip),
+    db.step("add_withdrawal_spellings", "alter table withdrawal add column other_spellings jsonb"),
+    db.step("add_refusal_spellings", "alter table refusal add column other_spellings jsonb"),
   ]
 }

@@ -53,8 +53,8 @@ claim never uses access.Signer.slips except [slips.save]
 claim never uses access.Signer.withdrawals except [withdrawals.save]
 claim never uses access.Signer.refusals except [refusals.save]
 claim before slips.save(_, signer, _, _) inside db.change { was_admitted(signer) }
-claim before withdrawals.save(_, signer, _, _) inside db.change { was_admitted(signer) }
-claim before refusals.save(_, signer, _, _, _) inside db.change { was_admitted(signer) }
+claim before withdrawals.save(_, signer, _, _, _) inside db.change { was_admitted(signer) }
+claim before refusals.save(_, signer, _, _, _, _) inside db.change { was_admitted(signer) }
 
 spec fn was_admitted(signer: access.Signer) -> Bool {
   any access.User.as_signer(user, _, child_id, guardian_id) returned _ {
@@ -80,7 +80,7 @@ claim before trips.insert(_, _, _, made_from, _) inside db.change {
 
 claim before corrections.save(_, _, trip_id, _) inside db.change { is_current(trip_id) }
 claim before slips.save(_, _, trip_id, _) inside db.change { is_current(trip_id) }
-claim before refusals.save(_, _, trip_id, _, _) inside db.change { is_current(trip_id) }
+claim before refusals.save(_, _, trip_id, _, _, _) inside db.change { is_current(trip_id) }
 
 spec fn is_current(id: access.TripId) -> Bool { trips.find_current(_, _, id) returned _ }
 

@@ -13,10 +13,10 @@ data Spent is sql.Row { papers: Int, bytes: Int }
 
 pub fn check_room(edit tx: Tx, signer: Signer) {
   spent = row.required(tx.one<Spent>("""
-    select count(*) as papers, coalesce(sum(octet_length(parts::text)), 0) as bytes from (
-      select accepted as parts from {signer.all_slips()}
-      union all select parts from {signer.all_withdrawals()}
-      union all select parts from {signer.all_refusals()}
+    select count(*) as papers, coalesce(sum(octet_length(concat(parts, others))), 0) as bytes from (
+      select accepted as parts, null::jsonb as others from {signer.all_slips()}
+      union all select parts, other_spellings from {signer.all_withdrawals()}
+      union all select parts, other_spellings from {signer.all_refusals()}
     ) paper
     """))
 

@@ -82,3 +82,25 @@ test "a refusal of everything counts the whole plan toward the 8 MB" {
     expect ann.refuse(trip).text_at("code") == "too_much_recorded"
   })
 }
+
+test "the other spellings that a no is stored with count toward the 8 MB" {
+  (is_refusal, is_corrected) = (each(false, true), each(false, true))
+  with_server(() => {
+    ann = add_family("Ann")
+    has_signed_before(ann, 778, long_activities())
+    trip = add_trip(lake, [ann.child])
+    if is_corrected {
+      var name = "Swim"
+      for next in json.decode<parts.Parts>(long_activities()).activities.map(long => "{long}") {
+        expect school.correct(trip, "activities", name, next).status() == 200
+        name = next
+      }
+
+      school.set_plan(trip, swim)
+    }
+
+    expect ann.sign(trip, swim).status() == 201
+    _ = if is_refusal { ann.refuse(trip, swim) } else { ann.withdraw(trip, swim) }
+    expect ann.sign(trip, swim).status() == if is_corrected { 409 } else { 201 }
+  })
+}

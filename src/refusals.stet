@@ -6,9 +6,12 @@ import server/http { Created }
 import server/row
 import server/verbs { Verbs }
 import ./access { AccountId, ChildId, Signer, TripId, User }
+import ./corrections
 import ./parts { Part, Parts, SentParts }
+import ./past
 import ./quota
 import ./slips { Status }
+import ./spelling
 import ./trips
 
 pub fn add_routes(edit router: http.Router<Text>) {
@@ -49,7 +52,14 @@ fn other_halves(edit tx: Tx, user: User, trip_id: TripId, child_id: ChildId) -> 
     """)
 }
 
-fn save(edit tx: Tx, signer: Signer, trip_id: TripId, reached: [TripId], parts: Parts) {
+fn save(
+  edit tx: Tx,
+  signer: Signer,
+  trip_id: TripId,
+  reached: [TripId],
+  parts: Parts,
+  others: Parts,
+) {
   claim if succeeds { quota.check_room(_, signer) returned _ }
 
   quota.check_room(edit tx, signer)
@@ -62,9 +72,10 @@ fn save(edit tx: Tx, signer: Signer, trip_id: TripId, reached: [TripId], parts: 
   }
 
   tx.execute("""
-    insert into {signer.refusals()} (trip_id, reached, child_id, guardian_id, parts, recorded_by)
+    insert into {signer.refusals()}
+      (trip_id, reached, child_id, guardian_id, parts, other_spellings, recorded_by)
     values ({trip_id}, {reached}::bigint[], {signer.child_id}, {signer.guardian_id},
-      {json.AsText(parts)}, {signer.recorded_by})
+      {json.AsText(parts)}, {spelling.as_stored(others)}, {signer.recorded_by})
     """)
 }
 
@@ -78,7 +89,7 @@ fn refuse(
   claim if succeeds { save returned _ }
 
   // It's saved as it was sent, or for the whole plan, and with the other halves that were found.
-  claim before save(_, signer, refused_for, reached, parts) {
+  claim before save(_, signer, refused_for, reached, parts, _) {
     signer.child_id == child_id
       and signer.guardian_id == (new.guardian_id else user.id)
       and refused_for == trip_id
@@ -92,10 +103,21 @@ fn refuse(
       }
   }
 
+  // It's saved with each other spelling that those parts have on this trip.
+  claim before save(_, _, _, _, parts, others) {
+    last past.load(_, of_trip) returned its_past
+      and of_trip == trip_id
+      and last corrections.find(_, of_past) returned found
+      and of_past == its_past
+      and found.1.are_others(parts, others)
+  }
+
   trip = slips.find_trip_of(edit tx, user, trip_id, child_id)
   signer = user.as_signer(edit tx, child_id, new.guardian_id else user.id)
   named = parts_to_refuse(new.parts, trip.plan.value)
   reached = other_halves(edit tx, user, trip_id, child_id)
-  save(edit tx, signer, trip_id, reached, named)
+  its_past = past.load(edit tx, trip_id)
+  (_, spellings) = corrections.find(edit tx, its_past)
+  save(edit tx, signer, trip_id, reached, named, spellings.others(named))
   Created(slips.status_of(edit tx, user, trip, child_id))
 }

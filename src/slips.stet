@@ -14,7 +14,7 @@ import ./corrections
 import ./parts { Part, Parts, SentParts }
 import ./past { Dropped }
 import ./quota
-import ./spelling { Correction, Spellings }
+import ./spelling { Correction }
 import ./trips { Trip }
 
 pub fn add_routes(edit router: http.Router<Text>) {
@@ -66,8 +66,20 @@ fn voided_since_joining(
 
   slips.filter_map(slip => {
     last = try consent.last_to_void(slip, since)
-    Withdrawal { ..last, parts: slip.accepted }
+    Withdrawal { ..last, parts: slip.accepted, other_spellings: none }
   })
+}
+
+// It's as good as naming their other spellings too, wherever the trip that it was made on counts.
+fn voided_in_other_spellings(withdrawals: [Withdrawal], counted: [TripId]) -> List<Withdrawal> {
+  withdrawals
+    .filter(withdrawal => withdrawal.parts is none and withdrawal.other_spellings is not none)
+    .filter(withdrawal => withdrawal.made_on.any(id => counted.has(id)))
+    .map(withdrawal => Withdrawal {
+      ..withdrawal,
+      parts: withdrawal.other_spellings,
+      other_spellings: none,
+    })
 }
 
 pub fn load_history(edit tx: Tx, user: User, trip_id: TripId, children: [ChildId]) -> History {
@@ -86,7 +98,7 @@ pub fn load_history(edit tx: Tx, user: User, trip_id: TripId, children: [ChildId
     where (trip_ids || reached) && {counted}::bigint[] and child_id = any({children}) order by id
     """)
 
-  var indirect = List<Withdrawal>()
+  var indirect = voided_in_other_spellings(withdrawals, counted)
   if withdrawals.any(withdrawal => withdrawal.parts is none) {
     for dropped in its_past.dropped {
       its_slips = find_slips(edit tx, user, [dropped.trip_id], children)
@@ -95,16 +107,8 @@ pub fn load_history(edit tx: Tx, user: User, trip_id: TripId, children: [ChildId
   }
 
   refusals = find_refusals(edit tx, user, counted, children)
-  made = corrections.find(edit tx, counted)
-  History {
-    slips,
-    withdrawals,
-    past: its_past,
-    indirect,
-    refusals,
-    corrections: made,
-    spellings: Spellings { steps: made },
-  }
+  (made, spellings) = corrections.find(edit tx, its_past)
+  History { slips, withdrawals, past: its_past, indirect, refusals, corrections: made, spellings }
 }
 
 data PaperCount is sql.Row { child_id: ChildId, papers: Int }

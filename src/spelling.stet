@@ -45,6 +45,27 @@ spec fn reads_after(steps: [Correction], count: Int, written: Parts, part: Part)
     or (last.new_part() == part and reads_after(steps, count - 1, written, last.old_part()))
 }
 
+// The part is one that `written` reads as, or has been corrected to one.
+pub spec fn Spellings.relates(self, written: Parts, part: Part) -> Bool {
+  @relates_from(0, written, part)
+}
+
+spec fn Spellings.relates_from(self, first: Int, written: Parts, part: Part) -> Bool {
+  decreases max(@steps.size - first, 0)
+  claim if @reads(written, part) { result }
+
+  if not 0 <= first < @steps.size { return @reads(written, part) }
+  step = @steps[first]
+  @relates_from(first + 1, written, part)
+    or (step.old_part() == part and @relates_from(first + 1, written, step.new_part()))
+}
+
+pub spec fn Spellings.are_others(self, written: Parts, others: Parts) -> Bool {
+  every part: Part {
+    others.has(part) == (@relates(written, part) and not written.has(part))
+  }
+}
+
 // ## Applying it
 
 // `written`, and then each spelling that it has been corrected to.
@@ -84,4 +105,42 @@ pub fn Spellings.leading_to(self, part: Part) -> List<Part> {
   }
 
   found.keys()
+}
+
+// The other spellings of the parts in `written`, both later and earlier.
+pub fn Spellings.others(self, written: Parts) -> Parts {
+  claim @are_others(written, result)
+
+  if @steps.is_empty() { return Parts {} }
+  var all = @with_later(written), known = Set.of(all.list())
+  for step in reverse @steps {
+    if known.has(step.new_part()) and known.add(step.old_part()) {
+      all.names(step.kind).push(step.from)
+    }
+  }
+
+  all.without(written)
+}
+
+// Each name that was corrected, or was corrected to.
+pub fn Spellings.names(self) -> Parts {
+  var all = Parts {}
+  for step in @steps { all.names(step.kind).extend([step.from, step.to]) }
+  all
+}
+
+// A withdrawal or a refusal is stored with the other spellings that its parts had, if they had any.
+// It holds for those too, even on a trip that the corrections don't hold for.
+pub type Others = json.AsText<Parts>?
+
+pub fn as_stored(others: Parts) -> Others {
+  if others.is_empty() { none } else { some(json.AsText(others)) }
+}
+
+pub spec fn Spellings.reads_no(self, named: Parts, others: Others, part: Part) -> Bool {
+  @reads(named, part) or (others is some(more) and @reads(more.value, part))
+}
+
+pub fn includes_any(named: Parts, others: Others, wanted: [Part]) -> Bool {
+  named.includes_any(wanted) or (others is some(more) and more.value.includes_any(wanted))
 }

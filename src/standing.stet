@@ -146,7 +146,7 @@ fn History.has_standing_withdrawal(self, topic: Topic) -> Bool {
     withdrawal.child_id == child
       and withdrawal.guardian_id == guardian
       and withdrawal.parts is some(named)
-      and named.value.includes_any(spellings)
+      and spelling.includes_any(named.value, withdrawal.other_spellings, spellings)
       and @stands(withdrawal.as_no(), part, yeses)
   })
 }

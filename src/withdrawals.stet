@@ -27,7 +27,9 @@ spec fn has_signed(history: History, guardian: AccountId, wanted: Parts?) -> Boo
   if wanted is some(named) {
     every part: Part {
       if named.has(part) {
-        any slip in history.slips { slip.guardian_id == guardian and history.accepts(slip, part) }
+        any slip in history.slips {
+          slip.guardian_id == guardian and history.spellings.relates(slip.accepted.value, part)
+        }
       }
     }
   } else {
@@ -41,7 +43,7 @@ fn was_accepted(wanted: Parts?, signed: [Slip], spellings: Spellings) -> Bool {
   claim if wanted is some(named) {
     result == every part: Part {
       if named.has(part) {
-        any slip in signed { spellings.reads(slip.accepted.value, part) }
+        any slip in signed { spellings.relates(slip.accepted.value, part) }
       }
     }
   }
@@ -52,10 +54,11 @@ fn was_accepted(wanted: Parts?, signed: [Slip], spellings: Spellings) -> Bool {
     invariant every part: Part {
       unmatched.has(part)
         == (named.has(part)
-          and every done in signed[..at] { not spellings.reads(done.accepted.value, part) })
+          and every done in signed[..at] { not spellings.relates(done.accepted.value, part) })
     }
 
-    unmatched = unmatched.without(spellings.with_later(slip.accepted.value))
+    unmatched =
+      unmatched.without(slip.accepted.value).without(spellings.others(slip.accepted.value))
   }
 
   unmatched.is_empty()
@@ -95,7 +98,17 @@ fn decide(history: History, guardian: AccountId, wanted: Parts?) -> Decision {
   if is_repeat { :nothing_left } else { :record }
 }
 
-fn save(edit tx: Tx, signer: Signer, trip_ids: [TripId], parts: Parts?) {
+// Those of the parts that it names, or else of all that the guardian has accepted.
+fn other_spellings(history: History, guardian: AccountId, wanted: Parts?) -> Parts {
+  if wanted is some(named) { return history.spellings.others(named) }
+  accepted = history.spellings.names().filter(part => {
+    history.slips.any(slip => slip.guardian_id == guardian and slip.accepted.value.includes(part))
+  })
+
+  history.spellings.others(accepted)
+}
+
+fn save(edit tx: Tx, signer: Signer, trip_ids: [TripId], parts: Parts?, others: Parts) {
   claim if succeeds and parts is not none { quota.check_room(_, signer) returned _ }
   claim if parts is none { quota.check_room never called }
 
@@ -104,9 +117,9 @@ fn save(edit tx: Tx, signer: Signer, trip_ids: [TripId], parts: Parts?) {
   reached = trips.current_heirs(edit tx, trip_ids)
   tx.execute("""
     insert into {signer.withdrawals()}
-      (trip_ids, reached, child_id, guardian_id, parts, recorded_by)
+      (trip_ids, reached, child_id, guardian_id, parts, other_spellings, recorded_by)
     values ({trip_ids}::bigint[], {reached}::bigint[], {signer.child_id}, {signer.guardian_id},
-      {named}, {signer.recorded_by})
+      {named}, {spelling.as_stored(others)}, {signer.recorded_by})
     """)
 }
 
@@ -121,13 +134,19 @@ fn withdraw(user: User, edit tx: Tx, trip_id: TripId, child_id: ChildId, new: Ne
   }
 
   // It's saved as it was sent, for this trip's whole lineage.
-  claim before save(_, signer, trip_ids, parts) {
+  claim before save(_, signer, trip_ids, parts, _) {
     last trips.lineage(_, of_trip) returned lineage
       and of_trip == trip_id
       and trip_ids == lineage
       and signer.child_id == child_id
       and signer.guardian_id == (new.guardian_id else user.id)
       and parts == new.parts
+  }
+
+  // It's saved with each other spelling that the parts it names have on this trip.
+  claim before save(_, _, _, parts, others) {
+    last slips.load_history returned history
+      and if parts is some(named) { history.spellings.are_others(named, others) }
   }
 
   history = slips.load_history(edit tx, user, trip_id, [child_id])
@@ -139,7 +158,8 @@ fn withdraw(user: User, edit tx: Tx, trip_id: TripId, child_id: ChildId, new: Ne
   match decide(history, signer.guardian_id, new.parts) {
     :record => {
       lineage = trips.lineage(edit tx, trip_id)
-      save(edit tx, signer, lineage, new.parts)
+      others = other_spellings(history, signer.guardian_id, new.parts)
+      save(edit tx, signer, lineage, new.parts, others)
     }
     :nothing_left => {}
     :never_accepted => fail error.conflict(
