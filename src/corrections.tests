@@ -207,12 +207,31 @@ test "a slip in the new spelling only covers the old one if that's corrected bac
 }
 
 test "a part that takes a corrected one's old name doesn't become that one" {
+  is_regrouped = each(false, true)
   with_server(() => {
     (_, ben, trip) = set_up()
     expect ben.sign(trip, misspelled.replace(`"Tour",`, "")).status() == 201
     expect school.correct(trip, "activities", "Tour", "Walk").status() == 200
-    expect school.correct(trip, "activities", "Lunch", "Tour").status() == 200
-    expect departure(trip) == "Ann; Ben lacks Walk"
+    plan = plan_of(trip)
+    later = if is_regrouped { combine([trip, add_trip(plan, [])], plan).int_at("id") } else { trip }
+    expect school.correct(later, "activities", "Lunch", "Tour").status() == 200
+    expect departure(later) == "Ann; Ben lacks Walk"
+  })
+}
+
+test "corrections on trips that were apart follow on from each other, in any order" {
+  order = each([0, 1, 2], [0, 2, 1], [1, 0, 2], [1, 2, 0], [2, 0, 1], [2, 1, 0])
+  names: List<Text> = ["Sceince Museum", "Science Museum", "City Science Museum", "City Museum"]
+  with_server(() => {
+    (ann, _, first) = set_up()
+    plans = names.map(name => misspelled.replace("Sceince Museum", name))
+    apart = [first, add_trip(plans[1], []), add_trip(plans[2], [])]
+    for at in order {
+      expect school.correct(apart[at], "destinations", names[at], names[at + 1]).status() == 200
+    }
+
+    together = combine(apart, plans[3]).int_at("id")
+    expect ann.lacks(together) == "" and ann.page(together).int_at("corrections.size") == 3
   })
 }
 

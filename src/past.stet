@@ -22,6 +22,19 @@ pub data Past { steps: List<Step>, ends: List<Size>, dropped: List<Dropped> = []
 
 pub fn Past.counts(self, trip_id: TripId) -> Bool { @steps.any(step => step.trip_id == trip_id) }
 
+// The trips on the lines that lead to this one, including itself.
+pub fn Past.up_to(self, trip_id: TripId) -> Set<TripId> {
+  var found = Set<TripId>(), wanted = Set<Size>()
+  for at, step in reverse @steps {
+    if step.trip_id == trip_id or wanted.has(at) {
+      found.add(step.trip_id)
+      wanted.extend(step.sources)
+    }
+  }
+
+  found
+}
+
 // Each step of `line` was made from the one before, and the last is the trip in question.
 pub spec fn Past.has_line(self, line: [Size]) -> Bool {
   line.last() is some(end)

@@ -59,6 +59,18 @@ test "a past has exactly the trip's lines, however it was regrouped and resumed"
   }
 }
 
+test "the trips up to one are those before it on some line" (seed: Int) {
+  school = regrouped(seed)
+  for id in school.current {
+    (found, lines) = (school.past(id), school.lines[id.value])
+    for step in found.steps {
+      through = lines.filter(line => line.has(step.trip_id))
+      expect found.up_to(step.trip_id)
+        == Set.of(through.flat_map(line => line.filter(other => other.value <= step.trip_id.value)))
+    }
+  }
+}
+
 test "a past stays small when many trips are combined and divided back many times" {
   var school = Regrouped {}
   originals = List.filled_by(20, _ => school.add([]))

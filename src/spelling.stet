@@ -22,8 +22,8 @@ pub Correction is Row {
   to as "to_name"
 }
 
-fn Correction.old_part(self) -> Part { @kind.part(@from) }
-fn Correction.new_part(self) -> Part { @kind.part(@to) }
+pub fn Correction.old_part(self) -> Part { @kind.part(@from) }
+pub fn Correction.new_part(self) -> Part { @kind.part(@to) }
 
 // Each of these corrections follows on from those before it.
 pub data Spellings { steps: List<Correction> = [] }
