@@ -55,7 +55,8 @@ data Sender { kid: Kid, adult: Adult, is_on_paper: Bool = false }
 type Kind = slip | withdrawal | refusal
 
 // `trip` is the one that it was sent to, and `meant_for` is what that had become by then. A
-// withdrawal of everything has no `choice`, and is stapled to the slips that it takes back.
+// withdrawal of everything has no `choice`, and is stapled to the slips that it takes back. The
+// office writes a no's `other_spellings` in its margin.
 data Paper {
   from: Sender,
   trip: Int,
@@ -63,7 +64,11 @@ data Paper {
   choice: Choice,
   meant_for: Set<Int> = Set(),
   stapled_to: List<Int> = [],
+  other_spellings: Choice = 0,
 }
+
+// `from` and `to` each choose one word.
+data Correction { from: Choice, to: Choice }
 
 fn Paper.is_from(self, kid: Kid, adult: Adult) -> Bool { @from.kid == kid and @from.adult == adult }
 
@@ -71,7 +76,13 @@ fn Paper.is_from(self, kid: Kid, adult: Adult) -> Bool { @from.kid == kid and @f
 // when it's combined. `trips` are those that it has been through, and `papers` has positions in
 // `Office.papers`, oldest first. For each no to everything, `voided` has the parts of the slips
 // that it took back from this bundle's outing, or from any that had been joined with it.
-data Bundle { trips: Set<Int> = Set(), papers: List<Int> = [], voided: Map<Int, Choice> = Map() }
+// `corrections` has positions in `Office.corrections`.
+data Bundle {
+  trips: Set<Int> = Set(),
+  papers: List<Int> = [],
+  voided: Map<Int, Choice> = Map(),
+  corrections: List<Int> = [],
+}
 
 fn handed_to(id: Int, bundles: [Bundle]) -> List<Bundle> {
   bundles.map(bundle => Bundle { ..bundle, trips: bundle.trips.union(Set.of([id])) })
@@ -103,6 +114,7 @@ data Office {
   outings: List<Outing> = [],
   replaced: List<Outing> = [],
   papers: List<Paper> = [],
+  corrections: List<Correction> = [],
 }
 
 // Where a withdrawal is sent. Replaced trips are counted back from the latest.
@@ -110,6 +122,7 @@ type Address = first | replaced(u8)
 
 type Action =
   | replan(Choice)
+  | correct(u8, Bool)  // It picks a name, and says whether that becomes the other of its kind.
   | add_or_remove(Kid)
   | link_or_unlink(Kid, Adult)
   | sign(Sender, Choice)
@@ -129,6 +142,34 @@ type Action =
 
 // ## What the office knows
 
+fn Office.corrections_for(self, outing: Outing) -> List<Correction> {
+  Set.of(outing.bundles.flat_map(bundle => bundle.corrections))
+    .keys()
+    .sorted()
+    .map(at => @corrections[at])
+}
+
+// A paper that has an old spelling has the new one. A kind has two words, so nothing chains.
+fn Office.read_for(self, outing: Outing, written: Choice) -> Choice {
+  var found = written
+  for correction in @corrections_for(outing) {
+    if (written & correction.from) != 0 { found |= correction.to }
+  }
+
+  found
+}
+
+// Adds both spellings of any word that a correction joins, on all that a trip has become.
+fn Office.in_any_spelling(self, outing: Outing, written: Choice) -> Choice {
+  var found = written
+  for correction in @heirs(outing).flat_map(heir => @corrections_for(heir)) {
+    both = correction.from | correction.to
+    if (written & both) != 0 { found |= both }
+  }
+
+  found
+}
+
 // A no to everything reads as a no to each part of the folder's slips that it's stapled to.
 fn Office.withdrawn_by(self, outing: Outing, note: Int) -> Choice {
   var withdrawn = @papers[note].choice
@@ -137,7 +178,12 @@ fn Office.withdrawn_by(self, outing: Outing, note: Int) -> Choice {
   }
 
   for bundle in outing.bundles { withdrawn |= bundle.voided.get(note) else 0 }
-  withdrawn
+  if @papers[note].choice != 0
+      or outing.bundles.any(bundle => bundle.trips.has_any(@papers[note].meant_for)) {
+    withdrawn |= @papers[note].other_spellings
+  }
+
+  @read_for(outing, withdrawn)
 }
 
 // The parts that an adult has named on a no of this kind, with no later yes in the same bundle. If
@@ -150,11 +196,12 @@ fn Office.unanswered(self, kind: Kind, outing: Outing, kid: Kid, adult: Adult) -
       paper = @papers[at]
       if not paper.is_from(kid, adult) { continue }
       if paper.kind == :slip {
-        open &= ~paper.choice
+        open &= ~@read_for(outing, paper.choice)
       } else if paper.kind == kind
+          and paper.choice != 0
           and (bundle.trips.has_any(paper.meant_for)
             or not outing.bundles.any(other => other.trips.has_any(paper.meant_for))) {
-        open |= paper.choice
+        open |= @read_for(outing, paper.choice | paper.other_spellings)
       }
     }
 
@@ -170,7 +217,7 @@ fn Office.allowed_by(self, outing: Outing, kid: Kid, adult: Adult) -> Choice {
   for at, paper in @papers {
     if not paper.is_from(kid, adult) or not outing.folder().has(at) { continue }
     match paper.kind {
-      :slip => allowed |= paper.choice
+      :slip => allowed |= @read_for(outing, paper.choice)
       :withdrawal => allowed &= ~@withdrawn_by(outing, at)
       :refusal => {}
     }
@@ -259,7 +306,7 @@ fn Office.answer_to_withdrawal(self, from: Sender, address: Address, named: Choi
   if not is_known { return 404 }
   if not @links.has((from.kid, from.adult)) { return 403 }
 
-  accepted = @ever_accepted(from, address)
+  accepted = @in_any_spelling(outing, @ever_accepted(from, address))
   if accepted == 0 or ((named else 0) & ~accepted) != 0 { 409 } else { 204 }
 }
 
@@ -293,6 +340,10 @@ fn Office.file(edit self, outing: Outing, paper: Paper) {
   @papers.push(Paper { ..paper, meant_for: Set.of(heirs.map(heir => heir.id)) })
 }
 
+fn Office.file_no(edit self, outing: Outing, paper: Paper, about: Choice) {
+  @file(outing, Paper { ..paper, other_spellings: @in_any_spelling(outing, about) & ~about })
+}
+
 fn Office.ids(self, kids: Set<Kid>) -> List<Int> { kids.map(kid => @kid_ids[Int(kid)]) }
 
 fn Office.path(self, outing: Outing, kid: Kid) -> Text {
@@ -315,8 +366,10 @@ fn Office.send(self, from: Sender, outing: Outing, kind: Str, fields: [Text]) ->
 fn Office.sign(edit self, from: Sender, choice: Choice) {
   (outing, expected) = (@outings[0], @answer_to_slip(from, choice))
   var fields: List<Text> = ["\"accepts\":{as_json(choice)}"]
-  taken_back = @ever_accepted(from, :first) & ~@allowed_by(outing, from.kid, from.adult)
-  declined = choice & (taken_back | @unanswered(:refusal, outing, from.kid, from.adult))
+  taken_back =
+    @read_for(outing, @ever_accepted(from, :first)) & ~@allowed_by(outing, from.kid, from.adult)
+  declined =
+    @read_for(outing, choice) & (taken_back | @unanswered(:refusal, outing, from.kid, from.adult))
   if expected == 201 and from.is_on_paper and declined != 0 {
     question = @send(from, outing, "slips", fields)
     expect question.status() == 409 and question.text_at("code") == "was_withdrawn"
@@ -338,7 +391,7 @@ fn Office.withdraw(edit self, from: Sender, address: Address, named: Choice?) {
   expect status == @answer_to_withdrawal(from, address, named)
   if status != 204 { return }
   if named is some(choice) {
-    return @file(outing, Paper { from, trip: outing.id, kind: :withdrawal, choice })
+    return @file_no(outing, Paper { from, trip: outing.id, kind: :withdrawal, choice }, choice)
   }
 
   own = @slips_for(outing, from.kid).filter(at => @papers[at].from.adult == from.adult)
@@ -353,7 +406,8 @@ fn Office.withdraw(edit self, from: Sender, address: Address, named: Choice?) {
       and heirs.any(heir => heir.past.has(slip.trip))
   })
 
-  @file(outing, Paper { from, trip: outing.id, kind: :withdrawal, choice: 0, stapled_to })
+  note = Paper { from, trip: outing.id, kind: :withdrawal, choice: 0, stapled_to }
+  @file_no(outing, note, @ever_accepted(from, address))
 }
 
 // With no `named` parts, it refuses the whole plan.
@@ -366,7 +420,25 @@ fn Office.refuse(edit self, from: Sender, named: Choice?) {
   fields: List<Text> = if named is none { [] } else { ["\"parts\":{as_json(choice)}"] }
   expect @send(from, outing, "refusals", fields).status() == expected
   if expected == 201 {
-    @file(outing, Paper { from, trip: outing.id, kind: :refusal, choice })
+    @file_no(outing, Paper { from, trip: outing.id, kind: :refusal, choice }, choice)
+  }
+}
+
+// `from` and `to` are positions in `words`.
+fn Office.correct(edit self, from: Int, to: Int) {
+  kinds: List<Text> = ["dates", "destinations", "transportation", "activities"]
+  (plan, correction) =
+    (@outings[0].plan, Correction { from: Choice(1) << from, to: Choice(1) << to })
+  reply = school.correct(@outings[0].id, kinds[from / 2], words[from].upper_ascii(), words[to])
+  if (plan & correction.from) == 0 {
+    expect reply.text_at("code") == "not_in_plan"
+  } else if to != from and (plan & correction.to) != 0 {
+    expect reply.text_at("code") == "already_in_plan"
+  } else {
+    @outings[0].plan = (plan & ~correction.from) | correction.to
+    expect reply.json_at("plan") == as_json(@outings[0].plan)
+    for edit bundle in @outings[0].bundles { bundle.corrections.push(@corrections.size) }
+    @corrections.push(correction)
   }
 }
 
@@ -376,6 +448,7 @@ fn Office.meddle_with(self, replaced: Outing) {
     secretary().patch("/trips/{replaced.id}", draft(plan, [])),
     secretary().post("{@path(replaced, :ann)}/slips", "\{\"accepts\":{plan}}"),
     secretary().post("{@path(replaced, :ann)}/refusals", `{}`),
+    school.correct(replaced.id, "destinations", "Lake", "Zoo"),
     school.combine([@outings[0].id, replaced.id], plan),
     school.divide(replaced.id, [draft(plan, everyone), draft(plan, everyone)]),
   ] {
@@ -434,6 +507,10 @@ fn Office.apply(edit self, action: Action) {
       @outings[0].plan = as_plan(choice)
       school.set_plan(first.id, as_json(as_plan(choice)))
     }
+    :correct(pick, is_changed) => {
+      from = 2 + Int(pick) % 6
+      @correct(from, if is_changed { from ^ 1 } else { from })
+    }
     :add_or_remove(kid) => {
       if not @outings[0].kids.add(kid) { @outings[0].kids.retain(other => other != kid) }
       school.edit_trip(first.id, json.object().put("children", @ids(@outings[0].kids)).finish())
@@ -446,7 +523,8 @@ fn Office.apply(edit self, action: Action) {
     :sign(from, choice) => @sign(from, choice)
     :sign_the_rest(from) => @sign(from, @lacks(first, from.kid))
     :withdraw(from, address, wanted) => {
-      @withdraw(from, address, wanted & @ever_accepted(from, address))
+      accepted = @in_any_spelling(@outing_at(address), @ever_accepted(from, address))
+      @withdraw(from, address, wanted & accepted)
     }
     :withdraw_unchecked(from, address, wanted) => @withdraw(from, address, wanted)
     :withdraw_all(from, address) => @withdraw(from, address, none)
@@ -568,7 +646,7 @@ fn Office.chase_list(self, outing: Outing) -> List<Text> {
 fn Office.covers(self, outing: Outing, at: Int) -> Choice {
   slip = @papers[at]
   if not @links.has((slip.from.kid, slip.from.adult)) { return 0 }
-  var left = slip.choice & outing.plan & ~@refused(outing, slip.from.kid)
+  var left = @read_for(outing, slip.choice) & outing.plan & ~@refused(outing, slip.from.kid)
   left &= ~@unanswered(:withdrawal, outing, slip.from.kid, slip.from.adult)
   for later in outing.folder() {
     paper = @papers[later]
@@ -603,6 +681,11 @@ fn Office.expect_page(self, outing: Outing, kid: Kid) {
   expect page.json_at("missing") == as_json(@lacks(outing, kid))
   expect page.json_at("refused") == as_json(@refused(outing, kid))
   expect page.json_at("cleared") == "{@lacks(outing, kid) == 0}"
+
+  expect school.corrections_on(page)
+    == @corrections_for(outing)
+      .map(made => chosen(made.from).join("") + " to " + chosen(made.to).join(""))
+      .join("; ")
 
   own = outing.folder().keys().filter(at => @papers[at].from.kid == kid).sorted()
   slips = own.filter(at => @papers[at].kind == :slip)
@@ -766,4 +849,37 @@ fn quarrelsome_term(seed: Int) -> List<Action> {
 test "they agree while guardians refuse and relent between regroupings" {
   set_time_limit(5m)
   agrees_after(quarrelsome_term(each(0..24)))
+}
+
+// Names are corrected and edited back, while Ann's guardians say yes and no in either spelling.
+fn misspelled_term(seed: Int) -> List<Action> {
+  var rng = random.new(seed)
+  [Action.divide(:ann, 0b0101_0101)] + List.filled_by(30, _ => {
+    adult = if rng.chance(0.7) { Adult.mom } else { :dad }
+    from = Sender { kid: :ann, adult, is_on_paper: rng.chance(0.3) }
+    address = if rng.chance(0.8) { Address.first } else { :replaced(u8(rng.below(4))) }
+
+    // It has one word of each kind, so that either can be corrected to the other.
+    firsts = Choice(rng.below(256)) & 0b0101_0100
+    choice = 1 | firsts | ((firsts ^ 0b0101_0100) << 1)
+    match rng.below(32) {
+      0..=9 => Action.correct(u8(rng.below(6)), true)
+      10..=14 => :sign(from, choice)
+      15..=16 => :withdraw(from, address, Choice(rng.below(256)))
+      17 => :withdraw_all(from, address)
+      18..=19 => :refuse(from, Choice(rng.below(256)))
+      20..=21 => :replan(choice)
+      22 => :add_or_remove(:ann)
+      23..=24 => :combine(choice)
+      25 => :divide(none, choice)
+      26 => :divide_resuming(u8(1 + rng.below(4)), u8(1 + rng.below(4)))
+      27..=28 => :combine_and_undo(choice)
+      else => :turn_to_the_next
+    }
+  })
+}
+
+test "they agree while spellings are corrected between regroupings" {
+  set_time_limit(5m)
+  agrees_after(misspelled_term(each(0..24)))
 }
