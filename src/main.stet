@@ -128,6 +128,10 @@ pub fn main() {
   var opened = db.open_from_settings(db.all_serializable())
   opened.migrate<database.Migrations>()
 
+  // A list may judge one child for as long as its route may run, and then read the next one's
+  // papers.
+  opened.idle_transaction_timeout = 10s
+
   // Up to four cores serve requests. They share what's created above, and the database's
   // connections. Each has its own copy of anything that's created inside this call.
   cores.each(config.core_count(port), _ => {

@@ -123,21 +123,22 @@ def refusals_on_one_child(plan):
     assert call("GET", f"/trips/{trip}/chase")["items"][0]["children"][0]["missing"] == new_day
 
 
-server = start()
-try:
-    stored_by_an_older_build()
+if __name__ == "__main__":
+    server = start()
+    try:
+        stored_by_an_older_build()
 
-    # A no that has been answered is the costliest, since the search goes on to the next.
-    for plan in [
-        {**plan_of([]), "dates": DAYS[:1], "destinations": ["Zoo"]},
-        plan_of([f"{n:02}" for n in range(50)]),
-        # This letter's key is three times as long as it is.
-        plan_of(["ΐ" * 99 + f"{n:02}" for n in range(50)]),
-    ]:
-        all_on_one_child(plan, ["named", "slip"])
-        all_on_one_child(plan, ["slip", "everything"])
-        refusals_on_one_child(plan)
-finally:
-    server.kill()
-    server.wait()
-    print_times()
+        # A no that has been answered is the costliest, since the search goes on to the next.
+        for plan in [
+            {**plan_of([]), "dates": DAYS[:1], "destinations": ["Zoo"]},
+            plan_of([f"{n:02}" for n in range(50)]),
+            # This letter's key is three times as long as it is.
+            plan_of(["ΐ" * 99 + f"{n:02}" for n in range(50)]),
+        ]:
+            all_on_one_child(plan, ["named", "slip"])
+            all_on_one_child(plan, ["slip", "everything"])
+            refusals_on_one_child(plan)
+    finally:
+        server.kill()
+        server.wait()
+        print_times()

@@ -3,7 +3,7 @@
 import datetime
 from concurrent.futures import ThreadPoolExecutor
 
-from served import call, print_times, start
+from served import call, correct_all, print_times, start
 
 CHILDREN, PARTS, TRIPS, SLIPS = 1000, 50, 20, 100
 
@@ -84,6 +84,19 @@ try:
     server.wait()
     server = start()
     assert sorted(child["id"] for child in departure(trip)["cleared"]) == children[1:]
+
+    # Every name is corrected three times, and nobody has to sign again.
+    corrected = plan
+    for turn in range(1, 4):
+        corrected = correct_all(trip, corrected, plan_from(1000 * turn)["activities"])
+    assert sorted(child["id"] for child in departure(trip)["cleared"]) == children[1:]
+    [item] = call("GET", f"/trips/{trip}/chase")["items"]
+    assert item["children"][0]["missing"] == corrected
+    path = f"/trips/{trip}/children/{children[1]}"
+    call("POST", path + "/withdrawals", {"parts": corrected}, tokens[children[1]], 204)
+    page = call("POST", path + "/refusals", {}, tokens[children[1]])
+    assert page["refused"] == corrected and len(page["corrections"]) == 9 * PARTS
+    assert sign(trip, children[1], plan)["cleared"]
 
     for _ in range(100 - TRIPS):
         call("POST", "/trips", draft(children))

@@ -30,6 +30,15 @@ def call(method, path, body=None, token=ADMIN, status=None):
     return json.loads(text) if text else None
 
 
+def correct_all(trip, plan, new_names):
+    """Corrects each name in a plan, in every kind, and returns the new plan."""
+    for kind in ["destinations", "transportation", "activities"]:
+        for old, new in zip(plan[kind], new_names):
+            correction = {"kind": kind, "from": old, "to": new}
+            plan = call("POST", f"/trips/{trip}/corrections", correction, status=200)["plan"]
+    return plan
+
+
 def start():
     with open("server.log", "a") as log:
         server = subprocess.Popen(
