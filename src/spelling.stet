@@ -74,7 +74,10 @@ pub fn Spellings.with_later(self, written: Parts) -> Parts {
 
   if @steps.is_empty() { return written }
   var all = written, known = Set.of(written.list())
-  for step in @steps {
+  for at, step in @steps {
+    invariant every part: Part { known.has(part) == all.has(part) }
+    invariant every part: Part { known.has(part) == reads_after(@steps, at, written, part) }
+
     if known.has(step.old_part()) and known.add(step.new_part()) {
       all.names(step.kind).push(step.to)
     }
@@ -100,7 +103,13 @@ pub fn Spellings.leading_to(self, part: Part) -> List<Part> {
   }
 
   var found = Set.of([part])
-  for step in reverse @steps {
+  for at, step in reverse @steps {
+    invariant every written: Parts {
+      @reads(written, part) == any spelling: Part {
+        found.has(spelling) and reads_after(@steps, at, written, spelling)
+      }
+    }
+
     if found.has(step.new_part()) { found.add(step.old_part()) }
   }
 
@@ -113,7 +122,10 @@ pub fn Spellings.others(self, written: Parts) -> Parts {
 
   if @steps.is_empty() { return Parts {} }
   var all = @with_later(written), known = Set.of(all.list())
-  for step in reverse @steps {
+  for at, step in reverse @steps {
+    invariant every part: Part { known.has(part) == all.has(part) }
+    invariant every part: Part { known.has(part) == @relates_from(at, written, part) }
+
     if known.has(step.new_part()) and known.add(step.old_part()) {
       all.names(step.kind).push(step.from)
     }
