@@ -1,6 +1,6 @@
 // Which slips still count. What guardians have said is kept as they said it, and compared afresh
 // with the plan each time. No change to a trip touches it, which is why an undo revives consent.
-part standing, refusing, promises
+part standing, refusing, promises, correcting
 
 import json { Json }
 import sql { Row }

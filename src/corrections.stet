@@ -87,6 +87,24 @@ fn save(edit tx: Tx, secretary: Secretary, trip_id: TripId, new: NewCorrection) 
 }
 
 fn correct(secretary: Secretary, edit tx: Tx, id: TripId, new: NewCorrection) -> Trip {
+  // The plan only changes along with a record of just that correction, and both are for this trip.
+  claim if succeeds { trips.update_row returned _ and save returned _ }
+  claim before trips.update_row(_, _, updated, draft) {
+    last trips.find_current(_, _, asked) returned trip
+      and asked == id
+      and updated == id
+      and last misspelling_in(plan, _) returned from
+      and plan == trip.plan.value
+      and draft.plan == plan.respelled(new.kind, from, new.to)
+  }
+
+  claim before save(_, _, made_on, saved) {
+    made_on == id
+      and saved.kind == new.kind
+      and saved.from.key == new.from.key
+      and saved.to == new.to
+  }
+
   trip = trips.find_current(edit tx, secretary.user, id)
   from = misspelling_in(trip.plan.value, new)
   plan: Plan = trip.plan.value.respelled(new.kind, from, new.to)

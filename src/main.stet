@@ -13,6 +13,8 @@
 // - The chase list differs from what guardians are asked. See the claims in chase.stet.
 // - Combining trips cancels a withdrawal, or undoing that doesn't restore who may go. See the
 //   claims in promises.stet. past.tests and main.tests check that the right past is found.
+// - A correction makes someone sign again, or lets a child past a no. See the claims in
+//   correcting.stet and spelling.stet. main.tests checks that it holds for the right trips alone.
 // - An old paper slip overrides a withdrawal or a refusal unasked. See the claims in slips.stet.
 // - A guardian withdraws, and it's dropped or wrongly refused. See the claims in withdrawals.stet.
 //   main.tests sends withdrawals wherever the child is, and whatever the trip has become.

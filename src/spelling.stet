@@ -156,3 +156,82 @@ pub spec fn Spellings.reads_no(self, named: Parts, others: Others, part: Part) -
 pub fn includes_any(named: Parts, others: Others, wanted: [Part]) -> Bool {
   named.includes_any(wanted) or (others is some(more) and more.value.includes_any(wanted))
 }
+
+// ## What follows
+
+// After one more correction, whatever had the old spelling has the new. Nothing else changes.
+pub proof fn one_more(then: Spellings, now: Spellings, new: Correction) {
+  require now.steps == then.steps + [new]
+
+  claim every written: Parts {
+    every part: Part {
+      now.reads(written, part)
+        == (then.reads(written, part)
+          or (part == new.new_part() and then.reads(written, new.old_part())))
+    }
+  } by {
+    later_steps_wait(then.steps, now.steps, then.steps.size, written, part)
+    later_steps_wait(then.steps, now.steps, then.steps.size, written, new.old_part())
+  }
+}
+
+proof fn later_steps_wait(
+  fewer: [Correction],
+  more: [Correction],
+  count: Int,
+  written: Parts,
+  part: Part,
+) {
+  require 0 <= count <= fewer.size <= more.size and every at in 0..count { fewer[at] == more[at] }
+  decreases count
+
+  claim reads_after(fewer, count, written, part) == reads_after(more, count, written, part)
+
+  if count > 0 {
+    later_steps_wait(fewer, more, count - 1, written, part)
+    later_steps_wait(fewer, more, count - 1, written, fewer[count - 1].old_part())
+  }
+}
+
+// If a no is about a part that a slip accepts, it's stored with the spelling that's on the slip. So
+// it's about that spelling on any other trip, whichever corrections hold there.
+pub proof fn a_no_has_the_slips_spelling(
+  here: Spellings,
+  elsewhere: Spellings,
+  named: Parts,
+  others: Parts,
+  signed: Parts,
+  part: Part,
+) {
+  require here.reads(named, part) and here.reads(signed, part) and here.are_others(named, others)
+
+  claim any spelled: Part {
+    signed.has(spelled) and elsewhere.reads_no(named, as_stored(others), spelled)
+  }
+
+  goes_back_to_the_slip(here, here.steps.size, named, signed, part)
+}
+
+proof fn goes_back_to_the_slip(
+  here: Spellings,
+  count: Int,
+  named: Parts,
+  signed: Parts,
+  part: Part,
+) {
+  require 0 <= count <= here.steps.size
+  require here.relates_from(count, named, part) and reads_after(here.steps, count, signed, part)
+  decreases count
+
+  claim any spelled: Part { signed.has(spelled) and here.relates(named, spelled) }
+
+  if count > 0 {
+    earlier = if reads_after(here.steps, count - 1, signed, part) {
+      part
+    } else {
+      here.steps[count - 1].old_part()
+    }
+
+    goes_back_to_the_slip(here, count - 1, named, signed, earlier)
+  }
+}
