@@ -40,27 +40,11 @@ pub proof fn correcting_asks_nobody_again(
   }
 
   spelling.one_more(then.spellings, now.spellings, new)
-  prove every slip in then.slips {
-    if then.accepts(slip, before) { now.accepts(slip, part) }
-  }
-
   yeses_carry_over(then, before, now, part)
   prove if now.is_refused(child, part) { then.is_refused(child, before) }
   prove every slip in then.slips {
-    if now.voided_since(slip, part) { then.voided_since(slip, before) }
-  }
-
-  prove every slip in then.slips {
-    if now.still_withholds(slip.child_id, slip.guardian_id, part) {
-      then.still_withholds(slip.child_id, slip.guardian_id, before)
-    }
-  }
-
-  prove every slip in then.slips {
     if then.gives(slip, before) { now.gives(slip, part) }
   }
-
-  prove if then.has_consent(child, before) { now.has_consent(child, part) }
 }
 
 // What was missing or refused still is, in its new spelling, unless a slip had accepted that.
@@ -85,27 +69,11 @@ pub proof fn correcting_gives_no_consent(
   claim if then.refused(child, plan).has(part) { now.refused(child, corrected).has(after) }
 
   spelling.one_more(then.spellings, now.spellings, new)
-  prove every slip in then.slips {
-    if now.accepts(slip, after) { then.accepts(slip, part) }
-  }
-
   yeses_carry_over(now, after, then, part)
   prove if then.is_refused(child, part) { now.is_refused(child, after) }
   prove every slip in then.slips {
-    if then.voided_since(slip, part) { now.voided_since(slip, after) }
-  }
-
-  prove every slip in then.slips {
-    if then.still_withholds(slip.child_id, slip.guardian_id, part) {
-      now.still_withholds(slip.child_id, slip.guardian_id, after)
-    }
-  }
-
-  prove every slip in then.slips {
     if now.gives(slip, after) { then.gives(slip, part) }
   }
-
-  prove if now.has_consent(child, after) { then.has_consent(child, part) }
 }
 
 // If each slip that says yes to `one` also does to `other`, a no to that has been answered too.

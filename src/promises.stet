@@ -150,10 +150,6 @@ pub proof fn withdrawing_only_takes_ones_own(
   }
 
   prove every part: Part {
-    now.is_refused(slip.child_id, part) == then.is_refused(slip.child_id, part)
-  }
-
-  prove every part: Part {
     if now.gives(slip, part) { then.gives(slip, part) }
   }
 

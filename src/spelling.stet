@@ -170,7 +170,6 @@ pub proof fn one_more(then: Spellings, now: Spellings, new: Correction) {
           or (part == new.new_part() and then.reads(written, new.old_part())))
     }
   } by {
-    later_steps_wait(then.steps, now.steps, then.steps.size, written, part)
     later_steps_wait(then.steps, now.steps, then.steps.size, written, new.old_part())
   }
 }
