@@ -35,7 +35,7 @@
 - A trip can't resume the very one that's divided, and gets 409 `cannot_resume`. Leaving `resumes` out has the same effect.
 - A withdrawal that's made after trips were joined holds for each trip that resumes one of them, even if it was made on a half that stayed apart. One of those that was stored before `resumes` existed is taken to be from before the joining.
 - A child who's taken off a roster keeps their slips. To call a trip off, empty its roster.
-- Combining or dividing replaces the old trips. They can still be read, but editing one, signing or refusing for it, or asking who's cleared or whom to chase gets 409 `trip_replaced`.
+- Combining or dividing replaces the old trips. They can still be read, but editing or correcting one, signing or refusing for it, or asking who's cleared or whom to chase gets 409 `trip_replaced`.
 - A division puts each child in at least one of the new trips, and may put them in several.
 - A withdrawal of named parts takes them from all of that guardian's earlier slips for the child, including those that a later combination brings in.
 - It also stands against their later slips for other trips, once those are combined with its own, even if they're halves of one division. It ends when they accept the part on the trip where they withdrew it, or on one made from that. While it stands, none of their slips `covers` the part.

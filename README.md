@@ -2,10 +2,10 @@
 
 An HTTP service on Postgres that decides which signed permission slips still count when school trips are edited, combined or divided.
 
-A trip's plan is made of *parts*: dates, destinations, transportation and activities. A slip records the parts that a guardian accepted. The service compares a child's slips with the plan as it now stands, asks their guardians for the differences alone, and gives teachers a departure list. A guardian can also refuse parts, which holds the child back whoever else signs, and the office gets a list of whom to chase.
+A trip's plan is made of *parts*: dates, destinations, transportation and activities. A slip records the parts that a guardian accepted. The service compares a child's slips with the plan as it now stands, asks their guardians for the differences alone, and gives teachers a departure list. A guardian can also refuse parts, which holds the child back whoever else signs, and the office gets a list of whom to chase. A secretary can correct a misspelled name without asking anyone to sign again.
 
 ## Running it
-Build it with `stet build`. It needs Postgres 14 or later, and creates its own tables. A build from before refusals won't start on them, since it would ignore those. It listens on 127.0.0.1:8080, unless you set `HOST` or `PORT`.
+Build it with `stet build`. It needs Postgres 14 or later, and creates its own tables. A build from before corrections won't start on them, since it would ignore those. It listens on 127.0.0.1:8080, unless you set `HOST` or `PORT`.
 
     export ADMIN_TOKEN=$(openssl rand -hex 16)   # the first secretary's token
     DATABASE_URL=postgres://localhost/slips tmp/main &
@@ -42,19 +42,22 @@ An account is a `guardian`, a `teacher` or a `secretary`. Teachers and secretari
 | `POST /children`, `PATCH /children/:id` | Secretary | `name`, `class`, `guardians` |
 | `GET /children` | All | Takes `?class=4A` |
 | `POST /trips`, `PATCH /trips/:id` | Secretary | `title`, `plan`, `children` |
+| `POST /trips/:id/corrections` | Secretary | `kind` (`destinations`, `transportation` or `activities`), `from` and `to`. Returns the trip |
 | `POST /trips/combine` | Secretary | `trips`, and the new trip's `title` and `plan` |
 | `POST /trips/:id/divide` | Secretary | `into`, a list of new trips, each with `title`, `plan`, `children` and optionally `resumes` |
 | `GET /trips`, `GET /trips/:id` | All | Each has `made_from` and `replaced_by` too |
 | `GET /trips/:id/departure` | Staff | Who's `cleared`, and who's `not_cleared`, with what's `missing` and which of that is `refused` |
 | `GET /trips/:id/chase` | Secretary | `items` has each `guardian` who has a request for the trip, with their `children` and what's `missing` for each. `no_guardian` has the children who have none |
 | `GET /requests` | All | What's `missing` for the caller's own children, on each trip that hasn't ended and has no part that's refused for that child |
-| `GET /trips/:id/children/:child` | All | `cleared`, `missing`, `refused`, the `withdrawals`, the `refusals`, and for each of the `slips`, whether it `counts` and what it `covers` |
+| `GET /trips/:id/children/:child` | All | `cleared`, `missing`, `refused`, the `withdrawals`, the `refusals`, the `corrections`, and for each of the `slips`, whether it `counts` and what it `covers` |
 | `POST /trips/:id/children/:child/slips` | The child's guardian | `accepts`, and optionally `signed_again` |
 | `POST /trips/:id/children/:child/withdrawals` | The child's guardian | `parts`, or just `{}` to withdraw everything |
 | `POST /trips/:id/children/:child/refusals` | The child's guardian | `parts`, or just `{}` to refuse the whole plan as it now stands |
 
 - `plan`, `accepts`, `parts`, `covers`, `refused` and `missing` have one shape, so a guardian can send `missing` back as `accepts`.
 - A withdrawal takes back a guardian's own consent. A refusal needs no earlier slip, and overrides everyone's until the same guardian accepts the part. It stays on the child's page after that. Naming a part that isn't in the plan gets 409 `not_in_plan`, and a guardian's 101st for one child on one trip gets 409 `too_many_refusals`.
+- A correction puts `to` wherever the plan has `from` in that kind, and slips in the old spelling cover the new one, even if they're recorded later. Withdrawals and refusals carry over too, and every paper still reads as it was written. It holds for its own trip and those made from it, as a slip does. A `from` that isn't in the plan gets 409 `not_in_plan`, a `to` that's another of its parts of that kind gets 409 `already_in_plan`, and a replaced trip gets 409 `trip_replaced`.
+- **The service takes the secretary's word that it's only the spelling.** Correcting "Museum" to "Rafting" would clear children for rafting, and a correction can't be deleted. For a real change, edit the plan, which makes a new part that needs consent.
 - The chase list has guardians by name and then id, and children by id. Both of its lists are empty once the trip has ended.
 - A secretary records a slip, a withdrawal or a refusal that came on paper by adding `guardian_id`.
 - The service can't know when a paper was signed, so it asks. A slip that a secretary records for someone else gets 409 `was_withdrawn`, and isn't saved, if it accepts a part that the guardian had accepted for the trip, but has withdrawn and not given again, or one that they still refuse. The message names those parts. If the paper was signed after the withdrawal or refusal, send it again with `"signed_again": true`. Otherwise leave those parts out. A guardian's own slip never needs that field.
@@ -63,11 +66,11 @@ An account is a `guardian`, a `teacher` or a `secretary`. Teachers and secretari
 - `resumes` may name any earlier trip whose slips count for the divided one. Any other id gets 409 `cannot_resume`. The new trip keeps that trip's slips and withdrawals, and those recorded for the trips that it became on the way here. It drops what the other trips had before they were joined with it. Without `resumes`, it inherits everything.
 - The lists of accounts, children and trips come in pages of 100. Pass a page's `next` as `?after=`.
 - A write that's retried within a day with the same `Idempotency-Key` header is done once, apart from issuing a token.
-- A guardian may record 10,000 slips, withdrawals and refusals in all, whose parts come to 8 MB as JSON. An ordinary slip has about 150 bytes. Once they reach either limit, a slip, a refusal or a withdrawal of named parts gets 409 `too_much_recorded`, even from a secretary in their name. Withdrawing everything is never refused.
+- A guardian may record 10,000 slips, withdrawals and refusals in all, whose parts come to 8 MB as JSON. For a withdrawal or a refusal, that includes the other spellings that corrections had given them. An ordinary slip has about 150 bytes. Once they reach either limit, a slip, a refusal or a withdrawal of named parts gets 409 `too_much_recorded`, even from a secretary in their name. Withdrawing everything is never refused.
 - An error is `{"error": …}`, often with a `code`. NOTES.md has the finer rules and the limits.
 
 ## What's proved, and what isn't
-A proof can't see what a SQL statement returns or saves. So each of these starts from the trips, children, slips and withdrawals that were found, and ends at the values that are handed to a statement or put in a reply.
+A proof can't see what a SQL statement returns or saves. So each of these starts from the trips, children, papers and corrections that were found, and ends at the values that are handed to a statement or put in a reply. Where they say that a paper has a part, a spelling that has been corrected to it will do, as will one that a withdrawal or a refusal was stored with.
 
 **Proved, about who's cleared:**
 - The departure list clears a child exactly when each part of the plan is on one of that child's slips, from a current guardian who hasn't since withdrawn it and has no withdrawal of it that still stands, and no current guardian's refusal of it stands. For every other child it shows exactly the parts that lack this, and exactly those that are refused, once each. It leaves nobody off the roster that it's given, and adds or repeats nobody.
@@ -76,7 +79,7 @@ A proof can't see what a SQL statement returns or saves. So each of these starts
 - The chase list judges every child on the roster by that same rule. It gives each guardian the requests for their own children and no others, and leaves out a guardian who has none. `no_guardian` has exactly the children without one, until the trip has ended.
 - A guardian who signs for just what they're asked clears the child. A child with no slip isn't cleared.
 - Dropping parts from a plan never makes a child lack anything new.
-- Going back to an earlier plan asks again only for what was withdrawn or refused in the meantime. If nothing was recorded in the meantime, each child lacks exactly what they lacked before. Both hold for a trip that has the old one's papers and guardians, and whose past goes on from the old one's alone. That an edit, combining a division's halves and dividing back with `resumes` give such a trip is only tested.
+- Going back to an earlier plan asks again only for what was withdrawn or refused in the meantime. If nothing was recorded in the meantime, each child lacks exactly what they lacked before. Both hold for a trip that has the old one's papers, guardians and corrections, and whose past goes on from the old one's alone. That an edit, combining a division's halves and dividing back with `resumes` give such a trip is only tested.
 
 **Proved, about withdrawals:**
 - If every guardian who accepted a part has since withdrawn it, by name or by withdrawing everything, no plan with that part clears the child. If they've all withdrawn everything from every trip that they signed for, the child lacks every part of any plan. Withdrawing everything from a trip withdraws each part that the guardian had accepted for it, even if an earlier slip for another trip has that part too.
@@ -84,7 +87,7 @@ A proof can't see what a SQL statement returns or saves. So each of these starts
 - A slip that's recorded in someone else's name is only saved if it has `signed_again`, or accepts nothing that they had accepted and no longer consent to, and nothing that they still refuse.
 - A withdrawal gives no consent, and takes none from another guardian's slip or another child's.
 - A withdrawal that's answered with success was saved as it was sent, unless it's of everything and all of that guardian's slips were void already.
-- Once its sender is admitted, it's judged `never_accepted` exactly when it names a part that's on none of that guardian's slips, or they have no slip. No quota stops a withdrawal of everything, and every other paper is checked against the guardian's quota before it's saved.
+- Once its sender is admitted, it's judged `never_accepted` exactly when it names a part that's on none of that guardian's slips in any spelling, or they have no slip. No quota stops a withdrawal of everything, and every other paper is checked against the guardian's quota before it's saved.
 
 **Proved, about refusals:**
 - If some line of trips leads here from the one where a current guardian refused a part of the plan, and they haven't since accepted it on any of those, the child lacks it and no slip covers it, whatever anyone else has signed. If no line comes from that trip, the same holds from each other half that the refusal reached.
@@ -92,21 +95,29 @@ A proof can't see what a SQL statement returns or saves. So each of these starts
 - No withdrawal ends a refusal, or brings one back.
 - A refusal that's answered with success was saved with just the parts that it named, all of which were in the plan, or else with the whole plan.
 
+**Proved, about corrections:**
+- After one more correction, a child lacks nothing that they didn't lack before in its old spelling. That's so unless a withdrawal or a refusal is already about the new spelling, even one that has been answered. Those cases are only tested.
+- What was missing or refused before a correction still is, in its new spelling, unless a slip already accepts that.
+- A refusal, or a withdrawal of named parts, is saved with the spelling that's on each slip which then accepts those parts. So it names that spelling on any trip that it reaches, whichever corrections hold there.
+- A correction is only saved if `from` is in the plan and `to` isn't another of its parts. The plan is saved along with it, and has the same parts but for that one.
+
 **Proved, about what's saved.** The first two cover routes that are added later too.
 - A slip, a withdrawal or a refusal is only saved once the same transaction has found that it's in the name of that child's guardian, and that the caller is that guardian or a secretary. This trusts the sign-in to name the caller.
-- A trip is only edited, signed or refused for, combined or divided once the same transaction has found that it hasn't been replaced.
+- A trip is only edited, corrected, signed or refused for, combined or divided once the same transaction has found that it hasn't been replaced.
 - A combined trip is given a roster with each child of the old trips once, and nobody else. The check on a division passes exactly when it loses no child and adds none, and nothing is saved before it passes. A trip is only resumed if it was found in the divided one's past.
 
 **Checked by the database on every write,** whichever program sends it:
 - A slip, a withdrawal or a refusal is in the name of a current guardian of the child, and is recorded by them or a secretary. It's never altered or deleted.
-- A replaced trip's title, plan, roster and `made_from` don't change, and it gets no new slip or refusal.
+- A replaced trip's title, plan, roster and `made_from` don't change, and it gets no new slip, refusal or correction.
+- A correction is never altered or deleted.
 - No child is on one roster twice, and a combination or a division leaves no child out.
 
 **Only tested:**
 - Finding the slips, withdrawals, refusals and guardians that bear on a trip, including through combinations, divisions and `resumes`; finding its past, and the trips that a withdrawal or a refusal was made on or reached; finding a guardian's children and their trips; and that the statements save what they're given. A plain model of the school office checks every departure list, chase list, request and child's page after each step. It has guardians who change, papers that a secretary records, and withdrawals for children off the roster and on replaced trips. It also combines trips and divides them back, and checks that their departure lists are as they were.
-- That a valid slip, withdrawal, refusal or edit is accepted, and which parts `was_withdrawn` names, which that model checks too.
+- Which corrections hold for a trip, and so that one changes nothing on an unrelated trip; and the other spellings that a withdrawal of everything takes. The model checks those. Examples check that corrections on trips that were apart follow on from each other.
+- That a valid slip, withdrawal, refusal, correction or edit is accepted, and which parts `was_withdrawn` names, which that model checks too.
 - Signing in, replacing a token, and who may see what. One test calls each route as each kind of caller. Another changes a child's details, trip, slip, withdrawal or refusal, and checks that no reply to another family's guardian differs.
 - Which spellings are the same name, which of them is shown, the order of lists, each error's status and code, and the limits.
-- That the departure list answers whatever one guardian has recorded. A script fills the quota in the costliest ways that we know, and adds 20 children's worth of records from before there was one.
+- That the departure list answers whatever one guardian has recorded. A script fills the quota in the costliest ways that we know, and adds 20 children's worth of records from before there was one. slow/corrected_flood.py also corrects each name twice, and is run by hand like the last script below.
 - Callers who act at the same time, and the largest trip, which a script runs through the built program.
 - The longest chase list and departure list that the limits allow, for which the server needs about 1.4 GB. That script takes two minutes, so run it by hand after `stet build`: `PROGRAM=tmp/main URL=http://127.0.0.1:8080 DATA=$(mktemp -d) kit/bin/with-database slow/longest_lists.py`.
