@@ -70,35 +70,41 @@ An account is a `guardian`, a `teacher` or a `secretary`. Teachers and secretari
 - An error is `{"error": …}`, often with a `code`. NOTES.md has the finer rules and the limits.
 
 ## What's proved, and what isn't
-A proof can't see what a SQL statement returns or saves. So each of these starts from the trips, children, papers and corrections that were found, and ends at the values that are handed to a statement or put in a reply. Where they say that a paper has a part, a spelling that has been corrected to it will do, as will one that a withdrawal or a refusal was stored with.
+A proof can't see what a SQL statement returns or saves. So each of these starts from the trips, children and papers (slips, withdrawals and refusals) that were found for a trip, and ends at what's put in a reply or handed over to be saved.
+
+Three things apply to all of them:
+- **Spellings.** A paper also counts for any spelling that its own has been corrected to. A withdrawal or a refusal counts for the other spellings that it was saved with, too. Working out which corrections hold for a trip, and how they follow on from each other, is only tested. It can go wrong when corrected trips are combined, and clear a child for a part that nobody accepted (REVIEWS.md, bug 2).
+- **Dropped papers.** A trip that `resumes` another drops the other trips' papers and corrections, and nothing is promised about those. So a refusal can be left behind.
+- **What still stands.** A withdrawal or a refusal is passed on to each trip that's made from its own, until that guardian accepts the part on one of them. So one that's made before a division has to be answered on each half, or it still stands when they're combined again.
 
 **Proved, about who's cleared:**
-- The departure list clears a child exactly when each part of the plan is on one of that child's slips, from a current guardian who hasn't since withdrawn it and has no withdrawal of it that still stands, and no current guardian's refusal of it stands. For every other child it shows exactly the parts that lack this, and exactly those that are refused, once each. It leaves nobody off the roster that it's given, and adds or repeats nobody.
+- The departure list clears a child exactly when every part of the plan has consent. A part has consent when a current guardian accepted it on a slip for that child, hasn't withdrawn it since, and has no withdrawal of it that still stands. It has none while any current guardian's refusal of it stands.
+- For every other child, the list shows exactly what's missing and what's refused, once each. It leaves nobody off the roster that it's given, and adds or repeats nobody.
 - A child's own page says the same, and shows exactly what each slip still covers.
 - `GET /requests` asks about a child and a trip exactly when the child is on its roster, lacks something and has no part of its plan refused, and it hasn't ended. It asks for the missing parts, and no others.
 - The chase list judges every child on the roster by that same rule. It gives each guardian the requests for their own children and no others, and leaves out a guardian who has none. `no_guardian` has exactly the children without one, until the trip has ended.
 - A guardian who signs for just what they're asked clears the child. A child with no slip isn't cleared.
 - Dropping parts from a plan never makes a child lack anything new.
-- Going back to an earlier plan asks again only for what was withdrawn or refused in the meantime. If nothing was recorded in the meantime, each child lacks exactly what they lacked before. Both hold for a trip that has the old one's papers, guardians and corrections, and whose past goes on from the old one's alone. That an edit, combining a division's halves and dividing back with `resumes` give such a trip is only tested.
+- Going back to an earlier plan asks again only for what was withdrawn or refused in the meantime. If nothing was recorded in the meantime, each child lacks exactly what they lacked before. Both assume that the guardians and corrections haven't changed, and that the trip carries on from the old one alone, with its papers. That each way of undoing gives such a trip is only tested.
 
 **Proved, about withdrawals:**
 - If every guardian who accepted a part has since withdrawn it, by name or by withdrawing everything, no plan with that part clears the child. If they've all withdrawn everything from every trip that they signed for, the child lacks every part of any plan. Withdrawing everything from a trip withdraws each part that the guardian had accepted for it, even if an earlier slip for another trip has that part too.
-- Combining trips cancels no withdrawal of a named part. If some line of trips leads here from the one where a guardian withdrew it, and they haven't since accepted it on any of those, none of their slips covers it. The child then lacks it, unless another guardian has accepted it.
-- A slip that's recorded in someone else's name is only saved if it has `signed_again`, or accepts nothing that they had accepted and no longer consent to, and nothing that they still refuse.
+- Combining trips cancels no withdrawal of a named part. While the withdrawal stands, none of that guardian's slips covers the part. The child then lacks it, unless another guardian has accepted it.
+- A slip that's recorded in someone else's name needs `signed_again` if it accepts a part that they still refuse, or that they accepted for this trip and have taken back. It can still undo a withdrawal unasked if their earlier slip doesn't count for this trip. It can undo a withdrawal or a refusal unasked if it has a spelling that the plan is only corrected to afterward.
 - A withdrawal gives no consent, and takes none from another guardian's slip or another child's.
 - A withdrawal that's answered with success was saved as it was sent, unless it's of everything and all of that guardian's slips were void already.
 - Once its sender is admitted, it's judged `never_accepted` exactly when it names a part that's on none of that guardian's slips in any spelling, or they have no slip. No quota stops a withdrawal of everything, and every other paper is checked against the guardian's quota before it's saved.
 
 **Proved, about refusals:**
-- If some line of trips leads here from the one where a current guardian refused a part of the plan, and they haven't since accepted it on any of those, the child lacks it and no slip covers it, whatever anyone else has signed. If no line comes from that trip, the same holds from each other half that the refusal reached.
-- A part isn't refused once each current guardian who refused it has since accepted it on this trip.
+- While a current guardian's refusal of a part of the plan stands, the child lacks it and no slip covers it, whatever anyone else has signed. The same goes for the other halves of a division that the refusal reached.
+- A part isn't refused once each current guardian who refused it has since accepted it on this trip, in the plan's spelling or one that was corrected to it.
 - No withdrawal ends a refusal, or brings one back.
 - A refusal that's answered with success was saved with just the parts that it named, all of which were in the plan, or else with the whole plan.
 
 **Proved, about corrections:**
 - After one more correction, a child lacks nothing that they didn't lack before in its old spelling. That's so unless a withdrawal or a refusal is already about the new spelling, even one that has been answered. Those cases are only tested.
-- What was missing or refused before a correction still is, in its new spelling, unless a slip already accepts that.
-- A refusal, or a withdrawal of named parts, is saved with the spelling that's on each slip which then accepts those parts. So it names that spelling on any trip that it reaches, whichever corrections hold there.
+- What was missing or refused before a correction still is, in its new spelling. That's so unless one of the child's slips already has the new spelling, even one that was withdrawn.
+- A refusal, or a withdrawal of named parts, is saved with the other spellings that those parts have on its trip at the time. It holds for those on any trip that it reaches. That doesn't go for a correction that's made later: on a trip that has the new spelling without that correction, the child can be cleared (REVIEWS.md, bug 1).
 - A correction is only saved if `from` is in the plan and `to` isn't another of its parts. The plan is saved along with it, and has the same parts but for that one.
 
 **Proved, about what's saved.** The first two cover routes that are added later too.
@@ -114,7 +120,7 @@ A proof can't see what a SQL statement returns or saves. So each of these starts
 
 **Only tested:**
 - Finding the slips, withdrawals, refusals and guardians that bear on a trip, including through combinations, divisions and `resumes`; finding its past, and the trips that a withdrawal or a refusal was made on or reached; finding a guardian's children and their trips; and that the statements save what they're given. A plain model of the school office checks every departure list, chase list, request and child's page after each step. It has guardians who change, papers that a secretary records, and withdrawals for children off the roster and on replaced trips. It also combines trips and divides them back, and checks that their departure lists are as they were.
-- Which corrections hold for a trip, and so that one changes nothing on an unrelated trip; and the other spellings that a withdrawal of everything takes. The model checks those. Examples check that corrections on trips that were apart follow on from each other.
+- Which corrections hold for a trip, and so that one changes nothing on an unrelated trip; and the other spellings that a withdrawal of everything takes. The model checks those. How corrections on trips that were apart follow on from each other is checked by examples alone.
 - That a valid slip, withdrawal, refusal, correction or edit is accepted, and which parts `was_withdrawn` names, which that model checks too.
 - Signing in, replacing a token, and who may see what. One test calls each route as each kind of caller. Another changes a child's details, trip, slip, withdrawal or refusal, and checks that no reply to another family's guardian differs.
 - Which spellings are the same name, which of them is shown, the order of lists, each error's status and code, and the limits.
