@@ -51,3 +51,39 @@ These gave the right answers:
 - 20 trips combined and divided back 30 times, after which a departure list took 0.2 s.
 
 One trip was also combined and divided in three over and over, with two pieces each time resuming a random earlier trip. It was quick for 30 rounds, but in the 52nd a division ran out of memory and got 500, and the departure list took 7 s. No school would do that, so it isn't counted as a bug.
+
+## 2027-01-08, second review, at c97ffb2
+One more bug, which needs no corrections. It clears a child who shouldn't go. The two above are still open, and weren't tried again. Everything below was seen over HTTP, on the built program. Maria and Tom are Ann's guardians, and every plan is 2030-05-03, Lake, Bus, Hike and Swim unless it says otherwise.
+
+### Bug
+**3. A withdrawal of everything is escaped by moving the child back to the other half.**
+1. Before anyone signs, a trip is divided into two groups with the same plan. Ann is in the first, and Maria signs for it.
+2. The secretary moves Ann to the second group. Maria is asked again, and signs there.
+3. Maria withdraws everything on the second group, with `{}`, and gets 204. Ann lacks all five parts.
+4. The secretary moves Ann back to the first group.
+
+- **Right answer:** Ann lacks all five parts. Maria's last word was no, on the only trip that Ann was on, and she hasn't signed again (rule 5 in NOTES.md). NOTES.md says that withdrawing everything is "as good as naming each part of those slips", and that a withdrawal "holds for trips that share a past with its own". README.md's proved section says that it withdraws each part "even if an earlier slip for another trip has that part too".
+- **What it did:** Ann is `cleared` on the departure list and on her page, which lists Maria's withdrawal. Maria is asked nothing.
+- **For comparison:** Ann lacks all five if Maria names them in step 3, if she had also signed before the division, or if the two groups are then combined.
+
+### For the owner to decide
+NOTES.md allows both of these, but each could hurt a family.
+
+10. **A withdrawal of everything can get 204 and do nothing.** Maria signs, and withdraws everything. The trip is divided, and she signs again on Ann's half. Ann is moved to the other half, where Maria withdraws everything again. Moved back, Ann is cleared.
+11. **An answered refusal comes back when the child is moved.** Maria signs, and the trip is divided. She refuses Swim on Ann's half, and then accepts it there, so Ann is cleared. Moved to the other half, Ann has Swim `refused`, and nobody is chased. It's also refused again if Maria accepts it only after the move, and the halves are then combined.
+
+### What else was tried
+These gave the right answers:
+- 300 random histories of 30 steps, half of them with corrections, checked by comparing answers before and after each step. Dividing changed nobody's standing, and nor did undoing a division or a combination. Signing for what's missing cleared the child. No slip took consent away, and no withdrawal gave any or ended a refusal. A named withdrawal or a refusal reached the other halves, and a correction to a new name changed only the spelling, on its own trip.
+- Two copies of the server on one database. A replaced token ended on both, and a retry sent to the other copy was done once. 150 races lost nothing: a refusal against a division of the other half, a withdrawal against a combination, and two edits against a correction.
+- 1,000 families signing, withdrawing and refusing, 12 at a time, while the trip was edited and its lists were read. No request failed.
+- Database connections cut again and again during 90 slips with keys. Each was saved once, after 503s and retries.
+- One key used by two guardians, for two children and on two routes.
+- The other guardian's page, requests, slip, refusal and withdrawal, after the first had filled the 8 MB on one child. Each took under 2 s. A retry then gets 409 `already_done` in place of the first reply, which is too large to keep.
+- 1,000 children with up to 20 slips each, whose departure lists took 2 s at most.
+- Data from the build at 5501a70, after the upgrade. Of 345 answers one changed, to lack a withdrawn part. The old build then wouldn't start.
+- Empty, repeated and malformed JSON in withdrawals and refusals, bad edits, names that look like SQL or templates, the `class` filter, paging, trips that end yesterday and today, and a former guardian.
+
+Two things weren't counted as bugs:
+- Rule 10 has a limit. One guardian had 9,500 answered refusals of 151 parts, stored by SQL within the quotas, and the trip was divided in 20 and combined over and over. Its departure list took 5 s after 13 rounds, and got 500 for CPU time after 40. After 45, so did Tom's refusal. No school would regroup that often.
+- "İzmir" and "izmir" are different parts, as are "IŞIK" and "ışık", though in Turkish they differ only in case. A slip for one leaves the other missing, which is the safe side.
