@@ -424,3 +424,55 @@ test "a no that races with a correction holds for the new spelling, or isn't sav
     expect ann.lacks(trip) == if is_too_late { "" } else { "Science Museum" }
   })
 }
+
+// ## Corrections on trips that are combined
+
+fn with_activities(names: [Str]) -> Text {
+  json.object()
+    .put("dates", ["2030-05-03"])
+    .put("destinations", ["Lake"])
+    .put("transportation", ["Bus"])
+    .put("activities", names.map(name => "{name}"))
+    .finish()
+}
+
+fn correct_activity(trip: Int, from: Str, to: Str) {
+  expect school.correct(trip, "activities", from, to).status() == 200
+}
+
+// Maria accepts all but the tour.
+fn signed_for_lunch() -> (Family, Family, Int) {
+  (maria, ben) = (school.add_anns_parents().0, school.add_family("Ben"))
+  trip = add_trip(with_activities(["Tour", "Lunch"]), [maria.child])
+  expect maria.sign(trip, with_activities(["Lunch"])).status() == 201
+  (maria, ben, trip)
+}
+
+fn rename_tour_and_lunch(trip: Int) {
+  correct_activity(trip, "Tour", "Walk")
+  correct_activity(trip, "Lunch", "Tour")
+}
+
+test "the other trip's correction of a name doesn't reach the part that took that name here" {
+  (is_before, to) = (each(true, false), each("Tour", "Walk"))
+  with_server(() => {
+    (ann, ben, trip) = signed_for_lunch()
+    other = add_trip(with_activities(["tour"]), [ben.child])
+    if is_before { correct_activity(other, "tour", to) }
+    rename_tour_and_lunch(trip)
+    if not is_before { correct_activity(other, "tour", to) }
+    together = combine([trip, other], with_activities(["Walk", "Tour"])).int_at("id")
+    expect ann.lacks(together) == "Walk"
+  })
+}
+
+test "the same corrections on both halves come to the same as making them once" {
+  with_server(() => {
+    (ann, ben, trip) = signed_for_lunch()
+    plan = plan_of(trip)
+    school.edit_trip(trip, draft(plan, [ann.child, ben.child]))
+    halves = divided_into(trip, [draft(plan, [ann.child]), draft(plan, [ben.child])])
+    for half in halves { rename_tour_and_lunch(half) }
+    expect ann.lacks(combine(halves, with_activities(["Walk", "Tour"])).int_at("id")) == "Walk"
+  })
+}
