@@ -1,13 +1,13 @@
 // Correcting a spelling in a trip's plan, and finding the corrections that hold for a trip.
 import error
 import json { Json }
-import sql { Row }
 import server/db { Tx }
 import server/http
 import server/verbs { Verbs }
 import ./access { Secretary, TripId }
+import ./chaining { Made }
 import ./names { Name }
-import ./parts { Kind, Part, Parts, Plan }
+import ./parts { Kind, Parts, Plan }
 import ./past { Past }
 import ./spelling { Correction, Spellings }
 import ./trips { Draft, Trip }
@@ -16,49 +16,13 @@ pub fn add_routes(edit router: http.Router<Text>) {
   router.change("POST /trips/:id/corrections", correct)
 }
 
-data Made is Row { trip_id: TripId, correction: Correction }
-
-// A correction only follows on from older ones, since a name that has been corrected is free for
-// another part. But trips that were apart knew nothing of each other's. So where one of those had
-// already corrected the new name, this adds a step that goes straight on to what that became.
-fn chained(made: [Made], its_past: Past) -> Spellings {
-  var steps = List<Made>(), corrected = Set<Part>()
-  for next in made {
-    shortcuts = if corrected.has(next.correction.new_part()) {
-      shortcuts_from(next, steps, its_past.up_to(next.trip_id))
-    } else {
-      []
-    }
-
-    steps.append([next] + shortcuts)
-    corrected.add(next.correction.old_part())
-  }
-
-  Spellings { steps: steps.map(step => step.correction) }
-}
-
-fn shortcuts_from(next: Made, older: [Made], known: Set<TripId>) -> List<Made> {
-  var shortcuts = List<Made>(), reached = Set.of([next.correction.new_part()])
-  for step in older {
-    if known.has(step.trip_id) or not reached.has(step.correction.old_part()) { continue }
-    if reached.add(step.correction.new_part()) {
-      shortcuts.push(Made {
-        ..next,
-        correction: Correction { ..next.correction, to: step.correction.to },
-      })
-    }
-  }
-
-  shortcuts
-}
-
 // Those that hold for the trip with this past, oldest first, and how they have papers read.
 pub fn find(edit tx: Tx, its_past: Past) -> (List<Correction>, Spellings) {
   counted = its_past.steps.map(step => step.trip_id)
   made =
     tx.all<Made>("select * from {access.corrections()} where trip_id = any({counted}) order by id")
 
-  (made.map(row => row.correction), chained(made, its_past))
+  (made.map(row => row.correction), chaining.chained(made, its_past))
 }
 
 data NewCorrection is Json { kind: Kind, from: Name, to: Name }

@@ -1,0 +1,104 @@
+import random
+import ./access { AccountId }
+import ./names { Name }
+import ./parts { Parts }
+
+const pool: List<Text> = ["Tour", "Walk", "Lunch", "Meal", "Swim"]
+
+fn name(text: Str) -> Name { Name.read(text) else panic("it's a valid name") }
+
+data Change { from: Text, to: Text }
+
+// Corrections that the server would accept, one after another, for a plan with three activities.
+fn drawn_changes(edit rng: random.Rng) -> List<Change> {
+  var names = pool
+  rng.shuffle(edit names)
+  List.filled_by(1 + rng.below(7), _ => {
+    (planned, spare) = (rng.below(3), 3 + rng.below(2))
+    names.swap(planned, spare)
+    Change { from: names[spare], to: names[planned] }
+  })
+}
+
+// Trip 1 was divided into 2 and 3, which were combined as 4.
+const left = TripId(2)
+const right = TripId(3)
+
+// For each name in the pool, all that an older slip for it is read as on the combined trip.
+fn readings(changes: [(TripId, Change)]) -> List<Set<Text>> {
+  made = changes.map(((trip_id, change)) => Made {
+    trip_id,
+    correction: Correction {
+      kind: :activities,
+      from: name(change.from),
+      to: name(change.to),
+      recorded_by: AccountId(1),
+      recorded_at: Moment.epoch(),
+    },
+  })
+
+  spellings = chained(made, Past {
+    steps: [
+      past.Step { trip_id: TripId(1), sources: [] },
+      past.Step { trip_id: left, sources: [0] },
+      past.Step { trip_id: right, sources: [0] },
+      past.Step { trip_id: TripId(4), sources: [1, 2] },
+    ],
+    ends: [3],
+  })
+
+  pool.map(written => {
+    spelled = spellings.with_later(Parts { activities: [name(written)] })
+    Set.of(spelled.activities.map(found => "{found}"))
+  })
+}
+
+// Each half makes its own in order, and they take turns at random.
+fn on_each_half(edit rng: random.Rng, ours: [Change], theirs: [Change]) -> List<(TripId, Change)> {
+  var turns = List.filled(ours.size, left) + List.filled(theirs.size, right)
+  rng.shuffle(edit turns)
+  List.filled_by(turns.size, at => {
+    done = turns[..at].count(trip => trip == turns[at])
+    (turns[at], if turns[at] == left { ours[done] } else { theirs[done] })
+  })
+}
+
+test "on one trip, a correction follows on from just the earlier ones" (seed: Int) {
+  var rng = random.new(seed)
+  changes = drawn_changes(edit rng)
+  expect readings(on_each_half(edit rng, changes, [])) == pool.map(written => {
+    var spelled = Set.of([written])
+    for change in changes {
+      if spelled.has(change.from) { spelled.add(change.to) }
+    }
+
+    spelled
+  })
+}
+
+test "making any corrections on both halves comes to the same as making them once" (seed: Int) {
+  var rng = random.new(seed)
+  changes = drawn_changes(edit rng)
+  once = readings(on_each_half(edit rng, changes, []))
+  expect readings(on_each_half(edit rng, changes, changes)) == once
+}
+
+test "corrections of case change no reading, wherever and whenever they're made" (seed: Int) {
+  var rng = random.new(seed)
+  (ours, theirs) = (drawn_changes(edit rng), drawn_changes(edit rng))
+  var changes = on_each_half(edit rng, ours, copy theirs[..rng.below(theirs.size)])
+  before = readings(changes)
+  for to in pool + pool {
+    half = if rng.chance(0.5) { left } else { right }
+    changes.insert(rng.below(changes.size + 1), (half, Change { from: to.lower_ascii(), to }))
+  }
+
+  expect readings(changes) == before
+}
+
+test "nothing that the other half corrects follows on from a name that was reused" (seed: Int) {
+  var rng = random.new(seed)
+  ours = [Change { from: "Tour", to: "Walk" }, Change { from: "Lunch", to: "Tour" }]
+  theirs = drawn_changes(edit rng).filter(change => change.from != "Lunch")
+  expect readings(on_each_half(edit rng, ours, theirs))[2] == Set.of(["Lunch", "Tour"])
+}
