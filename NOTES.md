@@ -53,7 +53,7 @@
 - A guardian who has used up their overall quota can't refuse, even with `{}`. They can only withdraw everything, which leaves the other guardian's consent standing.
 - A correction holds for the trips that a slip for its trip would count for. Wherever these rules say that a slip accepts a part, or that a withdrawal or a refusal names it, an earlier spelling will do, whenever the paper was recorded.
 - A slip in the new spelling doesn't accept the old one. So if an edit or a regrouping brings the old spelling back, that slip doesn't cover it or answer a no to it. Correcting it again does both.
-- Corrections follow on from one another in the order that they were made. If Tour becomes Walk, and then Lunch becomes Tour, a slip for Lunch doesn't cover Walk. Between trips that were apart when they were corrected, the order doesn't matter.
+- Corrections follow on from one another in the order that they were made. If Tour becomes Walk, and then Lunch becomes Tour, a slip for Lunch doesn't cover Walk. Between trips that were apart when they were corrected, the order doesn't matter. But once a trip has reused a name like that, nothing that another trip does with the name follows on from it, so the same corrections on both halves come to the same as making them once. A correction that changes only case links no names.
 - A withdrawal or a refusal also holds for the other spellings that its parts had on its trip when it was recorded. So it isn't escaped by going back to the old spelling, by moving the child to a half that still has it, or by dropping the correction.
 - A withdrawal may name any spelling of a part that the guardian accepted. A refusal has to use the plan's, or it gets 409 `not_in_plan`. `was_withdrawn` names each spelling that the slip would give back.
 - A retry with the same `Idempotency-Key` gets the first reply, even if its sender is no longer the child's guardian.

@@ -23,6 +23,7 @@ fn drawn_changes(edit rng: random.Rng) -> List<Change> {
 // Trip 1 was divided into 2 and 3, which were combined as 4.
 const left = TripId(2)
 const right = TripId(3)
+const together = TripId(4)
 
 // For each name in the pool, all that an older slip for it is read as on the combined trip.
 fn readings(changes: [(TripId, Change)]) -> List<Set<Text>> {
@@ -42,7 +43,7 @@ fn readings(changes: [(TripId, Change)]) -> List<Set<Text>> {
       past.Step { trip_id: TripId(1), sources: [] },
       past.Step { trip_id: left, sources: [0] },
       past.Step { trip_id: right, sources: [0] },
-      past.Step { trip_id: TripId(4), sources: [1, 2] },
+      past.Step { trip_id: together, sources: [1, 2] },
     ],
     ends: [3],
   })
@@ -101,4 +102,15 @@ test "nothing that the other half corrects follows on from a name that was reuse
   ours = [Change { from: "Tour", to: "Walk" }, Change { from: "Lunch", to: "Tour" }]
   theirs = drawn_changes(edit rng).filter(change => change.from != "Lunch")
   expect readings(on_each_half(edit rng, ours, theirs))[2] == Set.of(["Lunch", "Tour"])
+}
+
+// The claims in correcting.stet take this for granted.
+test "after one more correction, just what had the old spelling has the new" (seed: Int) {
+  var rng = random.new(seed)
+  (ours, theirs, new) =
+    (drawn_changes(edit rng), drawn_changes(edit rng), drawn_changes(edit rng)[0])
+  changes = on_each_half(edit rng, ours, theirs)
+  expect readings(changes + [(together, new)]) == readings(changes).map(before => {
+    if before.has(new.from) { before.union(Set.of([new.to])) } else { before }
+  })
 }

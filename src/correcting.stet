@@ -8,7 +8,7 @@ spec fn History.follows_by(self, then: History, new: Correction) -> Bool {
     and @indirect == then.indirect
     and @refusals == then.refusals
     and @past == then.past
-    and @spellings.steps == then.spellings.steps + [new]
+    and @spellings.follows_by(then.spellings, new)
 }
 
 // Some withdrawal or refusal is about the part.
@@ -39,7 +39,6 @@ pub proof fn correcting_asks_nobody_again(
     then.missing(child, plan).has(before)
   }
 
-  spelling.one_more(then.spellings, now.spellings, new)
   yeses_carry_over(then, before, now, part)
   prove if now.is_refused(child, part) { then.is_refused(child, before) }
   prove every slip in then.slips {
@@ -68,7 +67,6 @@ pub proof fn correcting_gives_no_consent(
   claim if then.missing(child, plan).has(part) { now.missing(child, corrected).has(after) }
   claim if then.refused(child, plan).has(part) { now.refused(child, corrected).has(after) }
 
-  spelling.one_more(then.spellings, now.spellings, new)
   yeses_carry_over(now, after, then, part)
   prove if then.is_refused(child, part) { now.is_refused(child, after) }
   prove every slip in then.slips {

@@ -25,39 +25,29 @@ pub Correction is Row {
 pub fn Correction.old_part(self) -> Part { @kind.part(@from) }
 pub fn Correction.new_part(self) -> Part { @kind.part(@to) }
 
-// Each of these corrections follows on from those before it.
-pub data Spellings { steps: List<Correction> = [] }
+// A name that was corrected, and each that it became, directly or by further corrections.
+pub data Respelling { kind: Kind, from: Name, later: List<Name> }
+
+fn Respelling.old_part(self) -> Part { @kind.part(@from) }
+
+pub data Spellings { respellings: List<Respelling> = [] }
 
 // ## The rule
 
-// `written` has the part, or a spelling that has been corrected to it.
-pub spec fn Spellings.reads(self, written: Parts, part: Part) -> Bool {
-  reads_after(@steps, @steps.size, written, part)
+spec fn Respelling.gives(self, part: Part) -> Bool {
+  any name in @later { @kind.part(name) == part }
 }
 
-spec fn reads_after(steps: [Correction], count: Int, written: Parts, part: Part) -> Bool {
-  decreases max(count, 0)
-  claim if written.has(part) { result }
-
-  if not 0 < count <= steps.size { return written.has(part) }
-  last = steps[count - 1]
-  reads_after(steps, count - 1, written, part)
-    or (last.new_part() == part and reads_after(steps, count - 1, written, last.old_part()))
+// `written` has the part, or a spelling that has been corrected to it.
+pub spec fn Spellings.reads(self, written: Parts, part: Part) -> Bool {
+  written.has(part) or any one in @respellings { written.has(one.old_part()) and one.gives(part) }
 }
 
 // The part is one that `written` reads as, or has been corrected to one.
 pub spec fn Spellings.relates(self, written: Parts, part: Part) -> Bool {
-  @relates_from(0, written, part)
-}
-
-spec fn Spellings.relates_from(self, first: Int, written: Parts, part: Part) -> Bool {
-  decreases max(@steps.size - first, 0)
-  claim if @reads(written, part) { result }
-
-  if not 0 <= first < @steps.size { return @reads(written, part) }
-  step = @steps[first]
-  @relates_from(first + 1, written, part)
-    or (step.old_part() == part and @relates_from(first + 1, written, step.new_part()))
+  @reads(written, part) or any one in @respellings {
+    one.old_part() == part and any name in one.later { @reads(written, one.kind.part(name)) }
+  }
 }
 
 pub spec fn Spellings.are_others(self, written: Parts, others: Parts) -> Bool {
@@ -72,14 +62,14 @@ pub spec fn Spellings.are_others(self, written: Parts, others: Parts) -> Bool {
 pub fn Spellings.with_later(self, written: Parts) -> Parts {
   claim every part: Part { result.has(part) == @reads(written, part) }
 
-  if @steps.is_empty() { return written }
-  var all = written, known = Set.of(written.list())
-  for at, step in @steps {
-    invariant every part: Part { known.has(part) == all.has(part) }
-    invariant every part: Part { known.has(part) == reads_after(@steps, at, written, part) }
-
-    if known.has(step.old_part()) and known.add(step.new_part()) {
-      all.names(step.kind).push(step.to)
+  if @respellings.is_empty() { return written }
+  given = Set.of(written.list())
+  var all = written, added = Set<Part>()
+  for one in @respellings {
+    if not given.has(one.old_part()) { continue }
+    for name in one.later {
+      part = one.kind.part(name)
+      if not given.has(part) and added.add(part) { all.names(one.kind).push(name) }
     }
   }
 
@@ -92,7 +82,7 @@ pub fn Spellings.among(self, plan: Parts, written: Parts) -> Parts {
     result.has(part) == (plan.has(part) and @reads(written, part))
   }
 
-  if @steps.is_empty() { return plan.shared_with(written) }  // This saves a copy.
+  if @respellings.is_empty() { return plan.shared_with(written) }  // This saves a copy.
   plan.shared_with(@with_later(written))
 }
 
@@ -103,14 +93,8 @@ pub fn Spellings.leading_to(self, part: Part) -> List<Part> {
   }
 
   var found = Set.of([part])
-  for at, step in reverse @steps {
-    invariant every written: Parts {
-      @reads(written, part) == any spelling: Part {
-        found.has(spelling) and reads_after(@steps, at, written, spelling)
-      }
-    }
-
-    if found.has(step.new_part()) { found.add(step.old_part()) }
+  for one in @respellings {
+    if one.later.any(name => one.kind.part(name) == part) { found.add(one.old_part()) }
   }
 
   found.keys()
@@ -120,14 +104,14 @@ pub fn Spellings.leading_to(self, part: Part) -> List<Part> {
 pub fn Spellings.others(self, written: Parts) -> Parts {
   claim @are_others(written, result)
 
-  if @steps.is_empty() { return Parts {} }
-  var all = @with_later(written), known = Set.of(all.list())
-  for at, step in reverse @steps {
-    invariant every part: Part { known.has(part) == all.has(part) }
-    invariant every part: Part { known.has(part) == @relates_from(at, written, part) }
-
-    if known.has(step.new_part()) and known.add(step.old_part()) {
-      all.names(step.kind).push(step.from)
+  if @respellings.is_empty() { return Parts {} }
+  var all = @with_later(written), added = Set<Part>()
+  later = Set.of(all.list())
+  for one in @respellings {
+    if not later.has(one.old_part())
+        and one.later.any(name => later.has(one.kind.part(name)))
+        and added.add(one.old_part()) {
+      all.names(one.kind).push(one.from)
     }
   }
 
@@ -136,8 +120,13 @@ pub fn Spellings.others(self, written: Parts) -> Parts {
 
 // Each name that was corrected, or was corrected to.
 pub fn Spellings.names(self) -> Parts {
-  var all = Parts {}
-  for step in @steps { all.names(step.kind).extend([step.from, step.to]) }
+  var all = Parts {}, added = Set<Part>()
+  for one in @respellings {
+    for name in [one.from] + one.later {
+      if added.add(one.kind.part(name)) { all.names(one.kind).push(name) }
+    }
+  }
+
   all
 }
 
@@ -160,35 +149,13 @@ pub fn includes_any(named: Parts, others: Others, wanted: [Part]) -> Bool {
 // ## What follows
 
 // After one more correction, whatever had the old spelling has the new. Nothing else changes.
-pub proof fn one_more(then: Spellings, now: Spellings, new: Correction) {
-  require now.steps == then.steps + [new]
-
-  claim every written: Parts {
+pub spec fn Spellings.follows_by(self, then: Spellings, new: Correction) -> Bool {
+  every written: Parts {
     every part: Part {
-      now.reads(written, part)
+      @reads(written, part)
         == (then.reads(written, part)
           or (part == new.new_part() and then.reads(written, new.old_part())))
     }
-  } by {
-    later_steps_wait(then.steps, now.steps, then.steps.size, written, new.old_part())
-  }
-}
-
-proof fn later_steps_wait(
-  fewer: [Correction],
-  more: [Correction],
-  count: Int,
-  written: Parts,
-  part: Part,
-) {
-  require 0 <= count <= fewer.size <= more.size and every at in 0..count { fewer[at] == more[at] }
-  decreases count
-
-  claim reads_after(fewer, count, written, part) == reads_after(more, count, written, part)
-
-  if count > 0 {
-    later_steps_wait(fewer, more, count - 1, written, part)
-    later_steps_wait(fewer, more, count - 1, written, fewer[count - 1].old_part())
   }
 }
 
@@ -206,31 +173,5 @@ pub proof fn a_no_has_the_slips_spelling(
 
   claim any spelled: Part {
     signed.has(spelled) and elsewhere.reads_no(named, as_stored(others), spelled)
-  }
-
-  goes_back_to_the_slip(here, here.steps.size, named, signed, part)
-}
-
-proof fn goes_back_to_the_slip(
-  here: Spellings,
-  count: Int,
-  named: Parts,
-  signed: Parts,
-  part: Part,
-) {
-  require 0 <= count <= here.steps.size
-  require here.relates_from(count, named, part) and reads_after(here.steps, count, signed, part)
-  decreases count
-
-  claim any spelled: Part { signed.has(spelled) and here.relates(named, spelled) }
-
-  if count > 0 {
-    earlier = if reads_after(here.steps, count - 1, signed, part) {
-      part
-    } else {
-      here.steps[count - 1].old_part()
-    }
-
-    goes_back_to_the_slip(here, count - 1, named, signed, earlier)
   }
 }
