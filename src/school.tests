@@ -89,6 +89,19 @@ pub fn edit_trip(trip: Int, changes: Str) {
 
 pub fn set_plan(trip: Int, changes: Str) { edit_trip(trip, "\{\"plan\":{changes}}") }
 
+// Puts the child on a trip's roster, or takes them off it.
+pub fn Family.seat(self, trip: Int, is_seated: Bool = true) {
+  var roster = json.decode<List<Int>>(secretary().get("/trips/{trip}").json_at("children"))
+  roster.retain(child => child != @child)
+  if is_seated { roster.push(@child) }
+  edit_trip(trip, json.object().put("children", roster).finish())
+}
+
+pub fn Family.move(self, from: Int, to: Int) {
+  @seat(from, false)
+  @seat(to)
+}
+
 pub fn Family.path(self, trip: Int) -> Text { "/trips/{trip}/children/{@child}" }
 
 pub fn Family.sign(self, trip: Int, accepts: Str) -> Reply {

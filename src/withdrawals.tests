@@ -3,7 +3,7 @@ import tasks
 import server/scenarios
 import server/test_db
 import ./school {
-  Family, add_family, add_person, add_trip, lake, secretary, set_plan, with_server, zoo,
+  Family, add_family, add_person, add_trip, draft, lake, secretary, set_plan, with_server, zoo,
 }
 
 with scenarios
@@ -134,5 +134,68 @@ test "if a slip races with a withdrawal, its reply shows which of them was the l
     expect replies[0].json_at("cleared") == "true" and replies[1].status() == 204
     is_slip_last = replies[0].int_at("withdrawals.size") == 1
     expect (ann.lacks(trip) == "") == is_slip_last
+  })
+}
+
+// ## Withdrawing everything, on one of several trips
+
+const all_of_lake: Str = "2027-05-03 Lake Bus Hike Swim"
+
+// Ann's half, and then Ben's.
+fn divided_from_ben(trip: Int, ann: Family) -> (Int, Int) {
+  ben = add_family("Ben")
+  school.edit_trip(trip, draft(lake, [ann.child, ben.child]))
+  made = school.divide(trip, [draft(lake, [ann.child]), draft(lake, [ben.child])])
+  (made.int_at("trips.0.id"), made.int_at("trips.1.id"))
+}
+
+test "moving a child back doesn't undo a withdrawal of everything" {
+  with_server(() => {
+    (ann, unrelated) = signed_for_lake()
+    (first, second) = divided_from_ben(add_trip(lake, []), ann)
+    expect ann.sign(first, lake).status() == 201
+    ann.move(first, second)
+    expect ann.sign(second, lake).status() == 201 and ann.withdraw(second).status() == 204
+    ann.move(second, first)
+    expect ann.lacks(first) == all_of_lake and ann.lacks(unrelated) == ""
+    expect school.asked_of(ann.client) == "Ann on {first}: {all_of_lake}"
+  })
+}
+
+test "that goes too when the slips that count for its trip are void already" {
+  with_server(() => {
+    (ann, trip) = signed_for_lake()
+    expect ann.withdraw(trip).status() == 204
+    (first, second) = divided_from_ben(trip, ann)
+    expect ann.sign(first, lake).status() == 201
+    ann.move(first, second)
+    for _ in 0..3 { expect ann.withdraw(second).status() == 204 }
+    ann.move(second, first)
+    expect ann.lacks(first) == all_of_lake
+    page = ann.sign(first, lake)
+    expect page.json_at("cleared") == "true" and page.int_at("withdrawals.size") == 2
+  })
+}
+
+test "it takes no part from the other half that couldn't have been named" {
+  with_server(() => {
+    ann = add_family("Ann")
+    (first, second) = divided_from_ben(add_trip(lake, []), ann)
+    expect ann.sign(first, lake).status() == 201
+    ann.move(first, second)
+    expect ann.sign(second, swim).status() == 201 and ann.withdraw(second).status() == 204
+    expect ann.sign(second, lake).status() == 201
+    ann.move(second, first)
+    expect ann.lacks(first) == "Swim"
+  })
+}
+
+test "a repeat takes from a slip for another trip that was signed in between" {
+  with_server(() => {
+    (ann, trip) = signed_for_lake()
+    other = add_trip(lake, [ann.child])
+    expect ann.withdraw(trip).status() == 204 and ann.sign(other, lake).status() == 201
+    expect ann.withdraw(trip).status() == 204
+    expect ann.lacks(school.combine([trip, other], lake).int_at("id")) == all_of_lake
   })
 }
