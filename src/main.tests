@@ -56,7 +56,7 @@ type Kind = slip | withdrawal | refusal
 
 // `trip` is the one that it was sent to, and `meant_for` is what that had become by then. A
 // withdrawal of everything has no `choice`, and is stapled to the slips that it takes back. The
-// office writes a no's `other_spellings` in its margin.
+// office writes in a no's margin what it's `about`, its `other_spellings` and where it was `filed`.
 data Paper {
   from: Sender,
   trip: Int,
@@ -64,11 +64,13 @@ data Paper {
   choice: Choice,
   meant_for: Set<Int> = Set(),
   stapled_to: List<Int> = [],
+  about: Choice = 0,
   other_spellings: Choice = 0,
+  filed: Set<Int> = Set(),
 }
 
-// `from` and `to` each choose one word.
-data Correction { from: Choice, to: Choice }
+// `from` and `to` each choose one word. It was made on `trip`, after this many `papers`.
+data Correction { from: Choice, to: Choice, trip: Int, papers: Int }
 
 fn Paper.is_from(self, kid: Kid, adult: Adult) -> Bool { @from.kid == kid and @from.adult == adult }
 
@@ -170,19 +172,15 @@ fn Office.in_any_spelling(self, outing: Outing, written: Choice) -> Choice {
   found
 }
 
-// A no to everything reads as a no to each part of the folder's slips that it's stapled to.
+// A no to everything reads as a no to each part that it could have named, and to each part of the
+// folder's slips that it's stapled to.
 fn Office.withdrawn_by(self, outing: Outing, note: Int) -> Choice {
-  var withdrawn = @papers[note].choice
+  var withdrawn = @papers[note].about | @papers[note].other_spellings
   for at in @papers[note].stapled_to {
     if outing.folder().has(at) { withdrawn |= @papers[at].choice }
   }
 
   for bundle in outing.bundles { withdrawn |= bundle.voided.get(note) else 0 }
-  if @papers[note].choice != 0
-      or outing.bundles.any(bundle => bundle.trips.has_any(@papers[note].meant_for)) {
-    withdrawn |= @papers[note].other_spellings
-  }
-
   @read_for(outing, withdrawn)
 }
 
@@ -262,6 +260,27 @@ fn Office.heirs(self, outing: Outing) -> List<Outing> {
   @outings.filter(heir => heir.past.has(outing.id))
 }
 
+fn Office.sharing_a_past(self, outing: Outing) -> Set<Int> {
+  heirs = @heirs(outing)
+  Set.of(
+    @outings
+      .filter(other => heirs.any(heir => heir.past.has_any(other.past)))
+      .map(other => other.id)
+  )
+}
+
+// The trips that are linked to this one by any combinations and divisions.
+fn Office.family(self, outing: Outing) -> Set<Int> {
+  var family = outing.past
+  for _ in @outings {
+    for other in @outings {
+      if other.past.has_any(family) { family.add_all(other.past) }
+    }
+  }
+
+  family
+}
+
 // The positions of a child's slips, in the folders of all that a trip has become.
 fn Office.slips_for(self, outing: Outing, kid: Kid) -> List<Int> {
   @heirs(outing)
@@ -315,16 +334,15 @@ fn Office.answer_to_withdrawal(self, from: Sender, address: Address, named: Choi
 // A slip goes in its outing's folder. A no goes to each that has a past in common with any heir,
 // but a refusal skips the others that the child is on.
 fn Office.file(edit self, outing: Outing, paper: Paper) {
-  heirs = @heirs(outing)
+  (heirs, related) = (@heirs(outing), @sharing_a_past(outing))
   for edit other in @outings {
-    shares_past = heirs.any(heir => heir.past.has_any(other.past))
     spreads = match paper.kind {
       :slip => false
       :withdrawal => true
       :refusal => not other.kids.has(paper.from.kid)
     }
 
-    if other.id == outing.id or (spreads and shares_past) {
+    if other.id == outing.id or (spreads and related.has(other.id)) {
       var voided: Choice = 0
       for at in paper.stapled_to {
         if other.past.has(@papers[at].trip) { voided |= @papers[at].choice }
@@ -337,11 +355,11 @@ fn Office.file(edit self, outing: Outing, paper: Paper) {
     }
   }
 
-  @papers.push(Paper { ..paper, meant_for: Set.of(heirs.map(heir => heir.id)) })
+  @papers.push(Paper { ..paper, meant_for: Set.of(heirs.map(heir => heir.id)), filed: related })
 }
 
 fn Office.file_no(edit self, outing: Outing, paper: Paper, about: Choice) {
-  @file(outing, Paper { ..paper, other_spellings: @in_any_spelling(outing, about) & ~about })
+  @file(outing, Paper { ..paper, about, other_spellings: @in_any_spelling(outing, about) & ~about })
 }
 
 fn Office.ids(self, kids: Set<Kid>) -> List<Int> { kids.map(kid => @kid_ids[Int(kid)]) }
@@ -383,6 +401,22 @@ fn Office.sign(edit self, from: Sender, choice: Choice) {
   }
 }
 
+// All of the adult's slips are void, or nothing has happened since they last withdrew everything.
+fn Office.has_nothing_more_to_take(self, from: Sender, outing: Outing) -> Bool {
+  own = List
+    .filled_by(@papers.size, at => at)
+    .filter(at => @papers[at].is_from(from.kid, from.adult))
+  slips = own.filter(at => @papers[at].kind == :slip)
+  slips.all(at => @papers.any(paper => paper.stapled_to.has(at))) or own.any(at => {
+    note = @papers[at]
+    note.choice == 0
+      and slips.all(slip => slip < at)
+      and note.meant_for == Set.of(@heirs(outing).map(heir => heir.id))
+      and note.filed == @sharing_a_past(outing)
+      and not @corrections.any(made => made.papers > at and @family(outing).has(made.trip))
+  })
+}
+
 // With no `named` parts, it withdraws everything.
 fn Office.withdraw(edit self, from: Sender, address: Address, named: Choice?) {
   outing = @outing_at(address)
@@ -394,8 +428,7 @@ fn Office.withdraw(edit self, from: Sender, address: Address, named: Choice?) {
     return @file_no(outing, Paper { from, trip: outing.id, kind: :withdrawal, choice }, choice)
   }
 
-  own = @slips_for(outing, from.kid).filter(at => @papers[at].from.adult == from.adult)
-  if own.all(at => @papers.any(paper => paper.stapled_to.has(at))) { return }
+  if @has_nothing_more_to_take(from, outing) { return }
 
   // It also reaches the slips that only count for another half.
   heirs = @heirs(outing)
@@ -427,8 +460,15 @@ fn Office.refuse(edit self, from: Sender, named: Choice?) {
 // `from` and `to` are positions in `words`.
 fn Office.correct(edit self, from: Int, to: Int) {
   kinds: List<Text> = ["dates", "destinations", "transportation", "activities"]
-  (plan, correction) =
-    (@outings[0].plan, Correction { from: Choice(1) << from, to: Choice(1) << to })
+  (plan, correction) = (
+    @outings[0].plan,
+    Correction {
+      from: Choice(1) << from,
+      to: Choice(1) << to,
+      trip: @outings[0].id,
+      papers: @papers.size,
+    },
+  )
   reply = school.correct(@outings[0].id, kinds[from / 2], words[from].upper_ascii(), words[to])
   if (plan & correction.from) == 0 {
     expect reply.text_at("code") == "not_in_plan"
