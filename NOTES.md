@@ -21,6 +21,7 @@
 14. The chase list shows exactly what each guardian's own requests show for that trip.
 15. Nobody has to sign again just because a spelling was corrected.
 16. A correction changes nothing on an unrelated trip.
+17. Withdrawing everything leaves no more of a guardian's earlier consent than naming each part would.
 
 ## Other rules
 - Without a refusal, either guardian's consent is enough, and each can withdraw only their own. If both accepted swimming and one withdraws, the child is still cleared.
@@ -41,7 +42,8 @@
 - It also stands against their later slips for other trips, once those are combined with its own, even if they're halves of one division. It ends when they accept the part on the trip where they withdrew it, or on one made from that. While it stands, none of their slips `covers` the part.
 - A withdrawal that's made before a division stands on each half, until it's answered on that half.
 - Once two halves are combined again, a yes on one answers a withdrawal or a refusal that was made on that same half, even though it had reached the other. One that was made on the other half, or before the division, still stands, even if the child was only ever on the half that was signed for.
-- A withdrawal of everything voids that guardian's slips that count for the trip, including parts that are out of the plan. It's also as good as naming each part of those slips, so their earlier slip for another trip keeps only its other parts once the two are combined. A later slip for another trip keeps all of its parts. If the slips that count are void already, it changes nothing.
+- A withdrawal of everything voids that guardian's slips that count for the trip, including parts that are out of the plan. For their other earlier slips it's as good as naming each part of those, even if those are void already. So a slip for the other half keeps only its other parts, and so does one for an unrelated trip once the two are combined. A later slip for another trip keeps all of its parts.
+- A repeated withdrawal of everything gets 204, and isn't listed, if all of that guardian's slips for the child are void, or if it's for the same trips as an earlier one with no slip or correction since.
 - A withdrawal also holds for trips that share a past with its own. So a child who's in both halves of a divided trip may need a new slip for the other half. That includes trips that were combined and divided back: withdrawing everything from one then voids the older slips for both.
 - A guardian can withdraw after their child is taken off the roster, or on a trip that has been replaced. That holds for whatever the trip became.
 - A guardian sees a trip if their child is on its roster, or has a slip that was signed for that very trip. They can withdraw on any trip that their slip counts for, even one that they don't see.

@@ -11,7 +11,7 @@ import ./departures
 import ./names { Name }
 import ./parts { Parts }
 import ./requests
-import ./slips
+import ./records
 import ./trips { Trip }
 
 pub fn add_routes(edit router: http.Router<Text>) {
@@ -82,7 +82,7 @@ fn show_chase(secretary: Secretary, edit tx: Tx, id: TripId) -> Chase {
       and asked == id
       and trip == found
       and requests.is_over(trip) returned false
-      and slips.is_latest_history(history, id, batch.map(child => child.id))
+      and records.is_latest_history(history, id, batch.map(child => child.id))
   }
 
   // No guardian or child is passed over.
@@ -126,10 +126,10 @@ fn show_chase(secretary: Secretary, edit tx: Tx, id: TripId) -> Chase {
 
   roster = find_roster(edit tx, secretary, trip.children)
   guardians = find_guardians(edit tx, secretary, trip.children)
-  papers = slips.count_papers(edit tx, secretary.user, id, trip.children)
+  papers = records.count_papers(edit tx, secretary.user, id, trip.children)
   var owed = List<Frozen<Owed>>()
   for batch in departures.in_batches(roster, papers) {
-    history = slips.load_history(edit tx, secretary.user, id, batch.map(child => child.id))
+    history = records.load_history(edit tx, secretary.user, id, batch.map(child => child.id))
     owed.append(owed_for(trip, batch, history))
   }
 

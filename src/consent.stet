@@ -68,9 +68,9 @@ pub data Refusal {
 
 pub Refusal is Row
 
-// All that bears on one trip. A withdrawal of everything may also have voided slips that this trip
-// has dropped, and `indirect` has it again for each of those, naming that slip's parts. It also has
-// it again to name its other spellings.
+// All that bears on one trip. A withdrawal of everything may also have voided slips that don't
+// count for this trip, and `indirect` has it again for each of those, naming that slip's parts. It
+// also has it again to name its other spellings.
 pub data History {
   slips: List<Slip>,
   withdrawals: List<Withdrawal>,

@@ -8,7 +8,7 @@ import ./children { Child }
 import ./consent { History }
 import ./names { Name }
 import ./parts { Parts }
-import ./slips
+import ./records
 import ./trips
 
 pub fn add_routes(edit router: http.Router<Text>) {
@@ -94,7 +94,7 @@ fn show_departure(staff: Staff, edit tx: Tx, id: TripId) -> Departure {
     last trips.find_current(_, _, asked) returned trip
       and asked == id
       and plan == trip.plan.value
-      and slips.is_latest_history(history, id, batch.map(child => child.id))
+      and records.is_latest_history(history, id, batch.map(child => child.id))
   }
 
   // The reply has that plan and those verdicts, and no others.
@@ -123,7 +123,7 @@ fn show_departure(staff: Staff, edit tx: Tx, id: TripId) -> Departure {
 
   trip = trips.find_current(edit tx, staff.user, id)
   roster = find_roster(edit tx, staff, trip.children)
-  papers = slips.count_papers(edit tx, staff.user, id, trip.children)
+  papers = records.count_papers(edit tx, staff.user, id, trip.children)
   var cleared = List<Child>(), not_cleared = List<Lacking>()
   batches = in_batches(roster, papers)
   for at, batch in batches {
@@ -132,7 +132,7 @@ fn show_departure(staff: Staff, edit tx: Tx, id: TripId) -> Departure {
         == batches[..at].flat_map(done => done).count(other => other == child)
     }
 
-    history = slips.load_history(edit tx, staff.user, id, batch.map(child => child.id))
+    history = records.load_history(edit tx, staff.user, id, batch.map(child => child.id))
     verdicts = judge(trip.plan.value, batch, history)
     cleared.append(take verdicts.cleared)
     not_cleared.append(take verdicts.not_cleared)

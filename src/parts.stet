@@ -107,6 +107,16 @@ pub fn Parts.shared_with(self, other: Parts) -> Parts {
   @without(@without(other))
 }
 
+// This one's parts, and then the other's.
+pub fn Parts.with_all(self, other: Parts) -> Parts {
+  Parts {
+    dates: @dates + other.dates,
+    destinations: @destinations + other.destinations,
+    transportation: @transportation + other.transportation,
+    activities: @activities + other.activities,
+  }
+}
+
 pub fn Parts.list(self) -> List<Part> {
   claim every part: Part { result.has(part) == @has(part) }
 

@@ -11,12 +11,8 @@ import ./trips
 // steps that lead here. A trip has several steps if it was resumed along different lines.
 pub data Step { trip_id: TripId, sources: List<Size> }
 
-// A trip that this one was made from, but that's on none of its lines. `joined_in` are those on its
-// lines that were made from it.
-pub data Dropped { trip_id: TripId, joined_in: List<TripId> }
-
 // `ends` is the position of the trip itself, or those of all that it has become.
-pub data Past { steps: List<Step>, ends: List<Size>, dropped: List<Dropped> = [] }
+pub data Past { steps: List<Step>, ends: List<Size> }
   where every at, step in steps { step.sources.all(source => source < at) },
     every end in ends { end < steps.size }
 
@@ -99,47 +95,84 @@ fn Steps.copy_into(self, edit into: Steps, at: Size, edit known: Map<Size, Size>
 
 data Link is sql.Row { trip_id: TripId, source_id: TripId, resumes: TripId? }
 
-// The trip, and all that were made from it. `links` are oldest first.
-fn with_heirs(trip_id: TripId, links: [Link]) -> Set<TripId> {
-  var heirs = Set.of([trip_id])
-  for link in links {
-    if heirs.has(link.source_id) { heirs.add(link.trip_id) }
-  }
+// Some trips, and all that they were made from. `links` are oldest first.
+pub type Family { links: List<Link>, steps: Steps, positions: Map<TripId, Size> }
 
-  heirs
-}
-
-fn past_of(lineage: [TripId], links: [Link]) -> Past {
-  var steps = Steps {}, ends = List<Size>(), positions = Map<TripId, Size>()
-  for trip_id in lineage.sorted_by(id => id.value) {
-    sources = links.filter(link => link.trip_id == trip_id).map(link => {
+fn family_of(ids: [TripId], links: [Link]) -> Family {
+  var steps = Steps {}, positions = Map<TripId, Size>()
+  by_trip = links.group_by(link => link.trip_id)
+  for trip_id in ids.sorted_by(id => id.value) {
+    sources = (by_trip.get(trip_id) else []).map(link => {
       source = positions.get(link.source_id) else panic("a trip's sources are older")
       resumed = link.resumes else return source
       var known = Map<Size, Size?>()
       steps.through(source, resumed, edit known) else panic("a division checks what it resumes")
     })
 
-    at = steps.add(Step { trip_id, sources })
-    positions[trip_id] = at
-    if not links.any(link => link.source_id == trip_id) { ends.push(at) }
+    positions[trip_id] = steps.add(Step { trip_id, sources })
   }
 
+  Family { links, steps, positions }
+}
+
+pub fn Family.trips(self) -> List<TripId> { @positions.keys() }
+
+// The trip, and all that were made from it.
+pub fn Family.with_heirs(self, trip_id: TripId) -> Set<TripId> {
+  var heirs = Set.of([trip_id])
+  for link in @links {
+    if heirs.has(link.source_id) { heirs.add(link.trip_id) }
+  }
+
+  heirs
+}
+
+// The current trips that this one has become, which is just itself if it hasn't been replaced.
+pub fn Family.current(self, trip_id: TripId) -> List<TripId> {
+  replaced = Set.of(@links.map(link => link.source_id))
+  @with_heirs(trip_id).keys().filter(id => not replaced.has(id))
+}
+
+pub fn Family.past_of(self, ids: [TripId]) -> Past {
   var needed = Steps {}, moved = Map<Size, Size>()
-  new_ends = ends.map(end => steps.copy_into(edit needed, end, edit moved))
-  past = Past { steps: needed.all, ends: new_ends }
-  dropped = lineage.filter(id => not past.counts(id)).map(trip_id => Dropped {
-    trip_id,
-    joined_in: with_heirs(trip_id, links).keys().filter(id => past.counts(id)),
+  ends = ids.map(id => {
+    at = @positions.get(id) else panic("it's one of the family")
+    @steps.copy_into(edit needed, at, edit moved)
   })
 
-  Past { ..past, dropped }
+  Past { steps: needed.all, ends }
+}
+
+// The trips whose slips count for any of these.
+pub fn Family.counted(self, ids: [TripId]) -> Set<TripId> {
+  var found = Set<TripId>(), seen = Set<Size>()
+  var waiting = ids.map(id => @positions.get(id) else panic("it's one of the family"))
+  while waiting.pop() is some(at) {
+    found.add(@steps.all[at].trip_id)
+    for source in @steps.all[at].sources {
+      if seen.add(source) { waiting.push(source) }
+    }
+  }
+
+  found
+}
+
+fn load_links(edit tx: Tx, ids: [TripId]) -> Family {
+  links = tx.all<Link>(
+    "select * from {access.sources()} where trip_id = any({ids}) order by trip_id, source_id"
+  )
+
+  family_of(ids, links)
+}
+
+// All the trips that are linked to this one, however distantly.
+pub fn load_family(edit tx: Tx, trip_id: TripId) -> Family {
+  ids = trips.linked(edit tx, trip_id)
+  load_links(edit tx, ids)
 }
 
 pub fn load(edit tx: Tx, trip_id: TripId) -> Past {
   lineage = trips.lineage(edit tx, trip_id)
-  links = tx.all<Link>(
-    "select * from {access.sources()} where trip_id = any({lineage}) order by trip_id, source_id"
-  )
-
-  past_of(lineage, links)
+  family = load_links(edit tx, lineage)
+  family.past_of(family.current(trip_id))
 }

@@ -23,11 +23,11 @@ fn Regrouped.add(edit self, sources: [TripId], resumes: TripId? = none) -> TripI
   id
 }
 
-fn Regrouped.past(self, id: TripId) -> Past {
-  lineage =
-    List.filled_by(@lines.size, at => TripId(at)).filter(other => with_heirs(other, @links).has(id))
-  past_of(lineage, @links.filter(link => lineage.has(link.trip_id)))
+fn Regrouped.family(self) -> Family {
+  family_of(List.filled_by(@lines.size, at => TripId(at)), @links)
 }
+
+fn Regrouped.past(self, id: TripId) -> Past { @family().past_of([id]) }
 
 fn regrouped(seed: Int) -> Regrouped {
   var rng = random.new(seed), school = Regrouped {}
@@ -56,6 +56,7 @@ test "a past has exactly the trip's lines, however it was regrouped and resumed"
     expect found.ends == [found.steps.size - 1]
     expect Set.of(found.lines_to(found.ends[0])) == Set.of(lines)
     expect Set.of(found.steps.map(step => step.trip_id)) == Set.of(lines.flat_map(line => line))
+    expect school.family().counted([id]) == Set.of(lines.flat_map(line => line))
   }
 }
 

@@ -9,7 +9,7 @@ import ./children { Child }
 import ./consent { History }
 import ./names { Name }
 import ./parts { Part, Parts }
-import ./slips
+import ./records
 import ./trips { Trip }
 
 pub fn add_routes(edit router: http.Router<Text>) { router.query("GET /requests", list_requests) }
@@ -97,7 +97,7 @@ fn list_requests(user: User, edit tx: Tx) -> Requests {
     last own_children returned found
       and own == found
       and is_over(trip) returned false
-      and slips.is_latest_history(history, trip.id, own.map(child => child.id))
+      and records.is_latest_history(history, trip.id, own.map(child => child.id))
   }
 
   // The reply has those requests, and no others.
@@ -120,7 +120,7 @@ fn list_requests(user: User, edit tx: Tx) -> Requests {
   var items = List<Request>()
   for trip in current {
     if is_over(trip, now) { continue }
-    history = slips.load_history(edit tx, user, trip.id, own_ids)
+    history = records.load_history(edit tx, user, trip.id, own_ids)
     items.append(requests_for(trip, own, history))
   }
 

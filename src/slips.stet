@@ -1,8 +1,7 @@
-// Signing slips, and finding those that bear on a trip.
+// Signing slips, and showing where a child stands.
 import error
 import format
 import json { Json }
-import sql
 import server/db { Tx }
 import server/http { Created }
 import server/row
@@ -10,10 +9,9 @@ import server/row_ids
 import server/verbs { Verbs }
 import ./access { AccountId, ChildId, Signer, TripId, User }
 import ./consent { History, Refusal, Slip, Withdrawal }
-import ./corrections
 import ./parts { Part, Parts, SentParts }
-import ./past { Dropped }
 import ./quota
+import ./records { is_latest_history, load_history }
 import ./spelling { Correction }
 import ./trips { Trip }
 
@@ -22,123 +20,6 @@ pub fn add_routes(edit router: http.Router<Text>) {
   router.with_errors(name_withdrawn_parts, group => {
     group.change("POST /trips/:trip_id/children/:child_id/slips", sign)
   })
-}
-
-fn find_slips(edit tx: Tx, user: User, trip_ids: [TripId], children: [ChildId]) -> List<Slip> {
-  tx.all<Slip>("""
-    select *, exists (
-      select 1 from {user.guardianships()}
-      where guardianship.child_id = slip.child_id and guardianship.guardian_id = slip.guardian_id
-    ) as signer_is_guardian
-    from {user.slips()}
-    where trip_id = any({trip_ids}) and child_id = any({children}) order by id
-    """)
-}
-
-fn find_refusals(
-  edit tx: Tx,
-  user: User,
-  trip_ids: [TripId],
-  children: [ChildId],
-) -> List<Refusal> {
-  tx.all<Refusal>("""
-    select *, exists (
-      select 1 from {user.guardianships()}
-      where guardianship.child_id = refusal.child_id
-        and guardianship.guardian_id = refusal.guardian_id
-    ) as maker_is_guardian
-    from {user.refusals()}
-    where (trip_id || reached) && {trip_ids}::bigint[] and child_id = any({children}) order by id
-    """)
-}
-
-// Withdrawing everything is as good as naming each part of the slips that it voids. That still
-// holds for a trip that has dropped those slips, if they had been joined with it by then.
-fn voided_since_joining(
-  dropped: Dropped,
-  slips: [Slip],
-  withdrawals: [Withdrawal],
-) -> List<Withdrawal> {
-  since = withdrawals.filter(
-    withdrawal => withdrawal.parts is none
-      and dropped.joined_in.any(id => { withdrawal.reached.has(id) or withdrawal.trip_ids.has(id) })
-  )
-
-  slips.filter_map(slip => {
-    last = try consent.last_to_void(slip, since)
-    Withdrawal { ..last, parts: slip.accepted, other_spellings: none }
-  })
-}
-
-// It's as good as naming their other spellings too, wherever the trip that it was made on counts.
-fn voided_in_other_spellings(withdrawals: [Withdrawal], counted: [TripId]) -> List<Withdrawal> {
-  withdrawals
-    .filter(withdrawal => withdrawal.parts is none and withdrawal.other_spellings is not none)
-    .filter(withdrawal => withdrawal.made_on.any(id => counted.has(id)))
-    .map(withdrawal => Withdrawal {
-      ..withdrawal,
-      parts: withdrawal.other_spellings,
-      other_spellings: none,
-    })
-}
-
-pub fn load_history(edit tx: Tx, user: User, trip_id: TripId, children: [ChildId]) -> History {
-  its_past = past.load(edit tx, trip_id)
-  counted = its_past.steps.map(step => step.trip_id)
-  slips = find_slips(edit tx, user, counted, children)
-
-  // A withdrawal has the whole lineage of the trips that it was made on, so they're those with no
-  // heir in it.
-  withdrawals = tx.all<Withdrawal>("""
-    select *, array(
-      select unnest(withdrawal.trip_ids)
-      except select source_id from {access.sources()} where trip_id = any(withdrawal.trip_ids)
-    ) as made_on
-    from {user.withdrawals()}
-    where (trip_ids || reached) && {counted}::bigint[] and child_id = any({children}) order by id
-    """)
-
-  var indirect = voided_in_other_spellings(withdrawals, counted)
-  if withdrawals.any(withdrawal => withdrawal.parts is none) {
-    for dropped in its_past.dropped {
-      its_slips = find_slips(edit tx, user, [dropped.trip_id], children)
-      indirect.append(voided_since_joining(dropped, its_slips, withdrawals))
-    }
-  }
-
-  refusals = find_refusals(edit tx, user, counted, children)
-  (made, spellings) = corrections.find(edit tx, its_past)
-  History { slips, withdrawals, past: its_past, indirect, refusals, corrections: made, spellings }
-}
-
-data PaperCount is sql.Row { child_id: ChildId, papers: Int }
-
-// The most papers that `load_history` would read, for each child who has any.
-pub fn count_papers(
-  edit tx: Tx,
-  user: User,
-  trip_id: TripId,
-  children: [ChildId],
-) -> Map<ChildId, Int> {
-  lineage = trips.lineage(edit tx, trip_id)
-  counts = tx.all<PaperCount>("""
-    select child_id, count(*) as papers from (
-      select child_id from {user.slips()} where trip_id = any({lineage})
-      union all select child_id from {user.withdrawals()} where trip_ids && {lineage}::bigint[]
-      union all select child_id from {user.refusals()}
-        where (trip_id || reached) && {lineage}::bigint[]
-    ) paper
-    where child_id = any({children}) group by child_id
-    """)
-
-  Map.of(counts, count => (count.child_id, count.papers))
-}
-
-pub spec fn is_latest_history(history: History, trip_id: TripId, children: [ChildId]) -> Bool {
-  last load_history(_, _, of_trip, of_children) returned found
-    and of_trip == trip_id
-    and of_children == children
-    and found == history
 }
 
 // ## Where one child stands

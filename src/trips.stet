@@ -82,6 +82,18 @@ pub fn lineage(edit tx: Tx, id: TripId) -> List<TripId> {
     """)
 }
 
+// The trip, and all that are linked to it by any number of combinations and divisions.
+pub fn linked(edit tx: Tx, id: TripId) -> List<TripId> {
+  tx.all<TripId>("""
+    with recursive linked (id) as (
+      select {id}::bigint
+      union select case when trip_id = linked.id then source_id else trip_id end
+        from {access.sources()} join linked on linked.id in (trip_id, source_id)
+    )
+    select id from linked
+    """)
+}
+
 // The trips that haven't been replaced, among these and all that were made from them.
 pub fn current_heirs(edit tx: Tx, ids: [TripId]) -> List<TripId> {
   sources = access.sources()

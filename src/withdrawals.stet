@@ -4,12 +4,13 @@ import error
 import json { Json }
 import server/db { Tx }
 import server/http
+import server/row
 import server/verbs { Verbs }
 import ./access { AccountId, ChildId, Signer, TripId, User }
 import ./consent { History, Slip }
 import ./parts { Part, Parts, SentParts }
 import ./quota
-import ./slips
+import ./records
 import ./spelling { Spellings }
 import ./trips
 
@@ -66,7 +67,8 @@ fn was_accepted(wanted: Parts?, signed: [Slip], spellings: Spellings) -> Bool {
 
 type Decision = record | nothing_left | never_accepted | too_many
 
-fn decide(history: History, guardian: AccountId, wanted: Parts?) -> Decision {
+// `takes_more` is whether withdrawing everything could take anything from another trip's slips.
+fn decide(history: History, guardian: AccountId, wanted: Parts?, takes_more: Bool) -> Decision {
   claim (result == :never_accepted) == not has_signed(history, guardian, wanted)
 
   // No quota stands in the way of withdrawing everything.
@@ -77,7 +79,7 @@ fn decide(history: History, guardian: AccountId, wanted: Parts?) -> Decision {
   // It only goes unrecorded if all of the guardian's slips are void already, and so would stay void
   // if their link to the child changed.
   claim if result == :nothing_left {
-    wanted is none and every slip in history.slips {
+    wanted is none and not takes_more and every slip in history.slips {
       if slip.guardian_id == guardian {
         any past in history.withdrawals {
           every part: Part { past.takes(slip, part, history.spellings) }
@@ -95,17 +97,45 @@ fn decide(history: History, guardian: AccountId, wanted: Parts?) -> Decision {
 
   // Withdrawing everything has no quota, so a repeat of it isn't stored.
   is_repeat = signed.all(slip => earlier.any(withdrawal => withdrawal.takes_all_of(slip)))
-  if is_repeat { :nothing_left } else { :record }
+  if is_repeat and not takes_more { :nothing_left } else { :record }
 }
 
-// Those of the parts that it names, or else of all that the guardian has accepted.
+// It couldn't if all of the guardian's slips for the child are void, on whatever trip. Nor could it
+// if they last withdrew everything from the same trips, with no slip or correction since.
+fn could_take_more(edit tx: Tx, signer: Signer, trip_id: TripId, lineage: [TripId]) -> Bool {
+  reached = trips.current_heirs(edit tx, lineage)
+  linked = trips.linked(edit tx, trip_id)
+  row.required(tx.one<Bool>("""
+    with signed as (
+      select trip_id, max(id) as id from {signer.all_slips()}
+      where child_id = {signer.child_id} group by trip_id
+    ), voiding as (
+      select * from {signer.all_withdrawals()} where child_id = {signer.child_id} and parts is null
+    )
+    select exists (
+      select 1 from signed where not exists (
+        select 1 from voiding where voiding.id > signed.id and signed.trip_id = any(trip_ids))
+    ) and not exists (
+      select 1 from voiding
+      where id > (select max(id) from signed)
+        and trip_ids @> {lineage}::bigint[] and trip_ids <@ {lineage}::bigint[]
+        and reached @> {reached}::bigint[]
+        and not exists (
+          select 1 from {access.corrections()}
+          where trip_id = any({linked}) and recorded_at >= voiding.recorded_at)
+    )
+    """))
+}
+
+// Those of the parts that it names, or else of all that it could have named, in any spelling.
 fn other_spellings(history: History, guardian: AccountId, wanted: Parts?) -> Parts {
   if wanted is some(named) { return history.spellings.others(named) }
   accepted = history.spellings.names().filter(part => {
     history.slips.any(slip => slip.guardian_id == guardian and slip.accepted.value.includes(part))
   })
 
-  history.spellings.others(accepted)
+  nameable = accepted.with_all(history.spellings.others(accepted))
+  nameable.with_all(history.spellings.others(nameable)).without(accepted)
 }
 
 fn save(edit tx: Tx, signer: Signer, trip_ids: [TripId], parts: Parts?, others: Parts) {
@@ -127,8 +157,8 @@ fn save(edit tx: Tx, signer: Signer, trip_ids: [TripId], parts: Parts?, others: 
 fn withdraw(user: User, edit tx: Tx, trip_id: TripId, child_id: ChildId, new: NewWithdrawal) {
   // A guardian who's told that it's withdrawn has had it saved, or had nothing left to withdraw.
   claim if succeeds { save returned _ or decide returned :nothing_left }
-  claim before decide(history, guardian, wanted) {
-    slips.is_latest_history(history, trip_id, [child_id])
+  claim before decide(history, guardian, wanted, _) {
+    records.is_latest_history(history, trip_id, [child_id])
       and guardian == (new.guardian_id else user.id)
       and wanted == new.parts
   }
@@ -145,19 +175,20 @@ fn withdraw(user: User, edit tx: Tx, trip_id: TripId, child_id: ChildId, new: Ne
 
   // It's saved with each other spelling that the parts it names have on this trip.
   claim before save(_, _, _, parts, others) {
-    last slips.load_history returned history
+    last records.load_history returned history
       and if parts is some(named) { history.spellings.are_others(named, others) }
   }
 
-  history = slips.load_history(edit tx, user, trip_id, [child_id])
+  history = records.load_history(edit tx, user, trip_id, [child_id])
 
   // A slip can count for a trip that its guardian doesn't see, if that was made from the one that
   // they signed for. So a trip is only hidden from those who have nothing on it to withdraw.
   if history.slips.is_empty() { _ = trips.find(edit tx, user, trip_id) }
   signer = user.as_signer(edit tx, child_id, new.guardian_id else user.id)
-  match decide(history, signer.guardian_id, new.parts) {
+  lineage = trips.lineage(edit tx, trip_id)
+  takes_more = new.parts is none and could_take_more(edit tx, signer, trip_id, lineage)
+  match decide(history, signer.guardian_id, new.parts, takes_more) {
     :record => {
-      lineage = trips.lineage(edit tx, trip_id)
       others = other_spellings(history, signer.guardian_id, new.parts)
       save(edit tx, signer, lineage, new.parts, others)
     }
