@@ -1,7 +1,11 @@
 import json
 import keys
+import sql
 import tasks
 import server/scenarios { Reply }
+import server/test_db
+import ./database
+import ./main
 import ./school {
   Family, add_child, add_person, add_trip, combine, corrections_on, departure, divide, draft,
   parts_at, resuming, secretary, set_plan, with_server,
@@ -474,5 +478,149 @@ test "the same corrections on both halves come to the same as making them once" 
     halves = divided_into(trip, [draft(plan, [ann.child]), draft(plan, [ben.child])])
     for half in halves { rename_tour_and_lunch(half) }
     expect ann.lacks(combine(halves, with_activities(["Walk", "Tour"])).int_at("id")) == "Walk"
+  })
+}
+
+// ## Taking a correction back
+
+// The trip has Hike and Swiming. This makes some of three corrections, from `first` up to `end`.
+fn mistake_and_mend(trip: Int, first: Int, end: Int) {
+  steps: List<(Str, Str)> = [("Hike", "Swim"), ("Swim", "Hike"), ("Swiming", "Swim")]
+  for (from, to) in steps[first..end] { correct_activity(trip, from, to) }
+}
+
+fn hike_and_swiming() -> (Family, Family, Int) {
+  (maria, tom) = school.add_anns_parents()
+  (maria, tom, add_trip(with_activities(["Hike", "Swiming"]), [maria.child]))
+}
+
+test "a correction that's taken back counts for nothing, and its reversal only for slips between" {
+  (made, accepted, lacking) = each(
+    (0, "Hike", "Swim"),
+    (1, "Hike", "Swim"),
+    (1, "Swim Swiming", ""),
+    (3, "Swim", "Hike"),
+    (0, "Swim", "Hike"),
+    (0, "Swiming", "Hike"),
+  )
+
+  with_server(() => {
+    (maria, _, trip) = hike_and_swiming()
+    mistake_and_mend(trip, 0, made)
+    expect maria.sign(trip, with_activities(accepted.words().list())).status() == 201
+    mistake_and_mend(trip, made, 3)
+    expect maria.lacks(trip) == lacking
+    expect corrections_on(maria.page(trip)) == "Hike to Swim; Swim to Hike; Swiming to Swim"
+  })
+}
+
+test "making the first correction again works as it did the first time" {
+  with_server(() => {
+    (maria, _, trip) = hike_and_swiming()
+    expect maria.sign(trip, plan_of(trip)).status() == 201
+    for _ in 0..2 {
+      correct_activity(trip, "Hike", "Walk")
+      expect maria.lacks(trip) == ""
+      correct_activity(trip, "Walk", "hike")
+      set_plan(trip, with_activities(["Hike", "Walk"]))
+      expect maria.lacks(trip) == "Walk"
+      set_plan(trip, with_activities(["Hike"]))
+    }
+  })
+}
+
+test "only the exact reversal takes a correction back" {
+  with_server(() => {
+    (maria, _, trip) = hike_and_swiming()
+    expect maria.sign(trip, with_activities(["Hike"])).status() == 201
+    correct_activity(trip, "Hike", "Swim")
+    correct_activity(trip, "Swim", "Walk")
+    correct_activity(trip, "Walk", "Hike")
+    correct_activity(trip, "Swiming", "Swim")
+    expect maria.lacks(trip) == ""
+  })
+}
+
+test "a no keeps both spellings just if it was recorded between the two" {
+  (made, named, lacking) =
+    each((0, "Hike", "Hike"), (1, "Swim", "Hike Swim"), (2, "Hike", "Hike"), (3, "Swim", "Swim"))
+  is_refusal = each(false, true)
+  with_server(() => {
+    (maria, _, trip) = hike_and_swiming()
+    expect maria.sign(trip, with_activities(["Hike", "Swim"])).status() == 201
+    mistake_and_mend(trip, 0, made)
+    no = json.object().put("activities", [named]).finish()
+    _ = if is_refusal { maria.refuse(trip, no) } else { maria.withdraw(trip, no) }
+    mistake_and_mend(trip, made, 3)
+    expect maria.lacks(trip) == lacking
+  })
+}
+
+test "a reversal takes back the same mistake from both halves, and leaves another half alone" {
+  with_server(() => {
+    (maria, _, trip) = hike_and_swiming()
+    expect maria.sign(trip, with_activities(["Hike"])).status() == 201
+    thirds = divided_into(trip, List.filled(3, draft(plan_of(trip), [maria.child])))
+    for third in thirds { mistake_and_mend(third, 0, 1) }
+    together = combine(thirds[..2], plan_of(thirds[0])).int_at("id")
+    mistake_and_mend(together, 1, 3)
+    expect maria.lacks(together) == "Swim" and maria.lacks(thirds[2]) == "Swiming"
+  })
+}
+
+test "a reversal is still one on a trip that has dropped the mistake" {
+  with_server(() => {
+    (maria, _, trip) = hike_and_swiming()
+    expect maria.sign(trip, with_activities(["Swim"])).status() == 201
+    other = add_trip(plan_of(trip), [])
+    mistake_and_mend(other, 0, 1)
+    together = combine([trip, other], plan_of(other)).int_at("id")
+    mistake_and_mend(together, 1, 3)
+    plan = plan_of(together)
+    again = divided_into(together, [resuming(trip, plan, [maria.child]), resuming(other, plan, [])])
+    expect maria.lacks(again[0]) == "Hike"
+  })
+}
+
+test "a no that an older build stored after a reversal doesn't keep the mistaken spelling" {
+  older = database.Migrations.steps[..37]  // those up to add_refusal_spellings
+  records: Sql = `
+    insert into account (name, role) values ('Maria', 'guardian');
+    insert into child (name, class) values ('Ann', '4A'), ('Bo', '4A');
+    insert into guardianship values (1, 2), (2, 2);
+    insert into trip (title, plan) values
+      ('Outing', '{"dates":["2027-05-03"],"destinations":["Lake"],"activities":["Hike","Swim"]}');
+    insert into seat values (1, 1), (1, 2);
+    insert into slip (trip_id, child_id, guardian_id, recorded_by, accepted, recorded_at)
+      select 1, child.id, 2, 2, plan, '2027-02-01' from trip, child;
+    insert into correction (trip_id, kind, from_name, to_name, recorded_by, recorded_at) values
+      (1, 'activities', 'Hike', 'Swim', 1, '2027-02-02'),
+      (1, 'activities', 'Swim', 'Hike', 1, '2027-02-03');
+    insert into withdrawal (trip_ids, child_id, guardian_id, recorded_by, parts, other_spellings)
+      values (array[1], 1, 2, 2, '{"activities":["Hike"]}', '{"activities":["Swim"]}');
+    insert into refusal (trip_id, child_id, guardian_id, recorded_by, parts, other_spellings)
+      values (1, 2, 2, 2, '{"activities":["Hike"]}', '{"activities":["Swim"]}')
+    `
+  test_db.run(main.main, older, inserts: [records], () => {
+    expect departure(1) == "Ann lacks Hike; Bo lacks Hike, refused Hike"
+  })
+}
+
+test "a refusal that races with a reversal holds for the right spelling, or isn't saved" {
+  with_server(() => {
+    (maria, tom, trip) = hike_and_swiming()
+    expect tom.sign(trip, plan_of(trip)).status() == 201
+    mistake_and_mend(trip, 0, 1)
+    statuses = simulate(only: [], () => tasks.map_index(2, turn => {
+      if turn == 0 {
+        return school.correct(trip, "activities", "Swim", "Hike").status()
+      }
+
+      maria.refuse(trip, `{"activities":["Swim"]}`).status()
+    }))
+
+    is_saved = maria.page(trip).int_at("refusals.size") == 1
+    expect statuses == [200, if is_saved { 201 } else { 409 }]
+    expect maria.lacks(trip) == if is_saved { "Hike" } else { "" }
   })
 }
