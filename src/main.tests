@@ -70,7 +70,8 @@ data Paper {
 }
 
 // `from` and `to` each choose one word. It was made on `trip`, after this many `papers`.
-data Correction { from: Choice, to: Choice, trip: Int, papers: Int }
+// `takes_back` has positions in `Office.corrections`.
+data Correction { from: Choice, to: Choice, trip: Int, papers: Int, takes_back: List<Int> = [] }
 
 fn Paper.is_from(self, kid: Kid, adult: Adult) -> Bool { @from.kid == kid and @from.adult == adult }
 
@@ -144,17 +145,35 @@ type Action =
 
 // ## What the office knows
 
+fn Outing.corrections(self) -> List<Int> {
+  Set.of(@bundles.flat_map(bundle => bundle.corrections)).keys().sorted()
+}
+
 fn Office.corrections_for(self, outing: Outing) -> List<Correction> {
-  Set.of(outing.bundles.flat_map(bundle => bundle.corrections))
-    .keys()
-    .sorted()
+  outing.corrections().map(at => @corrections[at])
+}
+
+fn Office.is_taken_back(self, outing: Outing, correction: Int) -> Bool {
+  @corrections_for(outing).any(later => later.takes_back.has(correction))
+}
+
+// A reversal only counts for the papers between it and what it took back.
+fn Office.is_for(self, correction: Correction, paper: Int) -> Bool {
+  first = correction.takes_back.first() else return true
+  @corrections[first].papers <= paper < correction.papers
+}
+
+// Those that count for the paper at this position.
+fn Office.in_force(self, outing: Outing, paper: Int) -> List<Correction> {
+  outing.corrections()
+    .filter(at => not @is_taken_back(outing, at) and @is_for(@corrections[at], paper))
     .map(at => @corrections[at])
 }
 
 // A paper that has an old spelling has the new one. A kind has two words, so nothing chains.
-fn Office.read_for(self, outing: Outing, written: Choice) -> Choice {
+fn Office.read_for(self, outing: Outing, paper: Int, written: Choice) -> Choice {
   var found = written
-  for correction in @corrections_for(outing) {
+  for correction in @in_force(outing, paper) {
     if (written & correction.from) != 0 { found |= correction.to }
   }
 
@@ -162,9 +181,9 @@ fn Office.read_for(self, outing: Outing, written: Choice) -> Choice {
 }
 
 // Adds both spellings of any word that a correction joins, on all that a trip has become.
-fn Office.in_any_spelling(self, outing: Outing, written: Choice) -> Choice {
+fn Office.in_any_spelling(self, outing: Outing, paper: Int, written: Choice) -> Choice {
   var found = written
-  for correction in @heirs(outing).flat_map(heir => @corrections_for(heir)) {
+  for correction in @heirs(outing).flat_map(heir => @in_force(heir, paper)) {
     both = correction.from | correction.to
     if (written & both) != 0 { found |= both }
   }
@@ -176,12 +195,13 @@ fn Office.in_any_spelling(self, outing: Outing, written: Choice) -> Choice {
 // folder's slips that it's stapled to.
 fn Office.withdrawn_by(self, outing: Outing, note: Int) -> Choice {
   var withdrawn = @papers[note].about | @papers[note].other_spellings
+  for bundle in outing.bundles { withdrawn |= bundle.voided.get(note) else 0 }
+  withdrawn = @read_for(outing, note, withdrawn)
   for at in @papers[note].stapled_to {
-    if outing.folder().has(at) { withdrawn |= @papers[at].choice }
+    if outing.folder().has(at) { withdrawn |= @read_for(outing, at, @papers[at].choice) }
   }
 
-  for bundle in outing.bundles { withdrawn |= bundle.voided.get(note) else 0 }
-  @read_for(outing, withdrawn)
+  withdrawn
 }
 
 // The parts that an adult has named on a no of this kind, with no later yes in the same bundle. If
@@ -194,12 +214,12 @@ fn Office.unanswered(self, kind: Kind, outing: Outing, kid: Kid, adult: Adult) -
       paper = @papers[at]
       if not paper.is_from(kid, adult) { continue }
       if paper.kind == :slip {
-        open &= ~@read_for(outing, paper.choice)
+        open &= ~@read_for(outing, at, paper.choice)
       } else if paper.kind == kind
           and paper.choice != 0
           and (bundle.trips.has_any(paper.meant_for)
             or not outing.bundles.any(other => other.trips.has_any(paper.meant_for))) {
-        open |= @read_for(outing, paper.choice | paper.other_spellings)
+        open |= @read_for(outing, at, paper.choice | paper.other_spellings)
       }
     }
 
@@ -215,7 +235,7 @@ fn Office.allowed_by(self, outing: Outing, kid: Kid, adult: Adult) -> Choice {
   for at, paper in @papers {
     if not paper.is_from(kid, adult) or not outing.folder().has(at) { continue }
     match paper.kind {
-      :slip => allowed |= @read_for(outing, paper.choice)
+      :slip => allowed |= @read_for(outing, at, paper.choice)
       :withdrawal => allowed &= ~@withdrawn_by(outing, at)
       :refusal => {}
     }
@@ -288,13 +308,23 @@ fn Office.slips_for(self, outing: Outing, kid: Kid) -> List<Int> {
     .filter(at => @papers[at].kind == :slip and @papers[at].from.kid == kid)
 }
 
-fn Office.ever_accepted(self, from: Sender, address: Address) -> Choice {
+// All that an adult's slips for a trip have, when each is read by `reading`.
+fn Office.on_any_slip(
+  self,
+  from: Sender,
+  outing: Outing,
+  reading: fn(Int, Choice) -> Choice,
+) -> Choice {
   var accepted: Choice = 0
-  for at in @slips_for(@outing_at(address), from.kid) {
-    if @papers[at].from.adult == from.adult { accepted |= @papers[at].choice }
+  for at in @slips_for(outing, from.kid) {
+    if @papers[at].from.adult == from.adult { accepted |= reading(at, @papers[at].choice) }
   }
 
   accepted
+}
+
+fn Office.can_withdraw(self, from: Sender, outing: Outing) -> Choice {
+  @on_any_slip(from, outing, (at, written) => @in_any_spelling(outing, at, written))
 }
 
 fn Office.sees_kid(self, adult: Adult, kid: Kid) -> Bool {
@@ -325,7 +355,7 @@ fn Office.answer_to_withdrawal(self, from: Sender, address: Address, named: Choi
   if not is_known { return 404 }
   if not @links.has((from.kid, from.adult)) { return 403 }
 
-  accepted = @in_any_spelling(outing, @ever_accepted(from, address))
+  accepted = @can_withdraw(from, outing)
   if accepted == 0 or ((named else 0) & ~accepted) != 0 { 409 } else { 204 }
 }
 
@@ -359,7 +389,11 @@ fn Office.file(edit self, outing: Outing, paper: Paper) {
 }
 
 fn Office.file_no(edit self, outing: Outing, paper: Paper, about: Choice) {
-  @file(outing, Paper { ..paper, about, other_spellings: @in_any_spelling(outing, about) & ~about })
+  @file(outing, Paper {
+    ..paper,
+    about,
+    other_spellings: @in_any_spelling(outing, @papers.size, about) & ~about,
+  })
 }
 
 fn Office.ids(self, kids: Set<Kid>) -> List<Int> { kids.map(kid => @kid_ids[Int(kid)]) }
@@ -384,10 +418,10 @@ fn Office.send(self, from: Sender, outing: Outing, kind: Str, fields: [Text]) ->
 fn Office.sign(edit self, from: Sender, choice: Choice) {
   (outing, expected) = (@outings[0], @answer_to_slip(from, choice))
   var fields: List<Text> = ["\"accepts\":{as_json(choice)}"]
-  taken_back =
-    @read_for(outing, @ever_accepted(from, :first)) & ~@allowed_by(outing, from.kid, from.adult)
-  declined =
-    @read_for(outing, choice) & (taken_back | @unanswered(:refusal, outing, from.kid, from.adult))
+  ever_allowed = @on_any_slip(from, outing, (at, written) => @read_for(outing, at, written))
+  taken_back = ever_allowed & ~@allowed_by(outing, from.kid, from.adult)
+  declined = @read_for(outing, @papers.size, choice)
+    & (taken_back | @unanswered(:refusal, outing, from.kid, from.adult))
   if expected == 201 and from.is_on_paper and declined != 0 {
     question = @send(from, outing, "slips", fields)
     expect question.status() == 409 and question.text_at("code") == "was_withdrawn"
@@ -440,7 +474,7 @@ fn Office.withdraw(edit self, from: Sender, address: Address, named: Choice?) {
   })
 
   note = Paper { from, trip: outing.id, kind: :withdrawal, choice: 0, stapled_to }
-  @file_no(outing, note, @ever_accepted(from, address))
+  @file_no(outing, note, @can_withdraw(from, outing))
 }
 
 // With no `named` parts, it refuses the whole plan.
@@ -477,8 +511,16 @@ fn Office.correct(edit self, from: Int, to: Int) {
   } else {
     @outings[0].plan = (plan & ~correction.from) | correction.to
     expect reply.json_at("plan") == as_json(@outings[0].plan)
+    takes_back = @outings[0].corrections().filter(at => {
+      earlier = @corrections[at]
+      to != from
+        and (earlier.from, earlier.to) == (correction.to, correction.from)
+        and earlier.takes_back.is_empty()
+        and not @is_taken_back(@outings[0], at)
+    })
+
     for edit bundle in @outings[0].bundles { bundle.corrections.push(@corrections.size) }
-    @corrections.push(correction)
+    @corrections.push(Correction { ..correction, takes_back })
   }
 }
 
@@ -563,7 +605,7 @@ fn Office.apply(edit self, action: Action) {
     :sign(from, choice) => @sign(from, choice)
     :sign_the_rest(from) => @sign(from, @lacks(first, from.kid))
     :withdraw(from, address, wanted) => {
-      accepted = @in_any_spelling(@outing_at(address), @ever_accepted(from, address))
+      accepted = @can_withdraw(from, @outing_at(address))
       @withdraw(from, address, wanted & accepted)
     }
     :withdraw_unchecked(from, address, wanted) => @withdraw(from, address, wanted)
@@ -686,7 +728,7 @@ fn Office.chase_list(self, outing: Outing) -> List<Text> {
 fn Office.covers(self, outing: Outing, at: Int) -> Choice {
   slip = @papers[at]
   if not @links.has((slip.from.kid, slip.from.adult)) { return 0 }
-  var left = @read_for(outing, slip.choice) & outing.plan & ~@refused(outing, slip.from.kid)
+  var left = @read_for(outing, at, slip.choice) & outing.plan & ~@refused(outing, slip.from.kid)
   left &= ~@unanswered(:withdrawal, outing, slip.from.kid, slip.from.adult)
   for later in outing.folder() {
     paper = @papers[later]

@@ -11,6 +11,9 @@ with Keys, keys.KeyChecks = school.fake_keys()
 
 const activities: List<Text> = ["Hike", "Swim", "Row", "Climb"]
 
+// No drawn history has this one.
+const mistake: Text = "Dive"
+
 fn only(named: [Text]) -> Text { json.object().put("activities", named).finish() }
 
 fn plan_with(named: [Text]) -> Text {
@@ -126,7 +129,7 @@ data Standing { missing: Set<Text>, refused: Set<Text> }
 // How each twin would stand if they were on the trip, and it had every activity.
 fn Term.standings(self, trip: Int) -> List<Standing> {
   (plan, roster) = (planned(trip), ids_on(trip, "children"))
-  school.edit_trip(trip, draft(plan_with(activities), @both()))
+  school.edit_trip(trip, draft(plan_with(activities + [mistake]), @both()))
   found = @twins.map(twin => {
     page = twin.client.get(twin.path(trip))
     Standing {
@@ -162,5 +165,45 @@ test "withdrawing everything leaves no more consent than naming each part would"
 
       term.change_a_trip()
     }
+  })
+}
+
+test "a correction that's taken back at once changes nothing" {
+  set_time_limit(5m)
+  seed = each(0..12)
+  with_server(() => {
+    var term = drawn_term(seed)
+    trip = term.any_trip()
+    term.seat_both(trip)
+    right = term.some_of(planned(trip))[0]
+    expect term.twins[0].sign(trip, only([right])).status() == 201
+    expect term.twins[1].sign(trip, only([mistake])).status() == 201
+    before = term.standings(trip)
+    expect school.correct(trip, "activities", right, mistake).status() == 200
+    expect school.correct(trip, "activities", mistake, right).status() == 200
+    expect term.standings(trip) == before
+  })
+}
+
+test "a correction that has been taken back clears nobody for the mistaken spelling" {
+  set_time_limit(5m)
+  seed = each(0..12)
+  with_server(() => {
+    var term = drawn_term(seed)
+    var trip = term.any_trip()
+    right = term.some_of(planned(trip))[0]
+    expect school.correct(trip, "activities", right, mistake).status() == 200
+    for _ in 0..3 { term.record_a_paper(trip) }
+    term.seat_both(trip)
+    expect term.twins[0].sign(trip, only(activities)).status() == 201
+    if term.rng.chance(0.5) {
+      other = term.trips.first_where(id => id != trip) else school.add_trip(plan_with([]), [])
+      trip = school.combine([trip, other], plan_with([mistake])).int_at("id")
+    }
+
+    expect school.correct(trip, "activities", mistake, right).status() == 200
+    term.trips = [trip]
+    term.divide(trip)
+    for half in term.trips { expect term.standings(half)[0].missing.has(mistake) }
   })
 }
