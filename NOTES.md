@@ -1,8 +1,7 @@
 # Notes
 
 ## Open questions for the owner
-1. **Should a correction still hold if the old spelling comes back as a part of its own?** Say "Park" is corrected to "Lake Park", and an edit or a combination then puts a different "Park" in the plan. The ticket has every slip for "Park" cover "Lake Park", so we do too, and a no to either is a no to both. Nothing takes a correction back, not even correcting it the other way. Until you decide, give such a part another name.
-2. **Is it right that a no outlasts a correction?** If a guardian has withdrawn or refused the new spelling, and the plan is then corrected to it, the child lacks it, even if they were cleared under the old one. That bends "nobody has to sign again", but rules 5 and 12 are older, so we keep those.
+1. **Is it right that a no outlasts a correction?** If a guardian has withdrawn or refused the new spelling, and the plan is then corrected to it, the child lacks it, even if they were cleared under the old one. That bends "nobody has to sign again", but rules 5 and 12 are older, so we keep those.
 
 ## Rules that must always hold
 1. A child is cleared only when a guardian has accepted every date, destination, means of transportation and activity of the trip as it now stands.
@@ -22,6 +21,7 @@
 15. Nobody has to sign again just because a spelling was corrected.
 16. A correction changes nothing on an unrelated trip.
 17. Withdrawing everything leaves no more of a guardian's earlier consent than naming each part would.
+18. Where a correction has been taken back, it clears nobody for the mistaken spelling.
 
 ## Other rules
 - Without a refusal, either guardian's consent is enough, and each can withdraw only their own. If both accepted swimming and one withdraws, the child is still cleared.
@@ -54,6 +54,8 @@
 - A refusal ends part by part, as a standing withdrawal does. A slip ends it even while the part is out of the plan, so a secretary needs `signed_again` then too.
 - A guardian who has used up their overall quota can't refuse, even with `{}`. They can only withdraw everything, which leaves the other guardian's consent standing.
 - A correction holds for the trips that a slip for its trip would count for. Wherever these rules say that a slip accepts a part, or that a withdrawal or a refusal names it, an earlier spelling will do, whenever the paper was recorded.
+- A correction holds until it's taken back, even if the old spelling returns as a part of its own.
+- Correcting Y to X takes back each correction from X to Y that holds for that trip. On that trip and those made from it, the first then counts for nothing, and the second only for papers that were recorded between the two, on whatever trip. A withdrawal or a refusal from between them keeps both spellings. Correcting X to Y once more is a new correction.
 - A slip in the new spelling doesn't accept the old one. So if an edit or a regrouping brings the old spelling back, that slip doesn't cover it or answer a no to it. Correcting it again does both.
 - Corrections follow on from one another in the order that they were made. If Tour becomes Walk, and then Lunch becomes Tour, a slip for Lunch doesn't cover Walk. Between trips that were apart when they were corrected, the order doesn't matter. But once a trip has reused a name like that, nothing that another trip does with the name follows on from it, so the same corrections on both halves come to the same as making them once. A correction that changes only case links no names.
 - A withdrawal or a refusal also holds for the other spellings that its parts had on its trip when it was recorded. So it isn't escaped by going back to the old spelling, by moving the child to a half that still has it, or by dropping the correction.

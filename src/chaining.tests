@@ -20,36 +20,41 @@ fn drawn_changes(edit rng: random.Rng) -> List<Change> {
   })
 }
 
-// Trip 1 was divided into 2 and 3, which were combined as 4.
+// A trip was divided, and its halves were combined.
+const whole = TripId(1)
 const left = TripId(2)
 const right = TripId(3)
 const together = TripId(4)
 
-// For each name in the pool, all that an older slip for it is read as on the combined trip.
-fn readings(changes: [(TripId, Change)]) -> List<Set<Text>> {
-  made = changes.map(((trip_id, change)) => Made {
-    trip_id,
+// For each name in the pool, all that a slip for it is read as on the combined trip. The slip was
+// recorded after `earlier` of the changes.
+fn readings(changes: [(TripId, Change)], earlier: Int = 0) -> List<Set<Text>> {
+  made = List.filled_by(changes.size, at => Made {
+    trip_id: changes[at].0,
     correction: Correction {
       kind: :activities,
-      from: name(change.from),
-      to: name(change.to),
+      from: name(changes[at].1.from),
+      to: name(changes[at].1.to),
       recorded_by: AccountId(1),
-      recorded_at: Moment.epoch(),
+      recorded_at: Moment.from_seconds(2 * at + 1),
     },
   })
 
-  spellings = chained(made, Past {
-    steps: [
-      past.Step { trip_id: TripId(1), sources: [] },
-      past.Step { trip_id: left, sources: [0] },
-      past.Step { trip_id: right, sources: [0] },
-      past.Step { trip_id: together, sources: [1, 2] },
+  graph = past.graph_of(
+    [whole, left, right, together],
+    [
+      past.Link { trip_id: left, source_id: whole },
+      past.Link { trip_id: right, source_id: whole },
+      past.Link { trip_id: together, source_id: left },
+      past.Link { trip_id: together, source_id: right },
     ],
-    ends: [3],
-  })
+  )
 
+  all = Corrections(made, graph)
+  spellings = all.spellings(all.in_force_on_any(graph, [together], _ => true))
   pool.map(written => {
-    spelled = spellings.with_later(Parts { activities: [name(written)] })
+    spelled =
+      spellings.with_later(Parts { activities: [name(written)] }, Moment.from_seconds(2 * earlier))
     Set.of(spelled.activities.map(found => "{found}"))
   })
 }
@@ -64,12 +69,32 @@ fn on_each_half(edit rng: random.Rng, ours: [Change], theirs: [Change]) -> List<
   })
 }
 
-test "on one trip, a correction follows on from just the earlier ones" (seed: Int) {
+// Those of one trip's changes that count for a slip that came after `earlier` of them.
+fn counting(changes: [Change], earlier: Int) -> List<Change> {
+  var counts = List.filled(changes.size, true), holding = List<Int>()
+  for at, change in changes {
+    taken_back =
+      holding.filter(first => changes[first] == Change { from: change.to, to: change.from })
+    if taken_back.is_empty() {
+      holding.push(at)
+    } else {
+      counts[at] = taken_back[0] < earlier <= at
+    }
+
+    holding.retain(first => not taken_back.has(first))
+    for first in taken_back { counts[first] = false }
+  }
+
+  List.filled_by(changes.size, at => at).filter(at => counts[at]).map(at => changes[at])
+}
+
+test "on one trip, a correction follows on from just the earlier ones that count" (seed: Int) {
   var rng = random.new(seed)
-  changes = drawn_changes(edit rng)
-  expect readings(on_each_half(edit rng, changes, [])) == pool.map(written => {
+  changes = drawn_changes(edit rng) + drawn_changes(edit rng)
+  earlier = rng.below(changes.size + 1)
+  expect readings(on_each_half(edit rng, changes, []), earlier) == pool.map(written => {
     var spelled = Set.of([written])
-    for change in changes {
+    for change in counting(changes, earlier) {
       if spelled.has(change.from) { spelled.add(change.to) }
     }
 
@@ -110,7 +135,10 @@ test "after one more correction, just what had the old spelling has the new" (se
   (ours, theirs, new) =
     (drawn_changes(edit rng), drawn_changes(edit rng), drawn_changes(edit rng)[0])
   changes = on_each_half(edit rng, ours, theirs)
-  expect readings(changes + [(together, new)]) == readings(changes).map(before => {
-    if before.has(new.from) { before.union(Set.of([new.to])) } else { before }
-  })
+  if (ours + theirs).has(Change { from: new.to, to: new.from }) { return }  // It's a reversal.
+  earlier = rng.below(changes.size + 1)
+  expect readings(changes + [(together, new)], earlier)
+    == readings(changes, earlier).map(before => {
+      if before.has(new.from) { before.union(Set.of([new.to])) } else { before }
+    })
 }

@@ -42,12 +42,14 @@ pub data Withdrawal {
   // the current trips that shared a past with those, if that was stored
   reached: List<TripId> = [],
   other_spellings: Others = none,
+  heeds_reversals: Bool = true,  // An older build's `other_spellings` didn't.
 }
 
 pub Withdrawal is Json {
   skip made_on
   skip reached
   skip other_spellings
+  skip heeds_reversals
 }
 
 pub Withdrawal is Row
@@ -62,11 +64,35 @@ pub data Refusal {
   maker_is_guardian: Bool,  // as things now stand
   parts: json.AsText<Parts>,
   other_spellings: Others,
+  heeds_reversals: Bool,
   recorded_by: AccountId,
   recorded_at: Moment,
 }
 
 pub Refusal is Row
+
+// The other spellings that a withdrawal of everything is stored with. They're those that it would
+// have if it named each part of these slips, in every spelling that it could.
+pub fn others_of_everything(
+  spellings: Spellings,
+  slips: [Slip],
+  is_withdrawn: fn(Slip) -> Bool,
+) -> Parts {
+  (names, periods) = (spellings.names(), spellings.periods())
+  var accepted = Parts {}, nameable = Parts {}
+  for alike in slips.chunks_by(
+    slip => periods.map(period => spelling.is_within(slip.recorded_at, period))
+  ) {
+    found = names.filter(part => {
+      alike.any(slip => is_withdrawn(slip) and slip.accepted.value.includes(part))
+    })
+
+    accepted = accepted.with_all(found)
+    nameable = nameable.with_all(found).with_all(spellings.others(found, alike[0].recorded_at))
+  }
+
+  nameable.with_all(spellings.others(nameable, none)).without(accepted).distinct()
+}
 
 // All that bears on one trip. A withdrawal of everything may also have voided slips that don't
 // count for this trip, and `indirect` has it again for each of those, naming that slip's parts. It
@@ -84,11 +110,11 @@ pub data History {
 // ## The rules
 
 pub spec fn History.accepts(self, slip: Slip, part: Part) -> Bool {
-  @spellings.reads(slip.accepted.value, part)
+  @spellings.reads(slip.accepted.value, slip.recorded_at, part)
 }
 
 spec fn Withdrawal.has_named(self, part: Part, spellings: Spellings) -> Bool {
-  @parts is some(named) and spellings.reads_no(named.value, @other_spellings, part)
+  @parts is some(named) and spellings.reads_no(named.value, @other_spellings, @recorded_at, part)
 }
 
 pub spec fn Withdrawal.takes(self, slip: Slip, part: Part, spellings: Spellings) -> Bool {
@@ -263,9 +289,9 @@ fn Noes.add_named(
 
   for withdrawal in withdrawals {
     if children.has(withdrawal.child_id) and withdrawal.parts is some(named) {
-      @add(withdrawal, spellings.among(plan, named.value))
+      @add(withdrawal, spellings.among(plan, named.value, withdrawal.recorded_at))
       if withdrawal.other_spellings is some(more) {
-        @add(withdrawal, spellings.among(plan, more.value))
+        @add(withdrawal, spellings.among(plan, more.value, withdrawal.recorded_at))
       }
     }
   }
@@ -302,7 +328,7 @@ fn History.noes(self, children: [ChildId], plan: Parts) -> Noes {
     }
 
     if children.has(voided.child_id) and last_to_void(voided, @withdrawals) is some(withdrawal) {
-      noes.add(withdrawal, @spellings.among(plan, voided.accepted.value))
+      noes.add(withdrawal, @spellings.among(plan, voided.accepted.value, voided.recorded_at))
     }
   }
 
@@ -314,12 +340,12 @@ fn Noes.left_of(self, slip: Slip, plan: Parts, spellings: Spellings) -> Parts {
     result.has(part)
       == (plan.has(part)
         and slip.signer_is_guardian
-        and spellings.reads(slip.accepted.value, part)
+        and spellings.reads(slip.accepted.value, slip.recorded_at, part)
         and not @bars(slip, part))
   }
 
   if not slip.signer_is_guardian { return Parts {} }
-  spellings.among(plan, slip.accepted.value).filter(part => not @bars(slip, part))
+  spellings.among(plan, slip.accepted.value, slip.recorded_at).filter(part => not @bars(slip, part))
 }
 
 // For each slip in turn, the parts of `plan` that it still counts for.
@@ -385,7 +411,7 @@ pub fn History.taken_back(self, child: ChildId, guardian: AccountId, parts: Part
     }
 
     if not slip.is_from(child, guardian) { continue }
-    never_given = never_given.without(@spellings.with_later(slip.accepted.value))
+    never_given = never_given.without(@spellings.with_later(slip.accepted.value, slip.recorded_at))
     not_given_now = not_given_now.without(noes.left_of(slip, not_given_now, @spellings))
   }
 

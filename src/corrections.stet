@@ -5,24 +5,30 @@ import server/db { Tx }
 import server/http
 import server/verbs { Verbs }
 import ./access { Secretary, TripId }
-import ./chaining { Made }
+import ./chaining { Corrections, Made }
 import ./names { Name }
 import ./parts { Kind, Parts, Plan }
-import ./past { Past }
-import ./spelling { Correction, Spellings }
+import ./past { Graph }
+import ./spelling { Spellings }
 import ./trips { Draft, Trip }
 
 pub fn add_routes(edit router: http.Router<Text>) {
   router.change("POST /trips/:id/corrections", correct)
 }
 
-// Those that hold for the trip with this past, oldest first, and how they have papers read.
-pub fn find(edit tx: Tx, its_past: Past) -> (List<Correction>, Spellings) {
-  counted = its_past.steps.map(step => step.trip_id)
-  made =
-    tx.all<Made>("select * from {access.corrections()} where trip_id = any({counted}) order by id")
+pub fn find(edit tx: Tx, graph: Graph) -> Corrections {
+  made = tx.all<Made>(
+    "select * from {access.corrections()} where trip_id = any({graph.trips()}) order by id"
+  )
 
-  (made.map(row => row.correction), chaining.chained(made, its_past))
+  Corrections(made, graph)
+}
+
+// How papers are read on a current trip.
+pub fn spellings_for(edit tx: Tx, trip_id: TripId) -> Spellings {
+  graph = past.load_graph(edit tx, trip_id)
+  all = find(edit tx, graph)
+  all.spellings(all.in_force(all.holding(graph.counted([trip_id]))))
 }
 
 data NewCorrection is Json { kind: Kind, from: Name, to: Name }

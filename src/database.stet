@@ -191,5 +191,14 @@ pub Migrations is db.Schema {
     db_rules.on_insert("replaced_trip_gains_no_correction", "correction", is_for_current_trip),
     db.step("add_withdrawal_spellings", "alter table withdrawal add column other_spellings jsonb"),
     db.step("add_refusal_spellings", "alter table refusal add column other_spellings jsonb"),
+    // An older build would clear children by a correction that was taken back, so it must not
+    // start.
+    db.step(
+      "heed_reversals",
+      """
+        alter table withdrawal add column heeds_reversals boolean not null default false;
+        alter table refusal add column heeds_reversals boolean not null default false
+        """,
+    ).block_rollback(),
   ]
 }

@@ -69,12 +69,6 @@ pub fn Parts.includes(self, part: Part) -> Bool {
   }
 }
 
-pub fn Parts.includes_any(self, wanted: [Part]) -> Bool {
-  claim result == any part in wanted { @has(part) }
-
-  wanted.any(part => @includes(part))
-}
-
 pub fn Parts.is_empty(self) -> Bool {
   claim result == every part: Part { not @has(part) }
 
@@ -108,7 +102,7 @@ pub fn Parts.shared_with(self, other: Parts) -> Parts {
 }
 
 // This one's parts, and then the other's.
-pub fn Parts.with_all(self, other: Parts) -> Parts {
+pub fn Parts.with_all(take self, other: Parts) -> Parts {
   Parts {
     dates: @dates + other.dates,
     destinations: @destinations + other.destinations,

@@ -18,19 +18,6 @@ pub data Past { steps: List<Step>, ends: List<Size> }
 
 pub fn Past.counts(self, trip_id: TripId) -> Bool { @steps.any(step => step.trip_id == trip_id) }
 
-// The trips on the lines that lead to this one, including itself.
-pub fn Past.up_to(self, trip_id: TripId) -> Set<TripId> {
-  var found = Set<TripId>(), wanted = Set<Size>()
-  for at, step in reverse @steps {
-    if step.trip_id == trip_id or wanted.has(at) {
-      found.add(step.trip_id)
-      wanted.extend(step.sources)
-    }
-  }
-
-  found
-}
-
 // Each step of `line` was made from the one before, and the last is the trip in question.
 pub spec fn Past.has_line(self, line: [Size]) -> Bool {
   line.last() is some(end)
@@ -93,12 +80,13 @@ fn Steps.copy_into(self, edit into: Steps, at: Size, edit known: Map<Size, Size>
   found
 }
 
-data Link is sql.Row { trip_id: TripId, source_id: TripId, resumes: TripId? }
+pub data Link { trip_id: TripId, source_id: TripId, resumes: TripId? = none }
+Link is sql.Row
 
 // Some trips, and all that they were made from. `links` are oldest first.
-pub type Family { links: List<Link>, steps: Steps, positions: Map<TripId, Size> }
+pub type Graph { links: List<Link>, steps: Steps, positions: Map<TripId, Size> }
 
-fn family_of(ids: [TripId], links: [Link]) -> Family {
+pub fn graph_of(ids: [TripId], links: [Link]) -> Graph {
   var steps = Steps {}, positions = Map<TripId, Size>()
   by_trip = links.group_by(link => link.trip_id)
   for trip_id in ids.sorted_by(id => id.value) {
@@ -112,13 +100,13 @@ fn family_of(ids: [TripId], links: [Link]) -> Family {
     positions[trip_id] = steps.add(Step { trip_id, sources })
   }
 
-  Family { links, steps, positions }
+  Graph { links, steps, positions }
 }
 
-pub fn Family.trips(self) -> List<TripId> { @positions.keys() }
+pub fn Graph.trips(self) -> List<TripId> { @positions.keys() }
 
 // The trip, and all that were made from it.
-pub fn Family.with_heirs(self, trip_id: TripId) -> Set<TripId> {
+pub fn Graph.with_heirs(self, trip_id: TripId) -> Set<TripId> {
   var heirs = Set.of([trip_id])
   for link in @links {
     if heirs.has(link.source_id) { heirs.add(link.trip_id) }
@@ -128,15 +116,15 @@ pub fn Family.with_heirs(self, trip_id: TripId) -> Set<TripId> {
 }
 
 // The current trips that this one has become, which is just itself if it hasn't been replaced.
-pub fn Family.current(self, trip_id: TripId) -> List<TripId> {
+pub fn Graph.current(self, trip_id: TripId) -> List<TripId> {
   replaced = Set.of(@links.map(link => link.source_id))
   @with_heirs(trip_id).keys().filter(id => not replaced.has(id))
 }
 
-pub fn Family.past_of(self, ids: [TripId]) -> Past {
+pub fn Graph.past_of(self, ids: [TripId]) -> Past {
   var needed = Steps {}, moved = Map<Size, Size>()
   ends = ids.map(id => {
-    at = @positions.get(id) else panic("it's one of the family")
+    at = @positions.get(id) else panic("it's in the graph")
     @steps.copy_into(edit needed, at, edit moved)
   })
 
@@ -144,9 +132,9 @@ pub fn Family.past_of(self, ids: [TripId]) -> Past {
 }
 
 // The trips whose slips count for any of these.
-pub fn Family.counted(self, ids: [TripId]) -> Set<TripId> {
+pub fn Graph.counted(self, ids: [TripId]) -> Set<TripId> {
   var found = Set<TripId>(), seen = Set<Size>()
-  var waiting = ids.map(id => @positions.get(id) else panic("it's one of the family"))
+  var waiting = ids.map(id => @positions.get(id) else panic("it's in the graph"))
   while waiting.pop() is some(at) {
     found.add(@steps.all[at].trip_id)
     for source in @steps.all[at].sources {
@@ -157,22 +145,22 @@ pub fn Family.counted(self, ids: [TripId]) -> Set<TripId> {
   found
 }
 
-fn load_links(edit tx: Tx, ids: [TripId]) -> Family {
+fn load_links(edit tx: Tx, ids: [TripId]) -> Graph {
   links = tx.all<Link>(
     "select * from {access.sources()} where trip_id = any({ids}) order by trip_id, source_id"
   )
 
-  family_of(ids, links)
+  graph_of(ids, links)
 }
 
 // All the trips that are linked to this one, however distantly.
-pub fn load_family(edit tx: Tx, trip_id: TripId) -> Family {
+pub fn load_graph(edit tx: Tx, trip_id: TripId) -> Graph {
   ids = trips.linked(edit tx, trip_id)
   load_links(edit tx, ids)
 }
 
 pub fn load(edit tx: Tx, trip_id: TripId) -> Past {
   lineage = trips.lineage(edit tx, trip_id)
-  family = load_links(edit tx, lineage)
-  family.past_of(family.current(trip_id))
+  graph = load_links(edit tx, lineage)
+  graph.past_of(graph.current(trip_id))
 }

@@ -23,11 +23,11 @@ fn Regrouped.add(edit self, sources: [TripId], resumes: TripId? = none) -> TripI
   id
 }
 
-fn Regrouped.family(self) -> Family {
-  family_of(List.filled_by(@lines.size, at => TripId(at)), @links)
+fn Regrouped.graph(self) -> Graph {
+  graph_of(List.filled_by(@lines.size, at => TripId(at)), @links)
 }
 
-fn Regrouped.past(self, id: TripId) -> Past { @family().past_of([id]) }
+fn Regrouped.past(self, id: TripId) -> Past { @graph().past_of([id]) }
 
 fn regrouped(seed: Int) -> Regrouped {
   var rng = random.new(seed), school = Regrouped {}
@@ -56,19 +56,14 @@ test "a past has exactly the trip's lines, however it was regrouped and resumed"
     expect found.ends == [found.steps.size - 1]
     expect Set.of(found.lines_to(found.ends[0])) == Set.of(lines)
     expect Set.of(found.steps.map(step => step.trip_id)) == Set.of(lines.flat_map(line => line))
-    expect school.family().counted([id]) == Set.of(lines.flat_map(line => line))
   }
 }
 
-test "the trips up to one are those before it on some line" (seed: Int) {
+test "the trips that count for any trip, even a replaced one, are those on its lines" (seed: Int) {
   school = regrouped(seed)
-  for id in school.current {
-    (found, lines) = (school.past(id), school.lines[id.value])
-    for step in found.steps {
-      through = lines.filter(line => line.has(step.trip_id))
-      expect found.up_to(step.trip_id)
-        == Set.of(through.flat_map(line => line.filter(other => other.value <= step.trip_id.value)))
-    }
+  graph = school.graph()
+  for id, lines in school.lines {
+    expect graph.counted([TripId(id)]) == Set.of(lines.flat_map(line => line))
   }
 }
 

@@ -84,7 +84,7 @@ spec fn History.said_no_since(self, slip: Slip, part: Part) -> Bool {
       and later.child_id == slip.child_id
       and later.guardian_id == slip.guardian_id
       and ((later.parts is some(named)
-          and @spellings.reads_no(named.value, later.other_spellings, part))
+          and @spellings.reads_no(named.value, later.other_spellings, later.recorded_at, part))
         or (later.parts is none and any given in @slips {
           given.id < later.id
             and given.child_id == later.child_id
@@ -183,7 +183,7 @@ pub proof fn combining_cancels_no_withdrawal(
 ) {
   require history.withdrawals.has(no)
   require no.parts is some(named)
-    and history.spellings.reads_no(named.value, no.other_spellings, part)
+    and history.spellings.reads_no(named.value, no.other_spellings, no.recorded_at, part)
   require history.has_no_yes_along((no.child_id, no.guardian_id, part), no.id, line)
   require no.made_on.has(history.past.steps[line[0]].trip_id)
 
@@ -224,7 +224,7 @@ pub proof fn a_refusal_holds_the_child_back(
   plan: Parts,
 ) {
   require history.refusals.has(no) and no.maker_is_guardian
-  require history.spellings.reads_no(no.parts.value, no.other_spellings, part)
+  require history.spellings.reads_no(no.parts.value, no.other_spellings, no.recorded_at, part)
   require history.has_no_yes_along((no.child_id, no.guardian_id, part), no.id, line)
 
   // The line starts at the refusal's own trip or, if none does, at one that it reached.

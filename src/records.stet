@@ -3,9 +3,11 @@
 import sql
 import server/db { Tx }
 import ./access { AccountId, ChildId, TripId, User }
+import ./chaining { Corrections }
 import ./consent { History, Refusal, Slip, Withdrawal }
 import ./corrections
-import ./past { Family }
+import ./past { Graph }
+import ./spelling { Spellings }
 import ./trips
 
 fn find_slips(edit tx: Tx, user: User, trip_ids: [TripId], children: [ChildId]) -> List<Slip> {
@@ -56,7 +58,44 @@ fn find_withdrawals(
 }
 
 // `counted` has the trips whose slips count for the one in question. `slips` has the others' too.
-data Records { family: Family, counted: Set<TripId>, slips: List<Slip> }
+data Records { graph: Graph, counted: Set<TripId>, corrections: Corrections, slips: List<Slip> }
+
+// ## What an older build stored
+
+// It gave a no the spellings of corrections that had been taken back. So if a reversal came before
+// one of those, this is how papers should have been read when it was recorded.
+fn Records.spellings_overlooked(self, made_on: [TripId], recorded_at: Moment) -> Spellings? {
+  if not @corrections.links.any(link => link.is_reversal()) { return none }
+  in_force = @corrections.in_force_on_any(@graph, made_on, link => {
+    link.correction.recorded_at < recorded_at
+  })
+
+  if not in_force.any(at => @corrections.links[at].is_reversal()) { return none }
+  @corrections.spellings(in_force)
+}
+
+fn Records.heed_reversals(self, edit withdrawals: List<Withdrawal>, edit refusals: List<Refusal>) {
+  for edit no in withdrawals {
+    if no.heeds_reversals or no.other_spellings is none { continue }
+    spellings = @spellings_overlooked(no.made_on, no.recorded_at) else continue
+    counted = @graph.counted(no.made_on)
+    others = if no.parts is some(named) {
+      spellings.others(named.value, none)
+    } else {
+      consent.others_of_everything(spellings, @slips, slip => {
+        no.takes_all_of(slip) and counted.has(slip.trip_id)
+      })
+    }
+
+    no.other_spellings = spelling.as_stored(others)
+  }
+
+  for edit no in refusals {
+    if no.heeds_reversals or no.other_spellings is none { continue }
+    spellings = @spellings_overlooked([no.trip_id], no.recorded_at) else continue
+    no.other_spellings = spelling.as_stored(spellings.others(no.parts.value, none))
+  }
+}
 
 // ## Withdrawals of everything
 
@@ -81,12 +120,12 @@ fn latest_of_everything(withdrawals: [Withdrawal]) -> List<Withdrawal> {
 fn Records.named_by_everything(self, withdrawals: [Withdrawal]) -> List<Withdrawal> {
   latest = latest_of_everything(withdrawals)
   if latest.is_empty() { return [] }
-  nameable = latest.map(no => @family.counted(no.made_on))
+  nameable = latest.map(no => @graph.counted(no.made_on))
   var named = List<Withdrawal>(), naming = Map<TripId, List<Withdrawal>>()
   for slip in @slips {
     if @counted.has(slip.trip_id) { continue }
     edit noes = naming.get_or_insert_by(slip.trip_id, () => {
-      joined = @family.with_heirs(slip.trip_id).intersection(@counted)
+      joined = @graph.with_heirs(slip.trip_id).intersection(@counted)
       List.filled_by(latest.size, at => at).filter_map(at => {
         no = latest[at]
         is_named =
@@ -109,15 +148,18 @@ fn Records.named_by_everything(self, withdrawals: [Withdrawal]) -> List<Withdraw
 // ## The whole history
 
 pub fn load_history(edit tx: Tx, user: User, trip_id: TripId, children: [ChildId]) -> History {
-  family = past.load_family(edit tx, trip_id)
-  ends = family.current(trip_id)
-  (its_past, counted) = (family.past_of(ends), family.counted(ends))
-  withdrawals = find_withdrawals(edit tx, user, counted.keys(), children)
-  refusals = find_refusals(edit tx, user, counted.keys(), children)
-  (made, spellings) = corrections.find(edit tx, its_past)
-  all_slips = find_slips(edit tx, user, family.trips(), children)
+  graph = past.load_graph(edit tx, trip_id)
+  ends = graph.current(trip_id)
+  (its_past, counted) = (graph.past_of(ends), graph.counted(ends))
+  var withdrawals = find_withdrawals(edit tx, user, counted.keys(), children)
+  var refusals = find_refusals(edit tx, user, counted.keys(), children)
+  all = corrections.find(edit tx, graph)
+  all_slips = find_slips(edit tx, user, graph.trips(), children)
+  made = all.holding(counted).map(at => all.links[at].correction)
+  spellings = all.spellings(all.in_force_on_any(graph, ends, _ => true))
 
-  records = Records { family, counted, slips: all_slips }
+  records = Records { graph, counted, corrections: all, slips: all_slips }
+  records.heed_reversals(edit withdrawals, edit refusals)
   indirect = records.named_by_everything(withdrawals)
   var slips = take records.slips
   slips.retain(slip => counted.has(slip.trip_id))

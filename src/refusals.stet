@@ -8,7 +8,6 @@ import server/verbs { Verbs }
 import ./access { AccountId, ChildId, Signer, TripId, User }
 import ./corrections
 import ./parts { Part, Parts, SentParts }
-import ./past
 import ./quota
 import ./slips { Status }
 import ./spelling
@@ -73,9 +72,10 @@ fn save(
 
   tx.execute("""
     insert into {signer.refusals()}
-      (trip_id, reached, child_id, guardian_id, parts, other_spellings, recorded_by)
+      (trip_id, reached, child_id, guardian_id, parts, other_spellings, heeds_reversals,
+        recorded_by)
     values ({trip_id}, {reached}::bigint[], {signer.child_id}, {signer.guardian_id},
-      {json.AsText(parts)}, {spelling.as_stored(others)}, {signer.recorded_by})
+      {json.AsText(parts)}, {spelling.as_stored(others)}, true, {signer.recorded_by})
     """)
 }
 
@@ -105,19 +105,16 @@ fn refuse(
 
   // It's saved with each other spelling that those parts have on this trip.
   claim before save(_, _, _, _, parts, others) {
-    last past.load(_, of_trip) returned its_past
+    last corrections.spellings_for(_, of_trip) returned found
       and of_trip == trip_id
-      and last corrections.find(_, of_past) returned found
-      and of_past == its_past
-      and found.1.are_others(parts, others)
+      and found.are_others(parts, none, others)
   }
 
   trip = slips.find_trip_of(edit tx, user, trip_id, child_id)
   signer = user.as_signer(edit tx, child_id, new.guardian_id else user.id)
   named = parts_to_refuse(new.parts, trip.plan.value)
   reached = other_halves(edit tx, user, trip_id, child_id)
-  its_past = past.load(edit tx, trip_id)
-  (_, spellings) = corrections.find(edit tx, its_past)
-  save(edit tx, signer, trip_id, reached, named, spellings.others(named))
+  spellings = corrections.spellings_for(edit tx, trip_id)
+  save(edit tx, signer, trip_id, reached, named, spellings.others(named, none))
   Created(slips.status_of(edit tx, user, trip, child_id))
 }

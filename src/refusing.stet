@@ -15,7 +15,7 @@ fn Refusal.as_no(self) -> No {
 // ## The rule
 
 spec fn Refusal.has_named(self, part: Part, spellings: Spellings) -> Bool {
-  spellings.reads_no(@parts.value, @other_spellings, part)
+  spellings.reads_no(@parts.value, @other_spellings, @recorded_at, part)
 }
 
 spec fn History.upholds(self, refusal: Refusal, part: Part) -> Bool {
@@ -52,7 +52,9 @@ fn History.has_standing_refusal(self, topic: Topic) -> Bool {
     refusal.child_id == child
       and refusal.guardian_id == guardian
       and refusal.maker_is_guardian
-      and spelling.includes_any(refusal.parts.value, refusal.other_spellings, spellings)
+      and spelling.names_any(
+        refusal.parts.value, refusal.other_spellings, refusal.recorded_at, spellings,
+      )
       and @stands(refusal.as_no(), part, yeses)
   })
 }

@@ -154,12 +154,12 @@ data NewSlip is Json {
 // withdrawal or a refusal.
 fn reject_if_declined(history: History, signer: Signer, accepts: Parts) {
   claim fails == any part: Part {
-    history.spellings.reads(accepts, part)
+    history.spellings.reads(accepts, none, part)
       and (history.has_taken_back(signer.child_id, signer.guardian_id, part)
         or history.still_refuses(signer.child_id, signer.guardian_id, part))
   }
 
-  given = history.spellings.with_later(accepts)
+  given = history.spellings.with_later(accepts, none)
   declined = history.declined(signer.child_id, signer.guardian_id, given)
   if declined.is_empty() { return }
   fail error.with_sentence(

@@ -25,8 +25,29 @@ pub Correction is Row {
 pub fn Correction.old_part(self) -> Part { @kind.part(@from) }
 pub fn Correction.new_part(self) -> Part { @kind.part(@to) }
 
+// The time between a correction and its reversal.
+pub data Period { start: Moment, end: Moment }
+
+// When a paper was recorded. It's none for one that's being recorded now, after every reversal.
+pub type When = Moment?
+
+// With no period, it's any time.
+pub fn is_within(when: When, period: Period?) -> Bool {
+  Period { start, end } = period else return true
+  when is some(moment) and start <= moment <= end
+}
+
+pub fn overlap(one: Period?, other: Period?) -> Period? {
+  (first, second) = (one else return other, other else return one)
+  Period { start: max(first.start, second.start), end: min(first.end, second.end) }
+}
+
+// A spelling, which only goes for the papers of its `period` if it has one.
+pub data Later { name: Name, period: Period? }
+pub data Earlier { part: Part, period: Period? }
+
 // A name that was corrected, and each that it became, directly or by further corrections.
-pub data Respelling { kind: Kind, from: Name, later: List<Name> }
+pub data Respelling { kind: Kind, from: Name, later: List<Later> }
 
 fn Respelling.old_part(self) -> Part { @kind.part(@from) }
 
@@ -34,42 +55,49 @@ pub data Spellings { respellings: List<Respelling> = [] }
 
 // ## The rule
 
-spec fn Respelling.gives(self, part: Part) -> Bool {
-  any name in @later { @kind.part(name) == part }
-}
-
-// `written` has the part, or a spelling that has been corrected to it.
-pub spec fn Spellings.reads(self, written: Parts, part: Part) -> Bool {
-  written.has(part) or any one in @respellings { written.has(one.old_part()) and one.gives(part) }
-}
-
-// The part is one that `written` reads as, or has been corrected to one.
-pub spec fn Spellings.relates(self, written: Parts, part: Part) -> Bool {
-  @reads(written, part) or any one in @respellings {
-    one.old_part() == part and any name in one.later { @reads(written, one.kind.part(name)) }
+spec fn Respelling.gives(self, when: When, part: Part) -> Bool {
+  any next in @later {
+    is_within(when, next.period) and @kind.part(next.name) == part
   }
 }
 
-pub spec fn Spellings.are_others(self, written: Parts, others: Parts) -> Bool {
+// `written` has the part, or a spelling that has been corrected to it.
+pub spec fn Spellings.reads(self, written: Parts, when: When, part: Part) -> Bool {
+  written.has(part)
+    or any one in @respellings { written.has(one.old_part()) and one.gives(when, part) }
+}
+
+// The part is one that `written` reads as, or has been corrected to one.
+pub spec fn Spellings.relates(self, written: Parts, when: When, part: Part) -> Bool {
+  @reads(written, when, part) or any one in @respellings {
+    one.old_part() == part and any next in one.later {
+      is_within(when, next.period) and @reads(written, when, one.kind.part(next.name))
+    }
+  }
+}
+
+pub spec fn Spellings.are_others(self, written: Parts, when: When, others: Parts) -> Bool {
   every part: Part {
-    others.has(part) == (@relates(written, part) and not written.has(part))
+    others.has(part) == (@relates(written, when, part) and not written.has(part))
   }
 }
 
 // ## Applying it
 
 // `written`, and then each spelling that it has been corrected to.
-pub fn Spellings.with_later(self, written: Parts) -> Parts {
-  claim every part: Part { result.has(part) == @reads(written, part) }
+pub fn Spellings.with_later(self, written: Parts, when: When) -> Parts {
+  claim every part: Part { result.has(part) == @reads(written, when, part) }
 
   if @respellings.is_empty() { return written }
   given = Set.of(written.list())
   var all = written, added = Set<Part>()
   for one in @respellings {
     if not given.has(one.old_part()) { continue }
-    for name in one.later {
-      part = one.kind.part(name)
-      if not given.has(part) and added.add(part) { all.names(one.kind).push(name) }
+    for next in one.later {
+      part = one.kind.part(next.name)
+      if is_within(when, next.period) and not given.has(part) and added.add(part) {
+        all.names(one.kind).push(next.name)
+      }
     }
   }
 
@@ -77,39 +105,59 @@ pub fn Spellings.with_later(self, written: Parts) -> Parts {
 }
 
 // The parts of `plan` that `written` has, as the plan spells them.
-pub fn Spellings.among(self, plan: Parts, written: Parts) -> Parts {
+pub fn Spellings.among(self, plan: Parts, written: Parts, when: When) -> Parts {
   claim every part: Part {
-    result.has(part) == (plan.has(part) and @reads(written, part))
+    result.has(part) == (plan.has(part) and @reads(written, when, part))
   }
 
   if @respellings.is_empty() { return plan.shared_with(written) }  // This saves a copy.
-  plan.shared_with(@with_later(written))
+  plan.shared_with(@with_later(written, when))
 }
 
 // The part, and each spelling that has been corrected to it.
-pub fn Spellings.leading_to(self, part: Part) -> List<Part> {
+pub fn Spellings.leading_to(self, part: Part) -> List<Earlier> {
   claim every written: Parts {
-    @reads(written, part) == any spelling in result { written.has(spelling) }
+    every when: When {
+      @reads(written, when, part) == has_any(written, when, result)
+    }
   }
 
-  var found = Set.of([part])
+  var found = Set.of([Earlier { part, period: none }])
   for one in @respellings {
-    if one.later.any(name => one.kind.part(name) == part) { found.add(one.old_part()) }
+    for next in one.later {
+      if one.kind.part(next.name) == part {
+        found.add(Earlier { part: one.old_part(), period: next.period })
+      }
+    }
   }
 
   found.keys()
 }
 
+pub spec fn has_any(written: Parts, when: When, wanted: [Earlier]) -> Bool {
+  any spelled in wanted {
+    is_within(when, spelled.period) and written.has(spelled.part)
+  }
+}
+
+pub fn includes_any(written: Parts, when: When, wanted: [Earlier]) -> Bool {
+  claim result == has_any(written, when, wanted)
+
+  wanted.any(spelled => is_within(when, spelled.period) and written.includes(spelled.part))
+}
+
 // The other spellings of the parts in `written`, both later and earlier.
-pub fn Spellings.others(self, written: Parts) -> Parts {
-  claim @are_others(written, result)
+pub fn Spellings.others(self, written: Parts, when: When) -> Parts {
+  claim @are_others(written, when, result)
 
   if @respellings.is_empty() { return Parts {} }
-  var all = @with_later(written), added = Set<Part>()
+  var all = @with_later(written, when), added = Set<Part>()
   later = Set.of(all.list())
   for one in @respellings {
     if not later.has(one.old_part())
-        and one.later.any(name => later.has(one.kind.part(name)))
+        and one.later.any(
+          next => is_within(when, next.period) and later.has(one.kind.part(next.name))
+        )
         and added.add(one.old_part()) {
       all.names(one.kind).push(one.from)
     }
@@ -118,11 +166,16 @@ pub fn Spellings.others(self, written: Parts) -> Parts {
   all.without(written)
 }
 
+// Papers that are in the same periods are read alike.
+pub fn Spellings.periods(self) -> List<Period> {
+  Set.of(@respellings.flat_map(one => one.later.filter_map(next => next.period))).keys()
+}
+
 // Each name that was corrected, or was corrected to.
 pub fn Spellings.names(self) -> Parts {
   var all = Parts {}, added = Set<Part>()
   for one in @respellings {
-    for name in [one.from] + one.later {
+    for name in [one.from] + one.later.map(next => next.name) {
       if added.add(one.kind.part(name)) { all.names(one.kind).push(name) }
     }
   }
@@ -138,40 +191,47 @@ pub fn as_stored(others: Parts) -> Others {
   if others.is_empty() { none } else { some(json.AsText(others)) }
 }
 
-pub spec fn Spellings.reads_no(self, named: Parts, others: Others, part: Part) -> Bool {
-  @reads(named, part) or (others is some(more) and @reads(more.value, part))
+pub spec fn Spellings.reads_no(self, named: Parts, others: Others, when: When, part: Part) -> Bool {
+  @reads(named, when, part) or (others is some(more) and @reads(more.value, when, part))
 }
 
-pub fn includes_any(named: Parts, others: Others, wanted: [Part]) -> Bool {
-  named.includes_any(wanted) or (others is some(more) and more.value.includes_any(wanted))
+pub fn names_any(named: Parts, others: Others, when: When, wanted: [Earlier]) -> Bool {
+  includes_any(named, when, wanted)
+    or (others is some(more) and includes_any(more.value, when, wanted))
 }
 
 // ## What follows
 
-// After one more correction, whatever had the old spelling has the new. Nothing else changes.
+// After one more correction that takes none back, whatever had the old spelling has the new.
+// Nothing else changes.
 pub spec fn Spellings.follows_by(self, then: Spellings, new: Correction) -> Bool {
   every written: Parts {
-    every part: Part {
-      @reads(written, part)
-        == (then.reads(written, part)
-          or (part == new.new_part() and then.reads(written, new.old_part())))
+    every when: When {
+      every part: Part {
+        @reads(written, when, part)
+          == (then.reads(written, when, part)
+            or (part == new.new_part() and then.reads(written, when, new.old_part())))
+      }
     }
   }
 }
 
-// If a no is about a part that a slip accepts, it's stored with the spelling that's on the slip. So
-// it's about that spelling on any other trip, whichever corrections hold there.
+// If a new no is about a part that a slip accepts, it's stored with the spelling that's on the
+// slip. So it's about that spelling on any other trip, whichever corrections hold there. That
+// leaves out a slip that only accepts the part by a reversal.
 pub proof fn a_no_has_the_slips_spelling(
   here: Spellings,
   elsewhere: Spellings,
   named: Parts,
   others: Parts,
+  when: When,
   signed: Parts,
   part: Part,
 ) {
-  require here.reads(named, part) and here.reads(signed, part) and here.are_others(named, others)
+  require here.reads(named, none, part) and here.reads(signed, none, part)
+  require here.are_others(named, none, others)
 
   claim any spelled: Part {
-    signed.has(spelled) and elsewhere.reads_no(named, as_stored(others), spelled)
+    signed.has(spelled) and elsewhere.reads_no(named, as_stored(others), when, spelled)
   }
 }

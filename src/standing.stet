@@ -60,7 +60,7 @@ spec fn No.is_answered_by(self, slip: Slip, part: Part, spellings: Spellings) ->
   slip.child_id == @child_id
     and slip.guardian_id == @guardian_id
     and slip.id > @id
-    and spellings.reads(slip.accepted.value, part)
+    and spellings.reads(slip.accepted.value, slip.recorded_at, part)
 }
 
 // A withdrawal that still stands holds even against later slips, since those are for other trips.
@@ -110,7 +110,8 @@ fn History.yeses(self, topic: Topic) -> Yeses {
   spellings = @spellings.leading_to(part)
   var latest = Map<TripId, Int>()
   for slip in @slips {
-    if slip.is_from(child, guardian) and slip.accepted.value.includes_any(spellings) {
+    if slip.is_from(child, guardian)
+        and spelling.includes_any(slip.accepted.value, slip.recorded_at, spellings) {
       latest[slip.trip_id] = max(latest.get(slip.trip_id) else slip.id, slip.id)
     }
   }
@@ -146,7 +147,9 @@ fn History.has_standing_withdrawal(self, topic: Topic) -> Bool {
     withdrawal.child_id == child
       and withdrawal.guardian_id == guardian
       and withdrawal.parts is some(named)
-      and spelling.includes_any(named.value, withdrawal.other_spellings, spellings)
+      and spelling.names_any(
+        named.value, withdrawal.other_spellings, withdrawal.recorded_at, spellings,
+      )
       and @stands(withdrawal.as_no(), part, yeses)
   })
 }

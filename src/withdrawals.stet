@@ -29,7 +29,8 @@ spec fn has_signed(history: History, guardian: AccountId, wanted: Parts?) -> Boo
     every part: Part {
       if named.has(part) {
         any slip in history.slips {
-          slip.guardian_id == guardian and history.spellings.relates(slip.accepted.value, part)
+          slip.guardian_id == guardian
+            and history.spellings.relates(slip.accepted.value, slip.recorded_at, part)
         }
       }
     }
@@ -44,7 +45,9 @@ fn was_accepted(wanted: Parts?, signed: [Slip], spellings: Spellings) -> Bool {
   claim if wanted is some(named) {
     result == every part: Part {
       if named.has(part) {
-        any slip in signed { spellings.relates(slip.accepted.value, part) }
+        any slip in signed {
+          spellings.relates(slip.accepted.value, slip.recorded_at, part)
+        }
       }
     }
   }
@@ -54,12 +57,14 @@ fn was_accepted(wanted: Parts?, signed: [Slip], spellings: Spellings) -> Bool {
   for at, slip in signed {
     invariant every part: Part {
       unmatched.has(part)
-        == (named.has(part)
-          and every done in signed[..at] { not spellings.relates(done.accepted.value, part) })
+        == (named.has(part) and every done in signed[..at] {
+          not spellings.relates(done.accepted.value, done.recorded_at, part)
+        })
     }
 
-    unmatched =
-      unmatched.without(slip.accepted.value).without(spellings.others(slip.accepted.value))
+    unmatched = unmatched
+      .without(slip.accepted.value)
+      .without(spellings.others(slip.accepted.value, slip.recorded_at))
   }
 
   unmatched.is_empty()
@@ -129,13 +134,12 @@ fn could_take_more(edit tx: Tx, signer: Signer, trip_id: TripId, lineage: [TripI
 
 // Those of the parts that it names, or else of all that it could have named, in any spelling.
 fn other_spellings(history: History, guardian: AccountId, wanted: Parts?) -> Parts {
-  if wanted is some(named) { return history.spellings.others(named) }
-  accepted = history.spellings.names().filter(part => {
-    history.slips.any(slip => slip.guardian_id == guardian and slip.accepted.value.includes(part))
-  })
-
-  nameable = accepted.with_all(history.spellings.others(accepted))
-  nameable.with_all(history.spellings.others(nameable)).without(accepted)
+  if wanted is some(named) { return history.spellings.others(named, none) }
+  consent.others_of_everything(
+    history.spellings,
+    history.slips,
+    slip => slip.guardian_id == guardian,
+  )
 }
 
 fn save(edit tx: Tx, signer: Signer, trip_ids: [TripId], parts: Parts?, others: Parts) {
@@ -147,9 +151,10 @@ fn save(edit tx: Tx, signer: Signer, trip_ids: [TripId], parts: Parts?, others: 
   reached = trips.current_heirs(edit tx, trip_ids)
   tx.execute("""
     insert into {signer.withdrawals()}
-      (trip_ids, reached, child_id, guardian_id, parts, other_spellings, recorded_by)
+      (trip_ids, reached, child_id, guardian_id, parts, other_spellings, heeds_reversals,
+        recorded_by)
     values ({trip_ids}::bigint[], {reached}::bigint[], {signer.child_id}, {signer.guardian_id},
-      {named}, {spelling.as_stored(others)}, {signer.recorded_by})
+      {named}, {spelling.as_stored(others)}, true, {signer.recorded_by})
     """)
 }
 
@@ -176,7 +181,7 @@ fn withdraw(user: User, edit tx: Tx, trip_id: TripId, child_id: ChildId, new: Ne
   // It's saved with each other spelling that the parts it names have on this trip.
   claim before save(_, _, _, parts, others) {
     last records.load_history returned history
-      and if parts is some(named) { history.spellings.are_others(named, others) }
+      and if parts is some(named) { history.spellings.are_others(named, none, others) }
   }
 
   history = records.load_history(edit tx, user, trip_id, [child_id])
