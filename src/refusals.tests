@@ -1,3 +1,4 @@
+import json
 import keys
 import tasks
 import server/scenarios { Reply }
@@ -26,8 +27,6 @@ fn divided_into(trip: Int, drafts: [Text]) -> List<Int> {
   made = divide(trip, drafts)
   List.filled_by(drafts.size, at => made.int_at("trips.{at}.id"))
 }
-
-fn seat(family: Family, trip: Int) { school.edit_trip(trip, "\{\"children\":[{family.child}]}") }
 
 // ## Recording
 
@@ -109,7 +108,7 @@ test "a refusal is listed for a half that the child wasn't on, and for no unrela
     (with_ann, unrelated) = (draft(lake, [ann.child]), add_trip(lake, []))
     halves = divided_into(add_trip(lake, [ann.child]), [with_ann, with_ann, draft(lake, [])])
     expect ann.refuse(halves[0], swim).status() == 201
-    for trip in [halves[2], unrelated] { seat(ann, trip) }
+    for trip in [halves[2], unrelated] { ann.seat(trip) }
     expect (halves + [unrelated]).map(trip => count_refusals(ann, trip)) == [1, 0, 1, 0]
   })
 }
@@ -227,7 +226,7 @@ test "a half that the child was on is left alone, and moving them to another doe
     (maria, tom) = add_anns_parents()
     thirds = refused_on_one_of_three(maria, tom)
     expect departure(thirds[1]) == "Ann"
-    seat(tom, thirds[2])
+    tom.seat(thirds[2])
     expect departure(thirds[2]) == swim_is_refused
 
     expect tom.sign(thirds[2], swim).json_at("cleared") == "true"
@@ -249,7 +248,7 @@ test "once halves are combined, it takes a yes on the refusal's own, or else on 
   with_server(() => {
     (maria, tom) = add_anns_parents()
     thirds = refused_on_one_of_three(maria, tom)
-    seat(tom, thirds[2])
+    tom.seat(thirds[2])
     expect tom.sign(thirds[accepted_on], swim).status() == 201
     expect departure(combine(combined.map(at => thirds[at]), lake).int_at("id")) == expected
   })
@@ -319,5 +318,100 @@ test "a paper slip that races with a refusal never overrides it" {
     page = secretary().get(ann.path(trip))
     expect statuses == [if page.int_at("slips.size") == 1 { 201 } else { 409 }, 201]
     expect parts_at(page, "refused") == "Swim"
+  })
+}
+
+// ## Resuming a trip that the child wasn't on
+
+// Ann's trip and Ben's are combined, Tom signs, and they're divided back with these rosters.
+fn combined_and_resumed(tom: Family, old_trips: [Int], rosters: [List<Int>]) -> List<Int> {
+  together = combine(old_trips, lake).int_at("id")
+  expect tom.sign(together, lake).status() == 201
+  divided_into(together, List.filled_by(2, at => resuming(old_trips[at], lake, rosters[at])))
+}
+
+// Maria refuses these parts on Ann's trip, which comes before Ben's.
+fn refused_beside_ben(parts: Str) -> (Family, Family, Int, List<Int>) {
+  ((maria, tom), ben) = (add_anns_parents(), add_family("Ben").child)
+  old_trips: List<Int> = [add_trip(lake, [tom.child]), add_trip(lake, [ben])]
+  expect maria.refuse(old_trips[0], parts).status() == 201
+  (maria, tom, ben, old_trips)
+}
+
+fn Family.refused(self, trip: Int) -> Text { parts_at(@client.get(@path(trip)), "refused") }
+
+test "a refusal stands on the other side too, even if the child is only moved there later" {
+  is_moved_later = each(false, true)
+  with_server(() => {
+    (maria, tom, ben, old_trips) = refused_beside_ben(swim)
+    rosters: List<List<Int>> = if is_moved_later {
+      [[tom.child], [ben]]
+    } else {
+      [[ben], [tom.child]]
+    }
+
+    again = combined_and_resumed(tom, old_trips, rosters)
+    if is_moved_later { tom.move(again[0], again[1]) }
+    expect tom.lacks(again[1]) == "Swim" and tom.refused(again[1]) == "Swim"
+    expect count_refusals(tom, again[1]) == 1 and asked_of(maria.client) == ""
+
+    question = enter_paper(maria, again[1], "slips", "\"accepts\":{swim}")
+    expect question.status() == 409 and question.text_at("code") == "was_withdrawn"
+    expect maria.sign(again[1], swim).json_at("cleared") == "true"
+    expect count_refusals(tom, again[1]) == 1
+  })
+}
+
+test "only what still stood is carried over, however it's corrected afterward" {
+  (accepted, refused) = each(("Swim", "Hike"), ("Hike Swim", ""))
+  with_server(() => {
+    (maria, tom, ben, old_trips) = refused_beside_ben(`{"activities":["Hike","Swim"]}`)
+    yes = json.object().put("activities", accepted.words().map(word => "{word}")).finish()
+    expect maria.sign(old_trips[0], yes).status() == 201
+    trip = combined_and_resumed(tom, old_trips, [[ben], [tom.child]])[1]
+    expect tom.lacks(trip) == refused and tom.refused(trip) == refused
+    expect count_refusals(tom, trip) == if refused.is_empty() { 0 } else { 1 }
+
+    expect school.correct(trip, "activities", "Swim", "Swimming").status() == 200
+    expect school.correct(trip, "activities", "Hike", "Hiking").status() == 200
+    expect tom.refused(trip) == refused.replace("Hike", "Hiking")
+  })
+}
+
+test "nothing changes if the resumed trip did have the child" {
+  with_server(() => {
+    (_, tom, ben, old_trips) = refused_beside_ben(swim)
+    tom.seat(old_trips[1])
+    again = combined_and_resumed(tom, old_trips, [[tom.child], [tom.child, ben]])
+    expect tom.refused(again[0]) == "Swim" and tom.lacks(again[1]) == ""
+  })
+}
+
+test "a refusal that's carried over is passed on, and has to be answered on each side" {
+  (answered_on, refused) = each((0, "Swim"), (1, "Swim"), (2, ""))
+  with_server(() => {
+    (maria, tom, ben, old_trips) = refused_beside_ben(swim)
+    again = combined_and_resumed(tom, old_trips, [[tom.child], [tom.child, ben]])
+    third = add_trip(lake, [])
+    again_too = combined_and_resumed(tom, [again[1], third], [[ben], [tom.child]])
+    expect tom.refused(again_too[1]) == "Swim"
+
+    for at, trip in [again[0], again_too[1]] {
+      if answered_on == at or answered_on == 2 { expect maria.sign(trip, swim).status() == 201 }
+    }
+
+    together = combine([again[0], again_too[1]], lake).int_at("id")
+    expect tom.refused(together) == refused and count_refusals(tom, together) == 1
+  })
+}
+
+test "it's carried over while its maker isn't the child's guardian, and counts once they are" {
+  with_server(() => {
+    (maria, tom, ben, old_trips) = refused_beside_ben(swim)
+    school.set_guardians(tom.child, [tom.guardian])
+    trip = combined_and_resumed(tom, old_trips, [[ben], [tom.child]])[1]
+    expect tom.lacks(trip) == ""
+    school.set_guardians(tom.child, [maria.guardian, tom.guardian])
+    expect tom.refused(trip) == "Swim"
   })
 }
