@@ -85,7 +85,11 @@ data Bundle {
   papers: List<Int> = [],
   voided: Map<Int, Choice> = Map(),
   corrections: List<Int> = [],
+  handovers: List<Handover> = [],
 }
+
+// What a child was still refused on the `divided` trip was handed over after this many `papers`.
+data Handover { kid: Kid, divided: Int, papers: Int }
 
 fn handed_to(id: Int, bundles: [Bundle]) -> List<Bundle> {
   bundles.map(bundle => Bundle { ..bundle, trips: bundle.trips.union(Set.of([id])) })
@@ -118,6 +122,7 @@ data Office {
   replaced: List<Outing> = [],
   papers: List<Paper> = [],
   corrections: List<Correction> = [],
+  handed_over: Set<Int> = Set(),  // the trips that any handover is from
 }
 
 // Where a withdrawal is sent. Replaced trips are counted back from the latest.
@@ -204,29 +209,87 @@ fn Office.withdrawn_by(self, outing: Outing, note: Int) -> Choice {
   withdrawn
 }
 
-// The parts that an adult has named on a no of this kind, with no later yes in the same bundle. If
-// the outing has bundles that the no was meant for, its copies in the others aren't read.
-fn Office.unanswered(self, kind: Kind, outing: Outing, kid: Kid, adult: Adult) -> Choice {
+// The words that the no at `note` is still open for, whether it names them or not. It's open in a
+// bundle that it was filed in or handed over to, until a later slip there `answers` it. If the
+// outing has bundles that the no was meant for, its copies in the others aren't read.
+fn Office.open_in(
+  self,
+  outing: Outing,
+  note: Int,
+  on_divided: Map<Int, Choice>,
+  answers: fn(Outing, Int) -> Choice,
+) -> Choice {
+  no = @papers[note]
+  has_its_own = outing.bundles.any(bundle => bundle.trips.has_any(no.meant_for))
   var standing: Choice = 0
   for bundle in outing.bundles {
-    var open: Choice = 0
-    for at in bundle.papers {
-      paper = @papers[at]
-      if not paper.is_from(kid, adult) { continue }
-      if paper.kind == :slip {
-        open &= ~@read_for(outing, at, paper.choice)
-      } else if paper.kind == kind
-          and paper.choice != 0
-          and (bundle.trips.has_any(paper.meant_for)
-            or not outing.bundles.any(other => other.trips.has_any(paper.meant_for))) {
-        open |= @read_for(outing, at, paper.choice | paper.other_spellings)
-      }
+    var starts = bundle.handovers
+      .filter(handover => no.kind == :refusal and handover.kid == no.from.kid)
+      .map(handover => (handover.papers, on_divided.get(handover.divided) else 0))
+    if bundle.papers.has(note) and (bundle.trips.has_any(no.meant_for) or not has_its_own) {
+      starts.push((note, 0xff))
     }
 
-    standing |= open
+    for (start, words_then) in starts {
+      var open = words_then
+      for at in bundle.papers {
+        slip = @papers[at]
+        if at >= start and slip.kind == :slip and slip.is_from(no.from.kid, no.from.adult) {
+          open &= ~answers(outing, at)
+        }
+      }
+
+      standing |= open
+    }
   }
 
   standing
+}
+
+// The same, for each trip that was divided with a handover, oldest first.
+fn Office.open_on_divided(self, note: Int, answers: fn(Outing, Int) -> Choice) -> Map<Int, Choice> {
+  var found = Map<Int, Choice>()
+  for outing in @replaced {
+    if @handed_over.has(outing.id) { found[outing.id] = @open_in(outing, note, found, answers) }
+  }
+
+  found
+}
+
+fn with_corrections_of(other: Outing, outing: Outing) -> Outing {
+  Outing { ..outing, bundles: [Bundle { corrections: outing.corrections() + other.corrections() }] }
+}
+
+fn Office.named_by(self, outing: Outing, note: Int) -> Choice {
+  @read_for(outing, note, @papers[note].about | @papers[note].other_spellings)
+}
+
+// A slip on a divided trip is read with that trip's corrections too.
+fn Office.still_open_on_divided(self, outing: Outing, note: Int) -> Map<Int, Choice> {
+  @open_on_divided(note, (divided, at) => {
+    @read_for(with_corrections_of(divided, outing), at, @papers[at].choice)
+  })
+}
+
+// The parts that an adult has named on a no of this kind, and that it's still open for.
+fn Office.unanswered(self, kind: Kind, outing: Outing, kid: Kid, adult: Adult) -> Choice {
+  var standing: Choice = 0
+  for note, no in @papers {
+    if no.kind != kind or no.choice == 0 or not no.is_from(kid, adult) { continue }
+    on_divided = @still_open_on_divided(outing, note)
+    standing |= @named_by(outing, note)
+      & @open_in(outing, note, on_divided, (_, at) => @read_for(outing, at, @papers[at].choice))
+  }
+
+  standing
+}
+
+fn Office.was_handed_over(self, outing: Outing, note: Int) -> Bool {
+  on_divided = @still_open_on_divided(outing, note)
+  outing.bundles.flat_map(bundle => bundle.handovers).any(handover => {
+    handover.kid == @papers[note].from.kid
+      and ((on_divided.get(handover.divided) else 0) & @named_by(outing, note)) != 0
+  })
 }
 
 // Reads one adult's papers in the folder, from the oldest to the newest.
@@ -567,8 +630,23 @@ fn Office.divide(edit self, halves: [Half]) {
   }
 
   @replaced.push(whole)
-  @outings[0] = whole.half(made.int_at("trips.0.id"), halves[0])
-  @outings.push(whole.half(made.int_at("trips.1.id"), halves[1]))
+  @outings[0] = @new_half(whole, made.int_at("trips.0.id"), halves[0])
+  second = @new_half(whole, made.int_at("trips.1.id"), halves[1])
+  @outings.push(second)
+}
+
+// One that resumes a trip is handed the refusals for each child who wasn't on that trip.
+fn Office.new_half(edit self, whole: Outing, id: Int, half: Half) -> Outing {
+  var made = whole.half(id, half)
+  resumed = @replaced.first_where(earlier => earlier.id == half.resumes) else return made
+  for kid in Kid.all.filter(kid => not resumed.kids.has(kid)) {
+    @handed_over.add(whole.id)
+    for edit bundle in made.bundles {
+      bundle.handovers.push(Handover { kid, divided: whole.id, papers: @papers.size })
+    }
+  }
+
+  made
 }
 
 // This compares the server with itself, so it doesn't share any mistake of the model's.
@@ -788,7 +866,11 @@ fn Office.expect_page(self, outing: Outing, kid: Kid) {
     }
   }
 
-  refusals = own.map(at => @papers[at]).filter(paper => paper.kind == :refusal)
+  refusals = List
+    .filled_by(@papers.size, at => at)
+    .filter(at => @papers[at].kind == :refusal and @papers[at].from.kid == kid)
+    .filter(at => own.has(at) or @was_handed_over(outing, at))
+    .map(at => @papers[at])
   expect page.int_at("refusals.size") == refusals.size
   for i, refusal in refusals {
     @expect_sender(page, "refusals.{i}", refusal.from)

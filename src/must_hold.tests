@@ -207,3 +207,34 @@ test "a correction that has been taken back clears nobody for the mistaken spell
     for half in term.trips { expect term.standings(half)[0].missing.has(mistake) }
   })
 }
+
+test "resuming a trip that a child wasn't on never frees them from a refusal" {
+  set_time_limit(5m)
+  seed = each(0..24)
+  with_server(() => {
+    var term = drawn_term(seed)
+    for _ in 0..2 {
+      term.trips.push(school.add_trip(plan_with(term.some_of(activities)), []))
+      term.rng.shuffle(edit term.trips)
+      (own, other) = (term.trips[0], term.trips[1])
+      term.seat_both(own)
+      refused = only(term.some_of(planned(own)))
+      for twin in term.twins { expect twin.refuse(own, refused).status() == 201 }
+      term.record_a_paper(own)
+
+      term.seat_both(other, false)
+      plan = plan_with(term.some_of(activities))
+      together = school.combine([own, other], plan).int_at("id")
+      if term.rng.chance(0.5) { _ = term.correct(together) }
+      term.record_a_paper(together)
+      term.seat_both(together)
+      before = term.standings(together)[0].refused
+
+      halves = [school.resuming(other, plan, []), school.resuming(own, plan, term.both())]
+      made = school.divide(together, halves)
+      term.trips[0] = made.int_at("trips.0.id")
+      term.trips[1] = made.int_at("trips.1.id")
+      expect term.standings(term.trips[0])[0].refused.has_all(before)
+    }
+  })
+}
