@@ -22,6 +22,7 @@
 16. A correction changes nothing on an unrelated trip.
 17. Withdrawing everything leaves no more of a guardian's earlier consent than naming each part would.
 18. Where a correction has been taken back, it clears nobody for the mistaken spelling.
+19. Resuming a trip that a child wasn't on never frees them from a refusal.
 
 ## Other rules
 - Without a refusal, either guardian's consent is enough, and each can withdraw only their own. If both accepted swimming and one withdraws, the child is still cleared.
@@ -32,7 +33,7 @@
 - A plan needs a date and a destination. A trip of several days lists each one.
 - A slip may accept only some of the plan, or parts that aren't in it, which count if they're added.
 - A slip counts for the trip that it was signed for, and for every trip that's made from that one, until one drops it by resuming another.
-- Resuming only drops papers. It never brings back any that the divided trip had dropped already.
+- Resuming never brings back any papers that the divided trip had dropped already.
 - A trip can't resume the very one that's divided, and gets 409 `cannot_resume`. Leaving `resumes` out has the same effect.
 - A withdrawal that's made after trips were joined holds for each trip that resumes one of them, even if it was made on a half that stayed apart. One of those that was stored before `resumes` existed is taken to be from before the joining.
 - A child who's taken off a roster keeps their slips. To call a trip off, empty its roster.
@@ -51,6 +52,7 @@
 - A refusal with `{}` names the parts that the plan has then, once each, and none that's added later. A refused part that's out of the plan holds nobody back, and is refused again if it returns.
 - A refusal holds for its own trip, and for each current one that shares a past with it and didn't then have the child on its roster. As with a withdrawal, that includes trips that were combined and divided back. It goes on to the trips that are made from any of those, until one drops it by resuming another.
 - So a half that the child was already on is left alone, until it's combined with one that the refusal holds for.
+- When a new trip resumes one whose roster didn't have the child, each refusal that stands on the divided trip stands on the new one too, for the parts that are still unanswered, even if the child is only moved there later. It counts as one from before the division, so it has to be answered on each side, or it still stands when they're combined again.
 - A refusal ends part by part, as a standing withdrawal does. A slip ends it even while the part is out of the plan, so a secretary needs `signed_again` then too.
 - A guardian who has used up their overall quota can't refuse, even with `{}`. They can only withdraw everything, which leaves the other guardian's consent standing.
 - A correction holds for the trips that a slip for its trip would count for. Wherever these rules say that a slip accepts a part, or that a withdrawal or a refusal names it, an earlier spelling will do, whenever the paper was recorded.

@@ -7,7 +7,7 @@ import sql { Row }
 import ./access { AccountId, ChildId, TripId }
 import ./parts { Part, Parts }
 import ./past { Past }
-import ./spelling { Correction, Others, Spellings }
+import ./spelling { Correction, Earlier, Others, Spellings }
 
 // Papers of all kinds are numbered from one sequence, so the higher `id` is the later word.
 pub data Slip {
@@ -54,7 +54,11 @@ pub Withdrawal is Json {
 
 pub Withdrawal is Row
 
-// It holds for `trip_id` and `reached`, and for the trips that are made from them.
+// For each part, the trips that a refusal of it was carried onto when they resumed another.
+pub type Carried = Frozen<Map<Part, List<TripId>>>
+
+// It holds for `trip_id` and `reached`, for the trips that it's `carried` onto, and for those that
+// are made from any of them.
 pub data Refusal {
   id: Int,
   trip_id: TripId,
@@ -67,9 +71,10 @@ pub data Refusal {
   heeds_reversals: Bool,
   recorded_by: AccountId,
   recorded_at: Moment,
+  carried: Carried = Frozen.of(Map()),
 }
 
-pub Refusal is Row
+pub Refusal is Row { skip carried }
 
 // The other spellings that a withdrawal of everything is stored with. They're those that it would
 // have if it named each part of these slips, in every spelling that it could.
@@ -195,7 +200,7 @@ pub fn Withdrawal.takes_all_of(self, slip: Slip) -> Bool {
 }
 
 // What a guardian can say yes or no to.
-type Topic = (ChildId, AccountId, Part)
+pub type Topic = (ChildId, AccountId, Part)
 
 // The id of each guardian's latest no to each part, for each child. Comparing every slip with every
 // withdrawal instead would let one guardian's papers hold up a departure list.

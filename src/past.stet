@@ -105,6 +105,19 @@ pub fn graph_of(ids: [TripId], links: [Link]) -> Graph {
 
 pub fn Graph.trips(self) -> List<TripId> { @positions.keys() }
 
+pub data Resumption { trip_id: TripId, divided: TripId, resumed: TripId }
+
+// The trips that resume another, with those of an older trip's division first.
+pub fn Graph.resumptions(self) -> List<Resumption> {
+  @links
+    .filter_map(link => Resumption {
+      trip_id: link.trip_id,
+      divided: link.source_id,
+      resumed: try link.resumes,
+    })
+    .sorted_by(piece => piece.divided.value)
+}
+
 // The trip, and all that were made from it.
 pub fn Graph.with_heirs(self, trip_id: TripId) -> Set<TripId> {
   var heirs = Set.of([trip_id])

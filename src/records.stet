@@ -1,12 +1,15 @@
 // Finding all that bears on a trip. A no reaches other trips than its own, so what it takes can
 // depend on their papers too. That's worked out afresh each time, and nothing of it is stored.
+part carrying
+
 import sql
 import server/db { Tx }
 import ./access { AccountId, ChildId, TripId, User }
 import ./chaining { Corrections }
-import ./consent { History, Refusal, Slip, Withdrawal }
+import ./consent { History, No, Refusal, Slip, Topic, Withdrawal, Yeses }
 import ./corrections
-import ./past { Graph }
+import ./parts { Part }
+import ./past { Graph, Past, Resumption }
 import ./spelling { Spellings }
 import ./trips
 
@@ -60,6 +63,18 @@ fn find_withdrawals(
 // `counted` has the trips whose slips count for the one in question. `slips` has the others' too.
 data Records { graph: Graph, counted: Set<TripId>, corrections: Corrections, slips: List<Slip> }
 
+// The corrections that would be in force if this trip were combined with the other.
+fn Records.in_force_along_with(self, other: TripId) -> List<Size> {
+  @corrections.in_force(@corrections.holding(@counted.union(@graph.counted([other]))))
+}
+
+// Whose no it is, and the trips that it was made on and reached. Of several with one address, the
+// latest does all that the others do, for any part that it names. So only that one need be
+// followed, and a guardian who records thousands doesn't hold up a departure list.
+type Address = (ChildId, AccountId, List<TripId>, List<TripId>)
+
+fn address_of(no: No) -> Address { (no.child_id, no.guardian_id, no.made_on, no.reached) }
+
 // ## What an older build stored
 
 // It gave a no the spellings of corrections that had been taken back. So if a reversal came before
@@ -99,16 +114,10 @@ fn Records.heed_reversals(self, edit withdrawals: List<Withdrawal>, edit refusal
 
 // ## Withdrawals of everything
 
-// Whose no it is, and the trips that it was made on and reached. Of several with one address, the
-// latest takes all that the others do, for any part that it names.
-type Address = (ChildId, AccountId, List<TripId>, List<TripId>)
-
 fn latest_of_everything(withdrawals: [Withdrawal]) -> List<Withdrawal> {
   var seen = Set<Address>(), latest = List<Withdrawal>()
   for _, no in reverse withdrawals {
-    if no.parts is none and seen.add((no.child_id, no.guardian_id, no.made_on, no.reached)) {
-      latest.push(no)
-    }
+    if no.parts is none and seen.add(address_of(no.as_no())) { latest.push(no) }
   }
 
   latest
@@ -152,7 +161,7 @@ pub fn load_history(edit tx: Tx, user: User, trip_id: TripId, children: [ChildId
   ends = graph.current(trip_id)
   (its_past, counted) = (graph.past_of(ends), graph.counted(ends))
   var withdrawals = find_withdrawals(edit tx, user, counted.keys(), children)
-  var refusals = find_refusals(edit tx, user, counted.keys(), children)
+  var refusals = find_refusals(edit tx, user, graph.trips(), children)
   all = corrections.find(edit tx, graph)
   all_slips = find_slips(edit tx, user, graph.trips(), children)
   made = all.holding(counted).map(at => all.links[at].correction)
@@ -160,6 +169,8 @@ pub fn load_history(edit tx: Tx, user: User, trip_id: TripId, children: [ChildId
 
   records = Records { graph, counted, corrections: all, slips: all_slips }
   records.heed_reversals(edit withdrawals, edit refusals)
+  divisions = records.find_divisions(edit tx, user, refusals.map(no => no.child_id))
+  records.carry(edit refusals, divisions, spellings)
   indirect = records.named_by_everything(withdrawals)
   var slips = take records.slips
   slips.retain(slip => counted.has(slip.trip_id))

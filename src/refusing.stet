@@ -1,7 +1,7 @@
 // Which parts are refused. A refusal stands as a withdrawal does, but against everyone's slips.
 part of consent
 
-fn Refusal.as_no(self) -> No {
+pub fn Refusal.as_no(self) -> No {
   No {
     id: @id,
     child_id: @child_id,
@@ -9,6 +9,7 @@ fn Refusal.as_no(self) -> No {
     made_on: [@trip_id],
     lineage: [],  // It doesn't hold for earlier trips, or it would for all of their halves.
     reached: @reached,
+    carried: @carried,
   }
 }
 
@@ -42,6 +43,12 @@ pub spec fn History.refuses_exactly(self, child: ChildId, plan: Parts, refused: 
 }
 
 // ## Applying it
+
+pub fn Refusal.all_named(self, spellings: Spellings) -> List<Part> {
+  named = spellings.with_later(@parts.value, @recorded_at).list()
+  more = @other_spellings else return named
+  named + spellings.with_later(more.value, @recorded_at).list()
+}
 
 fn History.has_standing_refusal(self, topic: Topic) -> Bool {
   claim result == @still_refuses(topic.0, topic.1, topic.2)

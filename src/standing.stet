@@ -2,16 +2,17 @@
 part of consent
 
 // Who said no, when and where. It also holds for the trips in `lineage` and `reached`.
-data No {
+pub data No {
   id: Int,
   child_id: ChildId,
   guardian_id: AccountId,
   made_on: List<TripId>,
   lineage: List<TripId>,
   reached: List<TripId>,
+  carried: Carried = Frozen.of(Map()),
 }
 
-fn Withdrawal.as_no(self) -> No {
+pub fn Withdrawal.as_no(self) -> No {
   No {
     id: @id,
     child_id: @child_id,
@@ -34,6 +35,10 @@ spec fn No.starts_on(self, trip_id: TripId, past: Past) -> Bool {
   }
 }
 
+spec fn No.is_carried_onto(self, trip_id: TripId, part: Part) -> Bool {
+  @carried.get(part) is some(onto) and onto.has(trip_id)
+}
+
 // Some line of trips leads from the no to the step `at`, and its guardian has since accepted `part`
 // on none of them.
 spec fn No.stands_at(
@@ -51,9 +56,11 @@ spec fn No.stands_at(
   not (any slip in slips {
     slip.trip_id == step.trip_id and @is_answered_by(slip, part, spellings)
   })
-    and (@starts_on(step.trip_id, past) or any source in step.sources {
-      source < at and @stands_at(part, slips, spellings, past, source)
-    })
+    and (@starts_on(step.trip_id, past)
+      or @is_carried_onto(step.trip_id, part)
+      or any source in step.sources {
+        source < at and @stands_at(part, slips, spellings, past, source)
+      })
 }
 
 spec fn No.is_answered_by(self, slip: Slip, part: Part, spellings: Spellings) -> Bool {
@@ -84,7 +91,7 @@ fn No.first_trips(self, past: Past) -> List<TripId> {
 }
 
 // For each trip, the id of the latest slip that says yes to one topic.
-data Yeses { latest: Map<TripId, Int> = Map() }
+pub type Yeses { latest: Map<TripId, Int> = Map() }
 
 fn Yeses.has_after(self, trip_id: TripId, id: Int) -> Bool {
   @latest.get(trip_id) is some(last) and last > id
@@ -103,15 +110,17 @@ spec fn Yeses.are_all_in(self, history: History, topic: Topic) -> Bool {
   }
 }
 
-fn History.yeses(self, topic: Topic) -> Yeses {
-  claim result.are_all_in(self, topic)
+pub fn Yeses.new(slips: [Slip], is_yes: pure fn(Slip) -> Bool) -> Yeses {
+  claim every trip_id: TripId {
+    every id: Int {
+      (result.latest.get(trip_id) is some(last) and last > id)
+        == any slip in slips { slip.trip_id == trip_id and slip.id > id and is_yes(slip) }
+    }
+  }
 
-  (child, guardian, part) = topic
-  spellings = @spellings.leading_to(part)
   var latest = Map<TripId, Int>()
-  for slip in @slips {
-    if slip.is_from(child, guardian)
-        and spelling.includes_any(slip.accepted.value, slip.recorded_at, spellings) {
+  for slip in slips {
+    if is_yes(slip) {
       latest[slip.trip_id] = max(latest.get(slip.trip_id) else slip.id, slip.id)
     }
   }
@@ -119,23 +128,71 @@ fn History.yeses(self, topic: Topic) -> Yeses {
   Yeses { latest }
 }
 
+pub fn yeses_to(slips: [Slip], child: ChildId, guardian: AccountId, spellings: [Earlier]) -> Yeses {
+  Yeses(slips, slip => {
+    slip.is_from(child, guardian)
+      and spelling.includes_any(slip.accepted.value, slip.recorded_at, spellings)
+  })
+}
+
+fn History.yeses(self, topic: Topic) -> Yeses {
+  claim result.are_all_in(self, topic)
+
+  yeses_to(@slips, topic.0, topic.1, @spellings.leading_to(topic.2))
+}
+
+// These are the yeses to `part` in a history with this past, and the trips that it's carried onto.
+spec fn No.is_judged_by(
+  self,
+  past: Past,
+  onto: [TripId],
+  yeses: Yeses,
+  history: History,
+  part: Part,
+) -> Bool {
+  history.past == past
+    and yeses.are_all_in(history, (@child_id, @guardian_id, part))
+    and every trip_id: TripId { onto.has(trip_id) == @is_carried_onto(trip_id, part) }
+}
+
+// Whether it stands for one part on the trip with this past, which needn't be a history's own.
+pub fn No.stands_on(self, past: Past, onto: [TripId], yeses: Yeses) -> Bool {
+  claim every history: History {
+    every part: Part {
+      if @is_judged_by(past, onto, yeses, history, part) {
+        result == any end in past.ends {
+          @stands_at(part, history.slips, history.spellings, past, end)
+        }
+      }
+    }
+  }
+
+  first_trips = Set.of(@first_trips(past) + onto)
+  var is_standing = List<Bool>()
+  for at, step in past.steps {
+    invariant is_standing.size == at
+    invariant every history: History {
+      every part: Part {
+        if @is_judged_by(past, onto, yeses, history, part) {
+          every done in 0..at {
+            is_standing[done] == @stands_at(part, history.slips, history.spellings, past, done)
+          }
+        }
+      }
+    }
+
+    arrives = step.sources.any(source => is_standing[source]) or first_trips.has(step.trip_id)
+    is_standing.push(arrives and not yeses.has_after(step.trip_id, @id))
+  }
+
+  past.ends.any(end => is_standing[end])
+}
+
 fn History.stands(self, no: No, part: Part, yeses: Yeses) -> Bool {
   proved require yeses.are_all_in(self, (no.child_id, no.guardian_id, part))
   claim result == any end in @past.ends { no.stands_at(part, @slips, @spellings, @past, end) }
 
-  first_trips = no.first_trips(@past)
-  var is_standing = List<Bool>()
-  for at, step in @past.steps {
-    invariant is_standing.size == at
-    invariant every done in 0..at {
-      is_standing[done] == no.stands_at(part, @slips, @spellings, @past, done)
-    }
-
-    arrives = step.sources.any(source => is_standing[source]) or first_trips.has(step.trip_id)
-    is_standing.push(arrives and not yeses.has_after(step.trip_id, no.id))
-  }
-
-  @past.ends.any(end => is_standing[end])
+  no.stands_on(@past, no.carried.get(part) else [], yeses)
 }
 
 fn History.has_standing_withdrawal(self, topic: Topic) -> Bool {
