@@ -624,3 +624,159 @@ test "a refusal that races with a reversal holds for the right spelling, or isn'
     expect maria.lacks(trip) == if is_saved { "Hike" } else { "" }
   })
 }
+
+// ## A no that's older than a correction
+
+fn going_to(name: Str) -> Text { with_activities([]).replace("Lake", "{name} Museum") }
+
+fn correct_the_museum(trip: Int) { expect send_correction(trip).status() == 200 }
+
+// Ben's trip is corrected, and combined with Ann's. `meanwhile` is given the combined trip, which
+// is then divided back. Returns Ann's side, which keeps the new spelling without the correction.
+fn corrected_and_undone(ann: Family, trip: Int, meanwhile: fn(Int)) -> Int {
+  (ben, plan) = (school.add_family("Ben").child, going_to("Science"))
+  other = add_trip(going_to("Sceince"), [ben])
+  correct_the_museum(other)
+  together = combine([trip, other], plan).int_at("id")
+  meanwhile(together)
+  divided_into(together, [resuming(trip, plan, [ann.child]), resuming(other, plan, [ben])])[0]
+}
+
+fn Family.refused(self, trip: Int) -> Text { parts_at(@page(trip), "refused") }
+
+test "dropping a correction doesn't escape a refusal that stood when it came to bear" {
+  (answered, refused) =
+    each(("never", "Science Museum"), ("before", ""), ("after", "Science Museum"))
+  with_server(() => {
+    (maria, tom) = school.add_anns_parents()
+    trip = add_trip(going_to("Sceince"), [maria.child])
+    expect maria.refuse(trip, museum("Sceince Museum")).status() == 201
+    if answered == "before" {
+      expect maria.sign(trip, museum("Sceince Museum")).status() == 201
+    }
+
+    again = corrected_and_undone(maria, trip, together => {
+      expect tom.sign(together, going_to("Science")).status() == 201
+      if answered == "after" {
+        expect maria.sign(together, museum("Sceince Museum")).status() == 201
+      }
+    })
+
+    expect maria.lacks(again) == refused and maria.refused(again) == refused
+    expect maria.sign(again, museum("Science Museum")).json_at("cleared") == "true"
+  })
+}
+
+test "nor does it escape a withdrawal" {
+  with_server(() => {
+    maria = school.add_anns_parents().0
+    trip = add_trip(going_to("Science"), [maria.child])
+    expect maria.sign(trip, going_to("Science")).status() == 201
+    set_plan(trip, going_to("Sceince"))
+    expect maria.sign(trip, going_to("Sceince")).status() == 201
+    expect maria.withdraw(trip, museum("Sceince Museum")).status() == 204
+    again = corrected_and_undone(maria, trip, _ => {})
+    expect maria.lacks(again) == "Science Museum" and maria.refused(again) == ""
+  })
+}
+
+// Ann is on the first, which has the misspelling.
+fn divided_by_spelling(ann: Family, others: [Str]) -> List<Int> {
+  ben = school.add_family("Ben").child
+  trip = add_trip(going_to("Sceince"), [ann.child, ben])
+  divided_into(
+    trip,
+    [draft(going_to("Sceince"), [ann.child])] + others.map(name => draft(going_to(name), [ben])),
+  )
+}
+
+test "nor does moving the child to a half that has the new spelling" {
+  corrected_on = each(0, 2)
+  with_server(() => {
+    (maria, tom) = school.add_anns_parents()
+    pieces = divided_by_spelling(maria, ["Science", "Sceince"])
+    expect maria.refuse(pieces[0], museum("Sceince Museum")).status() == 201
+    correct_the_museum(pieces[corrected_on])
+    maria.move(pieces[0], pieces[1])
+    expect parts_at(tom.sign(pieces[1], going_to("Science")), "refused") == "Science Museum"
+    expect enter_slip(maria, pieces[1], going_to("Science")).text_at("code") == "was_withdrawn"
+  })
+}
+
+test "a withdrawal of everything holds for the new spelling as one that names it does" {
+  named = each(none, some(museum("Sceince Museum")))
+  with_server(() => {
+    maria = school.add_anns_parents().0
+    pieces = divided_by_spelling(maria, ["Science"])
+    maria.seat(pieces[1])
+    expect maria.sign(pieces[1], going_to("Science")).status() == 201
+    expect maria.sign(pieces[0], museum("Sceince Museum")).status() == 201
+    expect maria.withdraw(pieces[0], named).status() == 204 and maria.lacks(pieces[1]) == ""
+    correct_the_museum(pieces[0])
+    expect maria.lacks(pieces[1]) == "Science Museum"
+  })
+}
+
+test "a no follows corrections from one half to the next" {
+  with_server(() => {
+    maria = school.add_anns_parents().0
+    pieces = divided_by_spelling(maria, ["Science", "City"])
+    expect maria.refuse(pieces[0], museum("Sceince Museum")).status() == 201
+    expect school.correct(pieces[1], "destinations", "Science Museum", "City Museum").status()
+      == 200
+    maria.seat(pieces[2])
+    expect maria.refused(pieces[2]) == ""
+    correct_the_museum(pieces[0])
+    expect maria.refused(pieces[2]) == "City Museum"
+  })
+}
+
+test "a refusal doesn't come back where it was answered, or where its maker accepts the new name" {
+  accepted = each("Sceince", "Science")
+  with_server(() => {
+    maria = school.add_anns_parents().0
+    pieces = divided_by_spelling(maria, ["Sceince"])
+    expect maria.refuse(pieces[0], museum("Sceince Museum")).status() == 201
+    expect maria.sign(pieces[0], going_to(accepted)).status() == 201
+    correct_the_museum(pieces[1])
+    set_plan(pieces[0], going_to("Science"))
+    expect maria.refused(pieces[0]) == ""
+  })
+}
+
+test "a refusal that's carried onto the other side has the spellings of either" {
+  corrected_on = each(0, 1)
+  with_server(() => {
+    (maria, plan) = (school.add_anns_parents().0, going_to("Sceince"))
+    old_trips = [add_trip(plan, [maria.child]), add_trip(plan, [])]
+    expect maria.refuse(old_trips[0], museum("Sceince Museum")).status() == 201
+    together = combine(old_trips, plan).int_at("id")
+    again = divided_into(together, old_trips.map(trip => resuming(trip, plan, [maria.child])))
+    correct_the_museum(again[corrected_on])
+    set_plan(again[1 - corrected_on], going_to("Science"))
+    for side in again { expect maria.refused(side) == "Science Museum" }
+  })
+}
+
+test "a no from between a correction and its reversal keeps both, though it came from another half" {
+  (is_between, refused) = each((true, "Hike Swim"), (false, "Hike"))
+  with_server(() => {
+    (maria, _, trip) = hike_and_swiming()
+    halves = divided_into(trip, [draft(plan_of(trip), [maria.child]), draft(plan_of(trip), [])])
+    mistake_and_mend(halves[1], 0, if is_between { 1 } else { 0 })
+    expect maria.refuse(halves[0], `{"activities":["Hike"]}`).status() == 201
+    mistake_and_mend(halves[1], if is_between { 1 } else { 0 }, 3)
+    maria.move(halves[0], halves[1])
+    expect maria.refused(halves[1]) == refused
+  })
+}
+
+test "the other half's corrections don't make a no to one part a no to another" {
+  with_server(() => {
+    (maria, _, trip) = signed_for_lunch()
+    expect maria.refuse(trip, `{"activities":["Lunch"]}`).status() == 201
+    halves = divided_into(trip, List.filled(2, draft(plan_of(trip), [maria.child])))
+    for half in halves { rename_tour_and_lunch(half) }
+    expect maria.refused(halves[0]) == "Tour"
+  })
+}
