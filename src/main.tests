@@ -199,9 +199,9 @@ fn Office.in_any_spelling(self, outing: Outing, paper: Int, written: Choice) -> 
 // A no to everything reads as a no to each part that it could have named, and to each part of the
 // folder's slips that it's stapled to.
 fn Office.withdrawn_by(self, outing: Outing, note: Int) -> Choice {
-  var withdrawn = @papers[note].about | @papers[note].other_spellings
+  var withdrawn: Choice = 0
   for bundle in outing.bundles { withdrawn |= bundle.voided.get(note) else 0 }
-  withdrawn = @read_for(outing, note, withdrawn)
+  withdrawn = @read_for(outing, note, withdrawn) | @named_by(outing, note)
   for at in @papers[note].stapled_to {
     if outing.folder().has(at) { withdrawn |= @read_for(outing, at, @papers[at].choice) }
   }
@@ -260,8 +260,50 @@ fn with_corrections_of(other: Outing, outing: Outing) -> Outing {
   Outing { ..outing, bundles: [Bundle { corrections: outing.corrections() + other.corrections() }] }
 }
 
+// Whether the no was still open for the correction's old name, both `here` and on `outing`, when
+// the correction came to hold for that one.
+fn Office.stood_when_corrected(self, here: Outing, note: Int, at: Int, outing: Outing) -> Bool {
+  correction = @corrections[at]
+  was_gone = @corrections_for(outing).any(later => {
+    later.takes_back.has(at) and (later.trip != outing.id or later.papers <= note)
+  })
+
+  if was_gone or not outing.corrections().has(at) { return false }
+  reader = with_corrections_of(@outing(correction.trip), here)
+  answers = List.filled_by(@papers.size, slip => {
+    Paper { trip, choice, .. } = @papers[slip]
+    is_before = if outing.id == correction.trip {
+      slip < correction.papers
+    } else {
+      trip < outing.id
+    }
+
+    is_yes =
+      (choice & correction.from) != 0 or (@read_for(reader, slip, choice) & correction.to) != 0
+    Choice(if is_before and is_yes { 0xff } else { 0 })
+  })
+
+  on_divided = @open_on_divided(note, (_, slip) => answers[slip])
+  [outing, here].all(either => @open_in(either, note, on_divided, (_, slip) => answers[slip]) != 0)
+}
+
+// A no also has the new name from each correction that came to bear on it, on whichever trip. Where
+// that has been taken back, it only keeps it if it's from between the two.
 fn Office.named_by(self, outing: Outing, note: Int) -> Choice {
-  @read_for(outing, note, @papers[note].about | @papers[note].other_spellings)
+  written = @papers[note].about | @papers[note].other_spellings
+  var named = @read_for(outing, note, written)
+  for at, correction in @corrections {
+    if (written & correction.from) == 0 or (named & correction.to) != 0 { continue }
+    reversals = @corrections_for(outing).filter(later => later.takes_back.has(at))
+    is_kept = reversals.is_empty() or reversals.any(later => @is_for(later, note))
+    if is_kept
+        and @is_for(correction, note)
+        and (@replaced + @outings).any(other => @stood_when_corrected(outing, note, at, other)) {
+      named |= correction.to
+    }
+  }
+
+  named
 }
 
 // A slip on a divided trip is read with that trip's corrections too.
@@ -336,6 +378,11 @@ fn Office.outing_at(self, address: Address) -> Outing {
   }
 
   @outings[0]
+}
+
+fn Office.outing(self, id: Int) -> Outing {
+  (@replaced + @outings).first_where(outing => outing.id == id)
+    else panic("it's one of the office's")
 }
 
 // The outings that a trip has become, which is just itself if it hasn't been replaced.

@@ -12,7 +12,7 @@ with Keys, keys.KeyChecks = school.fake_keys()
 const activities: List<Text> = ["Hike", "Swim", "Row", "Climb"]
 
 // No drawn history has this one.
-const mistake: Text = "Dive"
+const new_name: Text = "Dive"
 
 fn only(named: [Text]) -> Text { json.object().put("activities", named).finish() }
 
@@ -129,7 +129,7 @@ data Standing { missing: Set<Text>, refused: Set<Text> }
 // How each twin would stand if they were on the trip, and it had every activity.
 fn Term.standings(self, trip: Int) -> List<Standing> {
   (plan, roster) = (planned(trip), ids_on(trip, "children"))
-  school.edit_trip(trip, draft(plan_with(activities + [mistake]), @both()))
+  school.edit_trip(trip, draft(plan_with(activities + [new_name]), @both()))
   found = @twins.map(twin => {
     page = twin.client.get(twin.path(trip))
     Standing {
@@ -177,10 +177,10 @@ test "a correction that's taken back at once changes nothing" {
     term.seat_both(trip)
     right = term.some_of(planned(trip))[0]
     expect term.twins[0].sign(trip, only([right])).status() == 201
-    expect term.twins[1].sign(trip, only([mistake])).status() == 201
+    expect term.twins[1].sign(trip, only([new_name])).status() == 201
     before = term.standings(trip)
-    expect school.correct(trip, "activities", right, mistake).status() == 200
-    expect school.correct(trip, "activities", mistake, right).status() == 200
+    expect school.correct(trip, "activities", right, new_name).status() == 200
+    expect school.correct(trip, "activities", new_name, right).status() == 200
     expect term.standings(trip) == before
   })
 }
@@ -192,19 +192,19 @@ test "a correction that has been taken back clears nobody for the mistaken spell
     var term = drawn_term(seed)
     var trip = term.any_trip()
     right = term.some_of(planned(trip))[0]
-    expect school.correct(trip, "activities", right, mistake).status() == 200
+    expect school.correct(trip, "activities", right, new_name).status() == 200
     for _ in 0..3 { term.record_a_paper(trip) }
     term.seat_both(trip)
     expect term.twins[0].sign(trip, only(activities)).status() == 201
     if term.rng.chance(0.5) {
       other = term.trips.first_where(id => id != trip) else school.add_trip(plan_with([]), [])
-      trip = school.combine([trip, other], plan_with([mistake])).int_at("id")
+      trip = school.combine([trip, other], plan_with([new_name])).int_at("id")
     }
 
-    expect school.correct(trip, "activities", mistake, right).status() == 200
+    expect school.correct(trip, "activities", new_name, right).status() == 200
     term.trips = [trip]
     term.divide(trip)
-    for half in term.trips { expect term.standings(half)[0].missing.has(mistake) }
+    for half in term.trips { expect term.standings(half)[0].missing.has(new_name) }
   })
 }
 
@@ -220,6 +220,7 @@ test "resuming a trip that a child wasn't on never frees them from a refusal" {
       term.seat_both(own)
       refused = only(term.some_of(planned(own)))
       for twin in term.twins { expect twin.refuse(own, refused).status() == 201 }
+      if term.rng.chance(0.5) { _ = term.correct(own) }
       term.record_a_paper(own)
 
       term.seat_both(other, false)
@@ -235,6 +236,46 @@ test "resuming a trip that a child wasn't on never frees them from a refusal" {
       term.trips[0] = made.int_at("trips.0.id")
       term.trips[1] = made.int_at("trips.1.id")
       expect term.standings(term.trips[0])[0].refused.has_all(before)
+    }
+  })
+}
+
+// Ann's guardian says no just before the correction, and Eve's just after it.
+test "a no that still stands holds for a new spelling as if it had been recorded afterward" {
+  set_time_limit(5m)
+  seed = each(0..24)
+  with_server(() => {
+    var term = drawn_term(seed)
+    trip = term.any_trip()
+    old_name = term.some_of(planned(trip))[0]
+    for other in copy term.trips {
+      term.seat_both(other)
+      accepts = only(if other == trip { [old_name] } else { [new_name] })
+      for twin in term.twins { expect twin.sign(other, accepts).status() == 201 }
+      term.seat_both(other, other == trip or term.rng.chance(0.3))
+    }
+
+    for turn, named in [old_name, new_name] {
+      if turn == 1 {
+        expect school.correct(trip, "activities", old_name, new_name).status() == 200
+      }
+
+      twin = term.twins[turn]
+      match seed % 3 {
+        0 => expect twin.refuse(trip, only([named])).status() == 201
+        1 => expect twin.withdraw(trip, only([named])).status() == 204
+        else => expect twin.withdraw(trip).status() == 204
+      }
+    }
+
+    for _ in 0..3 {
+      for other in term.trips {
+        [ann, eve] = term.standings(other) else panic("there are two twins")
+        expect ann.missing.has(new_name) == eve.missing.has(new_name)
+        expect ann.refused.has(new_name) == eve.refused.has(new_name)
+      }
+
+      if term.rng.chance(0.5) { term.combine() } else { term.divide(term.any_trip()) }
     }
   })
 }
