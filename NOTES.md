@@ -1,13 +1,14 @@
 # Notes
 
 ## Open questions for the owner
-1. **Is it right that a no outlasts a correction?** If a guardian has withdrawn or refused the new spelling, and the plan is then corrected to it, the child lacks it, even if they were cleared under the old one. That bends "nobody has to sign again", but rules 5 and 12 are older, so we keep those.
+1. **Does a guardian's yes to the new spelling answer their earlier no to the old one, if it came before the correction?** Maria refuses Sceince Museum on one half, accepts Science Museum on the other, and only then is the first half corrected. Taken to the letter, "as if it had been recorded just afterward" would have her sign again. We let her yes count, since it's her last word, and it already counts on the corrected trip itself.
+2. **Should a refusal that's carried onto the other side of a division have to be answered there too?** The ticket has it "ended like any other", so it does, as any refusal from before a division does. But if Maria accepts Swim on Ann's own side, and the two sides are combined again, Swim is refused again and nobody is chased. Before this ticket, Ann stayed cleared.
 
 ## Rules that must always hold
 1. A child is cleared only when a guardian has accepted every date, destination, means of transportation and activity of the trip as it now stands.
 2. A guardian is asked for what's missing, and for nothing else, and signing for just that clears the child. While any part of the plan is refused, none of the child's guardians is asked.
 3. Dropping an activity never voids a slip.
-4. Undoing a change, even a combination or a division, revives the earlier consent. Combining trips, and then dividing them back with `resumes` and their old plans and rosters, leaves every child lacking exactly what they lacked before, if nothing else changed meanwhile.
+4. Undoing a change, even a combination or a division, revives the earlier consent. Combining trips, and then dividing them back with `resumes` and their old plans and rosters, leaves every child lacking exactly what they lacked before, if nothing else changed meanwhile. The exception is a no that the other trip's correction came to bear on, which keeps the new spelling (rule 20).
 5. Consent that was withdrawn never comes back, unless a guardian signs again.
 6. A combined trip lists each child once, and no child is lost when trips are combined or divided.
 7. Only a child's own guardian, or the secretary on their behalf, signs, withdraws or refuses. No guardian sees another family's children.
@@ -18,11 +19,12 @@
 12. A child is never cleared while a current guardian's refusal of any part of the plan stands, whatever anyone else signs.
 13. A refusal is never altered or deleted. Only its maker's later yes ends it, and no withdrawal brings it back.
 14. The chase list shows exactly what each guardian's own requests show for that trip.
-15. Nobody has to sign again just because a spelling was corrected.
+15. Nobody has to sign again just because a spelling was corrected, unless a guardian has withdrawn or refused either spelling (rule 20).
 16. A correction changes nothing on an unrelated trip.
 17. Withdrawing everything leaves no more of a guardian's earlier consent than naming each part would.
 18. Where a correction has been taken back, it clears nobody for the mistaken spelling.
 19. Resuming a trip that a child wasn't on never frees them from a refusal.
+20. A guardian's no outlasts a correction. That wins over rules 4 and 15.
 
 ## Other rules
 - Without a refusal, either guardian's consent is enough, and each can withdraw only their own. If both accepted swimming and one withdraws, the child is still cleared.
@@ -61,6 +63,8 @@
 - A slip in the new spelling doesn't accept the old one. So if an edit or a regrouping brings the old spelling back, that slip doesn't cover it or answer a no to it. Correcting it again does both.
 - Corrections follow on from one another in the order that they were made. If Tour becomes Walk, and then Lunch becomes Tour, a slip for Lunch doesn't cover Walk. Between trips that were apart when they were corrected, the order doesn't matter. But once a trip has reused a name like that, nothing that another trip does with the name follows on from it, so the same corrections on both halves come to the same as making them once. A correction that changes only case links no names.
 - A withdrawal or a refusal also holds for the other spellings that its parts had on its trip when it was recorded. So it isn't escaped by going back to the old spelling, by moving the child to a half that still has it, or by dropping the correction.
+- A withdrawal or a refusal that still stands when a correction comes to bear on it holds for the new spelling on every trip that it reaches. A correction comes to bear on it once they both hold for some trip. It doesn't gain the spelling on a trip where it had been answered by then. If the correction is taken back, a no from before it loses the spelling on that trip and those made from it, and keeps it on the others.
+- If a guardian has withdrawn or refused a spelling, and the plan is then corrected to it, the child lacks it, even if they were cleared under the old one.
 - A withdrawal may name any spelling of a part that the guardian accepted. A refusal has to use the plan's, or it gets 409 `not_in_plan`. `was_withdrawn` names each spelling that the slip would give back.
 - A retry with the same `Idempotency-Key` gets the first reply, even if its sender is no longer the child's guardian.
 - A child's guardians see each other's slips, withdrawals and refusals.

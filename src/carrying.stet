@@ -63,7 +63,7 @@ fn Divisions.carried_onto(self, no: No, yeses: [Yeses]) -> List<TripId> {
 data Settled { answered: Set<Part> = Set(), carried: Set<Part> = Set() }
 
 // Marks what's carried onto this trip's past, and drops the refusals that don't hold for it at all.
-fn Records.carry(self, edit refusals: List<Refusal>, divisions: Divisions, spellings: Spellings) {
+fn Records.carry(self, edit refusals: List<Refusal>, divisions: Divisions) {
   pieces = divisions.oldest_first
     .flat_map(division => division.pieces)
     .filter(piece => @counted.has(piece.trip_id))
@@ -73,11 +73,12 @@ fn Records.carry(self, edit refusals: List<Refusal>, divisions: Divisions, spell
     if not pieces.any(piece => divisions.lacks(piece, no.child_id)) { continue }
     edit known = settled.get_or_insert(address_of(no), Settled {})
     var carried = Map<Part, List<TripId>>()
-    for part in refusals[at].all_named(spellings) {
+    for part in refusals[at].all_named(@spellings) {
       if known.answered.has(part) or (known.carried.has(part) and listed.has(no.id)) { continue }
       edit found = yeses.get_or_insert_by((no.child_id, no.guardian_id, part), () => {
         divisions.readings.map(reading => {
-          consent.yeses_to(@slips, no.child_id, no.guardian_id, reading.leading_to(part))
+          leading = reading.leading_to(part)
+          Yeses(@slips, slip => slip.says_yes(no.child_id, no.guardian_id, leading))
         })
       })
 

@@ -1,7 +1,7 @@
 // Which corrections are in force for a trip, and how they follow on from one another.
 import sql { Row }
 import ./access { TripId }
-import ./parts { Part }
+import ./parts { Part, Parts }
 import ./past { Graph }
 import ./spelling { Correction, Later, Period, Respelling, Spellings }
 
@@ -56,6 +56,11 @@ fn not_taken_back(links: [Link], holding: [Size]) -> List<Size> {
   holding.filter(at => links[at].from != links[at].to and not taken_back.has(at))
 }
 
+// Those that link two names, whether or not they've been taken back.
+pub fn Corrections.linking(self) -> List<Size> {
+  List.filled_by(@links.size, at => Size(at)).filter(at => @links[at].from != @links[at].to)
+}
+
 // Those that were made on any of these trips.
 pub fn Corrections.holding(self, counted: Set<TripId>) -> List<Size> {
   List.filled_by(@links.size, at => Size(at)).filter(at => counted.has(@links[at].trip_id))
@@ -81,11 +86,15 @@ pub fn Corrections.in_force_on_any(
 // ## Following on
 
 // `leaving` has the links that are in force, by the name that they correct.
-data Chains { links: [Link], leaving: Map<Part, List<Size>> = Map(), reuses: Set<Size> = Set() }
+pub type Chains {
+  pub readonly links: [Link],
+  leaving: Map<Part, List<Size>> = Map(),
+  reuses: Set<Size> = Set(),
+}
 
 // A link reuses a name if its trip had already corrected that name to another. So does the same
 // correction on a trip that was apart.
-fn Chains.new(links: [Link], in_force: [Size]) -> Chains {
+pub fn Chains.new(links: [Link], in_force: [Size]) -> Chains {
   var chains = Chains { links }
   for at in in_force { chains.leaving.get_or_insert(links[at].from, []).push(at) }
   for at in in_force {
@@ -104,6 +113,11 @@ fn Chains.new(links: [Link], in_force: [Size]) -> Chains {
 
 fn Chains.from(self, part: Part) -> List<Size> { @leaving.get(part) else [] }
 
+// The links that correct any of these parts.
+pub fn Chains.starting_in(self, parts: Parts) -> List<Size> {
+  parts.list().flat_map(part => @from(part))
+}
+
 fn Chains.knew(self, at: Size, other: Size) -> Bool {
   other < at and @links[at].past.has(@links[other].trip_id)
 }
@@ -115,9 +129,10 @@ fn Chains.leads_to(self, at: Size, next: Size) -> Bool {
   @knew(next, at) or not (@knew(at, next) or @reuses.has(at) or @links[next].is_reversal())
 }
 
-// The link at `first`, and all that follow on from it. Each comes with the
-// period that all the reversals on the way have in common.
-fn Chains.starting_at(self, first: Size) -> List<(Size, Period?)> {
+// The link at `first`, and all that follow on from it, as long as each `counts`. Each comes with
+// the period that all the reversals on the way have in common.
+pub fn Chains.starting_at(self, first: Size, counts: fn(Size) -> Bool) -> List<(Size, Period?)> {
+  if not counts(first) { return [] }
   var waiting: List<(Size, Period?)> = [(first, @links[first].period)]
   var found = Set.of(waiting)
   while waiting.pop() is some((at, period)) {
@@ -125,7 +140,7 @@ fn Chains.starting_at(self, first: Size) -> List<(Size, Period?)> {
       if @knew(first, next) or not @leads_to(at, next) { continue }
       shared = spelling.overlap(period, @links[next].period)
       if shared is some(both) and both.start > both.end { continue }
-      if found.add((next, shared)) { waiting.push((next, shared)) }
+      if counts(next) and found.add((next, shared)) { waiting.push((next, shared)) }
     }
   }
 
@@ -138,7 +153,8 @@ pub fn Corrections.spellings(self, in_force: [Size]) -> Spellings {
     respellings: in_force.map(first => Respelling {
       kind: @links[first].correction.kind,
       from: @links[first].correction.from,
-      later: chains.starting_at(first)
+      later: chains
+        .starting_at(first, _ => true)
         .map(((at, period)) => { Later { name: @links[at].correction.to, period } }),
     }),
   }

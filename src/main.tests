@@ -696,14 +696,22 @@ fn Office.new_half(edit self, whole: Outing, id: Int, half: Half) -> Outing {
   made
 }
 
-// This compares the server with itself, so it doesn't share any mistake of the model's.
+// The parts of an outing's plan that each no is about.
+fn Office.noes_about(self, outing: Outing) -> List<Choice> {
+  List.filled_by(@papers.size, at => @named_by(outing, at) & outing.plan)
+}
+
+// This compares the server with itself, so it doesn't share any mistake of the model's. The one
+// exception is a plan with a spelling that the other trip's correction has just given to a no.
 fn Office.combine_and_undo(edit self, plan: Choice) {
   old_ones = [@outings[0], @outings[1]]
-  before = old_ones.map(outing => school.departure(outing.id))
+  before = old_ones.map(outing => (school.departure(outing.id), @noes_about(outing)))
   @combine(plan)
   @divide(old_ones.map(outing => Half { plan: outing.plan, kids: outing.kids, resumes: outing.id }))
-  expect [@outings[0], @outings[@outings.size - 1]].map(outing => school.departure(outing.id))
-    == before
+  for at, outing in [@outings[0], @outings[@outings.size - 1]] {
+    (listed, noes) = before[at]
+    if @noes_about(outing) == noes { expect school.departure(outing.id) == listed }
+  }
 }
 
 // What's done to a trip is done to the first outing.

@@ -104,10 +104,10 @@ pub fn Parts.shared_with(self, other: Parts) -> Parts {
 // This one's parts, and then the other's.
 pub fn Parts.with_all(take self, other: Parts) -> Parts {
   Parts {
-    dates: @dates + other.dates,
-    destinations: @destinations + other.destinations,
-    transportation: @transportation + other.transportation,
-    activities: @activities + other.activities,
+    dates: @dates + copy other.dates,
+    destinations: @destinations + copy other.destinations,
+    transportation: @transportation + copy other.transportation,
+    activities: @activities + copy other.activities,
   }
 }
 

@@ -1,16 +1,16 @@
 // Finding all that bears on a trip. A no reaches other trips than its own, so what it takes can
 // depend on their papers too. That's worked out afresh each time, and nothing of it is stored.
-part carrying
+part carrying, outlasting
 
 import sql
 import server/db { Tx }
 import ./access { AccountId, ChildId, TripId, User }
-import ./chaining { Corrections }
+import ./chaining { Chains, Corrections }
 import ./consent { History, No, Refusal, Slip, Topic, Withdrawal, Yeses }
 import ./corrections
-import ./parts { Part }
+import ./parts { Part, Parts }
 import ./past { Graph, Past, Resumption }
-import ./spelling { Spellings }
+import ./spelling { Earlier, Spellings }
 import ./trips
 
 fn find_slips(edit tx: Tx, user: User, trip_ids: [TripId], children: [ChildId]) -> List<Slip> {
@@ -60,8 +60,17 @@ fn find_withdrawals(
     """)
 }
 
-// `counted` has the trips whose slips count for the one in question. `slips` has the others' too.
-data Records { graph: Graph, counted: Set<TripId>, corrections: Corrections, slips: List<Slip> }
+// `past`, `counted`, `in_force` and `spellings` are those of the trip in question. The corrections
+// and slips are those of the whole graph.
+data Records {
+  graph: Graph,
+  past: Past,
+  counted: Set<TripId>,
+  corrections: Corrections,
+  in_force: List<Size>,
+  spellings: Spellings,
+  slips: List<Slip>,
+}
 
 // The corrections that would be in force if this trip were combined with the other.
 fn Records.in_force_along_with(self, other: TripId) -> List<Size> {
@@ -156,25 +165,41 @@ fn Records.named_by_everything(self, withdrawals: [Withdrawal]) -> List<Withdraw
 
 // ## The whole history
 
-pub fn load_history(edit tx: Tx, user: User, trip_id: TripId, children: [ChildId]) -> History {
+fn find_records(edit tx: Tx, user: User, trip_id: TripId, children: [ChildId]) -> Records {
   graph = past.load_graph(edit tx, trip_id)
   ends = graph.current(trip_id)
-  (its_past, counted) = (graph.past_of(ends), graph.counted(ends))
-  var withdrawals = find_withdrawals(edit tx, user, counted.keys(), children)
-  var refusals = find_refusals(edit tx, user, graph.trips(), children)
-  all = corrections.find(edit tx, graph)
-  all_slips = find_slips(edit tx, user, graph.trips(), children)
-  made = all.holding(counted).map(at => all.links[at].correction)
-  spellings = all.spellings(all.in_force_on_any(graph, ends, _ => true))
+  made = corrections.find(edit tx, graph)
+  in_force = made.in_force_on_any(graph, ends, _ => true)
+  slips = find_slips(edit tx, user, graph.trips(), children)
+  (its_past, counted, spellings) =
+    (graph.past_of(ends), graph.counted(ends), made.spellings(in_force))
+  Records { graph, past: its_past, counted, corrections: made, in_force, spellings, slips }
+}
 
-  records = Records { graph, counted, corrections: all, slips: all_slips }
-  records.heed_reversals(edit withdrawals, edit refusals)
+pub fn load_history(edit tx: Tx, user: User, trip_id: TripId, children: [ChildId]) -> History {
+  records = find_records(edit tx, user, trip_id, children)
+  var withdrawals = find_withdrawals(edit tx, user, records.counted.keys(), children)
+  var refusals = find_refusals(edit tx, user, records.graph.trips(), children)
   divisions = records.find_divisions(edit tx, user, refusals.map(no => no.child_id))
-  records.carry(edit refusals, divisions, spellings)
+
+  // Each of these goes by the spellings that those before it have found.
+  records.heed_reversals(edit withdrawals, edit refusals)
+  records.outlast_corrections(edit withdrawals, edit refusals, divisions)
+  records.carry(edit refusals, divisions)
   indirect = records.named_by_everything(withdrawals)
+
   var slips = take records.slips
-  slips.retain(slip => counted.has(slip.trip_id))
-  History { slips, withdrawals, past: its_past, indirect, refusals, corrections: made, spellings }
+  slips.retain(slip => records.counted.has(slip.trip_id))
+  History {
+    slips,
+    withdrawals,
+    past: take records.past,
+    indirect,
+    refusals,
+    corrections: records.corrections.holding(records.counted)
+      .map(at => records.corrections.links[at].correction),
+    spellings: take records.spellings,
+  }
 }
 
 data PaperCount is sql.Row { child_id: ChildId, papers: Int }

@@ -45,9 +45,7 @@ pub spec fn History.refuses_exactly(self, child: ChildId, plan: Parts, refused: 
 // ## Applying it
 
 pub fn Refusal.all_named(self, spellings: Spellings) -> List<Part> {
-  named = spellings.with_later(@parts.value, @recorded_at).list()
-  more = @other_spellings else return named
-  named + spellings.with_later(more.value, @recorded_at).list()
+  spellings.with_later(spelling.with_others(@parts.value, @other_spellings), @recorded_at).list()
 }
 
 fn History.has_standing_refusal(self, topic: Topic) -> Bool {

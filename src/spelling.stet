@@ -191,6 +191,14 @@ pub fn as_stored(others: Parts) -> Others {
   if others.is_empty() { none } else { some(json.AsText(others)) }
 }
 
+pub fn with_others(take named: Parts, others: Others) -> Parts {
+  if others is some(more) { named.with_all(more.value) } else { named }
+}
+
+pub fn add_others(edit others: Others, more: Parts) {
+  if not more.is_empty() { others = as_stored(with_others(more, others)) }
+}
+
 pub spec fn Spellings.reads_no(self, named: Parts, others: Others, when: When, part: Part) -> Bool {
   @reads(named, when, part) or (others is some(more) and @reads(more.value, when, part))
 }

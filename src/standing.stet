@@ -128,17 +128,22 @@ pub fn Yeses.new(slips: [Slip], is_yes: pure fn(Slip) -> Bool) -> Yeses {
   Yeses { latest }
 }
 
-pub fn yeses_to(slips: [Slip], child: ChildId, guardian: AccountId, spellings: [Earlier]) -> Yeses {
-  Yeses(slips, slip => {
-    slip.is_from(child, guardian)
-      and spelling.includes_any(slip.accepted.value, slip.recorded_at, spellings)
-  })
+// Those on the trips that were made before this one.
+pub fn Yeses.older_than(self, trip_id: TripId) -> Yeses {
+  var latest = @latest
+  latest.retain((other, _) => other.value < trip_id.value)
+  Yeses { latest }
+}
+
+pub fn Slip.says_yes(self, child: ChildId, guardian: AccountId, spellings: [Earlier]) -> Bool {
+  @is_from(child, guardian) and spelling.includes_any(@accepted.value, @recorded_at, spellings)
 }
 
 fn History.yeses(self, topic: Topic) -> Yeses {
   claim result.are_all_in(self, topic)
 
-  yeses_to(@slips, topic.0, topic.1, @spellings.leading_to(topic.2))
+  spellings = @spellings.leading_to(topic.2)
+  Yeses(@slips, slip => slip.says_yes(topic.0, topic.1, spellings))
 }
 
 // These are the yeses to `part` in a history with this past, and the trips that it's carried onto.
