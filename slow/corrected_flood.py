@@ -40,11 +40,45 @@ def flood_and_correct(kinds):
     assert missing["activities"] == plan["activities"]
 
 
+def flood_and_correct_elsewhere(kinds, is_refused):
+    """The same, but the names are corrected on another half, which then takes that back."""
+    plan, long_plan = plan_of(SHORT), plan_of(["ΐ" * 99 + name for name in SHORT])
+    guardian, token, [child] = add_family(1)
+    papers = MAX_BYTES // len(json.dumps(plan))
+    trips = [add_trip(plan, [child]) for _ in range(0, papers, len(kinds))]
+    store(guardian, plan, [(kind, trip, child) for trip in trips for kind in kinds])
+
+    empty = add_trip(plan, [])
+    together = combined(trips + [empty], plan)
+    halves = [
+        {"title": "Corrected", "plan": plan, "children": [child]},
+        {"title": "Spelled right", "plan": long_plan, "children": [child], "resumes": empty},
+        {"title": "Also right", "plan": long_plan, "children": [child]},
+    ]
+    corrected, *others = [
+        half["id"] for half in call("POST", f"/trips/{together}/divide", {"into": halves})["trips"]
+    ]
+    for before, after in [(plan, long_plan), (long_plan, plan)]:
+        correct_all(corrected, before, after["activities"])
+        call("GET", f"/trips/{corrected}/departure")
+        for trip in others:
+            [line] = call("GET", f"/trips/{trip}/departure")["not_cleared"]
+            assert line["missing"]["activities"] == long_plan["activities"]
+            assert (line["refused"] == long_plan) == is_refused
+            assert call("GET", f"/trips/{trip}/children/{child}")["missing"] == line["missing"]
+    if "slip" in kinds:
+        call("POST", f"/trips/{corrected}/children/{child}/withdrawals", {}, token, status=204)
+
+
 server = start()
 try:
     flood_and_correct(["named", "slip"] * 50)
     flood_and_correct(["slip", "everything", "slip"] * 33)
     flood_and_correct(["refusal"] * 100 + ["slip"])
+    flood_and_correct_elsewhere(["slip", "named"] * 50, False)
+    flood_and_correct_elsewhere(["slip", "slip", "everything"] * 33, False)
+    flood_and_correct_elsewhere(["refusal"] * 100 + ["slip"], False)
+    flood_and_correct_elsewhere(["refusal"] * 100, True)
 finally:
     server.kill()
     server.wait()

@@ -69,6 +69,11 @@ def combined(trips, plan):
     return trips[0]
 
 
+def resumed(trip, earlier, plan, children):
+    piece = {"title": "Again", "plan": plan, "children": children, "resumes": earlier}
+    return call("POST", f"/trips/{trip}/divide", {"into": [piece] * 2})["trips"][0]["id"]
+
+
 def all_on_one_child(plan, pair):
     """Spends a guardian's whole allowance on trips that are then combined.
 
@@ -96,9 +101,7 @@ def all_on_one_child(plan, pair):
     expect_list(trip, [], [child], plan)
 
     # A trip that resumes just one of them still reads the others' voided slips.
-    piece = {"title": "Again", "plan": plan, "children": [child], "resumes": trips[0]}
-    again = call("POST", f"/trips/{trip}/divide", {"into": [piece] * 2})["trips"][0]["id"]
-    expect_list(again, [], [child], plan)
+    expect_list(resumed(trip, trips[0], plan, [child]), [], [child], plan)
 
 
 def refusals_on_one_child(plan):
@@ -109,7 +112,8 @@ def refusals_on_one_child(plan):
     kinds = ["refusal"] * 100 + ["slip"]
     store(guardian, plan, [(kind, trip, child) for trip in trips for kind in kinds])
 
-    trip = combined(trips, plan)
+    empty = add_trip(plan, [])
+    trip = combined(trips + [empty], plan)
     path = f"/trips/{trip}/children/{child}"
     expect_list(trip, [child], [], plan)
     assert call("POST", path + "/refusals", {}, token, status=409)["code"] == "too_much_recorded"
@@ -121,6 +125,22 @@ def refusals_on_one_child(plan):
     assert call("GET", path)["missing"] == new_day
     assert call("GET", "/requests", token=token)["items"][0]["missing"] == new_day
     assert call("GET", f"/trips/{trip}/chase")["items"][0]["children"][0]["missing"] == new_day
+
+    # Each is followed again for a trip that resumes one without the child.
+    expect_list(resumed(trip, empty, plan, [child]), [], [child], plan)
+
+
+def unanswered_refusals_carried_over(plan):
+    """Spends a guardian's allowance on refusals that all stand, and resumes another trip."""
+    guardian, _, [child] = add_family(1)
+    size = len(json.dumps(plan, ensure_ascii=False).encode())
+    trips = [add_trip(plan, [child]) for _ in range(0, min(MAX_PAPERS, MAX_BYTES // size), 100)]
+    store(guardian, plan, [("refusal", trip, child) for trip in trips for _ in range(100)])
+
+    empty = add_trip(plan, [])
+    trip = resumed(combined(trips + [empty], plan), empty, plan, [child])
+    assert call("GET", f"/trips/{trip}/departure")["not_cleared"][0]["refused"] == plan
+    assert len(call("GET", f"/trips/{trip}/children/{child}")["refusals"]) == 100 * len(trips)
 
 
 if __name__ == "__main__":
@@ -138,6 +158,7 @@ if __name__ == "__main__":
             all_on_one_child(plan, ["named", "slip"])
             all_on_one_child(plan, ["slip", "everything"])
             refusals_on_one_child(plan)
+            unanswered_refusals_carried_over(plan)
     finally:
         server.kill()
         server.wait()
