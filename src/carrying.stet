@@ -72,7 +72,7 @@ fn Records.carry(self, edit refusals: List<Refusal>, divisions: Divisions) {
     no = refusals[at].as_no()
     if not pieces.any(piece => divisions.lacks(piece, no.child_id)) { continue }
     edit known = settled.get_or_insert(address_of(no), Settled {})
-    var carried = Map<Part, List<TripId>>()
+    var carried = List<Carry>()
     for part in refusals[at].all_named(@spellings) {
       if known.answered.has(part) or (known.carried.has(part) and listed.has(no.id)) { continue }
       edit found = yeses.get_or_insert_by((no.child_id, no.guardian_id, part), () => {
@@ -89,7 +89,7 @@ fn Records.carry(self, edit refusals: List<Refusal>, divisions: Divisions) {
       }
 
       listed.add(no.id)
-      if known.carried.add(part) { carried[part] = onto }
+      if known.carried.add(part) { carried.push(Carry { part, onto }) }
     }
 
     refusals[at].carried = Frozen.of(carried)

@@ -54,8 +54,9 @@ pub Withdrawal is Json {
 
 pub Withdrawal is Row
 
-// For each part, the trips that a refusal of it was carried onto when they resumed another.
-pub type Carried = Frozen<Map<Part, List<TripId>>>
+// The trips that a refusal of `part` was carried onto, when they resumed another.
+pub data Carry { part: Part, onto: List<TripId> }
+pub type Carried = Frozen<List<Carry>>
 
 // It holds for `trip_id` and `reached`, for the trips that it's `carried` onto, and for those that
 // are made from any of them.
@@ -71,7 +72,7 @@ pub data Refusal {
   heeds_reversals: Bool,
   recorded_by: AccountId,
   recorded_at: Moment,
-  carried: Carried = Frozen.of(Map()),
+  carried: Carried = Frozen.of([]),
 }
 
 pub Refusal is Row { skip carried }

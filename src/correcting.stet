@@ -1,12 +1,18 @@
 // Harm that a correction never does, worded from a family's side.
 part of consent
 
-// One more correction has been made, and nothing else has changed.
+// One more correction has been made, and nothing else has changed. So no refusal of either spelling
+// has been carried over, since that's kept by spelling.
 spec fn History.follows_by(self, then: History, new: Correction) -> Bool {
   @slips == then.slips
     and @withdrawals == then.withdrawals
     and @indirect == then.indirect
     and @refusals == then.refusals
+    and (every no in @refusals {
+      every carry in no.carried {
+        carry.part != new.old_part() and carry.part != new.new_part()
+      }
+    })
     and @past == then.past
     and @spellings.follows_by(then.spellings, new)
 }
@@ -74,6 +80,10 @@ pub proof fn correcting_gives_no_consent(
   }
 }
 
+spec fn No.is_carried_alike(self, one: Part, other: Part) -> Bool {
+  one == other or every carry in @carried { carry.part != one and carry.part != other }
+}
+
 // If each slip that says yes to `one` also does to `other`, a no to that has been answered too.
 proof fn yeses_carry_over(first: History, one: Part, second: History, other: Part) {
   require first.slips == second.slips and first.past == second.past
@@ -83,12 +93,13 @@ proof fn yeses_carry_over(first: History, one: Part, second: History, other: Par
 
   claim every no: No {
     every end in first.past.ends {
-      if no.stands_at(other, second.slips, second.spellings, second.past, end) {
+      if no.is_carried_alike(one, other)
+          and no.stands_at(other, second.slips, second.spellings, second.past, end) {
         no.stands_at(one, first.slips, first.spellings, first.past, end)
       }
     }
   } by {
-    yeses_carry_over_at(no, first, one, second, other, end)
+    if no.is_carried_alike(one, other) { yeses_carry_over_at(no, first, one, second, other, end) }
   }
 }
 
@@ -105,6 +116,7 @@ proof fn yeses_carry_over_at(
     if first.accepts(slip, one) { second.accepts(slip, other) }
   }
 
+  require no.is_carried_alike(one, other)
   decreases max(at, 0)
 
   claim if no.stands_at(other, second.slips, second.spellings, second.past, at) {

@@ -205,7 +205,11 @@ pub proof fn combining_cancels_no_withdrawal(
 
 proof fn stands_along(history: History, no: No, part: Part, line: [Size], i: Int) {
   require history.has_no_yes_along((no.child_id, no.guardian_id, part), no.id, line)
-  require 0 <= i < line.size and no.starts_on(history.past.steps[line[0]].trip_id, history.past)
+  require 0 <= i < line.size
+
+  spec first = history.past.steps[line[0]].trip_id
+
+  require no.starts_on(first, history.past) or no.is_carried_onto(first, part)
 
   claim no.stands_at(part, history.slips, history.spellings, history.past, line[i])
 
@@ -227,10 +231,12 @@ pub proof fn a_refusal_holds_the_child_back(
   require history.spellings.reads_no(no.parts.value, no.other_spellings, no.recorded_at, part)
   require history.has_no_yes_along((no.child_id, no.guardian_id, part), no.id, line)
 
-  // The line starts at the refusal's own trip or, if none does, at one that it reached.
+  // The line starts at the refusal's own trip, at one that it was carried onto or, if none starts
+  // at its own, at one that it reached.
   spec first = history.past.steps[line[0]].trip_id
 
   require first == no.trip_id
+    or no.as_no().is_carried_onto(first, part)
     or (no.reached.has(first) and every step in history.past.steps { step.trip_id != no.trip_id })
 
   claim if plan.has(part) {
@@ -285,6 +291,7 @@ spec fn No.predates(self, past: Past, earlier: Past) -> Bool {
     not @made_on.has(past.steps[at].trip_id)
       and not @lineage.has(past.steps[at].trip_id)
       and not @reached.has(past.steps[at].trip_id)
+      and every carry in @carried { not carry.onto.has(past.steps[at].trip_id) }
   }
 }
 

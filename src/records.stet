@@ -6,7 +6,7 @@ import sql
 import server/db { Tx }
 import ./access { AccountId, ChildId, TripId, User }
 import ./chaining { Chains, Corrections }
-import ./consent { History, No, Refusal, Slip, Topic, Withdrawal, Yeses }
+import ./consent { Carry, History, No, Refusal, Slip, Topic, Withdrawal, Yeses }
 import ./corrections
 import ./parts { Part, Parts }
 import ./past { Graph, Past, Resumption }

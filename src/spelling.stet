@@ -63,6 +63,10 @@ spec fn Respelling.gives(self, when: When, part: Part) -> Bool {
 
 // `written` has the part, or a spelling that has been corrected to it.
 pub spec fn Spellings.reads(self, written: Parts, when: When, part: Part) -> Bool {
+  opaque
+
+  claim if written.has(part) { result }
+
   written.has(part)
     or any one in @respellings { written.has(one.old_part()) and one.gives(when, part) }
 }
@@ -91,9 +95,26 @@ pub fn Spellings.with_later(self, written: Parts, when: When) -> Parts {
   if @respellings.is_empty() { return written }
   given = Set.of(written.list())
   var all = written, added = Set<Part>()
-  for one in @respellings {
+  for at, one in @respellings {
+    invariant every part: Part { all.has(part) == (written.has(part) or added.has(part)) }
+    invariant every part: Part {
+      all.has(part)
+        == (written.has(part) or any done in @respellings[..at] {
+          written.has(done.old_part()) and done.gives(when, part)
+        })
+    }
+
     if not given.has(one.old_part()) { continue }
-    for next in one.later {
+    spec before = all
+    for i, next in one.later {
+      invariant every part: Part { all.has(part) == (written.has(part) or added.has(part)) }
+      invariant every part: Part {
+        all.has(part)
+          == (before.has(part) or any done in one.later[..i] {
+            is_within(when, done.period) and one.kind.part(done.name) == part
+          })
+      }
+
       part = one.kind.part(next.name)
       if is_within(when, next.period) and not given.has(part) and added.add(part) {
         all.names(one.kind).push(next.name)
@@ -123,15 +144,41 @@ pub fn Spellings.leading_to(self, part: Part) -> List<Earlier> {
   }
 
   var found = Set.of([Earlier { part, period: none }])
-  for one in @respellings {
-    for next in one.later {
+  for at, one in @respellings {
+    invariant every spelled: Earlier {
+      found.has(spelled)
+        == (spelled == Earlier { part, period: none }
+          or any done in @respellings[..at] { done.leads_to(done.later.size, part, spelled) })
+    }
+
+    spec before = found
+    for i, next in one.later {
+      invariant every spelled: Earlier {
+        found.has(spelled) == (before.has(spelled) or one.leads_to(i, part, spelled))
+      }
+
       if one.kind.part(next.name) == part {
         found.add(Earlier { part: one.old_part(), period: next.period })
       }
     }
   }
 
+  prove found.has(Earlier { part, period: none })
+  prove every one in @respellings {
+    every next in one.later {
+      if one.kind.part(next.name) == part {
+        found.has(Earlier { part: one.old_part(), period: next.period })
+      }
+    }
+  }
+
   found.keys()
+}
+
+spec fn Respelling.leads_to(self, count: Int, part: Part, spelled: Earlier) -> Bool {
+  spelled.part == @old_part() and any i, next in @later {
+    i < count and @kind.part(next.name) == part and next.period == spelled.period
+  }
 }
 
 pub spec fn has_any(written: Parts, when: When, wanted: [Earlier]) -> Bool {
@@ -153,7 +200,18 @@ pub fn Spellings.others(self, written: Parts, when: When) -> Parts {
   if @respellings.is_empty() { return Parts {} }
   var all = @with_later(written, when), added = Set<Part>()
   later = Set.of(all.list())
-  for one in @respellings {
+  prove every part: Part { later.has(part) == @reads(written, when, part) }
+  for at, one in @respellings {
+    invariant every part: Part { all.has(part) == (later.has(part) or added.has(part)) }
+    invariant every part: Part {
+      all.has(part)
+        == (later.has(part) or any done in @respellings[..at] {
+          done.old_part() == part and any next in done.later {
+            is_within(when, next.period) and later.has(done.kind.part(next.name))
+          }
+        })
+    }
+
     if not later.has(one.old_part())
         and one.later.any(
           next => is_within(when, next.period) and later.has(one.kind.part(next.name))

@@ -9,7 +9,7 @@ pub data No {
   made_on: List<TripId>,
   lineage: List<TripId>,
   reached: List<TripId>,
-  carried: Carried = Frozen.of(Map()),
+  carried: Carried = Frozen.of([]),
 }
 
 pub fn Withdrawal.as_no(self) -> No {
@@ -36,7 +36,7 @@ spec fn No.starts_on(self, trip_id: TripId, past: Past) -> Bool {
 }
 
 spec fn No.is_carried_onto(self, trip_id: TripId, part: Part) -> Bool {
-  @carried.get(part) is some(onto) and onto.has(trip_id)
+  any carry in @carried { carry.part == part and carry.onto.has(trip_id) }
 }
 
 // Some line of trips leads from the no to the step `at`, and its guardian has since accepted `part`
@@ -88,6 +88,12 @@ fn No.first_trips(self, past: Past) -> List<TripId> {
   claim every trip_id: TripId { result.has(trip_id) == @starts_on(trip_id, past) }
 
   if @made_on.any(id => past.counts(id)) { @made_on } else { @lineage + @reached }
+}
+
+fn No.carried_onto(self, part: Part) -> List<TripId> {
+  claim every trip_id: TripId { result.has(trip_id) == @is_carried_onto(trip_id, part) }
+
+  @carried.filter(carry => carry.part == part).flat_map(carry => carry.onto)
 }
 
 // For each trip, the id of the latest slip that says yes to one topic.
@@ -197,7 +203,7 @@ fn History.stands(self, no: No, part: Part, yeses: Yeses) -> Bool {
   proved require yeses.are_all_in(self, (no.child_id, no.guardian_id, part))
   claim result == any end in @past.ends { no.stands_at(part, @slips, @spellings, @past, end) }
 
-  no.stands_on(@past, no.carried.get(part) else [], yeses)
+  no.stands_on(@past, no.carried_onto(part), yeses)
 }
 
 fn History.has_standing_withdrawal(self, topic: Topic) -> Bool {
