@@ -2,7 +2,8 @@
 
 ## Open questions for the owner
 1. **Does a guardian's yes to the new spelling answer their earlier no to the old one, if it came before the correction?** Maria refuses Sceince Museum on one half, accepts Science Museum on the other, and only then is the first half corrected. Taken to the letter, "as if it had been recorded just afterward" would have her sign again. We let her yes count, since it's her last word, and it already counts on the corrected trip itself.
-2. **Should a refusal that's carried onto the other side of a division have to be answered there too?** The ticket has it "ended like any other", so it does, as any refusal from before a division does. But if Maria accepts Swim on Ann's own side, and the two sides are combined again, Swim is refused again and nobody is chased. Before this ticket, Ann stayed cleared.
+2. **Should a refusal that's carried onto the other side of a division have to be answered there too?** The ticket has it "ended like any other", so it does, as any refusal from before a division does. But if Maria accepts Swim on Ann's own side, and the two sides are combined again, Swim is refused again and nobody is chased.
+3. **Should a slip that was signed while a mistake stood still count for the mistaken name?** Hike is corrected to Swim by mistake, and Maria signs for that Swim and not for Swiming. Once it's put right, her slip covers Hike, and also the real Swim, since that's the word on it. We read every paper as it was written, as the ticket leaves that rule alone.
 
 ## Rules that must always hold
 1. A child is cleared only when a guardian has accepted every date, destination, means of transportation and activity of the trip as it now stands.
@@ -52,12 +53,12 @@
 - A guardian sees a trip if their child is on its roster, or has a slip that was signed for that very trip. They can withdraw on any trip that their slip counts for, even one that they don't see.
 - A withdrawal that names a part the guardian never accepted on a slip that counts for the trip, or finds no such slip of theirs, gets 409 `never_accepted`, and withdraws nothing.
 - A refusal with `{}` names the parts that the plan has then, once each, and none that's added later. A refused part that's out of the plan holds nobody back, and is refused again if it returns.
-- A refusal holds for its own trip, and for each current one that shares a past with it and didn't then have the child on its roster. As with a withdrawal, that includes trips that were combined and divided back. It goes on to the trips that are made from any of those, until one drops it by resuming another.
+- A refusal holds for its own trip, and for each current one that shares a past with it and didn't then have the child on its roster. As with a withdrawal, that includes trips that were combined and divided back. It goes on to the trips that are made from any of those, until one drops it by resuming a trip that had the child.
 - So a half that the child was already on is left alone, until it's combined with one that the refusal holds for.
 - When a new trip resumes one whose roster didn't have the child, each refusal that stands on the divided trip stands on the new one too, for the parts that are still unanswered, even if the child is only moved there later. It counts as one from before the division, so it has to be answered on each side, or it still stands when they're combined again.
 - A refusal ends part by part, as a standing withdrawal does. A slip ends it even while the part is out of the plan, so a secretary needs `signed_again` then too.
 - A guardian who has used up their overall quota can't refuse, even with `{}`. They can only withdraw everything, which leaves the other guardian's consent standing.
-- A correction holds for the trips that a slip for its trip would count for. Wherever these rules say that a slip accepts a part, or that a withdrawal or a refusal names it, an earlier spelling will do, whenever the paper was recorded.
+- A correction holds for the trips that a slip for its trip would count for. Wherever these rules say that a slip accepts a part, or that a withdrawal or a refusal names it, an earlier spelling will do, whenever the paper was recorded, unless the correction is a reversal.
 - A correction holds until it's taken back, even if the old spelling returns as a part of its own.
 - Correcting Y to X takes back each correction from X to Y that holds for that trip. On that trip and those made from it, the first then counts for nothing, and the second only for papers that were recorded between the two, on whatever trip. A withdrawal or a refusal from between them keeps both spellings. Correcting X to Y once more is a new correction.
 - A slip in the new spelling doesn't accept the old one. So if an edit or a regrouping brings the old spelling back, that slip doesn't cover it or answer a no to it. Correcting it again does both.

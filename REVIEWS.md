@@ -1,5 +1,7 @@
 # Reviews
 
+Bugs 1 to 3 below have since been fixed, and so have the owner's points 3 and 10. README.md lists what can still clear a child.
+
 ## 2027-01-08, at a8afda3
 Two bugs, both where corrections meet combined or divided trips. Each clears a child who shouldn't go. Everything below was seen over HTTP, with `stet run`. Maria and Tom are Ann's guardians, and every plan has the same date and a bus.
 

@@ -1,6 +1,7 @@
 // A school's trips, and the permission slips that still count for them. Any number of copies can
 // share the database. consent.stet decides what slips cover, past.stet says which trips' slips
-// count, database.stet has the tables, and access.stet says who may do what.
+// count, records.stet finds them, database.stet has the tables, and access.stet says who may do
+// what.
 //
 // What must never happen (NOTES.md has the rules), and what stops it:
 // - A child is cleared without consent, or a guardian is asked for more than is missing. The claims
@@ -15,6 +16,11 @@
 //   claims in promises.stet. past.tests and main.tests check that the right past is found.
 // - A correction makes someone sign again, or lets a child past a no. See the claims in
 //   correcting.stet and spelling.stet. main.tests checks that it holds for the right trips alone.
+// - Withdrawing everything takes less than naming each part, or a no is escaped by resuming another
+//   trip or by a later correction. records.stet follows each no through the linked trips whenever a
+//   history is read, and must_hold.tests tries drawn histories.
+// - A correction clears a child after it's taken back, or makes one part cover another. Only
+//   chaining.stet says how papers are read, and chaining.tests and must_hold.tests draw cases.
 // - An old paper slip overrides a withdrawal or a refusal unasked. See the claims in slips.stet.
 // - A guardian withdraws, and it's dropped or wrongly refused. See the claims in withdrawals.stet.
 //   main.tests sends withdrawals wherever the child is, and whatever the trip has become.

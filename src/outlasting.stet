@@ -57,8 +57,7 @@ fn Search.carried_onto(self, said: Said, yeses: Yeses) -> List<TripId> {
 fn Search.met_on(self, said: Said, at: Size, trip_id: TripId, past: Past) -> Bool {
   links = @records.corrections.links
 
-  // A withdrawal holds for earlier trips too, but only those that were current when it was made met
-  // it.
+  // A withdrawal's lineage has trips that were replaced before it, where nothing could meet it.
   is_current =
     said.is_refusal or said.no.reached.is_empty() or said.no.reached.any(id => past.counts(id))
   is_current and past.counts(links[at].trip_id) and not links.any(later => {

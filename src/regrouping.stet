@@ -75,7 +75,7 @@ table Mismatch      | message: Literal {
 }
 
 // One of the new trips. If it `resumes` an earlier trip, it drops what the others had before they
-// were joined with that one.
+// were joined with that one, apart from the refusals in carrying.stet.
 data Piece { title: Name, plan: Plan, children: Roster, resumes: TripId? = none }
 
 // A child may be in several of the new trips, as when two days become two outings.
