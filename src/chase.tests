@@ -2,13 +2,12 @@ import keys
 import server/scenarios
 import ./school {
   Family, add_anns_parents, add_child, add_person, add_trip, chase_list, lake, pool, secretary,
-  set_plan, with_server,
+  set_plan, swim, with_server,
 }
 
 with scenarios
 with Keys, keys.KeyChecks = school.fake_keys()
 
-const swim: Str = `{"activities":["Swim"]}`
 const nobody: Str = `{"items":[],"no_guardian":[]}`
 
 test "the chase list has each guardian who's asked, and each child who has none" {
@@ -57,8 +56,7 @@ test "nobody is chased for a trip that has ended or been replaced" {
   with_server(() => {
     (_, tom) = add_anns_parents()
     trip = add_trip(lake, [tom.child, add_child("Dee", [])])
-    on_paper = "\{\"parts\":{swim},\"guardian_id\":{tom.guardian}}"
-    expect secretary().post("{tom.path(trip)}/refusals", on_paper).status() == 201
+    expect tom.enter_paper(trip, "refusals", "\"parts\":{swim}").status() == 201
     set_plan(trip, `{"dates":["2020-05-03"]}`)
     path = "/trips/{trip}/chase"
     expect secretary().get(path).body == nobody

@@ -1,7 +1,7 @@
+import ./school { lake, swim }
+
 fn read_parts(text: Str) -> Parts { json.decode<Parts>(text) }
 
-const lake: Str = `{"dates":["2027-05-03"],"destinations":["Lake"],"activities":["Hike","Swim"]}`
-const swim: Str = `{"activities":["Swim"]}`
 const ann = ChildId(1)
 const mother = AccountId(2)
 

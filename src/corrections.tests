@@ -7,7 +7,7 @@ import server/test_db
 import ./database
 import ./main
 import ./school {
-  Family, add_child, add_person, add_trip, combine, corrections_on, departure, divide, draft,
+  Family, add_child, add_person, add_trip, combine, corrections_on, departure, divided_into, draft,
   parts_at, resuming, secretary, set_plan, with_server,
 }
 
@@ -36,8 +36,6 @@ fn set_up() -> (Family, Family, Int) {
 fn send_correction(trip: Int) -> Reply {
   secretary().post("/trips/{trip}/corrections", the_correction)
 }
-
-fn Family.page(self, trip: Int) -> Reply { @client.get(@path(trip)) }
 
 fn plan_of(trip: Int) -> Text { secretary().get("/trips/{trip}").json_at("plan") }
 
@@ -144,17 +142,6 @@ const all_five: Str = "2030-05-03 Science Museum Bus Tour Lunch"
 
 fn museum(name: Str) -> Text { json.object().put("destinations", [name]).finish() }
 
-// The secretary records a slip that came on paper.
-fn enter_slip(family: Family, trip: Int, accepts: Str, more: Str = "") -> Reply {
-  body = "\{\"guardian_id\":{family.guardian},\"accepts\":{accepts}{more}}"
-  secretary().post("{family.path(trip)}/slips", body)
-}
-
-fn divided_into(trip: Int, drafts: [Text]) -> List<Int> {
-  made = divide(trip, drafts)
-  List.filled_by(drafts.size, at => made.int_at("trips.{at}.id"))
-}
-
 test "a slip covers the corrected name, and the others are asked in the new spelling" {
   with_server(() => {
     (ann, ben, trip) = set_up()
@@ -176,7 +163,7 @@ test "a printed form with the mistake still counts" {
   with_server(() => {
     (_, ben, trip) = set_up()
     expect send_correction(trip).status() == 200
-    expect enter_slip(ben, trip, misspelled).status() == 201 and ben.lacks(trip) == ""
+    expect ben.enter_slip(trip, misspelled).status() == 201 and ben.lacks(trip) == ""
   })
 }
 
@@ -304,10 +291,10 @@ test "a withdrawal holds until it's answered, whichever spellings are used" {
     expect ann.lacks(trip) == "Science Museum"
     expect parts_at(ann.page(trip), "withdrawals.0.parts") == "{named} Museum"
 
-    question = enter_slip(ann, trip, museum("{answer} Museum"))
+    question = ann.enter_slip(trip, museum("{answer} Museum"))
     expect question.text_at("code") == "was_withdrawn" and question.contains("Science Museum")
     expect ann.lacks(trip) == "Science Museum"
-    expect enter_slip(ann, trip, museum("{answer} Museum"), `,"signed_again":true`).status() == 201
+    expect ann.enter_slip(trip, museum("{answer} Museum"), signed_again: true).status() == 201
     expect ann.lacks(trip) == ""
   })
 }
@@ -325,7 +312,7 @@ test "a refusal holds until it's answered, whichever spellings are used" {
     expect parts_at(tom.page(trip), "refusals.0.parts") == "{named} Museum"
     expect tom.refuse(trip, museum("Sceince Museum")).text_at("code") == "not_in_plan"
 
-    expect enter_slip(tom, trip, museum("{answer} Museum")).text_at("code") == "was_withdrawn"
+    expect tom.enter_slip(trip, museum("{answer} Museum")).text_at("code") == "was_withdrawn"
     expect tom.sign(trip, museum("{answer} Museum")).status() == 201
     expect departure(trip) == "Ann; Ben"
   })
@@ -642,8 +629,6 @@ fn corrected_and_undone(ann: Family, trip: Int, meanwhile: fn(Int)) -> Int {
   divided_into(together, [resuming(trip, plan, [ann.child]), resuming(other, plan, [ben])])[0]
 }
 
-fn Family.refused(self, trip: Int) -> Text { parts_at(@page(trip), "refused") }
-
 test "dropping a correction doesn't escape a refusal that stood when it came to bear" {
   (answered, refused) =
     each(("never", "Science Museum"), ("before", ""), ("after", "Science Museum"))
@@ -699,7 +684,7 @@ test "nor does moving the child to a half that has the new spelling" {
     correct_the_museum(pieces[corrected_on])
     maria.move(pieces[0], pieces[1])
     expect parts_at(tom.sign(pieces[1], going_to("Science")), "refused") == "Science Museum"
-    expect enter_slip(maria, pieces[1], going_to("Science")).text_at("code") == "was_withdrawn"
+    expect maria.enter_slip(pieces[1], going_to("Science")).text_at("code") == "was_withdrawn"
   })
 }
 

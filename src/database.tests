@@ -7,20 +7,10 @@ import server/scenarios
 import server/test_db
 import ./database
 import ./main
-import ./school { add_family, add_person, add_trip, draft, lake, with_server }
+import ./school { add_family, add_person, add_trip, draft, is_accepted, lake, with_server }
 
 with scenarios
 with Keys, keys.KeyChecks = school.fake_keys()
-
-fn is_accepted(statement: sql.Statement) -> Bool {
-  with db.Pool = db.new_pool(), db.Db = test_db.of_scene() {
-    db.transaction(tx => tx.execute(statement)) catch error.Error { status: 500, .. } {
-      return false
-    }
-  }
-
-  true
-}
 
 fn takes_slip(trip: Int, child: Int, guardian: Int, recorded_by: Int) -> Bool {
   is_accepted("""

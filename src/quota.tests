@@ -3,13 +3,11 @@ import keys
 import tasks
 import server/scenarios
 import server/test_db
-import ./school { Family, add_family, add_trip, lake, secretary, with_server }
+import ./school { Family, add_family, add_trip, lake, secretary, swim, with_server }
 import ./parts
 
 with scenarios
 with Keys, keys.KeyChecks = school.fake_keys()
-
-const swim: Str = `{"activities":["Swim"]}`
 
 // Saves slips for a trip of their own directly, which is far quicker than a request for each.
 fn has_signed_before(family: Family, count: Int, plan: Str) {

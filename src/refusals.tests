@@ -1,31 +1,20 @@
 import json
 import keys
 import tasks
-import server/scenarios { Reply }
+import server/scenarios
 import ./school {
-  Family, add_anns_parents, add_family, add_person, add_trip, asked_of, combine, departure, divide,
-  draft, lake, parts_at, pool, resuming, secretary, set_plan, with_server,
+  Family, add_anns_parents, add_family, add_person, add_trip, all_of_lake, asked_of, combine,
+  departure, divided_into, draft, lake, parts_at, pool, resuming, secretary, set_plan, swim,
+  with_server,
 }
 
 with scenarios
 with Keys, keys.KeyChecks = school.fake_keys()
 
-const swim: Str = `{"activities":["Swim"]}`
-const all_of_lake: Str = "2027-05-03 Lake Bus Hike Swim"
 const swim_is_refused: Str = "Ann lacks Swim, refused Swim"
-
-// The secretary records a paper of this kind in the guardian's name.
-fn enter_paper(family: Family, trip: Int, kind: Str, fields: Str) -> Reply {
-  secretary().post("{family.path(trip)}/{kind}", "\{\"guardian_id\":{family.guardian},{fields}}")
-}
 
 fn count_refusals(family: Family, trip: Int) -> Int {
   secretary().get(family.path(trip)).int_at("refusals.size")
-}
-
-fn divided_into(trip: Int, drafts: [Text]) -> List<Int> {
-  made = divide(trip, drafts)
-  List.filled_by(drafts.size, at => made.int_at("trips.{at}.id"))
 }
 
 // ## Recording
@@ -34,7 +23,7 @@ test "a refusal needs no slip, and the page lists them oldest first" {
   with_server(() => {
     (maria, tom) = add_anns_parents()
     trip = add_trip(lake.replace(`"Swim"`, `"Swim","SWIM"`), [tom.child])
-    expect enter_paper(tom, trip, "refusals", "\"parts\":{swim}").status() == 201
+    expect tom.enter_paper(trip, "refusals", "\"parts\":{swim}").status() == 201
     page = maria.refuse(trip)
     expect page.status() == 201 and page.body == tom.client.get(tom.path(trip)).body
     expect page.json_at("refusals.0")
@@ -275,22 +264,22 @@ test "a refusal that races with a combination holds for the new trip, or isn't s
 test "a paper slip needs signed_again for a part that its own guardian refuses" {
   with_server(() => {
     (maria, tom) = add_anns_parents()
-    (trip, accepts) = (add_trip(lake, [tom.child]), "\"accepts\":{lake}")
-    expect enter_paper(tom, trip, "refusals", "\"parts\":{swim}").status() == 201
+    trip = add_trip(lake, [tom.child])
+    expect tom.enter_paper(trip, "refusals", "\"parts\":{swim}").status() == 201
 
     // That Maria's first slip doesn't cover the swimming doesn't mean that she has withdrawn it.
     for _ in 0..2 {
-      page = enter_paper(maria, trip, "slips", accepts)
+      page = maria.enter_slip(trip, lake)
       expect page.status() == 201 and parts_at(page, "missing") == "Swim"
     }
 
-    question = enter_paper(tom, trip, "slips", accepts)
+    question = tom.enter_slip(trip, lake)
     expect question.status() == 409 and question.text_at("code") == "was_withdrawn"
     expect question.text_at("error").contains("refused Swim.")
     expect departure(trip) == swim_is_refused
 
-    expect enter_paper(tom, trip, "slips", "{accepts},\"signed_again\":true").status() == 201
-    expect departure(trip) == "Ann" and enter_paper(tom, trip, "slips", accepts).status() == 201
+    expect tom.enter_slip(trip, lake, signed_again: true).status() == 201
+    expect departure(trip) == "Ann" and tom.enter_slip(trip, lake).status() == 201
   })
 }
 
@@ -301,7 +290,7 @@ test "was_withdrawn names refused parts beside withdrawn ones, even if they're o
     expect ann.sign(trip, lake).status() == 201 and ann.refuse(trip, swim).status() == 201
     expect ann.withdraw(trip, `{"activities":["Hike"]}`).status() == 204
     set_plan(trip, `{"activities":[]}`)
-    question = enter_paper(ann, trip, "slips", "\"accepts\":{lake}")
+    question = ann.enter_slip(trip, lake)
     expect question.text_at("error").contains("refused Hike, Swim.")
   })
 }
@@ -312,7 +301,7 @@ test "a paper slip that races with a refusal never overrides it" {
     trip = add_trip(lake, [ann.child])
     statuses = simulate(only: [], () => tasks.map_index(2, turn => {
       if turn == 1 { return ann.refuse(trip, swim).status() }
-      enter_paper(ann, trip, "slips", "\"accepts\":{lake}").status()
+      ann.enter_slip(trip, lake).status()
     }))
 
     page = secretary().get(ann.path(trip))
@@ -338,8 +327,6 @@ fn refused_beside_ben(parts: Str) -> (Family, Family, Int, List<Int>) {
   (maria, tom, ben, old_trips)
 }
 
-fn Family.refused(self, trip: Int) -> Text { parts_at(@client.get(@path(trip)), "refused") }
-
 test "a refusal stands on the other side too, even if the child is only moved there later" {
   is_moved_later = each(false, true)
   with_server(() => {
@@ -355,7 +342,7 @@ test "a refusal stands on the other side too, even if the child is only moved th
     expect tom.lacks(again[1]) == "Swim" and tom.refused(again[1]) == "Swim"
     expect count_refusals(tom, again[1]) == 1 and asked_of(maria.client) == ""
 
-    question = enter_paper(maria, again[1], "slips", "\"accepts\":{swim}")
+    question = maria.enter_slip(again[1], swim)
     expect question.status() == 409 and question.text_at("code") == "was_withdrawn"
     expect maria.sign(again[1], swim).json_at("cleared") == "true"
     expect count_refusals(tom, again[1]) == 1

@@ -2,14 +2,12 @@ import keys
 import tasks
 import server/scenarios
 import ./school {
-  Family, add_family, add_trip, combine, departure, divide, draft, lake, pool, resuming, secretary,
-  with_server, zoo,
+  Family, add_family, add_trip, all_of_lake, combine, departure, divide, divided_into, draft, lake,
+  pool, resuming, secretary, swim, with_server, zoo,
 }
 
 with scenarios
 with Keys, keys.KeyChecks = school.fake_keys()
-
-const swim: Str = `{"activities":["Swim"]}`
 
 fn signed_trip(plan: Str, families: [Family]) -> Int {
   trip = add_trip(plan, families.map(family => family.child))
@@ -74,12 +72,8 @@ test "of two combinations at once only one gets a trip, and a withdrawal meanwhi
 
     expect replies.map(reply => reply.status()).sorted() == [201, 204, 409]
     combined = secretary().get("/trips/{wanted}").int_at("replaced_by.0")
-    expect ann.lacks(combined) == "2027-05-03 Lake Bus Hike Swim"
+    expect ann.lacks(combined) == all_of_lake
   })
-}
-
-fn halves(divided: scenarios.Reply) -> (Int, Int) {
-  (divided.int_at("trips.0.id"), divided.int_at("trips.1.id"))
 }
 
 test "each half of a divided trip asks only for what's new to it" {
@@ -87,13 +81,12 @@ test "each half of a divided trip asks only for what's new to it" {
     (ann, bo) = (add_family("Ann"), add_family("Bo"))
     trip = signed_trip(lake, [ann, bo])
     next_day = lake.replace("05-03", "05-04")
-    (first, second) =
-      halves(divide(trip, [draft(lake, [ann.child]), draft(next_day, [ann.child, bo.child])]))
-    expect departure(first) == "Ann"
-    expect departure(second) == "Ann lacks 2027-05-04; Bo lacks 2027-05-04"
+    halves = divided_into(trip, [draft(lake, [ann.child]), draft(next_day, [ann.child, bo.child])])
+    expect departure(halves[0]) == "Ann"
+    expect departure(halves[1]) == "Ann lacks 2027-05-04; Bo lacks 2027-05-04"
 
     // Combining them undoes it.
-    expect departure(combine([first, second], lake).int_at("id")) == "Ann; Bo"
+    expect departure(combine(halves, lake).int_at("id")) == "Ann; Bo"
   })
 }
 
@@ -104,21 +97,19 @@ test "undoing a combination revives the earlier slips, unless they were withdraw
     expect bo.lacks(combined) == "2027-05-03 Lake Hike Swim"
     expect cy.withdraw(combined).status() == 204
 
-    (first, second) =
-      halves(divide(combined, [draft(lake, [ann.child]), draft(zoo, [bo.child, cy.child])]))
-    expect departure(first) == "Ann"
-    expect departure(second) == "Bo; Cy lacks 2027-05-10 Zoo Bus Tour"
+    halves = divided_into(combined, [draft(lake, [ann.child]), draft(zoo, [bo.child, cy.child])])
+    expect departure(halves[0]) == "Ann"
+    expect departure(halves[1]) == "Bo; Cy lacks 2027-05-10 Zoo Bus Tour"
   })
 }
 
 test "moving a child to the other half doesn't escape a withdrawal" {
   with_server(() => {
     ann = add_family("Ann")
-    (first, second) =
-      halves(divide(signed_trip(lake, [ann]), [draft(lake, [ann.child]), draft(lake, [])]))
-    expect ann.withdraw(first, swim).status() == 204
-    school.edit_trip(second, "\{\"children\":[{ann.child}]}")
-    expect departure(second) == "Ann lacks Swim"
+    halves = divided_into(signed_trip(lake, [ann]), [draft(lake, [ann.child]), draft(lake, [])])
+    expect ann.withdraw(halves[0], swim).status() == 204
+    school.edit_trip(halves[1], "\{\"children\":[{ann.child}]}")
+    expect departure(halves[1]) == "Ann lacks Swim"
   })
 }
 
@@ -147,18 +138,18 @@ test "a child who was moved and then withdrawn isn't cleared by combining the tw
   were_one = each(false, true)
   with_server(() => {
     ann = add_family("Ann")
-    (first, second) = if were_one {
-      halves(divide(add_trip(lake, [ann.child]), [draft(lake, [ann.child]), draft(lake, [])]))
+    pair = if were_one {
+      divided_into(add_trip(lake, [ann.child]), [draft(lake, [ann.child]), draft(lake, [])])
     } else {
-      (add_trip(lake, [ann.child]), add_trip(lake, []))
+      [add_trip(lake, [ann.child]), add_trip(lake, [])]
     }
 
-    expect ann.sign(first, lake).status() == 201
-    school.edit_trip(first, `{"children":[]}`)
-    school.edit_trip(second, "\{\"children\":[{ann.child}]}")
-    expect ann.sign(second, lake).status() == 201 and ann.withdraw(second).status() == 204
+    expect ann.sign(pair[0], lake).status() == 201
+    school.edit_trip(pair[0], `{"children":[]}`)
+    school.edit_trip(pair[1], "\{\"children\":[{ann.child}]}")
+    expect ann.sign(pair[1], lake).status() == 201 and ann.withdraw(pair[1]).status() == 204
 
-    combined = combine([first, second], lake).int_at("id")
+    combined = combine(pair, lake).int_at("id")
     expect departure(combined) == "Ann lacks 2027-05-03 Lake Bus Hike Swim"
     expect ann.sign(combined, lake).json_at("cleared") == "true"
   })
@@ -175,14 +166,14 @@ test "leaving one trip altogether takes only what they share from another that i
 
 test "a guardian can withdraw after their child is taken off a combined or divided trip" {
   is_combined = each(true, false)
-  (parts, lost) = each((none, "2027-05-03 Lake Bus Hike Swim"), (some(swim), "Swim"))
+  (parts, lost) = each<(Str?, Str)>((none, all_of_lake), (some(swim), "Swim"))
   with_server(() => {
     ann = add_family("Ann")
     first = signed_trip(lake, [ann])
     trip = if is_combined {
       combine([first, add_trip(zoo, [])], lake).int_at("id")
     } else {
-      halves(divide(first, [draft(lake, [ann.child]), draft(zoo, [])])).0
+      divided_into(first, [draft(lake, [ann.child]), draft(zoo, [])])[0]
     }
 
     school.edit_trip(trip, `{"children":[]}`)
@@ -260,7 +251,7 @@ test "a new trip inherits a guardian's count of withdrawals, but can always be s
     expect ann.sign(trip, lake).json_at("cleared") == "true"
     expect ann.withdraw(trip, swim).text_at("code") == "too_many_withdrawals"
     expect ann.withdraw(trip).status() == 204
-    expect ann.lacks(trip) == "2027-05-03 Lake Bus Hike Swim"
+    expect ann.lacks(trip) == all_of_lake
   })
 }
 
@@ -269,8 +260,8 @@ test "a new trip inherits a guardian's count of withdrawals, but can always be s
 fn combined(trips: [Int], plan: Str) -> Int { combine(trips, plan).int_at("id") }
 
 // Divides a trip into two that each have the lake's plan and the child.
-fn in_both_halves(trip: Int, family: Family) -> (Int, Int) {
-  halves(divide(trip, List.filled(2, draft(lake, [family.child]))))
+fn in_both_halves(trip: Int, family: Family) -> List<Int> {
+  divided_into(trip, List.filled(2, draft(lake, [family.child])))
 }
 
 test "a yes to the pool doesn't override a no to the lake" {
@@ -295,20 +286,20 @@ test "a yes on one half doesn't override a no on the other, or one from before t
     ann = add_family("Ann")
     whole = signed_trip(lake, [ann])
     if is_before { expect ann.withdraw(whole, swim).status() == 204 }
-    (first, second) = in_both_halves(whole, ann)
-    if not is_before { expect ann.withdraw(first, swim).status() == 204 }
-    expect ann.sign(second, swim).status() == 201
-    expect ann.lacks(first) == "Swim" and ann.lacks(second) == ""
-    expect ann.lacks(combined([first, second], lake)) == "Swim"
+    halves = in_both_halves(whole, ann)
+    if not is_before { expect ann.withdraw(halves[0], swim).status() == 204 }
+    expect ann.sign(halves[1], swim).status() == 201
+    expect ann.lacks(halves[0]) == "Swim" and ann.lacks(halves[1]) == ""
+    expect ann.lacks(combined(halves, lake)) == "Swim"
   })
 }
 
 test "a no that reaches the other half stands when that's combined with a third trip" {
   with_server(() => {
     ann = add_family("Ann")
-    (first, second) = in_both_halves(signed_trip(lake, [ann]), ann)
-    expect ann.withdraw(first, swim).status() == 204
-    expect ann.lacks(combined([second, signed_trip(pool, [ann])], lake)) == "Swim"
+    halves = in_both_halves(signed_trip(lake, [ann]), ann)
+    expect ann.withdraw(halves[0], swim).status() == 204
+    expect ann.lacks(combined([halves[1], signed_trip(pool, [ann])], lake)) == "Swim"
   })
 }
 
@@ -317,18 +308,14 @@ test "a part that was accepted again where it was withdrawn counts when trips ar
   with_server(() => {
     ann = add_family("Ann")
     whole = signed_trip(lake, [ann])
-    (first, second) = if were_one {
-      in_both_halves(whole, ann)
-    } else {
-      (whole, signed_trip(pool, [ann]))
-    }
+    pair = if were_one { in_both_halves(whole, ann) } else { [whole, signed_trip(pool, [ann])] }
 
-    expect ann.withdraw(first, swim).status() == 204 and ann.sign(first, swim).status() == 201
+    expect ann.withdraw(pair[0], swim).status() == 204 and ann.sign(pair[0], swim).status() == 201
     if not were_one {
-      expect ann.withdraw(second, swim).status() == 204 and ann.sign(second, swim).status() == 201
+      expect ann.withdraw(pair[1], swim).status() == 204 and ann.sign(pair[1], swim).status() == 201
     }
 
-    expect ann.lacks(combined([first, second], lake)) == ""
+    expect ann.lacks(combined(pair, lake)) == ""
   })
 }
 
@@ -343,20 +330,16 @@ test "a later slip for another trip still counts after a withdrawal of everythin
 
 // ## Undoing a combination
 
-const all_of_lake: Str = "2027-05-03 Lake Bus Hike Swim"
-
 // The first of `old_trips` went to the lake, and the second to the pool.
-fn divide_back(trip: Int, old_trips: [Int], family: Family) -> (Int, Int) {
+fn divide_back(trip: Int, old_trips: [Int], family: Family) -> List<Int> {
   children = [family.child]
-  halves(divide(trip, [
+  divided_into(trip, [
     resuming(old_trips[0], lake, children),
     resuming(old_trips[1], pool, children),
-  ]))
+  ])
 }
 
-fn Family.lacks_on_each(self, trips: (Int, Int)) -> List<Text> {
-  [@lacks(trips.0), @lacks(trips.1)]
-}
+fn Family.lacks_on_each(self, trips: [Int]) -> List<Text> { trips.map(trip => @lacks(trip)) }
 
 test "dividing back keeps a no with its own trip, unless it was answered on the combined one" {
   signs_again = each(false, true)
@@ -367,13 +350,13 @@ test "dividing back keeps a no with its own trip, unless it was answered on the 
     old_trips = [first, signed_trip(pool, [ann])]
     trip = combined(old_trips, lake)
     if signs_again { expect ann.sign(trip, swim).status() == 201 }
-    (lake_again, pool_again) = divide_back(trip, old_trips, ann)
-    expect ann.lacks(lake_again) == if signs_again { "" } else { "Swim" }
-    expect ann.lacks(pool_again) == ""
+    again = divide_back(trip, old_trips, ann)
+    expect ann.lacks(again[0]) == if signs_again { "" } else { "Swim" }
+    expect ann.lacks(again[1]) == ""
 
     // The pool's half no longer has the no, so a yes on the lake's is enough.
-    expect ann.sign(lake_again, swim).status() == 201
-    expect ann.lacks(combined([lake_again, pool_again], lake)) == ""
+    expect ann.sign(again[0], swim).status() == 201
+    expect ann.lacks(combined(again, lake)) == ""
   })
 }
 
@@ -388,7 +371,7 @@ test "dividing back revives the pool's slip after everything was withdrawn from 
     if resumes {
       expect ann.lacks_on_each(divide_back(trip, old_trips, ann)) == [all_of_lake, ""]
     } else {
-      made = halves(divide(trip, [draft(lake, [ann.child]), draft(pool, [ann.child])]))
+      made = divided_into(trip, [draft(lake, [ann.child]), draft(pool, [ann.child])])
       expect ann.lacks_on_each(made) == [all_of_lake, "Bus Swim"]
     }
   })
@@ -401,8 +384,8 @@ test "a trip is resumed however many regroupings ago it was, as long as its slip
     expect ann.sign(old_trips[0], lake.replace(`,"Swim"`, "")).status() == 201
     (inner, third) = (combined(old_trips, lake), add_trip(zoo, []))
     outer = combined([inner, third], lake)
-    (trip, empty) =
-      halves(divide(outer, [resuming(inner, lake, [ann.child]), resuming(third, zoo, [])]))
+    halves = divided_into(outer, [resuming(inner, lake, [ann.child]), resuming(third, zoo, [])])
+    (trip, empty) = (halves[0], halves[1])
 
     before = secretary().get("/trips").body
     for other in [third, empty, trip, 99, 0, -1] {
@@ -413,7 +396,7 @@ test "a trip is resumed however many regroupings ago it was, as long as its slip
     expect secretary().get("/trips").body == before
     made = divide_back(trip, old_trips, ann)
     expect ann.lacks_on_each(made) == ["Swim", ""]
-    expect secretary().get("/trips/{made.0}").json_at("made_from") == "[{trip}]"
+    expect secretary().get("/trips/{made[0]}").json_at("made_from") == "[{trip}]"
   })
 }
 
@@ -425,7 +408,7 @@ test "a withdrawal after the joining, or after the division, holds for both resu
     trip = combined(old_trips, lake)
     if is_before_division { expect ann.withdraw(trip, swim).status() == 204 }
     made = divide_back(trip, old_trips, ann)
-    if not is_before_division { expect ann.withdraw(made.1, swim).status() == 204 }
+    if not is_before_division { expect ann.withdraw(made[1], swim).status() == 204 }
     expect ann.lacks_on_each(made) == ["Swim", "Swim"]
   })
 }
@@ -435,13 +418,13 @@ test "a withdrawal on the other trip's other half is kept if it came after the j
   (parts, lost) = each((none, "Bus Swim"), (some(swim), "Swim"))
   with_server(() => {
     ann = add_family("Ann")
-    (joining, staying) = in_both_halves(signed_trip(pool, [ann]), ann)
-    old_trips = [signed_trip(lake, [ann]), joining]
-    if not is_after { expect ann.withdraw(staying, parts).status() == 204 }
+    halves = in_both_halves(signed_trip(pool, [ann]), ann)
+    old_trips = [signed_trip(lake, [ann]), halves[0]]
+    if not is_after { expect ann.withdraw(halves[1], parts).status() == 204 }
     trip = combined(old_trips, lake)
-    if is_after { expect ann.withdraw(staying, parts).status() == 204 }
+    if is_after { expect ann.withdraw(halves[1], parts).status() == 204 }
     expect ann.lacks(trip) == lost
-    expect ann.lacks(divide_back(trip, old_trips, ann).0) == if is_after { lost } else { "" }
+    expect ann.lacks(divide_back(trip, old_trips, ann)[0]) == if is_after { lost } else { "" }
   })
 }
 

@@ -1,7 +1,9 @@
 // Helpers for the tests that run the real server beside an empty database, on a simulated network
 // and clock. That clock starts on 2027-03-01.
+import error
 import json
 import keys { FakeKeys }
+import sql
 import server/db { Schema }
 import server/scenarios { Reply, TestClient, as_user }
 import server/test_db
@@ -16,6 +18,17 @@ pub fn fake_keys() -> FakeKeys {
 }
 
 pub fn with_server(scene: fn()) { test_db.run(main.main, database.Migrations.steps, scene) }
+
+// Sends a plain statement to the server's database, as another program might.
+pub fn is_accepted(statement: sql.Statement) -> Bool {
+  with db.Pool = db.new_pool(), db.Db = test_db.of_scene() {
+    db.transaction(tx => tx.execute(statement)) catch error.Error { status: 500, .. } {
+      return false
+    }
+  }
+
+  true
+}
 
 pub fn with_token(name: Str, token: Str) -> TestClient {
   as_user(name).with_header("authorization", "Bearer {token}")
@@ -71,6 +84,11 @@ pub const zoo: Str = `{"dates":["2027-05-10"],"destinations":["Zoo"],"transporta
 pub const pool: Str = `{"dates":["2027-05-10"],"destinations":["Pool"],"transportation":["Bus"],`
   + `"activities":["Swim"]}`
 
+pub const swim: Str = `{"activities":["Swim"]}`
+
+// What a child lacks for the lake if they have no consent at all.
+pub const all_of_lake: Str = "2027-05-03 Lake Bus Hike Swim"
+
 pub fn draft(plan: Str, children: [Int]) -> Text {
   "\{\"title\":\"Outing\",\"plan\":{plan},\"children\":{json.encode(children)}}"
 }
@@ -108,6 +126,19 @@ pub fn Family.sign(self, trip: Int, accepts: Str) -> Reply {
   @client.post("{@path(trip)}/slips", "\{\"accepts\":{accepts}}")
 }
 
+// The child's page, as their guardian sees it.
+pub fn Family.page(self, trip: Int) -> Reply { @client.get(@path(trip)) }
+
+// The secretary records a paper of this kind in the guardian's name.
+pub fn Family.enter_paper(self, trip: Int, kind: Str, fields: Str) -> Reply {
+  secretary().post("{@path(trip)}/{kind}", "\{\"guardian_id\":{@guardian},{fields}}")
+}
+
+pub fn Family.enter_slip(self, trip: Int, accepts: Str, signed_again: Bool? = none) -> Reply {
+  answer = if signed_again is some(is_so) { ",\"signed_again\":{is_so}" } else { "" }
+  @enter_paper(trip, "slips", "\"accepts\":{accepts}{answer}")
+}
+
 // The parts at `path` in a reply, as in "2027-05-03 Lake Bus".
 pub fn parts_at(reply: Reply, path: Str) -> Text {
   ["dates", "destinations", "transportation", "activities"]
@@ -122,6 +153,8 @@ pub fn Family.lacks(self, trip: Int) -> Text {
   expect status.json_at("cleared") == "{missing.is_empty()}"
   missing
 }
+
+pub fn Family.refused(self, trip: Int) -> Text { parts_at(@page(trip), "refused") }
 
 // A trip's departure list, as in "Ann; Bo lacks Swim; Cy lacks Bus Swim, refused Swim".
 pub fn departure(trip: Int) -> Text {
@@ -156,6 +189,12 @@ pub fn combine(trips: [Int], plan: Str) -> Reply {
 
 pub fn divide(trip: Int, drafts: [Text]) -> Reply {
   secretary().post("/trips/{trip}/divide", "\{\"into\":[{drafts.join(",")}]}")
+}
+
+// The ids of the new trips.
+pub fn divided_into(trip: Int, drafts: [Text]) -> List<Int> {
+  made = divide(trip, drafts)
+  List.filled_by(drafts.size, at => made.int_at("trips.{at}.id"))
 }
 
 // What a guardian is asked for, as in "Ann on 1: Swim; Bo on 2: Bus".

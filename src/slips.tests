@@ -2,13 +2,12 @@ import keys
 import tasks
 import server/scenarios
 import ./school {
-  Family, add_family, add_person, add_trip, lake, parts_at, secretary, set_plan, with_server, zoo,
+  Family, add_family, add_person, add_trip, all_of_lake, lake, parts_at, secretary, set_plan, swim,
+  with_server, zoo,
 }
 
 with scenarios
 with Keys, keys.KeyChecks = school.fake_keys()
-
-const all_of_lake: Str = "2027-05-03 Lake Bus Hike Swim"
 
 test "after an edit, a guardian signs for the differences alone" {
   with_server(() => {
@@ -19,7 +18,7 @@ test "after an edit, a guardian signs for the differences alone" {
 
     set_plan(trip, `{"transportation":["Train"],"activities":["hike","Swim","Row"]}`)
     expect ann.lacks(trip) == "Train Row"
-    status = ann.sign(trip, ann.client.get(ann.path(trip)).json_at("missing"))
+    status = ann.sign(trip, ann.page(trip).json_at("missing"))
     expect status.json_at("cleared") == "true"
     expect parts_at(status, "slips.0.covers") == "2027-05-03 Lake hike Swim"
     expect parts_at(status, "slips.1.covers") == "Train Row"
@@ -35,9 +34,9 @@ test "dropping an activity voids nothing, and undoing a change revives the slip"
     expect ann.lacks(trip) == ""
 
     set_plan(trip, zoo.replace("Bus", "Train"))
-    expect ann.client.get(ann.path(trip)).json_at("slips.0.counts") == "false"
+    expect ann.page(trip).json_at("slips.0.counts") == "false"
     set_plan(trip, lake)
-    expect ann.client.get(ann.path(trip)).json_at("slips.0.counts") == "true"
+    expect ann.page(trip).json_at("slips.0.counts") == "true"
     expect ann.lacks(trip) == ""
   })
 }
@@ -137,31 +136,24 @@ test "a slip that races with its signer's removal is saved or refused, and clear
 
 // ## Paper slips that come after a withdrawal
 
-const swim: Str = `{"activities":["Swim"]}`
-
-fn enter_paper(family: Family, trip: Int, accepts: Str, more: Str = "") -> scenarios.Reply {
-  body = "\{\"accepts\":{accepts},\"guardian_id\":{family.guardian}{more}}"
-  secretary().post("{family.path(trip)}/slips", body)
-}
-
 test "a paper slip for a withdrawn part is refused, until the secretary says it was signed again" {
   with_server(() => {
     ann = add_family("Ann")
     trip = add_trip(lake, [ann.child])
     expect ann.sign(trip, lake).status() == 201 and ann.withdraw(trip, swim).status() == 204
 
-    refused = enter_paper(ann, trip, lake)
+    refused = ann.enter_slip(trip, lake)
     expect refused.status() == 409 and refused.text_at("code") == "was_withdrawn"
     expect refused.text_at("error").contains("Swim") and not refused.contains("Hike")
     expect secretary().get(ann.path(trip)).int_at("slips.size") == 1 and ann.lacks(trip) == "Swim"
 
-    expect enter_paper(ann, trip, `{"activities":["Hike"]}`).status() == 201
-    expect enter_paper(ann, trip, lake, `,"signed_again":false`).status() == 409
+    expect ann.enter_slip(trip, `{"activities":["Hike"]}`).status() == 201
+    expect ann.enter_slip(trip, lake, signed_again: false).status() == 409
     for _ in 0..2 {
-      expect enter_paper(ann, trip, lake, `,"signed_again":true`).json_at("cleared") == "true"
+      expect ann.enter_slip(trip, lake, signed_again: true).json_at("cleared") == "true"
     }
 
-    expect enter_paper(ann, trip, lake).status() == 201
+    expect ann.enter_slip(trip, lake).status() == 201
   })
 }
 
@@ -172,7 +164,7 @@ test "the refusal names every withdrawn part, however many there are and however
     names = List.filled_by(50, n => "\"\\\{parts}{n.zero_pad(3)}{"é".repeat(94)}")
     accepts = json.object().put("dates", ["2031-01-02"]).put("activities", names).finish()
     expect ann.sign(trip, accepts).status() == 201 and ann.withdraw(trip).status() == 204
-    message = enter_paper(ann, trip, accepts).text_at("error")
+    message = ann.enter_slip(trip, accepts).text_at("error")
     expect message.contains("2031-01-02") and names.all(name => message.contains(name))
   })
 }
@@ -182,7 +174,7 @@ test "a secretary's slip for their own child needs no signed_again" {
     own = Family { child: school.add_child("Sam", [1]), guardian: 1, client: secretary() }
     trip = add_trip(lake, [own.child])
     expect own.sign(trip, lake).status() == 201 and own.withdraw(trip, swim).status() == 204
-    expect enter_paper(own, trip, lake).json_at("cleared") == "true"
+    expect own.enter_slip(trip, lake).json_at("cleared") == "true"
   })
 }
 
@@ -193,7 +185,7 @@ test "a paper slip that races with a withdrawal never overrides it" {
     expect ann.sign(trip, lake).status() == 201
     statuses = simulate(only: [], () => tasks.map_index(2, turn => {
       if turn == 0 {
-        enter_paper(ann, trip, lake).status()
+        ann.enter_slip(trip, lake).status()
       } else {
         ann.withdraw(trip, swim).status()
       }

@@ -1,15 +1,13 @@
 import keys
 import tasks
 import server/scenarios
-import server/test_db
 import ./school {
-  Family, add_family, add_person, add_trip, draft, lake, secretary, set_plan, with_server, zoo,
+  Family, add_family, add_person, add_trip, all_of_lake, draft, is_accepted, lake, secretary,
+  set_plan, swim, with_server, zoo,
 }
 
 with scenarios
 with Keys, keys.KeyChecks = school.fake_keys()
-
-const swim: Str = `{"activities":["swim"]}`
 
 fn signed_for_lake() -> (Family, Int) {
   ann = add_family("Ann")
@@ -21,11 +19,12 @@ fn signed_for_lake() -> (Family, Int) {
 test "a part is withdrawn from every slip that has it, until it's signed for again" {
   with_server(() => {
     (ann, trip) = signed_for_lake()
-    _ = ann.sign(trip, swim)
-    for _ in 0..2 { expect ann.withdraw(trip, swim).status() == 204 }
+    in_lower_case = swim.lower_ascii()
+    _ = ann.sign(trip, in_lower_case)
+    for _ in 0..2 { expect ann.withdraw(trip, in_lower_case).status() == 204 }
     expect ann.lacks(trip) == "Swim"
 
-    status = ann.sign(trip, swim)
+    status = ann.sign(trip, in_lower_case)
     expect status.json_at("cleared") == "true" and status.int_at("withdrawals.size") == 2
     expect school.parts_at(status, "withdrawals.0.parts") == "swim"
     expect status.is_time_near("withdrawals.0.recorded_at", 0s)
@@ -38,7 +37,7 @@ test "an undo doesn't revive what was withdrawn while it was out of the plan" {
     set_plan(trip, zoo)
     expect ann.withdraw(trip).status() == 204
     set_plan(trip, lake)
-    expect ann.lacks(trip) == "2027-05-03 Lake Bus Hike Swim"
+    expect ann.lacks(trip) == all_of_lake
   })
 }
 
@@ -75,7 +74,7 @@ test "each guardian withdraws only their own consent, or a secretary does for th
     expect ann.lacks(trip) == ""
 
     expect secretary().post(path, for_first).status() == 204
-    expect ann.lacks(trip) == "2027-05-03 Lake Bus Hike Swim"
+    expect ann.lacks(trip) == all_of_lake
   })
 }
 
@@ -85,29 +84,13 @@ test "the database refuses to alter or delete a slip or a withdrawal" {
     _ = ann.withdraw(trip, swim)
     _ = ann.sign(trip, zoo)
     before = secretary().get(ann.path(trip)).body
-    with db.Pool = db.new_pool(), db.Db = test_db.of_scene() {
-      expect db.transaction(tx => tx.execute("update slip set recorded_by = 1")) fails error.Error {
-        status: 500,
-        ..,
-      }
+    expect not is_accepted("update slip set recorded_by = 1")
+    expect not is_accepted("delete from slip")
+    expect not is_accepted("update withdrawal set recorded_by = 1")
+    expect not is_accepted("delete from withdrawal")
 
-      expect db.transaction(tx => tx.execute("delete from slip")) fails error.Error {
-        status: 500,
-        ..,
-      }
-
-      expect db.transaction(
-        tx => tx.execute("update withdrawal set recorded_by = 1")
-      ) fails error.Error { status: 500, .. }
-      expect db.transaction(tx => tx.execute("delete from withdrawal")) fails error.Error {
-        status: 500,
-        ..,
-      }
-
-      // Other tables can be written this way, so it's the rules that refused those.
-      db.transaction(tx => tx.execute("update trip set title = 'Renamed'"))
-    }
-
+    // Other tables can be written this way, so it's the rules that refused those.
+    expect is_accepted("update trip set title = 'Renamed'")
     expect secretary().get(ann.path(trip)).body == before
   })
 }
@@ -119,7 +102,7 @@ test "past the limit on withdrawals, a guardian can still withdraw everything" {
     expect ann.withdraw(trip, swim).text_at("code") == "too_many_withdrawals"
     for _ in 0..2 { expect ann.withdraw(trip).status() == 204 }
     expect secretary().get(ann.path(trip)).int_at("withdrawals.size") == 101
-    expect ann.lacks(trip) == "2027-05-03 Lake Bus Hike Swim"
+    expect ann.lacks(trip) == all_of_lake
   })
 }
 
@@ -139,14 +122,12 @@ test "if a slip races with a withdrawal, its reply shows which of them was the l
 
 // ## Withdrawing everything, on one of several trips
 
-const all_of_lake: Str = "2027-05-03 Lake Bus Hike Swim"
-
 // Ann's half, and then Ben's.
 fn divided_from_ben(trip: Int, ann: Family) -> (Int, Int) {
   ben = add_family("Ben")
   school.edit_trip(trip, draft(lake, [ann.child, ben.child]))
-  made = school.divide(trip, [draft(lake, [ann.child]), draft(lake, [ben.child])])
-  (made.int_at("trips.0.id"), made.int_at("trips.1.id"))
+  halves = school.divided_into(trip, [draft(lake, [ann.child]), draft(lake, [ben.child])])
+  (halves[0], halves[1])
 }
 
 test "moving a child back doesn't undo a withdrawal of everything" {
