@@ -40,3 +40,12 @@ test "a child has up to 10 guardians" {
     expect secretary().get("/children").int_at("items.0.guardians.size") == 10
   })
 }
+
+test "children come in pages of 100, with the lowest ids first, and the class filter is exact" {
+  with_server(() => {
+    maria = add_person("Maria", "guardian")
+    ids = List.filled_by(101, _ => school.add_child("Ann", [maria.id], "4A"))
+    expect school.ids_by_page(maria.client, "/children?class=4A&") == [copy ids[..100], [ids[100]]]
+    expect school.ids_by_page(maria.client, "/children?class=4a&") == [[]]
+  })
+}

@@ -7,8 +7,9 @@ import server/test_db
 import ./database
 import ./main
 import ./school {
-  Family, add_child, add_person, add_trip, combine, corrections_on, departure, divided_into, draft,
-  parts_at, resuming, secretary, set_plan, with_server,
+  Family, add_child, add_person, add_trip, combine, correct_activity, corrections_on, departure,
+  divided_into, draft, is_accepted, parts_at, resuming, secretary, set_plan, with_activities,
+  with_server,
 }
 
 with scenarios
@@ -418,19 +419,6 @@ test "a no that races with a correction holds for the new spelling, or isn't sav
 
 // ## Corrections on trips that are combined
 
-fn with_activities(names: [Str]) -> Text {
-  json.object()
-    .put("dates", ["2030-05-03"])
-    .put("destinations", ["Lake"])
-    .put("transportation", ["Bus"])
-    .put("activities", names.map(name => "{name}"))
-    .finish()
-}
-
-fn correct_activity(trip: Int, from: Str, to: Str) {
-  expect school.correct(trip, "activities", from, to).status() == 200
-}
-
 // Maria accepts all but the tour.
 fn signed_for_lunch() -> (Family, Family, Int) {
   (maria, ben) = (school.add_anns_parents().0, school.add_family("Ben"))
@@ -498,6 +486,18 @@ test "a correction that's taken back counts for nothing, and its reversal only f
     mistake_and_mend(trip, made, 3)
     expect maria.lacks(trip) == lacking
     expect corrections_on(maria.page(trip)) == "Hike to Swim; Swim to Hike; Swiming to Swim"
+  })
+}
+
+test "a slip from while a mistake stood still counts for the word that's on it" {
+  with_server(() => {
+    (maria, _, trip) = hike_and_swiming()
+    mistake_and_mend(trip, 0, 1)
+    expect maria.sign(trip, with_activities(["Swim"])).status() == 201
+    for (made, lacking) in [(1, "Swiming"), (2, "Swiming"), (3, "")] {
+      if made > 1 { mistake_and_mend(trip, made - 1, made) }
+      expect maria.lacks(trip) == lacking
+    }
   })
 }
 
@@ -590,6 +590,23 @@ test "a no that an older build stored after a reversal doesn't keep the mistaken
     `
   test_db.run(main.main, older, inserts: [records], () => {
     expect departure(1) == "Ann lacks Hike; Bo lacks Hike, refused Hike"
+  })
+}
+
+test "an older build's withdrawal of everything doesn't keep a spelling that was taken back" {
+  with_server(() => {
+    maria = school.add_anns_parents().0
+    trips = ["Hike", "Swim"].map(name => add_trip(with_activities([name]), [maria.child]))
+    for trip in trips { expect maria.sign(trip, plan_of(trip)).status() == 201 }
+    mistake_and_mend(trips[0], 0, 2)
+    expect is_accepted("""
+      insert into withdrawal (trip_ids, reached, child_id, guardian_id, recorded_by, other_spellings)
+      values (array[{trips[0]}::bigint], array[{trips[0]}::bigint], {maria.child}, {maria.guardian},
+        {maria.guardian}, jsonb_build_object('activities', array['Swim']))
+      """)
+
+    together = combine(trips, with_activities(["Hike", "Swim"])).int_at("id")
+    expect maria.lacks(together) == "2030-05-03 Lake Bus Hike"
   })
 }
 
@@ -763,5 +780,40 @@ test "the other half's corrections don't make a no to one part a no to another" 
     halves = divided_into(trip, List.filled(2, draft(plan_of(trip), [maria.child])))
     for half in halves { rename_tour_and_lunch(half) }
     expect maria.refused(halves[0]) == "Tour"
+  })
+}
+
+fn hiking_and_swimming_at(name: Str) -> Text {
+  with_activities(["Hike", "Swim"]).replace("Lake", "{name} Museum")
+}
+
+test "a guardian's yes to the new spelling answers their older no, even before the correction" {
+  with_server(() => {
+    ((maria, tom), ben) = (school.add_anns_parents(), school.add_family("Ben").child)
+    (wrong, right) = (hiking_and_swimming_at("Sceince"), hiking_and_swimming_at("Science"))
+    trip = add_trip(wrong, [maria.child, ben])
+    halves = divided_into(trip, [draft(wrong, [maria.child]), draft(right, [ben])])
+    expect tom.sign(halves[0], wrong).status() == 201
+    expect maria.refuse(halves[0], museum("Sceince Museum")).status() == 201
+    maria.seat(halves[1])
+    expect maria.sign(halves[1], right).status() == 201
+    correct_the_museum(halves[0])
+    expect maria.lacks(halves[1]) == ""
+    expect departure(halves[0]) == "Ann lacks Science Museum, refused Science Museum"
+  })
+}
+
+test "a refusal of the new spelling from before the correction doesn't gain the old one" {
+  with_server(() => {
+    (maria, tom) = school.add_anns_parents()
+    trip = add_trip(hiking_and_swimming_at("Sceince"), [maria.child])
+    expect tom.sign(trip, plan_of(trip)).status() == 201
+    set_plan(trip, museum("Science Museum"))
+    expect maria.refuse(trip, museum("Science Museum")).status() == 201
+    set_plan(trip, museum("Sceince Museum"))
+    correct_the_museum(trip)
+    expect departure(trip) == "Ann lacks Science Museum, refused Science Museum"
+    set_plan(trip, museum("Sceince Museum"))
+    expect departure(trip) == "Ann"
   })
 }

@@ -89,6 +89,16 @@ pub const swim: Str = `{"activities":["Swim"]}`
 // What a child lacks for the lake if they have no consent at all.
 pub const all_of_lake: Str = "2027-05-03 Lake Bus Hike Swim"
 
+// A plan for the lake on a later day.
+pub fn with_activities(names: [Str]) -> Text {
+  json.object()
+    .put("dates", ["2030-05-03"])
+    .put("destinations", ["Lake"])
+    .put("transportation", ["Bus"])
+    .put("activities", names.map(name => "{name}"))
+    .finish()
+}
+
 pub fn draft(plan: Str, children: [Int]) -> Text {
   "\{\"title\":\"Outing\",\"plan\":{plan},\"children\":{json.encode(children)}}"
 }
@@ -137,6 +147,17 @@ pub fn Family.enter_paper(self, trip: Int, kind: Str, fields: Str) -> Reply {
 pub fn Family.enter_slip(self, trip: Int, accepts: Str, signed_again: Bool? = none) -> Reply {
   answer = if signed_again is some(is_so) { ",\"signed_again\":{is_so}" } else { "" }
   @enter_paper(trip, "slips", "\"accepts\":{accepts}{answer}")
+}
+
+// The ids on each page of a list, following its `next`. `path` ends in ? or &.
+pub fn ids_by_page(client: TestClient, path: Str) -> List<List<Int>> {
+  var pages = List<List<Int>>(), query = ""
+  loop {
+    page = client.get("{path}{query}")
+    pages.push(List.filled_by(page.int_at("items.size"), i => page.int_at("items.{i}.id")))
+    next = json.parse(page.body).at("next").opt_text() else return pages
+    query = "after={next}"
+  }
 }
 
 // The parts at `path` in a reply, as in "2027-05-03 Lake Bus".
@@ -229,6 +250,10 @@ pub fn chase_list(trip: Int) -> List<Text> {
 pub fn correct(trip: Int, kind: Str, from: Str, to: Str) -> Reply {
   body = json.object().put("kind", kind).put("from", from).put("to", to).finish()
   secretary().post("/trips/{trip}/corrections", body)
+}
+
+pub fn correct_activity(trip: Int, from: Str, to: Str) {
+  expect correct(trip, "activities", from, to).status() == 200
 }
 
 // The corrections on a child's page, as in "Tuor to Tour; Buss to Bus".

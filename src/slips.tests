@@ -3,7 +3,7 @@ import tasks
 import server/scenarios
 import ./school {
   Family, add_family, add_person, add_trip, all_of_lake, lake, parts_at, secretary, set_plan, swim,
-  with_server, zoo,
+  with_activities, with_server, zoo,
 }
 
 with scenarios
@@ -104,6 +104,21 @@ test "a retry doesn't sign twice, even if a reply is lost" {
     _ = simulate(only: [:lost_reply], () => ann.sign(trip, lake))
     expect ann.sign(trip, lake).status() == 201
     expect secretary().get(ann.path(trip)).int_at("slips.size") == 1
+  })
+}
+
+test "a retried slip gets its first reply, even if its sender is no longer the child's guardian" {
+  with_server(() => {
+    (maria, plan) = (school.add_anns_parents().0, with_activities(["Hike", "Swim"]))
+    with_key = Family { ..maria, client: maria.client.with_header("idempotency-key", "k") }
+    trip = add_trip(plan, [maria.child])
+    first = with_key.sign(trip, plan)
+    school.set_guardians(maria.child, [])
+    again = with_key.sign(trip, plan)
+    expect first.status() == 201 and again.status() == 201 and again.body == first.body
+    expect maria.sign(trip, plan).status() == 404
+    expect secretary().get(maria.path(trip)).int_at("slips.size") == 1
+    expect maria.lacks(trip) == "2030-05-03 Lake Bus Hike Swim"
   })
 }
 

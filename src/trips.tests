@@ -39,3 +39,11 @@ test "a guardian sees their own child's trips, and not who else goes" {
     expect ann.client.patch("/trips/{both}", `{"title":"Mine"}`).status() == 403
   })
 }
+
+test "trips come in pages of 100, with the newest first" {
+  with_server(() => {
+    ann = add_family("Ann")
+    ids = List.filled_by(101, _ => add_trip(lake, [ann.child])).reversed()
+    expect school.ids_by_page(ann.client, "/trips?") == [copy ids[..100], [ids[100]]]
+  })
+}

@@ -2,8 +2,8 @@ import keys
 import tasks
 import server/scenarios
 import ./school {
-  Family, add_family, add_person, add_trip, all_of_lake, draft, is_accepted, lake, secretary,
-  set_plan, swim, with_server, zoo,
+  Family, add_family, add_person, add_trip, all_of_lake, correct_activity, draft, is_accepted, lake,
+  secretary, set_plan, swim, with_activities, with_server, zoo,
 }
 
 with scenarios
@@ -178,5 +178,43 @@ test "a repeat takes from a slip for another trip that was signed in between" {
     expect ann.withdraw(trip).status() == 204 and ann.sign(other, lake).status() == 201
     expect ann.withdraw(trip).status() == 204
     expect ann.lacks(school.combine([trip, other], lake).int_at("id")) == all_of_lake
+  })
+}
+
+test "a withdrawal of everything is listed again after a correction, if another slip isn't void" {
+  (has_another_trip, counts) = each((true, [1, 1, 2, 2]), (false, [1, 1, 1, 1]))
+  with_server(() => {
+    (maria, plan) = (school.add_anns_parents().0, with_activities(["Hike", "Swim"]))
+    if has_another_trip {
+      expect maria.sign(add_trip(plan, [maria.child]), plan).status() == 201
+    }
+
+    trip = add_trip(plan, [maria.child])
+    expect maria.sign(trip, plan).status() == 201
+    for turn, count in counts {
+      if turn == 2 { correct_activity(trip, "Hike", "Walk") }
+      expect maria.withdraw(trip).status() == 204
+      expect maria.page(trip).int_at("withdrawals.size") == count
+    }
+  })
+}
+
+// ## On the child's page
+
+test "a withdrawal lists the trips that it was made on, and then their sources, nearest first" {
+  with_server(() => {
+    (ann, trip) = signed_for_lake()
+    together = school.combine([add_trip(zoo, []), trip], lake).int_at("id")
+    (first, second) = divided_from_ben(together, ann)
+    expect ann.withdraw(first, swim).status() == 204 and ann.withdraw(trip).status() == 204
+    page = ann.page(first)
+    expect (trip, together, first, second) == (1, 3, 4, 5)
+    expect page.json_at("withdrawals.0")
+      == `{"id":2,"trip_ids":[4,3,1,2],"child_id":1,"guardian_id":2,"parts":{"dates":[],`
+        + `"destinations":[],"transportation":[],"activities":["Swim"]},"recorded_by":2,`
+        + "\"recorded_at\":{page.json_at("withdrawals.0.recorded_at")}}"
+    expect page.json_at("withdrawals.1")
+      == `{"id":3,"trip_ids":[1,3,4,5,2],"child_id":1,"guardian_id":2,"recorded_by":2,`
+        + "\"recorded_at\":{page.json_at("withdrawals.1.recorded_at")}}"
   })
 }
