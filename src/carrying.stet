@@ -62,19 +62,32 @@ fn Divisions.carried_onto(self, no: No, yeses: [Yeses]) -> List<TripId> {
 // they were `answered` for, and adds nothing for one that they're `carried` for.
 data Settled { answered: Set<Part> = Set(), carried: Set<Part> = Set() }
 
-// Marks what's carried onto this trip's past, and drops the refusals that don't hold for it at all.
-fn Records.carry(self, edit refusals: List<Refusal>, divisions: Divisions) {
+// What's carried onto this trip's past, by the refusal's id. It's carried in the spellings that it
+// has `gained` too.
+fn Records.carries_of_each(
+  self,
+  noes: [No],
+  gained: Map<Int, Parts>,
+  divisions: Divisions,
+) -> Map<Int, List<Carry>> {
   pieces = divisions.oldest_first
     .flat_map(division => division.pieces)
     .filter(piece => @counted.has(piece.trip_id))
-  var settled = Map<Address, Settled>(), yeses = Map<Topic, List<Yeses>>(), listed = Set<Int>()
-  for at in reverse 0..refusals.size {
-    no = refusals[at].as_no()
-    if not pieces.any(piece => divisions.lacks(piece, no.child_id)) { continue }
+  var settled = Map<Address, Settled>(), yeses = Map<Topic, List<Yeses>>()
+  var carries = Map<Int, List<Carry>>()
+  for _, no in reverse noes {
+    if no.kind != :refusal or not pieces.any(piece => divisions.lacks(piece, no.child_id)) {
+      continue
+    }
+
     edit known = settled.get_or_insert(address_of(no), Settled {})
-    var carried = List<Carry>()
-    for part in refusals[at].all_named(@spellings) {
-      if known.answered.has(part) or (known.carried.has(part) and listed.has(no.id)) { continue }
+    edit carried = carries.get_or_insert(no.id, [])
+    named = no.recorded_names().with_all(gained.get(no.id) else Parts {})
+    for part in @spellings.with_later(named, no.recorded_at).list() {
+      if known.answered.has(part) or (known.carried.has(part) and not carried.is_empty()) {
+        continue
+      }
+
       edit found = yeses.get_or_insert_by((no.child_id, no.guardian_id, part), () => {
         divisions.readings.map(reading => {
           leading = reading.leading_to(part)
@@ -85,17 +98,12 @@ fn Records.carry(self, edit refusals: List<Refusal>, divisions: Divisions) {
       onto = divisions.carried_onto(no, found).filter(id => @counted.has(id))
       if onto.is_empty() {
         known.answered.add(part)
-        continue
+      } else {
+        known.carried.add(part)
+        carried.push(Carry { part, onto })
       }
-
-      listed.add(no.id)
-      if known.carried.add(part) { carried.push(Carry { part, onto }) }
     }
-
-    refusals[at].carried = Frozen.of(carried)
   }
 
-  refusals.retain(no => {
-    listed.has(no.id) or @counted.has(no.trip_id) or no.reached.any(id => @counted.has(id))
-  })
+  carries
 }

@@ -1,13 +1,13 @@
 // Which slips still count. What guardians have said is kept as they said it, and compared afresh
 // with the plan each time. No change to a trip touches it, which is why an undo revives consent.
-part standing, refusing, promises, correcting
+part noes, standing, refusing, promises, correcting
 
 import json { Json }
 import sql { Row }
 import ./access { AccountId, ChildId, TripId }
 import ./parts { Part, Parts }
 import ./past { Past }
-import ./spelling { Correction, Earlier, Others, Spellings }
+import ./spelling { Correction, Earlier, Spellings, StoredParts }
 
 // Papers of all kinds are numbered from one sequence, so the higher `id` is the later word.
 pub data Slip {
@@ -26,56 +26,6 @@ pub Slip is Json, Row
 fn Slip.is_from(self, child: ChildId, guardian: AccountId) -> Bool {
   @child_id == child and @guardian_id == guardian
 }
-
-// It takes `parts` from all of the guardian's earlier slips, even those that a combination brings
-// in afterward. With no `parts`, it voids each earlier slip for one of `trip_ids`, and takes what
-// those accepted from the rest.
-pub data Withdrawal {
-  id: Int,
-  trip_ids: List<TripId>,
-  child_id: ChildId,
-  guardian_id: AccountId,
-  parts: json.AsText<Parts>?,
-  recorded_by: AccountId,
-  recorded_at: Moment,
-  made_on: List<TripId> = [],  // the trip that it was sent to, or what that had become by then
-  // the current trips that shared a past with those, if that was stored
-  reached: List<TripId> = [],
-  other_spellings: Others = none,
-  heeds_reversals: Bool = true,  // An older build's `other_spellings` didn't.
-}
-
-pub Withdrawal is Json {
-  skip made_on
-  skip reached
-  skip other_spellings
-  skip heeds_reversals
-}
-
-pub Withdrawal is Row
-
-// The trips that a refusal of `part` was carried onto, when they resumed another.
-pub data Carry { part: Part, onto: List<TripId> }
-pub type Carried = Frozen<List<Carry>>
-
-// It holds for `trip_id` and `reached`, for the trips that it's `carried` onto, and for those that
-// are made from any of them.
-pub data Refusal {
-  id: Int,
-  trip_id: TripId,
-  reached: List<TripId>,  // the current trips that shared a past with that, and not the child
-  child_id: ChildId,
-  guardian_id: AccountId,
-  maker_is_guardian: Bool,  // as things now stand
-  parts: json.AsText<Parts>,
-  other_spellings: Others,
-  heeds_reversals: Bool,
-  recorded_by: AccountId,
-  recorded_at: Moment,
-  carried: Carried = Frozen.of([]),
-}
-
-pub Refusal is Row { skip carried }
 
 // The other spellings that a withdrawal of everything is stored with. They're those that it would
 // have if it named each part of these slips, in every spelling that it could.
@@ -105,10 +55,10 @@ pub fn others_of_everything(
 // also has it again to name its other spellings.
 pub data History {
   slips: List<Slip>,
-  withdrawals: List<Withdrawal>,
+  withdrawals: List<No>,
   past: Past,
-  indirect: List<Withdrawal> = [],
-  refusals: List<Refusal> = [],
+  indirect: List<No> = [],
+  refusals: List<No> = [],
   corrections: List<Correction> = [],
   spellings: Spellings = Spellings {},
 }
@@ -119,26 +69,28 @@ pub spec fn History.accepts(self, slip: Slip, part: Part) -> Bool {
   @spellings.reads(slip.accepted.value, slip.recorded_at, part)
 }
 
-spec fn Withdrawal.has_named(self, part: Part, spellings: Spellings) -> Bool {
-  @parts is some(named) and spellings.reads_no(named.value, @other_spellings, @recorded_at, part)
-}
-
-pub spec fn Withdrawal.takes(self, slip: Slip, part: Part, spellings: Spellings) -> Bool {
+// A withdrawal takes what it names from all of the guardian's earlier slips, even those that a
+// combination brings in afterward. One of everything voids each earlier slip for its lineage.
+pub spec fn No.takes(self, slip: Slip, part: Part, spellings: Spellings) -> Bool {
   @child_id == slip.child_id
     and @guardian_id == slip.guardian_id
     and @id > slip.id
-    and if @parts is none { @trip_ids.has(slip.trip_id) } else { @has_named(part, spellings) }
+    and if @kind == :withdrawal_of_everything {
+      @lineage.has(slip.trip_id)
+    } else {
+      @has_named(part, spellings)
+    }
 }
 
-spec fn Withdrawal.names(self, slip: Slip, part: Part, spellings: Spellings) -> Bool {
-  @parts is not none and @takes(slip, part, spellings)
+spec fn No.names(self, slip: Slip, part: Part, spellings: Spellings) -> Bool {
+  @kind != :withdrawal_of_everything and @takes(slip, part, spellings)
 }
 
 // Since signing `slip`, its guardian has withdrawn everything from a trip where they had accepted
 // `part`. That may be another trip than the slip's.
 spec fn History.voided_since(self, slip: Slip, part: Part) -> Bool {
   any withdrawal in @withdrawals {
-    withdrawal.parts is none
+    withdrawal.kind == :withdrawal_of_everything
       and withdrawal.child_id == slip.child_id
       and withdrawal.guardian_id == slip.guardian_id
       and withdrawal.id > slip.id
@@ -153,7 +105,7 @@ spec fn History.gives(self, slip: Slip, part: Part) -> Bool {
   slip.signer_is_guardian
     and @accepts(slip, part)
     and not @voided_since(slip, part)
-    and not @still_withholds(slip.child_id, slip.guardian_id, part)
+    and not @any_stands(@withdrawals, (slip.child_id, slip.guardian_id, part))
     and every withdrawal in @withdrawals { not withdrawal.takes(slip, part, @spellings) }
     and every withdrawal in @indirect { not withdrawal.names(slip, part, @spellings) }
 }
@@ -186,36 +138,32 @@ pub spec fn History.has_taken_back(self, child: ChildId, guardian: AccountId, pa
 
 // ## Applying them
 
-fn Withdrawal.follows(self, slip: Slip) -> Bool {
-  @child_id == slip.child_id and @guardian_id == slip.guardian_id and @id > slip.id
-}
-
-pub fn Withdrawal.takes_all_of(self, slip: Slip) -> Bool {
+pub fn No.takes_all_of(self, slip: Slip) -> Bool {
   claim if result {
     every spellings: Spellings {
       every part: Part { @takes(slip, part, spellings) }
     }
   }
 
-  @follows(slip) and @parts is none and @trip_ids.has(slip.trip_id)
+  @follows(slip) and @kind == :withdrawal_of_everything and @lineage.has(slip.trip_id)
 }
 
 // What a guardian can say yes or no to.
 pub type Topic = (ChildId, AccountId, Part)
 
-// The id of each guardian's latest no to each part, for each child. Comparing every slip with every
-// withdrawal instead would let one guardian's papers hold up a departure list.
-data Noes { latest: Map<Topic, Int> = Map(), standing: Set<Topic> = Set() }
+// The id of each guardian's latest withdrawal of each part, for each child. Comparing every slip
+// with every withdrawal instead would let one guardian's papers hold up a departure list.
+data Withdrawn { latest: Map<Topic, Int> = Map(), standing: Set<Topic> = Set() }
 
-fn Noes.has_since(self, slip: Slip, part: Part) -> Bool {
+fn Withdrawn.has_since(self, slip: Slip, part: Part) -> Bool {
   @latest.get((slip.child_id, slip.guardian_id, part)) is some(id) and id > slip.id
 }
 
-fn Noes.bars(self, slip: Slip, part: Part) -> Bool {
+fn Withdrawn.bars(self, slip: Slip, part: Part) -> Bool {
   @has_since(slip, part) or @standing.has((slip.child_id, slip.guardian_id, part))
 }
 
-fn Noes.add(edit self, withdrawal: Withdrawal, taken: Parts) {
+fn Withdrawn.add(edit self, withdrawal: No, taken: Parts) {
   claim every slip: Slip {
     every part: Part {
       @has_since(slip, part)
@@ -249,7 +197,7 @@ fn Noes.add(edit self, withdrawal: Withdrawal, taken: Parts) {
 }
 
 // The latest of these withdrawals that voids the whole slip.
-pub fn last_to_void(slip: Slip, withdrawals: [Withdrawal]) -> read Withdrawal? {
+pub fn last_to_void(slip: Slip, withdrawals: [No]) -> read No? {
   claim if result is some(last) { withdrawals.has(last) and last.takes_all_of(slip) }
   claim every withdrawal in withdrawals {
     if withdrawal.takes_all_of(slip) { result is some(last) and last.id >= withdrawal.id }
@@ -261,14 +209,14 @@ pub fn last_to_void(slip: Slip, withdrawals: [Withdrawal]) -> read Withdrawal? {
 
 spec fn History.has_withdrawn(self, slip: Slip, part: Part) -> Bool {
   @voided_since(slip, part)
-    or @still_withholds(slip.child_id, slip.guardian_id, part)
+    or @any_stands(@withdrawals, (slip.child_id, slip.guardian_id, part))
     or (any withdrawal in @withdrawals { withdrawal.names(slip, part, @spellings) })
     or (any withdrawal in @indirect { withdrawal.names(slip, part, @spellings) })
 }
 
-fn Noes.add_named(
+fn Withdrawn.add_named(
   edit self,
-  withdrawals: [Withdrawal],
+  withdrawals: [No],
   children: [ChildId],
   plan: Parts,
   spellings: Spellings,
@@ -286,6 +234,7 @@ fn Noes.add_named(
   claim every withdrawal in withdrawals {
     every part: Part {
       if children.has(withdrawal.child_id)
+          and withdrawal.kind != :withdrawal_of_everything
           and plan.has(part)
           and withdrawal.has_named(part, spellings) {
         @latest.has((withdrawal.child_id, withdrawal.guardian_id, part))
@@ -294,17 +243,24 @@ fn Noes.add_named(
   }
 
   for withdrawal in withdrawals {
-    if children.has(withdrawal.child_id) and withdrawal.parts is some(named) {
-      @add(withdrawal, spellings.among(plan, named.value, withdrawal.recorded_at))
-      if withdrawal.other_spellings is some(more) {
-        @add(withdrawal, spellings.among(plan, more.value, withdrawal.recorded_at))
-      }
+    if withdrawal.kind == :withdrawal_of_everything or not children.has(withdrawal.child_id) {
+      continue
+    }
+
+    when = withdrawal.recorded_at
+    if withdrawal.parts is some(named) {
+      @add(withdrawal, spellings.among(plan, named.value, when))
+    }
+
+    @add(withdrawal, spellings.among(plan, withdrawal.worked_out.gained, when))
+    if withdrawal.other_spellings is some(more) {
+      @add(withdrawal, spellings.among(plan, more.value, when))
     }
   }
 }
 
 // It's only for these children, and the parts of this plan.
-fn History.noes(self, children: [ChildId], plan: Parts) -> Noes {
+fn History.withdrawn(self, children: [ChildId], plan: Parts) -> Withdrawn {
   claim every slip: Slip {
     every part: Part {
       if children.has(slip.child_id) and plan.has(part) {
@@ -313,17 +269,18 @@ fn History.noes(self, children: [ChildId], plan: Parts) -> Noes {
     }
   }
 
-  var noes = Noes {}
-  noes.add_named(@withdrawals, children, plan, @spellings)
-  noes.standing = Set.of(noes.latest.keys().filter(topic => @has_standing_withdrawal(topic)))
-  noes.add_named(@indirect, children, plan, @spellings)
+  var withdrawn = Withdrawn {}
+  withdrawn.add_named(@withdrawals, children, plan, @spellings)
+  withdrawn.standing =
+    Set.of(withdrawn.latest.keys().filter(topic => @has_standing(@withdrawals, topic)))
+  withdrawn.add_named(@indirect, children, plan, @spellings)
 
-  spec by_name = noes
+  spec by_name = withdrawn
   for at, voided in @slips {
     invariant every slip: Slip {
       every part: Part {
         if children.has(slip.child_id) and plan.has(part) {
-          noes.has_since(slip, part)
+          withdrawn.has_since(slip, part)
             == (by_name.has_since(slip, part) or any done in @slips[..at] {
               @accepts(done, part) and any withdrawal in @withdrawals {
                 withdrawal.follows(slip) and withdrawal.takes_all_of(done)
@@ -334,14 +291,14 @@ fn History.noes(self, children: [ChildId], plan: Parts) -> Noes {
     }
 
     if children.has(voided.child_id) and last_to_void(voided, @withdrawals) is some(withdrawal) {
-      noes.add(withdrawal, @spellings.among(plan, voided.accepted.value, voided.recorded_at))
+      withdrawn.add(withdrawal, @spellings.among(plan, voided.accepted.value, voided.recorded_at))
     }
   }
 
-  noes
+  withdrawn
 }
 
-fn Noes.left_of(self, slip: Slip, plan: Parts, spellings: Spellings) -> Parts {
+fn Withdrawn.left_of(self, slip: Slip, plan: Parts, spellings: Spellings) -> Parts {
   claim every part: Part {
     result.has(part)
       == (plan.has(part)
@@ -364,10 +321,10 @@ pub fn History.covered(self, plan: Parts) -> List<Parts> {
   }
 
   children = @slips.map(slip => slip.child_id)
-  (noes, refused) = (@noes(children, plan), @refused_for_each(children, plan))
+  (withdrawn, refused) = (@withdrawn(children, plan), @refused_for_each(children, plan))
   @slips.map(slip => {
     barred = refused.get(slip.child_id) else panic("it has each slip's child")
-    noes.left_of(slip, plan, @spellings).without(barred).distinct()
+    withdrawn.left_of(slip, plan, @spellings).without(barred).distinct()
   })
 }
 
@@ -375,7 +332,7 @@ pub fn History.covered(self, plan: Parts) -> List<Parts> {
 pub fn History.missing(self, child: ChildId, plan: Parts) -> Parts {
   claim @lacks_exactly(child, plan, result)
 
-  (noes, refused) = (@noes([child], plan), @refused(child, plan))
+  (withdrawn, refused) = (@withdrawn([child], plan), @refused(child, plan))
   var left = plan
   for at, slip in @slips {
     invariant every part: Part {
@@ -385,7 +342,7 @@ pub fn History.missing(self, child: ChildId, plan: Parts) -> Parts {
     }
 
     if slip.child_id == child {
-      left = left.without(noes.left_of(slip, left.without(refused), @spellings))
+      left = left.without(withdrawn.left_of(slip, left.without(refused), @spellings))
     }
   }
 
@@ -399,7 +356,7 @@ pub fn History.taken_back(self, child: ChildId, guardian: AccountId, parts: Part
     result.has(part) == (parts.has(part) and @has_taken_back(child, guardian, part))
   }
 
-  noes = @noes([child], parts)
+  withdrawn = @withdrawn([child], parts)
   var never_given = parts, not_given_now = parts
   for at, slip in @slips {
     invariant every part: Part {
@@ -418,7 +375,7 @@ pub fn History.taken_back(self, child: ChildId, guardian: AccountId, parts: Part
 
     if not slip.is_from(child, guardian) { continue }
     never_given = never_given.without(@spellings.with_later(slip.accepted.value, slip.recorded_at))
-    not_given_now = not_given_now.without(noes.left_of(slip, not_given_now, @spellings))
+    not_given_now = not_given_now.without(withdrawn.left_of(slip, not_given_now, @spellings))
   }
 
   not_given_now.without(never_given).distinct()

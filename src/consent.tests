@@ -18,13 +18,18 @@ fn slip_for(id: Int, accepted: Str) -> Slip {
   }
 }
 
-fn withdrawal_of(id: Int, withdrawn: Str) -> Withdrawal {
-  Withdrawal {
+fn withdrawal_of(id: Int, withdrawn: Str) -> No {
+  No {
     id,
-    trip_ids: [TripId(1)],
+    kind: :named_withdrawal,
     child_id: ann,
     guardian_id: mother,
+    maker_is_guardian: true,
     parts: json.AsText(read_parts(withdrawn)),
+    other_spellings: none,
+    made_on: [TripId(1)],
+    lineage: [TripId(1)],
+    reached: [],
     recorded_by: mother,
     recorded_at: Moment.epoch(),
   }
@@ -32,7 +37,7 @@ fn withdrawal_of(id: Int, withdrawn: Str) -> Withdrawal {
 
 const one_trip = Past { steps: [past.Step { trip_id: TripId(1), sources: [] }], ends: [0] }
 
-fn lacks(plan: Str, slips: [Slip], withdrawals: [Withdrawal] = []) -> Parts {
+fn lacks(plan: Str, slips: [Slip], withdrawals: [No] = []) -> Parts {
   History { slips, withdrawals, past: one_trip }.missing(ann, read_parts(plan))
 }
 

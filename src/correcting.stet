@@ -8,8 +8,8 @@ spec fn History.follows_by(self, then: History, new: Correction) -> Bool {
     and @withdrawals == then.withdrawals
     and @indirect == then.indirect
     and @refusals == then.refusals
-    and (every no in @refusals {
-      every carry in no.carried {
+    and (every no in @withdrawals + @refusals {
+      every carry in no.worked_out.carried {
         carry.part != new.old_part() and carry.part != new.new_part()
       }
     })
@@ -81,7 +81,7 @@ pub proof fn correcting_gives_no_consent(
 }
 
 spec fn No.is_carried_alike(self, one: Part, other: Part) -> Bool {
-  one == other or every carry in @carried { carry.part != one and carry.part != other }
+  one == other or every carry in @worked_out.carried { carry.part != one and carry.part != other }
 }
 
 // If each slip that says yes to `one` also does to `other`, a no to that has been answered too.

@@ -18,9 +18,6 @@ data Search {
   answers: Map<(ChildId, AccountId, Size), Frozen<Answers>> = Map(),
 }
 
-// A withdrawal or a refusal, with all the names that it was recorded with.
-data Said { no: No, is_refusal: Bool, recorded_at: Moment, named: Parts }
-
 // ## Whether a correction came to bear on a no
 
 fn Search.past_of(edit self, trip_id: TripId) -> Frozen<Past> {
@@ -48,37 +45,36 @@ fn Search.answers_to(edit self, no: No, at: Size) -> Frozen<Answers> {
   found
 }
 
-fn Search.carried_onto(self, said: Said, yeses: Yeses) -> List<TripId> {
-  if not said.is_refusal { return [] }
-  @divisions.carried_onto(said.no, List.filled(@divisions.readings.size, yeses))
+fn Search.carried_onto(self, no: No, yeses: Yeses) -> List<TripId> {
+  if no.kind != :refusal { return [] }
+  @divisions.carried_onto(no, List.filled(@divisions.readings.size, yeses))
 }
 
 // Both of them held for the trip at some time before the correction was taken back.
-fn Search.met_on(self, said: Said, at: Size, trip_id: TripId, past: Past) -> Bool {
+fn Search.met_on(self, no: No, at: Size, trip_id: TripId, past: Past) -> Bool {
   links = @records.corrections.links
 
   // A withdrawal's lineage has trips that were replaced before it, where nothing could meet it.
-  is_current =
-    said.is_refusal or said.no.reached.is_empty() or said.no.reached.any(id => past.counts(id))
+  is_current = no.kind == :refusal or no.reached.is_empty() or no.reached.any(id => past.counts(id))
   is_current and past.counts(links[at].trip_id) and not links.any(later => {
     later.takes_back.has(at)
       and past.counts(later.trip_id)
-      and (later.trip_id != trip_id or later.correction.recorded_at < said.recorded_at)
+      and (later.trip_id != trip_id or later.correction.recorded_at < no.recorded_at)
   })
 }
 
 // It did if they met on some trip before the no was answered, either there or here. The time that a
 // trip was made isn't stored, so a slip for an older trip is taken to be from before it.
-fn Search.came_to_bear(edit self, said: Said, at: Size) -> Bool {
+fn Search.came_to_bear(edit self, no: No, at: Size) -> Bool {
   own_trip = @records.corrections.links[at].trip_id
-  answers = @answers_to(said.no, at)
-  onto = @carried_onto(said, answers.all)
+  answers = @answers_to(no, at)
+  onto = @carried_onto(no, answers.all)
   for trip_id in @records.graph.with_heirs(own_trip) {
     past = @past_of(trip_id)
-    if not @met_on(said, at, trip_id, past) { continue }
+    if not @met_on(no, at, trip_id, past) { continue }
     yeses = if trip_id == own_trip { answers.earlier } else { answers.all.older_than(trip_id) }
-    if said.no.stands_on(past, onto, yeses)
-        and said.no.stands_on(@records.past, @carried_onto(said, yeses), yeses) {
+    if no.stands_on(past, onto, yeses)
+        and no.stands_on(@records.past, @carried_onto(no, yeses), yeses) {
       return true
     }
   }
@@ -87,15 +83,15 @@ fn Search.came_to_bear(edit self, said: Said, at: Size) -> Bool {
 }
 
 // One that this trip has taken back only counts for a no from between the two.
-fn Search.counts_for(edit self, said: Said, at: Size) -> Bool {
+fn Search.counts_for(edit self, no: No, at: Size) -> Bool {
   links = @records.corrections.links
-  if not spelling.is_within(said.recorded_at, links[at].period) { return false }
+  if not spelling.is_within(no.recorded_at, links[at].period) { return false }
   if @in_force.has(at) { return true }
   periods = links
     .filter(later => later.takes_back.has(at) and @records.counted.has(later.trip_id))
     .map(later => later.period)
-  (periods.is_empty() or periods.any(period => spelling.is_within(said.recorded_at, period)))
-    and @came_to_bear(said, at)
+  (periods.is_empty() or periods.any(period => spelling.is_within(no.recorded_at, period)))
+    and @came_to_bear(no, at)
 }
 
 // ## The spellings that a no gains
@@ -103,21 +99,20 @@ fn Search.counts_for(edit self, said: Said, at: Size) -> Bool {
 // Noes with one address are only read alike if no period began or ended between them.
 type Standpoint = (Address, Int)
 
-fn Search.standpoint(self, no: No, recorded_at: Moment) -> Standpoint {
-  (address_of(no), @turns.count(turn => turn <= recorded_at))
+fn Search.standpoint(self, no: No) -> Standpoint {
+  (address_of(no), @turns.count(turn => turn <= no.recorded_at))
 }
 
 // `followed` has the corrections that later noes from the same standpoint have started from. Names
 // that this trip reads it as already are left out, or later corrections would be applied to them in
 // the wrong order.
-fn Search.gained(edit self, said: Said, edit followed: Set<Size>) -> Parts {
+fn Search.gained(edit self, no: No, named: Parts, edit followed: Set<Size>) -> Parts {
   var gained = Parts {}, verdicts = Map<Size, Bool>()
   chains = @chains
-  for first in chains.starting_in(said.named) {
+  for first in chains.starting_in(named) {
     if not followed.add(first) { continue }
-    onward = chains.starting_at(first, at => {
-      verdicts.get_or_insert_by(at, () => @counts_for(said, at))
-    })
+    onward =
+      chains.starting_at(first, at => { verdicts.get_or_insert_by(at, () => @counts_for(no, at)) })
 
     for (at, _) in onward {
       correction = chains.links[at].correction
@@ -126,12 +121,12 @@ fn Search.gained(edit self, said: Said, edit followed: Set<Size>) -> Parts {
   }
 
   if gained.is_empty() { return gained }
-  gained.distinct().without(@records.spellings.with_later(said.named, said.recorded_at))
+  gained.distinct().without(@records.spellings.with_later(named, no.recorded_at))
 }
 
 // The corrected names among those that a withdrawal of everything could have named. `on_slips` has
 // the corrections of each slip's names.
-fn Search.nameable_by(self, everything: Withdrawal, on_slips: [List<Size>]) -> Parts {
+fn Search.nameable_by(self, everything: No, on_slips: [List<Size>]) -> Parts {
   counted = @records.graph.counted(everything.made_on)
   var found = Set<Size>(), nameable = Parts {}
   for at, slip in @records.slips {
@@ -146,51 +141,10 @@ fn Search.nameable_by(self, everything: Withdrawal, on_slips: [List<Size>]) -> P
   nameable
 }
 
-// This and the next add to the other spellings of the latest noes.
-fn Search.respell_refusals(edit self, edit refusals: List<Refusal>) {
-  var followed = Map<Standpoint, Set<Size>>()
-  for at in reverse 0..refusals.size {
-    edit refusal = refusals[at]
-    (no, recorded_at) = (refusal.as_no(), refusal.recorded_at)
-    named = spelling.with_others(refusal.parts.value, refusal.other_spellings)
-    edit done = followed.get_or_insert(@standpoint(no, recorded_at), Set())
-    gained = @gained(Said { no, is_refusal: true, recorded_at, named }, edit done)
-    spelling.add_others(edit refusal.other_spellings, gained)
-  }
-}
-
-// One of everything doesn't stand against later slips, so it's followed apart from the others.
-fn Search.respell_withdrawals(edit self, edit withdrawals: List<Withdrawal>) {
-  var followed = Map<(Standpoint, Bool), Set<Size>>(), on_slips = List<List<Size>>()
-  if withdrawals.any(withdrawal => withdrawal.parts is none) {
-    on_slips = @records.slips.map(slip => @chains.starting_in(slip.accepted.value))
-  }
-
-  for at in reverse 0..withdrawals.size {
-    edit withdrawal = withdrawals[at]
-    (no, recorded_at) = (withdrawal.as_no(), withdrawal.recorded_at)
-    key = (@standpoint(no, recorded_at), withdrawal.parts is none)
-    if withdrawal.parts is none {
-      if followed.has(key) { continue }
-      nameable = @nameable_by(withdrawal, on_slips)
-      spelling.add_others(edit withdrawal.other_spellings, nameable)
-    }
-
-    named = spelling.with_others(withdrawal.parts?.value else Parts {}, withdrawal.other_spellings)
-    edit done = followed.get_or_insert(key, Set())
-    gained = @gained(Said { no, is_refusal: false, recorded_at, named }, edit done)
-    spelling.add_others(edit withdrawal.other_spellings, gained)
-  }
-}
-
-fn Records.outlast_corrections(
-  self,
-  edit withdrawals: List<Withdrawal>,
-  edit refusals: List<Refusal>,
-  divisions: Divisions,
-) {
+// The spellings that each no gains, by its id.
+fn Records.gained_by_each(self, noes: [No], divisions: Divisions) -> Map<Int, Parts> {
   (links, all) = (@corrections.links, @corrections.linking())
-  if all.size == @in_force.size or (withdrawals.is_empty() and refusals.is_empty()) { return }
+  if all.size == @in_force.size or noes.is_empty() { return Map() }
   var search = Search {
     records: self,
     divisions,
@@ -199,6 +153,24 @@ fn Records.outlast_corrections(
     turns: links.filter_map(link => link.period).flat_map(period => [period.start, period.end]),
   }
 
-  search.respell_refusals(edit refusals)
-  search.respell_withdrawals(edit withdrawals)
+  var on_slips = List<List<Size>>()
+  if noes.any(no => no.kind == :withdrawal_of_everything) {
+    on_slips = @slips.map(slip => search.chains.starting_in(slip.accepted.value))
+  }
+
+  var followed = Map<Standpoint, Set<Size>>(), gained = Map<Int, Parts>()
+  for _, no in reverse noes {
+    standpoint = search.standpoint(no)
+    var nameable = Parts {}
+    if no.kind == :withdrawal_of_everything {
+      if followed.has(standpoint) { continue }
+      nameable = search.nameable_by(no, on_slips)
+    }
+
+    edit done = followed.get_or_insert(standpoint, Set())
+    named = no.recorded_names().with_all(nameable)
+    gained[no.id] = search.gained(no, named, edit done).with_all(nameable)
+  }
+
+  gained
 }

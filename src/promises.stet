@@ -75,6 +75,14 @@ proof fn more_slips_only_answer(
   }
 }
 
+// The no has the part, in a spelling that it was recorded with or has gained. This doesn't call
+// `has_named`, so that a mistake there would show.
+spec fn History.is_about(self, no: No, part: Part) -> Bool {
+  @spellings.reads_stored(no.parts, no.recorded_at, part)
+    or @spellings.reads_stored(no.other_spellings, no.recorded_at, part)
+    or @spellings.reads(no.worked_out.gained, no.recorded_at, part)
+}
+
 // The slip's signer has since said no to `part`, by name or by withdrawing everything from a trip
 // where they had accepted it, on any slip. This doesn't call `takes`, so that a mistake there would
 // show.
@@ -83,13 +91,12 @@ spec fn History.said_no_since(self, slip: Slip, part: Part) -> Bool {
     later.id > slip.id
       and later.child_id == slip.child_id
       and later.guardian_id == slip.guardian_id
-      and ((later.parts is some(named)
-          and @spellings.reads_no(named.value, later.other_spellings, later.recorded_at, part))
-        or (later.parts is none and any given in @slips {
+      and ((later.kind == :named_withdrawal and @is_about(later, part))
+        or (later.kind == :withdrawal_of_everything and any given in @slips {
           given.id < later.id
             and given.child_id == later.child_id
             and given.guardian_id == later.guardian_id
-            and later.trip_ids.has(given.trip_id)
+            and later.lineage.has(given.trip_id)
             and @accepts(given, part)
         }))
   }
@@ -116,8 +123,8 @@ pub proof fn no_to_everything_means_no(history: History, child: ChildId, plan: p
         later.id > slip.id
           and later.child_id == child
           and later.guardian_id == slip.guardian_id
-          and later.parts is none
-          and later.trip_ids.has(slip.trip_id)
+          and later.kind == :withdrawal_of_everything
+          and later.lineage.has(slip.trip_id)
       }
     }
   }
@@ -130,7 +137,7 @@ pub proof fn no_to_everything_means_no(history: History, child: ChildId, plan: p
 pub proof fn withdrawing_only_takes_ones_own(
   then: History,
   now: History,
-  new: Withdrawal,
+  new: No,
   at: Size,
   plan: Parts,
 ) {
@@ -176,14 +183,14 @@ spec fn History.has_no_yes_along(self, topic: Topic, id: Int, line: [Size]) -> B
 // part that it names, whatever those trips were combined with.
 pub proof fn combining_cancels_no_withdrawal(
   history: History,
-  no: Withdrawal,
+  no: No,
   part: Part,
   line: [Size],
   plan: Parts,
 ) {
   require history.withdrawals.has(no)
-  require no.parts is some(named)
-    and history.spellings.reads_no(named.value, no.other_spellings, no.recorded_at, part)
+    and no.kind == :named_withdrawal
+    and history.is_about(no, part)
   require history.has_no_yes_along((no.child_id, no.guardian_id, part), no.id, line)
   require no.made_on.has(history.past.steps[line[0]].trip_id)
 
@@ -200,7 +207,7 @@ pub proof fn combining_cancels_no_withdrawal(
         and history.accepts(slip, part)
     }
 
-  stands_along(history, no.as_no(), part, line, line.size - 1)
+  stands_along(history, no, part, line, line.size - 1)
 }
 
 proof fn stands_along(history: History, no: No, part: Part, line: [Size], i: Int) {
@@ -222,22 +229,23 @@ proof fn stands_along(history: History, no: No, part: Part, line: [Size], i: Int
 // anyone else signs and whatever it's combined with.
 pub proof fn a_refusal_holds_the_child_back(
   history: History,
-  no: Refusal,
+  no: No,
   part: Part,
   line: [Size],
   plan: Parts,
 ) {
-  require history.refusals.has(no) and no.maker_is_guardian
-  require history.spellings.reads_no(no.parts.value, no.other_spellings, no.recorded_at, part)
+  require history.refusals.has(no) and no.kind == :refusal and no.maker_is_guardian
+  require history.is_about(no, part)
   require history.has_no_yes_along((no.child_id, no.guardian_id, part), no.id, line)
 
   // The line starts at the refusal's own trip, at one that it was carried onto or, if none starts
   // at its own, at one that it reached.
   spec first = history.past.steps[line[0]].trip_id
 
-  require first == no.trip_id
-    or no.as_no().is_carried_onto(first, part)
-    or (no.reached.has(first) and every step in history.past.steps { step.trip_id != no.trip_id })
+  require no.made_on.has(first)
+    or no.is_carried_onto(first, part)
+    or (no.reached.has(first)
+      and every step in history.past.steps { not no.made_on.has(step.trip_id) })
 
   claim if plan.has(part) {
     history.missing(no.child_id, plan).has(part) and history.refused(no.child_id, plan).has(part)
@@ -247,13 +255,13 @@ pub proof fn a_refusal_holds_the_child_back(
     if slip.child_id == no.child_id { not history.covered(plan)[at].has(part) }
   }
 
-  stands_along(history, no.as_no(), part, line, line.size - 1)
+  stands_along(history, no, part, line, line.size - 1)
 }
 
 // A part isn't refused once each current guardian who refused it has since accepted it on this
 // trip.
 pub proof fn accepting_ends_a_refusal(history: History, child: ChildId, plan: Parts, part: Part) {
-  require history.past.ends.size == 1
+  require history.past.ends.size == 1 and every no in history.refusals { no.kind == :refusal }
   require every no in history.refusals {
     if no.child_id == child and no.maker_is_guardian and no.has_named(part, history.spellings) {
       any yes in history.slips {
@@ -291,15 +299,15 @@ spec fn No.predates(self, past: Past, earlier: Past) -> Bool {
     not @made_on.has(past.steps[at].trip_id)
       and not @lineage.has(past.steps[at].trip_id)
       and not @reached.has(past.steps[at].trip_id)
-      and every carry in @carried { not carry.onto.has(past.steps[at].trip_id) }
+      and every carry in @worked_out.carried { not carry.onto.has(past.steps[at].trip_id) }
   }
 }
 
 // The withdrawal says no to a part of this slip, by name or by voiding one that had it.
-spec fn History.is_no_to(self, withdrawal: Withdrawal, slip: Slip, part: Part) -> Bool {
+spec fn History.is_no_to(self, withdrawal: No, slip: Slip, part: Part) -> Bool {
   slip.is_from(withdrawal.child_id, withdrawal.guardian_id)
     and @accepts(slip, part)
-    and if withdrawal.parts is not none {
+    and if withdrawal.kind != :withdrawal_of_everything {
       withdrawal.has_named(part, @spellings)
     } else {
       any other in @slips {
@@ -316,7 +324,7 @@ pub proof fn undoing_revives(then: History, now: History, child: ChildId, plan: 
 
   // The earlier withdrawals are from before the new slips and trips.
   require every withdrawal in then.withdrawals {
-    withdrawal.as_no().predates(now.past, then.past)
+    withdrawal.predates(now.past, then.past)
       and every slip in now.slips { then.slips.has(slip) or slip.id > withdrawal.id }
   }
 
@@ -333,7 +341,7 @@ pub proof fn undoing_revives(then: History, now: History, child: ChildId, plan: 
   // Any refusal of the part is an earlier one, from before the new trips.
   require every refusal in now.refusals {
     if refusal.child_id == child and refusal.has_named(part, now.spellings) {
-      then.refusals.has(refusal) and refusal.as_no().predates(now.past, then.past)
+      then.refusals.has(refusal) and refusal.predates(now.past, then.past)
     }
   }
 
@@ -364,8 +372,8 @@ pub proof fn undoing_restores(
     and now.withdrawals == then.withdrawals
     and now.indirect == then.indirect
     and now.refusals == then.refusals
-  require every refusal in then.refusals { refusal.as_no().predates(now.past, then.past) }
-  require every withdrawal in then.withdrawals { withdrawal.as_no().predates(now.past, then.past) }
+  require every refusal in then.refusals { refusal.predates(now.past, then.past) }
+  require every withdrawal in then.withdrawals { withdrawal.predates(now.past, then.past) }
   require every at in then.past.steps.size..now.past.steps.size {
     every slip in now.slips { slip.trip_id != now.past.steps[at].trip_id }
   }

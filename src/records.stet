@@ -6,7 +6,7 @@ import sql
 import server/db { Tx }
 import ./access { AccountId, ChildId, TripId, User }
 import ./chaining { Chains, Corrections }
-import ./consent { Carry, History, No, Refusal, Slip, Topic, Withdrawal, Yeses }
+import ./consent { Carry, History, No, NoKind, Slip, Topic, WorkedOut, Yeses }
 import ./corrections
 import ./parts { Part, Parts }
 import ./past { Graph, Past, Resumption }
@@ -24,39 +24,44 @@ fn find_slips(edit tx: Tx, user: User, trip_ids: [TripId], children: [ChildId]) 
     """)
 }
 
-fn find_refusals(
+// If it doesn't heed reversals, an older build stored it.
+data NoRow is sql.Row { no: No, heeds_reversals: Bool }
+
+// The withdrawals that hold for a `counted` trip, and the refusals for any `linked` one, since
+// those may be carried over. A withdrawal was made on the trips in its lineage that have no heir
+// there.
+fn find_noes(
   edit tx: Tx,
   user: User,
-  trip_ids: [TripId],
+  counted: [TripId],
+  linked: [TripId],
   children: [ChildId],
-) -> List<Refusal> {
-  tx.all<Refusal>("""
+) -> List<NoRow> {
+  tx.all<NoRow>("""
     select *, exists (
       select 1 from {user.guardianships()}
-      where guardianship.child_id = refusal.child_id
-        and guardianship.guardian_id = refusal.guardian_id
+      where guardianship.child_id = paper.child_id and guardianship.guardian_id = paper.guardian_id
     ) as maker_is_guardian
-    from {user.refusals()}
-    where (trip_id || reached) && {trip_ids}::bigint[] and child_id = any({children}) order by id
-    """)
-}
-
-// A withdrawal has the whole lineage of the trips that it was made on, so they're those with no
-// heir in it.
-fn find_withdrawals(
-  edit tx: Tx,
-  user: User,
-  trip_ids: [TripId],
-  children: [ChildId],
-) -> List<Withdrawal> {
-  tx.all<Withdrawal>("""
-    select *, array(
-      select unnest(withdrawal.trip_ids)
-      except select source_id from {access.sources()} where trip_id = any(withdrawal.trip_ids)
-      order by 1
-    ) as made_on
-    from {user.withdrawals()}
-    where (trip_ids || reached) && {trip_ids}::bigint[] and child_id = any({children}) order by id
+    from (
+      select id, child_id, guardian_id, other_spellings, heeds_reversals, reached, recorded_by,
+        recorded_at,
+        case when parts is null then 'withdrawal_of_everything' else 'named_withdrawal' end as kind,
+        parts,
+        array(
+          select unnest(withdrawal.trip_ids)
+          except select source_id from {access.sources()} where trip_id = any(withdrawal.trip_ids)
+          order by 1
+        ) as made_on,
+        trip_ids as lineage
+      from {user.withdrawals()}
+      where (trip_ids || reached) && {counted}::bigint[] and child_id = any({children})
+      union all
+      select id, child_id, guardian_id, other_spellings, heeds_reversals, reached, recorded_by,
+        recorded_at, 'refusal', parts, array[trip_id], array[]::bigint[]
+      from {user.refusals()}
+      where (trip_id || reached) && {linked}::bigint[] and child_id = any({children})
+    ) paper
+    order by id
     """)
 }
 
@@ -77,12 +82,14 @@ fn Records.in_force_along_with(self, other: TripId) -> List<Size> {
   @corrections.in_force(@corrections.holding(@counted.union(@graph.counted([other]))))
 }
 
-// Whose no it is, and the trips that it was made on and reached. Of several with one address, the
-// latest does all that the others do, for any part that it names. So only that one need be
-// followed, and a guardian who records thousands doesn't hold up a departure list.
-type Address = (ChildId, AccountId, List<TripId>, List<TripId>)
+// The kind of no, whose it is, and the trips that it was made on and reached. Of several with one
+// address, the latest does all that the others do, for any part that it names. So only that one
+// need be followed, and a guardian who records thousands doesn't hold up a departure list.
+type Address = (NoKind, ChildId, AccountId, List<TripId>, List<TripId>)
 
-fn address_of(no: No) -> Address { (no.child_id, no.guardian_id, no.made_on, no.reached) }
+fn address_of(no: No) -> Address {
+  (no.kind, no.child_id, no.guardian_id, no.made_on, no.reached)
+}
 
 // ## What an older build stored
 
@@ -98,35 +105,29 @@ fn Records.spellings_overlooked(self, made_on: [TripId], recorded_at: Moment) ->
   @corrections.spellings(in_force)
 }
 
-fn Records.heed_reversals(self, edit withdrawals: List<Withdrawal>, edit refusals: List<Refusal>) {
-  for edit no in withdrawals {
-    if no.heeds_reversals or no.other_spellings is none { continue }
-    spellings = @spellings_overlooked(no.made_on, no.recorded_at) else continue
+// The no as this build would have recorded it.
+fn Records.repaired(self, take row: NoRow) -> No {
+  no = take row.no
+  if row.heeds_reversals or no.other_spellings is none { return no }
+  spellings = @spellings_overlooked(no.made_on, no.recorded_at) else return no
+  others = if no.parts is some(named) {
+    spellings.others(named.value, none)
+  } else {
     counted = @graph.counted(no.made_on)
-    others = if no.parts is some(named) {
-      spellings.others(named.value, none)
-    } else {
-      consent.others_of_everything(spellings, @slips, slip => {
-        no.takes_all_of(slip) and counted.has(slip.trip_id)
-      })
-    }
-
-    no.other_spellings = spelling.as_stored(others)
+    consent.others_of_everything(spellings, @slips, slip => {
+      no.takes_all_of(slip) and counted.has(slip.trip_id)
+    })
   }
 
-  for edit no in refusals {
-    if no.heeds_reversals or no.other_spellings is none { continue }
-    spellings = @spellings_overlooked([no.trip_id], no.recorded_at) else continue
-    no.other_spellings = spelling.as_stored(spellings.others(no.parts.value, none))
-  }
+  No { ..no, other_spellings: spelling.as_stored(others) }
 }
 
 // ## Withdrawals of everything
 
-fn latest_of_everything(withdrawals: [Withdrawal]) -> List<Withdrawal> {
-  var seen = Set<Address>(), latest = List<Withdrawal>()
+fn latest_of_everything(withdrawals: [No]) -> List<No> {
+  var seen = Set<Address>(), latest = List<No>()
   for _, no in reverse withdrawals {
-    if no.parts is none and seen.add(address_of(no.as_no())) { latest.push(no) }
+    if no.kind == :withdrawal_of_everything and seen.add(address_of(no)) { latest.push(no) }
   }
 
   latest
@@ -135,11 +136,11 @@ fn latest_of_everything(withdrawals: [Withdrawal]) -> List<Withdrawal> {
 // Withdrawing everything is as good as naming each part of the slips that counted where it was
 // made. So it is for the other slips that it voids, if they had been joined with this trip by then.
 // The history doesn't have either kind, so this names their parts, and their other spellings.
-fn Records.named_by_everything(self, withdrawals: [Withdrawal]) -> List<Withdrawal> {
+fn Records.named_by_everything(self, withdrawals: [No]) -> List<No> {
   latest = latest_of_everything(withdrawals)
   if latest.is_empty() { return [] }
   nameable = latest.map(no => @graph.counted(no.made_on))
-  var named = List<Withdrawal>(), naming = Map<TripId, List<Withdrawal>>()
+  var named = List<No>(), naming = Map<TripId, List<No>>()
   for slip in @slips {
     if @counted.has(slip.trip_id) { continue }
     edit noes = naming.get_or_insert_by(slip.trip_id, () => {
@@ -147,23 +148,34 @@ fn Records.named_by_everything(self, withdrawals: [Withdrawal]) -> List<Withdraw
       List.filled_by(latest.size, at => at).filter_map(at => {
         no = latest[at]
         is_named =
-          nameable[at].has(slip.trip_id) or (no.reached + no.trip_ids).any(id => joined.has(id))
+          nameable[at].has(slip.trip_id) or (no.reached + no.lineage).any(id => joined.has(id))
         if is_named { some(no) } else { none }
       })
     })
 
     if consent.last_to_void(slip, noes) is some(last) {
-      named.push(Withdrawal { ..last, parts: slip.accepted, other_spellings: none })
+      named.push(No {
+        ..last,
+        kind: :named_withdrawal,
+        parts: slip.accepted,
+        other_spellings: none,
+        worked_out: WorkedOut {},
+      })
     }
   }
 
   named + withdrawals.filter_map(no => {
-    if no.parts is not none or no.other_spellings is none { return none }
-    Withdrawal { ..no, parts: no.other_spellings, other_spellings: none }
+    if no.kind != :withdrawal_of_everything { return none }
+    No { ..no, kind: :named_withdrawal }
   })
 }
 
 // ## The whole history
+
+fn Records.is_reached_by(self, refusal: No) -> Bool {
+  not refusal.worked_out.carried.is_empty()
+    or (refusal.made_on + refusal.reached).any(id => @counted.has(id))
+}
 
 fn find_records(edit tx: Tx, user: User, trip_id: TripId, children: [ChildId]) -> Records {
   graph = past.load_graph(edit tx, trip_id)
@@ -178,16 +190,30 @@ fn find_records(edit tx: Tx, user: User, trip_id: TripId, children: [ChildId]) -
 
 pub fn load_history(edit tx: Tx, user: User, trip_id: TripId, children: [ChildId]) -> History {
   records = find_records(edit tx, user, trip_id, children)
-  var withdrawals = find_withdrawals(edit tx, user, records.counted.keys(), children)
-  var refusals = find_refusals(edit tx, user, records.graph.trips(), children)
-  divisions = records.find_divisions(edit tx, user, refusals.map(no => no.child_id))
+  rows = find_noes(edit tx, user, records.counted.keys(), records.graph.trips(), children)
+  var noes = List<No>()
+  for row in take rows { noes.push(records.repaired(row)) }
+  refused_for = noes.filter_map(no => if no.kind == :refusal { some(no.child_id) } else { none })
+  divisions = records.find_divisions(edit tx, user, refused_for)
 
-  // Each of these goes by the spellings that those before it have found.
-  records.heed_reversals(edit withdrawals, edit refusals)
-  records.outlast_corrections(edit withdrawals, edit refusals, divisions)
-  records.carry(edit refusals, divisions)
+  var gained = records.gained_by_each(noes, divisions)
+  var carried = records.carries_of_each(noes, gained, divisions)
+  var withdrawals = List<No>(), refusals = List<No>()
+  for recorded in take noes {
+    worked_out = WorkedOut {
+      gained: gained.swap_remove(recorded.id) else Parts {},
+      carried: carried.swap_remove(recorded.id) else [],
+    }
+
+    no = No { ..recorded, worked_out }
+    if no.kind != :refusal {
+      withdrawals.push(no)
+    } else if records.is_reached_by(no) {
+      refusals.push(no)
+    }
+  }
+
   indirect = records.named_by_everything(withdrawals)
-
   var slips = take records.slips
   slips.retain(slip => records.counted.has(slip.trip_id))
   History {

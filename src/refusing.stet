@@ -1,34 +1,10 @@
 // Which parts are refused. A refusal stands as a withdrawal does, but against everyone's slips.
 part of consent
 
-pub fn Refusal.as_no(self) -> No {
-  No {
-    id: @id,
-    child_id: @child_id,
-    guardian_id: @guardian_id,
-    made_on: [@trip_id],
-    lineage: [],  // It doesn't hold for earlier trips, or it would for all of their halves.
-    reached: @reached,
-    carried: @carried,
-  }
-}
-
 // ## The rule
 
-spec fn Refusal.has_named(self, part: Part, spellings: Spellings) -> Bool {
-  spellings.reads_no(@parts.value, @other_spellings, @recorded_at, part)
-}
-
-spec fn History.upholds(self, refusal: Refusal, part: Part) -> Bool {
-  refusal.maker_is_guardian and refusal.has_named(part, @spellings) and any end in @past.ends {
-    refusal.as_no().stands_at(part, @slips, @spellings, @past, end)
-  }
-}
-
 pub spec fn History.still_refuses(self, child: ChildId, guardian: AccountId, part: Part) -> Bool {
-  any refusal in @refusals {
-    refusal.child_id == child and refusal.guardian_id == guardian and @upholds(refusal, part)
-  }
+  @any_stands(@refusals, (child, guardian, part))
 }
 
 pub spec fn History.is_refused(self, child: ChildId, part: Part) -> Bool {
@@ -43,26 +19,6 @@ pub spec fn History.refuses_exactly(self, child: ChildId, plan: Parts, refused: 
 }
 
 // ## Applying it
-
-pub fn Refusal.all_named(self, spellings: Spellings) -> List<Part> {
-  spellings.with_later(spelling.with_others(@parts.value, @other_spellings), @recorded_at).list()
-}
-
-fn History.has_standing_refusal(self, topic: Topic) -> Bool {
-  claim result == @still_refuses(topic.0, topic.1, topic.2)
-
-  (child, guardian, part) = topic
-  (yeses, spellings) = (@yeses(topic), @spellings.leading_to(part))
-  @refusals.any(refusal => {
-    refusal.child_id == child
-      and refusal.guardian_id == guardian
-      and refusal.maker_is_guardian
-      and spelling.names_any(
-        refusal.parts.value, refusal.other_spellings, refusal.recorded_at, spellings,
-      )
-      and @stands(refusal.as_no(), part, yeses)
-  })
-}
 
 // The parts of `plan` that any of the child's guardians refuses.
 pub fn History.refused(self, child: ChildId, plan: Parts) -> Parts {
@@ -82,7 +38,7 @@ pub fn History.refused(self, child: ChildId, plan: Parts) -> Parts {
     @is_refused(child, part) == any maker in makers { @still_refuses(child, maker, part) }
   }
 
-  found = plan.filter(part => makers.any(maker => @has_standing_refusal((child, maker, part))))
+  found = plan.filter(part => makers.any(maker => @has_standing(@refusals, (child, maker, part))))
   prove every part: Part {
     found.has(part) == (plan.has(part) and @is_refused(child, part))
   }
@@ -115,6 +71,6 @@ pub fn History.declined(self, child: ChildId, guardian: AccountId, parts: Parts)
 
   withdrawn = @taken_back(child, guardian, parts)
   parts.distinct().filter(part => {
-    withdrawn.includes(part) or @has_standing_refusal((child, guardian, part))
+    withdrawn.includes(part) or @has_standing(@refusals, (child, guardian, part))
   })
 }

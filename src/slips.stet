@@ -8,7 +8,7 @@ import server/row
 import server/row_ids
 import server/verbs { Verbs }
 import ./access { AccountId, ChildId, Signer, TripId, User }
-import ./consent { History, Refusal, Slip, Withdrawal }
+import ./consent { History, No, Slip }
 import ./parts { Part, Parts, SentParts }
 import ./quota
 import ./records { is_latest_history, load_history }
@@ -27,6 +27,30 @@ pub fn add_routes(edit router: http.Router<Text>) {
 // A slip still counts if it covers any part of the plan.
 data Verdict is Json { slip: format.Flat<Slip>, counts: Bool, covers: Parts }
 
+// One of everything has no `parts`.
+data ListedWithdrawal is Json {
+  id: Int,
+  trip_ids: List<TripId>,
+  child_id: ChildId,
+  guardian_id: AccountId,
+  parts: Parts?,
+  recorded_by: AccountId,
+  recorded_at: Moment,
+}
+
+fn listed_withdrawal(no: No) -> ListedWithdrawal {
+  No { id, lineage, child_id, guardian_id, recorded_by, recorded_at, .. } = no
+  ListedWithdrawal {
+    id,
+    trip_ids: lineage,
+    child_id,
+    guardian_id,
+    parts: no.parts?.value,
+    recorded_by,
+    recorded_at,
+  }
+}
+
 data ListedRefusal is Json {
   id: Int,
   trip_id: TripId,
@@ -36,9 +60,16 @@ data ListedRefusal is Json {
   recorded_at: Moment,
 }
 
-fn listed(refusal: Refusal) -> ListedRefusal {
-  Refusal { id, trip_id, guardian_id, recorded_by, recorded_at, .. } = refusal
-  ListedRefusal { id, trip_id, guardian_id, parts: refusal.parts.value, recorded_by, recorded_at }
+fn listed_refusal(no: No) -> ListedRefusal {
+  No { id, made_on, guardian_id, recorded_by, recorded_at, .. } = no
+  ListedRefusal {
+    id,
+    trip_id: made_on.first() else panic("a refusal is made on one trip"),
+    guardian_id,
+    parts: no.parts?.value else panic("a refusal names its parts"),
+    recorded_by,
+    recorded_at,
+  }
 }
 
 pub data Status {
@@ -48,7 +79,7 @@ pub data Status {
   missing: Parts,
   refused: Parts,
   slips: List<Verdict>,
-  withdrawals: List<Withdrawal>,
+  withdrawals: List<ListedWithdrawal>,
   refusals: List<ListedRefusal>,
   corrections: List<Correction>,
 }
@@ -81,8 +112,8 @@ spec fn Status.is_exact(self, trip: Trip, child_id: ChildId, history: History) -
     and @cleared == history.clears(child_id, plan)
     and history.lacks_exactly(child_id, plan, @missing)
     and history.refuses_exactly(child_id, plan, @refused)
-    and @withdrawals == history.withdrawals
-    and @refusals == history.refusals.map(refusal => listed(refusal))
+    and @withdrawals == history.withdrawals.map(no => listed_withdrawal(no))
+    and @refusals == history.refusals.map(no => listed_refusal(no))
     and @corrections == history.corrections
     and @slips.size == history.slips.size
     and every at, slip in history.slips { @slips[at].is_exact(slip, plan, history) }
@@ -111,8 +142,8 @@ pub fn status_of(edit tx: Tx, user: User, trip: Trip, child_id: ChildId) -> Stat
     missing,
     refused: history.refused(child_id, trip.plan.value),
     slips,
-    withdrawals: history.withdrawals,
-    refusals: history.refusals.map(refusal => listed(refusal)),
+    withdrawals: history.withdrawals.map(no => listed_withdrawal(no)),
+    refusals: history.refusals.map(no => listed_refusal(no)),
     corrections: history.corrections,
   }
 }

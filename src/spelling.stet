@@ -131,7 +131,8 @@ pub fn Spellings.among(self, plan: Parts, written: Parts, when: When) -> Parts {
     result.has(part) == (plan.has(part) and @reads(written, when, part))
   }
 
-  if @respellings.is_empty() { return plan.shared_with(written) }  // This saves a copy.
+  // This saves a copy, and a search of the corrections.
+  if @respellings.is_empty() or written.is_empty() { return plan.shared_with(written) }
   plan.shared_with(@with_later(written, when))
 }
 
@@ -241,29 +242,17 @@ pub fn Spellings.names(self) -> Parts {
   all
 }
 
-// A withdrawal or a refusal is stored with the other spellings that its parts had, if they had any.
-// It holds for those too, even on a trip that the corrections don't hold for.
-pub type Others = json.AsText<Parts>?
+// ## Stored parts
 
-pub fn as_stored(others: Parts) -> Others {
-  if others.is_empty() { none } else { some(json.AsText(others)) }
+// A no is stored with its parts, and with their other spellings. Either column may be null.
+pub type StoredParts = json.AsText<Parts>?
+
+pub fn as_stored(parts: Parts) -> StoredParts {
+  if parts.is_empty() { none } else { some(json.AsText(parts)) }
 }
 
-pub fn with_others(take named: Parts, others: Others) -> Parts {
-  if others is some(more) { named.with_all(more.value) } else { named }
-}
-
-pub fn add_others(edit others: Others, more: Parts) {
-  if not more.is_empty() { others = as_stored(with_others(more, others)) }
-}
-
-pub spec fn Spellings.reads_no(self, named: Parts, others: Others, when: When, part: Part) -> Bool {
-  @reads(named, when, part) or (others is some(more) and @reads(more.value, when, part))
-}
-
-pub fn names_any(named: Parts, others: Others, when: When, wanted: [Earlier]) -> Bool {
-  includes_any(named, when, wanted)
-    or (others is some(more) and includes_any(more.value, when, wanted))
+pub spec fn Spellings.reads_stored(self, stored: StoredParts, when: When, part: Part) -> Bool {
+  stored is some(written) and @reads(written.value, when, part)
 }
 
 // ## What follows
@@ -298,6 +287,8 @@ pub proof fn a_no_has_the_slips_spelling(
   require here.are_others(named, none, others)
 
   claim any spelled: Part {
-    signed.has(spelled) and elsewhere.reads_no(named, as_stored(others), when, spelled)
+    signed.has(spelled)
+      and (elsewhere.reads(named, when, spelled)
+        or elsewhere.reads_stored(as_stored(others), when, spelled))
   }
 }

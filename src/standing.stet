@@ -1,29 +1,17 @@
 // When a guardian's no to named parts still stands, so that no slip for another trip answers it.
 part of consent
 
-// Who said no, when and where. It also holds for the trips in `lineage` and `reached`.
-pub data No {
-  id: Int,
-  child_id: ChildId,
-  guardian_id: AccountId,
-  made_on: List<TripId>,
-  lineage: List<TripId>,
-  reached: List<TripId>,
-  carried: Carried = Frozen.of([]),
-}
+// ## The rule
 
-pub fn Withdrawal.as_no(self) -> No {
-  No {
-    id: @id,
-    child_id: @child_id,
-    guardian_id: @guardian_id,
-    made_on: @made_on,
-    lineage: @trip_ids,
-    reached: @reached,
+// A withdrawal of everything never stands against later slips, and a refusal only does while its
+// maker is the child's guardian.
+fn No.can_stand(self) -> Bool {
+  match @kind {
+    :named_withdrawal => true
+    :withdrawal_of_everything => false
+    :refusal => @maker_is_guardian
   }
 }
-
-// ## The rule
 
 // A no is followed from the trips that it was made on, so a yes there answers it. If it only
 // reached this trip from another, it's followed from the others that it holds for.
@@ -36,7 +24,7 @@ spec fn No.starts_on(self, trip_id: TripId, past: Past) -> Bool {
 }
 
 spec fn No.is_carried_onto(self, trip_id: TripId, part: Part) -> Bool {
-  any carry in @carried { carry.part == part and carry.onto.has(trip_id) }
+  any carry in @worked_out.carried { carry.part == part and carry.onto.has(trip_id) }
 }
 
 // Some line of trips leads from the no to the step `at`, and its guardian has since accepted `part`
@@ -70,16 +58,15 @@ spec fn No.is_answered_by(self, slip: Slip, part: Part, spellings: Spellings) ->
     and spellings.reads(slip.accepted.value, slip.recorded_at, part)
 }
 
-// A withdrawal that still stands holds even against later slips, since those are for other trips.
-spec fn History.still_withholds(self, child: ChildId, guardian: AccountId, part: Part) -> Bool {
-  any withdrawal in @withdrawals {
-    withdrawal.child_id == child
-      and withdrawal.guardian_id == guardian
-      and withdrawal.has_named(part, @spellings)
-      and any end in @past.ends {
-        withdrawal.as_no().stands_at(part, @slips, @spellings, @past, end)
-      }
-  }
+spec fn History.upholds(self, no: No, part: Part) -> Bool {
+  no.can_stand()
+    and no.has_named(part, @spellings)
+    and any end in @past.ends { no.stands_at(part, @slips, @spellings, @past, end) }
+}
+
+// A no that still stands holds even against later slips, since those are for other trips.
+spec fn History.any_stands(self, noes: [No], topic: Topic) -> Bool {
+  any no in noes { no.is_from(topic.0, topic.1) and @upholds(no, topic.2) }
 }
 
 // ## Applying it
@@ -93,7 +80,7 @@ fn No.first_trips(self, past: Past) -> List<TripId> {
 fn No.carried_onto(self, part: Part) -> List<TripId> {
   claim every trip_id: TripId { result.has(trip_id) == @is_carried_onto(trip_id, part) }
 
-  @carried.filter(carry => carry.part == part).flat_map(carry => carry.onto)
+  @worked_out.carried.filter(carry => carry.part == part).flat_map(carry => carry.onto)
 }
 
 // For each trip, the id of the latest slip that says yes to one topic.
@@ -206,18 +193,15 @@ fn History.stands(self, no: No, part: Part, yeses: Yeses) -> Bool {
   no.stands_on(@past, no.carried_onto(part), yeses)
 }
 
-fn History.has_standing_withdrawal(self, topic: Topic) -> Bool {
-  claim result == @still_withholds(topic.0, topic.1, topic.2)
+fn History.has_standing(self, noes: [No], topic: Topic) -> Bool {
+  claim result == @any_stands(noes, topic)
 
   (child, guardian, part) = topic
   (yeses, spellings) = (@yeses(topic), @spellings.leading_to(part))
-  @withdrawals.any(withdrawal => {
-    withdrawal.child_id == child
-      and withdrawal.guardian_id == guardian
-      and withdrawal.parts is some(named)
-      and spelling.names_any(
-        named.value, withdrawal.other_spellings, withdrawal.recorded_at, spellings,
-      )
-      and @stands(withdrawal.as_no(), part, yeses)
+  noes.any(no => {
+    no.is_from(child, guardian)
+      and no.can_stand()
+      and no.names_any(spellings)
+      and @stands(no, part, yeses)
   })
 }

@@ -142,18 +142,18 @@ fn other_spellings(history: History, guardian: AccountId, wanted: Parts?) -> Par
   )
 }
 
-fn save(edit tx: Tx, signer: Signer, trip_ids: [TripId], parts: Parts?, others: Parts) {
+fn save(edit tx: Tx, signer: Signer, lineage: [TripId], parts: Parts?, others: Parts) {
   claim if succeeds and parts is not none { quota.check_room(_, signer) returned _ }
   claim if parts is none { quota.check_room never called }
 
   if parts is not none { quota.check_room(edit tx, signer) }
   named = parts.map(sent => json.AsText(sent))
-  reached = trips.current_heirs(edit tx, trip_ids)
+  reached = trips.current_heirs(edit tx, lineage)
   tx.execute("""
     insert into {signer.withdrawals()}
       (trip_ids, reached, child_id, guardian_id, parts, other_spellings, heeds_reversals,
         recorded_by)
-    values ({trip_ids}::bigint[], {reached}::bigint[], {signer.child_id}, {signer.guardian_id},
+    values ({lineage}::bigint[], {reached}::bigint[], {signer.child_id}, {signer.guardian_id},
       {named}, {spelling.as_stored(others)}, true, {signer.recorded_by})
     """)
 }
@@ -169,10 +169,10 @@ fn withdraw(user: User, edit tx: Tx, trip_id: TripId, child_id: ChildId, new: Ne
   }
 
   // It's saved as it was sent, for this trip's whole lineage.
-  claim before save(_, signer, trip_ids, parts, _) {
+  claim before save(_, signer, saved_for, parts, _) {
     last trips.lineage(_, of_trip) returned lineage
       and of_trip == trip_id
-      and trip_ids == lineage
+      and saved_for == lineage
       and signer.child_id == child_id
       and signer.guardian_id == (new.guardian_id else user.id)
       and parts == new.parts

@@ -1,0 +1,68 @@
+// A guardian's no, which is a withdrawal or a refusal.
+part of consent
+
+pub type NoKind = named_withdrawal | withdrawal_of_everything | refusal
+pub NoKind is Row
+
+// Only `worked_out` depends on the trip in question. The rest is as it was recorded, apart from
+// `maker_is_guardian`, which is as things now stand.
+pub data No {
+  id: Int,
+  kind: NoKind,
+  child_id: ChildId,
+  guardian_id: AccountId,
+  maker_is_guardian: Bool,
+  parts: StoredParts,  // none for a withdrawal of everything
+  // Those that its parts had then. It holds for them even on a trip without the corrections.
+  other_spellings: StoredParts,
+  // The trip that it was sent to, or what that had become by then.
+  made_on: List<TripId>,
+  // Those, and all that they were made from. A refusal has none, or it would hold for every half.
+  lineage: List<TripId>,
+  // The current trips that shared a past with those. A refusal leaves out any that had the child.
+  reached: List<TripId>,
+  recorded_by: AccountId,
+  recorded_at: Moment,
+  worked_out: WorkedOut = WorkedOut {},
+}
+
+pub No is Row { skip worked_out }
+
+// What a no has come to since it was recorded, by way of other trips. None of it is stored.
+pub data WorkedOut {
+  gained: Parts = Parts {},   // later spellings, from outlasting.stet
+  carried: List<Carry> = [],  // for a refusal, from carrying.stet
+}
+
+// The trips that a refusal of `part` was carried onto, when they resumed another.
+pub data Carry { part: Part, onto: List<TripId> }
+
+pub fn No.is_from(self, child: ChildId, guardian: AccountId) -> Bool {
+  @child_id == child and @guardian_id == guardian
+}
+
+// It's a later word from the slip's signer, about the same child.
+pub fn No.follows(self, slip: Slip) -> Bool {
+  @child_id == slip.child_id and @guardian_id == slip.guardian_id and @id > slip.id
+}
+
+// ## Which parts it's about
+
+spec fn No.has_named(self, part: Part, spellings: Spellings) -> Bool {
+  spellings.reads_stored(@parts, @recorded_at, part)
+    or spellings.reads_stored(@other_spellings, @recorded_at, part)
+    or spellings.reads(@worked_out.gained, @recorded_at, part)
+}
+
+fn No.names_any(self, wanted: [Earlier]) -> Bool {
+  when = @recorded_at
+  (@parts is some(named) and spelling.includes_any(named.value, when, wanted))
+    or (@other_spellings is some(others) and spelling.includes_any(others.value, when, wanted))
+    or spelling.includes_any(@worked_out.gained, when, wanted)
+}
+
+// Its parts, in each spelling that it was recorded with.
+pub fn No.recorded_names(self) -> Parts {
+  named = @parts?.value else Parts {}
+  if @other_spellings is some(others) { named.with_all(others.value) } else { named }
+}
