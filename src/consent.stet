@@ -5,6 +5,7 @@ part noes, standing, refusing, promises, correcting
 import json { Json }
 import sql { Row }
 import ./access { AccountId, ChildId, TripId }
+import ./everything
 import ./parts { Part, Parts }
 import ./past { Past }
 import ./spelling { Correction, Earlier, Spellings, StoredParts }
@@ -27,37 +28,11 @@ fn Slip.is_from(self, child: ChildId, guardian: AccountId) -> Bool {
   @child_id == child and @guardian_id == guardian
 }
 
-// The other spellings that a withdrawal of everything is stored with. They're those that it would
-// have if it named each part of these slips, in every spelling that it could.
-pub fn others_of_everything(
-  spellings: Spellings,
-  slips: [Slip],
-  is_withdrawn: fn(Slip) -> Bool,
-) -> Parts {
-  (names, periods) = (spellings.names(), spellings.periods())
-  var accepted = Parts {}, nameable = Parts {}
-  for alike in slips.chunks_by(
-    slip => periods.map(period => spelling.is_within(slip.recorded_at, period))
-  ) {
-    found = names.filter(part => {
-      alike.any(slip => is_withdrawn(slip) and slip.accepted.value.includes(part))
-    })
-
-    accepted = accepted.with_all(found)
-    nameable = nameable.with_all(found).with_all(spellings.others(found, alike[0].recorded_at))
-  }
-
-  nameable.with_all(spellings.others(nameable, none)).without(accepted).distinct()
-}
-
-// All that bears on one trip. A withdrawal of everything may also have voided slips that don't
-// count for this trip, and `indirect` has it again for each of those, naming that slip's parts. It
-// also has it again to name its other spellings.
+// All that bears on one trip.
 pub data History {
   slips: List<Slip>,
   withdrawals: List<No>,
   past: Past,
-  indirect: List<No> = [],
   refusals: List<No> = [],
   corrections: List<Correction> = [],
   spellings: Spellings = Spellings {},
@@ -70,33 +45,18 @@ pub spec fn History.accepts(self, slip: Slip, part: Part) -> Bool {
 }
 
 // A withdrawal takes what it names from all of the guardian's earlier slips, even those that a
-// combination brings in afterward. One of everything voids each earlier slip for its lineage.
-pub spec fn No.takes(self, slip: Slip, part: Part, spellings: Spellings) -> Bool {
-  @child_id == slip.child_id
-    and @guardian_id == slip.guardian_id
-    and @id > slip.id
-    and if @kind == :withdrawal_of_everything {
-      @lineage.has(slip.trip_id)
-    } else {
-      @has_named(part, spellings)
-    }
-}
-
-spec fn No.names(self, slip: Slip, part: Part, spellings: Spellings) -> Bool {
-  @kind != :withdrawal_of_everything and @takes(slip, part, spellings)
+// combination brings in afterward.
+spec fn No.takes_by_name(self, slip: Slip, part: Part, spellings: Spellings) -> Bool {
+  slip.is_from(@child_id, @guardian_id) and @id > slip.id and @has_named(part, spellings)
 }
 
 // Since signing `slip`, its guardian has withdrawn everything from a trip where they had accepted
 // `part`. That may be another trip than the slip's.
 spec fn History.voided_since(self, slip: Slip, part: Part) -> Bool {
   any withdrawal in @withdrawals {
-    withdrawal.kind == :withdrawal_of_everything
-      and withdrawal.child_id == slip.child_id
-      and withdrawal.guardian_id == slip.guardian_id
+    slip.is_from(withdrawal.child_id, withdrawal.guardian_id)
       and withdrawal.id > slip.id
-      and any other in @slips {
-        @accepts(other, part) and withdrawal.takes(other, part, @spellings)
-      }
+      and everything.has_voided_a_yes(withdrawal, part, self)
   }
 }
 
@@ -106,8 +66,10 @@ spec fn History.gives(self, slip: Slip, part: Part) -> Bool {
     and @accepts(slip, part)
     and not @voided_since(slip, part)
     and not @any_stands(@withdrawals, (slip.child_id, slip.guardian_id, part))
-    and every withdrawal in @withdrawals { not withdrawal.takes(slip, part, @spellings) }
-    and every withdrawal in @indirect { not withdrawal.names(slip, part, @spellings) }
+    and every withdrawal in @withdrawals {
+      not everything.has_voided(withdrawal, slip)
+        and not withdrawal.takes_by_name(slip, part, @spellings)
+    }
 }
 
 pub spec fn History.covers(self, slip: Slip, part: Part) -> Bool {
@@ -137,16 +99,6 @@ pub spec fn History.has_taken_back(self, child: ChildId, guardian: AccountId, pa
 }
 
 // ## Applying them
-
-pub fn No.takes_all_of(self, slip: Slip) -> Bool {
-  claim if result {
-    every spellings: Spellings {
-      every part: Part { @takes(slip, part, spellings) }
-    }
-  }
-
-  @follows(slip) and @kind == :withdrawal_of_everything and @lineage.has(slip.trip_id)
-}
 
 // What a guardian can say yes or no to.
 pub type Topic = (ChildId, AccountId, Part)
@@ -196,67 +148,32 @@ fn Withdrawn.add(edit self, withdrawal: No, taken: Parts) {
   }
 }
 
-// The latest of these withdrawals that voids the whole slip.
-pub fn last_to_void(slip: Slip, withdrawals: [No]) -> read No? {
-  claim if result is some(last) { withdrawals.has(last) and last.takes_all_of(slip) }
-  claim every withdrawal in withdrawals {
-    if withdrawal.takes_all_of(slip) { result is some(last) and last.id >= withdrawal.id }
-  }
-
-  last = try withdrawals.max_by(withdrawal => (withdrawal.takes_all_of(slip), withdrawal.id))
-  if last.takes_all_of(slip) { last } else { none }
-}
-
 spec fn History.has_withdrawn(self, slip: Slip, part: Part) -> Bool {
   @voided_since(slip, part)
     or @any_stands(@withdrawals, (slip.child_id, slip.guardian_id, part))
-    or (any withdrawal in @withdrawals { withdrawal.names(slip, part, @spellings) })
-    or (any withdrawal in @indirect { withdrawal.names(slip, part, @spellings) })
+    or (any withdrawal in @withdrawals { withdrawal.takes_by_name(slip, part, @spellings) })
 }
 
-fn Withdrawn.add_named(
-  edit self,
-  withdrawals: [No],
-  children: [ChildId],
-  plan: Parts,
-  spellings: Spellings,
-) {
+fn Withdrawn.add_named(edit self, withdrawal: No, plan: Parts, spellings: Spellings) {
   claim every slip: Slip {
     every part: Part {
-      if children.has(slip.child_id) and plan.has(part) {
-        @has_since(slip, part)
-          == ((old self).has_since(slip, part)
-            or any withdrawal in withdrawals { withdrawal.names(slip, part, spellings) })
-      }
+      @has_since(slip, part)
+        == ((old self).has_since(slip, part)
+          or (plan.has(part) and withdrawal.takes_by_name(slip, part, spellings)))
     }
   }
 
-  claim every withdrawal in withdrawals {
-    every part: Part {
-      if children.has(withdrawal.child_id)
-          and withdrawal.kind != :withdrawal_of_everything
-          and plan.has(part)
-          and withdrawal.has_named(part, spellings) {
-        @latest.has((withdrawal.child_id, withdrawal.guardian_id, part))
-      }
+  claim every part: Part {
+    if plan.has(part) and withdrawal.has_named(part, spellings) {
+      @latest.has((withdrawal.child_id, withdrawal.guardian_id, part))
     }
   }
 
-  for withdrawal in withdrawals {
-    if withdrawal.kind == :withdrawal_of_everything or not children.has(withdrawal.child_id) {
-      continue
-    }
-
-    when = withdrawal.recorded_at
-    if withdrawal.parts is some(named) {
-      @add(withdrawal, spellings.among(plan, named.value, when))
-    }
-
-    @add(withdrawal, spellings.among(plan, withdrawal.worked_out.gained, when))
-    if withdrawal.other_spellings is some(more) {
-      @add(withdrawal, spellings.among(plan, more.value, when))
-    }
+  claim every topic: Topic {
+    if (old @latest).has(topic) { @latest.has(topic) }
   }
+
+  @add(withdrawal, withdrawal.named_among(plan, spellings))
 }
 
 // It's only for these children, and the parts of this plan.
@@ -270,10 +187,17 @@ fn History.withdrawn(self, children: [ChildId], plan: Parts) -> Withdrawn {
   }
 
   var withdrawn = Withdrawn {}
-  withdrawn.add_named(@withdrawals, children, plan, @spellings)
+  for no in @withdrawals {
+    if children.has(no.child_id) and no.can_stand() { withdrawn.add_named(no, plan, @spellings) }
+  }
+
   withdrawn.standing =
     Set.of(withdrawn.latest.keys().filter(topic => @has_standing(@withdrawals, topic)))
-  withdrawn.add_named(@indirect, children, plan, @spellings)
+  for no in @withdrawals {
+    if children.has(no.child_id) and not no.can_stand() {
+      withdrawn.add_named(no, plan, @spellings)
+    }
+  }
 
   spec by_name = withdrawn
   for at, voided in @slips {
@@ -283,14 +207,15 @@ fn History.withdrawn(self, children: [ChildId], plan: Parts) -> Withdrawn {
           withdrawn.has_since(slip, part)
             == (by_name.has_since(slip, part) or any done in @slips[..at] {
               @accepts(done, part) and any withdrawal in @withdrawals {
-                withdrawal.follows(slip) and withdrawal.takes_all_of(done)
+                withdrawal.follows(slip) and everything.has_voided(withdrawal, done)
               }
             })
         }
       }
     }
 
-    if children.has(voided.child_id) and last_to_void(voided, @withdrawals) is some(withdrawal) {
+    if children.has(voided.child_id)
+        and everything.last_to_void(voided, @withdrawals) is some(withdrawal) {
       withdrawn.add(withdrawal, @spellings.among(plan, voided.accepted.value, voided.recorded_at))
     }
   }

@@ -6,7 +6,6 @@ part of consent
 spec fn History.follows_by(self, then: History, new: Correction) -> Bool {
   @slips == then.slips
     and @withdrawals == then.withdrawals
-    and @indirect == then.indirect
     and @refusals == then.refusals
     and (every no in @withdrawals + @refusals {
       every carry in no.worked_out.carried {
@@ -20,11 +19,8 @@ spec fn History.follows_by(self, then: History, new: Correction) -> Bool {
 // Some withdrawal or refusal is about the part.
 spec fn History.has_a_no_to(self, part: Part) -> Bool {
   (any no in @withdrawals { no.has_named(part, @spellings) })
-    or (any no in @indirect { no.has_named(part, @spellings) })
     or (any no in @refusals { no.has_named(part, @spellings) })
-    or any slip in @slips {
-      @accepts(slip, part) and any no in @withdrawals { no.takes_all_of(slip) }
-    }
+    or (any no in @withdrawals { everything.has_voided_a_yes(no, part, self) })
 }
 
 // A child lacks nothing after a correction that they didn't lack before, in its old spelling. The

@@ -30,8 +30,11 @@ pub No is Row { skip worked_out }
 
 // What a no has come to since it was recorded, by way of other trips. None of it is stored.
 pub data WorkedOut {
-  gained: Parts = Parts {},   // later spellings, from outlasting.stet
-  carried: List<Carry> = [],  // for a refusal, from carrying.stet
+  // The spellings that it gained in outlasting.stet, and the parts of any slips for other trips
+  // that it voided in everything.stet.
+  also_names: List<Parts> = [],
+  // Where a refusal was carried, in carrying.stet.
+  carried: List<Carry> = [],
 }
 
 // The trips that a refusal of `part` was carried onto, when they resumed another.
@@ -51,14 +54,46 @@ pub fn No.follows(self, slip: Slip) -> Bool {
 spec fn No.has_named(self, part: Part, spellings: Spellings) -> Bool {
   spellings.reads_stored(@parts, @recorded_at, part)
     or spellings.reads_stored(@other_spellings, @recorded_at, part)
-    or spellings.reads(@worked_out.gained, @recorded_at, part)
+    or any more in @worked_out.also_names { spellings.reads(more, @recorded_at, part) }
 }
 
 fn No.names_any(self, wanted: [Earlier]) -> Bool {
   when = @recorded_at
   (@parts is some(named) and spelling.includes_any(named.value, when, wanted))
     or (@other_spellings is some(others) and spelling.includes_any(others.value, when, wanted))
-    or spelling.includes_any(@worked_out.gained, when, wanted)
+    or @worked_out.also_names.any(more => spelling.includes_any(more, when, wanted))
+}
+
+// The parts of `plan` that it names, as the plan spells them.
+fn No.named_among(self, plan: Parts, spellings: Spellings) -> Parts {
+  claim every part: Part {
+    result.has(part) == (plan.has(part) and @has_named(part, spellings))
+  }
+
+  when = @recorded_at
+  var found = if @parts is some(named) {
+    spellings.among(plan, named.value, when)
+  } else {
+    Parts {}
+  }
+
+  if @other_spellings is some(others) {
+    found = found.with_all(spellings.among(plan, others.value, when))
+  }
+
+  spec recorded = found
+  for at, more in @worked_out.also_names {
+    invariant every part: Part {
+      found.has(part)
+        == (recorded.has(part)
+          or (plan.has(part)
+            and any done in @worked_out.also_names[..at] { spellings.reads(done, when, part) }))
+    }
+
+    found = found.with_all(spellings.among(plan.without(found), more, when))
+  }
+
+  found
 }
 
 // Its parts, in each spelling that it was recorded with.

@@ -124,23 +124,6 @@ fn Search.gained(edit self, no: No, named: Parts, edit followed: Set<Size>) -> P
   gained.distinct().without(@records.spellings.with_later(named, no.recorded_at))
 }
 
-// The corrected names among those that a withdrawal of everything could have named. `on_slips` has
-// the corrections of each slip's names.
-fn Search.nameable_by(self, everything: No, on_slips: [List<Size>]) -> Parts {
-  counted = @records.graph.counted(everything.made_on)
-  var found = Set<Size>(), nameable = Parts {}
-  for at, slip in @records.slips {
-    if counted.has(slip.trip_id) and everything.takes_all_of(slip) { found.extend(on_slips[at]) }
-  }
-
-  for at in found {
-    correction = @chains.links[at].correction
-    nameable.names(correction.kind).push(correction.from)
-  }
-
-  nameable
-}
-
 // The spellings that each no gains, by its id.
 fn Records.gained_by_each(self, noes: [No], divisions: Divisions) -> Map<Int, Parts> {
   (links, all) = (@corrections.links, @corrections.linking())
@@ -164,12 +147,13 @@ fn Records.gained_by_each(self, noes: [No], divisions: Divisions) -> Map<Int, Pa
     var nameable = Parts {}
     if no.kind == :withdrawal_of_everything {
       if followed.has(standpoint) { continue }
-      nameable = search.nameable_by(no, on_slips)
+      nameable = everything.corrected_names(self, no, on_slips)
     }
 
     edit done = followed.get_or_insert(standpoint, Set())
     named = no.recorded_names().with_all(nameable)
-    gained[no.id] = search.gained(no, named, edit done).with_all(nameable)
+    found = search.gained(no, named, edit done).with_all(nameable)
+    if not found.is_empty() { gained[no.id] = found }
   }
 
   gained

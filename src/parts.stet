@@ -103,6 +103,8 @@ pub fn Parts.shared_with(self, other: Parts) -> Parts {
 
 // This one's parts, and then the other's.
 pub fn Parts.with_all(take self, other: Parts) -> Parts {
+  claim every part: Part { result.has(part) == (@has(part) or other.has(part)) }
+
   Parts {
     dates: @dates + copy other.dates,
     destinations: @destinations + copy other.destinations,

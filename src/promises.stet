@@ -20,16 +20,14 @@ pub proof fn dropping_voids_nothing(history: History, child: ChildId, before: Pa
 // while nothing is refused.
 pub proof fn signing_what_is_asked_clears(then: History, now: History, new: Slip, plan: Parts) {
   require now.slips == then.slips + [new] and now.withdrawals == then.withdrawals
-  require now.past == then.past
-    and now.indirect == then.indirect
-    and now.spellings == then.spellings
+  require now.past == then.past and now.spellings == then.spellings
   require now.refusals == then.refusals and then.refused(new.child_id, plan).is_empty()
   require every end in now.past.ends {
     now.past.steps.get(end) is some(step) and step.trip_id == new.trip_id
   }
 
   require new.signer_is_guardian and new.accepted.value == then.missing(new.child_id, plan)
-  require every withdrawal in then.withdrawals + then.indirect { withdrawal.id < new.id }
+  require every withdrawal in then.withdrawals { withdrawal.id < new.id }
 
   claim now.missing(new.child_id, plan).is_empty()
 
@@ -80,12 +78,12 @@ proof fn more_slips_only_answer(
 spec fn History.is_about(self, no: No, part: Part) -> Bool {
   @spellings.reads_stored(no.parts, no.recorded_at, part)
     or @spellings.reads_stored(no.other_spellings, no.recorded_at, part)
-    or @spellings.reads(no.worked_out.gained, no.recorded_at, part)
+    or any more in no.worked_out.also_names { @spellings.reads(more, no.recorded_at, part) }
 }
 
 // The slip's signer has since said no to `part`, by name or by withdrawing everything from a trip
-// where they had accepted it, on any slip. This doesn't call `takes`, so that a mistake there would
-// show.
+// where they had accepted it, on any slip. This doesn't call the rules in consent.stet or
+// everything.stet, so that a mistake there would show.
 spec fn History.said_no_since(self, slip: Slip, part: Part) -> Bool {
   any later in @withdrawals {
     later.id > slip.id
@@ -141,13 +139,12 @@ pub proof fn withdrawing_only_takes_ones_own(
   at: Size,
   plan: Parts,
 ) {
-  require now.slips == then.slips and now.withdrawals == then.withdrawals + [new]
+  require now.slips == then.slips
   require now.spellings == then.spellings
   require now.past == then.past and now.refusals == then.refusals and at < now.slips.size
-  require every withdrawal in then.indirect { now.indirect.has(withdrawal) }
-  require every withdrawal in now.indirect {
-    then.indirect.has(withdrawal)
-      or (withdrawal.child_id == new.child_id and withdrawal.guardian_id == new.guardian_id)
+  require every withdrawal in then.withdrawals { now.withdrawals.has(withdrawal) }
+  require every withdrawal in now.withdrawals {
+    then.withdrawals.has(withdrawal) or withdrawal.is_from(new.child_id, new.guardian_id)
   }
 
   spec slip = now.slips[at]
@@ -307,13 +304,16 @@ spec fn No.predates(self, past: Past, earlier: Past) -> Bool {
 spec fn History.is_no_to(self, withdrawal: No, slip: Slip, part: Part) -> Bool {
   slip.is_from(withdrawal.child_id, withdrawal.guardian_id)
     and @accepts(slip, part)
-    and if withdrawal.kind != :withdrawal_of_everything {
-      withdrawal.has_named(part, @spellings)
-    } else {
-      any other in @slips {
-        @accepts(other, part) and withdrawal.takes(other, part, @spellings)
-      }
-    }
+    and (withdrawal.has_named(part, @spellings)
+      or everything.has_voided_a_yes(withdrawal, part, self))
+}
+
+// It's the earlier withdrawal. One of everything may have come to name other parts than this.
+spec fn No.is_still(self, earlier: No, part: Part, spellings: Spellings) -> Bool {
+  self == earlier
+    or (@kind == :withdrawal_of_everything
+      and No { ..self, worked_out: earlier.worked_out } == earlier
+      and if @has_named(part, spellings) { earlier.has_named(part, spellings) })
 }
 
 // Whatever was signed in the meantime, going back to a plan asks again only for what was withdrawn
@@ -329,12 +329,7 @@ pub proof fn undoing_revives(then: History, now: History, child: ChildId, plan: 
   }
 
   require every withdrawal in now.withdrawals {
-    then.withdrawals.has(withdrawal)
-      or every slip in then.slips { not now.is_no_to(withdrawal, slip, part) }
-  }
-
-  require every withdrawal in now.indirect {
-    then.indirect.has(withdrawal)
+    (any earlier in then.withdrawals { withdrawal.is_still(earlier, part, now.spellings) })
       or every slip in then.slips { not now.is_no_to(withdrawal, slip, part) }
   }
 
@@ -370,7 +365,6 @@ pub proof fn undoing_restores(
   require now.past.goes_on_from(then.past) and now.spellings == then.spellings
   require now.slips == then.slips
     and now.withdrawals == then.withdrawals
-    and now.indirect == then.indirect
     and now.refusals == then.refusals
   require every refusal in then.refusals { refusal.predates(now.past, then.past) }
   require every withdrawal in then.withdrawals { withdrawal.predates(now.past, then.past) }

@@ -8,6 +8,7 @@ import ./access { AccountId, ChildId, TripId, User }
 import ./chaining { Chains, Corrections }
 import ./consent { Carry, History, No, NoKind, Slip, Topic, WorkedOut, Yeses }
 import ./corrections
+import ./everything
 import ./parts { Part, Parts }
 import ./past { Graph, Past, Resumption }
 import ./spelling { Earlier, Spellings }
@@ -67,7 +68,7 @@ fn find_noes(
 
 // `past`, `counted`, `in_force` and `spellings` are those of the trip in question. The corrections
 // and slips are those of the whole graph.
-data Records {
+pub data Records {
   graph: Graph,
   past: Past,
   counted: Set<TripId>,
@@ -85,9 +86,9 @@ fn Records.in_force_along_with(self, other: TripId) -> List<Size> {
 // The kind of no, whose it is, and the trips that it was made on and reached. Of several with one
 // address, the latest does all that the others do, for any part that it names. So only that one
 // need be followed, and a guardian who records thousands doesn't hold up a departure list.
-type Address = (NoKind, ChildId, AccountId, List<TripId>, List<TripId>)
+pub type Address = (NoKind, ChildId, AccountId, List<TripId>, List<TripId>)
 
-fn address_of(no: No) -> Address {
+pub fn address_of(no: No) -> Address {
   (no.kind, no.child_id, no.guardian_id, no.made_on, no.reached)
 }
 
@@ -114,60 +115,10 @@ fn Records.repaired(self, take row: NoRow) -> No {
     spellings.others(named.value, none)
   } else {
     counted = @graph.counted(no.made_on)
-    consent.others_of_everything(spellings, @slips, slip => {
-      no.takes_all_of(slip) and counted.has(slip.trip_id)
-    })
+    everything.other_spellings(spellings, @slips, slip => everything.could_name(no, counted, slip))
   }
 
   No { ..no, other_spellings: spelling.as_stored(others) }
-}
-
-// ## Withdrawals of everything
-
-fn latest_of_everything(withdrawals: [No]) -> List<No> {
-  var seen = Set<Address>(), latest = List<No>()
-  for _, no in reverse withdrawals {
-    if no.kind == :withdrawal_of_everything and seen.add(address_of(no)) { latest.push(no) }
-  }
-
-  latest
-}
-
-// Withdrawing everything is as good as naming each part of the slips that counted where it was
-// made. So it is for the other slips that it voids, if they had been joined with this trip by then.
-// The history doesn't have either kind, so this names their parts, and their other spellings.
-fn Records.named_by_everything(self, withdrawals: [No]) -> List<No> {
-  latest = latest_of_everything(withdrawals)
-  if latest.is_empty() { return [] }
-  nameable = latest.map(no => @graph.counted(no.made_on))
-  var named = List<No>(), naming = Map<TripId, List<No>>()
-  for slip in @slips {
-    if @counted.has(slip.trip_id) { continue }
-    edit noes = naming.get_or_insert_by(slip.trip_id, () => {
-      joined = @graph.with_heirs(slip.trip_id).intersection(@counted)
-      List.filled_by(latest.size, at => at).filter_map(at => {
-        no = latest[at]
-        is_named =
-          nameable[at].has(slip.trip_id) or (no.reached + no.lineage).any(id => joined.has(id))
-        if is_named { some(no) } else { none }
-      })
-    })
-
-    if consent.last_to_void(slip, noes) is some(last) {
-      named.push(No {
-        ..last,
-        kind: :named_withdrawal,
-        parts: slip.accepted,
-        other_spellings: none,
-        worked_out: WorkedOut {},
-      })
-    }
-  }
-
-  named + withdrawals.filter_map(no => {
-    if no.kind != :withdrawal_of_everything { return none }
-    No { ..no, kind: :named_withdrawal }
-  })
 }
 
 // ## The whole history
@@ -198,13 +149,12 @@ pub fn load_history(edit tx: Tx, user: User, trip_id: TripId, children: [ChildId
 
   var gained = records.gained_by_each(noes, divisions)
   var carried = records.carries_of_each(noes, gained, divisions)
+  var voided = everything.voided_elsewhere(records, noes)
   var withdrawals = List<No>(), refusals = List<No>()
   for recorded in take noes {
-    worked_out = WorkedOut {
-      gained: gained.swap_remove(recorded.id) else Parts {},
-      carried: carried.swap_remove(recorded.id) else [],
-    }
-
+    var also_names = voided.swap_remove(recorded.id) else []
+    if gained.swap_remove(recorded.id) is some(more) { also_names.push(more) }
+    worked_out = WorkedOut { also_names, carried: carried.swap_remove(recorded.id) else [] }
     no = No { ..recorded, worked_out }
     if no.kind != :refusal {
       withdrawals.push(no)
@@ -213,14 +163,12 @@ pub fn load_history(edit tx: Tx, user: User, trip_id: TripId, children: [ChildId
     }
   }
 
-  indirect = records.named_by_everything(withdrawals)
   var slips = take records.slips
   slips.retain(slip => records.counted.has(slip.trip_id))
   History {
     slips,
     withdrawals,
     past: take records.past,
-    indirect,
     refusals,
     corrections: records.corrections.holding(records.counted)
       .map(at => records.corrections.links[at].correction),

@@ -131,8 +131,7 @@ pub fn Spellings.among(self, plan: Parts, written: Parts, when: When) -> Parts {
     result.has(part) == (plan.has(part) and @reads(written, when, part))
   }
 
-  // This saves a copy, and a search of the corrections.
-  if @respellings.is_empty() or written.is_empty() { return plan.shared_with(written) }
+  if @respellings.is_empty() { return plan.shared_with(written) }  // This saves a copy.
   plan.shared_with(@with_later(written, when))
 }
 

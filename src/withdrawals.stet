@@ -4,10 +4,10 @@ import error
 import json { Json }
 import server/db { Tx }
 import server/http
-import server/row
 import server/verbs { Verbs }
 import ./access { AccountId, ChildId, Signer, TripId, User }
 import ./consent { History, Slip }
+import ./everything
 import ./parts { Part, Parts, SentParts }
 import ./quota
 import ./records
@@ -70,76 +70,27 @@ fn was_accepted(wanted: Parts?, signed: [Slip], spellings: Spellings) -> Bool {
   unmatched.is_empty()
 }
 
-type Decision = record | nothing_left | never_accepted | too_many
+type Decision = allowed | never_accepted | too_many
 
-// `takes_more` is whether withdrawing everything could take anything from another trip's slips.
-fn decide(history: History, guardian: AccountId, wanted: Parts?, takes_more: Bool) -> Decision {
+fn decide(history: History, guardian: AccountId, wanted: Parts?) -> Decision {
   claim (result == :never_accepted) == not has_signed(history, guardian, wanted)
 
   // No quota stands in the way of withdrawing everything.
   claim if result == :too_many {
-    wanted is not none and history.withdrawals.count(past => past.guardian_id == guardian) >= 100
-  }
-
-  // It only goes unrecorded if all of the guardian's slips are void already, and so would stay void
-  // if their link to the child changed.
-  claim if result == :nothing_left {
-    wanted is none and not takes_more and every slip in history.slips {
-      if slip.guardian_id == guardian {
-        any past in history.withdrawals {
-          every part: Part { past.takes(slip, part, history.spellings) }
-        }
-      }
-    }
+    wanted is not none
+      and history.withdrawals.count(earlier => earlier.guardian_id == guardian) >= 100
   }
 
   signed = history.slips.filter(slip => slip.guardian_id == guardian)
-  earlier = history.withdrawals.filter(withdrawal => withdrawal.guardian_id == guardian)
   if not was_accepted(wanted, signed, history.spellings) { return :never_accepted }
-  if wanted is not none {
-    return if earlier.size >= max_withdrawals { :too_many } else { :record }
-  }
-
-  // Withdrawing everything has no quota, so a repeat of it isn't stored.
-  is_repeat = signed.all(slip => earlier.any(withdrawal => withdrawal.takes_all_of(slip)))
-  if is_repeat and not takes_more { :nothing_left } else { :record }
-}
-
-// It couldn't if all of the guardian's slips for the child are void, on whatever trip. Nor could it
-// if they last withdrew everything from the same trips, with no slip or correction since.
-fn could_take_more(edit tx: Tx, signer: Signer, trip_id: TripId, lineage: [TripId]) -> Bool {
-  reached = trips.current_heirs(edit tx, lineage)
-  linked = trips.linked(edit tx, trip_id)
-  row.required(tx.one<Bool>("""
-    with signed as (
-      select trip_id, max(id) as id from {signer.all_slips()}
-      where child_id = {signer.child_id} group by trip_id
-    ), voiding as (
-      select * from {signer.all_withdrawals()} where child_id = {signer.child_id} and parts is null
-    )
-    select exists (
-      select 1 from signed where not exists (
-        select 1 from voiding where voiding.id > signed.id and signed.trip_id = any(trip_ids))
-    ) and not exists (
-      select 1 from voiding
-      where id > (select max(id) from signed)
-        and trip_ids @> {lineage}::bigint[] and trip_ids <@ {lineage}::bigint[]
-        and reached @> {reached}::bigint[]
-        and not exists (
-          select 1 from {access.corrections()}
-          where trip_id = any({linked}) and recorded_at >= voiding.recorded_at)
-    )
-    """))
+  made = history.withdrawals.count(earlier => earlier.guardian_id == guardian)
+  if wanted is not none and made >= max_withdrawals { :too_many } else { :allowed }
 }
 
 // Those of the parts that it names, or else of all that it could have named, in any spelling.
 fn other_spellings(history: History, guardian: AccountId, wanted: Parts?) -> Parts {
   if wanted is some(named) { return history.spellings.others(named, none) }
-  consent.others_of_everything(
-    history.spellings,
-    history.slips,
-    slip => slip.guardian_id == guardian,
-  )
+  everything.other_spellings(history.spellings, history.slips, slip => slip.guardian_id == guardian)
 }
 
 fn save(edit tx: Tx, signer: Signer, lineage: [TripId], parts: Parts?, others: Parts) {
@@ -161,8 +112,17 @@ fn save(edit tx: Tx, signer: Signer, lineage: [TripId], parts: Parts?, others: P
 // The child may be off the roster and the trip replaced, since their slips could count again.
 fn withdraw(user: User, edit tx: Tx, trip_id: TripId, child_id: ChildId, new: NewWithdrawal) {
   // A guardian who's told that it's withdrawn has had it saved, or had nothing left to withdraw.
-  claim if succeeds { save returned _ or decide returned :nothing_left }
-  claim before decide(history, guardian, wanted, _) {
+  claim if succeeds {
+    save returned _ or (new.parts is none and everything.is_repeat returned true)
+  }
+
+  claim before everything.is_repeat(_, signer, history, _) {
+    records.is_latest_history(history, trip_id, [child_id])
+      and signer.child_id == child_id
+      and signer.guardian_id == (new.guardian_id else user.id)
+  }
+
+  claim before decide(history, guardian, wanted) {
     records.is_latest_history(history, trip_id, [child_id])
       and guardian == (new.guardian_id else user.id)
       and wanted == new.parts
@@ -190,14 +150,13 @@ fn withdraw(user: User, edit tx: Tx, trip_id: TripId, child_id: ChildId, new: Ne
   // they signed for. So a trip is only hidden from those who have nothing on it to withdraw.
   if history.slips.is_empty() { _ = trips.find(edit tx, user, trip_id) }
   signer = user.as_signer(edit tx, child_id, new.guardian_id else user.id)
-  lineage = trips.lineage(edit tx, trip_id)
-  takes_more = new.parts is none and could_take_more(edit tx, signer, trip_id, lineage)
-  match decide(history, signer.guardian_id, new.parts, takes_more) {
-    :record => {
+  match decide(history, signer.guardian_id, new.parts) {
+    :allowed => {
+      if new.parts is none and everything.is_repeat(edit tx, signer, history, trip_id) { return }
+      lineage = trips.lineage(edit tx, trip_id)
       others = other_spellings(history, signer.guardian_id, new.parts)
       save(edit tx, signer, lineage, new.parts, others)
     }
-    :nothing_left => {}
     :never_accepted => fail error.conflict(
       "Nothing was withdrawn, since this guardian never accepted some of that.",
       code: "never_accepted",
