@@ -5,9 +5,11 @@ import server/db { Tx }
 import server/http
 import server/verbs { Verbs }
 import ./access { AccountId, ChildId, Secretary, TripId }
+import ./backgrounds
 import ./children { Child }
 import ./consent { History }
 import ./departures
+import ./histories { is_latest_history, load_history }
 import ./names { Name }
 import ./parts { Parts }
 import ./requests
@@ -82,7 +84,7 @@ fn show_chase(secretary: Secretary, edit tx: Tx, id: TripId) -> Chase {
       and asked == id
       and trip == found
       and requests.is_over(trip) returned false
-      and records.is_latest_history(history, id, batch.map(child => child.id))
+      and is_latest_history(history, id, batch.map(child => child.id))
   }
 
   // No guardian or child is passed over.
@@ -126,10 +128,11 @@ fn show_chase(secretary: Secretary, edit tx: Tx, id: TripId) -> Chase {
 
   roster = find_roster(edit tx, secretary, trip.children)
   guardians = find_guardians(edit tx, secretary, trip.children)
-  papers = records.count_papers(edit tx, secretary.user, id, trip.children)
+  background = backgrounds.load(edit tx, id)
+  papers = records.count_papers(edit tx, secretary.user, background, trip.children)
   var owed = List<Frozen<Owed>>()
   for batch in departures.in_batches(roster, papers) {
-    history = records.load_history(edit tx, secretary.user, id, batch.map(child => child.id))
+    history = load_history(edit tx, secretary.user, background, batch.map(child => child.id))
     owed.append(owed_for(trip, batch, history))
   }
 

@@ -35,7 +35,7 @@ pub data History {
   past: Past,
   refusals: List<No> = [],
   corrections: List<Correction> = [],
-  spellings: Spellings = Spellings {},
+  spellings: Frozen<Spellings> = Frozen.of(Spellings {}),
 }
 
 // ## The rules

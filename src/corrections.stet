@@ -1,34 +1,16 @@
-// Correcting a spelling in a trip's plan, and finding the corrections that hold for a trip.
+// Correcting a spelling in a trip's plan. chaining.stet and spelling.stet say what that does.
 import error
 import json { Json }
 import server/db { Tx }
 import server/http
 import server/verbs { Verbs }
 import ./access { Secretary, TripId }
-import ./chaining { Corrections, Made }
 import ./names { Name }
 import ./parts { Kind, Parts, Plan }
-import ./past { Graph }
-import ./spelling { Spellings }
 import ./trips { Draft, Trip }
 
 pub fn add_routes(edit router: http.Router<Text>) {
   router.change("POST /trips/:id/corrections", correct)
-}
-
-pub fn find(edit tx: Tx, graph: Graph) -> Corrections {
-  made = tx.all<Made>(
-    "select * from {access.corrections()} where trip_id = any({graph.trips()}) order by id"
-  )
-
-  Corrections(made, graph)
-}
-
-// How papers are read on a current trip.
-pub fn spellings_for(edit tx: Tx, trip_id: TripId) -> Spellings {
-  graph = past.load_graph(edit tx, trip_id)
-  all = find(edit tx, graph)
-  all.spellings(all.in_force(all.holding(graph.counted([trip_id]))))
 }
 
 data NewCorrection is Json { kind: Kind, from: Name, to: Name }

@@ -4,8 +4,10 @@ import server/db { Tx }
 import server/http
 import server/verbs { Verbs }
 import ./access { ChildId, Staff, TripId }
+import ./backgrounds
 import ./children { Child }
 import ./consent { History }
+import ./histories { is_latest_history, load_history }
 import ./names { Name }
 import ./parts { Parts }
 import ./records
@@ -94,7 +96,7 @@ fn show_departure(staff: Staff, edit tx: Tx, id: TripId) -> Departure {
     last trips.find_current(_, _, asked) returned trip
       and asked == id
       and plan == trip.plan.value
-      and records.is_latest_history(history, id, batch.map(child => child.id))
+      and is_latest_history(history, id, batch.map(child => child.id))
   }
 
   // The reply has that plan and those verdicts, and no others.
@@ -123,7 +125,8 @@ fn show_departure(staff: Staff, edit tx: Tx, id: TripId) -> Departure {
 
   trip = trips.find_current(edit tx, staff.user, id)
   roster = find_roster(edit tx, staff, trip.children)
-  papers = records.count_papers(edit tx, staff.user, id, trip.children)
+  background = backgrounds.load(edit tx, id)
+  papers = records.count_papers(edit tx, staff.user, background, trip.children)
   var cleared = List<Child>(), not_cleared = List<Lacking>()
   batches = in_batches(roster, papers)
   for at, batch in batches {
@@ -132,7 +135,7 @@ fn show_departure(staff: Staff, edit tx: Tx, id: TripId) -> Departure {
         == batches[..at].flat_map(done => done).count(other => other == child)
     }
 
-    history = records.load_history(edit tx, staff.user, id, batch.map(child => child.id))
+    history = load_history(edit tx, staff.user, background, batch.map(child => child.id))
     verdicts = judge(trip.plan.value, batch, history)
     cleared.append(take verdicts.cleared)
     not_cleared.append(take verdicts.not_cleared)

@@ -76,14 +76,14 @@ pub fn other_spellings(
 // Those of the names that any trip has corrected, which may gain a spelling. `on_slips` has the
 // corrections of each slip's names.
 pub fn corrected_names(records: Records, no: No, on_slips: [List<Size>]) -> Parts {
-  counted = records.graph.counted(no.made_on)
+  counted = records.background.graph.counted(no.made_on)
   var found = Set<Size>(), names = Parts {}
   for at, slip in records.slips {
     if could_name(no, counted, slip) { found.extend(on_slips[at]) }
   }
 
   for at in found {
-    correction = records.corrections.links[at].correction
+    correction = records.background.corrections.links[at].correction
     names.names(correction.kind).push(correction.from)
   }
 
@@ -93,15 +93,15 @@ pub fn corrected_names(records: Records, no: No, on_slips: [List<Size>]) -> Part
 // By each one's id, the parts of the slips that it voids but that don't count for the trip in
 // question. A slip that it couldn't have named is among them too, if the two had been joined by
 // then on the way to this trip.
-pub fn voided_elsewhere(records: Records, noes: [No]) -> Map<Int, List<Parts>> {
-  latest = latest_at_each_address(noes)
+pub fn voided_elsewhere(records: Records) -> Map<Int, List<Parts>> {
+  latest = latest_at_each_address(records.noes)
   if latest.is_empty() { return Map() }
-  (graph, slips) = (records.graph, records.slips)
+  (graph, slips) = (records.background.graph, records.slips)
   counted_for = Map.of(latest, no => (no.id, graph.counted(no.made_on)))
   var found = Map<Int, List<Parts>>()
   for trip_id, positions in List.filled_by(slips.size, at => at).group_by(at => slips[at].trip_id) {
-    if records.counted.has(trip_id) { continue }
-    joined = graph.with_heirs(trip_id).intersection(records.counted)
+    if records.background.counted.has(trip_id) { continue }
+    joined = graph.with_heirs(trip_id).intersection(records.background.counted)
     naming = latest.filter(no => {
       counted_for[no.id].has(trip_id) or (no.reached + no.lineage).any(id => joined.has(id))
     })

@@ -5,13 +5,11 @@ part of records
 // A guardian's yeses to a correction's old name or its new one, and those from before it was made.
 data Answers { all: Yeses, earlier: Yeses }
 
-// `chains` has every trip's corrections, and `in_force` has this trip's. `turns` are the starts and
+// `chains` has every trip's corrections. `turns` are the starts and
 // ends of the reversals' periods. The other fields keep what has been worked out so far.
 data Search {
   records: read Records,
-  divisions: read Divisions,
   chains: Chains,
-  in_force: Set<Size>,
   turns: List<Moment>,
   pasts: Map<TripId, Frozen<Past>> = Map(),
   readings: Map<List<Size>, Frozen<Spellings>> = Map(),
@@ -21,15 +19,17 @@ data Search {
 // ## Whether a correction came to bear on a no
 
 fn Search.past_of(edit self, trip_id: TripId) -> Frozen<Past> {
-  copy @pasts.get_or_insert_by(trip_id, () => Frozen.of(@records.graph.past_of([trip_id])))
+  copy @pasts.get_or_insert_by(trip_id, () => Frozen.of(@records.background.graph.past_of([
+    trip_id,
+  ])))
 }
 
 fn Search.answers_to(edit self, no: No, at: Size) -> Frozen<Answers> {
   if @answers.get((no.child_id, no.guardian_id, at)) is some(found) { return found }
-  link = @records.corrections.links[at]
-  in_force = @records.in_force_along_with(link.trip_id)
+  link = @records.background.corrections.links[at]
+  in_force = @records.background.in_force_along_with(link.trip_id)
   reading = copy @readings.get_or_insert_by(in_force, () => {
-    Frozen.of(@records.corrections.spellings(in_force))
+    Frozen.of(@records.background.corrections.spellings(in_force))
   })
 
   spellings = reading.leading_to(link.to) + [Earlier { part: link.from, period: none }]
@@ -47,12 +47,13 @@ fn Search.answers_to(edit self, no: No, at: Size) -> Frozen<Answers> {
 
 fn Search.carried_onto(self, no: No, yeses: Yeses) -> List<TripId> {
   if no.kind != :refusal { return [] }
-  @divisions.carried_onto(no, List.filled(@divisions.readings.size, yeses))
+  frozen = Frozen.of(yeses)
+  @records.carried_onto(no, _ => frozen)
 }
 
 // Both of them held for the trip at some time before the correction was taken back.
 fn Search.met_on(self, no: No, at: Size, trip_id: TripId, past: Past) -> Bool {
-  links = @records.corrections.links
+  links = @records.background.corrections.links
 
   // A withdrawal's lineage has trips that were replaced before it, where nothing could meet it.
   is_current = no.kind == :refusal or no.reached.is_empty() or no.reached.any(id => past.counts(id))
@@ -66,15 +67,15 @@ fn Search.met_on(self, no: No, at: Size, trip_id: TripId, past: Past) -> Bool {
 // It did if they met on some trip before the no was answered, either there or here. The time that a
 // trip was made isn't stored, so a slip for an older trip is taken to be from before it.
 fn Search.came_to_bear(edit self, no: No, at: Size) -> Bool {
-  own_trip = @records.corrections.links[at].trip_id
+  own_trip = @records.background.corrections.links[at].trip_id
   answers = @answers_to(no, at)
   onto = @carried_onto(no, answers.all)
-  for trip_id in @records.graph.with_heirs(own_trip) {
+  for trip_id in @records.background.graph.with_heirs(own_trip) {
     past = @past_of(trip_id)
     if not @met_on(no, at, trip_id, past) { continue }
     yeses = if trip_id == own_trip { answers.earlier } else { answers.all.older_than(trip_id) }
     if no.stands_on(past, onto, yeses)
-        and no.stands_on(@records.past, @carried_onto(no, yeses), yeses) {
+        and no.stands_on(@records.background.past, @carried_onto(no, yeses), yeses) {
       return true
     }
   }
@@ -84,11 +85,11 @@ fn Search.came_to_bear(edit self, no: No, at: Size) -> Bool {
 
 // One that this trip has taken back only counts for a no from between the two.
 fn Search.counts_for(edit self, no: No, at: Size) -> Bool {
-  links = @records.corrections.links
+  links = @records.background.corrections.links
   if not spelling.is_within(no.recorded_at, links[at].period) { return false }
-  if @in_force.has(at) { return true }
+  if @records.background.in_force.has(at) { return true }
   periods = links
-    .filter(later => later.takes_back.has(at) and @records.counted.has(later.trip_id))
+    .filter(later => later.takes_back.has(at) and @records.background.counted.has(later.trip_id))
     .map(later => later.period)
   (periods.is_empty() or periods.any(period => spelling.is_within(no.recorded_at, period)))
     and @came_to_bear(no, at)
@@ -121,18 +122,16 @@ fn Search.gained(edit self, no: No, named: Parts, edit followed: Set<Size>) -> P
   }
 
   if gained.is_empty() { return gained }
-  gained.distinct().without(@records.spellings.with_later(named, no.recorded_at))
+  gained.distinct().without(@records.background.spellings.with_later(named, no.recorded_at))
 }
 
 // The spellings that each no gains, by its id.
-fn Records.gained_by_each(self, noes: [No], divisions: Divisions) -> Map<Int, Parts> {
-  (links, all) = (@corrections.links, @corrections.linking())
-  if all.size == @in_force.size or noes.is_empty() { return Map() }
+pub fn Records.gained_by_each(self) -> Map<Int, Parts> {
+  (noes, links, all) = (@noes, @background.corrections.links, @background.corrections.linking())
+  if all.size == @background.in_force.size or noes.is_empty() { return Map() }
   var search = Search {
     records: self,
-    divisions,
     chains: Chains(links, all),
-    in_force: Set.of(@in_force),
     turns: links.filter_map(link => link.period).flat_map(period => [period.start, period.end]),
   }
 

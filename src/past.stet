@@ -107,15 +107,22 @@ pub fn Graph.trips(self) -> List<TripId> { @positions.keys() }
 
 pub data Resumption { trip_id: TripId, divided: TripId, resumed: TripId }
 
-// The trips that resume another, with those of an older trip's division first.
-pub fn Graph.resumptions(self) -> List<Resumption> {
-  @links
+// `past` is the divided trip's, and `pieces` are those of the new trips that resume another.
+pub data Division { divided: TripId, past: Past, pieces: List<Resumption> }
+
+// Those in which any trip was resumed, with an older trip's first.
+pub fn Graph.divisions(self) -> List<Division> {
+  resumptions = @links
     .filter_map(link => Resumption {
       trip_id: link.trip_id,
       divided: link.source_id,
       resumed: try link.resumes,
     })
     .sorted_by(piece => piece.divided.value)
+  resumptions.chunks_by(piece => piece.divided).map(pieces => {
+    divided = pieces[0].divided
+    Division { divided, past: @past_of([divided]), pieces: copy pieces }
+  })
 }
 
 // The trip, and all that were made from it.

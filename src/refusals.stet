@@ -6,7 +6,7 @@ import server/http { Created }
 import server/row
 import server/verbs { Verbs }
 import ./access { AccountId, ChildId, Signer, TripId, User }
-import ./corrections
+import ./backgrounds
 import ./parts { Part, Parts, SentParts }
 import ./quota
 import ./slips { Status }
@@ -105,16 +105,16 @@ fn refuse(
 
   // It's saved with each other spelling that those parts have on this trip.
   claim before save(_, _, _, _, parts, others) {
-    last corrections.spellings_for(_, of_trip) returned found
+    last backgrounds.load(_, of_trip) returned found
       and of_trip == trip_id
-      and found.are_others(parts, none, others)
+      and found.spellings.are_others(parts, none, others)
   }
 
   trip = slips.find_trip_of(edit tx, user, trip_id, child_id)
   signer = user.as_signer(edit tx, child_id, new.guardian_id else user.id)
   named = parts_to_refuse(new.parts, trip.plan.value)
   reached = other_halves(edit tx, user, trip_id, child_id)
-  spellings = corrections.spellings_for(edit tx, trip_id)
-  save(edit tx, signer, trip_id, reached, named, spellings.others(named, none))
+  background = backgrounds.load(edit tx, trip_id)
+  save(edit tx, signer, trip_id, reached, named, background.spellings.others(named, none))
   Created(slips.status_of(edit tx, user, trip, child_id))
 }

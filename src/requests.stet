@@ -5,11 +5,12 @@ import server/db { Tx }
 import server/http
 import server/verbs { Verbs }
 import ./access { ChildId, TripId, User }
+import ./backgrounds
 import ./children { Child }
 import ./consent { History }
+import ./histories { is_latest_history, load_history }
 import ./names { Name }
 import ./parts { Part, Parts }
-import ./records
 import ./trips { Trip }
 
 pub fn add_routes(edit router: http.Router<Text>) { router.query("GET /requests", list_requests) }
@@ -97,7 +98,7 @@ fn list_requests(user: User, edit tx: Tx) -> Requests {
     last own_children returned found
       and own == found
       and is_over(trip) returned false
-      and records.is_latest_history(history, trip.id, own.map(child => child.id))
+      and is_latest_history(history, trip.id, own.map(child => child.id))
   }
 
   // The reply has those requests, and no others.
@@ -120,7 +121,8 @@ fn list_requests(user: User, edit tx: Tx) -> Requests {
   var items = List<Request>()
   for trip in current {
     if is_over(trip, now) { continue }
-    history = records.load_history(edit tx, user, trip.id, own_ids)
+    background = backgrounds.load(edit tx, trip.id)
+    history = load_history(edit tx, user, background, own_ids)
     items.append(requests_for(trip, own, history))
   }
 

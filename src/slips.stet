@@ -8,10 +8,11 @@ import server/row
 import server/row_ids
 import server/verbs { Verbs }
 import ./access { AccountId, ChildId, Signer, TripId, User }
+import ./backgrounds
 import ./consent { History, No, Slip }
+import ./histories { is_latest_history, load_history }
 import ./parts { Part, Parts, SentParts }
 import ./quota
-import ./records { is_latest_history, load_history }
 import ./spelling { Correction }
 import ./trips { Trip }
 
@@ -121,13 +122,14 @@ spec fn Status.is_exact(self, trip: Trip, child_id: ChildId, history: History) -
 
 pub fn status_of(edit tx: Tx, user: User, trip: Trip, child_id: ChildId) -> Status {
   claim if succeeds {
-    last load_history(_, _, of_trip, of_children) returned history
-      and of_trip == trip.id
+    last load_history(_, _, background, of_children) returned history
+      and background.trip_id == trip.id
       and of_children == [child_id]
       and result.is_exact(trip, child_id, history)
   }
 
-  history = load_history(edit tx, user, trip.id, [child_id])
+  background = backgrounds.load(edit tx, trip.id)
+  history = load_history(edit tx, user, background, [child_id])
   missing = history.missing(child_id, trip.plan.value)
   covered = history.covered(trip.plan.value)
   slips = List.filled_by(covered.size, at => {
@@ -256,7 +258,8 @@ fn sign(
   trip = find_trip_of(edit tx, user, trip_id, child_id)
   signer = user.as_signer(edit tx, child_id, new.guardian_id else user.id)
   if signer.guardian_id != user.id and not new.signed_again {
-    reject_if_declined(load_history(edit tx, user, trip_id, [child_id]), signer, new.accepts)
+    background = backgrounds.load(edit tx, trip_id)
+    reject_if_declined(load_history(edit tx, user, background, [child_id]), signer, new.accepts)
   }
 
   save(edit tx, signer, trip_id, new.accepts)

@@ -6,11 +6,12 @@ import server/db { Tx }
 import server/http
 import server/verbs { Verbs }
 import ./access { AccountId, ChildId, Signer, TripId, User }
+import ./backgrounds
 import ./consent { History, Slip }
 import ./everything
+import ./histories { is_latest_history, load_history }
 import ./parts { Part, Parts, SentParts }
 import ./quota
-import ./records
 import ./spelling { Spellings }
 import ./trips
 
@@ -117,13 +118,13 @@ fn withdraw(user: User, edit tx: Tx, trip_id: TripId, child_id: ChildId, new: Ne
   }
 
   claim before everything.is_repeat(_, signer, history, _) {
-    records.is_latest_history(history, trip_id, [child_id])
+    is_latest_history(history, trip_id, [child_id])
       and signer.child_id == child_id
       and signer.guardian_id == (new.guardian_id else user.id)
   }
 
   claim before decide(history, guardian, wanted) {
-    records.is_latest_history(history, trip_id, [child_id])
+    is_latest_history(history, trip_id, [child_id])
       and guardian == (new.guardian_id else user.id)
       and wanted == new.parts
   }
@@ -140,11 +141,12 @@ fn withdraw(user: User, edit tx: Tx, trip_id: TripId, child_id: ChildId, new: Ne
 
   // It's saved with each other spelling that the parts it names have on this trip.
   claim before save(_, _, _, parts, others) {
-    last records.load_history returned history
+    last load_history returned history
       and if parts is some(named) { history.spellings.are_others(named, none, others) }
   }
 
-  history = records.load_history(edit tx, user, trip_id, [child_id])
+  background = backgrounds.load(edit tx, trip_id)
+  history = load_history(edit tx, user, background, [child_id])
 
   // A slip can count for a trip that its guardian doesn't see, if that was made from the one that
   // they signed for. So a trip is only hidden from those who have nothing on it to withdraw.
