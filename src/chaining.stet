@@ -23,12 +23,13 @@ pub data Link {
 pub fn Link.is_reversal(self) -> Bool { @period is not none }
 
 // All the corrections in a graph of trips, oldest first. Others refer to them by position.
-pub type Corrections { pub readonly links: List<Link> = [] }
+// `leaving` has those that link two names, by the one that they correct.
+pub type Corrections { pub readonly links: List<Link>, leaving: Map<Part, List<Size>> }
 
 // Whether one is a reversal goes by its own trip, so it stays one where the first is dropped.
 pub fn Corrections.new(made: [Made], graph: Graph) -> Corrections {
   var links = List<Link>(), pasts = Map<TripId, Frozen<Set<TripId>>>()
-  var by_change = Map<(Part, Part), List<Size>>()
+  var by_change = Map<(Part, Part), List<Size>>(), leaving = Map<Part, List<Size>>()
   for Made { trip_id, correction } in made {
     (from, to) = (correction.old_part(), correction.new_part())
     past = copy pasts.get_or_insert_by(trip_id, () => Frozen.of(graph.counted([trip_id])))
@@ -44,10 +45,11 @@ pub fn Corrections.new(made: [Made], graph: Graph) -> Corrections {
     })
 
     by_change.get_or_insert((from, to), []).push(links.size)
+    if from != to { leaving.get_or_insert(from, []).push(links.size) }
     links.push(Link { trip_id, correction, from, to, past, takes_back, period })
   }
 
-  Corrections { links }
+  Corrections { links, leaving }
 }
 
 // One that only changes the case links no names, so it's left out too.
@@ -59,6 +61,11 @@ fn not_taken_back(links: [Link], holding: [Size]) -> List<Size> {
 // Those that link two names, whether or not they've been taken back.
 pub fn Corrections.linking(self) -> List<Size> {
   List.filled_by(@links.size, at => Size(at)).filter(at => @links[at].from != @links[at].to)
+}
+
+// Those that correct any of these parts to another.
+pub fn Corrections.starting_in(self, parts: Parts) -> List<Size> {
+  parts.list().flat_map(part => @leaving.get(part) else [])
 }
 
 // Those that were made on any of these trips.
@@ -86,11 +93,7 @@ pub fn Corrections.in_force_on_any(
 // ## Following on
 
 // `leaving` has the links that are in force, by the name that they correct.
-pub type Chains {
-  pub readonly links: [Link],
-  leaving: Map<Part, List<Size>> = Map(),
-  reuses: Set<Size> = Set(),
-}
+pub type Chains { links: [Link], leaving: Map<Part, List<Size>> = Map(), reuses: Set<Size> = Set() }
 
 // A link reuses a name if its trip had already corrected that name to another. So does the same
 // correction on a trip that was apart.
@@ -113,11 +116,6 @@ pub fn Chains.new(links: [Link], in_force: [Size]) -> Chains {
 
 fn Chains.from(self, part: Part) -> List<Size> { @leaving.get(part) else [] }
 
-// The links that correct any of these parts.
-pub fn Chains.starting_in(self, parts: Parts) -> List<Size> {
-  parts.list().flat_map(part => @from(part))
-}
-
 fn Chains.knew(self, at: Size, other: Size) -> Bool {
   other < at and @links[at].past.has(@links[other].trip_id)
 }
@@ -131,7 +129,7 @@ fn Chains.leads_to(self, at: Size, next: Size) -> Bool {
 
 // The link at `first`, and all that follow on from it, as long as each `counts`. Each comes with
 // the period that all the reversals on the way have in common.
-pub fn Chains.starting_at(self, first: Size, counts: fn(Size) -> Bool) -> List<(Size, Period?)> {
+fn Chains.starting_at(self, first: Size, counts: fn(Size) -> Bool) -> List<(Size, Period?)> {
   if not counts(first) { return [] }
   var waiting: List<(Size, Period?)> = [(first, @links[first].period)]
   var found = Set.of(waiting)
@@ -145,6 +143,17 @@ pub fn Chains.starting_at(self, first: Size, counts: fn(Size) -> Bool) -> List<(
   }
 
   found.keys().sorted_by(((at, _)) => at)
+}
+
+// The same for several at once, without the periods. It only asks once whether each `counts`.
+pub fn Chains.starting_at_any(self, firsts: [Size], counts: fn(Size) -> Bool) -> List<Size> {
+  var verdicts = Map<Size, Bool>(), found = Set<Size>()
+  for first in firsts {
+    onward = @starting_at(first, at => verdicts.get_or_insert_by(at, () => counts(at)))
+    for (at, _) in onward { found.add(at) }
+  }
+
+  found.keys()
 }
 
 pub fn Corrections.spellings(self, in_force: [Size]) -> Spellings {

@@ -5,7 +5,8 @@ import server/row
 import ./access { Signer, TripId }
 import ./consent { History, No, Slip }
 import ./parts { Part, Parts }
-import ./records { Address, Records }
+import ./records { Records }
+import ./shortcuts { Cache }
 import ./spelling { Spellings }
 import ./trips
 
@@ -73,13 +74,14 @@ pub fn other_spellings(
   nameable.with_all(spellings.others(nameable, none)).without(accepted).distinct()
 }
 
-// Those of the names that any trip has corrected, which may gain a spelling. `on_slips` has the
-// corrections of each slip's names.
-pub fn corrected_names(records: Records, no: No, on_slips: [List<Size>]) -> Parts {
+// Those of the names that any trip has corrected, and so that may gain a spelling. Another kind of
+// no has none.
+pub fn corrected_names(records: Records, edit cache: Cache, no: No) -> Parts {
+  if no.kind != :withdrawal_of_everything { return Parts {} }
   counted = records.background.graph.counted(no.made_on)
   var found = Set<Size>(), names = Parts {}
-  for at, slip in records.slips {
-    if could_name(no, counted, slip) { found.extend(on_slips[at]) }
+  for slip in records.slips {
+    if could_name(no, counted, slip) { found.extend(cache.corrections_on(slip)) }
   }
 
   for at in found {
@@ -94,7 +96,7 @@ pub fn corrected_names(records: Records, no: No, on_slips: [List<Size>]) -> Part
 // question. A slip that it couldn't have named is among them too, if the two had been joined by
 // then on the way to this trip.
 pub fn voided_elsewhere(records: Records) -> Map<Int, List<Parts>> {
-  latest = latest_at_each_address(records.noes)
+  latest = shortcuts.latest_at_each_address(records.noes, :withdrawal_of_everything)
   if latest.is_empty() { return Map() }
   (graph, slips) = (records.background.graph, records.slips)
   counted_for = Map.of(latest, no => (no.id, graph.counted(no.made_on)))
@@ -113,15 +115,6 @@ pub fn voided_elsewhere(records: Records) -> Map<Int, List<Parts>> {
   }
 
   found
-}
-
-fn latest_at_each_address(noes: [No]) -> List<No> {
-  var seen = Set<Address>(), latest = List<No>()
-  for _, no in reverse noes {
-    if no.kind == :withdrawal_of_everything and seen.add(records.address_of(no)) { latest.push(no) }
-  }
-
-  latest
 }
 
 // ## Repeats

@@ -3,9 +3,12 @@
 import server/db { Tx }
 import ./access { ChildId, TripId, User }
 import ./backgrounds { Background }
+import ./carrying
 import ./consent { History, No, WorkedOut }
 import ./everything
-import ./records { Records, load_records }
+import ./outlasting
+import ./records { Records }
+import ./shortcuts { Cache }
 
 pub fn load_history(
   edit tx: Tx,
@@ -13,7 +16,7 @@ pub fn load_history(
   background: Background,
   children: [ChildId],
 ) -> History {
-  history_of(load_records(edit tx, user, background, children))
+  history_of(records.load(edit tx, user, background, children))
 }
 
 pub spec fn is_latest_history(history: History, trip_id: TripId, children: [ChildId]) -> Bool {
@@ -24,8 +27,9 @@ pub spec fn is_latest_history(history: History, trip_id: TripId, children: [Chil
 }
 
 fn history_of(take records: Records) -> History {
-  var gained = records.gained_by_each()
-  var carried = records.carries_of_each(gained)
+  var cache = Cache(records)
+  var gained = outlasting.gained_by_each(records, edit cache)
+  var carried = carrying.carries_of_each(records, edit cache, gained)
   var voided = everything.voided_elsewhere(records)
 
   background = records.background

@@ -1,59 +1,38 @@
-// A no outlasts a correction. If it still stood when one came to bear on it, on whichever trip, it
-// holds for the new spelling on this trip too, even though the correction doesn't.
-part of records
+// A no outlasts a correction, which has that heading in NOTES.md. If it still stood when one came
+// to bear on it, on whichever trip, it gains the new spelling on the trip in question too, even
+// though the correction doesn't hold here. A correction is given by its position, `at`.
+import ./access { TripId }
+import ./backgrounds { Background }
+import ./carrying
+import ./chaining { Chains, Link }
+import ./consent { No, Slip, Yeses }
+import ./everything
+import ./parts { Parts }
+import ./past { Past }
+import ./records { Records }
+import ./shortcuts { Cache, Followed }
+import ./spelling { Earlier, Spellings }
 
-// A guardian's yeses to a correction's old name or its new one, and those from before it was made.
-data Answers { all: Yeses, earlier: Yeses }
+// ## The rule
 
-// `chains` has every trip's corrections. `turns` are the starts and
-// ends of the reversals' periods. The other fields keep what has been worked out so far.
-data Search {
-  records: read Records,
-  chains: Chains,
-  turns: List<Moment>,
-  pasts: Map<TripId, Frozen<Past>> = Map(),
-  readings: Map<List<Size>, Frozen<Spellings>> = Map(),
-  answers: Map<(ChildId, AccountId, Size), Frozen<Answers>> = Map(),
-}
+// The guardian's yeses to a correction's names, and those of them from before it was made.
+pub data Answers { all: Frozen<Yeses>, earlier: Frozen<Yeses> }
 
-// ## Whether a correction came to bear on a no
-
-fn Search.past_of(edit self, trip_id: TripId) -> Frozen<Past> {
-  copy @pasts.get_or_insert_by(trip_id, () => Frozen.of(@records.background.graph.past_of([
-    trip_id,
-  ])))
-}
-
-fn Search.answers_to(edit self, no: No, at: Size) -> Frozen<Answers> {
-  if @answers.get((no.child_id, no.guardian_id, at)) is some(found) { return found }
-  link = @records.background.corrections.links[at]
-  in_force = @records.background.in_force_along_with(link.trip_id)
-  reading = copy @readings.get_or_insert_by(in_force, () => {
-    Frozen.of(@records.background.corrections.spellings(in_force))
+// A yes to the new name answers the no, just as one to the old name does.
+pub fn answers_to(no: No, link: Link, slips: [Slip], reading: Spellings) -> Answers {
+  names = reading.leading_to(link.to) + [Earlier { part: link.from, period: none }]
+  all = Yeses(slips, slip => slip.says_yes(no.child_id, no.guardian_id, names))
+  earlier = Yeses(slips, slip => {
+    slip.recorded_at < link.correction.recorded_at
+      and slip.says_yes(no.child_id, no.guardian_id, names)
   })
 
-  spellings = reading.leading_to(link.to) + [Earlier { part: link.from, period: none }]
-  found = Frozen.of(Answers {
-    all: Yeses(@records.slips, slip => slip.says_yes(no.child_id, no.guardian_id, spellings)),
-    earlier: Yeses(@records.slips, slip => {
-      slip.recorded_at < link.correction.recorded_at
-        and slip.says_yes(no.child_id, no.guardian_id, spellings)
-    }),
-  })
-
-  @answers[(no.child_id, no.guardian_id, at)] = found
-  found
-}
-
-fn Search.carried_onto(self, no: No, yeses: Yeses) -> List<TripId> {
-  if no.kind != :refusal { return [] }
-  frozen = Frozen.of(yeses)
-  @records.carried_onto(no, _ => frozen)
+  Answers { all: Frozen.of(all), earlier: Frozen.of(earlier) }
 }
 
 // Both of them held for the trip at some time before the correction was taken back.
-fn Search.met_on(self, no: No, at: Size, trip_id: TripId, past: Past) -> Bool {
-  links = @records.background.corrections.links
+fn met_on(background: Background, no: No, at: Size, trip_id: TripId, past: Past) -> Bool {
+  links = background.corrections.links
 
   // A withdrawal's lineage has trips that were replaced before it, where nothing could meet it.
   is_current = no.kind == :refusal or no.reached.is_empty() or no.reached.any(id => past.counts(id))
@@ -64,18 +43,28 @@ fn Search.met_on(self, no: No, at: Size, trip_id: TripId, past: Past) -> Bool {
   })
 }
 
-// It did if they met on some trip before the no was answered, either there or here. The time that a
-// trip was made isn't stored, so a slip for an older trip is taken to be from before it.
-fn Search.came_to_bear(edit self, no: No, at: Size) -> Bool {
-  own_trip = @records.background.corrections.links[at].trip_id
-  answers = @answers_to(no, at)
-  onto = @carried_onto(no, answers.all)
-  for trip_id in @records.background.graph.with_heirs(own_trip) {
-    past = @past_of(trip_id)
-    if not @met_on(no, at, trip_id, past) { continue }
-    yeses = if trip_id == own_trip { answers.earlier } else { answers.all.older_than(trip_id) }
-    if no.stands_on(past, onto, yeses)
-        and no.stands_on(@records.background.past, @carried_onto(no, yeses), yeses) {
+// They met on some trip before the no was answered, either there or here. The time that a trip was
+// made isn't stored, so a slip for an older trip is taken to be from before it.
+fn came_to_bear(records: Records, edit cache: Cache, no: No, at: Size) -> Bool {
+  background = records.background
+  own_trip = background.corrections.links[at].trip_id
+  answers = cache.answers_to(no, at)
+  onto = carrying.carried_onto(records, no, _ => answers.all)
+  for trip_id in background.graph.with_heirs(own_trip) {
+    past = cache.past_of(trip_id)
+    if not met_on(background, no, at, trip_id, past) { continue }
+    by_then = if trip_id == own_trip {
+      answers.earlier
+    } else {
+      Frozen.of(answers.all.older_than(trip_id))
+    }
+
+    if no.stands_on(past, onto, by_then)
+        and no.stands_on(
+          background.past,
+          carrying.carried_onto(records, no, _ => by_then),
+          by_then,
+        ) {
       return true
     }
   }
@@ -83,75 +72,51 @@ fn Search.came_to_bear(edit self, no: No, at: Size) -> Bool {
   false
 }
 
-// One that this trip has taken back only counts for a no from between the two.
-fn Search.counts_for(edit self, no: No, at: Size) -> Bool {
-  links = @records.background.corrections.links
+// Whether the no gains a correction's new name, if it has the old one. A reversal, or a correction
+// that this trip has taken back, only counts for a no from between the two.
+fn counts_for(records: Records, edit cache: Cache, no: No, at: Size) -> Bool {
+  background = records.background
+  links = background.corrections.links
   if not spelling.is_within(no.recorded_at, links[at].period) { return false }
-  if @records.background.in_force.has(at) { return true }
+  if background.in_force.has(at) { return true }
   periods = links
-    .filter(later => later.takes_back.has(at) and @records.background.counted.has(later.trip_id))
+    .filter(later => later.takes_back.has(at) and background.counted.has(later.trip_id))
     .map(later => later.period)
   (periods.is_empty() or periods.any(period => spelling.is_within(no.recorded_at, period)))
-    and @came_to_bear(no, at)
+    and came_to_bear(records, edit cache, no, at)
 }
 
-// ## The spellings that a no gains
-
-// Noes with one address are only read alike if no period began or ended between them.
-type Standpoint = (Address, Int)
-
-fn Search.standpoint(self, no: No) -> Standpoint {
-  (address_of(no), @turns.count(turn => turn <= no.recorded_at))
-}
-
-// `followed` has the corrections that later noes from the same standpoint have started from. Names
-// that this trip reads it as already are left out, or later corrections would be applied to them in
-// the wrong order.
-fn Search.gained(edit self, no: No, named: Parts, edit followed: Set<Size>) -> Parts {
-  var gained = Parts {}, verdicts = Map<Size, Bool>()
-  chains = @chains
-  for first in chains.starting_in(named) {
-    if not followed.add(first) { continue }
-    onward =
-      chains.starting_at(first, at => { verdicts.get_or_insert_by(at, () => @counts_for(no, at)) })
-
-    for (at, _) in onward {
-      correction = chains.links[at].correction
-      gained.names(correction.kind).push(correction.to)
-    }
+// The new names from these corrections. Any that this trip reads `named` as already is left out, or
+// later corrections would be applied to it in the wrong order.
+fn new_names(background: Background, no: No, named: Parts, corrections: [Size]) -> Parts {
+  if corrections.is_empty() { return Parts {} }
+  var names = Parts {}
+  for at in corrections {
+    correction = background.corrections.links[at].correction
+    names.names(correction.kind).push(correction.to)
   }
 
-  if gained.is_empty() { return gained }
-  gained.distinct().without(@records.background.spellings.with_later(named, no.recorded_at))
+  names.distinct().without(background.spellings.with_later(named, no.recorded_at))
 }
+
+// ## Applying it
 
 // The spellings that each no gains, by its id.
-pub fn Records.gained_by_each(self) -> Map<Int, Parts> {
-  (noes, links, all) = (@noes, @background.corrections.links, @background.corrections.linking())
-  if all.size == @background.in_force.size or noes.is_empty() { return Map() }
-  var search = Search {
-    records: self,
-    chains: Chains(links, all),
-    turns: links.filter_map(link => link.period).flat_map(period => [period.start, period.end]),
-  }
+pub fn gained_by_each(records: Records, edit cache: Cache) -> Map<Int, Parts> {
+  corrections = records.background.corrections
+  linking = corrections.linking()
 
-  var on_slips = List<List<Size>>()
-  if noes.any(no => no.kind == :withdrawal_of_everything) {
-    on_slips = @slips.map(slip => search.chains.starting_in(slip.accepted.value))
-  }
-
-  var followed = Map<Standpoint, Set<Size>>(), gained = Map<Int, Parts>()
-  for _, no in reverse noes {
-    standpoint = search.standpoint(no)
-    var nameable = Parts {}
-    if no.kind == :withdrawal_of_everything {
-      if followed.has(standpoint) { continue }
-      nameable = everything.corrected_names(self, no, on_slips)
-    }
-
-    edit done = followed.get_or_insert(standpoint, Set())
+  // If they're all in force here, every paper is read with them already.
+  if linking.size == records.background.in_force.size or records.noes.is_empty() { return Map() }
+  chains = Chains(corrections.links, linking)
+  var followed = Followed(corrections), gained = Map<Int, Parts>()
+  for _, no in reverse records.noes {
+    if followed.has_all_of(no) { continue }
+    nameable = everything.corrected_names(records, edit cache, no)
     named = no.recorded_names().with_all(nameable)
-    found = search.gained(no, named, edit done).with_all(nameable)
+    firsts = followed.keep_new(no, corrections.starting_in(named))
+    onward = chains.starting_at_any(firsts, at => counts_for(records, edit cache, no, at))
+    found = new_names(records.background, no, named, onward).with_all(nameable)
     if not found.is_empty() { gained[no.id] = found }
   }
 

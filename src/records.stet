@@ -1,18 +1,12 @@
 // Reading the rows that may bear on some children's consent for a trip. histories.stet applies the
 // rules to them.
-part carrying, outlasting
-
 import sql
 import server/db { Tx }
-import ./access { AccountId, ChildId, TripId, User }
+import ./access { ChildId, TripId, User }
 import ./backgrounds { Background }
-import ./chaining { Chains }
-import ./consent { Carry, No, NoKind, Slip, Topic, Yeses }
-import ./everything
+import ./consent { No, Slip }
 import ./older_builds
-import ./parts { Part, Parts }
-import ./past { Division, Past, Resumption }
-import ./spelling { Earlier, Spellings }
+import ./past { Division }
 
 // `slips` are for any of the trip's relatives, and `noes` are oldest first. `seats` has the rosters
 // of the trips that were resumed in `divisions`. Those two only matter if there's a refusal.
@@ -26,12 +20,7 @@ pub data Records {
 
 pub data Seat is sql.Row { trip_id: TripId, child_id: ChildId }
 
-pub fn load_records(
-  edit tx: Tx,
-  user: User,
-  background: Background,
-  children: [ChildId],
-) -> Records {
+pub fn load(edit tx: Tx, user: User, background: Background, children: [ChildId]) -> Records {
   linked = background.graph.trips()
   slips = find_slips(edit tx, user, linked, children)
   rows = find_noes(edit tx, user, background.counted.keys(), linked, children)
@@ -105,15 +94,6 @@ fn find_seats(edit tx: Tx, user: User, trip_ids: [TripId], children: [ChildId]) 
     select trip_id, child_id from {user.seats()}
     where trip_id = any({trip_ids}) and child_id = any({children})
     """))
-}
-
-// The kind of no, whose it is, and the trips that it was made on and reached. Of several with one
-// address, the latest does all that the others do, for any part that it names. So only that one
-// need be followed, and a guardian who records thousands doesn't hold up a departure list.
-pub type Address = (NoKind, ChildId, AccountId, List<TripId>, List<TripId>)
-
-pub fn address_of(no: No) -> Address {
-  (no.kind, no.child_id, no.guardian_id, no.made_on, no.reached)
 }
 
 data PaperCount is sql.Row { child_id: ChildId, papers: Int }
