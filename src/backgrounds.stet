@@ -20,12 +20,12 @@ pub type Background {
 pub fn load(edit tx: Tx, trip_id: TripId) -> Background {
   claim if succeeds { result.trip_id == trip_id }
 
-  graph = past.load_graph(edit tx, trip_id)
+  graph = past.load(edit tx, trip_id)
   made = tx.all<Made>(
     "select * from {access.corrections()} where trip_id = any({graph.trips()}) order by id"
   )
 
-  (ends, corrections) = (graph.current(trip_id), Corrections(made, graph))
+  (ends, corrections) = (graph.current([trip_id]), Corrections(made, graph))
   in_force = corrections.in_force_on_any(graph, ends, _ => true)
   (its_past, counted) = (graph.past_of(ends), graph.counted(ends))
   spellings = Frozen.of(corrections.spellings(in_force))

@@ -3,12 +3,12 @@
 import server/db { Tx }
 import server/row
 import ./access { Signer, TripId }
+import ./backgrounds { Background }
 import ./consent { History, No, Slip }
 import ./parts { Part, Parts }
 import ./records { Records }
 import ./shortcuts { Cache }
 import ./spelling { Spellings }
-import ./trips
 
 // ## The slips that it voids
 
@@ -103,7 +103,7 @@ pub fn voided_elsewhere(records: Records) -> Map<Int, List<Parts>> {
   var found = Map<Int, List<Parts>>()
   for trip_id, positions in List.filled_by(slips.size, at => at).group_by(at => slips[at].trip_id) {
     if records.background.counted.has(trip_id) { continue }
-    joined = graph.with_heirs(trip_id).intersection(records.background.counted)
+    joined = graph.with_heirs([trip_id]).intersection(records.background.counted)
     naming = latest.filter(no => {
       counted_for[no.id].has(trip_id) or (no.reached + no.lineage).any(id => joined.has(id))
     })
@@ -120,7 +120,7 @@ pub fn voided_elsewhere(records: Records) -> Map<Int, List<Parts>> {
 // ## Repeats
 
 // No quota stops it, so one that could take nothing more isn't stored.
-pub fn is_repeat(edit tx: Tx, signer: Signer, history: History, trip_id: TripId) -> Bool {
+pub fn is_repeat(edit tx: Tx, signer: Signer, history: History, background: Background) -> Bool {
   // The guardian's slips for this trip are void already, and so would stay void if their link to
   // the child changed.
   claim if succeeds and result {
@@ -141,7 +141,7 @@ pub fn is_repeat(edit tx: Tx, signer: Signer, history: History, trip_id: TripId)
   })
 
   is_void_here
-    and (has_voided_every_slip(edit tx, signer) or is_as_last_time(edit tx, signer, trip_id))
+    and (has_voided_every_slip(edit tx, signer) or is_as_last_time(edit tx, signer, background))
 }
 
 // All of the guardian's slips for the child are void, on whatever trip.
@@ -162,10 +162,9 @@ fn has_voided_every_slip(edit tx: Tx, signer: Signer) -> Bool {
 }
 
 // They have withdrawn everything from the same trips before, with no slip or correction since.
-fn is_as_last_time(edit tx: Tx, signer: Signer, trip_id: TripId) -> Bool {
-  lineage = trips.lineage(edit tx, trip_id)
-  reached = trips.current_heirs(edit tx, lineage)
-  linked = trips.linked(edit tx, trip_id)
+fn is_as_last_time(edit tx: Tx, signer: Signer, background: Background) -> Bool {
+  (graph, trip_id) = (background.graph, background.trip_id)
+  (lineage, reached) = (graph.lineage(trip_id), graph.sharing_a_past(trip_id))
   row.required(tx.one<Bool>("""
     select exists (
       select 1 from {signer.all_withdrawals()}
@@ -175,7 +174,7 @@ fn is_as_last_time(edit tx: Tx, signer: Signer, trip_id: TripId) -> Bool {
         and reached @> {reached}::bigint[]
         and not exists (
           select 1 from {access.corrections()}
-          where trip_id = any({linked}) and recorded_at >= withdrawal.recorded_at)
+          where trip_id = any({graph.trips()}) and recorded_at >= withdrawal.recorded_at)
     )
     """))
 }

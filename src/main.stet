@@ -61,7 +61,7 @@ claim never uses access.Signer.slips except [slips.save]
 claim never uses access.Signer.withdrawals except [withdrawals.save]
 claim never uses access.Signer.refusals except [refusals.save]
 claim before slips.save(_, signer, _, _) inside db.change { was_admitted(signer) }
-claim before withdrawals.save(_, signer, _, _, _) inside db.change { was_admitted(signer) }
+claim before withdrawals.save(_, signer, _, _, _, _) inside db.change { was_admitted(signer) }
 claim before refusals.save(_, signer, _, _, _, _) inside db.change { was_admitted(signer) }
 
 spec fn was_admitted(signer: access.Signer) -> Bool {

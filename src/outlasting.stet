@@ -50,7 +50,7 @@ fn came_to_bear(records: Records, edit cache: Cache, no: No, at: Size) -> Bool {
   own_trip = background.corrections.links[at].trip_id
   answers = cache.answers_to(no, at)
   onto = carrying.carried_onto(records, no, _ => answers.all)
-  for trip_id in background.graph.with_heirs(own_trip) {
+  for trip_id in background.graph.with_heirs([own_trip]) {
     past = cache.past_of(trip_id)
     if not met_on(background, no, at, trip_id, past) { continue }
     by_then = if trip_id == own_trip {

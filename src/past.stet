@@ -1,11 +1,12 @@
-// How a trip came about. Its past is made of lines, each of which runs from a trip that was created
+// How trips are related. Any question about that is put to a Graph, which `load` reads.
+//
+// A trip's past is made of lines, each of which runs from a trip that was created
 // afresh, through combinations and divisions, to this one. A combination has all the lines of its
 // sources. So does each half of a division, unless it resumes a trip, and then it has just the
 // lines that pass through that one. A slip counts if its trip is on any line.
 import sql
 import server/db { Tx }
 import ./access { TripId }
-import ./trips
 
 // The lines are too many to list, so they share steps. `sources` are the positions of the earlier
 // steps that lead here. A trip has several steps if it was resumed along different lines.
@@ -83,7 +84,8 @@ fn Steps.copy_into(self, edit into: Steps, at: Size, edit known: Map<Size, Size>
 pub data Link { trip_id: TripId, source_id: TripId, resumes: TripId? = none }
 Link is sql.Row
 
-// Some trips, and all that they were made from. `links` are oldest first.
+// A trip's relatives, which are all that any combinations and divisions link it to. `links` are
+// oldest first.
 pub type Graph { links: List<Link>, steps: Steps, positions: Map<TripId, Size> }
 
 pub fn graph_of(ids: [TripId], links: [Link]) -> Graph {
@@ -125,9 +127,9 @@ pub fn Graph.divisions(self) -> List<Division> {
   })
 }
 
-// The trip, and all that were made from it.
-pub fn Graph.with_heirs(self, trip_id: TripId) -> Set<TripId> {
-  var heirs = Set.of([trip_id])
+// These trips, and all that were made from them.
+pub fn Graph.with_heirs(self, ids: [TripId]) -> Set<TripId> {
+  var heirs = Set.of(ids)
   for link in @links {
     if heirs.has(link.source_id) { heirs.add(link.trip_id) }
   }
@@ -135,11 +137,41 @@ pub fn Graph.with_heirs(self, trip_id: TripId) -> Set<TripId> {
   heirs
 }
 
-// The current trips that this one has become, which is just itself if it hasn't been replaced.
-pub fn Graph.current(self, trip_id: TripId) -> List<TripId> {
+// What these trips have become. One that hasn't been replaced is just itself.
+pub fn Graph.current(self, ids: [TripId]) -> List<TripId> {
   replaced = Set.of(@links.map(link => link.source_id))
-  @with_heirs(trip_id).keys().filter(id => not replaced.has(id))
+  @with_heirs(ids).keys().filter(id => not replaced.has(id))
 }
+
+// The trip and its heirs, and then all that those were made from, even if its slips were dropped.
+// A child's page shows them in this order.
+pub fn Graph.lineage(self, trip_id: TripId) -> List<TripId> {
+  heirs = @nearest_first([trip_id], link => link.source_id, link => link.trip_id)
+  @nearest_first(heirs, link => link.trip_id, link => link.source_id)
+}
+
+// `ids`, and then all that's reached by following links in one direction.
+fn Graph.nearest_first(
+  self,
+  ids: [TripId],
+  from: fn(Link) -> TripId,
+  to: fn(Link) -> TripId,
+) -> List<TripId> {
+  leaving = @links.group_by(link => from(link))
+  var found = Set.of(ids), latest = copy ids
+  while not latest.is_empty() {
+    latest = latest
+      .flat_map(id => leaving.get(id) else [])
+      .sorted_by(link => (link.trip_id.value, link.source_id.value))
+      .map(link => to(link))
+      .filter(id => found.add(id))
+  }
+
+  found.keys()
+}
+
+// The current trips that share a past with this one, or with any that it has become.
+pub fn Graph.sharing_a_past(self, trip_id: TripId) -> List<TripId> { @current(@lineage(trip_id)) }
 
 pub fn Graph.past_of(self, ids: [TripId]) -> Past {
   var needed = Steps {}, moved = Map<Size, Size>()
@@ -165,22 +197,19 @@ pub fn Graph.counted(self, ids: [TripId]) -> Set<TripId> {
   found
 }
 
-fn load_links(edit tx: Tx, ids: [TripId]) -> Graph {
+pub fn load(edit tx: Tx, trip_id: TripId) -> Graph {
+  ids = tx.all<TripId>("""
+    with recursive linked (id) as (
+      select {trip_id}::bigint
+      union select case when trip_id = linked.id then source_id else trip_id end
+        from {access.sources()} join linked on linked.id in (trip_id, source_id)
+    )
+    select id from linked
+    """)
+
   links = tx.all<Link>(
     "select * from {access.sources()} where trip_id = any({ids}) order by trip_id, source_id"
   )
 
   graph_of(ids, links)
-}
-
-// All the trips that are linked to this one, however distantly.
-pub fn load_graph(edit tx: Tx, trip_id: TripId) -> Graph {
-  ids = trips.linked(edit tx, trip_id)
-  load_links(edit tx, ids)
-}
-
-pub fn load(edit tx: Tx, trip_id: TripId) -> Past {
-  lineage = trips.lineage(edit tx, trip_id)
-  graph = load_links(edit tx, lineage)
-  graph.past_of(graph.current(trip_id))
 }

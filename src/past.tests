@@ -92,3 +92,26 @@ test "undoing a combination or a division gives a past that goes on from the old
     claim school.past(rejoined).goes_on_from(school.past(old_trip))
   }
 }
+
+test "a trip's lineage has its heirs and all that they came from, even what was dropped" (
+  seed: Int,
+) {
+  school = regrouped(seed)
+  graph = school.graph()
+
+  // For each trip, itself and all that it came from.
+  var origins = List<Set<TripId>>()
+  for id, _ in school.lines {
+    sources = school.links.filter(link => link.trip_id.value == id)
+    origins.push(
+      Set.of(sources.flat_map(link => origins[link.source_id.value].keys()) + [TripId(id)])
+    )
+  }
+
+  for id in graph.trips() {
+    lineage = Set.of(origins.filter(found => found.has(id)).flat_map(found => found.keys()))
+    expect graph.lineage(id).size == lineage.size and Set.of(graph.lineage(id)) == lineage
+    expect Set.of(graph.sharing_a_past(id))
+      == Set.of(school.current.filter(other => origins[other.value].has_any(lineage)))
+  }
+}

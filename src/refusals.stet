@@ -6,7 +6,7 @@ import server/http { Created }
 import server/row
 import server/verbs { Verbs }
 import ./access { AccountId, ChildId, Signer, TripId, User }
-import ./backgrounds
+import ./backgrounds { Background }
 import ./parts { Part, Parts, SentParts }
 import ./quota
 import ./slips { Status }
@@ -42,9 +42,13 @@ fn parts_to_refuse(wanted: Parts?, plan: Parts) -> Parts {
 
 // The current trips that share a past with this one, and that the child isn't on. A refusal holds
 // for those too, so moving the child doesn't escape it.
-fn other_halves(edit tx: Tx, user: User, trip_id: TripId, child_id: ChildId) -> List<TripId> {
-  lineage = trips.lineage(edit tx, trip_id)
-  related = trips.current_heirs(edit tx, lineage)
+fn other_halves(
+  edit tx: Tx,
+  user: User,
+  background: Background,
+  child_id: ChildId,
+) -> List<TripId> {
+  related = background.graph.sharing_a_past(background.trip_id)
   tx.all<TripId>("""
     select id from unnest({related}::bigint[]) as related (id)
     except select trip_id from {user.seats()} where child_id = {child_id}
@@ -93,8 +97,8 @@ fn refuse(
     signer.child_id == child_id
       and signer.guardian_id == (new.guardian_id else user.id)
       and refused_for == trip_id
-      and (any other_halves(_, _, of_trip, of_child) returned found {
-        of_trip == trip_id and of_child == child_id and reached == found
+      and (any other_halves(_, _, background, of_child) returned found {
+        background.trip_id == trip_id and of_child == child_id and reached == found
       })
       and last trips.find_current(_, _, asked) returned trip
       and asked == trip_id
@@ -113,8 +117,8 @@ fn refuse(
   trip = slips.find_trip_of(edit tx, user, trip_id, child_id)
   signer = user.as_signer(edit tx, child_id, new.guardian_id else user.id)
   named = parts_to_refuse(new.parts, trip.plan.value)
-  reached = other_halves(edit tx, user, trip_id, child_id)
   background = backgrounds.load(edit tx, trip_id)
+  reached = other_halves(edit tx, user, background, child_id)
   save(edit tx, signer, trip_id, reached, named, background.spellings.others(named, none))
   Created(slips.status_of(edit tx, user, trip, child_id))
 }

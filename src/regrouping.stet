@@ -119,10 +119,10 @@ fn divide_trip(secretary: Secretary, edit tx: Tx, id: TripId, new: Division) -> 
   }
 
   claim before trips.insert(_, _, _, _, resumes) {
-    last past.load(_, of_trip) returned its_past
+    last past.load(_, of_trip) returned graph
       and of_trip == id
       and if resumes is some(earlier) {
-        earlier != id and any step in its_past.steps { step.trip_id == earlier }
+        earlier != id and any step in graph.past_of([id]).steps { step.trip_id == earlier }
       }
   }
 
@@ -131,7 +131,7 @@ fn divide_trip(secretary: Secretary, edit tx: Tx, id: TripId, new: Division) -> 
     fail error.conflict("{found.message}", code: "{found}")
   }
 
-  its_past = past.load(edit tx, id)
+  its_past = past.load(edit tx, id).past_of([id])
   for piece in new.into {
     if piece.resumes is some(earlier) and not can_resume(earlier, id, its_past) {
       fail error.conflict(

@@ -66,46 +66,6 @@ pub fn find_current(edit tx: Tx, user: User, id: TripId) -> Trip {
   trip
 }
 
-// The trip, and all that it was made from, however long ago. For a replaced trip, it's the lineage
-// of all that it has become.
-pub fn lineage(edit tx: Tx, id: TripId) -> List<TripId> {
-  sources = access.sources()
-  tx.all<TripId>("""
-    with recursive later (id) as (
-      select {id}::bigint
-      union select trip_id from {sources} join later on source_id = later.id
-    ), earlier (id) as (
-      select id from later
-      union select source_id from {sources} join earlier on trip_id = earlier.id
-    )
-    select id from earlier
-    """)
-}
-
-// The trip, and all that are linked to it by any number of combinations and divisions.
-pub fn linked(edit tx: Tx, id: TripId) -> List<TripId> {
-  tx.all<TripId>("""
-    with recursive linked (id) as (
-      select {id}::bigint
-      union select case when trip_id = linked.id then source_id else trip_id end
-        from {access.sources()} join linked on linked.id in (trip_id, source_id)
-    )
-    select id from linked
-    """)
-}
-
-// The trips that haven't been replaced, among these and all that were made from them.
-pub fn current_heirs(edit tx: Tx, ids: [TripId]) -> List<TripId> {
-  sources = access.sources()
-  tx.all<TripId>("""
-    with recursive later (id) as (
-      select unnest({ids}::bigint[])
-      union select trip_id from {sources} join later on source_id = later.id
-    )
-    select id from later where not exists (select 1 from {sources} where source_id = later.id)
-    """)
-}
-
 fn list_trips(user: User, paging: owned.Wanted<100>) -> Page<Trip> {
   db.page<Trip>(seen_by(user), "id desc", paging.page())
 }

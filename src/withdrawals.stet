@@ -94,13 +94,19 @@ fn other_spellings(history: History, guardian: AccountId, wanted: Parts?) -> Par
   everything.other_spellings(history.spellings, history.slips, slip => slip.guardian_id == guardian)
 }
 
-fn save(edit tx: Tx, signer: Signer, lineage: [TripId], parts: Parts?, others: Parts) {
+fn save(
+  edit tx: Tx,
+  signer: Signer,
+  lineage: [TripId],
+  reached: [TripId],
+  parts: Parts?,
+  others: Parts,
+) {
   claim if succeeds and parts is not none { quota.check_room(_, signer) returned _ }
   claim if parts is none { quota.check_room never called }
 
   if parts is not none { quota.check_room(edit tx, signer) }
   named = parts.map(sent => json.AsText(sent))
-  reached = trips.current_heirs(edit tx, lineage)
   tx.execute("""
     insert into {signer.withdrawals()}
       (trip_ids, reached, child_id, guardian_id, parts, other_spellings, heeds_reversals,
@@ -117,8 +123,9 @@ fn withdraw(user: User, edit tx: Tx, trip_id: TripId, child_id: ChildId, new: Ne
     save returned _ or (new.parts is none and everything.is_repeat returned true)
   }
 
-  claim before everything.is_repeat(_, signer, history, _) {
+  claim before everything.is_repeat(_, signer, history, background) {
     is_latest_history(history, trip_id, [child_id])
+      and background.trip_id == trip_id
       and signer.child_id == child_id
       and signer.guardian_id == (new.guardian_id else user.id)
   }
@@ -130,17 +137,17 @@ fn withdraw(user: User, edit tx: Tx, trip_id: TripId, child_id: ChildId, new: Ne
   }
 
   // It's saved as it was sent, for this trip's whole lineage.
-  claim before save(_, signer, saved_for, parts, _) {
-    last trips.lineage(_, of_trip) returned lineage
+  claim before save(_, signer, saved_for, _, parts, _) {
+    last backgrounds.load(_, of_trip) returned found
       and of_trip == trip_id
-      and saved_for == lineage
+      and saved_for == found.graph.lineage(trip_id)
       and signer.child_id == child_id
       and signer.guardian_id == (new.guardian_id else user.id)
       and parts == new.parts
   }
 
   // It's saved with each other spelling that the parts it names have on this trip.
-  claim before save(_, _, _, parts, others) {
+  claim before save(_, _, _, _, parts, others) {
     last load_history returned history
       and if parts is some(named) { history.spellings.are_others(named, none, others) }
   }
@@ -154,10 +161,11 @@ fn withdraw(user: User, edit tx: Tx, trip_id: TripId, child_id: ChildId, new: Ne
   signer = user.as_signer(edit tx, child_id, new.guardian_id else user.id)
   match decide(history, signer.guardian_id, new.parts) {
     :allowed => {
-      if new.parts is none and everything.is_repeat(edit tx, signer, history, trip_id) { return }
-      lineage = trips.lineage(edit tx, trip_id)
+      if new.parts is none and everything.is_repeat(edit tx, signer, history, background) { return }
+      (lineage, reached) =
+        (background.graph.lineage(trip_id), background.graph.sharing_a_past(trip_id))
       others = other_spellings(history, signer.guardian_id, new.parts)
-      save(edit tx, signer, lineage, new.parts, others)
+      save(edit tx, signer, lineage, reached, new.parts, others)
     }
     :never_accepted => fail error.conflict(
       "Nothing was withdrawn, since this guardian never accepted some of that.",
