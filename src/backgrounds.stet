@@ -1,7 +1,7 @@
 // All that bears on a trip whichever child is in question: its relatives, and their corrections.
 import server/db { Tx }
 import ./access { TripId }
-import ./chaining { Corrections, Made }
+import ./chaining { CorrectionLog, Made }
 import ./past { Graph, Past }
 import ./spelling { Spellings }
 
@@ -10,7 +10,7 @@ import ./spelling { Spellings }
 pub type Background {
   pub readonly trip_id: TripId,
   pub readonly graph: Graph,
-  pub readonly corrections: Corrections,
+  pub readonly corrections: CorrectionLog,
   pub readonly past: Past,
   pub readonly counted: Set<TripId>,  // the trips whose slips count for it
   pub readonly in_force: Set<Size>,   // positions in `corrections`
@@ -25,7 +25,7 @@ pub fn load(edit tx: Tx, trip_id: TripId) -> Background {
     "select * from {access.corrections()} where trip_id = any({graph.trips()}) order by id"
   )
 
-  (ends, corrections) = (graph.current([trip_id]), Corrections(made, graph))
+  (ends, corrections) = (graph.current([trip_id]), CorrectionLog(made, graph))
   in_force = corrections.in_force_on_any(graph, ends, _ => true)
   (its_past, counted) = (graph.past_of(ends), graph.counted(ends))
   spellings = Frozen.of(corrections.spellings(in_force))

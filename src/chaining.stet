@@ -8,14 +8,15 @@ import ./spelling { Correction, Later, Period, Respelling, Spellings }
 pub data Made { trip_id: TripId, correction: Correction }
 pub Made is Row
 
-// `past` has the trips whose corrections held for its own. A reversal has the positions of those
-// that it `takes_back`, and the `period` since the first of them.
+// A correction, as a link in a chain of spellings. `counted` has the trips whose corrections held
+// for its own. A reversal has the positions of those that it `takes_back`, and the `period` since
+// the first of them.
 pub data Link {
   trip_id: TripId,
   correction: Correction,
   from: Part,
   to: Part,
-  past: Frozen<Set<TripId>>,
+  counted: Frozen<Set<TripId>>,
   takes_back: List<Size> = [],
   period: Period? = none,
 }
@@ -24,17 +25,17 @@ pub fn Link.is_reversal(self) -> Bool { @period is not none }
 
 // All the corrections in a graph of trips, oldest first. Others refer to them by position.
 // `leaving` has those that link two names, by the one that they correct.
-pub type Corrections { pub readonly links: List<Link>, leaving: Map<Part, List<Size>> }
+pub type CorrectionLog { pub readonly links: List<Link>, leaving: Map<Part, List<Size>> }
 
 // Whether one is a reversal goes by its own trip, so it stays one where the first is dropped.
-pub fn Corrections.new(made: [Made], graph: Graph) -> Corrections {
-  var links = List<Link>(), pasts = Map<TripId, Frozen<Set<TripId>>>()
+pub fn CorrectionLog.new(made: [Made], graph: Graph) -> CorrectionLog {
+  var links = List<Link>(), counted_for = Map<TripId, Frozen<Set<TripId>>>()
   var by_change = Map<(Part, Part), List<Size>>(), leaving = Map<Part, List<Size>>()
   for Made { trip_id, correction } in made {
     (from, to) = (correction.old_part(), correction.new_part())
-    past = copy pasts.get_or_insert_by(trip_id, () => Frozen.of(graph.counted([trip_id])))
+    counted = copy counted_for.get_or_insert_by(trip_id, () => Frozen.of(graph.counted([trip_id])))
     known = ((by_change.get((to, from)) else []) + (by_change.get((from, to)) else [])).filter(
-      at => past.has(links[at].trip_id)
+      at => counted.has(links[at].trip_id)
     )
     takes_back = not_taken_back(links, known)
       .filter(at => { links[at].from == to and not links[at].is_reversal() })
@@ -46,10 +47,10 @@ pub fn Corrections.new(made: [Made], graph: Graph) -> Corrections {
 
     by_change.get_or_insert((from, to), []).push(links.size)
     if from != to { leaving.get_or_insert(from, []).push(links.size) }
-    links.push(Link { trip_id, correction, from, to, past, takes_back, period })
+    links.push(Link { trip_id, correction, from, to, counted, takes_back, period })
   }
 
-  Corrections { links, leaving }
+  CorrectionLog { links, leaving }
 }
 
 // One that only changes the case links no names, so it's left out too.
@@ -59,24 +60,26 @@ fn not_taken_back(links: [Link], holding: [Size]) -> List<Size> {
 }
 
 // Those that link two names, whether or not they've been taken back.
-pub fn Corrections.linking(self) -> List<Size> {
+pub fn CorrectionLog.linking(self) -> List<Size> {
   List.filled_by(@links.size, at => Size(at)).filter(at => @links[at].from != @links[at].to)
 }
 
 // Those that correct any of these parts to another.
-pub fn Corrections.starting_in(self, parts: Parts) -> List<Size> {
+pub fn CorrectionLog.starting_in(self, parts: Parts) -> List<Size> {
   parts.list().flat_map(part => @leaving.get(part) else [])
 }
 
 // Those that were made on any of these trips.
-pub fn Corrections.holding(self, counted: Set<TripId>) -> List<Size> {
+pub fn CorrectionLog.holding(self, counted: Set<TripId>) -> List<Size> {
   List.filled_by(@links.size, at => Size(at)).filter(at => counted.has(@links[at].trip_id))
 }
 
-pub fn Corrections.in_force(self, holding: [Size]) -> List<Size> { not_taken_back(@links, holding) }
+pub fn CorrectionLog.in_force(self, holding: [Size]) -> List<Size> {
+  not_taken_back(@links, holding)
+}
 
 // Those that are in force for any of these trips, among the ones that `is_wanted`.
-pub fn Corrections.in_force_on_any(
+pub fn CorrectionLog.in_force_on_any(
   self,
   graph: Graph,
   ids: [TripId],
@@ -117,7 +120,7 @@ pub fn Chains.new(links: [Link], in_force: [Size]) -> Chains {
 fn Chains.from(self, part: Part) -> List<Size> { @leaving.get(part) else [] }
 
 fn Chains.knew(self, at: Size, other: Size) -> Bool {
-  other < at and @links[at].past.has(@links[other].trip_id)
+  other < at and @links[at].counted.has(@links[other].trip_id)
 }
 
 // A correction never leads on to one that it knew of, since a name that has been corrected is free
@@ -156,7 +159,7 @@ pub fn Chains.starting_at_any(self, firsts: [Size], counts: fn(Size) -> Bool) ->
   found.keys()
 }
 
-pub fn Corrections.spellings(self, in_force: [Size]) -> Spellings {
+pub fn CorrectionLog.spellings(self, in_force: [Size]) -> Spellings {
   chains = Chains(@links, in_force)
   Spellings {
     respellings: in_force.map(first => Respelling {

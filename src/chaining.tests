@@ -43,14 +43,14 @@ fn readings(changes: [(TripId, Change)], earlier: Int = 0) -> List<Set<Text>> {
   graph = past.graph_of(
     [whole, left, right, together],
     [
-      past.Link { trip_id: left, source_id: whole },
-      past.Link { trip_id: right, source_id: whole },
-      past.Link { trip_id: together, source_id: left },
-      past.Link { trip_id: together, source_id: right },
+      past.Edge { trip_id: left, source_id: whole },
+      past.Edge { trip_id: right, source_id: whole },
+      past.Edge { trip_id: together, source_id: left },
+      past.Edge { trip_id: together, source_id: right },
     ],
   )
 
-  all = Corrections(made, graph)
+  all = CorrectionLog(made, graph)
   spellings = all.spellings(all.in_force_on_any(graph, [together], _ => true))
   pool.map(written => {
     spelled =
@@ -129,7 +129,7 @@ test "nothing that the other half corrects follows on from a name that was reuse
   expect readings(on_each_half(edit rng, ours, theirs))[2] == Set.of(["Lunch", "Tour"])
 }
 
-// The claims in correcting.stet take this for granted.
+// The claims about correcting in promises.stet take this for granted.
 test "after one more correction, just what had the old spelling has the new" (seed: Int) {
   var rng = random.new(seed)
   (ours, theirs, new) =

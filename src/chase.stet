@@ -6,14 +6,13 @@ import server/http
 import server/verbs { Verbs }
 import ./access { AccountId, ChildId, Secretary, TripId }
 import ./backgrounds
+import ./batches
 import ./children { Child }
 import ./consent { History }
-import ./departures
 import ./histories { is_latest_history, load_history }
 import ./names { Name }
 import ./parts { Parts }
 import ./requests
-import ./records
 import ./trips { Trip }
 
 pub fn add_routes(edit router: http.Router<Text>) {
@@ -129,9 +128,9 @@ fn show_chase(secretary: Secretary, edit tx: Tx, id: TripId) -> Chase {
   roster = find_roster(edit tx, secretary, trip.children)
   guardians = find_guardians(edit tx, secretary, trip.children)
   background = backgrounds.load(edit tx, id)
-  papers = records.count_papers(edit tx, secretary.user, background, trip.children)
+  papers = batches.count_papers(edit tx, secretary.user, background, trip.children)
   var owed = List<Frozen<Owed>>()
-  for batch in departures.in_batches(roster, papers) {
+  for batch in batches.split(roster, papers) {
     history = load_history(edit tx, secretary.user, background, batch.map(child => child.id))
     owed.append(owed_for(trip, batch, history))
   }

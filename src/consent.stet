@@ -1,6 +1,6 @@
 // Which slips still count. What guardians have said is kept as they said it, and compared afresh
 // with the plan each time. No change to a trip touches it, which is why an undo revives consent.
-part noes, standing, refusing, promises, correcting
+part noes, standing, refused_parts, promises
 
 import json { Json }
 import sql { Row }

@@ -5,12 +5,12 @@ import server/http
 import server/verbs { Verbs }
 import ./access { ChildId, Staff, TripId }
 import ./backgrounds
+import ./batches
 import ./children { Child }
 import ./consent { History }
 import ./histories { is_latest_history, load_history }
 import ./names { Name }
 import ./parts { Parts }
-import ./records
 import ./trips
 
 pub fn add_routes(edit router: http.Router<Text>) {
@@ -62,28 +62,6 @@ fn judge(plan: Parts, roster: [Child], history: History) -> Verdicts {
   Verdicts { cleared, not_cleared }
 }
 
-// The papers of a whole roster may not fit in a request's memory, or be read before the database
-// gives up on the transaction. So they're read this many at a time, or else one child's.
-const papers_at_once = 200
-
-pub fn in_batches(roster: [Child], papers: Map<ChildId, Int>) -> List<List<Child>> {
-  claim result.flat_map(batch => batch) == roster
-
-  var batches = List<List<Child>>(), batch = List<Child>(), load = 0
-  for child in roster {
-    own = papers.get(child.id) else 0
-    if load + own > papers_at_once and not batch.is_empty() {
-      batches.push(replace(edit batch, []))
-      load = 0
-    }
-
-    batch.push(child)
-    load += own
-  }
-
-  batches + [batch]
-}
-
 fn find_roster(edit tx: Tx, staff: Staff, ids: [ChildId]) -> List<Child> {
   tx.all<Child>(
     "select * from {children.seen_by(staff.user)} where id = any({ids}) order by class, name, id"
@@ -126,13 +104,13 @@ fn show_departure(staff: Staff, edit tx: Tx, id: TripId) -> Departure {
   trip = trips.find_current(edit tx, staff.user, id)
   roster = find_roster(edit tx, staff, trip.children)
   background = backgrounds.load(edit tx, id)
-  papers = records.count_papers(edit tx, staff.user, background, trip.children)
+  papers = batches.count_papers(edit tx, staff.user, background, trip.children)
   var cleared = List<Child>(), not_cleared = List<Lacking>()
-  batches = in_batches(roster, papers)
-  for at, batch in batches {
+  batched = batches.split(roster, papers)
+  for at, batch in batched {
     invariant every child: Child {
       times_listed(child, cleared, not_cleared)
-        == batches[..at].flat_map(done => done).count(other => other == child)
+        == batched[..at].flat_map(done => done).count(other => other == child)
     }
 
     history = load_history(edit tx, staff.user, background, batch.map(child => child.id))

@@ -1,7 +1,14 @@
 // A school's trips, and the permission slips that still count for them. Any number of copies can
-// share the database. consent.stet decides what slips cover, past.stet says which trips' slips
-// count, records.stet finds them, database.stet has the tables, and access.stet says who may do
-// what.
+// share the database. database.stet has the tables, access.stet says who may do what, and each
+// module in `add_routes` has some routes.
+//
+// Where a child stands is worked out afresh for each request, in this order:
+// 1. backgrounds.stet loads the trip's relatives (past.stet) and their corrections (chaining.stet),
+//    which say how papers are read (spelling.stet).
+// 2. records.stet reads the papers, and older_builds.stet repairs any that need it.
+// 3. histories.stet works out what each no has come to, by outlasting.stet, carrying.stet and
+//    everything.stet. shortcuts.stet only makes those faster.
+// 4. consent.stet and its parts compare that history with the plan.
 //
 // What must never happen (NOTES.md has the rules), and what stops it:
 // - A child is cleared without consent, or a guardian is asked for more than is missing. The claims
@@ -9,21 +16,22 @@
 //   that was found, and main.tests checks that the right history is found.
 // - A change to a trip destroys consent, or revives what was withdrawn. Clearance is never stored,
 //   and the database refuses to alter or delete a slip, a withdrawal or a refusal.
-// - A child is cleared against a guardian's refusal. See the claims in refusing.stet, refusals.stet
-//   and promises.stet. main.tests checks that it holds for the right trips.
+// - A child is cleared against a guardian's refusal. See the claims in refused_parts.stet,
+//   refusals.stet and promises.stet. main.tests checks that it holds for the right trips.
 // - The chase list differs from what guardians are asked. See the claims in chase.stet.
 // - Combining trips cancels a withdrawal, or undoing that doesn't restore who may go. See the
 //   claims in promises.stet. past.tests and main.tests check that the right past is found.
 // - A correction makes someone sign again, or lets a child past a no. See the claims in
-//   correcting.stet and spelling.stet. main.tests checks that it holds for the right trips alone.
+//   promises.stet and spelling.stet. main.tests checks that it holds for the right trips alone.
 // - Withdrawing everything takes less than naming each part, or a no is escaped by resuming another
-//   trip or by a later correction. records.stet follows each no through the linked trips whenever a
-//   history is read, and must_hold.tests tries drawn histories.
+//   trip or by a later correction. Step 3 follows each no through the trip's relatives,
+//   and must_hold.tests tries drawn histories.
 // - A correction clears a child after it's taken back, or makes one part cover another. Only
 //   chaining.stet says how papers are read, and chaining.tests and must_hold.tests draw cases.
 // - An old paper slip overrides a withdrawal or a refusal unasked. See the claims in slips.stet.
-// - A guardian withdraws, and it's dropped or wrongly refused. See the claims in withdrawals.stet.
-//   main.tests sends withdrawals wherever the child is, and whatever the trip has become.
+// - A guardian withdraws, and it's dropped or wrongly refused. See the claims in withdrawals.stet
+//   and everything.stet. main.tests sends withdrawals wherever the child is, and whatever the trip
+//   has become.
 // - Combining or dividing loses a child, or lists one twice. See the claims in regrouping.stet, and
 //   the rules in database.stet.
 // - A replaced trip changes, or someone signs, withdraws or refuses for another family's child. See

@@ -81,20 +81,21 @@ fn Steps.copy_into(self, edit into: Steps, at: Size, edit known: Map<Size, Size>
   found
 }
 
-pub data Link { trip_id: TripId, source_id: TripId, resumes: TripId? = none }
-Link is sql.Row
+// One trip was made from another.
+pub data Edge { trip_id: TripId, source_id: TripId, resumes: TripId? = none }
+Edge is sql.Row
 
-// A trip's relatives, which are all that any combinations and divisions link it to. `links` are
+// A trip's relatives, which are all that any combinations and divisions link it to. `edges` are
 // oldest first.
-pub type Graph { links: List<Link>, steps: Steps, positions: Map<TripId, Size> }
+pub type Graph { edges: List<Edge>, steps: Steps, positions: Map<TripId, Size> }
 
-pub fn graph_of(ids: [TripId], links: [Link]) -> Graph {
+pub fn graph_of(ids: [TripId], edges: [Edge]) -> Graph {
   var steps = Steps {}, positions = Map<TripId, Size>()
-  by_trip = links.group_by(link => link.trip_id)
+  by_trip = edges.group_by(edge => edge.trip_id)
   for trip_id in ids.sorted_by(id => id.value) {
-    sources = (by_trip.get(trip_id) else []).map(link => {
-      source = positions.get(link.source_id) else panic("a trip's sources are older")
-      resumed = link.resumes else return source
+    sources = (by_trip.get(trip_id) else []).map(edge => {
+      source = positions.get(edge.source_id) else panic("a trip's sources are older")
+      resumed = edge.resumes else return source
       var known = Map<Size, Size?>()
       steps.through(source, resumed, edit known) else panic("a division checks what it resumes")
     })
@@ -102,7 +103,7 @@ pub fn graph_of(ids: [TripId], links: [Link]) -> Graph {
     positions[trip_id] = steps.add(Step { trip_id, sources })
   }
 
-  Graph { links, steps, positions }
+  Graph { edges, steps, positions }
 }
 
 pub fn Graph.trips(self) -> List<TripId> { @positions.keys() }
@@ -114,11 +115,11 @@ pub data Division { divided: TripId, past: Past, pieces: List<Resumption> }
 
 // Those in which any trip was resumed, with an older trip's first.
 pub fn Graph.divisions(self) -> List<Division> {
-  resumptions = @links
-    .filter_map(link => Resumption {
-      trip_id: link.trip_id,
-      divided: link.source_id,
-      resumed: try link.resumes,
+  resumptions = @edges
+    .filter_map(edge => Resumption {
+      trip_id: edge.trip_id,
+      divided: edge.source_id,
+      resumed: try edge.resumes,
     })
     .sorted_by(piece => piece.divided.value)
   resumptions.chunks_by(piece => piece.divided).map(pieces => {
@@ -130,8 +131,8 @@ pub fn Graph.divisions(self) -> List<Division> {
 // These trips, and all that were made from them.
 pub fn Graph.with_heirs(self, ids: [TripId]) -> Set<TripId> {
   var heirs = Set.of(ids)
-  for link in @links {
-    if heirs.has(link.source_id) { heirs.add(link.trip_id) }
+  for edge in @edges {
+    if heirs.has(edge.source_id) { heirs.add(edge.trip_id) }
   }
 
   heirs
@@ -139,31 +140,31 @@ pub fn Graph.with_heirs(self, ids: [TripId]) -> Set<TripId> {
 
 // What these trips have become. One that hasn't been replaced is just itself.
 pub fn Graph.current(self, ids: [TripId]) -> List<TripId> {
-  replaced = Set.of(@links.map(link => link.source_id))
+  replaced = Set.of(@edges.map(edge => edge.source_id))
   @with_heirs(ids).keys().filter(id => not replaced.has(id))
 }
 
 // The trip and its heirs, and then all that those were made from, even if its slips were dropped.
 // A child's page shows them in this order.
 pub fn Graph.lineage(self, trip_id: TripId) -> List<TripId> {
-  heirs = @nearest_first([trip_id], link => link.source_id, link => link.trip_id)
-  @nearest_first(heirs, link => link.trip_id, link => link.source_id)
+  heirs = @nearest_first([trip_id], edge => edge.source_id, edge => edge.trip_id)
+  @nearest_first(heirs, edge => edge.trip_id, edge => edge.source_id)
 }
 
-// `ids`, and then all that's reached by following links in one direction.
+// `ids`, and then all that's reached by following edges in one direction.
 fn Graph.nearest_first(
   self,
   ids: [TripId],
-  from: fn(Link) -> TripId,
-  to: fn(Link) -> TripId,
+  from: fn(Edge) -> TripId,
+  to: fn(Edge) -> TripId,
 ) -> List<TripId> {
-  leaving = @links.group_by(link => from(link))
+  leaving = @edges.group_by(edge => from(edge))
   var found = Set.of(ids), latest = copy ids
   while not latest.is_empty() {
     latest = latest
       .flat_map(id => leaving.get(id) else [])
-      .sorted_by(link => (link.trip_id.value, link.source_id.value))
-      .map(link => to(link))
+      .sorted_by(edge => (edge.trip_id.value, edge.source_id.value))
+      .map(edge => to(edge))
       .filter(id => found.add(id))
   }
 
@@ -207,9 +208,9 @@ pub fn load(edit tx: Tx, trip_id: TripId) -> Graph {
     select id from linked
     """)
 
-  links = tx.all<Link>(
+  edges = tx.all<Edge>(
     "select * from {access.sources()} where trip_id = any({ids}) order by trip_id, source_id"
   )
 
-  graph_of(ids, links)
+  graph_of(ids, edges)
 }

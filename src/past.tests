@@ -9,7 +9,7 @@ fn Past.lines_to(self, at: Size) -> List<Line> {
 }
 
 // A plain model, which lists each trip's lines. A trip's id is its position in `lines`.
-data Regrouped { lines: List<List<Line>> = [], links: List<Link> = [], current: List<TripId> = [] }
+data Regrouped { lines: List<List<Line>> = [], edges: List<Edge> = [], current: List<TripId> = [] }
 
 fn Regrouped.add(edit self, sources: [TripId], resumes: TripId? = none) -> TripId {
   id = TripId(@lines.size)
@@ -17,14 +17,14 @@ fn Regrouped.add(edit self, sources: [TripId], resumes: TripId? = none) -> TripI
   if sources.is_empty() { lines.push([]) }
   if resumes is some(earlier) { lines.retain(line => line.has(earlier)) }
   @lines.push(lines.map(line => line + [id]))
-  for source_id in sources { @links.push(Link { trip_id: id, source_id, resumes }) }
+  for source_id in sources { @edges.push(Edge { trip_id: id, source_id, resumes }) }
   @current.retain(other => not sources.has(other))
   @current.push(id)
   id
 }
 
 fn Regrouped.graph(self) -> Graph {
-  graph_of(List.filled_by(@lines.size, at => TripId(at)), @links)
+  graph_of(List.filled_by(@lines.size, at => TripId(at)), @edges)
 }
 
 fn Regrouped.past(self, id: TripId) -> Past { @graph().past_of([id]) }
@@ -102,9 +102,9 @@ test "a trip's lineage has its heirs and all that they came from, even what was 
   // For each trip, itself and all that it came from.
   var origins = List<Set<TripId>>()
   for id, _ in school.lines {
-    sources = school.links.filter(link => link.trip_id.value == id)
+    sources = school.edges.filter(edge => edge.trip_id.value == id)
     origins.push(
-      Set.of(sources.flat_map(link => origins[link.source_id.value].keys()) + [TripId(id)])
+      Set.of(sources.flat_map(edge => origins[edge.source_id.value].keys()) + [TripId(id)])
     )
   }
 

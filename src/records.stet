@@ -95,26 +95,3 @@ fn find_seats(edit tx: Tx, user: User, trip_ids: [TripId], children: [ChildId]) 
     where trip_id = any({trip_ids}) and child_id = any({children})
     """))
 }
-
-data PaperCount is sql.Row { child_id: ChildId, papers: Int }
-
-// The most papers that `load_history` would read, for each child who has any.
-pub fn count_papers(
-  edit tx: Tx,
-  user: User,
-  background: Background,
-  children: [ChildId],
-) -> Map<ChildId, Int> {
-  linked = background.graph.trips()
-  counts = tx.all<PaperCount>("""
-    select child_id, count(*) as papers from (
-      select child_id from {user.slips()} where trip_id = any({linked})
-      union all select child_id from {user.withdrawals()} where trip_ids && {linked}::bigint[]
-      union all select child_id from {user.refusals()}
-        where (trip_id || reached) && {linked}::bigint[]
-    ) paper
-    where child_id = any({children}) group by child_id
-    """)
-
-  Map.of(counts, count => (count.child_id, count.papers))
-}

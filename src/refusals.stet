@@ -1,4 +1,5 @@
-// Recording a guardian's refusal. refusing.stet says what it does, and when it ends.
+// Recording a guardian's refusal. refused_parts.stet says what it does, and standing.stet when it
+// ends.
 import error
 import json { Json }
 import server/db { Tx }

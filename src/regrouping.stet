@@ -42,9 +42,9 @@ fn combined_roster(sources: [Trip]) -> List<ChildId> {
 type TripsToCombine = List<TripId>
   where 2 <= it.size <= max_trips and Set.of(it).size == it.size, "must be 2 to 20 different trips"
 
-data Combination is Json { trips: TripsToCombine, title: Name, plan: Plan }
+data NewCombination is Json { trips: TripsToCombine, title: Name, plan: Plan }
 
-fn combine_trips(secretary: Secretary, edit tx: Tx, new: Combination) -> Created<Trip> {
+fn combine_trips(secretary: Secretary, edit tx: Tx, new: NewCombination) -> Created<Trip> {
   // The new trip has the roster that was worked out from all of the trips that it replaces.
   claim before trips.insert(_, _, draft, made_from, resumes) {
     last combined_roster(sources) returned roster
@@ -100,10 +100,15 @@ fn can_resume(earlier: TripId, divided: TripId, its_past: Past) -> Bool {
 }
 
 type Pieces = List<Piece> where 2 <= it.size <= max_trips
-data Division is Json { into: Pieces }
+data NewDivision is Json { into: Pieces }
 data Divided is Json { trips: List<Trip> }
 
-fn divide_trip(secretary: Secretary, edit tx: Tx, id: TripId, new: Division) -> Created<Divided> {
+fn divide_trip(
+  secretary: Secretary,
+  edit tx: Tx,
+  id: TripId,
+  new: NewDivision,
+) -> Created<Divided> {
   // Nothing is saved until the division has passed its checks.
   claim before trips.insert(_, _, draft, made_from, resumes) {
     last trips.find_current(_, _, asked) returned source

@@ -2,7 +2,7 @@
 // no through a trip's relatives. Without it, a guardian who records thousands of papers would hold
 // up a departure list.
 import ./access { AccountId, ChildId, TripId }
-import ./chaining { Corrections }
+import ./chaining { CorrectionLog }
 import ./consent { Carry, No, NoKind, Slip, Topic, Yeses }
 import ./outlasting { Answers }
 import ./parts { Part }
@@ -126,7 +126,7 @@ type Standpoint = (Address, Int)
 // starts and ends of the periods.
 pub type Followed { turns: List<Moment>, firsts: Map<Standpoint, Set<Size>> = Map() }
 
-pub fn Followed.new(corrections: Corrections) -> Followed {
+pub fn Followed.new(corrections: CorrectionLog) -> Followed {
   periods = corrections.links.filter_map(link => link.period)
   Followed { turns: periods.flat_map(period => [period.start, period.end]) }
 }
