@@ -1,5 +1,5 @@
 // Harm that must never happen, tried on drawn histories. These compare the server with itself, so
-// they share no mistake with the model in main.tests.
+// they share no mistake with the model in office.tests.
 import json
 import keys
 import random
