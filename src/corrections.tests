@@ -160,7 +160,7 @@ test "a slip covers the corrected name, and the others are asked in the new spel
   })
 }
 
-test "a printed form with the mistake still counts" {
+test "a paper slip in the old spelling counts, though it's entered after the correction" {
   with_server(() => {
     (_, ben, trip) = set_up()
     expect send_correction(trip).status() == 200
@@ -350,7 +350,7 @@ test "going back to the old spelling doesn't escape a no to the new one" {
   })
 }
 
-test "nor does moving the child to a half that has the old spelling, or a third one" {
+test "a no to the new spelling holds on a half that has the old one, or corrects it to a third" {
   kind = each("withdrawal", "refusal")
   with_server(() => {
     (ann, ben, trip) = set_up()
@@ -364,7 +364,7 @@ test "nor does moving the child to a half that has the old spelling, or a third 
   })
 }
 
-test "nor does dropping the correction" {
+test "dropping a correction doesn't escape a no to the new spelling" {
   kind = each("withdrawal", "refusal")
   with_server(() => {
     (ann, _, trip) = set_up()
@@ -501,7 +501,7 @@ test "a slip from while a mistake stood still counts for the word that's on it" 
   })
 }
 
-test "making the first correction again works as it did the first time" {
+test "a correction that was taken back works as before when it's made again" {
   with_server(() => {
     (maria, _, trip) = hike_and_swiming()
     expect maria.sign(trip, plan_of(trip)).status() == 201
@@ -528,7 +528,7 @@ test "only the exact reversal takes a correction back" {
   })
 }
 
-test "a no keeps both spellings just if it was recorded between the two" {
+test "a no keeps both spellings just if it came between a correction and its reversal" {
   (made, named, lacking) =
     each((0, "Hike", "Hike"), (1, "Swim", "Hike Swim"), (2, "Hike", "Hike"), (3, "Swim", "Swim"))
   is_refusal = each(false, true)
@@ -669,7 +669,7 @@ test "dropping a correction doesn't escape a refusal that stood when it came to 
   })
 }
 
-test "nor does it escape a withdrawal" {
+test "dropping a correction doesn't escape a withdrawal that stood when it came to bear" {
   with_server(() => {
     maria = school.add_anns_parents().0
     trip = add_trip(going_to("Science"), [maria.child])
@@ -692,7 +692,7 @@ fn divided_by_spelling(ann: Family, others: [Str]) -> List<Int> {
   )
 }
 
-test "nor does moving the child to a half that has the new spelling" {
+test "a refusal from before a correction holds on a half that already had the new spelling" {
   corrected_on = each(0, 2)
   with_server(() => {
     (maria, tom) = school.add_anns_parents()

@@ -5,7 +5,7 @@ import ./school { add_family, add_trip, departure, lake, with_server }
 with scenarios
 with Keys, keys.KeyChecks = school.fake_keys()
 
-test "the list shows who may go, and what the others lack" {
+test "the departure list shows who may go, and what the others lack" {
   with_server(() => {
     (cy, bo, ann) = (add_family("Cy"), add_family("Bo"), add_family("Ann"))
     trip = add_trip(lake, [cy.child, bo.child, ann.child])
@@ -20,7 +20,7 @@ test "the list shows who may go, and what the others lack" {
   })
 }
 
-test "the list is for staff" {
+test "the departure list is for staff" {
   with_server(() => {
     ann = add_family("Ann")
     path = "/trips/{add_trip(lake, [ann.child])}/departure"
@@ -29,7 +29,7 @@ test "the list is for staff" {
   })
 }
 
-test "the list is sorted by class, and then by name" {
+test "the departure list is sorted by class, and then by name" {
   with_server(() => {
     children = [("Ann", "4B"), ("Cy", "4A"), ("Bo", "4A")].map(
       ((name, class)) => school.add_child(name, [], class)
@@ -55,7 +55,7 @@ test "a part that a plan names twice is listed once, and the plan stays as it wa
   })
 }
 
-test "the list keeps its order when it's read in several batches" {
+test "the departure list keeps its order when it's read in several batches" {
   with_server(() => {
     families = ["Di", "Cy", "Bo", "Ann"].map(name => add_family(name))
     trip = add_trip(lake, families.map(family => family.child))

@@ -210,7 +210,7 @@ fn refused_on_one_of_three(maria: Family, tom: Family) -> List<Int> {
   thirds
 }
 
-test "a half that the child was on is left alone, and moving them to another doesn't escape it" {
+test "a refusal leaves alone a half that the child was on, and holds on one that they're moved to" {
   with_server(() => {
     (maria, tom) = add_anns_parents()
     thirds = refused_on_one_of_three(maria, tom)
@@ -327,7 +327,7 @@ fn refused_beside_ben(parts: Str) -> (Family, Family, Int, List<Int>) {
   (maria, tom, ben, old_trips)
 }
 
-test "a refusal stands on the other side too, even if the child is only moved there later" {
+test "a refusal is carried onto a trip that resumes one without the child, even if they join later" {
   is_moved_later = each(false, true)
   with_server(() => {
     (maria, tom, ben, old_trips) = refused_beside_ben(swim)
@@ -349,7 +349,7 @@ test "a refusal stands on the other side too, even if the child is only moved th
   })
 }
 
-test "only what still stood is carried over, however it's corrected afterward" {
+test "a refusal is only carried over for the parts that still stood, however they're corrected" {
   (accepted, refused) = each(("Swim", "Hike"), ("Hike Swim", ""))
   with_server(() => {
     (maria, tom, ben, old_trips) = refused_beside_ben(`{"activities":["Hike","Swim"]}`)
@@ -365,7 +365,7 @@ test "only what still stood is carried over, however it's corrected afterward" {
   })
 }
 
-test "nothing changes if the resumed trip did have the child" {
+test "a refusal isn't carried over if the resumed trip had the child" {
   with_server(() => {
     (_, tom, ben, old_trips) = refused_beside_ben(swim)
     tom.seat(old_trips[1])
@@ -392,7 +392,7 @@ test "a refusal that's carried over is passed on, and has to be answered on each
   })
 }
 
-test "it's carried over while its maker isn't the child's guardian, and counts once they are" {
+test "a former guardian's refusal is carried over, and counts once their link is restored" {
   with_server(() => {
     (maria, tom, ben, old_trips) = refused_beside_ben(swim)
     school.set_guardians(tom.child, [tom.guardian])

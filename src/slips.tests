@@ -172,7 +172,7 @@ test "a paper slip for a withdrawn part is refused, until the secretary says it 
   })
 }
 
-test "the refusal names every withdrawn part, however many there are and however long" {
+test "was_withdrawn names every withdrawn part, however many there are and however long" {
   with_server(() => {
     ann = add_family("Ann")
     trip = add_trip(lake, [ann.child])

@@ -51,7 +51,7 @@ test "a guardian can withdraw while their child is off the roster" {
   })
 }
 
-test "a misspelled part or the wrong trip is refused, and not taken for a withdrawal" {
+test "a withdrawal of a misspelled part, or from the wrong trip, gets never_accepted" {
   with_server(() => {
     (ann, trip) = signed_for_lake()
     expect ann.withdraw(trip, `{"activities":["Hike","Swin"]}`).text_at("code") == "never_accepted"
@@ -143,7 +143,7 @@ test "moving a child back doesn't undo a withdrawal of everything" {
   })
 }
 
-test "that goes too when the slips that count for its trip are void already" {
+test "withdrawing everything reaches the other half, even if its own trip's slips are void already" {
   with_server(() => {
     (ann, trip) = signed_for_lake()
     expect ann.withdraw(trip).status() == 204
@@ -158,7 +158,7 @@ test "that goes too when the slips that count for its trip are void already" {
   })
 }
 
-test "it takes no part from the other half that couldn't have been named" {
+test "withdrawing everything takes no part from the other half that couldn't have been named" {
   with_server(() => {
     ann = add_family("Ann")
     (first, second) = divided_from_ben(add_trip(lake, []), ann)
@@ -171,7 +171,7 @@ test "it takes no part from the other half that couldn't have been named" {
   })
 }
 
-test "a repeat takes from a slip for another trip that was signed in between" {
+test "withdrawing everything again takes from a slip for another trip that was signed in between" {
   with_server(() => {
     (ann, trip) = signed_for_lake()
     other = add_trip(lake, [ann.child])
@@ -201,7 +201,7 @@ test "a withdrawal of everything is listed again after a correction, if another 
 
 // ## On the child's page
 
-test "a withdrawal lists the trips that it was made on, and then their sources, nearest first" {
+test "a withdrawal lists its trip, then its heirs, and then their sources, nearest first" {
   with_server(() => {
     (ann, trip) = signed_for_lake()
     together = school.combine([add_trip(zoo, []), trip], lake).int_at("id")
