@@ -5,8 +5,8 @@ import pathlib
 import sys
 
 sys.path.insert(0, str(pathlib.Path(__file__).resolve().parent.parent / "test"))
-from flood import MAX_BYTES, add_family, add_trip, combined, expect_list, plan_of, store
-from served import call, correct_all, print_times, start
+from flooding import MAX_BYTES, add_family, add_trip, combined, expect_list, store
+from served import Server, call, correct_all, plan_of
 
 # The quota allows the most of the shortest names, and each is then read as the longest.
 SHORT = [f"{n:02}" for n in range(50)]
@@ -70,8 +70,7 @@ def flood_and_correct_elsewhere(kinds, is_refused):
         call("POST", f"/trips/{corrected}/children/{child}/withdrawals", {}, token, status=204)
 
 
-server = start()
-try:
+with Server():
     flood_and_correct(["named", "slip"] * 50)
     flood_and_correct(["slip", "everything", "slip"] * 33)
     flood_and_correct(["refusal"] * 100 + ["slip"])
@@ -79,7 +78,3 @@ try:
     flood_and_correct_elsewhere(["slip", "slip", "everything"] * 33, False)
     flood_and_correct_elsewhere(["refusal"] * 100 + ["slip"], False)
     flood_and_correct_elsewhere(["refusal"] * 100, True)
-finally:
-    server.kill()
-    server.wait()
-    print_times()

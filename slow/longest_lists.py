@@ -1,15 +1,13 @@
 #!/usr/bin/env python3
 """Asks the built server for the longest chase list and departure list that the limits allow."""
-import datetime
 import pathlib
 import sys
 from concurrent.futures import ThreadPoolExecutor
 
 sys.path.insert(0, str(pathlib.Path(__file__).resolve().parent.parent / "test"))
-from served import call, print_times, start
+from served import Server, call, plan_of
 
 CHILDREN, GUARDIANS = 1000, 10
-DAYS = [str(datetime.date(2100, 1, 1) + datetime.timedelta(n)) for n in range(50)]
 
 
 def add_child(name):
@@ -24,7 +22,7 @@ def refuse(trip, child):
 
 
 def all_are_asked_and_then_refuse(names):
-    plan = {"dates": DAYS, "destinations": names, "transportation": names, "activities": names}
+    plan = plan_of(names)
     children = [add_child(names[0]) for _ in range(CHILDREN)]
     draft = {"title": "Outing", "plan": plan, "children": [child["id"] for child in children]}
     trip = call("POST", "/trips", draft)["id"]
@@ -42,12 +40,7 @@ def all_are_asked_and_then_refuse(names):
     assert call("GET", f"/trips/{trip}/chase") == {"items": [], "no_guardian": []}
 
 
-server = start()
-try:
+with Server():
     # This letter's key is three times as long as it is, and a quote is twice as long in JSON.
     for filler in ["ΐ" * 99, '"' * 198]:
         all_are_asked_and_then_refuse([filler + f"{n:02}" for n in range(50)])
-finally:
-    server.kill()
-    server.wait()
-    print_times()

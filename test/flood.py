@@ -1,54 +1,11 @@
 #!/usr/bin/env python3
 """Checks that teachers get the departure list, whatever one guardian has recorded."""
-import datetime
 import json
-import os
-import subprocess
 
-from served import call, print_times, start
-
-MAX_PAPERS, MAX_BYTES = 10_000, 8_000_000
-DAYS = [str(datetime.date(2100, 1, 1) + datetime.timedelta(n)) for n in range(50)]
-
-
-def plan_of(names):
-    return {"dates": DAYS, "destinations": names, "transportation": names, "activities": names}
-
-
-def add_family(size):
-    guardian = call("POST", "/accounts", {"name": "Guardian", "role": "guardian"})["id"]
-    child = {"name": "Child", "class": "4A", "guardians": [guardian]}
-    children = [call("POST", "/children", child)["id"] for _ in range(size)]
-    return guardian, call("POST", f"/accounts/{guardian}/token")["token"], children
-
-
-def add_trip(plan, children):
-    return call("POST", "/trips", {"title": "Outing", "plan": plan, "children": children})["id"]
-
-
-def store(guardian, parts, papers):
-    """Saves each (kind, trip, child) directly, which is far quicker than a request for each."""
-    lines = [f"create temp table sent as select $${json.dumps(parts)}$$::jsonb as parts;"]
-    for kind, trip, child in papers:
-        table, columns, values = {
-            "slip": ("slip", "trip_id, accepted", f"{trip}, parts"),
-            "refusal": ("refusal", "trip_id, parts", f"{trip}, parts"),
-            "named": ("withdrawal", "trip_ids, parts", f"array[{trip}], parts"),
-            "everything": ("withdrawal", "trip_ids", f"array[{trip}]"),
-        }[kind]
-        lines.append(
-            f"insert into {table} (child_id, guardian_id, recorded_by, {columns})"
-            f" select {child}, {guardian}, {guardian}, {values} from sent;"
-        )
-    psql = ["psql", "-q1", "-v", "ON_ERROR_STOP=1", "-f", "-", os.environ["DATABASE_URL"]]
-    subprocess.run(psql, input="\n".join(lines), text=True, check=True)
-
-
-def expect_list(trip, cleared, lacking, plan):
-    departure = call("GET", f"/trips/{trip}/departure")
-    assert [child["id"] for child in departure["cleared"]] == cleared
-    found = [(line["child"]["id"], line["missing"]) for line in departure["not_cleared"]]
-    assert found == [(child, plan) for child in lacking]
+from flooding import (
+    MAX_BYTES, MAX_PAPERS, add_family, add_trip, combined, expect_list, resumed, store,
+)
+from served import DAYS, Server, call, plan_of
 
 
 def stored_by_an_older_build():
@@ -60,18 +17,6 @@ def stored_by_an_older_build():
     kinds = ["slip"] * 100 + ["named"] * 80
     store(guardian, plan, [(kind, trip, child) for child in children for kind in kinds])
     expect_list(trip, [other], children, plan)
-
-
-def combined(trips, plan):
-    while len(trips) > 1:
-        together = {"trips": trips[:20], "title": "Together", "plan": plan}
-        trips = trips[20:] + [call("POST", "/trips/combine", together)["id"]]
-    return trips[0]
-
-
-def resumed(trip, earlier, plan, children):
-    piece = {"title": "Again", "plan": plan, "children": children, "resumes": earlier}
-    return call("POST", f"/trips/{trip}/divide", {"into": [piece] * 2})["trips"][0]["id"]
 
 
 def all_on_one_child(plan, pair):
@@ -143,23 +88,17 @@ def unanswered_refusals_carried_over(plan):
     assert len(call("GET", f"/trips/{trip}/children/{child}")["refusals"]) == 100 * len(trips)
 
 
-if __name__ == "__main__":
-    server = start()
-    try:
-        stored_by_an_older_build()
+with Server():
+    stored_by_an_older_build()
 
-        # A no that has been answered is the costliest, since the search goes on to the next.
-        for plan in [
-            {**plan_of([]), "dates": DAYS[:1], "destinations": ["Zoo"]},
-            plan_of([f"{n:02}" for n in range(50)]),
-            # This letter's key is three times as long as it is.
-            plan_of(["ΐ" * 99 + f"{n:02}" for n in range(50)]),
-        ]:
-            all_on_one_child(plan, ["named", "slip"])
-            all_on_one_child(plan, ["slip", "everything"])
-            refusals_on_one_child(plan)
-            unanswered_refusals_carried_over(plan)
-    finally:
-        server.kill()
-        server.wait()
-        print_times()
+    # A no that has been answered is the costliest, since the search goes on to the next.
+    for plan in [
+        {**plan_of([]), "dates": DAYS[:1], "destinations": ["Zoo"]},
+        plan_of([f"{n:02}" for n in range(50)]),
+        # This letter's key is three times as long as it is.
+        plan_of(["ΐ" * 99 + f"{n:02}" for n in range(50)]),
+    ]:
+        all_on_one_child(plan, ["named", "slip"])
+        all_on_one_child(plan, ["slip", "everything"])
+        refusals_on_one_child(plan)
+        unanswered_refusals_carried_over(plan)

@@ -3,7 +3,7 @@
 import datetime
 from concurrent.futures import ThreadPoolExecutor
 
-from served import call, correct_all, print_times, start
+from served import Server, call, correct_all
 
 CHILDREN, PARTS, TRIPS, SLIPS = 1000, 50, 20, 100
 
@@ -43,8 +43,7 @@ def departure(trip):
     return call("GET", f"/trips/{trip}/departure")
 
 
-server = start()
-try:
+with Server() as server:
     plan = plan_from(0)
     tokens = dict(at_once(add_family, range(CHILDREN + 1)))
     *children, one_too_many = sorted(tokens)
@@ -81,8 +80,7 @@ try:
     # Undo the change of plan. What was saved outlasts a kill.
     call("PATCH", f"/trips/{trip}", {"plan": plan})
     server.kill()
-    server.wait()
-    server = start()
+    server.start()
     assert sorted(child["id"] for child in departure(trip)["cleared"]) == children[1:]
 
     # Every name is corrected three times, and nobody has to sign again.
@@ -102,7 +100,3 @@ try:
         call("POST", "/trips", draft(children))
     for listing in ["/trips", "/children", "/accounts"]:
         assert len(call("GET", listing)["items"]) == 100
-finally:
-    server.kill()
-    server.wait()
-    print_times()

@@ -1,4 +1,5 @@
 """Helpers for the scripts that run the built server."""
+import datetime
 import json
 import os
 import subprocess
@@ -7,6 +8,7 @@ import urllib.error
 import urllib.request
 
 ADMIN = "the-admin-token-for-this-script"
+DAYS = [str(datetime.date(2100, 1, 1) + datetime.timedelta(n)) for n in range(50)]
 slowest = {}
 
 
@@ -30,6 +32,10 @@ def call(method, path, body=None, token=ADMIN, status=None):
     return json.loads(text) if text else None
 
 
+def plan_of(names):
+    return {"dates": DAYS, "destinations": names, "transportation": names, "activities": names}
+
+
 def correct_all(trip, plan, new_names):
     """Corrects each name in a plan, in every kind, and returns the new plan."""
     for kind in ["destinations", "transportation", "activities"]:
@@ -39,21 +45,32 @@ def correct_all(trip, plan, new_names):
     return plan
 
 
-def start():
-    with open("server.log", "a") as log:
-        server = subprocess.Popen(
-            [os.environ["PROGRAM"]], env={**os.environ, "ADMIN_TOKEN": ADMIN}, stderr=log
-        )
-    for _ in range(300):
-        try:
-            call("GET", "/accounts")
-            return server
-        except urllib.error.URLError:
-            time.sleep(0.1)
-    server.kill()
-    raise SystemExit("the server didn't start: " + open("server.log").read())
+class Server:
+    """Runs the server for a `with` block, and then prints how long each route took."""
 
+    def __enter__(self):
+        self.start()
+        return self
 
-def print_times():
-    for route, seconds in slowest.items():
-        print(f"{seconds:6.2f} s at most for {route}")
+    def __exit__(self, *_):
+        self.kill()
+        for route, seconds in slowest.items():
+            print(f"{seconds:6.2f} s at most for {route}")
+
+    def start(self):
+        with open("server.log", "a") as log:
+            self.process = subprocess.Popen(
+                [os.environ["PROGRAM"]], env={**os.environ, "ADMIN_TOKEN": ADMIN}, stderr=log
+            )
+        for _ in range(300):
+            try:
+                call("GET", "/accounts")
+                return
+            except urllib.error.URLError:
+                time.sleep(0.1)
+        self.kill()
+        raise SystemExit("the server didn't start: " + open("server.log").read())
+
+    def kill(self):
+        self.process.kill()
+        self.process.wait()
