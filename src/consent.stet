@@ -154,26 +154,41 @@ spec fn History.has_withdrawn(self, slip: Slip, part: Part) -> Bool {
     or (any withdrawal in @withdrawals { withdrawal.takes_by_name(slip, part, @spellings) })
 }
 
-fn Withdrawn.add_named(edit self, withdrawal: No, plan: Parts, spellings: Spellings) {
+// Adds what's named by just those of the withdrawals that can stand, or just the others.
+fn Withdrawn.add_named(
+  edit self,
+  history: History,
+  children: [ChildId],
+  plan: Parts,
+  can_stand: Bool,
+) {
   claim every slip: Slip {
     every part: Part {
-      @has_since(slip, part)
-        == ((old self).has_since(slip, part)
-          or (plan.has(part) and withdrawal.takes_by_name(slip, part, spellings)))
+      if children.has(slip.child_id) and plan.has(part) {
+        @has_since(slip, part)
+          == ((old self).has_since(slip, part) or any no in history.withdrawals {
+            no.can_stand() == can_stand and no.takes_by_name(slip, part, history.spellings)
+          })
+      }
     }
   }
 
-  claim every part: Part {
-    if plan.has(part) and withdrawal.has_named(part, spellings) {
-      @latest.has((withdrawal.child_id, withdrawal.guardian_id, part))
+  claim every no in history.withdrawals {
+    every part: Part {
+      if no.can_stand() == can_stand
+          and children.has(no.child_id)
+          and plan.has(part)
+          and no.has_named(part, history.spellings) {
+        @latest.has((no.child_id, no.guardian_id, part))
+      }
     }
   }
 
-  claim every topic: Topic {
-    if (old @latest).has(topic) { @latest.has(topic) }
+  for no in history.withdrawals {
+    if no.can_stand() == can_stand and children.has(no.child_id) {
+      @add(no, no.named_among(plan, history.spellings))
+    }
   }
-
-  @add(withdrawal, withdrawal.named_among(plan, spellings))
 }
 
 // It's only for these children, and the parts of this plan.
@@ -186,18 +201,12 @@ fn History.withdrawn(self, children: [ChildId], plan: Parts) -> Withdrawn {
     }
   }
 
+  // Whether a no stands is slow to find, so it's only asked for the topics where one could.
   var withdrawn = Withdrawn {}
-  for no in @withdrawals {
-    if children.has(no.child_id) and no.can_stand() { withdrawn.add_named(no, plan, @spellings) }
-  }
-
+  withdrawn.add_named(self, children, plan, can_stand: true)
   withdrawn.standing =
     Set.of(withdrawn.latest.keys().filter(topic => @has_standing(@withdrawals, topic)))
-  for no in @withdrawals {
-    if children.has(no.child_id) and not no.can_stand() {
-      withdrawn.add_named(no, plan, @spellings)
-    }
-  }
+  withdrawn.add_named(self, children, plan, can_stand: false)
 
   spec by_name = withdrawn
   for at, voided in @slips {
