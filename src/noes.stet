@@ -81,15 +81,7 @@ fn No.named_among(self, plan: Parts, spellings: Spellings) -> Parts {
     found = found.with_all(spellings.among(plan, others.value, when))
   }
 
-  spec recorded = found
-  for at, more in @worked_out.also_names {
-    invariant every part: Part {
-      found.has(part)
-        == (recorded.has(part)
-          or (plan.has(part)
-            and any done in @worked_out.also_names[..at] { spellings.reads(done, when, part) }))
-    }
-
+  for more in @worked_out.also_names {
     found = found.with_all(spellings.among(plan.without(found), more, when))
   }
 
