@@ -24,8 +24,8 @@
 // - A correction makes someone sign again, or lets a child past a no. See the claims in
 //   promises.stet and spelling.stet. main.tests checks that it holds for the right trips alone.
 // - Withdrawing everything takes less than naming each part, or a no is escaped by resuming another
-//   trip or by a later correction. Step 3 follows each no through the trip's relatives,
-//   and must_hold.tests tries drawn histories.
+//   trip or by a later correction. Step 3 follows each no through the trip's relatives, and
+//   must_hold.tests tries drawn histories.
 // - A correction clears a child after it's taken back, or makes one part cover another. Only
 //   chaining.stet says how papers are read, and chaining.tests and must_hold.tests draw cases.
 // - An old paper slip overrides a withdrawal or a refusal unasked. See the claims in slips.stet.

@@ -4,22 +4,22 @@ part of consent
 pub type NoKind = named_withdrawal | withdrawal_of_everything | refusal
 pub NoKind is Row
 
-// Only `worked_out` depends on the trip in question. The rest is as it was recorded, apart from
-// `maker_is_guardian`, which is as things now stand.
+// Only `worked_out` depends on the trip in question. The rest is as it was recorded, or as this
+// build would have recorded it (older_builds.stet).
 pub data No {
   id: Int,
   kind: NoKind,
   child_id: ChildId,
   guardian_id: AccountId,
-  maker_is_guardian: Bool,
-  parts: StoredParts,  // none for a withdrawal of everything
-  // Those that its parts had then. It holds for them even on a trip without the corrections.
+  maker_is_guardian: Bool,  // as things now stand
+  parts: StoredParts,       // none for a withdrawal of everything
+  // The other spellings that its parts had then. It holds for those on any trip that it reaches.
   other_spellings: StoredParts,
   // The trip that it was sent to, or what that had become by then.
   made_on: List<TripId>,
-  // Those, and all that they were made from. A refusal has none, or it would hold for every half.
+  // `made_on`, and all their sources. A refusal has none, or it would hold for every half.
   lineage: List<TripId>,
-  // The current trips that shared a past with those. A refusal leaves out any that had the child.
+  // The current trips that shared a past with it. A refusal leaves out any that had the child.
   reached: List<TripId>,
   recorded_by: AccountId,
   recorded_at: Moment,

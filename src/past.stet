@@ -1,9 +1,9 @@
 // How trips are related. Any question about that is put to a Graph, which `load` reads.
 //
-// A trip's past is made of lines, each of which runs from a trip that was created
-// afresh, through combinations and divisions, to this one. A combination has all the lines of its
-// sources. So does each half of a division, unless it resumes a trip, and then it has just the
-// lines that pass through that one. A slip counts if its trip is on any line.
+// A trip's past is made of lines, each of which runs from a trip that was created afresh, through
+// combinations and divisions, to this one. A combination has all the lines of its sources. So does
+// each half of a division, unless it resumes a trip, and then it has just the lines that pass
+// through that one. A slip counts if its trip is on any line.
 import sql
 import server/db { Tx }
 import ./access { TripId }

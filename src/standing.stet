@@ -1,17 +1,7 @@
-// When a guardian's no to named parts still stands, so that no slip for another trip answers it.
+// When a no stands, which has that heading in NOTES.md. No slip for another trip answers it.
 part of consent
 
 // ## The rule
-
-// A withdrawal of everything never stands against later slips, and a refusal only does while its
-// maker is the child's guardian.
-fn No.can_stand(self) -> Bool {
-  match @kind {
-    :named_withdrawal => true
-    :withdrawal_of_everything => false
-    :refusal => @maker_is_guardian
-  }
-}
 
 // A no is followed from the trips that it was made on, so a yes there answers it. If it only
 // reached this trip from another, it's followed from the others that it holds for.
@@ -58,18 +48,30 @@ spec fn No.is_answered_by(self, slip: Slip, part: Part, spellings: Spellings) ->
     and spellings.reads(slip.accepted.value, slip.recorded_at, part)
 }
 
+// A withdrawal of everything never stands against later slips, and a refusal only does while its
+// maker is the child's guardian.
 spec fn History.upholds(self, no: No, part: Part) -> Bool {
-  no.can_stand()
+  (no.kind == :named_withdrawal or (no.kind == :refusal and no.maker_is_guardian))
     and no.has_named(part, @spellings)
     and any end in @past.ends { no.stands_at(part, @slips, @spellings, @past, end) }
 }
 
 // A no that still stands holds even against later slips, since those are for other trips.
 spec fn History.any_stands(self, noes: [No], topic: Topic) -> Bool {
-  any no in noes { no.is_from(topic.0, topic.1) and @upholds(no, topic.2) }
+  any no in noes {
+    no.child_id == topic.0 and no.guardian_id == topic.1 and @upholds(no, topic.2)
+  }
 }
 
 // ## Applying it
+
+fn No.can_stand(self) -> Bool {
+  match @kind {
+    :named_withdrawal => true
+    :withdrawal_of_everything => false
+    :refusal => @maker_is_guardian
+  }
+}
 
 fn No.first_trips(self, past: Past) -> List<TripId> {
   claim every trip_id: TripId { result.has(trip_id) == @starts_on(trip_id, past) }

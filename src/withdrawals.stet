@@ -1,5 +1,6 @@
 // Withdrawing consent. A withdrawal holds wherever the slips that it takes from count, so moving a
-// child from one half of a divided trip to the other doesn't escape it.
+// child from one half of a divided trip to the other doesn't escape it. everything.stet has what's
+// special about withdrawing everything.
 import error
 import json { Json }
 import server/db { Tx }
