@@ -18,14 +18,14 @@ A *paper* is a slip, a withdrawal or a refusal, and a *no* is a withdrawal or a 
 ### Plans and slips
 - A plan needs a date and a destination. A trip of several days lists each one.
 - Two names are the same part if they're of the same kind, and differ only in case, outer spaces or how an accent was typed. A part that a plan names twice is listed once in `missing` and `covers`, in its first spelling and place, and the plan stays as it was typed.
-- Each part is accepted on its own. To have swimming asked about again when it moves from the pool to the lake, give it another name, such as "lake swimming".
+- To have swimming asked about again when it moves from the pool to the lake, give it another name, such as "lake swimming".
 - A slip may accept only some of the plan, or parts that aren't in it, which count if they're added.
-- Without a refusal, either guardian's consent is enough, and each can withdraw only their own.
+- Without a refusal, either guardian's consent is enough.
 - A slip or a refusal doesn't count while its maker isn't the child's guardian, and counts again if the link is restored. A child who's taken off a roster keeps their slips.
 - A slip that a secretary records for someone else needs `signed_again` if it accepts a part that the guardian had accepted for the trip, but has withdrawn and not given again, or one that they still refuse. That's so even if the part is out of the plan. `was_withdrawn` names each spelling that the slip would give back. A guardian's own slip never needs the field.
 
 ### Combining and dividing
-- Combining or dividing replaces the old trips. They can still be read, but editing or correcting one, signing or refusing for it, or asking who's cleared or whom to chase gets 409 `trip_replaced`.
+- A replaced trip can still be read, but editing or correcting it, signing or refusing for it, or asking who's cleared or whom to chase gets 409 `trip_replaced`.
 - A division puts each child in at least one of the new trips, and may put them in several.
 - A slip or a correction counts for its own trip, and for every trip that's made from that one, until one drops it by resuming another.
 - `resumes` may name any earlier trip whose slips count for the divided one. Any other id, even the divided trip's own, gets 409 `cannot_resume`. Without `resumes`, a new trip inherits everything.
@@ -51,8 +51,7 @@ A *paper* is a slip, a withdrawal or a refusal, and a *no* is a withdrawal or a 
 ### Refusals
 - A refusal may only name parts of the plan, in the plan's spelling, or it gets 409 `not_in_plan`. With `{}` it names the parts that the plan has then, once each, and none that's added later.
 - A refused part that's out of the plan holds nobody back, and is refused again if it returns. A refusal stays on the child's page after it's answered.
-- A refusal holds for its own trip, and for each current one that shares a past with it and didn't then have the child on its roster, including those that were combined with it and divided back. So a half that the child was already on is left alone, until it's combined with one that the refusal holds for.
-- It goes on to the trips that are made from any of those, until one drops it by resuming a trip that had the child.
+- A refusal holds for its own trip, and for each current one that shares a past with it and didn't then have the child on its roster, including those that were combined with it and divided back. It goes on to every trip that's made from any of those, until one drops it by resuming a trip that had the child.
 
 ### Carrying a refusal over
 - When a new trip resumes one whose roster didn't have the child, each refusal that stands on the divided trip stands on the new one too, for the parts that are still unanswered, even if the child is only moved there later.
@@ -78,7 +77,7 @@ A *paper* is a slip, a withdrawal or a refusal, and a *no* is a withdrawal or a 
 ### Who sees what
 - A guardian sees a trip if their child is on its roster, or has a slip that was signed for that very trip. A child's guardians see each other's papers.
 - Ids are counted across the school, so their gaps show a guardian how many children, trips and papers there are, but not whose.
-- Account 1 has no token but `ADMIN_TOKEN`. Asking for a new one gets 409 `token_is_a_setting`.
+- Account 1 has no token but `ADMIN_TOKEN`, which is replaced by changing that setting and restarting. Asking for a new one gets 409 `token_is_a_setting`.
 
 ### Lists and retries
 - Requests stop at 12:00 UTC on the day after a trip's last date, and both parts of its chase list are empty from then on.
